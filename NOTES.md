@@ -1,0 +1,15 @@
+# Notes
+
+## Open questions
+- **Is a reserved range "real data"?** SPEC.md doesn't say. Here it isn't: it reads as zeros, so `next_data` jumps over it and `next_hole` stops at it.
+- **What happens on a full device?** Punching a hole or writing into a reserved range can split an extent, and the tree may then need a block. Here neither can fail, because every file sets aside what its tree could ever need. That's about 1.2% of its blocks, if they're 4 KiB.
+- **Must the files survive a crash?** SPEC.md names no faults, so the simulated device has none, and there's no journal.
+
+## Rules that must always hold
+1. I read back what I last wrote, and nothing done to another range or file changes it.
+2. Holes and reserved ranges read as zeros, whatever the device held there before.
+3. Two extents of the same kind that touch both in the file and on the device are one extent.
+4. Punching a hole frees exactly the whole blocks inside it. No block is ever lost or used twice.
+5. A jump to the next data never skips anything that I wrote.
+6. A call that's refused changes nothing, and a full device never refuses a punch, or a write to blocks that I already have.
+7. Empty space costs nothing: a terabyte file with three written spots occupies a handful of blocks.
