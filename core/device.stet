@@ -1,0 +1,40 @@
+// A simulated block device. Only the blocks that have been written take memory, so a device can be
+// far larger than the machine. Like a real disk, it keeps a block's bytes until they're
+// overwritten.
+
+// The most bytes in a device or a file. It leaves room in an Int to round up to a whole block.
+pub const max_size = 1 << 62
+
+// A tree node fills one block. It needs room for four entries, and counts them in 16 bits.
+pub type BlockSize = Int where 128 <= it <= 1 << 20 and it.is_power_of_two()
+
+pub type Device {
+  pub readonly block_size: BlockSize,
+  pub readonly block_count: Size,
+  blocks: Map<Int, List<u8>>,
+  zeros: List<u8>,
+}
+
+// Makes a device whose blocks all hold zeros.
+pub fn Device.new(block_count: Size, block_size: BlockSize = 4096) -> Device {
+  require block_count <= max_size / block_size
+
+  Device { block_size, block_count, blocks: Map(), zeros: List.filled(block_size, u8(0)) }
+}
+
+pub fn Device.block(self, address: Int) -> [u8] {
+  require 0 <= address < @block_count
+
+  if @blocks.get(address) is some(bytes) { bytes } else { @zeros }
+}
+
+// Returns the block itself, to be changed in place.
+pub fn Device.edit_block(edit self, address: Int) -> edit [u8] {
+  require 0 <= address < @block_count
+
+  size = @block_size
+  @blocks.get_or_insert_by(address, () => List.filled(size, u8(0)))[..]
+}
+
+// The addresses of the blocks that have ever been written, in order. All the others hold zeros.
+pub fn Device.written_blocks(self) -> List<Int> { @blocks.keys().sorted() }
