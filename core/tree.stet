@@ -1,0 +1,132 @@
+// A B+ tree of extents, ordered by their place in the file. It keeps the extents that it's given,
+// and leaves merging them to its caller.
+
+import ./device { Device }
+import ./extent { Extent }
+import ./node { Entry }
+import ./store { Store }
+
+// The root stays in the same block however the tree grows or shrinks.
+pub data Tree { root: Int }
+
+// The last extent that starts at or before some block, and the first that starts after it.
+pub data Neighbors { before: Extent?, after: Extent? }
+
+pub fn Tree.neighbors(self, device: Device, block: Int) -> Neighbors {
+  var current = device.block(@root), next_subtree: Int? = none
+  while node.level(current) > 0 {
+    index = node.index_for(current, block)
+    if index + 1 < node.count(current) { next_subtree = node.entry(current, index + 1).address }
+    current = device.block(node.entry(current, index).address)
+  }
+
+  rank = node.rank(current, block)
+  Neighbors {
+    before: if rank > 0 { node.entry(current, rank - 1).extent() } else { none },
+    after: if rank < node.count(current) {
+      node.entry(current, rank).extent()
+    } else {
+      next_subtree.map(address => first_extent(device, address))
+    },
+  }
+}
+
+fn first_extent(device: Device, address: Int) -> Extent {
+  var current = device.block(address)
+  while node.level(current) > 0 { current = device.block(node.entry(current, 0).address) }
+  node.entry(current, 0).extent()
+}
+
+pub fn Tree.extents(self, device: Device) -> List<Extent> {
+  var extents = List<Extent>()
+  collect(device, @root, edit extents)
+  extents
+}
+
+fn collect(device: Device, address: Int, edit extents: List<Extent>) {
+  current = device.block(address)
+  for index in 0..node.count(current) {
+    entry = node.entry(current, index)
+    if node.level(current) == 0 {
+      extents.push(entry.extent())
+    } else {
+      collect(device, entry.address, edit extents)
+    }
+  }
+}
+
+// Counts the nodes, including the root, without reading any leaf below it.
+pub fn Tree.node_count(self, device: Device) -> Int { count_nodes(device, @root) }
+
+fn count_nodes(device: Device, address: Int) -> Int {
+  current = device.block(address)
+  if node.level(current) == 0 { return 1 }
+  if node.level(current) == 1 { return 1 + node.count(current) }
+  var total = 1
+  for index in 0..node.count(current) {
+    total += count_nodes(device, node.entry(current, index).address)
+  }
+
+  total
+}
+
+// Adds an extent, which mustn't overlap any other. A full node is split on the way down, so its
+// parent always has room for the new half.
+pub fn Tree.insert(self, edit store: Store, extent: Extent) {
+  added = Entry.of_extent(extent)
+  if node.is_full(store.device.block(@root)) { add_level(edit store, @root) }
+
+  var address = @root
+  loop {
+    edit current = store.device.edit_block(address)
+    if node.level(current) == 0 {
+      node.insert(edit current, node.rank(current, added.start), added)
+      return
+    }
+
+    index = node.index_for(current, added.start)
+    var child = node.entry(current, index)
+    if node.is_full(store.device.block(child.address)) {
+      split_child(edit store, address, index)
+      continue
+    }
+
+    child.start = min(child.start, added.start)
+    child.weight += added.written()
+    node.set_entry(edit store.device.edit_block(address), index, child)
+    address = child.address
+  }
+}
+
+// Moves all of the root's entries down to a new child.
+fn add_level(edit store: Store, root: Int) {
+  level = node.level(store.device.block(root))
+  child = store.add_node(level)
+  move_tail(edit store.device, root, 0, child)
+
+  entry = summarize(store.device, child)
+  edit top = store.device.edit_block(root)
+  node.set_level(edit top, level + 1)
+  node.insert(edit top, 0, entry)
+}
+
+fn split_child(edit store: Store, parent: Int, index: Int) {
+  left = node.entry(store.device.block(parent), index).address
+  right = store.add_node(node.level(store.device.block(left)))
+  move_tail(edit store.device, left, node.count(store.device.block(left)) / 2, right)
+
+  left_entry = summarize(store.device, left)
+  right_entry = summarize(store.device, right)
+  edit above = store.device.edit_block(parent)
+  node.set_entry(edit above, index, left_entry)
+  node.insert(edit above, index + 1, right_entry)
+}
+
+// Moves all but the first few of a node's entries to the front of another node.
+fn move_tail(edit device: Device, from: Int, kept: Int, to: Int) {
+  edit source = device.edit_block(from)
+  entries = node.cut(edit source, kept, node.count(source))
+  node.paste(edit device.edit_block(to), 0, entries)
+}
+
+fn summarize(device: Device, address: Int) -> Entry { node.summary(device.block(address), address) }
