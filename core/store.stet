@@ -1,6 +1,7 @@
 // What all the files on a device share.
 
 import ./device { Device }
+import ./extent { Span }
 import ./node
 import ./space { FreeSpace }
 
@@ -16,4 +17,8 @@ pub fn Store.add_node(edit self, level: Int) -> Int {
   address = @space.take_last() else panic("there's no block for a tree node")
   node.format(edit @device.edit_block(address), level)
   address
+}
+
+pub fn Store.free_node(edit self, address: Int) {
+  @space.release(Span { start: address, end: address + 1 })
 }

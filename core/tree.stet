@@ -98,6 +98,81 @@ pub fn Tree.insert(self, edit store: Store, extent: Extent) {
   }
 }
 
+// Swaps an extent in the tree for one that lies between the same neighbors.
+pub fn Tree.replace(self, edit device: Device, outgoing: Extent, incoming: Extent) {
+  gain = Entry.of_extent(incoming).written() - Entry.of_extent(outgoing).written()
+
+  var address = @root
+  loop {
+    edit current = device.edit_block(address)
+    index = node.index_for(current, outgoing.start)
+    if node.level(current) == 0 {
+      node.set_entry(edit current, index, Entry.of_extent(incoming))
+      return
+    }
+
+    var child = node.entry(current, index)
+    if child.start == outgoing.start { child.start = incoming.start }
+    child.weight += gain
+    node.set_entry(edit current, index, child)
+    address = child.address
+  }
+}
+
+// Removes an extent that's in the tree, and frees the nodes that are no longer needed.
+pub fn Tree.remove(self, edit store: Store, extent: Extent) {
+  remove_below(edit store, @root, Entry.of_extent(extent))
+
+  top = store.device.block(@root)
+  if node.level(top) > 0 and node.count(top) == 1 { remove_level(edit store, @root) }
+}
+
+fn remove_below(edit store: Store, address: Int, removed: Entry) {
+  current = store.device.block(address)
+  index = node.index_for(current, removed.start)
+  if node.level(current) == 0 {
+    node.remove(edit store.device.edit_block(address), index, index + 1)
+    return
+  }
+
+  var child = node.entry(current, index)
+  remove_below(edit store, child.address, removed)
+
+  below = store.device.block(child.address)
+  if node.count(below) < node.min_entries(store.device.block_size) {
+    rebalance(edit store, address, max(index - 1, 0))
+    return
+  }
+
+  child.start = node.entry(below, 0).start
+  child.weight -= removed.written()
+  node.set_entry(edit store.device.edit_block(address), index, child)
+}
+
+// Joins the child at an index with the next one, or evens them out if one node can't hold both.
+fn rebalance(edit store: Store, parent: Int, index: Int) {
+  left = node.entry(store.device.block(parent), index).address
+  right = node.entry(store.device.block(parent), index + 1).address
+  left_count = node.count(store.device.block(left))
+  total = left_count + node.count(store.device.block(right))
+
+  if total <= node.max_entries(store.device.block_size) {
+    move_head(edit store.device, right, total - left_count, left)
+    node.remove(edit store.device.edit_block(parent), index + 1, index + 2)
+    store.free_node(right)
+  } else {
+    if left_count < total / 2 {
+      move_head(edit store.device, right, total / 2 - left_count, left)
+    } else {
+      move_tail(edit store.device, left, total / 2, right)
+    }
+
+    refresh(edit store.device, parent, index + 1)
+  }
+
+  refresh(edit store.device, parent, index)
+}
+
 // Moves all of the root's entries down to a new child.
 fn add_level(edit store: Store, root: Int) {
   level = node.level(store.device.block(root))
@@ -110,16 +185,32 @@ fn add_level(edit store: Store, root: Int) {
   node.insert(edit top, 0, entry)
 }
 
+// Moves the entries of the root's only child up to the root.
+fn remove_level(edit store: Store, root: Int) {
+  edit top = store.device.edit_block(root)
+  child = node.entry(top, 0).address
+  node.remove(edit top, 0, 1)
+  node.set_level(edit top, node.level(top) - 1)
+
+  move_tail(edit store.device, child, 0, root)
+  store.free_node(child)
+}
+
 fn split_child(edit store: Store, parent: Int, index: Int) {
   left = node.entry(store.device.block(parent), index).address
   right = store.add_node(node.level(store.device.block(left)))
   move_tail(edit store.device, left, node.count(store.device.block(left)) / 2, right)
 
-  left_entry = summarize(store.device, left)
-  right_entry = summarize(store.device, right)
-  edit above = store.device.edit_block(parent)
-  node.set_entry(edit above, index, left_entry)
-  node.insert(edit above, index + 1, right_entry)
+  entry = summarize(store.device, right)
+  node.insert(edit store.device.edit_block(parent), index + 1, entry)
+  refresh(edit store.device, parent, index)
+}
+
+// Moves a node's first few entries to the back of another node.
+fn move_head(edit device: Device, from: Int, moved: Int, to: Int) {
+  entries = node.cut(edit device.edit_block(from), 0, moved)
+  edit target = device.edit_block(to)
+  node.paste(edit target, node.count(target), entries)
 }
 
 // Moves all but the first few of a node's entries to the front of another node.
@@ -127,6 +218,12 @@ fn move_tail(edit device: Device, from: Int, kept: Int, to: Int) {
   edit source = device.edit_block(from)
   entries = node.cut(edit source, kept, node.count(source))
   node.paste(edit device.edit_block(to), 0, entries)
+}
+
+// Brings what a node says about one of its children up to date.
+fn refresh(edit device: Device, parent: Int, index: Int) {
+  entry = summarize(device, node.entry(device.block(parent), index).address)
+  node.set_entry(edit device.edit_block(parent), index, entry)
 }
 
 fn summarize(device: Device, address: Int) -> Entry { node.summary(device.block(address), address) }

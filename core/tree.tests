@@ -63,3 +63,31 @@ test "a growing tree stays balanced, and agrees with a sorted list" (seed: u32) 
 
   expect node.level(store.device.block(tree.root)) >= 2
 }
+
+test "a tree whose extents come, change and go ends as a lone root" (seed: u32) {
+  var rng = random.new(seed), model = List<Extent>()
+  var (store, tree) = empty_tree(each(128, 256))
+  for step in 0..400 {
+    slot = rng.below(150)
+    incoming = random_extent(edit rng, slot)
+    at = model.count(item => item.start / 4 < slot)
+    if at == model.size or model[at].start / 4 != slot {
+      tree.insert(edit store, incoming)
+      model.insert(at, incoming)
+    } else if rng.chance(0.5) {
+      tree.replace(edit store.device, model[at], incoming)
+      model[at] = incoming
+    } else {
+      tree.remove(edit store, model.remove(at))
+    }
+
+    if step % 4 == 0 { expect_holds(store, tree, model, rng.below(600)) }
+  }
+
+  while not model.is_empty() {
+    tree.remove(edit store, model.remove(rng.below(model.size)))
+    expect_holds(store, tree, model, rng.below(600))
+  }
+
+  expect store.space.size == block_count - 1
+}
