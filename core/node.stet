@@ -61,6 +61,12 @@ pub fn set_level(edit node: [u8], height: Int) { node.store_le16(4, u16(height))
 pub fn count(node: [u8]) -> Int { node.load_le16(6) }
 fn set_count(edit node: [u8], total: Int) { node.store_le16(6, u16(total)) }
 
+pub fn file_size(root: [u8]) -> Int { load(root, 8) }
+pub fn set_file_size(edit root: [u8], size: Int) { store(edit root, 8, size) }
+
+pub fn held_blocks(root: [u8]) -> Int { load(root, 16) }
+pub fn set_held_blocks(edit root: [u8], blocks: Int) { store(edit root, 16, blocks) }
+
 pub fn is_full(node: [u8]) -> Bool { entry_offset(count(node) + 1) > node.size }
 
 pub fn entry(node: [u8], index: Int) -> Entry {

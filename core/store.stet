@@ -1,20 +1,50 @@
 // What all the files on a device share.
+//
+// A file is charged for its blocks, and for the largest tree that they could ever need. Only a call
+// that adds blocks has to ask for room, then, and it can ask before it changes anything. After that
+// it can't run out, however extents and nodes split.
 
-import ./device { Device }
+import ./device { BlockSize, Device }
 import ./extent { Span }
 import ./node
+import ./problem { Problem, Shortage }
 import ./space { FreeSpace }
 
-pub type Store { pub device: Device, pub space: FreeSpace }
-
-// Makes a store in which every block is free.
-pub fn Store.new(take device: Device) -> Store {
-  Store { space: FreeSpace(device.block_count), device }
+pub type Store {
+  pub device: Device,
+  pub space: FreeSpace,
+  pub readonly available: Int,  // The free blocks that aren't set aside for any tree.
 }
+
+// The catalog of files has its root here. No file is charged for it.
+pub const first_block = 0
+
+// Makes a store in which every block but the first is free.
+pub fn Store.new(take device: Device) -> Store fails Problem {
+  var space = FreeSpace(device.block_count)
+  if not space.take_exact(Span { start: first_block, end: first_block + 1 }) {
+    fail :no_space(Shortage { needed: 1, available: 0 })
+  }
+
+  Store { available: space.size, space, device }
+}
+
+// At worst, each block is an extent, and each node has only the minimum of m entries. Below the
+// root there are then blocks/m + blocks/m² + … nodes, which is less than blocks/(m - 1).
+fn charge(blocks: Int, block_size: BlockSize) -> Int {
+  blocks + blocks / (node.min_entries(block_size) - 1)
+}
+
+// How many available blocks it takes for a file to go from holding one number of blocks to another.
+pub fn Store.cost(self, held: Int, wanted: Int) -> Int {
+  charge(wanted, @device.block_size) - charge(held, @device.block_size)
+}
+
+pub fn Store.recharge(edit self, held: Int, wanted: Int) { @available -= @cost(held, wanted) }
 
 // Nodes fill the device from its far end, so that they don't break up the runs of data.
 pub fn Store.add_node(edit self, level: Int) -> Int {
-  address = @space.take_last() else panic("there's no block for a tree node")
+  address = @space.take_last() else panic("blocks are set aside for every tree node")
   node.format(edit @device.edit_block(address), level)
   address
 }

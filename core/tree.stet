@@ -43,6 +43,7 @@ pub fn Tree.extents(self, device: Device) -> List<Extent> {
   extents
 }
 
+// allow(may-not-terminate): each call is one level nearer the leaves.
 fn collect(device: Device, address: Int, edit extents: List<Extent>) {
   current = device.block(address)
   for index in 0..node.count(current) {
@@ -58,6 +59,7 @@ fn collect(device: Device, address: Int, edit extents: List<Extent>) {
 // Counts the nodes, including the root, without reading any leaf below it.
 pub fn Tree.node_count(self, device: Device) -> Int { count_nodes(device, @root) }
 
+// allow(may-not-terminate): each call is one level nearer the leaves.
 fn count_nodes(device: Device, address: Int) -> Int {
   current = device.block(address)
   if node.level(current) == 0 { return 1 }
@@ -127,6 +129,7 @@ pub fn Tree.remove(self, edit store: Store, extent: Extent) {
   if node.level(top) > 0 and node.count(top) == 1 { remove_level(edit store, @root) }
 }
 
+// allow(may-not-terminate): each call is one level nearer the leaves.
 fn remove_below(edit store: Store, address: Int, removed: Entry) {
   current = store.device.block(address)
   index = node.index_for(current, removed.start)

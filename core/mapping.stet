@@ -1,0 +1,97 @@
+// Gives device blocks to a file's blocks, and keeps its extents merged.
+
+import ./device { Device }
+import ./extent { Extent, Kind, Span }
+import ./node
+import ./problem { Problem, Shortage }
+import ./store { Store }
+import ./tree { Neighbors, Tree }
+
+// Fails unless there's room to fill every hole in the span.
+pub fn check_room(store: Store, tree: Tree, span: Span) fails Problem {
+  held = node.held_blocks(store.device.block(tree.root))
+
+  // There's usually room even if it's all a hole, and then the tree needn't be searched.
+  if store.cost(held, held + span.length()) <= store.available { return }
+
+  needed = store.cost(held, held + count_holes(store.device, tree, span))
+  if needed > store.available {
+    fail :no_space(Shortage { needed, available: store.available })
+  }
+}
+
+fn count_holes(device: Device, tree: Tree, span: Span) -> Int {
+  var holes = span.length(), rest = span
+  while first_part(device, tree, rest) is some(part) {
+    holes -= part.length()
+    rest.start = part.end
+  }
+
+  holes
+}
+
+// Returns the first extent that overlaps the span, clipped to it.
+pub fn first_part(device: Device, tree: Tree, span: Span) -> Extent? {
+  if span.length() == 0 { return none }
+  near = tree.neighbors(device, span.start)
+  near.before?.clip(span) else near.after?.clip(span)
+}
+
+// A stale extent's blocks still hold whatever the device had there, which must never be read.
+pub data Writable { extent: Extent, is_stale: Bool }
+
+// Makes a written extent of one or more blocks at the front of a span, for which there's room.
+pub fn make_writable(edit store: Store, tree: Tree, span: Span) -> Writable {
+  near = tree.neighbors(store.device, span.start)
+  if near.before?.clip(span) is some(part) { return Writable { extent: part, is_stale: false } }
+  Writable { extent: fill_hole(edit store, tree, span, :written, near), is_stale: true }
+}
+
+// Gives blocks to as much of the hole at the front of a span as one run of the device can cover.
+fn fill_hole(edit store: Store, tree: Tree, span: Span, kind: Kind, near: Neighbors) -> Extent {
+  hole = Span { start: span.start, end: min(span.end, near.after?.start else span.end) }
+  run = allocate(edit store, hole, near)
+  added = Extent { start: hole.start, end: hole.start + run.length(), address: run.start, kind }
+
+  change_held(edit store, tree, added.length())
+  add_merged(edit store, tree, added, near)
+  added
+}
+
+// Prefers the blocks that would let the hole merge with a neighbor.
+fn allocate(edit store: Store, hole: Span, near: Neighbors) -> Span {
+  if near.before is some(before) and before.end == hole.start {
+    if store.space.take_at(before.run().end, hole.length()) is some(run) { return run }
+  }
+
+  if near.after is some(after) and after.start == hole.end and after.address >= hole.length() {
+    run = Span { start: after.address - hole.length(), end: after.address }
+    if store.space.take_exact(run) { return run }
+  }
+
+  store.space.take_best_fit(hole.length()) else panic("the caller checked that there's room")
+}
+
+// Puts an extent in the hole between two neighbors, merged with each of them if it can be.
+fn add_merged(edit store: Store, tree: Tree, added: Extent, near: Neighbors) {
+  if near.before is some(before) and before.merge(added) is some(joined) {
+    if near.after is some(after) and joined.merge(after) is some(all_three) {
+      tree.remove(edit store, after)
+      tree.replace(edit store.device, before, all_three)
+    } else {
+      tree.replace(edit store.device, before, joined)
+    }
+  } else if near.after is some(after) and added.merge(after) is some(joined) {
+    tree.replace(edit store.device, after, joined)
+  } else {
+    tree.insert(edit store, added)
+  }
+}
+
+// Records that a file has gained or lost blocks.
+fn change_held(edit store: Store, tree: Tree, gain: Int) {
+  edit root = store.device.edit_block(tree.root)
+  held = node.held_blocks(root)
+  node.set_held_blocks(edit root, held + gain)
+  store.recharge(held, held + gain)
+}

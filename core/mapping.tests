@@ -1,0 +1,32 @@
+import ./store { first_block }
+
+fn empty_file(block_count: Size) -> (Store, Tree) {
+  var store = Store(Device(block_count, 256))
+  node.format(edit store.device.edit_block(first_block), 0)
+  (store, Tree { root: first_block })
+}
+
+fn span(start: Size, end: Size) -> Span { Span { start, end } }
+
+test "blocks that are added in order make one extent" {
+  var (store, tree) = empty_file(100)
+  for block in 20..30 {
+    expect make_writable(edit store, tree, span(block, block + 1)).is_stale
+  }
+
+  expect tree.extents(store.device) == [Extent { start: 20, end: 30, address: 1, kind: :written }]
+  expect not make_writable(edit store, tree, span(25, 40)).is_stale
+}
+
+test "extents that only touch on the device, or only in the file, stay apart" {
+  var (store, tree) = empty_file(100)
+  for block in [0, 2, 1] { _ = make_writable(edit store, tree, span(block, block + 1)) }
+  expect tree.extents(store.device).map(extent => extent.address) == [1, 3, 2]
+}
+
+test "only the holes in a span need room" {
+  var (store, tree) = empty_file(9)
+  _ = make_writable(edit store, tree, span(2, 6))
+  expect check_room(store, tree, span(1, 7)) succeeds
+  expect check_room(store, tree, span(0, 8)) fails :no_space(Shortage { needed: 5, available: 3 })
+}

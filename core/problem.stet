@@ -1,0 +1,17 @@
+// Why a call was refused. A refused call has changed nothing.
+
+// Both numbers are blocks, and `needed` includes those that would be set aside for the tree.
+pub data Shortage { needed: Int, available: Int }
+
+pub type Problem = no_space(Shortage) | no_such_file | out_of_range
+
+pub Problem is Shown {
+  fn text(self) -> Text {
+    match self {
+      :no_space(shortage) =>
+        "{shortage.needed} blocks are needed, and {shortage.available} are available"
+      :no_such_file => "there's no such file"
+      :out_of_range => "offsets and sizes have to be from 0 to 2^62 bytes"
+    }
+  }
+}
