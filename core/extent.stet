@@ -15,6 +15,13 @@ pub data Extent { start: Size, end: Size, address: Size, kind: Kind }
 
 pub fn Extent.length(self) -> Size { @end - @start }
 
+// Which of the device's blocks holds one of the file's.
+internal fn Extent.address_of(self, block: Int) -> Int {
+  require @start <= block < @end
+
+  @address + (block - @start)
+}
+
 internal fn Extent.span(self) -> Span { Span { start: @start, end: @end } }
 
 // The blocks that it occupies on the device.
@@ -30,7 +37,7 @@ internal fn Extent.clip(self, span: Span) -> Extent? {
   start = max(@start, span.start)
   end = min(@end, span.end)
   if start >= end { return none }
-  Extent { start, end, address: @address + (start - @start), kind: @kind }
+  Extent { start, end, address: @address_of(start), kind: @kind }
 }
 
 // Returns the one extent that can replace this one and the next, if there is one.

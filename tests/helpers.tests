@@ -1,0 +1,21 @@
+import extents { Device, Volume }
+
+pub const terabyte = 1 << 40
+
+// The device starts full of rubbish, so that a block that's read before it's cleared shows up.
+pub fn dirty_volume(block_count: Size, block_size: Int = 4096) -> Volume {
+  var device = Device(block_count, block_size)
+  for address in 0..block_count { device.edit_block(address).fill(0xee) }
+  Volume.format(device)
+}
+
+pub fn zeros(length: Int) -> List<u8> { List.filled(length, u8(0)) }
+
+pub fn ones(length: Int) -> List<u8> { List.filled(length, u8(1)) }
+
+// Every byte on a volume's device, and its counts of space.
+pub fn snapshot(volume: Volume) -> (List<List<u8>>, Int, Int) {
+  device = volume.device()
+  blocks = List.filled_by(device.block_count, address => copy device.block(address))
+  (blocks, volume.free_blocks(), volume.available_blocks())
+}
