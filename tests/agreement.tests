@@ -1,0 +1,144 @@
+// Takes the same steps on a volume and on plain models of its files, and compares them after each.
+
+import extents { Extent, FileId, Kind, Volume, max_size }
+import random
+import ./helpers { dirty_volume, snapshot, terabyte }
+import ./model { Model, window_blocks }
+
+type Action = write
+type Block = Int where 0 <= it < window_blocks
+type Nudge = Int where -2 <= it <= 2
+
+// The range is a number of blocks, with each end moved by a few bytes.
+data Step {
+  action: Action,
+  is_second_file: Bool,
+  first: Block,
+  blocks: Block,
+  nudges: (Nudge, Nudge),
+}
+
+// Small blocks make deep trees. A cramped device can't hold both files in full.
+table Setup    | block_size: Int | block_count: Int | blocks_per_spare: Int | base: Int {
+  roomy        | 128             | 200              | 1                     | 0
+  cramped      | 128             | 80               | 1                     | terabyte
+  at_the_limit | 256             | 70               | 3                     | max_size - window_blocks * 256
+}
+
+data World { setup: Setup, volume: Volume, ids: List<FileId>, models: List<Model>, stamp: u8 = 0 }
+
+fn World.new(setup: Setup) -> World {
+  var volume = dirty_volume(setup.block_count, setup.block_size)
+  ids: List<FileId> = [volume.create(setup.base), volume.create(setup.base)]
+  World { setup, volume, ids, models: List.filled(2, Model(setup.block_size, setup.base)) }
+}
+
+// The blocks that a file needs, with those that are set aside for its tree.
+fn World.charge(self, blocks: Int) -> Int { blocks + blocks / @setup.blocks_per_spare }
+
+fn World.available(self) -> Int {
+  @setup.block_count - 1 - @charge(@ids.size) - @models.sum(model => @charge(model.held()))
+}
+
+fn World.has_room(self, model: Model, start: Int, end: Int) -> Bool {
+  @charge(model.held() + model.holes(start, end)) - @charge(model.held()) <= @available()
+}
+
+fn World.offset(self, block: Int, nudge: Int) -> Int {
+  @setup.base + (block * @setup.block_size + nudge).clamp(0, window_blocks * @setup.block_size)
+}
+
+fn World.apply(edit self, step: Step) {
+  which = Int(step.is_second_file)
+  id = @ids[which]
+  start = @offset(step.first, step.nudges.0)
+  end = max(start, @offset(step.first + step.blocks, step.nudges.1))
+  has_room = @has_room(@models[which], start, end)
+
+  match step.action {
+    :write => {
+      @stamp +%= 1
+      bytes = List.filled_by(end - start, i => u8.wrap(i % 251 + @stamp))
+      if has_room {
+        @volume.write(id, start, bytes)
+        @models[which].write(start, bytes)
+      } else {
+        before = snapshot(@volume)
+        expect @volume.write(id, start, bytes) fails :no_space(_)
+        expect snapshot(@volume) == before
+      }
+    }
+  }
+
+  expect @volume.read(id, start, end - start) == @models[which].read(start, end)
+  for index, model in @models { expect_agrees(@volume, @ids[index], model) }
+  @expect_blocks_add_up()
+}
+
+fn expect_agrees(volume: Volume, id: FileId, model: Model) {
+  expect volume.size(id) == model.size
+
+  var buffer = List.filled(model.bytes.size, u8(0xdd))
+  length = volume.read_into(id, model.base, edit buffer)
+  expect buffer[..length] == model.read(model.base, model.size)
+
+  usage = volume.usage(id)
+  expect usage.written == model.count(:written) and usage.reserved == model.count(:reserved)
+
+  var kinds: List<Kind?> = List.filled_by(window_blocks, _ => none)
+  listed = volume.extents(id)
+  for index, extent in listed {
+    for block in extent.start..extent.end {
+      kinds[block - model.base / model.block_size] = extent.kind
+    }
+
+    if index > 0 { expect_apart(listed[index - 1], extent) }
+  }
+
+  expect kinds == model.kinds
+}
+
+fn expect_apart(left: Extent, right: Extent) {
+  expect left.end <= right.start
+  expect left.kind != right.kind
+    or left.end < right.start
+    or left.address + (left.end - left.start) != right.address
+}
+
+fn World.expect_blocks_add_up(self) {
+  var is_used = List.filled(@setup.block_count, false)
+  for extent in @ids.flat_map(id => @volume.extents(id)) {
+    for address in extent.address..extent.address + extent.length() {
+      expect not is_used[address]
+      is_used[address] = true
+    }
+  }
+
+  occupied = @ids.sum(id => @volume.usage(id).total())
+  expect @volume.free_blocks() == @setup.block_count - 1 - occupied
+  expect @volume.available_blocks() == @available()
+  expect @volume.available_blocks() <= @volume.free_blocks()
+}
+
+test "a volume agrees with the model after any steps" (setup: Setup, steps: List<Step>) {
+  var world = World(setup)
+  for step in steps { world.apply(step) }
+}
+
+fn random_nudge(edit rng: random.Rng) -> Nudge {
+  if rng.chance(0.7) { 0 } else { rng.below(5) - 2 }
+}
+
+// Generated lists are short, and it takes many small steps to grow a deep tree.
+test "a volume agrees with the model through a long run of small steps" (setup: Setup, seed: u32) {
+  var world = World(setup), rng = random.new(seed)
+  for _ in 0..200 {
+    world.apply(Step {
+      action: Action.all[rng.below(Action.all.size)],
+      is_second_file: rng.chance(0.3),
+      first: rng.below(window_blocks),
+      blocks: rng.below(if rng.chance(0.95) { 3 } else { window_blocks }),
+      nudges: (random_nudge(edit rng), random_nudge(edit rng)),
+    })
+  }
+}
