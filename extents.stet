@@ -87,6 +87,12 @@ pub fn Volume.write(edit self, id: FileId, offset: Int, bytes: [u8]) fails Probl
   @find(id).write(edit @store, checked_range(offset, bytes.size), bytes)
 }
 
+// Makes a range read as zeros, and frees exactly the blocks that lie wholly inside it. It never
+// changes the file's size, and never needs space.
+pub fn Volume.punch(edit self, id: FileId, offset: Int, length: Int) fails Problem {
+  @find(id).punch(edit @store, checked_range(offset, length))
+}
+
 fn Volume.find(self, id: FileId) -> File fails Problem {
   catalog.find(@store.device, Int(id)) else fail :no_such_file
 }

@@ -68,6 +68,20 @@ pub fn File.write(self, edit store: Store, range: Range, bytes: [u8]) fails Prob
   @grow_to_cover(edit store.device, range)
 }
 
+pub fn File.punch(self, edit store: Store, range: Range) {
+  block_size = store.device.block_size
+  mapping.unmap(edit store, @tree, range.whole_blocks(block_size))
+
+  // All that's left are the blocks at the two ends, which the range only partly covers.
+  var rest = range.touched_blocks(block_size)
+  while mapping.first_part(store.device, @tree, rest) is some(part) {
+    rest.start = part.start + 1
+    if part.kind is :reserved { continue }
+    piece = piece_of(range, part.start, block_size)
+    store.device.edit_block(part.address)[piece.in_block..][..piece.length].fill(0)
+  }
+}
+
 pub fn File.grow_to_cover(self, edit device: Device, range: Range) {
   if range.length() > 0 and range.end > @size(device) {
     node.set_file_size(edit device.edit_block(@tree.root), range.end)

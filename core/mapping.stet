@@ -32,9 +32,39 @@ fn count_holes(device: Device, tree: Tree, span: Span) -> Int {
 
 // Returns the first extent that overlaps the span, clipped to it.
 pub fn first_part(device: Device, tree: Tree, span: Span) -> Extent? {
+  first_overlap(device, tree, span)?.clip(span)
+}
+
+fn first_overlap(device: Device, tree: Tree, span: Span) -> Extent? {
   if span.length() == 0 { return none }
   near = tree.neighbors(device, span.start)
-  near.before?.clip(span) else near.after?.clip(span)
+  if near.before is some(before) and before.end > span.start { return before }
+  if near.after is some(after) and after.start < span.end { after } else { none }
+}
+
+// Makes a span a hole, and frees the blocks that it had.
+pub fn unmap(edit store: Store, tree: Tree, span: Span) {
+  var rest = span
+  while first_overlap(store.device, tree, rest) is some(extent) {
+    part = extent.clip(rest) else panic("the extent overlaps the span")
+    cut_out(edit store, tree, extent, part.span())
+    store.space.release(part.run())
+    change_held(edit store, tree, -part.length())
+    rest.start = part.end
+  }
+}
+
+// Replaces an extent with whatever lies on each side of a part of it.
+fn cut_out(edit store: Store, tree: Tree, extent: Extent, part: Span) {
+  head = extent.clip(Span { start: extent.start, end: part.start })
+  tail = extent.clip(Span { start: part.end, end: extent.end })
+  if (head else tail) is some(kept) {
+    tree.replace(edit store.device, extent, kept)
+  } else {
+    tree.remove(edit store, extent)
+  }
+
+  if head is not none and tail is some(second) { tree.insert(edit store, second) }
 }
 
 // A stale extent's blocks still hold whatever the device had there, which must never be read.

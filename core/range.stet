@@ -27,3 +27,20 @@ pub fn Range.touched_blocks(self, block_size: BlockSize) -> Span {
   first = @start / block_size
   Span { start: first, end: if @length() == 0 { first } else { @end.ceil_div(block_size) } }
 }
+
+// The blocks that have all of their bytes in the range.
+pub fn Range.whole_blocks(self, block_size: BlockSize) -> Span {
+  claim result.start <= result.end
+  claim every block: Int {
+    (result.start <= block < result.end)
+      == (@start <= block * block_size and (block + 1) * block_size <= @end)
+  }
+
+  // A punch frees these blocks, so none may hold a byte from outside it.
+  claim every offset: Int {
+    if offset >= 0 and result.start <= offset / block_size < result.end { @start <= offset < @end }
+  }
+
+  first = @start.ceil_div(block_size)
+  Span { start: first, end: max(first, @end / block_size) }
+}

@@ -5,7 +5,7 @@ import random
 import ./helpers { dirty_volume, snapshot, terabyte }
 import ./model { Model, window_blocks }
 
-type Action = write
+type Action = write | punch
 type Block = Int where 0 <= it < window_blocks
 type Nudge = Int where -2 <= it <= 2
 
@@ -67,6 +67,10 @@ fn World.apply(edit self, step: Step) {
         expect @volume.write(id, start, bytes) fails :no_space(_)
         expect snapshot(@volume) == before
       }
+    }
+    :punch => {
+      @volume.punch(id, start, end - start)
+      @models[which].punch(start, end)
     }
   }
 

@@ -43,3 +43,11 @@ pub fn Model.write(edit self, start: Int, bytes: [u8]) {
   for block in @touched(start, end) { @kinds[block] = :written }
   if start < end { @size = max(@size, end) }
 }
+
+pub fn Model.punch(edit self, start: Int, end: Int) {
+  @bytes[start - @base..end - @base].fill(0)
+  for block in 0..window_blocks {
+    first = @base + block * @block_size
+    if start <= first and first + @block_size <= end { @kinds[block] = none }
+  }
+}
