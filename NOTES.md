@@ -2,6 +2,7 @@
 
 ## Open questions
 - **Is a reserved range "real data"?** SPEC.md doesn't say. Here it isn't: it reads as zeros, so `next_data` jumps over it and `next_hole` stops at it.
+- **What does reserving do to data that's already there?** Here it stays, as with `fallocate`, and only the holes become reserved. To make a written range read as zeros, punch it first.
 - **What happens on a full device?** Punching a hole or writing into a reserved range can split an extent, and the tree may then need a block. Here neither can fail, because every file sets aside what its tree could ever need. That's about 1.2% of its blocks, if they're 4 KiB.
 - **Must the files survive a crash?** SPEC.md names no faults, so the simulated device has none, and there's no journal.
 

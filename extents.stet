@@ -87,6 +87,13 @@ pub fn Volume.write(edit self, id: FileId, offset: Int, bytes: [u8]) fails Probl
   @find(id).write(edit @store, checked_range(offset, bytes.size), bytes)
 }
 
+// Gives blocks to every hole that a range touches, so that no write to it can fail for lack of
+// space. They still read as zeros, and what was already written stays. It grows the file as `write`
+// does.
+pub fn Volume.reserve(edit self, id: FileId, offset: Int, length: Int) fails Problem {
+  @find(id).reserve(edit @store, checked_range(offset, length))
+}
+
 // Makes a range read as zeros, and frees exactly the blocks that lie wholly inside it. It never
 // changes the file's size, and never needs space.
 pub fn Volume.punch(edit self, id: FileId, offset: Int, length: Int) fails Problem {

@@ -68,6 +68,11 @@ pub fn File.write(self, edit store: Store, range: Range, bytes: [u8]) fails Prob
   @grow_to_cover(edit store.device, range)
 }
 
+pub fn File.reserve(self, edit store: Store, range: Range) fails Problem {
+  mapping.reserve(edit store, @tree, range.touched_blocks(store.device.block_size))
+  @grow_to_cover(edit store.device, range)
+}
+
 pub fn File.punch(self, edit store: Store, range: Range) {
   block_size = store.device.block_size
   mapping.unmap(edit store, @tree, range.whole_blocks(block_size))

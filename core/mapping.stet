@@ -73,8 +73,28 @@ pub data Writable { extent: Extent, is_stale: Bool }
 // Makes a written extent of one or more blocks at the front of a span, for which there's room.
 pub fn make_writable(edit store: Store, tree: Tree, span: Span) -> Writable {
   near = tree.neighbors(store.device, span.start)
-  if near.before?.clip(span) is some(part) { return Writable { extent: part, is_stale: false } }
+  if near.before is some(extent) and extent.clip(span) is some(part) {
+    if part.kind is :written { return Writable { extent: part, is_stale: false } }
+
+    written = Extent { ..part, kind: :written }
+    cut_out(edit store, tree, extent, part.span())
+    add_merged(edit store, tree, written, tree.neighbors(store.device, written.start))
+    return Writable { extent: written, is_stale: true }
+  }
+
   Writable { extent: fill_hole(edit store, tree, span, :written, near), is_stale: true }
+}
+
+// Fills each hole in a span with reserved blocks.
+pub fn reserve(edit store: Store, tree: Tree, span: Span) fails Problem {
+  check_room(store, tree, span)
+
+  var rest = span
+  while rest.length() > 0 {
+    near = tree.neighbors(store.device, rest.start)
+    part = near.before?.clip(rest) else fill_hole(edit store, tree, rest, :reserved, near)
+    rest.start = part.end
+  }
 }
 
 // Gives blocks to as much of the hole at the front of a span as one run of the device can cover.

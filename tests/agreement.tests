@@ -5,7 +5,7 @@ import random
 import ./helpers { dirty_volume, snapshot, terabyte }
 import ./model { Model, window_blocks }
 
-type Action = write | punch
+type Action = write | reserve | punch
 type Block = Int where 0 <= it < window_blocks
 type Nudge = Int where -2 <= it <= 2
 
@@ -67,6 +67,14 @@ fn World.apply(edit self, step: Step) {
         expect @volume.write(id, start, bytes) fails :no_space(_)
         expect snapshot(@volume) == before
       }
+    }
+    :reserve => if has_room {
+      @volume.reserve(id, start, end - start)
+      @models[which].reserve(start, end)
+    } else {
+      before = snapshot(@volume)
+      expect @volume.reserve(id, start, end - start) fails :no_space(_)
+      expect snapshot(@volume) == before
     }
     :punch => {
       @volume.punch(id, start, end - start)

@@ -44,6 +44,14 @@ pub fn Model.write(edit self, start: Int, bytes: [u8]) {
   if start < end { @size = max(@size, end) }
 }
 
+pub fn Model.reserve(edit self, start: Int, end: Int) {
+  for block in @touched(start, end) {
+    if @kinds[block] is none { @kinds[block] = :reserved }
+  }
+
+  if start < end { @size = max(@size, end) }
+}
+
 pub fn Model.punch(edit self, start: Int, end: Int) {
   @bytes[start - @base..end - @base].fill(0)
   for block in 0..window_blocks {
