@@ -100,6 +100,18 @@ pub fn Volume.punch(edit self, id: FileId, offset: Int, length: Int) fails Probl
   @find(id).punch(edit @store, checked_range(offset, length))
 }
 
+// Returns the first offset, at or after this one, that's in a written block, or none if the file
+// has no more. It jumps over reserved ranges as well as holes.
+pub fn Volume.next_data(self, id: FileId, offset: Int) -> Int? fails Problem {
+  @find(id).next_data(@store.device, checked_range(offset, 0).start)
+}
+
+// Returns the first offset, at or after this one, that's in a hole or a reserved range, or else the
+// file's size. It's none if the offset is at or past the end.
+pub fn Volume.next_hole(self, id: FileId, offset: Int) -> Int? fails Problem {
+  @find(id).next_hole(@store.device, checked_range(offset, 0).start)
+}
+
 fn Volume.find(self, id: FileId) -> File fails Problem {
   catalog.find(@store.device, Int(id)) else fail :no_such_file
 }

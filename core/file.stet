@@ -5,6 +5,7 @@ import ./mapping
 import ./node
 import ./problem { Problem }
 import ./range { Range }
+import ./seek
 import ./store { Store }
 import ./tree { Tree }
 
@@ -85,6 +86,19 @@ pub fn File.punch(self, edit store: Store, range: Range) {
     piece = piece_of(range, part.start, block_size)
     store.device.edit_block(part.address)[piece.in_block..][..piece.length].fill(0)
   }
+}
+
+pub fn File.next_data(self, device: Device, offset: Int) -> Int? {
+  if offset >= @size(device) { return none }
+  block = try seek.first_written(device, @tree.root, offset / device.block_size)
+  max(offset, block * device.block_size)
+}
+
+pub fn File.next_hole(self, device: Device, offset: Int) -> Int? {
+  size = @size(device)
+  if offset >= size { return none }
+  block = seek.first_unwritten(device, @tree.root, offset / device.block_size)
+  min(max(offset, block * device.block_size), size)
 }
 
 pub fn File.grow_to_cover(self, edit device: Device, range: Range) {

@@ -83,6 +83,7 @@ fn World.apply(edit self, step: Step) {
   }
 
   expect @volume.read(id, start, end - start) == @models[which].read(start, end)
+  for offset in [start, end] { expect_jumps_agree(@volume, id, @models[which], offset) }
   for index, model in @models { expect_agrees(@volume, @ids[index], model) }
   @expect_blocks_add_up()
 }
@@ -108,6 +109,14 @@ fn expect_agrees(volume: Volume, id: FileId, model: Model) {
   }
 
   expect kinds == model.kinds
+  expect volume.next_data(id, 0) == model.next(model.base, true)
+}
+
+fn expect_jumps_agree(volume: Volume, id: FileId, model: Model, offset: Int) {
+  expect volume.next_data(id, offset) == model.next(offset, true)
+
+  hole = model.next(offset, false) else model.size
+  expect volume.next_hole(id, offset) == if offset < model.size { some(hole) } else { none }
 }
 
 fn expect_apart(left: Extent, right: Extent) {

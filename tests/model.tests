@@ -37,6 +37,17 @@ pub fn Model.read(self, start: Int, end: Int) -> [u8] {
   @bytes[min(start, @size) - @base..min(end, @size) - @base]
 }
 
+// The first offset in the file, at or after `from`, whose block is written, or isn't.
+pub fn Model.next(self, from: Int, is_written: Bool) -> Int? {
+  var offset = from
+  while offset < @size {
+    if (@kinds[(offset - @base) / @block_size] == :written) == is_written { return offset }
+    offset += @block_size - offset % @block_size
+  }
+
+  none
+}
+
 pub fn Model.write(edit self, start: Int, bytes: [u8]) {
   end = start + bytes.size
   @bytes[start - @base..end - @base].copy_from(bytes)
