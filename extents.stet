@@ -50,6 +50,14 @@ pub fn Volume.create(edit self, size: Int = 0) -> FileId fails Problem {
   FileId(catalog.add(edit @store, checked_range(0, size).end))
 }
 
+// Frees all that a file occupies. Its id finds nothing from then on.
+pub fn Volume.delete(edit self, id: FileId) fails Problem { catalog.remove(edit @store, Int(id)) }
+
+// Growing a file adds a hole. Shrinking it frees the blocks that are wholly past its new end.
+pub fn Volume.resize(edit self, id: FileId, size: Int) fails Problem {
+  @find(id).resize(edit @store, checked_range(0, size).end)
+}
+
 // Lists the files, oldest first.
 pub fn Volume.files(self) -> List<FileId> {
   catalog.numbers(@store.device).map(number => FileId(number))
@@ -112,9 +120,7 @@ pub fn Volume.next_hole(self, id: FileId, offset: Int) -> Int? fails Problem {
   @find(id).next_hole(@store.device, checked_range(offset, 0).start)
 }
 
-fn Volume.find(self, id: FileId) -> File fails Problem {
-  catalog.find(@store.device, Int(id)) else fail :no_such_file
-}
+fn Volume.find(self, id: FileId) -> File fails Problem { catalog.find(@store.device, Int(id)) }
 
 fn checked_range(offset: Int, length: Int) -> Range fails Problem {
   Range.checked(offset, length) else fail :out_of_range

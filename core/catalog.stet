@@ -2,6 +2,7 @@
 // It only grows, so the number of a deleted file is never used again.
 
 import ./device { Device }
+import ./extent { Span }
 import ./file { File }
 import ./mapping
 import ./node
@@ -29,9 +30,15 @@ pub fn add(edit store: Store, size: Int) -> Int fails Problem {
   slot.start
 }
 
-pub fn find(device: Device, number: Int) -> File? {
-  extent = try catalog.tree.neighbors(device, number).before
-  if number >= extent.end { return none }
+// Frees a file's blocks, its tree and its root.
+pub fn remove(edit store: Store, number: Int) fails Problem {
+  find(store.device, number).resize(edit store, 0)
+  mapping.unmap(edit store, catalog.tree, Span { start: number, end: number + 1 })
+}
+
+pub fn find(device: Device, number: Int) -> File fails Problem {
+  extent = catalog.tree.neighbors(device, number).before else fail :no_such_file
+  if number >= extent.end { fail :no_such_file }
   File { tree: Tree { root: extent.address_of(number) } }
 }
 

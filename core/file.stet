@@ -1,6 +1,6 @@
 // A file's bytes. Whatever lies past the end of a file in its last block is always zeros.
 
-import ./device { Device }
+import ./device { Device, max_size }
 import ./mapping
 import ./node
 import ./problem { Problem }
@@ -86,6 +86,11 @@ pub fn File.punch(self, edit store: Store, range: Range) {
     piece = piece_of(range, part.start, block_size)
     store.device.edit_block(part.address)[piece.in_block..][..piece.length].fill(0)
   }
+}
+
+pub fn File.resize(self, edit store: Store, size: Int) {
+  if size < @size(store.device) { @punch(edit store, Range { start: size, end: max_size }) }
+  node.set_file_size(edit store.device.edit_block(@tree.root), size)
 }
 
 pub fn File.next_data(self, device: Device, offset: Int) -> Int? {

@@ -5,7 +5,7 @@ import random
 import ./helpers { dirty_volume, snapshot, terabyte }
 import ./model { Model, window_blocks }
 
-type Action = write | reserve | punch
+type Action = write | reserve | punch | resize | replace_file
 type Block = Int where 0 <= it < window_blocks
 type Nudge = Int where -2 <= it <= 2
 
@@ -50,7 +50,7 @@ fn World.offset(self, block: Int, nudge: Int) -> Int {
 
 fn World.apply(edit self, step: Step) {
   which = Int(step.is_second_file)
-  id = @ids[which]
+  var id = @ids[which]
   start = @offset(step.first, step.nudges.0)
   end = max(start, @offset(step.first + step.blocks, step.nudges.1))
   has_room = @has_room(@models[which], start, end)
@@ -75,6 +75,17 @@ fn World.apply(edit self, step: Step) {
       before = snapshot(@volume)
       expect @volume.reserve(id, start, end - start) fails :no_space(_)
       expect snapshot(@volume) == before
+    }
+    :resize => {
+      @volume.resize(id, end)
+      @models[which].resize(end)
+    }
+    :replace_file => {
+      @volume.delete(id)
+      id = @volume.create(@setup.base)
+      expect @volume.size(@ids[which]) fails :no_such_file
+      @ids[which] = id
+      @models[which] = Model(@setup.block_size, @setup.base)
     }
     :punch => {
       @volume.punch(id, start, end - start)
@@ -146,6 +157,17 @@ test "a volume agrees with the model after any steps" (setup: Setup, steps: List
   for step in steps { world.apply(step) }
 }
 
+// The actions that can empty a file are rare, so that its tree has time to grow.
+fn random_action(edit rng: random.Rng) -> Action {
+  match rng.below(100) {
+    0 => :replace_file
+    1..=2 => :resize
+    3..=24 => :punch
+    25..=59 => :reserve
+    else => :write
+  }
+}
+
 fn random_nudge(edit rng: random.Rng) -> Nudge {
   if rng.chance(0.7) { 0 } else { rng.below(5) - 2 }
 }
@@ -155,7 +177,7 @@ test "a volume agrees with the model through a long run of small steps" (setup: 
   var world = World(setup), rng = random.new(seed)
   for _ in 0..200 {
     world.apply(Step {
-      action: Action.all[rng.below(Action.all.size)],
+      action: random_action(edit rng),
       is_second_file: rng.chance(0.3),
       first: rng.below(window_blocks),
       blocks: rng.below(if rng.chance(0.95) { 3 } else { window_blocks }),

@@ -70,3 +70,8 @@ pub fn Model.punch(edit self, start: Int, end: Int) {
     if start <= first and first + @block_size <= end { @kinds[block] = none }
   }
 }
+
+pub fn Model.resize(edit self, size: Int) {
+  @punch(size, @base + @bytes.size)
+  @size = size
+}

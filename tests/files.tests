@@ -1,0 +1,46 @@
+import extents { FileId }
+import ./helpers { dirty_volume, ones, zeros }
+
+test "bytes that were cut off don't come back when the file grows" {
+  var volume = dirty_volume(16)
+  file = volume.create()
+  volume.write(file, 0, ones(3 * 4096))
+  volume.resize(file, 4100)
+  expect volume.usage(file).written == 2
+
+  volume.resize(file, 3 * 4096)
+  expect volume.read(file, 0, 3 * 4096) == ones(4100) + zeros(3 * 4096 - 4100)
+  expect volume.resize(file, -1) fails :out_of_range
+}
+
+test "a deleted file's id doesn't find the file that takes its blocks" {
+  var volume = dirty_volume(3)
+  first = volume.create()
+  volume.write(first, 0, "secret")
+  volume.delete(first)
+
+  second = volume.create(6)
+  expect volume.read(second, 0, 6) == zeros(6)
+  expect volume.read(first, 0, 6) fails :no_such_file
+  expect volume.delete(first) fails :no_such_file
+}
+
+test "many files keep their own bytes, and deleting them frees every block" {
+  var volume = dirty_volume(500, 128)
+  before = (volume.free_blocks(), volume.available_blocks())
+  var files = List<FileId>()
+  for number in 0..100 {
+    files.push(volume.create())
+    volume.write(files[number], 0, "file {number}")
+  }
+
+  expect volume.files() == files
+  for number in 0..100 by 2 { volume.delete(files[number]) }
+  for number in 1..100 by 2 {
+    expect volume.read(files[number], 0, 99) == "file {number}".bytes
+    volume.delete(files[number])
+  }
+
+  expect volume.files().is_empty()
+  expect (volume.free_blocks(), volume.available_blocks()) == before
+}
