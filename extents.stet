@@ -9,6 +9,7 @@ import ./core/catalog
 import ./core/device
 import ./core/extent
 import ./core/file { File }
+import ./core/load { load }
 import ./core/problem
 import ./core/range { Range }
 import ./core/store { Store }
@@ -36,6 +37,14 @@ pub fn Volume.format(take blank: Device) -> Volume fails Problem {
   catalog.format(edit store.device)
   Volume { store }
 }
+
+// Finds the files on a device that was formatted before. It reads and checks every tree.
+pub fn Volume.open(take formatted: Device) -> Volume fails Problem {
+  Volume { store: load(formatted) }
+}
+
+// Gives the device back. It's up to date after every call, so there's nothing to flush.
+pub fn Volume.into_device(take self) -> Device { take @store.device }
 
 pub fn Volume.device(self) -> read Device { @store.device }
 

@@ -11,7 +11,7 @@ import ./range { Range }
 import ./store { Store, first_block }
 import ./tree { Tree }
 
-const catalog = File { tree: Tree { root: first_block } }
+pub const catalog = File { tree: Tree { root: first_block } }
 
 pub fn format(edit device: Device) { node.format(edit device.edit_block(first_block), 0) }
 

@@ -53,6 +53,8 @@ pub fn format(edit block: [u8], height: Int) {
   set_level(edit block, height)
 }
 
+pub fn has_signature(block: [u8]) -> Bool { block.load_le32(0) == signature(block.size) }
+
 fn signature(block_size: Size) -> u32 { 0xe7e4_7500 + u32(u64(block_size).bit_width()) }
 
 pub fn level(node: [u8]) -> Int { node.load_le16(4) }

@@ -3,7 +3,8 @@
 // Both numbers are blocks, and `needed` includes those that would be set aside for the tree.
 pub data Shortage { needed: Int, available: Int }
 
-pub type Problem = no_space(Shortage) | no_such_file | out_of_range
+// `damaged` has the address of a tree node that's wrong.
+pub type Problem = no_space(Shortage) | no_such_file | out_of_range | damaged(Int)
 
 pub Problem is Shown {
   fn text(self) -> Text {
@@ -12,6 +13,7 @@ pub Problem is Shown {
         "{shortage.needed} blocks are needed, and {shortage.available} are available"
       :no_such_file => "there's no such file"
       :out_of_range => "offsets and sizes have to be from 0 to 2^62 bytes"
+      :damaged(address) => "the device has no volume, or is damaged at block {address}"
     }
   }
 }

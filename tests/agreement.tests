@@ -5,7 +5,7 @@ import random
 import ./helpers { dirty_volume, snapshot, terabyte }
 import ./model { Model, window_blocks }
 
-type Action = write | reserve | punch | resize | replace_file
+type Action = write | reserve | punch | resize | replace_file | reopen
 type Block = Int where 0 <= it < window_blocks
 type Nudge = Int where -2 <= it <= 2
 
@@ -87,6 +87,11 @@ fn World.apply(edit self, step: Step) {
       @ids[which] = id
       @models[which] = Model(@setup.block_size, @setup.base)
     }
+    :reopen => {
+      before = snapshot(@volume)
+      @volume = Volume.open(@volume.device())
+      expect snapshot(@volume) == before
+    }
     :punch => {
       @volume.punch(id, start, end - start)
       @models[which].punch(start, end)
@@ -162,8 +167,9 @@ fn random_action(edit rng: random.Rng) -> Action {
   match rng.below(100) {
     0 => :replace_file
     1..=2 => :resize
-    3..=24 => :punch
-    25..=59 => :reserve
+    3..=7 => :reopen
+    8..=29 => :punch
+    30..=64 => :reserve
     else => :write
   }
 }
