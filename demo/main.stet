@@ -1,0 +1,42 @@
+// Uses a terabyte virtual disk on a 4 MiB device, and backs up just the parts that have data.
+import extents { Device, FileId, Volume }
+
+const terabyte = 1 << 40
+
+fn show(volume: Volume, disk: FileId, title: Str) {
+  Console.print("{title}: {volume.usage(disk).total()} blocks in use")
+  for extent in volume.extents(disk) {
+    Console.print(
+      "  blocks {extent.start}..{extent.end} are {extent.kind.name} at {extent.address}"
+    )
+  }
+}
+
+fn back_up(volume: Volume, disk: FileId) {
+  var offset = 0
+  while volume.next_data(disk, offset) is some(start) {
+    offset = volume.next_hole(disk, start) else panic("data is always inside the file")
+    bytes = volume.read(disk, start, offset - start)
+    Console.print("Backed up {bytes.size} bytes from offset {start}")
+  }
+}
+
+fn main() {
+  var volume = Volume.format(Device(1024))
+  disk = volume.create(terabyte)
+  volume.write(disk, 0, "boot sector")
+  volume.write(disk, terabyte / 2, "a document")
+  volume.write(disk, terabyte - 512, "spare partition table")
+  show(volume, disk, "Three spots written")
+
+  journal = 1 << 20
+  volume.reserve(disk, journal, 100 * 4096)
+  volume.write(disk, journal, "first entry")
+  volume.write(disk, journal + 4096, "second entry")
+  show(volume, disk, "A journal reserved and begun")
+
+  volume.punch(disk, journal + 50 * 4096, terabyte / 2)
+  show(volume, disk, "Half the journal and the document punched out")
+
+  back_up(Volume.open(volume.into_device()), disk)
+}
