@@ -1,0 +1,115 @@
+// Times each call on a terabyte file that has a million extents.
+// It checks the answers too, and exits with an error if one is wrong.
+import extents { Device, FileId, Volume }
+import random
+
+const terabyte = 1 << 40
+const block_size = 4096
+const count = 1_000_000
+const stride = terabyte / block_size / count * block_size
+
+data WrongAnswer { what: Text }
+
+fn verify(holds: Bool, what: Str) {
+  if not holds { fail WrongAnswer { what } }
+}
+
+fn time<E>(title: Str, calls: Int, work: fn() fails E) fails E {
+  start = Clock.monotonic()
+  work()
+  elapsed = Clock.monotonic() - start
+  Console.print(
+    "{title.pad_end(42)} {(elapsed.micros() * 1000 / calls).with_commas().pad_start(12)} ns"
+  )
+}
+
+// A disk with written blocks that are spread over the whole terabyte.
+fn scattered_writes(edit volume: Volume) {
+  var offsets = List.filled_by(count, i => i * stride), rng = random.new(1)
+  var block = List.filled(block_size, u8(1))
+  disk = volume.create(terabyte)
+
+  for title in ["write 4 KiB to a hole", "overwrite 4 KiB"] {
+    rng.shuffle(edit offsets)
+    time(
+      title,
+      count,
+      () => for offset in offsets {
+        block.store_le64(0, u64(offset))
+        volume.write(disk, offset, block)
+      },
+    )
+  }
+
+  verify(volume.extents(disk).size == count, "the number of extents")
+  Console.print(
+    "  {count.with_commas()} extents take {volume.usage(disk).tree.with_commas()} tree blocks"
+  )
+
+  rng.shuffle(edit offsets)
+  time(
+    "read 4 KiB",
+    count,
+    () => for offset in offsets {
+      _ = volume.read_into(disk, offset, edit block)
+      verify(block.load_le64(0) == u64(offset), "a block's bytes")
+    },
+  )
+
+  time(
+    "jump to the next data",
+    count,
+    () => for offset in offsets {
+      verify(volume.next_data(disk, max(offset - stride / 2, 0)) == offset, "the next data")
+    },
+  )
+
+  time("punch 4 KiB", count, () => for offset in offsets { volume.punch(disk, offset, block_size) })
+  verify(volume.usage(disk).total() == 1, "the blocks left after punching")
+  volume.delete(disk)
+}
+
+// A reserved terabyte that's cut to pieces, with data only at its very end.
+fn fragmented_reservation(edit volume: Volume) -> FileId {
+  disk = volume.create()
+  time("reserve a terabyte", 1, () => volume.reserve(disk, 0, terabyte))
+  time(
+    "punch 4 KiB out of it",
+    count,
+    () => for i in 0..count { volume.punch(disk, i * stride, block_size) },
+  )
+
+  volume.write(disk, terabyte - 1, "x")
+  time(
+    "jump over all the reserved extents",
+    count,
+    () => for i in 0..count {
+      verify(volume.next_data(disk, i) == terabyte - block_size, "the data at the end")
+    },
+  )
+
+  disk
+}
+
+fn sequential_writes(edit volume: Volume) {
+  disk = volume.create()
+  block = List.filled(block_size, u8(1))
+  time("append 4 KiB", count, () => for i in 0..count { volume.write(disk, i * block_size, block) })
+  verify(volume.extents(disk).size == 1, "the number of extents after appending")
+  volume.delete(disk)
+}
+
+fn main() {
+  var volume = Volume.format(Device(2 * terabyte / block_size))
+  free = volume.free_blocks()
+
+  scattered_writes(edit volume)
+  sequential_writes(edit volume)
+  disk = fragmented_reservation(edit volume)
+
+  start = Clock.monotonic()
+  volume = Volume.open(volume.into_device())
+  Console.print("open the volume: {Clock.monotonic() - start}")
+  time("delete the file, for each extent", count, () => volume.delete(disk))
+  verify(volume.free_blocks() == free, "the free blocks at the end")
+}
