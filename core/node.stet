@@ -89,8 +89,11 @@ pub fn rank(node: [u8], block: Int) -> Int {
   if left == 0 { return 0 }
 
   // Comparisons of random keys can't be predicted, so this binary search doesn't branch on them.
+  // It fetches both of the keys that the next step might need, since most leaves aren't in cache.
   while left > 1 {
     half = left >> 1
+    node.prefetch(entry_offset(low + (half >> 1)))
+    node.prefetch(entry_offset(low + half + (half >> 1)))
     low += half * Int(load(node, entry_offset(low + half)) <= block)
     left -= half
   }
