@@ -60,7 +60,12 @@ fn signature(block_size: Size) -> u32 { 0xe7e4_7500 + u32(u64(block_size).bit_wi
 pub fn level(node: [u8]) -> Int { node.load_le16(4) }
 pub fn set_level(edit node: [u8], height: Int) { node.store_le16(4, u16(height)) }
 
-pub fn count(node: [u8]) -> Int { node.load_le16(6) }
+pub fn count(node: [u8]) -> Int {
+  require node.size >= header_size
+
+  node.load_le16(6)
+}
+
 fn set_count(edit node: [u8], total: Int) { node.store_le16(6, u16(total)) }
 
 pub fn file_size(root: [u8]) -> Int { load(root, 8) }
@@ -69,9 +74,20 @@ pub fn set_file_size(edit root: [u8], size: Int) { store(edit root, 8, size) }
 pub fn held_blocks(root: [u8]) -> Int { load(root, 16) }
 pub fn set_held_blocks(edit root: [u8], blocks: Int) { store(edit root, 16, blocks) }
 
-pub fn is_full(node: [u8]) -> Bool { entry_offset(count(node) + 1) > node.size }
+// Opening a device checks this of every node, before any of its entries is read.
+fn entries_fit(node: [u8]) -> Bool {
+  node.size >= header_size and entry_offset(count(node)) <= node.size
+}
+
+pub fn is_full(node: [u8]) -> Bool {
+  require entries_fit(node)
+
+  entry_offset(count(node) + 1) > node.size
+}
 
 pub fn entry(node: [u8], index: Int) -> Entry {
+  require entries_fit(node), 0 <= index < count(node)
+
   bytes = node[entry_offset(index)..][..entry_size]
   Entry { start: load(bytes, 0), address: load(bytes, 8), weight: load(bytes, 16) }
 }
@@ -85,6 +101,8 @@ pub fn set_entry(edit node: [u8], index: Int, value: Entry) {
 
 // Returns how many entries start at or before a block.
 pub fn rank(node: [u8], block: Int) -> Int {
+  require entries_fit(node)
+
   var low = 0, left = count(node)
   if left == 0 { return 0 }
 
@@ -106,6 +124,8 @@ pub fn index_for(node: [u8], block: Int) -> Int { max(rank(node, block) - 1, 0) 
 
 // Returns the entry by which its parent refers to this node.
 pub fn summary(node: [u8], address: Int) -> Entry {
+  require entries_fit(node), count(node) > 0
+
   Entry { start: entry(node, 0).start, address, weight: written(node) }
 }
 
