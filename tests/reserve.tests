@@ -1,4 +1,4 @@
-import extents { Device, Extent, Usage, Volume }
+import extents { Device, Extent, Usage, Volume, max_size }
 import ./helpers { dirty_volume, ones, terabyte, zeros }
 
 test "a reserved range reads as zeros, even where a punched file's bytes still lie" {
@@ -61,4 +61,33 @@ test "a full device takes every write to a reserved range" {
 
   for block in 1..blocks by 2 { volume.write(file, block * block_size, "x") }
   expect volume.usage(file) == Usage { written: blocks, reserved: 0, tree: 1 }
+}
+
+test "a quarter of the largest device can be reserved, opened again and freed" {
+  block_size = each(128, 1 << 20)
+  var volume = Volume.format(Device(max_size / block_size, block_size))
+  file = volume.create()
+  available = volume.available_blocks()
+  expect volume.reserve(file, 0, max_size) fails :no_space(_)
+
+  volume.reserve(file, max_size - max_size / 4, max_size / 4)
+  volume.write(file, max_size - 1, "z")
+  volume = Volume.open(volume.into_device())
+  expect volume.next_data(file, 0) == max_size - block_size
+  expect volume.next_hole(file, max_size - 1) == max_size
+
+  volume.punch(file, 0, max_size)
+  expect volume.available_blocks() == available
+}
+
+test "a file sets aside one block for every so many that it holds" {
+  (block_size, held) = each((4096, 83), (512, 9), (128, 1))
+  var volume = Volume.format(Device(1000, block_size))
+  file = volume.create()
+  before = volume.available_blocks()
+  volume.reserve(file, 0, (held - 1) * block_size)
+  expect volume.available_blocks() == before - (held - 1)
+
+  volume.reserve(file, 0, held * block_size)
+  expect volume.available_blocks() == before - held - 1
 }

@@ -1,4 +1,4 @@
-import extents { Device, FileId, Shortage, Usage, Volume, max_size }
+import extents { Device, FileId, Problem, Shortage, Usage, Volume, max_size }
 import ./helpers { dirty_volume, ones, snapshot, terabyte, zeros }
 
 test "a terabyte file with three written spots occupies four blocks" {
@@ -67,3 +67,6 @@ test "an id that the volume never gave out finds nothing" {
 }
 
 expect Volume.format(Device(0)) fails :no_space(Shortage { needed: 1, available: 0 })
+
+expect "{Problem.no_space(Shortage { needed: 5, available: 4 })}"
+  == "5 blocks are needed, and 4 are available"
