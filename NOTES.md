@@ -14,3 +14,12 @@
 5. A jump to the next data never skips anything that I wrote.
 6. A call that's refused changes nothing, and a full device never refuses a punch, or a write to blocks that I already have.
 7. Empty space costs nothing: a terabyte file with three written spots occupies a handful of blocks.
+
+## Other rules
+- Zeros that are written are data like any other: they take blocks, and `next_data` stops at them.
+- A block that a punch only partly covers is kept, even if it's then all zeros. So a file's short last block is only freed by a punch that reaches the end of that block, past the end of the file.
+- Writing or reserving no bytes does nothing, even past the end of the file.
+- A freed block keeps its old bytes on the device, and its memory. No file can read them.
+- A new block goes next to its neighbor in the file if that place on the device is free, and otherwise in the shortest free run that fits.
+- A volume takes one block, and each file one more. The list of files sets blocks aside as a file does.
+- An id only means something on the volume that gave it out, or on one opened from the same device.
