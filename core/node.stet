@@ -131,7 +131,11 @@ pub fn summary(node: [u8], address: Int) -> Entry {
 
 pub fn written(node: [u8]) -> Int {
   var total = 0
-  for index in 0..count(node) { total += entry(node, index).written() }
+  for index in 0..count(node) {
+    total = total.checked_add(entry(node, index).written())
+      else panic("a node's extents fit on the device, as opening it checks")
+  }
+
   total
 }
 

@@ -99,3 +99,15 @@ test "a device with a damaged node is refused, or else works" (seed: u32) {
     expect volume.free_blocks() == 199
   }
 }
+
+test "a leaf whose lengths would overflow their sum is refused before they're added" {
+  var device = fragmented_device()
+  var address = 1  // This is the first file's root, and the loop goes down to its first leaf.
+  while device.block(address).load_le16(4) > 0 {
+    address = Int(device.block(address).load_le64(32))
+  }
+
+  device.edit_block(address).store_le64(40, u64(Int.max_value()))
+  expect address != 1
+  expect Volume.open(device) fails :damaged(_)
+}
