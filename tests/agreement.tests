@@ -3,10 +3,12 @@
 import extents { Extent, FileId, Kind, Volume, max_size }
 import random
 import ./helpers { dirty_volume, snapshot, terabyte }
-import ./model { Model, window_blocks }
+import ./model { Model }
+
+const wide_window = 480
 
 type Action = write | reserve | punch | resize | replace_file | reopen
-type Block = Int where 0 <= it < window_blocks
+type Block = Int where 0 <= it < wide_window
 type Nudge = Int where -2 <= it <= 2
 
 // The range is a number of blocks, with each end moved by a few bytes.
@@ -18,19 +20,23 @@ data Step {
   nudges: (Nudge, Nudge),
 }
 
-// Small blocks make deep trees. A cramped device can't hold both files in full.
-table Setup    | block_size: Int | block_count: Int | blocks_per_spare: Int | base: Int {
-  roomy        | 128             | 200              | 1                     | 0
-  cramped      | 128             | 80               | 1                     | terabyte
-  at_the_limit | 256             | 70               | 3                     | max_size - window_blocks * 256
+// Small blocks make deep trees. A cramped device can't hold both files in full. The window is the
+// number of blocks, from the base on, that a file's steps can reach.
+table Setup    | block_size: Int | block_count: Int | blocks_per_spare: Int | window: Int | base: Int {
+  roomy        | 128             | 200              | 1                     | 48          | 0
+  cramped      | 128             | 80               | 1                     | 48          | terabyte
+  at_the_limit | 256             | 70               | 3                     | 48          | max_size - 48 * 256
+  wide         | 128             | 1400             | 1                     | wide_window | 0
 }
+
+fn Setup.empty_model(self) -> Model { Model(@block_size, @base, @window) }
 
 data World { setup: Setup, volume: Volume, ids: List<FileId>, models: List<Model>, stamp: u8 = 0 }
 
 fn World.new(setup: Setup) -> World {
   var volume = dirty_volume(setup.block_count, setup.block_size)
   ids: List<FileId> = [volume.create(setup.base), volume.create(setup.base)]
-  World { setup, volume, ids, models: List.filled(2, Model(setup.block_size, setup.base)) }
+  World { setup, volume, ids, models: List.filled(2, setup.empty_model()) }
 }
 
 // The blocks that a file needs, with those that are set aside for its tree.
@@ -45,14 +51,15 @@ fn World.has_room(self, model: Model, start: Int, end: Int) -> Bool {
 }
 
 fn World.offset(self, block: Int, nudge: Int) -> Int {
-  @setup.base + (block * @setup.block_size + nudge).clamp(0, window_blocks * @setup.block_size)
+  @setup.base + (block * @setup.block_size + nudge).clamp(0, @setup.window * @setup.block_size)
 }
 
 fn World.apply(edit self, step: Step) {
   which = Int(step.is_second_file)
   var id = @ids[which]
-  start = @offset(step.first, step.nudges.0)
-  end = max(start, @offset(step.first + step.blocks, step.nudges.1))
+  first = step.first % @setup.window
+  start = @offset(first, step.nudges.0)
+  end = max(start, @offset(first + step.blocks % @setup.window, step.nudges.1))
   has_room = @has_room(@models[which], start, end)
 
   match step.action {
@@ -85,7 +92,7 @@ fn World.apply(edit self, step: Step) {
       id = @volume.create(@setup.base)
       expect @volume.size(@ids[which]) fails :no_such_file
       @ids[which] = id
-      @models[which] = Model(@setup.block_size, @setup.base)
+      @models[which] = @setup.empty_model()
     }
     :reopen => {
       before = snapshot(@volume)
@@ -114,7 +121,7 @@ fn expect_agrees(volume: Volume, id: FileId, model: Model) {
   usage = volume.usage(id)
   expect usage.written == model.count(:written) and usage.reserved == model.count(:reserved)
 
-  var kinds: List<Kind?> = List.filled_by(window_blocks, _ => none)
+  var kinds: List<Kind?> = List.filled_by(model.kinds.size, _ => none)
   listed = volume.extents(id)
   for index, extent in listed {
     for block in extent.start..extent.end {
@@ -185,9 +192,22 @@ test "a volume agrees with the model through a long run of small steps" (setup: 
     world.apply(Step {
       action: random_action(edit rng),
       is_second_file: rng.chance(0.3),
-      first: rng.below(window_blocks),
-      blocks: rng.below(if rng.chance(0.95) { 3 } else { window_blocks }),
+      first: rng.below(setup.window),
+      blocks: rng.below(if rng.chance(0.95) { 3 } else { setup.window }),
       nudges: (random_nudge(edit rng), random_nudge(edit rng)),
+    })
+  }
+}
+
+test "a volume agrees with the model through steps of hundreds of blocks" (seed: u32) {
+  var world = World(:wide), rng = random.new(seed)
+  for _ in 0..30 {
+    world.apply(Step {
+      action: random_action(edit rng),
+      is_second_file: rng.chance(0.3),
+      first: rng.below(wide_window),
+      blocks: rng.below(wide_window),
+      nudges: (rng.below(5) - 2, rng.below(5) - 2),
     })
   }
 }

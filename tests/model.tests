@@ -3,11 +3,9 @@
 
 import extents { Kind }
 
-pub const window_blocks = 48
-
 pub data Model { block_size: Int, base: Int, size: Int, bytes: List<u8>, kinds: List<Kind?> }
 
-pub fn Model.new(block_size: Int, base: Int) -> Model {
+pub fn Model.new(block_size: Int, base: Int, window_blocks: Int) -> Model {
   Model {
     block_size,
     base,
@@ -19,7 +17,7 @@ pub fn Model.new(block_size: Int, base: Int) -> Model {
 
 // The blocks of the window, numbered from 0, that have a byte between two offsets.
 pub fn Model.touched(self, start: Int, end: Int) -> List<Int> {
-  List.filled_by(window_blocks, block => block).filter(block => {
+  List.filled_by(@kinds.size, block => block).filter(block => {
     first = @base + block * @block_size
     start < end and start < first + @block_size and first < end
   })
@@ -65,7 +63,7 @@ pub fn Model.reserve(edit self, start: Int, end: Int) {
 
 pub fn Model.punch(edit self, start: Int, end: Int) {
   @bytes[start - @base..end - @base].fill(0)
-  for block in 0..window_blocks {
+  for block in 0..@kinds.size {
     first = @base + block * @block_size
     if start <= first and first + @block_size <= end { @kinds[block] = none }
   }

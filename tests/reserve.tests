@@ -91,3 +91,22 @@ test "a file sets aside one block for every so many that it holds" {
   volume.reserve(file, 0, held * block_size)
   expect volume.available_blocks() == before - held - 1
 }
+
+test "a write of any length clears the rest of its first and last blocks" {
+  blocks = each(1, 2, 3, 59, 60, 61, 94, 256, 1025, 5000)
+  var volume = dirty_volume(2 * blocks + 20, 128)
+  size = (blocks + 2) * 128
+  file = volume.create(size)
+  if each(true, false) { volume.reserve(file, 0, size) }
+
+  volume.write(file, 128 + 4, ones(blocks * 128 - 8))
+  expect volume.read(file, 0, size) == zeros(132) + ones(blocks * 128 - 8) + zeros(132)
+}
+
+test "a long write near the start of a reserved range leaves zeros on both sides" {
+  var volume = dirty_volume(400, 128)
+  file = volume.create()
+  volume.reserve(file, 0, 12_800)
+  volume.write(file, 4, ones(12_000))
+  expect volume.read(file, 0, 12_800) == zeros(4) + ones(12_000) + zeros(796)
+}
