@@ -1,5 +1,5 @@
-import extents { FileId }
-import ./helpers { dirty_volume, ones, zeros }
+import extents { FileId, Shortage }
+import ./helpers { dirty_volume, ones, snapshot, zeros }
 
 test "bytes that were cut off don't come back when the file grows" {
   var volume = dirty_volume(16)
@@ -43,4 +43,26 @@ test "many files keep their own bytes, and deleting them frees every block" {
 
   expect volume.files().is_empty()
   expect (volume.free_blocks(), volume.available_blocks()) == before
+}
+
+test "a file isn't made when there's a block for its root, but none to set aside" {
+  var volume = dirty_volume(2, 128)
+  before = snapshot(volume)
+  expect volume.create() fails :no_space(Shortage { needed: 2, available: 1 })
+  expect snapshot(volume) == before
+}
+
+// The list of files sets aside one block for every so many files.
+test "a device takes exactly as many files as it has room for" {
+  (block_size, files_per_spare) = each((128, 1), (256, 3), (512, 9))
+  block_count = each(1..=40)
+  var volume = dirty_volume(block_count, block_size), count = 1
+  while count + count / files_per_spare < block_count {
+    _ = volume.create()
+    count += 1
+  }
+
+  before = snapshot(volume)
+  expect volume.create() fails :no_space(_)
+  expect snapshot(volume) == before and volume.available_blocks() >= 0
 }
