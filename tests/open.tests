@@ -56,6 +56,31 @@ test "a root that breaks a rule is refused" {
   expect not opens_with([(8, terabyte), (16, 14), (64, 12)])
 }
 
+// Block 0 is the root of the list of files. Its one extent is the file's root.
+test "a list of files that breaks a rule is refused" {
+  (at, value) = each(
+    (40, -1),      // The extent is reserved, though its block holds a good root.
+    (8, 256 + 1),  // The size isn't a whole number of blocks.
+    (8, 0),        // There's a file past the end, so its id would be given out again.
+    (32, 0),       // The list is its own file.
+  )
+
+  var device = small_device()
+  device.edit_block(0).store_le64(at, u64.wrap(value))
+  expect Volume.open(device) fails :damaged(0)
+}
+
+test "two files that share a block are refused" {
+  var volume = dirty_volume(16, 256)
+  for file in [volume.create(), volume.create()] { volume.write(file, 0, "x") }
+  var device = volume.into_device()
+  expect Volume.open(device) succeeds
+
+  shared = device.block(1).load_le64(32)
+  device.edit_block(2).store_le64(32, shared)
+  expect Volume.open(device) fails :damaged(2)
+}
+
 fn fragmented_device() -> Device {
   var volume = dirty_volume(200, 128)
   files = [volume.create(), volume.create()]
@@ -100,14 +125,37 @@ test "a device with a damaged node is refused, or else works" (seed: u32) {
   }
 }
 
-test "a leaf whose lengths would overflow their sum is refused before they're added" {
-  var device = fragmented_device()
-  var address = 1  // This is the first file's root, and the loop goes down to its first leaf.
+// The first file's first leaf, and its parent.
+fn first_leaf(device: Device) -> (Int, Int) {
+  var parent = 0, address = 1
   while device.block(address).load_le16(4) > 0 {
-    address = Int(device.block(address).load_le64(32))
+    (parent, address) = (address, Int(device.block(address).load_le64(32)))
   }
 
+  (address, parent)
+}
+
+test "a leaf whose lengths would overflow their sum is refused before they're added" {
+  var device = fragmented_device()
+  (address, _) = first_leaf(device)
   device.edit_block(address).store_le64(40, u64(Int.max_value()))
   expect address != 1
   expect Volume.open(device) fails :damaged(_)
+}
+
+test "a node that disagrees with its parent is refused" {
+  var device = fragmented_device()
+  (_, parent) = first_leaf(device)
+  at = each(24, 40)  // These are the start and the weight of the parent's first entry.
+  value = device.block(parent).load_le64(at)
+  device.edit_block(parent).store_le64(at, value + 1)
+  expect Volume.open(device) fails :damaged(parent)
+}
+
+test "a leaf with the wrong level, too few entries or too many is refused" {
+  var device = fragmented_device()
+  (leaf, _) = first_leaf(device)
+  (at, value) = each((4, 1), (6, 0), (6, 1), (6, 5))
+  device.edit_block(leaf).store_le16(at, u16(value))
+  expect Volume.open(device) fails :damaged(leaf)
 }
