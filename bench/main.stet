@@ -99,7 +99,26 @@ fn sequential_writes(edit volume: Volume) {
   volume.delete(disk)
 }
 
+// Blocks that are written from the back can't merge, so this is a million extents with no hole.
+fn backward_writes() {
+  small = 512  // The blocks are small, to save memory.
+  var volume = Volume.format(Device(2 * count, small))
+  disk = volume.create(terabyte)
+  for i in reverse 0..count { volume.write(disk, i * small, "x") }
+  verify(volume.extents(disk).size == count, "the number of extents after writing backward")
+
+  time(
+    "jump over all the written extents",
+    count,
+    () => for i in 0..count {
+      verify(volume.next_hole(disk, i) == count * small, "the next hole")
+    },
+  )
+}
+
 fn main() {
+  backward_writes()
+
   var volume = Volume.format(Device(2 * terabyte / block_size))
   free = volume.free_blocks()
 
