@@ -49,7 +49,7 @@ pub fn Volume.into_device(take self) -> Device { take @store.device }
 pub fn Volume.device(self) -> read Device { @store.device }
 
 // The blocks that hold nothing.
-pub fn Volume.free_blocks(self) -> Int { @store.space.size }
+pub fn Volume.free_blocks(self) -> Int { @store.space.size() }
 
 // The free blocks, apart from those that are set aside so that the files' trees can always grow.
 pub fn Volume.available_blocks(self) -> Int { @store.available }

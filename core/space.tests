@@ -54,11 +54,11 @@ test "free space agrees with a flag for each block" (steps: List<Step>) {
       held.push(blocks)
     }
 
-    expect space.size == is_free.count(flag => flag)
+    expect space.size() == is_free.count(flag => flag)
     for address, flag in is_free { expect (space.run_at(address) is not none) == flag }
   }
 
   for blocks in held { space.release(blocks) }
   expect space.run_at(0) == Span { start: 0, end: block_count }
-  expect space.by_length.size() == 1
+  expect space.runs.by_length.size == 1
 }

@@ -26,7 +26,7 @@ pub fn Store.new(take device: Device) -> Store fails Problem {
     fail :no_space(Shortage { needed: 1, available: 0 })
   }
 
-  Store { available: space.size, space, device }
+  Store { available: space.size(), space, device }
 }
 
 // At worst, each block is an extent, and each node has only the minimum of m entries. Below the

@@ -44,7 +44,7 @@ fn checked_extents(device: Device, address: Int, is_root: Bool) -> List<Extent> 
 fn expect_holds(store: Store, tree: Tree, model: [Extent], probe: Int) {
   expect checked_extents(store.device, tree.root, true) == model
   expect tree.extents(store.device) == model
-  expect tree.node_count(store.device) == block_count - 1 - store.space.size
+  expect tree.node_count(store.device) == block_count - 1 - store.space.size()
 
   near = tree.neighbors(store.device, probe)
   expect near.before == model.filter(item => item.start <= probe).last()
@@ -90,5 +90,5 @@ test "a tree whose extents come, change and go ends as a lone root" (seed: u32) 
     expect_holds(store, tree, model, rng.below(600))
   }
 
-  expect store.space.size == block_count - 2
+  expect store.space.size() == block_count - 2
 }
