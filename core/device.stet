@@ -14,6 +14,14 @@ pub type Device {
   blocks: Map<Int, List<u8>>,
   zeros: List<u8>,
 }
+  claim @zeros.size == @block_size
+  claim every _, bytes in @blocks { bytes.size == @block_size }
+
+pub spec fn Device.contents(self, address: Int) -> [u8] {
+  claim result.size == @block_size
+
+  if @blocks.get(address) is some(bytes) { bytes } else { @zeros }
+}
 
 // Makes a device whose blocks all hold zeros.
 pub fn Device.new(block_count: Size, block_size: BlockSize = 4096) -> Device {
@@ -24,6 +32,7 @@ pub fn Device.new(block_count: Size, block_size: BlockSize = 4096) -> Device {
 
 pub fn Device.block(self, address: Int) -> [u8] {
   require 0 <= address < @block_count
+  claim result == @contents(address)
 
   if @blocks.get(address) is some(bytes) { bytes } else { @zeros }
 }
