@@ -4,6 +4,11 @@
 import ./device { Device }
 import ./extent { Extent }
 import ./node { Entry }
+import ./spec/extent_list { is_ordered }
+import ./spec/forest {
+  below, branch, branch_sums_up, node_at, row, row_around, row_of_none, row_sums_up, search_around,
+  starts_ascend, leaf_row, nodes_of_low_row,
+}
 import ./store { Store }
 
 // The root stays in the same block however the tree grows or shrinks.
@@ -12,32 +17,127 @@ pub data Tree { root: Int }
 // The last extent that starts at or before some block, and the first that starts after it.
 pub data Neighbors { before: Extent?, after: Extent? }
 
+pub spec fn Neighbors.surround(self, extents: [Extent], block: Int) -> Bool {
+  (if @before is some(before) { extents.has(before) and before.start <= block })
+    and (if @after is some(after) { extents.has(after) and after.start > block })
+    and every extent in extents {
+      if extent.start <= block {
+        @before is some(before) and extent.start <= before.start
+      } else {
+        @after is some(after) and after.start <= extent.start
+      }
+    }
+}
+
 pub fn Tree.neighbors(self, device: Device, block: Int) -> Neighbors {
+  spec all = below(device, @root).extents
+  proved require below(device, @root).is_searchable()
+  claim result.surround(all, block)
+
   var current = device.block(@root), next_subtree: Int? = none
+  spec var address = @root
+  spec var front: List<Extent> = []
+  spec var back: List<Extent> = []
   while node.level(current) > 0 {
+    spec here = below(device, address)
+
+    invariant current == device.contents(address) and here.is_searchable()
+    invariant all == front + here.extents + back
+    invariant front.size == 0 or (here.extents.size > 0 and here.extents[0].start <= block)
+    invariant if next_subtree is some(next) {
+      spec later = below(device, next)
+      later.is_sound
+        and later.extents.size > 0
+        and back.size > 0
+        and back[0] == later.extents[0]
+        and back[0].start > block
+    } else {
+      back.size == 0
+    }
+
+    spec entries = node_at(device, address).entries
+    spec level = node_at(device, address).level
+    proof starts_ascend(device, entries, level)
     index = node.index_for(current, block)
-    if index + 1 < node.count(current) { next_subtree = node.entry(current, index + 1).address }
+    if index + 1 < node.count(current) {
+      next_subtree = node.entry(current, index + 1).address
+      proof search_around(device, entries, level, index + 1)
+      proof row_around(device, entries, level, index + 1)
+      proof branch_sums_up(device, entries[index + 1], level)
+    }
+
     current = device.block(node.entry(current, index).address)
+    proof search_around(device, entries, level, index)
+    proof branch_sums_up(device, entries[index], level)
+    spec address = entries[index].address
+    spec front = front + row(device, entries[..index], level).extents
+    spec back = row(device, entries[index + 1..], level).extents + back
   }
 
+  proof starts_ascend(device, node_at(device, address).entries, 0)
+  proof leaf_row(device, node_at(device, address).entries)
   rank = node.rank(current, block)
-  Neighbors {
+  near = Neighbors {
     before: if rank > 0 { node.entry(current, rank - 1).extent() } else { none },
     after: if rank < node.count(current) {
       node.entry(current, rank).extent()
     } else {
-      next_subtree.map(address => first_extent(device, address))
+      next_subtree.map(subtree => first_extent(device, subtree))
     },
   }
+
+  proof next_to_each_other(near, all, block, front.size + rank)
+  near
 }
 
 fn first_extent(device: Device, address: Int) -> Extent {
+  spec all = below(device, address)
+  proved require all.is_sound and all.extents.size > 0
+  claim result == all.extents[0]
+
   var current = device.block(address)
-  while node.level(current) > 0 { current = device.block(node.entry(current, 0).address) }
+  spec var at = address
+  while node.level(current) > 0 {
+    spec here = below(device, at)
+
+    invariant current == device.contents(at) and here.is_sound
+    invariant here.extents.size > 0 and here.extents[0] == all.extents[0]
+
+    current = device.block(node.entry(current, 0).address)
+    spec parent = node_at(device, at)
+    proof row_around(device, parent.entries, parent.level, 0)
+    proof row_of_none(device, parent.level)
+    proof branch_sums_up(device, parent.entries[0], parent.level)
+    spec at = parent.entries[0].address
+  }
+
+  proof leaf_row(device, node_at(device, at).entries)
   node.entry(current, 0).extent()
 }
 
+proof fn next_to_each_other(near: Neighbors, extents: [Extent], block: Int, rank: Int) {
+  require is_ordered(extents), 0 <= rank <= extents.size
+  require if rank > 0 {
+    near.before == extents[rank - 1] and extents[rank - 1].start <= block
+  } else {
+    near.before is none
+  }
+
+  require if rank < extents.size {
+    near.after == extents[rank] and extents[rank].start > block
+  } else {
+    near.after is none
+  }
+
+  claim near.surround(extents, block)
+
+  unfold is_ordered(extents)
+}
+
 pub fn Tree.extents(self, device: Device) -> List<Extent> {
+  proved require below(device, @root).is_sound
+  claim result == below(device, @root).extents
+
   var extents = List<Extent>()
   collect(device, @root, edit extents)
   extents
@@ -45,9 +145,19 @@ pub fn Tree.extents(self, device: Device) -> List<Extent> {
 
 // allow(may-not-terminate): each call is one level nearer the leaves.
 fn collect(device: Device, address: Int, edit extents: List<Extent>) {
+  proved require below(device, address).is_sound
+  claim extents == old extents + below(device, address).extents
+
+  spec entries = node_at(device, address).entries
+  spec level = node_at(device, address).level
+  proof row_of_none(device, level)
   current = device.block(address)
   for index in 0..node.count(current) {
+    invariant extents == old extents + row(device, entries[..index], level).extents
+
     entry = node.entry(current, index)
+    proof row_around(device, entries, level, index)
+    proof branch_sums_up(device, entry, level)
     if node.level(current) == 0 {
       extents.push(entry.extent())
     } else {
@@ -57,15 +167,31 @@ fn collect(device: Device, address: Int, edit extents: List<Extent>) {
 }
 
 // Counts the nodes, including the root, without reading any leaf below it.
-pub fn Tree.node_count(self, device: Device) -> Int { count_nodes(device, @root) }
+pub fn Tree.node_count(self, device: Device) -> Int {
+  proved require below(device, @root).is_sound
+  claim result == 1 + below(device, @root).nodes.size
+
+  count_nodes(device, @root)
+}
 
 // allow(may-not-terminate): each call is one level nearer the leaves.
 fn count_nodes(device: Device, address: Int) -> Int {
+  proved require below(device, address).is_sound
+  claim result == 1 + below(device, address).nodes.size
+
+  spec entries = node_at(device, address).entries
+  spec level = node_at(device, address).level
+  proof if level <= 1 { nodes_of_low_row(device, entries, level) }
+  proof row_of_none(device, level)
   current = device.block(address)
   if node.level(current) == 0 { return 1 }
   if node.level(current) == 1 { return 1 + node.count(current) }
   var total = 1
   for index in 0..node.count(current) {
+    invariant total == 1 + row(device, entries[..index], level).nodes.size
+
+    proof row_around(device, entries, level, index)
+    proof branch_sums_up(device, entries[index], level)
     total += count_nodes(device, node.entry(current, index).address)
   }
 

@@ -166,6 +166,7 @@ pub proof fn branch_sums_up(device: Device, entry: Entry, level: Int) {
       and node_at(device, entry.address).entries.size > 0
       and below(device, entry.address).is_sound
       and below(device, entry.address).extents == all.extents
+      and [entry.address] + below(device, entry.address).nodes == all.nodes
   }
 
   unfold branch(device, entry, level)
@@ -224,4 +225,33 @@ proof fn neighbors_ascend(entries: [Entry]) {
   claim is_ascending(entries)
 
   if entries.size > 1 { neighbors_ascend(entries[..entries.size - 1]) }
+}
+
+// A leaf's entries are its extents.
+pub proof fn leaf_row(device: Device, entries: [Entry]) {
+  spec all = row(device, entries, 0)
+
+  require all.is_sound
+
+  claim all.nodes.size == 0 and all.full_nodes == 0 and all.extents.size == entries.size
+  claim every i in 0..entries.size { leaf(entries[i]).extents == [all.extents[i]] }
+
+  unfold row(device, entries, 0)
+  if entries.last() is some(last) {
+    leaf_row(device, entries[..entries.size - 1])
+    unfold branch(device, last, 0)
+  }
+}
+
+pub proof fn nodes_of_low_row(device: Device, entries: [Entry], level: Int) {
+  require row(device, entries, level).is_sound, level == 0 or level == 1
+  decreases entries.size
+  claim row(device, entries, level).nodes.size == if level == 0 { 0 } else { entries.size }
+
+  unfold row(device, entries, level)
+  if entries.last() is some(last) {
+    nodes_of_low_row(device, entries[..entries.size - 1], level)
+    branch_sums_up(device, last, level)
+    if level == 1 { leaf_row(device, node_at(device, last.address).entries) }
+  }
 }
