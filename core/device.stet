@@ -23,6 +23,16 @@ pub spec fn Device.contents(self, address: Int) -> [u8] {
   if @blocks.get(address) is some(bytes) { bytes } else { @zeros }
 }
 
+pub spec fn Device.is_like(self, other: Device) -> Bool {
+  @block_size == other.block_size and @block_count == other.block_count
+}
+
+pub spec fn Device.differs_only_at(self, other: Device, addresses: [Int]) -> Bool {
+  @is_like(other) and every address: Int {
+    addresses.has(address) or @contents(address) == other.contents(address)
+  }
+}
+
 // Makes a device whose blocks all hold zeros.
 pub fn Device.new(block_count: Size, block_size: BlockSize = 4096) -> Device {
   require block_count <= max_size / block_size

@@ -6,7 +6,7 @@
 
 import ./device { BlockSize, Device }
 import ./extent { Span }
-import ./node
+import ./node { Node }
 import ./problem { Problem, Shortage }
 import ./space { FreeSpace }
 
@@ -15,6 +15,9 @@ pub type Store {
   pub space: FreeSpace,
   pub readonly available: Int,  // The free blocks that aren't set aside for any tree.
 }
+
+// This is 1 for a free block and 0 for any other, so that it can be added to a block's other uses.
+pub spec fn Store.free(self, address: Int) -> Int { Int(@space.is_free(address)) }
 
 // The catalog of files has its root here. No file is charged for it.
 pub const first_block = 0
@@ -43,12 +46,27 @@ pub fn Store.cost(self, held: Int, wanted: Int) -> Int {
 pub fn Store.recharge(edit self, held: Int, wanted: Int) { @available -= @cost(held, wanted) }
 
 // Nodes fill the device from its far end, so that they don't break up the runs of data.
-pub fn Store.add_node(edit self, level: Int) -> Int {
+pub fn Store.add_node(edit self, level: Int) -> Size {
+  proved require @space.size() > 0
+  claim @available == old @available and @space.size() == (old @space).size() - 1
+  claim every other: Int {
+    @free(other) + Int(other == result) == (old self).free(other)
+  }
+
+  claim @device.differs_only_at(old @device, [result])
+  claim Node.of(@device.contents(result))
+    == Node { level, file_size: 0, held_blocks: 0, entries: [] }
+
   address = @space.take_last() else panic("blocks are set aside for every tree node")
   node.format(edit @device.edit_block(address), level)
   address
 }
 
 pub fn Store.free_node(edit self, address: Int) {
+  claim @available == old @available and @space.size() == (old @space).size() + 1
+  claim every other: Int {
+    @free(other) == (old self).free(other) + Int(other == address)
+  }
+
   @space.release(Span { start: address, end: address + 1 })
 }

@@ -28,6 +28,17 @@ pub spec fn held_blocks(extents: [Extent]) -> Int {
   extents.sum(extent => extent.end - extent.start)
 }
 
+// How many of the extents occupy one of the device's blocks.
+pub spec fn data_uses(extents: [Extent], address: Int) -> Int {
+  claim result >= 0
+
+  extents.sum(extent => Int(occupies(extent, address)))
+}
+
+pub spec fn occupies(extent: Extent, address: Int) -> Bool {
+  extent.address <= address < extent.address + (extent.end - extent.start)
+}
+
 pub proof fn short_list_is_ordered(extents: [Extent]) {
   require extents.size <= 1
   claim is_ordered(extents)
@@ -79,5 +90,14 @@ pub proof fn weight_tells(extents: [Extent], start: Int, end: Int) {
     prove extents == front + [last]
     order_of_join(front, [last])
     weight_tells(front, start, last.start)
+  }
+}
+
+pub proof fn no_extent_is_empty(extents: [Extent]) {
+  claim extents.size <= held_blocks(extents)
+
+  if extents.size > 0 {
+    no_extent_is_empty(extents[..extents.size - 1])
+    prove extents == extents[..extents.size - 1] + [extents[extents.size - 1]]
   }
 }

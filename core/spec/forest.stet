@@ -1,7 +1,7 @@
 // What a tree on a device means: the extents below a row of entries, the nodes that hold them, and
 // whether those nodes keep the rules. Nothing here is built into a program.
 
-import ../device { Device }
+import ../device { BlockSize, Device }
 import ../extent { Extent, Kind }
 import ../node { Entry, Node, capacity, is_ascending, is_index_for, total_weight }
 import ./extent_list { is_ordered, order_of_join, ordered_extents_are_apart, written_blocks }
@@ -26,6 +26,13 @@ pub spec fn Forest.join(self, next: Forest) -> Forest {
 pub spec fn Forest.uses(self, address: Int) -> Int { @nodes.count_of(address) }
 
 pub spec fn Forest.is_searchable(self) -> Bool { @is_sound and is_ordered(@extents) }
+
+// One less than the entries in a node that's half full.
+pub spec fn extents_per_node(block_size: BlockSize) -> Int {
+  claim result >= 1
+
+  capacity(block_size) / 2 - 1
+}
 
 pub spec fn node_at(device: Device, address: Int) -> Node { Node.of(device.contents(address)) }
 
@@ -253,5 +260,62 @@ pub proof fn nodes_of_low_row(device: Device, entries: [Entry], level: Int) {
     nodes_of_low_row(device, entries[..entries.size - 1], level)
     branch_sums_up(device, last, level)
     if level == 1 { leaf_row(device, node_at(device, last.address).entries) }
+  }
+}
+
+// A row depends on no blocks but those of its nodes.
+pub proof fn row_is_kept(before: Device, after: Device, entries: [Entry], level: Int) {
+  require after.is_like(before)
+  require every address: Int {
+    row(before, entries, level).uses(address) == 0
+      or after.contents(address) == before.contents(address)
+  }
+
+  decreases (max(level, 0), entries.size)
+  claim row(after, entries, level) == row(before, entries, level)
+
+  unfold row(before, entries, level)
+  unfold row(after, entries, level)
+  if entries.last() is some(last) {
+    unfold branch(before, last, level)
+    unfold branch(after, last, level)
+    row_is_kept(before, after, entries[..entries.size - 1], level)
+    if level > 0 {
+      prove row(before, entries, level).uses(last.address) > 0
+      row_is_kept(before, after, node_at(before, last.address).entries, level - 1)
+    }
+  }
+}
+
+// The branch of an entry whose child is one level down.
+pub proof fn branch_of(device: Device, entry: Entry, level: Int) {
+  spec child = node_at(device, entry.address)
+
+  require level > 0, branch(device, entry, level).is_sound or child.level == level - 1
+
+  claim child.level == level - 1
+  claim branch(device, entry, level)
+    == parent_of(entry, level, child, below(device, entry.address), capacity(device.block_size))
+
+  unfold branch(device, entry, level)
+}
+
+// A tree has one node at most for every so many extents, even if each of its full nodes is split.
+pub proof fn nodes_are_few(device: Device, entries: [Entry], level: Int) {
+  spec all = row(device, entries, level)
+
+  require all.is_sound
+  decreases (max(level, 0), entries.size)
+
+  claim entries.size + (all.nodes.size + all.full_nodes) * extents_per_node(device.block_size)
+    <= all.extents.size
+
+  unfold row(device, entries, level)
+  if entries.last() is some(last) {
+    unfold branch(device, last, level)
+    nodes_are_few(device, entries[..entries.size - 1], level)
+    if level > 0 {
+      nodes_are_few(device, node_at(device, last.address).entries, level - 1)
+    }
   }
 }
