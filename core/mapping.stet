@@ -59,7 +59,7 @@ fn cut_out(edit store: Store, tree: Tree, extent: Extent, part: Span) {
   head = extent.clip(Span { start: extent.start, end: part.start })
   tail = extent.clip(Span { start: part.end, end: extent.end })
   if (head else tail) is some(kept) {
-    tree.replace(edit store.device, extent, kept)
+    tree.replace(edit store, extent, kept)
   } else {
     tree.remove(edit store, extent)
   }
@@ -127,12 +127,12 @@ fn add_merged(edit store: Store, tree: Tree, added: Extent, near: Neighbors) {
   if near.before is some(before) and before.merge(added) is some(joined) {
     if near.after is some(after) and joined.merge(after) is some(all_three) {
       tree.remove(edit store, after)
-      tree.replace(edit store.device, before, all_three)
+      tree.replace(edit store, before, all_three)
     } else {
-      tree.replace(edit store.device, before, joined)
+      tree.replace(edit store, before, joined)
     }
   } else if near.after is some(after) and added.merge(after) is some(joined) {
-    tree.replace(edit store.device, after, joined)
+    tree.replace(edit store, after, joined)
   } else {
     tree.insert(edit store, added)
   }

@@ -201,62 +201,71 @@ fn count_nodes(device: Device, address: Int) -> Int {
 // Adds an extent, which mustn't overlap any other. A full node is split on the way down, so its
 // parent always has room for the new half.
 pub fn Tree.insert(self, edit store: Store, extent: Extent) {
-  added = Entry.of_extent(extent)
-  if node.is_full(store.device.block(@root)) { add_level(edit store, @root) }
-
-  var address = @root
-  loop {
-    edit current = store.device.edit_block(address)
-    if node.level(current) == 0 {
-      node.insert(edit current, node.rank(current, added.start), added)
-      return
-    }
-
-    index = node.index_for(current, added.start)
-    var child = node.entry(current, index)
-    if node.is_full(store.device.block(child.address)) {
-      split_child(edit store, address, index)
-      continue
-    }
-
-    child.start = min(child.start, added.start)
-    child.weight += added.written()
-    node.set_entry(edit store.device.edit_block(address), index, child)
-    address = child.address
+  if node.is_full(store.device.block(@root)) {
+    add_level(edit store, @root)
+    split_child(edit store, @root, 0)
   }
+
+  insert_below(edit store, @root, extent)
+}
+
+// allow(may-not-terminate): each call is one level nearer the leaves.
+fn insert_below(edit store: Store, address: Int, extent: Extent) {
+  added = Entry.of_extent(extent)
+  current = store.device.block(address)
+  if node.level(current) == 0 {
+    rank = node.rank(current, added.start)
+    node.insert(edit store.device.edit_block(address), rank, added)
+    return
+  }
+
+  var (index, child) = child_for(current, added.start)
+  if node.is_full(store.device.block(child.address)) {
+    split_child(edit store, address, index)
+    (index, child) = child_for(store.device.block(address), added.start)
+  }
+
+  insert_below(edit store, child.address, extent)
+  child.start = min(child.start, added.start)
+  child.weight += added.written()
+  node.set_entry(edit store.device.edit_block(address), index, child)
+}
+
+fn child_for(parent: [u8], block: Int) -> (Int, Entry) {
+  index = node.index_for(parent, block)
+  (index, node.entry(parent, index))
 }
 
 // Swaps an extent in the tree for one that lies between the same neighbors.
-pub fn Tree.replace(self, edit device: Device, outgoing: Extent, incoming: Extent) {
-  gain = Entry.of_extent(incoming).written() - Entry.of_extent(outgoing).written()
+pub fn Tree.replace(self, edit store: Store, outgoing: Extent, incoming: Extent) {
+  replace_below(edit store, @root, outgoing, incoming)
+}
 
-  var address = @root
-  loop {
-    edit current = device.edit_block(address)
-    index = node.index_for(current, outgoing.start)
-    if node.level(current) == 0 {
-      node.set_entry(edit current, index, Entry.of_extent(incoming))
-      return
-    }
-
-    var child = node.entry(current, index)
-    if child.start == outgoing.start { child.start = incoming.start }
-    child.weight += gain
-    node.set_entry(edit current, index, child)
-    address = child.address
+// allow(may-not-terminate): each call is one level nearer the leaves.
+fn replace_below(edit store: Store, address: Int, outgoing: Extent, incoming: Extent) {
+  current = store.device.block(address)
+  var (index, entry) = child_for(current, outgoing.start)
+  if node.level(current) == 0 {
+    entry = Entry.of_extent(incoming)
+  } else {
+    replace_below(edit store, entry.address, outgoing, incoming)
+    if entry.start == outgoing.start { entry.start = incoming.start }
+    entry.weight += Entry.of_extent(incoming).written() - Entry.of_extent(outgoing).written()
   }
+
+  node.set_entry(edit store.device.edit_block(address), index, entry)
 }
 
 // Removes an extent that's in the tree, and frees the nodes that are no longer needed.
 pub fn Tree.remove(self, edit store: Store, extent: Extent) {
-  remove_below(edit store, @root, Entry.of_extent(extent))
+  remove_below(edit store, @root, extent)
 
   top = store.device.block(@root)
   if node.level(top) > 0 and node.count(top) == 1 { remove_level(edit store, @root) }
 }
 
 // allow(may-not-terminate): each call is one level nearer the leaves.
-fn remove_below(edit store: Store, address: Int, removed: Entry) {
+fn remove_below(edit store: Store, address: Int, removed: Extent) {
   current = store.device.block(address)
   index = node.index_for(current, removed.start)
   if node.level(current) == 0 {
@@ -267,14 +276,14 @@ fn remove_below(edit store: Store, address: Int, removed: Entry) {
   var child = node.entry(current, index)
   remove_below(edit store, child.address, removed)
 
-  below = store.device.block(child.address)
-  if node.count(below) < node.min_entries(store.device.block_size) {
+  shrunk = store.device.block(child.address)
+  if node.count(shrunk) < node.min_entries(store.device.block_size) {
     rebalance(edit store, address, max(index - 1, 0))
     return
   }
 
-  child.start = node.entry(below, 0).start
-  child.weight -= removed.written()
+  child.start = node.entry(shrunk, 0).start
+  child.weight -= Entry.of_extent(removed).written()
   node.set_entry(edit store.device.edit_block(address), index, child)
 }
 

@@ -76,7 +76,7 @@ test "a tree whose extents come, change and go ends as a lone root" (seed: u32) 
       tree.insert(edit store, incoming)
       model.insert(at, incoming)
     } else if rng.chance(0.5) {
-      tree.replace(edit store.device, model[at], incoming)
+      tree.replace(edit store, model[at], incoming)
       model[at] = incoming
     } else {
       tree.remove(edit store, model.remove(at))
