@@ -14,7 +14,7 @@ pub type Device {
   blocks: Map<Int, List<u8>>,
   zeros: List<u8>,
 }
-  claim @zeros.size == @block_size
+  claim @zeros == List.filled(@block_size, u8(0))
   claim every _, bytes in @blocks { bytes.size == @block_size }
 
 pub spec fn Device.contents(self, address: Int) -> [u8] {

@@ -1,18 +1,64 @@
 // A B+ tree of extents, ordered by their place in the file. It keeps the extents that it's given,
 // and leaves merging them to its caller.
 
+part proofs/tree
+
 import ./device { Device }
 import ./extent { Extent }
-import ./node { Entry }
-import ./spec/extent_list { is_ordered }
+import ./node { Entry, capacity, total_weight }
+import ./spec/change { Change, adding, place_of, removing, replacing }
+import ./spec/extent_list { is_ordered, written_blocks }
 import ./spec/forest {
-  below, branch, branch_sums_up, node_at, row, row_around, row_of_none, row_sums_up, search_around,
-  starts_ascend, leaf_row, nodes_of_low_row,
+  Forest, branch_of, extents_per_node, leaf, nodes_are_few, parent_of, row_is_kept, row_of_join,
+  row_of_one, below, branch, branch_sums_up, node_at, row, row_around, row_of_none, row_sums_up,
+  search_around, starts_ascend, leaf_row, nodes_of_low_row,
 }
 import ./store { Store }
 
 // The root stays in the same block however the tree grows or shrinks.
 pub data Tree { root: Int }
+
+// Its nodes keep the rules, its extents are in order, and no node is free or is in it twice.
+pub spec fn Tree.is_intact(self, store: Store) -> Bool {
+  is_ready(store, @root)
+    and (node_at(store.device, @root).level == 0 or node_at(store.device, @root).entries.size >= 2)
+}
+
+// There are blocks enough, between its own nodes and the free space, for a tree of so many extents.
+pub spec fn Tree.has_room_for(self, store: Store, extents: Int) -> Bool {
+  extents / extents_per_node(store.device.block_size)
+    <= below(store.device, @root).nodes.size + store.space.size()
+}
+
+// It's intact again, with just this change to its extents, and has touched no block of another's.
+pub spec fn Tree.has_changed(self, before: Store, after: Store, change: Change) -> Bool {
+  @is_intact(after)
+    and is_reshaped(before, after, @root)
+    and change.turns(below(before.device, @root).extents, below(after.device, @root).extents)
+}
+
+// Only a node, those below it and free blocks have changed, and its header still says the same.
+pub spec fn is_reshaped(before: Store, after: Store, address: Int) -> Bool {
+  is_traded(before, after, below(before.device, address), below(after.device, address), address)
+    and node_at(after.device, address).file_size == node_at(before.device, address).file_size
+    and node_at(after.device, address).held_blocks == node_at(before.device, address).held_blocks
+}
+
+// Each node that came was free, and each that went is free. No other block has changed, apart from
+// the nodes and their parent.
+pub spec fn is_traded(before: Store, after: Store, was: Forest, now: Forest, parent: Int) -> Bool {
+  after.device.is_like(before.device)
+    and after.available == before.available
+    and now.nodes.size + after.space.size() == was.nodes.size + before.space.size()
+    and (every address: Int {
+      now.uses(address) + after.free(address) == was.uses(address) + before.free(address)
+    })
+    and every address: Int {
+      address == parent
+        or was.uses(address) + before.free(address) > 0
+        or after.device.contents(address) == before.device.contents(address)
+    }
+}
 
 // The last extent that starts at or before some block, and the first that starts after it.
 pub data Neighbors { before: Extent?, after: Extent? }
@@ -201,34 +247,53 @@ fn count_nodes(device: Device, address: Int) -> Int {
 // Adds an extent, which mustn't overlap any other. A full node is split on the way down, so its
 // parent always has room for the new half.
 pub fn Tree.insert(self, edit store: Store, extent: Extent) {
+  spec extents = below((old store).device, @root).extents
+  proved require @is_intact(store) and adding(extent).fits(extents)
+  proved require @has_room_for(store, extents.size)
+  claim @has_changed(old store, store, adding(extent))
+
+  proof room_for_splits(store, self)
   if node.is_full(store.device.block(@root)) {
     add_level(edit store, @root)
+    proof room_for_splits(store, self)
     split_child(edit store, @root, 0)
   }
 
   insert_below(edit store, @root, extent)
+  proof adding(extent).keeps_order(extents)
 }
 
 // allow(may-not-terminate): each call is one level nearer the leaves.
 fn insert_below(edit store: Store, address: Int, extent: Extent) {
+  proved require is_ready(store, address) and has_room_to_split(store, address)
+  claim is_applied(old store, store, address, adding(extent))
+
+  proof can_search(store, address)
   added = Entry.of_extent(extent)
   current = store.device.block(address)
   if node.level(current) == 0 {
     rank = node.rank(current, added.start)
     node.insert(edit store.device.edit_block(address), rank, added)
+    proof leaf_changed(old store, store, address, rank, [added], adding(extent))
     return
   }
 
   var (index, child) = child_for(current, added.start)
+  proof descend(store, address, index, adding(extent))
   if node.is_full(store.device.block(child.address)) {
     split_child(edit store, address, index)
+    proof can_search(store, address)
     (index, child) = child_for(store.device.block(address), added.start)
+    proof descend(store, address, index, adding(extent))
   }
 
+  spec split = store
   insert_below(edit store, child.address, extent)
+  spec inserted = store
   child.start = min(child.start, added.start)
   child.weight += added.written()
   node.set_entry(edit store.device.edit_block(address), index, child)
+  proof ascend(split, inserted, store, address, index, child, adding(extent))
 }
 
 fn child_for(parent: [u8], block: Int) -> (Int, Entry) {
@@ -238,26 +303,47 @@ fn child_for(parent: [u8], block: Int) -> (Int, Entry) {
 
 // Swaps an extent in the tree for one that lies between the same neighbors.
 pub fn Tree.replace(self, edit store: Store, outgoing: Extent, incoming: Extent) {
+  spec extents = below((old store).device, @root).extents
+  proved require @is_intact(store) and replacing(outgoing, incoming).fits(extents)
+  claim @has_changed(old store, store, replacing(outgoing, incoming))
+
+  proof replacing(outgoing, incoming).keeps_order(extents)
   replace_below(edit store, @root, outgoing, incoming)
 }
 
 // allow(may-not-terminate): each call is one level nearer the leaves.
 fn replace_below(edit store: Store, address: Int, outgoing: Extent, incoming: Extent) {
+  spec change = replacing(outgoing, incoming)
+  proved require is_ready(store, address) and below(store.device, address).extents.has(outgoing)
+  claim is_applied(old store, store, address, change)
+
+  proof can_search(store, address)
   current = store.device.block(address)
   var (index, entry) = child_for(current, outgoing.start)
   if node.level(current) == 0 {
     entry = Entry.of_extent(incoming)
-  } else {
-    replace_below(edit store, entry.address, outgoing, incoming)
-    if entry.start == outgoing.start { entry.start = incoming.start }
-    entry.weight += Entry.of_extent(incoming).written() - Entry.of_extent(outgoing).written()
+    node.set_entry(edit store.device.edit_block(address), index, entry)
+    proof found_in_leaf(old store, address, index, outgoing)
+    proof leaf_changed(old store, store, address, index + 1, [entry], change)
+    return
   }
 
+  proof descend(store, address, index, change)
+  replace_below(edit store, entry.address, outgoing, incoming)
+  spec replaced = store
+  if entry.start == outgoing.start { entry.start = incoming.start }
+  entry.weight += Entry.of_extent(incoming).written() - Entry.of_extent(outgoing).written()
   node.set_entry(edit store.device.edit_block(address), index, entry)
+  proof ascend(old store, replaced, store, address, index, entry, change)
 }
 
 // Removes an extent that's in the tree, and frees the nodes that are no longer needed.
 pub fn Tree.remove(self, edit store: Store, extent: Extent) {
+  spec extents = below((old store).device, @root).extents
+  proved require @is_intact(store) and extents.has(extent)
+  claim @has_changed(old store, store, removing(extent))
+
+  proof removing(extent).keeps_order(extents)
   remove_below(edit store, @root, extent)
 
   top = store.device.block(@root)
@@ -266,18 +352,27 @@ pub fn Tree.remove(self, edit store: Store, extent: Extent) {
 
 // allow(may-not-terminate): each call is one level nearer the leaves.
 fn remove_below(edit store: Store, address: Int, removed: Extent) {
+  proved require Tree { root: address }.is_intact(store)
+  proved require below(store.device, address).extents.has(removed)
+  claim is_applied(old store, store, address, removing(removed))
+
+  proof can_search(store, address)
   current = store.device.block(address)
-  index = node.index_for(current, removed.start)
+  var (index, child) = child_for(current, removed.start)
   if node.level(current) == 0 {
     node.remove(edit store.device.edit_block(address), index, index + 1)
+    proof found_in_leaf(old store, address, index, removed)
+    proof leaf_changed(old store, store, address, index + 1, [], removing(removed))
     return
   }
 
-  var child = node.entry(current, index)
+  proof descend(store, address, index, removing(removed))
   remove_below(edit store, child.address, removed)
+  spec emptied = store
 
   shrunk = store.device.block(child.address)
   if node.count(shrunk) < node.min_entries(store.device.block_size) {
+    proof ascend_to_rebalance(old store, store, address, index, removing(removed))
     rebalance(edit store, address, max(index - 1, 0))
     return
   }
@@ -285,10 +380,18 @@ fn remove_below(edit store: Store, address: Int, removed: Extent) {
   child.start = node.entry(shrunk, 0).start
   child.weight -= Entry.of_extent(removed).written()
   node.set_entry(edit store.device.edit_block(address), index, child)
+  proof ascend(old store, emptied, store, address, index, child, removing(removed))
 }
 
 // Joins the child at an index with the next one, or evens them out if one node can't hold both.
 fn rebalance(edit store: Store, parent: Int, index: Int) {
+  spec count = node_at((old store).device, parent).entries.size
+  proved require is_apart(store, parent) and can_rebalance(store.device, parent, index)
+  claim is_rearranged(old store, store, parent)
+  claim node_at(store.device, parent).level == node_at((old store).device, parent).level
+  claim count - 1 <= node_at(store.device, parent).entries.size <= count
+
+  proof pair_is_apart(store, parent, index)
   left = node.entry(store.device.block(parent), index).address
   right = node.entry(store.device.block(parent), index + 1).address
   left_count = node.count(store.device.block(left))
@@ -298,21 +401,30 @@ fn rebalance(edit store: Store, parent: Int, index: Int) {
     move_head(edit store.device, right, total - left_count, left)
     node.remove(edit store.device.edit_block(parent), index + 1, index + 2)
     store.free_node(right)
-  } else {
-    if left_count < total / 2 {
-      move_head(edit store.device, right, total / 2 - left_count, left)
-    } else {
-      move_tail(edit store.device, left, total / 2, right)
-    }
-
-    refresh(edit store.device, parent, index + 1)
+    refresh(edit store.device, parent, index)
+    proof were_joined(old store, store, parent, index)
+    return
   }
 
+  if left_count < total / 2 {
+    move_head(edit store.device, right, total / 2 - left_count, left)
+  } else {
+    move_tail(edit store.device, left, total / 2, right)
+  }
+
+  refresh(edit store.device, parent, index + 1)
   refresh(edit store.device, parent, index)
+  proof were_evened_out(old store, store, parent, index)
 }
 
 // Moves all of the root's entries down to a new child.
 fn add_level(edit store: Store, root: Int) {
+  spec was = node_at((old store).device, root)
+  proved require is_ready(store, root) and store.space.size() > 0
+  proved require was.entries.size == capacity(store.device.block_size)
+  claim is_rearranged(old store, store, root) and node_at(store.device, root).entries.size == 1
+  claim is_full_child(store.device, root, 0)
+
   level = node.level(store.device.block(root))
   child = store.add_node(level)
   move_tail(edit store.device, root, 0, child)
@@ -321,10 +433,17 @@ fn add_level(edit store: Store, root: Int) {
   edit top = store.device.edit_block(root)
   node.set_level(edit top, level + 1)
   node.insert(edit top, 0, entry)
+  proof level_was_added(old store, store, root, entry)
 }
 
 // Moves the entries of the root's only child up to the root.
 fn remove_level(edit store: Store, root: Int) {
+  spec was = node_at((old store).device, root)
+  proved require is_ready(store, root) and was.level > 0 and was.entries.size == 1
+  claim is_rearranged(old store, store, root)
+  claim 2 <= node_at(store.device, root).entries.size <= capacity(store.device.block_size)
+
+  proof child_is_apart(store, root, 0)
   edit top = store.device.edit_block(root)
   child = node.entry(top, 0).address
   node.remove(edit top, 0, 1)
@@ -332,9 +451,20 @@ fn remove_level(edit store: Store, root: Int) {
 
   move_tail(edit store.device, child, 0, root)
   store.free_node(child)
+  proof level_was_removed(old store, store, root)
 }
 
 fn split_child(edit store: Store, parent: Int, index: Int) {
+  spec was = node_at((old store).device, parent)
+  proved require is_ready(store, parent) and has_room_to_split(store, parent)
+  proved require is_full_child(store.device, parent, index)
+  claim is_rearranged(old store, store, parent) and has_room_to_split(store, parent)
+  claim node_at(store.device, parent).level == was.level
+  claim node_at(store.device, parent).entries.size
+    == was.entries.size + 1
+    <= capacity(store.device.block_size)
+
+  proof child_is_apart(store, parent, index)
   left = node.entry(store.device.block(parent), index).address
   right = store.add_node(node.level(store.device.block(left)))
   move_tail(edit store.device, left, node.count(store.device.block(left)) / 2, right)
@@ -342,10 +472,18 @@ fn split_child(edit store: Store, parent: Int, index: Int) {
   entry = summarize(store.device, right)
   node.insert(edit store.device.edit_block(parent), index + 1, entry)
   refresh(edit store.device, parent, index)
+  proof was_split(old store, store, parent, index, right)
 }
 
 // Moves a node's first few entries to the back of another node.
 fn move_head(edit device: Device, from: Int, moved: Int, to: Int) {
+  spec giver = node_at(old device, from)
+  spec taker = node_at(old device, to)
+  proved require from != to and 0 <= moved <= giver.entries.size
+  claim device.differs_only_at(old device, [from, to])
+  claim node_at(device, from) == giver.with_entries(giver.entries[moved..])
+  claim node_at(device, to) == taker.with_entries(taker.entries + giver.entries[..moved])
+
   entries = node.cut(edit device.edit_block(from), 0, moved)
   edit target = device.edit_block(to)
   node.paste(edit target, node.count(target), entries)
@@ -353,6 +491,13 @@ fn move_head(edit device: Device, from: Int, moved: Int, to: Int) {
 
 // Moves all but the first few of a node's entries to the front of another node.
 fn move_tail(edit device: Device, from: Int, kept: Int, to: Int) {
+  spec giver = node_at(old device, from)
+  spec taker = node_at(old device, to)
+  proved require from != to and 0 <= kept <= giver.entries.size
+  claim device.differs_only_at(old device, [from, to])
+  claim node_at(device, from) == giver.with_entries(giver.entries[..kept])
+  claim node_at(device, to) == taker.with_entries(giver.entries[kept..] + taker.entries)
+
   edit source = device.edit_block(from)
   entries = node.cut(edit source, kept, node.count(source))
   node.paste(edit device.edit_block(to), 0, entries)
@@ -360,8 +505,22 @@ fn move_tail(edit device: Device, from: Int, kept: Int, to: Int) {
 
 // Brings what a node says about one of its children up to date.
 fn refresh(edit device: Device, parent: Int, index: Int) {
+  spec was = node_at(old device, parent)
+  proved require 0 <= index < was.entries.size
+  claim device.differs_only_at(old device, [parent])
+  claim {
+    spec now = node_at(device, parent)
+    now.entries.size == was.entries.size
+      and now == was.with_entries(was.entries.with_item_at(index, now.entries[index]))
+      and is_summary(old device, now.entries[index], was.entries[index].address)
+  }
+
   entry = summarize(device, node.entry(device.block(parent), index).address)
   node.set_entry(edit device.edit_block(parent), index, entry)
 }
 
-fn summarize(device: Device, address: Int) -> Entry { node.summary(device.block(address), address) }
+fn summarize(device: Device, address: Int) -> Entry {
+  claim is_summary(device, result, address)
+
+  node.summary(device.block(address), address)
+}

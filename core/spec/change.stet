@@ -42,7 +42,7 @@ pub spec fn Change.fits(self, extents: [Extent]) -> Bool {
 pub spec fn Change.applied_to(self, extents: [Extent]) -> List<Extent> {
   opaque
 
-  end = rank(extents, @block)
+  end = place_of(extents, @block)
   extents[..max(end - @gone.size, 0)] + @added + extents[end..]
 }
 
@@ -58,32 +58,34 @@ pub spec fn Change.turns(self, before: [Extent], after: [Extent]) -> Bool {
     }
 }
 
-pub spec fn rank(extents: [Extent], block: Int) -> Int {
+pub spec fn place_of(extents: [Extent], block: Int) -> Int {
   extents.count(extent => extent.start <= block)
 }
 
-pub proof fn rank_divides(extents: [Extent], block: Int) {
+pub proof fn place_divides(extents: [Extent], block: Int) {
   require is_ordered(extents)
-  claim every i in 0..extents.size { (extents[i].start <= block) == (i < rank(extents, block)) }
+  claim every i in 0..extents.size {
+    (extents[i].start <= block) == (i < place_of(extents, block))
+  }
 
   if extents.last() is some(last) {
     spec front = extents[..extents.size - 1]
     prove extents == front + [last]
     order_of_join(front, [last])
-    rank_divides(front, block)
+    place_divides(front, block)
   }
 }
 
 pub proof fn Change.splices(self, extents: [Extent]) {
   require is_ordered(extents), @applies_to(extents)
 
-  spec end = rank(extents, @block)
+  spec end = place_of(extents, @block)
   spec start = end - @gone.size
   claim every i in 0..extents.size { (extents[i].start <= @block) == (i < end) }
   claim start >= 0 and extents == extents[..start] + @gone + extents[end..]
   claim @applied_to(extents) == extents[..start] + @added + extents[end..]
 
-  rank_divides(extents, @block)
+  place_divides(extents, @block)
   unfold @applied_to(extents)
   unfold is_ordered(extents)
   if @gone.size > 0 { prove end > 0 and extents[end - 1] == @gone[0] }
@@ -117,8 +119,8 @@ pub proof fn Change.is_local(self, front: [Extent], middle: [Extent], back: [Ext
   claim @applied_to(front + middle + back) == front + @applied_to(middle) + back
 
   @splices(middle)
-  prove rank(front, @block) == front.size and rank(back, @block) == 0
-  prove rank(front + middle + back, @block) == front.size + rank(middle, @block)
+  prove place_of(front, @block) == front.size and place_of(back, @block) == 0
+  prove place_of(front + middle + back, @block) == front.size + place_of(middle, @block)
   unfold @applied_to(front + middle + back)
 }
 
@@ -127,7 +129,7 @@ pub proof fn Change.keeps_order(self, extents: [Extent]) {
   claim is_ordered(@applied_to(extents)) and @turns(extents, @applied_to(extents))
 
   @splices(extents)
-  spec end = rank(extents, @block)
+  spec end = place_of(extents, @block)
   spec front = extents[..end - @gone.size]
   spec back = extents[end..]
   order_of_join(front + @gone, back)
