@@ -57,7 +57,7 @@ internal fn Extent.merge(self, next: Extent) -> Extent? {
 }
 
 // Where an extent keeps one of the file's blocks, and as which kind.
-spec fn home(extent: Extent, block: Int) -> (Int, Kind)? {
+pub spec fn home(extent: Extent, block: Int) -> (Int, Kind)? {
   if extent.start <= block < extent.end {
     (extent.address + block - extent.start, extent.kind)
   } else {

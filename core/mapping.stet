@@ -1,14 +1,34 @@
 // Gives device blocks to a file's blocks, and keeps its extents merged.
 
+part proofs/mapping
+
 import ./device { Device }
-import ./extent { Extent, Kind, Span }
+import ./extent { Extent, Kind, Span, home }
 import ./node
 import ./problem { Problem, Shortage }
+import ./spec/change { adding, removing, replacing }
+import ./spec/extent_list {
+  data_uses, held_blocks, holes, holes_past, home_in, homes_are_used, is_merged, is_ordered,
+  no_extent_is_empty, occupies, ordered_extents_are_apart, same_holes,
+}
+import ./spec/forest { below, extents_per_node, node_at, row_is_kept }
+import ./spec/layout {
+  Slot, extents_of, has_room, inner_uses, is_mapped, is_remapped, is_well_formed, keeps_size,
+  needed_for, set_aside, set_aside_is_enough, slot,
+}
 import ./store { Store }
-import ./tree { Neighbors, Tree }
+import ./tree { Neighbors, Tree, is_reshaped }
 
 // Fails unless there's room to fill every hole in the span.
 pub fn check_room(store: Store, tree: Tree, span: Span) fails Problem {
+  proved require is_mapped(store, tree) and span.start <= span.end
+  claim succeeds == has_room(store, tree, span)
+  claim if fails problem {
+    problem is :no_space(shortage)
+      and shortage.needed == needed_for(store.device, tree, span)
+      and shortage.available == store.available
+  }
+
   held = node.held_blocks(store.device.block(tree.root))
 
   // There's usually room even if it's all a hole, and then the tree needn't be searched.
@@ -21,21 +41,49 @@ pub fn check_room(store: Store, tree: Tree, span: Span) fails Problem {
 }
 
 fn count_holes(device: Device, tree: Tree, span: Span) -> Int {
-  var holes = span.length(), rest = span
+  spec extents = extents_of(device, tree)
+  proved require tree.is_sound(device) and span.start <= span.end
+  claim result == holes(extents, span.start, span.end)
+
+  var total = span.length(), rest = span
   while first_part(device, tree, rest) is some(part) {
-    holes -= part.length()
+    invariant span.start <= rest.start <= rest.end == span.end
+    invariant holes(extents, span.start, span.end)
+      == total - rest.length() + holes(extents, rest.start, span.end)
+
+    proof holes_past(extents, rest.start, part.start, span.end, true)
+    proof holes_past(extents, part.start, part.end, span.end, false)
+    total -= part.length()
     rest.start = part.end
   }
 
-  holes
+  proof holes_past(extents, rest.start, span.end, span.end, true)
+  total
 }
 
 // Returns the first extent that overlaps the span, clipped to it.
 pub fn first_part(device: Device, tree: Tree, span: Span) -> Extent? {
+  spec extents = extents_of(device, tree)
+  proved require tree.is_sound(device) and span.start <= span.end
+  claim every block in span.start..(result?.start else span.end) { home_in(extents, block) is none }
+  claim if result is some(part) {
+    span.start <= part.start
+      and part.end <= span.end
+      and every block in part.start..part.end { home_in(extents, block) == home(part, block) }
+  }
+
   first_overlap(device, tree, span)?.clip(span)
 }
 
 fn first_overlap(device: Device, tree: Tree, span: Span) -> Extent? {
+  spec extents = extents_of(device, tree)
+  proved require tree.is_sound(device) and span.start <= span.end
+  claim every block in span.start..(result?.start else span.end) { home_in(extents, block) is none }
+  claim if result is some(extent) {
+    extents.has(extent) and max(extent.start, span.start) < min(extent.end, span.end)
+  }
+
+  proof ordered_extents_are_apart(extents)
   if span.length() == 0 { return none }
   near = tree.neighbors(device, span.start)
   if near.before is some(before) and before.end > span.start { return before }
@@ -44,18 +92,57 @@ fn first_overlap(device: Device, tree: Tree, span: Span) -> Extent? {
 
 // Makes a span a hole, and frees the blocks that it had.
 pub fn unmap(edit store: Store, tree: Tree, span: Span) {
+  proved require is_mapped(store, tree) and span.start <= span.end
+  claim is_remapped(old store, store, tree) and keeps_size(old store, store, tree)
+  claim every block: Int {
+    slot(store.device, tree, block)
+      == if span.start <= block < span.end { none } else { slot((old store).device, tree, block) }
+  }
+
   var rest = span
   while first_overlap(store.device, tree, rest) is some(extent) {
+    invariant span.start <= rest.start <= rest.end == span.end
+    invariant is_remapped(old store, store, tree) and keeps_size(old store, store, tree)
+    invariant every block: Int {
+      slot(store.device, tree, block)
+        == if span.start <= block < rest.start {
+          none
+        } else {
+          slot((old store).device, tree, block)
+        }
+    }
+
     part = extent.clip(rest) else panic("the extent overlaps the span")
-    cut_out(edit store, tree, extent, part.span())
-    store.space.release(part.run())
-    change_held(edit store, tree, -part.length())
+    free_part(edit store, tree, extent, part)
     rest.start = part.end
   }
 }
 
+fn free_part(edit store: Store, tree: Tree, extent: Extent, part: Extent) {
+  proved require is_mapped(store, tree) and extents_of(store.device, tree).has(extent)
+  proved require is_part_of(part, extent)
+  claim is_remapped(old store, store, tree) and keeps_size(old store, store, tree)
+  claim every block: Int {
+    slot(store.device, tree, block)
+      == if part.start <= block < part.end { none } else { slot((old store).device, tree, block) }
+  }
+
+  cut_out(edit store, tree, extent, part)
+  change_held(edit store, tree, -part.length())
+  store.space.release(part.run())
+  proof slots_follow_homes(old store, store, tree)
+}
+
 // Replaces an extent with whatever lies on each side of a part of it.
-fn cut_out(edit store: Store, tree: Tree, extent: Extent, part: Span) {
+fn cut_out(edit store: Store, tree: Tree, extent: Extent, part: Extent) {
+  spec before = extents_of((old store).device, tree)
+  proved require is_mapped(store, tree) and before.has(extent) and is_part_of(part, extent)
+  claim tree.is_intact(store) and is_reshaped(old store, store, tree.root)
+  claim is_merged(extents_of(store.device, tree))
+  claim differ_by(extents_of(store.device, tree), before, part)
+
+  proof ordered_extents_are_apart(before)
+  proof no_extent_is_empty(before)
   head = extent.clip(Span { start: extent.start, end: part.start })
   tail = extent.clip(Span { start: part.end, end: extent.end })
   if (head else tail) is some(kept) {
@@ -64,7 +151,12 @@ fn cut_out(edit store: Store, tree: Tree, extent: Extent, part: Span) {
     tree.remove(edit store, extent)
   }
 
-  if head is not none and tail is some(second) { tree.insert(edit store, second) }
+  if head is not none and tail is some(second) {
+    proof no_extent_is_empty(extents_of(store.device, tree))
+    tree.insert(edit store, second)
+  }
+
+  proof was_cut(before, extents_of(store.device, tree), extent, part, head, tail)
 }
 
 // A stale extent's blocks still hold whatever the device had there, which must never be read.
@@ -72,13 +164,24 @@ pub data Writable { extent: Extent, is_stale: Bool }
 
 // Makes a written extent of one or more blocks at the front of a span, for which there's room.
 pub fn make_writable(edit store: Store, tree: Tree, span: Span) -> Writable {
+  proved require is_mapped(store, tree) and span.start < span.end and has_room(store, tree, span)
+  claim has_filled(old store, store, tree, span, result.extent) and result.extent.kind is :written
+  claim every block in span.start..result.extent.end {
+    spec was = slot((old store).device, tree, block)
+    if result.is_stale { was?.kind != :written } else { slot(store.device, tree, block) == was }
+  }
+
   near = tree.neighbors(store.device, span.start)
+  proof ordered_extents_are_apart(extents_of(store.device, tree))
   if near.before is some(extent) and extent.clip(span) is some(part) {
+    proof needs_no_room(store, tree, span, extent, part)
     if part.kind is :written { return Writable { extent: part, is_stale: false } }
 
     written = Extent { ..part, kind: :written }
-    cut_out(edit store, tree, extent, part.span())
+    cut_out(edit store, tree, extent, part)
+    proof no_extent_is_empty(extents_of(store.device, tree))
     add_merged(edit store, tree, written, tree.neighbors(store.device, written.start))
+    proof was_filled(old store, store, tree, span, written, false)
     return Writable { extent: written, is_stale: true }
   }
 
@@ -87,29 +190,82 @@ pub fn make_writable(edit store: Store, tree: Tree, span: Span) -> Writable {
 
 // Fills each hole in a span with reserved blocks.
 pub fn reserve(edit store: Store, tree: Tree, span: Span) fails Problem {
+  proved require is_mapped(store, tree) and span.start <= span.end
+  claim succeeds == has_room(old store, tree, span)
+  claim if fails problem { problem is :no_space(_) and identical(store, old store) }
+  claim if succeeds { is_reserved(old store, store, tree, span) }
+
   check_room(store, tree, span)
 
   var rest = span
   while rest.length() > 0 {
+    invariant span.start <= rest.start <= rest.end == span.end and has_room(store, tree, rest)
+    invariant is_reserved(old store, store, tree, Span { start: span.start, end: rest.start })
+
     near = tree.neighbors(store.device, rest.start)
-    part = near.before?.clip(rest) else fill_hole(edit store, tree, rest, :reserved, near)
-    rest.start = part.end
+    proof ordered_extents_are_apart(extents_of(store.device, tree))
+    if near.before is some(extent) and extent.clip(rest) is some(part) {
+      proof needs_no_room(store, tree, rest, extent, part)
+      rest.start = part.end
+    } else {
+      rest.start = fill_hole(edit store, tree, rest, :reserved, near).end
+    }
   }
+}
+
+// Each hole in a span is now reserved, and no other block has changed.
+pub spec fn is_reserved(before: Store, after: Store, tree: Tree, span: Span) -> Bool {
+  is_remapped(before, after, tree) and keeps_size(before, after, tree) and every block: Int {
+    if span.start <= block < span.end and slot(before.device, tree, block) is none {
+      slot(after.device, tree, block)?.kind == :reserved
+    } else {
+      slot(after.device, tree, block) == slot(before.device, tree, block)
+    }
+  }
+}
+
+// The front of a span is now in this extent, there's still room for the rest, and no other block
+// has changed.
+pub spec fn has_filled(before: Store, after: Store, tree: Tree, span: Span, front: Extent) -> Bool {
+  is_remapped(before, after, tree)
+    and keeps_size(before, after, tree)
+    and front.start == span.start
+    and front.end <= span.end
+    and has_room(after, tree, Span { start: front.end, end: span.end })
+    and every block: Int {
+      if front.start <= block < front.end {
+        home_in(extents_of(after.device, tree), block) == home(front, block)
+      } else {
+        slot(after.device, tree, block) == slot(before.device, tree, block)
+      }
+    }
 }
 
 // Gives blocks to as much of the hole at the front of a span as one run of the device can cover.
 fn fill_hole(edit store: Store, tree: Tree, span: Span, kind: Kind, near: Neighbors) -> Extent {
+  spec before = extents_of((old store).device, tree)
+  proved require is_mapped(store, tree) and span.start < span.end and has_room(store, tree, span)
+  proved require near.surround(before, span.start) and (near.before?.end else 0) <= span.start
+  claim has_filled(old store, store, tree, span, result) and result.kind == kind
+  claim every block in span.start..result.end { home_in(before, block) is none }
+
   hole = Span { start: span.start, end: min(span.end, near.after?.start else span.end) }
+  proof hole_has_room(store, tree, span, near, hole)
   run = allocate(edit store, hole, near)
   added = Extent { start: hole.start, end: hole.start + run.length(), address: run.start, kind }
 
   change_held(edit store, tree, added.length())
+  proof no_extent_is_empty(before)
   add_merged(edit store, tree, added, near)
+  proof was_filled(old store, store, tree, span, added, true)
   added
 }
 
 // Prefers the blocks that would let the hole merge with a neighbor.
 fn allocate(edit store: Store, hole: Span, near: Neighbors) -> Span {
+  proved require hole.start < hole.end and store.space.size() > 0
+  claim store.space.has_lost((old store).space, result) and result.length() <= hole.length()
+
   if near.before is some(before) and before.end == hole.start {
     if store.space.take_at(before.run().end, hole.length()) is some(run) { return run }
   }
@@ -124,24 +280,47 @@ fn allocate(edit store: Store, hole: Span, near: Neighbors) -> Span {
 
 // Puts an extent in the hole between two neighbors, merged with each of them if it can be.
 fn add_merged(edit store: Store, tree: Tree, added: Extent, near: Neighbors) {
+  spec extents = extents_of((old store).device, tree)
+  proved require tree.is_intact(store) and tree.has_room_for(store, extents.size)
+  proved require is_merged(extents) and near.surround(extents, added.start)
+  proved require every block in added.start..added.end { home_in(extents, block) is none }
+  claim tree.is_intact(store) and is_reshaped(old store, store, tree.root)
+  claim is_merged(extents_of(store.device, tree))
+  claim differ_by(extents, extents_of(store.device, tree), added)
+
+  proof lies_between(extents, added, near)
   if near.before is some(before) and before.merge(added) is some(joined) {
     if near.after is some(after) and joined.merge(after) is some(all_three) {
       tree.remove(edit store, after)
       tree.replace(edit store, before, all_three)
+      proof was_merged(extents, extents_of(store.device, tree), added, near, all_three)
     } else {
       tree.replace(edit store, before, joined)
+      proof was_merged(extents, extents_of(store.device, tree), added, near, joined)
     }
   } else if near.after is some(after) and added.merge(after) is some(joined) {
     tree.replace(edit store, after, joined)
+    proof was_merged(extents, extents_of(store.device, tree), added, near, joined)
   } else {
     tree.insert(edit store, added)
+    proof was_merged(extents, extents_of(store.device, tree), added, near, added)
   }
 }
 
 // Records that a file has gained or lost blocks.
 fn change_held(edit store: Store, tree: Tree, gain: Int) {
+  spec was = node_at((old store).device, tree.root)
+  spec per_node = extents_per_node((old store).device.block_size)
+  proved require below(store.device, tree.root).uses(tree.root) == 0
+  claim store.device.differs_only_at((old store).device, [tree.root])
+  claim below(store.device, tree.root) == below((old store).device, tree.root)
+  claim node_at(store.device, tree.root) == node.Node { ..was, held_blocks: was.held_blocks + gain }
+  claim store.available + gain + (was.held_blocks + gain) / per_node
+    == (old store).available + was.held_blocks / per_node
+
   edit root = store.device.edit_block(tree.root)
   held = node.held_blocks(root)
   node.set_held_blocks(edit root, held + gain)
   store.recharge(held, held + gain)
+  proof row_is_kept((old store).device, store.device, was.entries, was.level)
 }

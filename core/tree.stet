@@ -20,8 +20,14 @@ pub data Tree { root: Int }
 
 // Its nodes keep the rules, its extents are in order, and no node is free or is in it twice.
 pub spec fn Tree.is_intact(self, store: Store) -> Bool {
-  is_ready(store, @root)
-    and (node_at(store.device, @root).level == 0 or node_at(store.device, @root).entries.size >= 2)
+  @is_sound(store.device) and is_apart(store, @root)
+}
+
+pub spec fn Tree.is_sound(self, device: Device) -> Bool {
+  top = node_at(device, @root)
+  below(device, @root).is_searchable()
+    and top.entries.size <= capacity(device.block_size)
+    and (top.level == 0 or top.entries.size >= 2)
 }
 
 // There are blocks enough, between its own nodes and the free space, for a tree of so many extents.

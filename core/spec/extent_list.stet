@@ -1,12 +1,56 @@
 // Words for claims about a list of extents. Nothing here is built into a program.
 
-import ../extent { Extent }
+import ../extent { Extent, Kind, home }
 
 pub spec fn is_ordered(extents: [Extent]) -> Bool {
   opaque
 
   every j in 0..extents.size {
     every i in 0..j { extents[i].end <= extents[j].start }
+  }
+}
+
+// No two extents of the same kind touch both in the file and on the device.
+pub spec fn is_merged(extents: [Extent]) -> Bool {
+  every a in extents {
+    every b in extents {
+      a.kind != b.kind or a.end != b.start or a.address + (a.end - a.start) != b.address
+    }
+  }
+}
+
+// Where one of a file's blocks is kept, and as which kind. It's none in a hole.
+pub spec fn home_in(extents: [Extent], block: Int) -> (Int, Kind)? {
+  opaque
+
+  claim if result is not none {
+    any extent in extents {
+      extent.start <= block < extent.end and result == home(extent, block)
+    }
+  }
+
+  claim if is_ordered(extents) {
+    every extent in extents {
+      if extent.start <= block < extent.end { result == home(extent, block) }
+    }
+  } by {
+    if is_ordered(extents) { ordered_extents_are_apart(extents) }
+  }
+
+  home(try extents.first_where(extent => extent.start <= block < extent.end), block)
+}
+
+// How many of the blocks from start up to end are holes.
+pub spec fn holes(extents: [Extent], start: Int, end: Int) -> Int {
+  opaque
+
+  decreases end - start
+  claim 0 <= result <= max(end - start, 0)
+
+  if start >= end {
+    0
+  } else {
+    Int(home_in(extents, start) is none) + holes(extents, start + 1, end)
   }
 }
 
@@ -100,4 +144,55 @@ pub proof fn no_extent_is_empty(extents: [Extent]) {
     no_extent_is_empty(extents[..extents.size - 1])
     prove extents == extents[..extents.size - 1] + [extents[extents.size - 1]]
   }
+}
+
+// Passing over blocks that are all holes, or that are none of them holes.
+pub proof fn holes_past(extents: [Extent], start: Int, middle: Int, end: Int, is_hole: Bool) {
+  require start <= middle <= end
+  require every block in start..middle { (home_in(extents, block) is none) == is_hole }
+  decreases middle - start
+  claim holes(extents, start, end)
+    == holes(extents, middle, end) + if is_hole { middle - start } else { 0 }
+
+  if start < middle {
+    unfold holes(extents, start, end)
+    holes_past(extents, start + 1, middle, end, is_hole)
+  }
+}
+
+pub proof fn same_holes(a: [Extent], b: [Extent], start: Int, end: Int) {
+  require every block in start..end { home_in(a, block) == home_in(b, block) }
+  decreases end - start
+  claim holes(a, start, end) == holes(b, start, end)
+
+  unfold holes(a, start, end)
+  unfold holes(b, start, end)
+  if start < end { same_holes(a, b, start + 1, end) }
+}
+
+// A block's home is among the blocks that the extents occupy, and is twice if it's shared.
+pub proof fn homes_are_used(extents: [Extent], block: Int, other: Int) {
+  claim if home_in(extents, block) is some(place) {
+    0 <= place.0 < 1 << 56
+      and data_uses(extents, place.0)
+        >= 1
+          + Int(other != block and home_in(extents, other) is some(second) and second.0 == place.0)
+  }
+
+  if home_in(extents, block) is some(place) { homes_are_counted(extents, block, other, place.0) }
+}
+
+proof fn homes_are_counted(extents: [Extent], block: Int, other: Int, address: Int) {
+  claim data_uses(extents, address)
+    >= Int(any extent in extents { keeps(extent, block, address) })
+      + Int(other != block and any extent in extents { keeps(extent, other, address) })
+
+  if extents.last() is some(last) {
+    homes_are_counted(extents[..extents.size - 1], block, other, address)
+    prove extents == extents[..extents.size - 1] + [last]
+  }
+}
+
+spec fn keeps(extent: Extent, block: Int, address: Int) -> Bool {
+  extent.start <= block < extent.end and extent.address + block - extent.start == address
 }

@@ -1,0 +1,89 @@
+// What a file occupies on a device, and the rules that it keeps there. Nothing here is built into a
+// program.
+
+import ../device { Device }
+import ../extent { Extent, Kind, Span }
+import ../store { Store }
+import ../tree { Tree }
+import ./extent_list { data_uses, held_blocks, holes, home_in, is_merged, no_extent_is_empty }
+import ./forest { below, extents_per_node, node_at, nodes_are_few }
+
+pub spec fn extents_of(device: Device, tree: Tree) -> List<Extent> {
+  below(device, tree.root).extents
+}
+
+// One of a file's blocks that isn't a hole, with the bytes that the device has there.
+pub spec data Slot { address: Int, kind: Kind, bytes: List<u8> }
+
+pub spec fn slot(device: Device, tree: Tree, block: Int) -> Slot? {
+  (address, kind) = try home_in(extents_of(device, tree), block)
+  Slot { address, kind, bytes: device.contents(address) }
+}
+
+// How many times a file uses one of the device's blocks, for data or for a node below its root.
+pub spec fn inner_uses(device: Device, tree: Tree, address: Int) -> Int {
+  below(device, tree.root).uses(address) + data_uses(extents_of(device, tree), address)
+}
+
+// The blocks that a file's tree could still need, beyond those that it has.
+pub spec fn set_aside(device: Device, tree: Tree) -> Int {
+  held_blocks(extents_of(device, tree)) / extents_per_node(device.block_size)
+    - below(device, tree.root).nodes.size
+}
+
+// The available blocks that it takes to fill the holes in a span.
+pub spec fn needed_for(device: Device, tree: Tree, span: Span) -> Int {
+  held = held_blocks(extents_of(device, tree))
+  added = holes(extents_of(device, tree), span.start, span.end)
+  per_node = extents_per_node(device.block_size)
+  added + (held + added) / per_node - held / per_node
+}
+
+pub spec fn has_room(store: Store, tree: Tree, span: Span) -> Bool {
+  needed_for(store.device, tree, span) <= store.available
+}
+
+pub spec fn is_well_formed(device: Device, tree: Tree) -> Bool {
+  tree.is_sound(device)
+    and is_merged(extents_of(device, tree))
+    and node_at(device, tree.root).held_blocks == held_blocks(extents_of(device, tree))
+}
+
+// It also uses no block twice and none that's free, and the blocks set aside for it are free.
+pub spec fn is_mapped(store: Store, tree: Tree) -> Bool {
+  is_well_formed(store.device, tree)
+    and 0 <= store.available <= store.space.size() - set_aside(store.device, tree)
+    and every address: Int {
+      inner_uses(store.device, tree, address) + Int(address == tree.root) + store.free(address) <= 1
+    }
+}
+
+// A file has only traded blocks with the free space, and has written to no others.
+pub spec fn is_remapped(before: Store, after: Store, tree: Tree) -> Bool {
+  is_mapped(after, tree)
+    and after.device.is_like(before.device)
+    and after.space.size() - after.available - set_aside(after.device, tree)
+      == before.space.size() - before.available - set_aside(before.device, tree)
+    and (every address: Int {
+      inner_uses(after.device, tree, address) + after.free(address)
+        == inner_uses(before.device, tree, address) + before.free(address)
+    })
+    and every address: Int {
+      address == tree.root
+        or inner_uses(before.device, tree, address) + before.free(address) > 0
+        or after.device.contents(address) == before.device.contents(address)
+    }
+}
+
+pub spec fn keeps_size(before: Store, after: Store, tree: Tree) -> Bool {
+  node_at(after.device, tree.root).file_size == node_at(before.device, tree.root).file_size
+}
+
+// A tree never has more nodes than its file is charged for.
+pub proof fn set_aside_is_enough(device: Device, tree: Tree) {
+  require below(device, tree.root).is_sound
+  claim set_aside(device, tree) >= 0 and held_blocks(extents_of(device, tree)) >= 0
+
+  nodes_are_few(device, node_at(device, tree.root).entries, node_at(device, tree.root).level)
+  no_extent_is_empty(extents_of(device, tree))
+}
