@@ -23,7 +23,7 @@ pub fn add(edit store: Store, size: Int) -> Int fails Problem {
   mapping.check_room(store, catalog.tree, slot)
 
   address = mapping.make_writable(edit store, catalog.tree, slot).extent.address
-  catalog.grow_to_cover(edit store.device, range)
+  catalog.grow_to_cover(edit store, range)
   edit root = store.device.edit_block(address)
   node.format(edit root, 0)
   node.set_file_size(edit root, size)

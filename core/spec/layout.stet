@@ -5,8 +5,10 @@ import ../device { Device }
 import ../extent { Extent, Kind, Span }
 import ../store { Store }
 import ../tree { Tree }
-import ./extent_list { data_uses, held_blocks, holes, home_in, is_merged, no_extent_is_empty }
-import ./forest { below, extents_per_node, node_at, nodes_are_few }
+import ./extent_list {
+  data_uses, held_blocks, holes, home_in, homes_are_used, is_merged, no_extent_is_empty,
+}
+import ./forest { below, extents_per_node, node_at, nodes_are_few, row_is_kept }
 
 pub spec fn extents_of(device: Device, tree: Tree) -> List<Extent> {
   below(device, tree.root).extents
@@ -79,6 +81,12 @@ pub spec fn keeps_size(before: Store, after: Store, tree: Tree) -> Bool {
   node_at(after.device, tree.root).file_size == node_at(before.device, tree.root).file_size
 }
 
+pub spec fn has_same_blocks(before: Store, after: Store, tree: Tree) -> Bool {
+  is_remapped(before, after, tree) and every block: Int {
+    slot(after.device, tree, block) == slot(before.device, tree, block)
+  }
+}
+
 // A tree never has more nodes than its file is charged for.
 pub proof fn set_aside_is_enough(device: Device, tree: Tree) {
   require below(device, tree.root).is_sound
@@ -86,4 +94,58 @@ pub proof fn set_aside_is_enough(device: Device, tree: Tree) {
 
   nodes_are_few(device, node_at(device, tree.root).entries, node_at(device, tree.root).level)
   no_extent_is_empty(extents_of(device, tree))
+}
+
+// A file depends on no blocks but its own.
+pub proof fn file_is_kept(before: Device, after: Device, tree: Tree) {
+  spec was = node_at(before, tree.root)
+  spec now = node_at(after, tree.root)
+
+  require after.is_like(before), now.level == was.level, now.entries == was.entries
+  require every address: Int {
+    inner_uses(before, tree, address) == 0 or after.contents(address) == before.contents(address)
+  }
+
+  claim below(after, tree.root) == below(before, tree.root)
+  claim every block: Int { slot(after, tree, block) == slot(before, tree, block) }
+
+  row_is_kept(before, after, was.entries, was.level)
+  prove every block: Int { slot(after, tree, block) == slot(before, tree, block) } by {
+    homes_are_used(extents_of(before, tree), block, block)
+  }
+}
+
+// Nothing has changed but the bytes in one of the device's blocks.
+pub spec fn is_overwritten(before: Store, after: Store, address: Int) -> Bool {
+  after.device.differs_only_at(before.device, [address])
+    and identical(after.space, before.space)
+    and after.available == before.available
+}
+
+// Writing to one of a file's blocks changes none of its others, and nothing about its tree.
+pub proof fn data_was_written(before: Store, after: Store, tree: Tree, block: Int) {
+  spec extents = extents_of(before.device, tree)
+
+  require is_mapped(before, tree)
+  require home_in(extents, block) is some(place) and is_overwritten(before, after, place.0)
+
+  claim is_remapped(before, after, tree) and keeps_size(before, after, tree)
+  claim below(after.device, tree.root) == below(before.device, tree.root)
+  claim every other: Int {
+    other == block or slot(after.device, tree, other) == slot(before.device, tree, other)
+  }
+
+  homes_are_used(extents, block, block)
+  prove after.device.contents(tree.root) == before.device.contents(tree.root)
+  row_is_kept(
+    before.device,
+    after.device,
+    node_at(before.device, tree.root).entries,
+    node_at(before.device, tree.root).level,
+  )
+  prove every other: Int {
+    other == block or slot(after.device, tree, other) == slot(before.device, tree, other)
+  } by {
+    homes_are_used(extents, block, other)
+  }
 }
