@@ -26,7 +26,7 @@ proof fn find_byte(file: File, device: Device, offset: Int) {
   unfold file.byte_at(device, offset)
 }
 
-proof fn same_bytes(file: File, before: Device, after: Device) {
+pub proof fn same_bytes(file: File, before: Device, after: Device) {
   require after.is_like(before)
   require every block: Int {
     file.block_bytes(after, block) == file.block_bytes(before, block)

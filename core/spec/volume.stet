@@ -1,0 +1,393 @@
+// The rules that a whole volume keeps. Nothing here is built into a program.
+
+import ../catalog { catalog }
+import ../device { Device, max_size }
+import ../file { File, same_bytes }
+import ../store { Store, first_block }
+import ../tree { Tree }
+import ./extent_list { home_in, homes_are_used }
+import ./forest { below, node_at, nodes_are_few, row_is_kept }
+import ./layout {
+  extents_of, file_is_kept, inner_uses, is_mapped, is_remapped, is_well_formed, set_aside,
+  set_aside_is_enough, slot,
+}
+
+// No extent reaches past this block, so every file has a lower number.
+pub const number_limit = 1 << 56
+
+pub spec fn is_valid(store: Store) -> Bool { is_valid_up_to(store, number_limit) }
+
+// The rules, for a volume that had only the files with numbers below `count`.
+pub spec fn is_valid_up_to(store: Store, count: Int) -> Bool {
+  device = store.device
+  is_good_catalog(device)
+    and (every number in 0..count { is_good_file(device, number) })
+    // Each block is free, or else is used exactly once.
+    and (every address: Int {
+      Int(address == first_block)
+          + inner_uses(device, catalog.tree, address)
+          + total_uses(device, count, address)
+          + store.free(address)
+        == Int(0 <= address < device.block_count)
+    })
+    // The free blocks are those that are available, and those that are set aside.
+    and store.available >= 0
+    and store.space.size()
+      == store.available + set_aside(device, catalog.tree) + total_set_aside(device, count)
+}
+
+pub spec fn is_good_catalog(device: Device) -> Bool {
+  is_well_formed(device, catalog.tree)
+    and next_number(device) * device.block_size == catalog.length(device)
+    and 0 <= catalog.length(device) <= max_size
+    and every number: Int {
+      file_at(device, number) is none or 0 <= number < next_number(device)
+    }
+}
+
+pub spec fn is_good_file(device: Device, number: Int) -> Bool {
+  file = file_at(device, number) else return true
+  catalog.kind_at(device, number) == :written
+    and is_well_formed(device, file.tree)
+    and file.ends_cleanly(device)
+}
+
+pub spec fn next_number(device: Device) -> Int { catalog.length(device) / device.block_size }
+
+pub spec fn file_at(device: Device, number: Int) -> File? {
+  (root, _) = try home_in(extents_of(device, catalog.tree), number)
+  File { tree: Tree { root } }
+}
+
+// A file has the same size, extents and bytes on both devices, or is on neither.
+pub spec fn is_same_file(before: Device, after: Device, number: Int) -> Bool {
+  home_in(extents_of(after, catalog.tree), number)
+      == home_in(extents_of(before, catalog.tree), number)
+    and if file_at(before, number) is some(file) {
+      node_at(after, file.tree.root) == node_at(before, file.tree.root)
+        and below(after, file.tree.root) == below(before, file.tree.root)
+        and every offset: Int { file.byte_at(after, offset) == file.byte_at(before, offset) }
+    }
+}
+
+pub spec fn keeps_others(before: Device, after: Device, number: Int) -> Bool {
+  after.is_like(before)
+    and every other: Int { other == number or is_same_file(before, after, other) }
+}
+
+pub spec fn uses_by(device: Device, number: Int, address: Int) -> Int {
+  if file_at(device, number) is some(file) { inner_uses(device, file.tree, address) } else { 0 }
+}
+
+pub spec fn set_aside_by(device: Device, number: Int) -> Int {
+  if file_at(device, number) is some(file) { set_aside(device, file.tree) } else { 0 }
+}
+
+pub spec fn total_uses(device: Device, count: Int, address: Int) -> Int {
+  opaque
+
+  claim result >= 0
+
+  if count <= 0 {
+    0
+  } else {
+    total_uses(device, count - 1, address) + uses_by(device, count - 1, address)
+  }
+}
+
+pub spec fn total_set_aside(device: Device, count: Int) -> Int {
+  opaque
+
+  if count <= 0 {
+    0
+  } else {
+    total_set_aside(device, count - 1) + set_aside_by(device, count - 1)
+  }
+}
+
+proof fn uses_are_counted(device: Device, count: Int, a: Int, b: Int, address: Int) {
+  decreases max(count, 0)
+  claim total_uses(device, count, address)
+    >= (if 0 <= a < count { uses_by(device, a, address) } else { 0 })
+      + (if 0 <= b < count and b != a { uses_by(device, b, address) } else { 0 })
+
+  unfold total_uses(device, count, address)
+  if count > 0 { uses_are_counted(device, count - 1, a, b, address) }
+}
+
+proof fn set_aside_is_counted(device: Device, count: Int, number: Int) {
+  require every other in 0..count { is_good_file(device, other) }
+  decreases max(count, 0)
+  claim total_set_aside(device, count)
+    >= if 0 <= number < count { set_aside_by(device, number) } else { 0 }
+
+  unfold total_set_aside(device, count)
+  if count > 0 {
+    set_aside_is_counted(device, count - 1, number)
+    prove is_good_file(device, count - 1)
+    if file_at(device, count - 1) is some(file) { set_aside_is_enough(device, file.tree) }
+  }
+}
+
+proof fn totals_differ_by_one(
+  before: Device,
+  after: Device,
+  count: Int,
+  number: Int,
+  address: Int,
+) {
+  require keeps_others(before, after, number), count <= number_limit
+  decreases max(count, 0)
+  claim total_uses(after, count, address) - total_uses(before, count, address)
+    == if 0 <= number < count {
+      uses_by(after, number, address) - uses_by(before, number, address)
+    } else {
+      0
+    }
+
+  claim total_set_aside(after, count) - total_set_aside(before, count)
+    == if 0 <= number < count {
+      set_aside_by(after, number) - set_aside_by(before, number)
+    } else {
+      0
+    }
+
+  unfold total_uses(after, count, address)
+  unfold total_uses(before, count, address)
+  unfold total_set_aside(after, count)
+  unfold total_set_aside(before, count)
+  if count > 0 {
+    totals_differ_by_one(before, after, count - 1, number, address)
+    prove count - 1 == number or is_same_file(before, after, count - 1)
+  }
+}
+
+pub proof fn catalog_is_mapped(store: Store) {
+  require is_valid(store)
+  claim is_mapped(store, catalog.tree)
+
+  set_aside_is_counted(store.device, number_limit, -1)
+}
+
+pub proof fn file_is_valid(store: Store, number: Int, file: File) {
+  require is_valid(store), file_at(store.device, number) == file
+  claim 0 <= number < number_limit and file.is_valid(store)
+
+  prove 0 <= number < number_limit and is_good_file(store.device, number)
+
+  set_aside_is_counted(store.device, number_limit, number)
+  set_aside_is_enough(store.device, catalog.tree)
+  homes_are_used(extents_of(store.device, catalog.tree), number, number)
+  prove every address: Int {
+    inner_uses(store.device, file.tree, address)
+        + Int(address == file.tree.root)
+        + store.free(address)
+      <= 1
+  } by {
+    uses_are_counted(store.device, number_limit, number, number, address)
+  }
+}
+
+// A file is unchanged if none of its blocks is.
+proof fn is_untouched(before: Device, after: Device, number: Int) {
+  require after.is_like(before)
+  require home_in(extents_of(after, catalog.tree), number)
+    == home_in(extents_of(before, catalog.tree), number)
+  require if file_at(before, number) is some(file) {
+    after.contents(file.tree.root) == before.contents(file.tree.root)
+  }
+
+  require every address: Int {
+    uses_by(before, number, address) == 0 or after.contents(address) == before.contents(address)
+  }
+
+  claim is_same_file(before, after, number)
+
+  if file_at(before, number) is some(file) {
+    file_is_kept(before, after, file.tree)
+    same_bytes(file, before, after)
+  }
+}
+
+proof fn stays_good(before: Device, after: Device, number: Int) {
+  require after.is_like(before), is_same_file(before, after, number), is_good_file(before, number)
+  claim is_good_file(after, number)
+}
+
+// The volume is valid again if the books balance for the one file that changed, and for the
+// catalog.
+proof fn stays_valid(before: Store, after: Store, number: Int) {
+  require is_valid(before),
+    0 <= number < number_limit,
+    keeps_others(before.device, after.device, number)
+  require is_good_catalog(after.device), is_good_file(after.device, number), after.available >= 0
+  require every address: Int {
+    inner_uses(after.device, catalog.tree, address)
+        + uses_by(after.device, number, address)
+        + after.free(address)
+      == inner_uses(before.device, catalog.tree, address)
+        + uses_by(before.device, number, address)
+        + before.free(address)
+  }
+
+  require after.space.size()
+      - after.available
+      - set_aside(after.device, catalog.tree)
+      - set_aside_by(after.device, number)
+    == before.space.size()
+      - before.available
+      - set_aside(before.device, catalog.tree)
+      - set_aside_by(before.device, number)
+  claim is_valid(after)
+
+  prove every other in 0..number_limit { is_good_file(after.device, other) } by {
+    if other != number { stays_good(before.device, after.device, other) }
+  }
+
+  totals_differ_by_one(before.device, after.device, number_limit, number, 0)
+  prove every address: Int {
+    total_uses(after.device, number_limit, address)
+        - total_uses(before.device, number_limit, address)
+      == uses_by(after.device, number, address) - uses_by(before.device, number, address)
+  } by {
+    totals_differ_by_one(before.device, after.device, number_limit, number, address)
+  }
+}
+
+proof fn catalog_is_untouched(before: Store, after: Store, number: Int, file: File) {
+  spec top = node_at(before.device, first_block)
+
+  require is_valid(before), file_at(before.device, number) == file, 0 <= number < number_limit
+  require is_remapped(before, after, file.tree)
+
+  claim node_at(after.device, first_block) == top
+  claim below(after.device, first_block) == below(before.device, first_block)
+
+  homes_are_used(extents_of(before.device, catalog.tree), number, number)
+  prove every address: Int {
+    below(before.device, first_block).uses(address) + Int(address == first_block) == 0
+      or after.device.contents(address) == before.device.contents(address)
+  } by {
+    uses_are_counted(before.device, number_limit, number, number, address)
+  }
+
+  row_is_kept(before.device, after.device, top.entries, top.level)
+}
+
+proof fn other_file_is_untouched(before: Store, after: Store, number: Int, file: File, other: Int) {
+  require is_valid(before), file_at(before.device, number) == file, 0 <= number < number_limit
+  require is_remapped(before, after, file.tree), other != number
+  require below(after.device, first_block) == below(before.device, first_block)
+  claim is_same_file(before.device, after.device, other)
+
+  if file_at(before.device, other) is some(second) {
+    prove 0 <= other < number_limit
+    homes_are_used(extents_of(before.device, catalog.tree), number, other)
+    homes_are_used(extents_of(before.device, catalog.tree), other, number)
+    uses_are_counted(before.device, number_limit, number, other, second.tree.root)
+    prove every address: Int {
+      uses_by(before.device, other, address) == 0
+        or after.device.contents(address) == before.device.contents(address)
+    } by {
+      uses_are_counted(before.device, number_limit, number, other, address)
+    }
+  }
+
+  is_untouched(before.device, after.device, other)
+}
+
+pub proof fn file_was_edited(before: Store, after: Store, number: Int, file: File) {
+  require is_valid(before), file_at(before.device, number) == file, file.is_edited(before, after)
+  claim is_valid(after) and keeps_others(before.device, after.device, number)
+  claim file_at(after.device, number) == file
+    and next_number(after.device) == next_number(before.device)
+
+  prove 0 <= number < number_limit and is_good_file(before.device, number)
+
+  catalog_is_untouched(before, after, number, file)
+  prove every other: Int {
+    other == number or is_same_file(before.device, after.device, other)
+  } by {
+    if other != number { other_file_is_untouched(before, after, number, file, other) }
+  }
+
+  stays_valid(before, after, number)
+}
+
+// There's no such file, or it has nothing but its root.
+pub spec fn is_bare(device: Device, number: Int) -> Bool {
+  file = file_at(device, number) else return true
+  below(device, file.tree.root).extents.size == 0 and below(device, file.tree.root).nodes.size == 0
+}
+
+pub proof fn empty_file_is_bare(device: Device, number: Int, file: File) {
+  require file_at(device, number) == file, is_good_file(device, number), file.length(device) == 0
+  claim is_bare(device, number)
+
+  spec extents = extents_of(device, file.tree)
+  if extents.size > 0 { prove file.kind_at(device, extents[0].start) is not none }
+  nodes_are_few(
+    device,
+    node_at(device, file.tree.root).entries,
+    node_at(device, file.tree.root).level,
+  )
+}
+
+// A bare file has been added to the catalog, or taken out of it.
+pub proof fn catalog_was_edited(before: Store, after: Store, number: Int) {
+  require is_valid(before), 0 <= number < number_limit, is_remapped(before, after, catalog.tree)
+  require every other: Int {
+    other == number
+      or slot(after.device, catalog.tree, other) == slot(before.device, catalog.tree, other)
+  }
+
+  require is_bare(before.device, number), is_bare(after.device, number)
+  require is_good_catalog(after.device), is_good_file(after.device, number)
+  claim is_valid(after) and keeps_others(before.device, after.device, number)
+
+  prove every other: Int {
+    other == number or is_same_file(before.device, after.device, other)
+  } by {
+    if other != number {
+      prove slot(after.device, catalog.tree, other) == slot(before.device, catalog.tree, other)
+      prove file_at(before.device, other) is none or 0 <= other < number_limit
+      prove every address: Int {
+        uses_by(before.device, other, address) == 0
+          or after.device.contents(address) == before.device.contents(address)
+      } by {
+        uses_are_counted(before.device, number_limit, other, other, address)
+      }
+
+      is_untouched(before.device, after.device, other)
+    }
+  }
+
+  stays_valid(before, after, number)
+}
+
+// Passing over numbers that no file has.
+pub proof fn skips_gap(store: Store, from: Int, to: Int) {
+  require is_valid_up_to(store, from), 0 <= from <= to
+  require every number in from..to { file_at(store.device, number) is none }
+  decreases to - from
+  claim is_valid_up_to(store, to)
+
+  if from < to {
+    skips_gap(store, from, to - 1)
+    counts_one_more(store.device, to - 1)
+  }
+}
+
+pub proof fn counts_one_more(device: Device, count: Int) {
+  require count >= 0
+  claim total_set_aside(device, count + 1)
+    == total_set_aside(device, count) + set_aside_by(device, count)
+  claim every address: Int {
+    total_uses(device, count + 1, address)
+      == total_uses(device, count, address) + uses_by(device, count, address)
+  } by {
+    unfold total_uses(device, count + 1, address)
+  }
+
+  unfold total_set_aside(device, count + 1)
+}
