@@ -12,6 +12,12 @@ import ./core/file { File }
 import ./core/load { load }
 import ./core/problem
 import ./core/range { Range }
+import ./core/spec/extent_list {
+  held_blocks, holes, home_in, is_merged, is_ordered, written_blocks,
+}
+import ./core/spec/forest { extents_per_node }
+import ./core/spec/layout { extents_of, has_room, set_aside_is_enough }
+import ./core/spec/volume { file_at, file_was_edited, is_valid, keeps_others, next_number }
 import ./core/store { Store }
 
 pub type Device = device.Device
@@ -30,12 +36,11 @@ pub type FileId = distinct Int
 
 // A device, and the files on it.
 pub type Volume { store: Store }
+  claim is_valid(@store)
 
 // Makes a volume with no files, whatever the device held. It takes one block.
 pub fn Volume.format(take blank: Device) -> Volume fails Problem {
-  var store = Store(blank)
-  catalog.format(edit store.device)
-  Volume { store }
+  Volume { store: catalog.format(blank) }
 }
 
 // Finds the files on a device that was formatted before. It reads and checks every tree.
@@ -64,7 +69,9 @@ pub fn Volume.delete(edit self, id: FileId) fails Problem { catalog.remove(edit 
 
 // Growing a file adds a hole. Shrinking it frees the blocks that are wholly past its new end.
 pub fn Volume.resize(edit self, id: FileId, size: Int) fails Problem {
-  @find(id).resize(edit @store, checked_range(0, size).end)
+  file = @find(id)
+  file.resize(edit @store, checked_range(0, size).end)
+  proof file_was_edited(old @store, @store, Int(id), file)
 }
 
 // Lists the files, oldest first.
@@ -101,20 +108,26 @@ pub fn Volume.read_into(self, id: FileId, offset: Int, edit buffer: [u8]) -> Int
 // Writes all of the bytes or none, and grows the file if they go past its end. Only the holes that
 // it fills need space.
 pub fn Volume.write(edit self, id: FileId, offset: Int, bytes: [u8]) fails Problem {
-  @find(id).write(edit @store, checked_range(offset, bytes.size), bytes)
+  file = @find(id)
+  file.write(edit @store, checked_range(offset, bytes.size), bytes)
+  proof file_was_edited(old @store, @store, Int(id), file)
 }
 
 // Gives blocks to every hole that a range touches, so that no write to it can fail for lack of
 // space. They still read as zeros, and what was already written stays. It grows the file as `write`
 // does.
 pub fn Volume.reserve(edit self, id: FileId, offset: Int, length: Int) fails Problem {
-  @find(id).reserve(edit @store, checked_range(offset, length))
+  file = @find(id)
+  file.reserve(edit @store, checked_range(offset, length))
+  proof file_was_edited(old @store, @store, Int(id), file)
 }
 
 // Makes a range read as zeros, and frees exactly the blocks that lie wholly inside it. It never
 // changes the file's size, and never needs space.
 pub fn Volume.punch(edit self, id: FileId, offset: Int, length: Int) fails Problem {
-  @find(id).punch(edit @store, checked_range(offset, length))
+  file = @find(id)
+  file.punch(edit @store, checked_range(offset, length))
+  proof file_was_edited(old @store, @store, Int(id), file)
 }
 
 // Returns the first offset, at or after this one, that's in a written block, or none if the file
@@ -129,7 +142,7 @@ pub fn Volume.next_hole(self, id: FileId, offset: Int) -> Int? fails Problem {
   @find(id).next_hole(@store.device, checked_range(offset, 0).start)
 }
 
-fn Volume.find(self, id: FileId) -> File fails Problem { catalog.find(@store.device, Int(id)) }
+fn Volume.find(self, id: FileId) -> File fails Problem { catalog.find(@store, Int(id)) }
 
 fn checked_range(offset: Int, length: Int) -> Range fails Problem {
   Range.checked(offset, length) else fail :out_of_range

@@ -1,48 +1,210 @@
 // The list of a device's files. It's a sparse file itself, whose block n is the root of file n.
 // It only grows, so the number of a deleted file is never used again.
 
-import ./device { Device }
+import ./device { Device, max_size }
 import ./extent { Span }
-import ./file { File }
+import ./file { File, is_all_zeros }
 import ./mapping
-import ./node
+import ./node { Node }
 import ./problem { Problem }
 import ./range { Range }
+import ./spec/extent_list { home_in, ordered_extents_are_apart, short_list_is_ordered }
+import ./spec/forest { below, node_at, row_of_none }
+import ./spec/layout { data_was_written, extents_of, has_room, is_well_formed }
+import ./spec/volume {
+  catalog_is_mapped, catalog_was_edited, empty_file_is_bare, file_at, file_is_valid,
+  file_was_edited, is_bare, is_good_catalog, is_good_file, is_valid, is_valid_up_to, keeps_others,
+  next_number, number_limit, skips_gap,
+}
 import ./store { Store, first_block }
 import ./tree { Tree }
 
 pub const catalog = File { tree: Tree { root: first_block } }
 
-pub fn format(edit device: Device) { node.format(edit device.edit_block(first_block), 0) }
+pub fn format(take blank: Device) -> Store fails Problem {
+  claim succeeds == (blank.block_count > 0)
+  claim if succeeds {
+    is_valid(result) and every number: Int { file_at(result.device, number) is none }
+  }
+
+  var store = Store(blank)
+  node.format(edit store.device.edit_block(first_block), 0)
+  proof is_empty(store.device, catalog)
+  proof unfold volume.total_set_aside(store.device, 0)
+  prove every address: Int { volume.total_uses(store.device, 0, address) == 0 }
+  proof skips_gap(store, 0, number_limit)
+  store
+}
+
+// The catalog can take another file.
+pub spec fn has_room_for_file(store: Store) -> Bool {
+  number = next_number(store.device)
+  0 <= number < max_size / store.device.block_size
+    and has_room(store, catalog.tree, Span { start: number, end: number + 1 })
+}
 
 // Adds a file that's all a hole, and returns its number.
 pub fn add(edit store: Store, size: Int) -> Int fails Problem {
+  proved require is_valid(store) and 0 <= size <= max_size
+  claim succeeds == has_room_for_file(old store)
+  claim if fails { identical(store, old store) }
+  claim if succeeds {
+    is_valid(store)
+      and keeps_others((old store).device, store.device, result)
+      and result == next_number((old store).device) == next_number(store.device) - 1
+      and file_at(store.device, result) is some(file)
+      and file.length(store.device) == size
+      and is_all_zeros(file, store.device)
+  }
+
+  proof catalog_is_mapped(store)
   block_size = store.device.block_size
   range = Range.checked(catalog.size(store.device), block_size) else fail :out_of_range
   slot = range.touched_blocks(block_size)
+  prove slot.start == next_number(store.device) and slot.end == slot.start + 1
   mapping.check_room(store, catalog.tree, slot)
 
   address = mapping.make_writable(edit store, catalog.tree, slot).extent.address
   catalog.grow_to_cover(edit store, range)
-  edit root = store.device.edit_block(address)
+  spec grown = store
+  prove home_in(extents_of(store.device, catalog.tree), slot.start) == (address, :written)
+  format_root(edit store.device, address, size)
+  proof data_was_written(grown, store, catalog.tree, slot.start)
+  proof is_empty(store.device, File { tree: Tree { root: address } })
+  proof was_added(old store, store, slot.start)
+  slot.start
+}
+
+fn format_root(edit device: Device, address: Int, size: Int) {
+  claim device.differs_only_at(old device, [address])
+  claim node_at(device, address) == Node { level: 0, file_size: size, held_blocks: 0, entries: [] }
+
+  edit root = device.edit_block(address)
   node.format(edit root, 0)
   node.set_file_size(edit root, size)
-  slot.start
 }
 
 // Frees a file's blocks, its tree and its root.
 pub fn remove(edit store: Store, number: Int) fails Problem {
-  find(store.device, number).resize(edit store, 0)
+  proved require is_valid(store)
+  claim succeeds == (file_at((old store).device, number) is not none)
+  claim if fails problem { problem is :no_such_file and identical(store, old store) }
+  claim is_valid(store) and keeps_others((old store).device, store.device, number)
+  claim file_at(store.device, number) is none
+    and next_number(store.device) == next_number((old store).device)
+
+  file = find(store, number)
+  file.resize(edit store, 0)
+  proof file_was_edited(old store, store, number, file)
+  proof empty_file_is_bare(store.device, number, file)
+  proof catalog_is_mapped(store)
+  spec emptied = store
   mapping.unmap(edit store, catalog.tree, Span { start: number, end: number + 1 })
+  proof was_removed(emptied, store, number)
 }
 
-pub fn find(device: Device, number: Int) -> File fails Problem {
-  extent = catalog.tree.neighbors(device, number).before else fail :no_such_file
+pub fn find(store: Store, number: Int) -> File fails Problem {
+  proved require is_valid(store)
+  claim if succeeds {
+    file_at(store.device, number) == result
+      and result.is_valid(store)
+      and 0 <= number < number_limit
+  }
+
+  claim if fails problem {
+    problem is :no_such_file and file_at(store.device, number) is none
+  }
+
+  proof ordered_extents_are_apart(extents_of(store.device, catalog.tree))
+  extent = catalog.tree.neighbors(store.device, number).before else fail :no_such_file
   if number >= extent.end { fail :no_such_file }
-  File { tree: Tree { root: extent.address_of(number) } }
+  file = File { tree: Tree { root: extent.address_of(number) } }
+  proof file_is_valid(store, number, file)
+  file
 }
 
 pub fn numbers(device: Device) -> List<Int> {
-  catalog.tree.extents(device)
-    .flat_map(extent => List.filled_by(extent.length(), i => extent.start + i))
+  proved require is_good_catalog(device)
+  claim every number: Int { result.has(number) == (file_at(device, number) is not none) }
+
+  var found = List<Int>()
+  extents = catalog.tree.extents(device)
+  for index, extent in extents {
+    invariant every number: Int {
+      found.has(number) == any earlier in extents[..index] { earlier.start <= number < earlier.end }
+    }
+
+    spec before = found
+    for number in extent.start..extent.end {
+      invariant every other: Int {
+        found.has(other) == (before.has(other) or extent.start <= other < number)
+      }
+
+      found.push(number)
+    }
+  }
+
+  found
+}
+
+// A root with no entries is a good file.
+proof fn is_empty(device: Device, file: File) {
+  spec root = node_at(device, file.tree.root)
+
+  require root.level == 0,
+    root.held_blocks == 0,
+    root.entries.size == 0,
+    0 <= root.file_size <= max_size
+
+  claim below(device, file.tree.root) == forest.Forest {}
+  claim is_well_formed(device, file.tree)
+    and is_all_zeros(file, device)
+    and file.ends_cleanly(device)
+
+  row_of_none(device, 0)
+  short_list_is_ordered([])
+  prove every block: Int { file.kind_at(device, block) is none }
+  prove every offset: Int { file.byte_at(device, offset) == 0 } by {
+    unfold file.byte_at(device, offset)
+  }
+}
+
+proof fn was_added(before: Store, after: Store, number: Int) {
+  require is_valid(before),
+    number == next_number(before.device),
+    layout.is_remapped(before, after, catalog.tree)
+  require catalog.length(after.device)
+    == catalog.length(before.device) + before.device.block_size
+    <= max_size
+  require every other: Int {
+    other == number
+      or layout.slot(after.device, catalog.tree, other)
+        == layout.slot(before.device, catalog.tree, other)
+  }
+
+  require is_bare(after.device, number), is_good_file(after.device, number)
+  claim is_valid(after) and keeps_others(before.device, after.device, number)
+  claim next_number(after.device) == number + 1
+
+  prove next_number(after.device) == number + 1
+  prove file_at(before.device, number) is none
+
+  catalog_was_edited(before, after, number)
+}
+
+proof fn was_removed(before: Store, after: Store, number: Int) {
+  require is_valid(before), 0 <= number < number_limit, is_bare(before.device, number)
+  require layout.is_remapped(before, after, catalog.tree),
+    layout.keeps_size(before, after, catalog.tree)
+  require every other: Int {
+    layout.slot(after.device, catalog.tree, other)
+      == if other == number { none } else { layout.slot(before.device, catalog.tree, other) }
+  }
+
+  claim is_valid(after) and keeps_others(before.device, after.device, number)
+  claim file_at(after.device, number) is none
+
+  prove layout.slot(after.device, catalog.tree, number) is none
+
+  catalog_was_edited(before, after, number)
 }

@@ -51,6 +51,11 @@ pub spec fn File.is_data(self, device: Device, offset: Int) -> Bool {
   @kind_at(device, offset / device.block_size) == :written
 }
 
+pub spec fn is_all_zeros(file: File, device: Device) -> Bool {
+  (every block: Int { file.kind_at(device, block) is none })
+    and every offset: Int { file.byte_at(device, offset) == 0 }
+}
+
 // It has grown just enough to cover a range, unless that's empty.
 pub spec fn File.has_grown(self, before: Device, after: Device, range: Range) -> Bool {
   @length(after) == max(@length(before), if range.start < range.end { range.end } else { 0 })

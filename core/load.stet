@@ -1,14 +1,28 @@
 // Reads a volume back from its device. Free space isn't stored, but worked out by walking every
 // tree. The walk checks all that the other modules take for granted, so they needn't.
 
+part proofs/load
+
 import ./catalog { catalog }
 import ./device { Device, max_size }
 import ./extent { Extent, Span }
-import ./file { File }
-import ./node { Entry }
+import ./file { File, find_byte }
+import ./node { Entry, capacity }
 import ./problem { Problem }
 import ./range { Range }
 import ./space { FreeSpace }
+import ./spec/extent_list {
+  data_uses, held_blocks, home_in, is_merged, is_ordered, order_of_join, ordered_extents_are_apart,
+  short_list_is_ordered,
+}
+import ./spec/forest {
+  Forest, below, branch, branch_of, leaf, node_at, row, row_around, row_of_none,
+}
+import ./spec/layout { extents_of, inner_uses, is_well_formed, set_aside, set_aside_is_enough }
+import ./spec/volume {
+  counts_one_more, file_at, is_valid, is_valid_up_to, number_limit, skips_gap, total_set_aside,
+  total_uses,
+}
 import ./store { Store, first_block }
 import ./tree { Tree }
 
@@ -16,18 +30,42 @@ import ./tree { Tree }
 const max_level = 55
 
 pub fn load(take device: Device) -> Store fails Problem {
+  claim if succeeds { is_valid(result) and identical(result.device, device) }
+
   var store = Store(device) catch :no_space(_) { fail :damaged(first_block) }
+  spec blank = store
   load_file(edit store, catalog)
   verify(catalog.size(store.device) % store.device.block_size == 0, first_block)
+  proof catalog_was_loaded(blank, store)
 
-  for roots in catalog.tree.extents(store.device) {
+  extents = catalog.tree.extents(store.device)
+  for index, roots in extents {
+    invariant identical(store.device, blank.device)
+      and is_valid_up_to(store, end_of(extents[..index]))
+
+    proof skips_to(store, extents, index)
     verify(roots.kind is :written, first_block)
-    for root in roots.run().start..roots.run().end {
-      load_file(edit store, File { tree: Tree { root } })
-    }
+    load_files(edit store, roots)
   }
 
+  proof skips_to(store, extents, extents.size)
   store
+}
+
+fn load_files(edit store: Store, roots: Extent) fails Problem {
+  proved require is_valid_up_to(store, roots.start) and roots.kind is :written
+  proved require extents_of(store.device, catalog.tree).has(roots)
+  claim identical(store.device, (old store).device)
+  claim if succeeds { is_valid_up_to(store, roots.end) }
+
+  for number in roots.start..roots.end {
+    invariant identical(store.device, (old store).device) and is_valid_up_to(store, number)
+
+    spec before = store
+    file = File { tree: Tree { root: roots.address_of(number) } }
+    load_file(edit store, file)
+    proof file_was_loaded(before, store, number, file)
+  }
 }
 
 fn verify(holds: Bool, address: Int) fails Problem {
@@ -35,9 +73,13 @@ fn verify(holds: Bool, address: Int) fails Problem {
 }
 
 // What a walk has seen of one file so far.
-type Walk { last: Extent? = none, held: Int = 0 }
+type Walk { last: Extent? = none, held: Int = 0, seen: ProofOnly<List<Extent>> = proof_only([]) }
 
 fn load_file(edit store: Store, file: File) fails Problem {
+  claim identical(store.device, (old store).device)
+  claim if succeeds { is_loaded(old store, store, file) }
+
+  proof short_list_is_ordered([])
   root = file.tree.root
   level = node.level(store.device.block(root))
   verify(level <= max_level, root)
@@ -49,12 +91,17 @@ fn load_file(edit store: Store, file: File) fails Problem {
   contents = Range.checked(0, file.size(store.device)) else fail :damaged(root)
   if walk.last is some(last) { verify(ends_cleanly(store.device, last, contents), root) }
 
+  proof if walk.last is none { ends_before(store.device, file, 0) }
+  proof if walk.last is some(last) { last_ends_cleanly(store.device, file, last) }
   verify(store.cost(0, walk.held) <= store.available, root)
   store.recharge(0, walk.held)
 }
 
 // Whether a file has no block past its end, and only zeros past it in its last block.
 fn ends_cleanly(device: Device, last: Extent, contents: Range) -> Bool {
+  proved require contents.start == 0
+  claim if result { is_clean_end(device, last, contents.end) }
+
   if last.end <= contents.whole_blocks(device.block_size).end { return true }
   if last.end > contents.touched_blocks(device.block_size).end { return false }
 
@@ -72,11 +119,24 @@ fn Walk.visit(
   level: Int,
   min_count: Int,
 ) fails Problem {
+  spec found = below(device, address)
+  proved require @is_consistent()
+  claim if succeeds {
+    node_at(device, address).level == level
+      and min_count <= node_at(device, address).entries.size <= capacity(device.block_size)
+      and has_walked(old self, self, old space, space, found)
+  }
+
+  spec entries = node_at(device, address).entries
+  proof row_of_none(device, level)
   current = device.block(address)
   verify(node.has_signature(current) and node.level(current) == level, address)
   verify(min_count <= node.count(current) <= node.max_entries(device.block_size), address)
 
   for index in 0..node.count(current) {
+    invariant has_walked(old self, self, old space, space, row(device, entries[..index], level))
+
+    spec (walk_before, space_before) = (self, space)
     entry = node.entry(current, index)
     verify(0 <= entry.address < device.block_count, address)
     if level == 0 {
@@ -85,11 +145,17 @@ fn Walk.visit(
       verify(@can_follow(extent) and space.take_exact(extent.run()), address)
       @last = extent
       @held += extent.length()
+      @seen = proof_only(@seen + [extent])
+      proof extent_was_walked(walk_before, self, space_before, space, device, entry, extent)
     } else {
       verify(space.take_exact(Span { start: entry.address, end: entry.address + 1 }), address)
       @visit(device, edit space, entry.address, level - 1, node.min_entries(device.block_size))
       verify(entry == node.summary(device.block(entry.address), entry.address), address)
+      proof branch_of(device, entry, level)
     }
+
+    prove has_walked(walk_before, self, space_before, space, branch(device, entry, level))
+    proof row_around(device, entries, level, index)
   }
 }
 

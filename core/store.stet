@@ -24,6 +24,15 @@ pub const first_block = 0
 
 // Makes a store in which every block but the first is free.
 pub fn Store.new(take device: Device) -> Store fails Problem {
+  claim succeeds == (device.block_count > 0)
+  claim if succeeds {
+    identical(result.device, device)
+      and result.available == result.space.size() == device.block_count - 1
+      and every address: Int {
+        result.space.is_free(address) == (0 < address < device.block_count)
+      }
+  }
+
   var space = FreeSpace(device.block_count)
   if not space.take_exact(Span { start: first_block, end: first_block + 1 }) {
     fail :no_space(Shortage { needed: 1, available: 0 })

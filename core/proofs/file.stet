@@ -13,7 +13,7 @@ proof fn byte_in_block(file: File, device: Device, offset: Int, block: Int) {
   unfold file.byte_at(device, offset)
 }
 
-proof fn find_byte(file: File, device: Device, offset: Int) {
+pub proof fn find_byte(file: File, device: Device, offset: Int) {
   spec block = offset / device.block_size
   spec i = offset - block * device.block_size
   claim if offset >= 0 {
