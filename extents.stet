@@ -5,19 +5,23 @@
 
 pub module
 
+part vocabulary
+
 import ./core/catalog
 import ./core/device
 import ./core/extent
-import ./core/file { File }
+import ./core/file { File, find_byte }
 import ./core/load { load }
 import ./core/problem
 import ./core/range { Range }
 import ./core/spec/extent_list {
-  held_blocks, holes, home_in, is_merged, is_ordered, written_blocks,
+  held_is_counted, holes, holes_past, home_in, is_merged, is_ordered, written_blocks,
 }
 import ./core/spec/forest { extents_per_node }
-import ./core/spec/layout { extents_of, has_room, set_aside_is_enough }
-import ./core/spec/volume { file_at, file_was_edited, is_valid, keeps_others, next_number }
+import ./core/spec/layout { extents_of, needed_for, set_aside_is_enough }
+import ./core/spec/volume {
+  file_at, file_was_edited, is_valid, is_same_file, next_number, number_limit,
+}
 import ./core/store { Store }
 
 pub type Device = device.Device
@@ -36,15 +40,27 @@ pub type FileId = distinct Int
 
 // A device, and the files on it.
 pub type Volume { store: Store }
+  // Every tree is sound, with its extents merged, and each block is free or is used exactly once.
   claim is_valid(@store)
+  claim every pub method {
+    if fails { identical(self, old self) }
+  }
+  claim every pub method { @next_id() >= (old self).next_id() }
 
 // Makes a volume with no files, whatever the device held. It takes one block.
 pub fn Volume.format(take blank: Device) -> Volume fails Problem {
+  claim succeeds == (blank.block_count > 0)
+  claim if succeeds {
+    every id: FileId { not result.has(id) }
+  }
+
   Volume { store: catalog.format(blank) }
 }
 
 // Finds the files on a device that was formatted before. It reads and checks every tree.
 pub fn Volume.open(take formatted: Device) -> Volume fails Problem {
+  claim if succeeds { identical(result.device(), formatted) }
+
   Volume { store: load(formatted) }
 }
 
@@ -61,35 +77,103 @@ pub fn Volume.available_blocks(self) -> Int { @store.available }
 
 // Makes a file that's all a hole. It takes one block, whatever its size.
 pub fn Volume.create(edit self, size: Int = 0) -> FileId fails Problem {
+  claim succeeds == (is_in_range(0, size) and (old self).has_room_for_file())
+  claim if succeeds {
+    Int(result) == (old self).next_id()
+      and Int(result) < @next_id()
+      and not (old self).has(result)
+      and @has(result)
+      and @size_of(result) == size
+      and @keeps_others(old self, result)
+      and (every block: Int { @kind_at(result, block) is none })
+      and every offset: Int { @byte_at(result, offset) == 0 }
+  }
+
   FileId(catalog.add(edit @store, checked_range(0, size).end))
 }
 
 // Frees all that a file occupies. Its id finds nothing from then on.
-pub fn Volume.delete(edit self, id: FileId) fails Problem { catalog.remove(edit @store, Int(id)) }
+pub fn Volume.delete(edit self, id: FileId) fails Problem {
+  claim succeeds == (old self).has(id)
+  claim not @has(id) and @keeps_others(old self, id)
+
+  catalog.remove(edit @store, Int(id))
+}
 
 // Growing a file adds a hole. Shrinking it frees the blocks that are wholly past its new end.
 pub fn Volume.resize(edit self, id: FileId, size: Int) fails Problem {
-  file = @find(id)
-  file.resize(edit @store, checked_range(0, size).end)
-  proof file_was_edited(old @store, @store, Int(id), file)
+  claim succeeds == ((old self).has(id) and is_in_range(0, size))
+  claim if succeeds {
+    @has(id)
+      and @size_of(id) == size
+      and @keeps_others(old self, id)
+      and (every at: Int {
+        @byte_at(id, at) == if at < size { (old self).byte_at(id, at) } else { 0 }
+      })
+      and every block: Int {
+        @kind_at(id, block)
+          == if block * @block_size() < size { (old self).kind_at(id, block) } else { none }
+      }
+  }
+
+  found = @find(id)
+  found.resize(edit @store, checked_range(0, size).end)
+  proof file_was_edited(old @store, @store, Int(id), found)
 }
 
 // Lists the files, oldest first.
 pub fn Volume.files(self) -> List<FileId> {
+  claim every id: FileId { result.has(id) == @has(id) }
+
   catalog.numbers(@store.device).map(number => FileId(number))
 }
 
-pub fn Volume.size(self, id: FileId) -> Int fails Problem { @find(id).size(@store.device) }
+pub fn Volume.size(self, id: FileId) -> Int fails Problem {
+  claim if @has(id) { succeeds and result == @size_of(id) } else { fails :no_such_file }
 
-pub fn Volume.usage(self, id: FileId) -> Usage fails Problem { @find(id).usage(@store.device) }
+  @find(id).size(@store.device)
+}
+
+pub fn Volume.usage(self, id: FileId) -> Usage fails Problem {
+  claim succeeds == @has(id)
+
+  // Holes cost nothing, however many there are.
+  claim if succeeds {
+    result.written + result.reserved == @blocks_held(id)
+      and 1 <= result.tree <= 1 + @blocks_held(id) / extents_per_node(@block_size())
+  }
+
+  found = @find(id)
+  proof held_is_counted(extents_of(@store.device, found.tree), number_limit)
+  proof set_aside_is_enough(@store.device, found.tree)
+  found.usage(@store.device)
+}
 
 // Lists a file's extents in order. Whatever lies between them is a hole.
 pub fn Volume.extents(self, id: FileId) -> List<Extent> fails Problem {
+  claim succeeds == @has(id)
+  claim if succeeds { is_ordered(result) and is_merged(result) }
+  claim if succeeds {
+    every block: Int { home_in(result, block)?.1 == @kind_at(id, block) }
+  }
+
   @find(id).tree.extents(@store.device)
 }
 
 // Returns the bytes in a range, which are fewer than `length` only if the file ends first.
 pub fn Volume.read(self, id: FileId, offset: Int, length: Int) -> List<u8> fails Problem {
+  claim succeeds == (@has(id) and is_in_range(offset, length))
+  claim if succeeds {
+    result.size == max(min(length, @size_of(id) - offset), 0)
+      and every i in 0..result.size { result[i] == @byte_at(id, offset + i) }
+  }
+
+  // Nothing that the device held before ever shows through a hole or a reserved range.
+  claim if succeeds {
+    every i in 0..result.size { @is_data(id, offset + i) or result[i] == 0 }
+  }
+
+  proof @only_data_is_nonzero(id)
   found = @find(id)
   range = found.readable(@store.device, checked_range(offset, length))
   var bytes = List.filled(range.length(), u8(0))
@@ -99,6 +183,14 @@ pub fn Volume.read(self, id: FileId, offset: Int, length: Int) -> List<u8> fails
 
 // Like `read`, but into the front of the caller's buffer. Returns how many bytes it read.
 pub fn Volume.read_into(self, id: FileId, offset: Int, edit buffer: [u8]) -> Int fails Problem {
+  claim succeeds == (@has(id) and is_in_range(offset, buffer.size))
+  claim if fails { buffer == old buffer }
+  claim if succeeds {
+    result == max(min(buffer.size, @size_of(id) - offset), 0) and every i in 0..buffer.size {
+      buffer[i] == if i < result { @byte_at(id, offset + i) } else { (old buffer)[i] }
+    }
+  }
+
   found = @find(id)
   range = found.readable(@store.device, checked_range(offset, buffer.size))
   found.read(@store.device, range, edit buffer[..range.length()])
@@ -108,37 +200,111 @@ pub fn Volume.read_into(self, id: FileId, offset: Int, edit buffer: [u8]) -> Int
 // Writes all of the bytes or none, and grows the file if they go past its end. Only the holes that
 // it fills need space.
 pub fn Volume.write(edit self, id: FileId, offset: Int, bytes: [u8]) fails Problem {
-  file = @find(id)
-  file.write(edit @store, checked_range(offset, bytes.size), bytes)
-  proof file_was_edited(old @store, @store, Int(id), file)
+  spec end = offset + bytes.size
+  spec is_allowed = (old self).has(id) and is_in_range(offset, bytes.size)
+  claim succeeds == (is_allowed and (old self).has_room(id, offset, end))
+
+  // However full the device is, blocks that the file already has can be written.
+  claim if is_allowed and (old self).has_no_hole(id, offset, end) { succeeds }
+  claim if succeeds {
+    @has_grown(old self, id, offset, end)
+      and @keeps_others(old self, id)
+      and (every at: Int {
+        @byte_at(id, at)
+          == if offset <= at < end { bytes[at - offset] } else { (old self).byte_at(id, at) }
+      })
+      and every block: Int {
+        @kind_at(id, block)
+          == if @touches(block, offset, end) {
+            some(Kind.written)
+          } else {
+            (old self).kind_at(id, block)
+          }
+      }
+  }
+
+  proof @room_without_holes(id, offset, offset + bytes.size)
+  found = @find(id)
+  found.write(edit @store, checked_range(offset, bytes.size), bytes)
+  proof file_was_edited(old @store, @store, Int(id), found)
 }
 
 // Gives blocks to every hole that a range touches, so that no write to it can fail for lack of
 // space. They still read as zeros, and what was already written stays. It grows the file as `write`
 // does.
 pub fn Volume.reserve(edit self, id: FileId, offset: Int, length: Int) fails Problem {
-  file = @find(id)
-  file.reserve(edit @store, checked_range(offset, length))
-  proof file_was_edited(old @store, @store, Int(id), file)
+  spec end = offset + length
+  claim succeeds
+    == ((old self).has(id) and is_in_range(offset, length) and (old self).has_room(id, offset, end))
+  claim if succeeds {
+    @has_grown(old self, id, offset, end)
+      and @keeps_others(old self, id)
+      and (every at: Int { @byte_at(id, at) == (old self).byte_at(id, at) })
+      and every block: Int {
+        spec was = (old self).kind_at(id, block)
+        @kind_at(id, block)
+          == if was is none and @touches(block, offset, end) { some(Kind.reserved) } else { was }
+      }
+  }
+
+  found = @find(id)
+  found.reserve(edit @store, checked_range(offset, length))
+  proof file_was_edited(old @store, @store, Int(id), found)
 }
 
 // Makes a range read as zeros, and frees exactly the blocks that lie wholly inside it. It never
 // changes the file's size, and never needs space.
 pub fn Volume.punch(edit self, id: FileId, offset: Int, length: Int) fails Problem {
-  file = @find(id)
-  file.punch(edit @store, checked_range(offset, length))
-  proof file_was_edited(old @store, @store, Int(id), file)
+  spec end = offset + length
+  claim succeeds == ((old self).has(id) and is_in_range(offset, length))
+  claim if succeeds {
+    @has(id)
+      and @size_of(id) == (old self).size_of(id)
+      and @keeps_others(old self, id)
+      and (every at: Int {
+        @byte_at(id, at) == if offset <= at < end { 0 } else { (old self).byte_at(id, at) }
+      })
+      and every block: Int {
+        spec is_inside = offset <= block * @block_size() and (block + 1) * @block_size() <= end
+        @kind_at(id, block) == if is_inside { none } else { (old self).kind_at(id, block) }
+      }
+  }
+
+  found = @find(id)
+  found.punch(edit @store, checked_range(offset, length))
+  proof file_was_edited(old @store, @store, Int(id), found)
 }
 
 // Returns the first offset, at or after this one, that's in a written block, or none if the file
 // has no more. It jumps over reserved ranges as well as holes.
 pub fn Volume.next_data(self, id: FileId, offset: Int) -> Int? fails Problem {
+  claim succeeds == (@has(id) and is_in_range(offset, 0))
+  claim if succeeds and result is some(found) {
+    offset <= found < @size_of(id) and @is_data(id, found)
+  }
+
+  // A backup that follows these jumps misses nothing.
+  claim if succeeds {
+    every at in offset..(result else @size_of(id)) {
+      not @is_data(id, at) and @byte_at(id, at) == 0
+    }
+  }
+
+  proof @only_data_is_nonzero(id)
   @find(id).next_data(@store.device, checked_range(offset, 0).start)
 }
 
 // Returns the first offset, at or after this one, that's in a hole or a reserved range, or else the
 // file's size. It's none if the offset is at or past the end.
 pub fn Volume.next_hole(self, id: FileId, offset: Int) -> Int? fails Problem {
+  claim succeeds == (@has(id) and is_in_range(offset, 0))
+  claim if succeeds { (result is none) == (offset >= @size_of(id)) }
+  claim if succeeds and result is some(found) {
+    offset <= found <= @size_of(id)
+      and (found == @size_of(id) or not @is_data(id, found))
+      and every at in offset..found { @is_data(id, at) }
+  }
+
   @find(id).next_hole(@store.device, checked_range(offset, 0).start)
 }
 

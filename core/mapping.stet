@@ -25,7 +25,7 @@ pub fn check_room(store: Store, tree: Tree, span: Span) fails Problem {
   claim succeeds == has_room(store, tree, span)
   claim if fails problem {
     problem is :no_space(shortage)
-      and shortage.needed == needed_for(store.device, tree, span)
+      and shortage.needed == needed_for(store.device, tree, span.start, span.end)
       and shortage.available == store.available
   }
 

@@ -24,6 +24,9 @@ pub fn Range.touched_blocks(self, block_size: BlockSize) -> Span {
       == (max(@start, block * block_size) < min(@end, (block + 1) * block_size))
   }
 
+  claim result.start == @start / block_size
+  claim result.end == if @start < @end { @end.ceil_div(block_size) } else { result.start }
+
   first = @start / block_size
   Span { start: first, end: if @length() == 0 { first } else { @end.ceil_div(block_size) } }
 }

@@ -196,3 +196,37 @@ proof fn homes_are_counted(extents: [Extent], block: Int, other: Int, address: I
 spec fn keeps(extent: Extent, block: Int, address: Int) -> Bool {
   extent.start <= block < extent.end and extent.address + block - extent.start == address
 }
+
+// Extents that are in order hold as many blocks as aren't holes.
+pub proof fn held_is_counted(extents: [Extent], end: Int) {
+  require is_ordered(extents), end >= 0, every extent in extents { extent.end <= end }
+  claim held_blocks(extents) + holes(extents, 0, end) == end
+
+  unfold is_ordered(extents)
+  rest_is_counted(extents, 0, 0, end)
+  prove extents[0..] == extents
+}
+
+proof fn rest_is_counted(extents: [Extent], index: Int, start: Int, end: Int) {
+  require is_ordered(extents), 0 <= index <= extents.size, start <= end
+  require every i in 0..extents.size {
+    if i < index {
+      extents[i].end <= start
+    } else {
+      start <= extents[i].start and extents[i].end <= end
+    }
+  }
+
+  decreases extents.size - index
+  claim held_blocks(extents[index..]) + holes(extents, start, end) == end - start
+
+  unfold is_ordered(extents)
+  if extents.get(index) is some(next) {
+    holes_past(extents, start, next.start, end, true)
+    holes_past(extents, next.start, next.end, end, false)
+    rest_is_counted(extents, index + 1, next.end, end)
+    prove extents[index..] == [next] + extents[index + 1..]
+  } else {
+    holes_past(extents, start, end, end, true)
+  }
+}

@@ -33,16 +33,16 @@ pub spec fn set_aside(device: Device, tree: Tree) -> Int {
     - below(device, tree.root).nodes.size
 }
 
-// The available blocks that it takes to fill the holes in a span.
-pub spec fn needed_for(device: Device, tree: Tree, span: Span) -> Int {
+// The available blocks that it takes to fill the holes from one block up to another.
+pub spec fn needed_for(device: Device, tree: Tree, start: Int, end: Int) -> Int {
   held = held_blocks(extents_of(device, tree))
-  added = holes(extents_of(device, tree), span.start, span.end)
+  added = holes(extents_of(device, tree), start, end)
   per_node = extents_per_node(device.block_size)
   added + (held + added) / per_node - held / per_node
 }
 
 pub spec fn has_room(store: Store, tree: Tree, span: Span) -> Bool {
-  needed_for(store.device, tree, span) <= store.available
+  needed_for(store.device, tree, span.start, span.end) <= store.available
 }
 
 pub spec fn is_well_formed(device: Device, tree: Tree) -> Bool {

@@ -1,0 +1,91 @@
+// The words that a Volume's claims use. Each is worked out from the bytes on the device, and none
+// is built into a program.
+
+part of extents
+
+pub spec fn is_in_range(offset: Int, length: Int) -> Bool {
+  offset >= 0 and length >= 0 and offset + length <= 1 << 62
+}
+
+pub spec fn Volume.block_size(self) -> BlockSize { @store.device.block_size }
+
+pub spec fn Volume.has(self, id: FileId) -> Bool { @file(id) is not none }
+
+// The id that the next file will get. Every file has a lower one.
+pub spec fn Volume.next_id(self) -> Int { next_number(@store.device) }
+
+pub spec fn Volume.size_of(self, id: FileId) -> Int { @file(id)?.length(@store.device) else 0 }
+
+pub spec fn Volume.byte_at(self, id: FileId, offset: Int) -> u8 {
+  @file(id)?.byte_at(@store.device, offset) else 0
+}
+
+// It's none for a hole.
+pub spec fn Volume.kind_at(self, id: FileId, block: Int) -> Kind? {
+  (try @file(id)).kind_at(@store.device, block)
+}
+
+pub spec fn Volume.is_data(self, id: FileId, offset: Int) -> Bool {
+  @kind_at(id, offset / @block_size()) == :written
+}
+
+// How many of a file's blocks aren't holes.
+pub spec fn Volume.blocks_held(self, id: FileId) -> Int {
+  found = @file(id) else return 0
+  number_limit - holes(extents_of(@store.device, found.tree), 0, number_limit)
+}
+
+// Whether a block has any of the bytes from start up to end.
+pub spec fn Volume.touches(self, block: Int, start: Int, end: Int) -> Bool {
+  max(start, block * @block_size()) < min(end, (block + 1) * @block_size())
+}
+
+pub spec fn Volume.has_no_hole(self, id: FileId, start: Int, end: Int) -> Bool {
+  every block: Int {
+    not @touches(block, start, end) or @kind_at(id, block) is not none
+  }
+}
+
+// Whether the available blocks cover the holes in a range, and the tree that those could need.
+pub spec fn Volume.has_room(self, id: FileId, start: Int, end: Int) -> Bool {
+  found = @file(id) else return false
+  start >= end
+    or needed_for(@store.device, found.tree, start / @block_size(), end.ceil_div(@block_size()))
+      <= @store.available
+}
+
+// A file's root is one more block of the list of files, which is a sparse file itself.
+pub spec fn Volume.has_room_for_file(self) -> Bool { catalog.has_room_for_file(@store) }
+
+// A file has grown just enough to cover a range, unless that's empty.
+pub spec fn Volume.has_grown(self, before: Volume, id: FileId, start: Int, end: Int) -> Bool {
+  @has(id) and @size_of(id) == max(before.size_of(id), if start < end { end } else { 0 })
+}
+
+// No other file has come or gone, or has changed its size, its extents or its bytes.
+pub spec fn Volume.keeps_others(self, before: Volume, id: FileId) -> Bool {
+  volume.keeps_others(before.store.device, @store.device, Int(id))
+}
+
+spec fn Volume.file(self, id: FileId) -> File? { file_at(@store.device, Int(id)) }
+
+proof fn Volume.only_data_is_nonzero(self, id: FileId) {
+  claim every offset: Int { @is_data(id, offset) or @byte_at(id, offset) == 0 } by {
+    if @file(id) is some(found) { find_byte(found, @store.device, offset) }
+  }
+}
+
+proof fn Volume.room_without_holes(self, id: FileId, start: Int, end: Int) {
+  claim if @has(id) and is_in_range(start, end - start) and @has_no_hole(id, start, end) {
+    @has_room(id, start, end)
+  } by {
+    if @file(id) is some(found) and start < end {
+      spec (first, last) = (start / @block_size(), end.ceil_div(@block_size()))
+      prove every block in first..last { @kind_at(id, block) is not none } by {
+        prove @touches(block, start, end)
+      }
+
+      holes_past(extents_of(@store.device, found.tree), first, last, last, false)
+    }
+  }
+}
