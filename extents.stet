@@ -15,7 +15,8 @@ import ./core/load { load }
 import ./core/problem
 import ./core/range { Range }
 import ./core/spec/extent_list {
-  held_is_counted, holes, holes_past, home_in, is_merged, is_ordered, written_blocks,
+  held_is_counted, holes, holes_are_many, holes_past, home_in, is_merged, is_ordered,
+  written_blocks,
 }
 import ./core/spec/forest { extents_per_node }
 import ./core/spec/layout { extents_of, needed_for, set_aside_is_enough }

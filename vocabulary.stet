@@ -67,6 +67,16 @@ pub spec fn Volume.keeps_others(self, before: Volume, id: FileId) -> Bool {
   volume.keeps_others(before.store.device, @store.device, Int(id))
 }
 
+// A file that's all a hole apart from some blocks holds no more than those.
+pub proof fn Volume.holds_at_most(self, id: FileId, blocks: [Int]) {
+  require every block: Int { @kind_at(id, block) is none or blocks.has(block) }
+  claim @blocks_held(id) <= blocks.size
+
+  if @file(id) is some(found) {
+    holes_are_many(extents_of(@store.device, found.tree), blocks, 0, number_limit)
+  }
+}
+
 spec fn Volume.file(self, id: FileId) -> File? { file_at(@store.device, Int(id)) }
 
 proof fn Volume.only_data_is_nonzero(self, id: FileId) {

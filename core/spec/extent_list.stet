@@ -230,3 +230,17 @@ proof fn rest_is_counted(extents: [Extent], index: Int, start: Int, end: Int) {
     holes_past(extents, start, end, end, true)
   }
 }
+
+pub proof fn holes_are_many(extents: [Extent], held: [Int], start: Int, end: Int) {
+  require start <= end,
+    every block in start..end { home_in(extents, block) is none or held.has(block) }
+  decreases end - start
+  claim end - start - holes(extents, start, end) <= held.count(block => block >= start)
+
+  unfold holes(extents, start, end)
+  if start < end {
+    holes_are_many(extents, held, start + 1, end)
+    prove held.count(block => block >= start)
+      == held.count(block => block >= start + 1) + held.count_of(start)
+  }
+}

@@ -1,0 +1,70 @@
+// Rules about several calls. Each function makes the real calls, so its claim is proved of them.
+
+import ./extents { FileId, Problem, Volume }
+
+// Whatever is written to one file, another reads as it did.
+pub fn write_leaves_other_file_alone(
+  edit volume: Volume,
+  written: FileId,
+  other: FileId,
+  offset: Int,
+  bytes: [u8],
+  from: Int,
+  length: Int,
+) -> Bool fails Problem {
+  claim if succeeds and other != written { result }
+
+  before = volume.read(other, from, length)
+  volume.write(written, offset, bytes)
+  volume.read(other, from, length) == before
+}
+
+pub fn write_reads_back(edit volume: Volume, file: FileId, offset: Int, bytes: [u8]) -> Bool
+    fails Problem {
+  claim if succeeds { result }
+
+  volume.write(file, offset, bytes)
+  volume.read(file, offset, bytes.size) == bytes
+}
+
+// Another file can take every block that's left, and the reserved range can still be written.
+pub fn reservation_is_honored(
+  edit volume: Volume,
+  file: FileId,
+  rival: FileId,
+  offset: Int,
+  bytes: [u8],
+  taken: Int,
+) -> Bool fails Problem {
+  claim if succeeds { result }
+
+  volume.reserve(file, offset, bytes.size)
+  volume.reserve(rival, 0, taken)
+  volume.write(file, offset, bytes) catch _ { return false }
+  true
+}
+
+// Bytes that were cut off don't come back when the file grows.
+pub fn regrown_file_reads_zeros(edit volume: Volume, file: FileId, size: Size, added: Size) -> Bool
+    fails Problem {
+  claim if succeeds { result }
+
+  volume.resize(file, size)
+  volume.resize(file, size + added)
+  volume.read(file, size, added).all(byte => byte == 0)
+}
+
+// Returns the blocks that a terabyte file occupies after a byte is written at each of three spots.
+pub fn blocks_for_three_spots(edit volume: Volume, a: Int, b: Int, c: Int) -> Int fails Problem {
+  claim if succeeds and volume.block_size() == 4096 { result <= 4 }
+
+  disk = volume.create(1 << 40)
+  volume.write(disk, a, "x")
+  volume.write(disk, b, "x")
+  volume.write(disk, c, "x")
+  proof if volume.block_size() == 4096 {
+    volume.holds_at_most(disk, [a / 4096, b / 4096, c / 4096])
+  }
+
+  volume.usage(disk).total()
+}
