@@ -174,7 +174,6 @@ pub fn Volume.read(self, id: FileId, offset: Int, length: Int) -> List<u8> fails
     every i in 0..result.size { @is_data(id, offset + i) or result[i] == 0 }
   }
 
-  proof @only_data_is_nonzero(id)
   found = @find(id)
   range = found.readable(@store.device, checked_range(offset, length))
   var bytes = List.filled(range.length(), u8(0))

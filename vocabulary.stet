@@ -80,9 +80,7 @@ pub proof fn Volume.holds_at_most(self, id: FileId, blocks: [Int]) {
 spec fn Volume.file(self, id: FileId) -> File? { file_at(@store.device, Int(id)) }
 
 proof fn Volume.only_data_is_nonzero(self, id: FileId) {
-  claim every offset: Int { @is_data(id, offset) or @byte_at(id, offset) == 0 } by {
-    if @file(id) is some(found) { find_byte(found, @store.device, offset) }
-  }
+  claim every offset: Int { @is_data(id, offset) or @byte_at(id, offset) == 0 }
 }
 
 proof fn Volume.room_without_holes(self, id: FileId, start: Int, end: Int) {
@@ -91,9 +89,6 @@ proof fn Volume.room_without_holes(self, id: FileId, start: Int, end: Int) {
   } by {
     if @file(id) is some(found) and start < end {
       spec (first, last) = (start / @block_size(), end.ceil_div(@block_size()))
-      prove every block in first..last { @kind_at(id, block) is not none } by {
-        prove @touches(block, start, end)
-      }
 
       holes_past(extents_of(@store.device, found.tree), first, last, last, false)
     }

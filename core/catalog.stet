@@ -160,13 +160,6 @@ proof fn is_empty(device: Device, file: File) {
   claim is_well_formed(device, file.tree)
     and is_all_zeros(file, device)
     and file.ends_cleanly(device)
-
-  row_of_none(device, 0)
-  short_list_is_ordered([])
-  prove every block: Int { file.kind_at(device, block) is none }
-  prove every offset: Int { file.byte_at(device, offset) == 0 } by {
-    unfold file.byte_at(device, offset)
-  }
 }
 
 proof fn was_added(before: Store, after: Store, number: Int) {

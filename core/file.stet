@@ -115,9 +115,8 @@ pub fn File.read(self, device: Device, range: Range, edit out: [u8]) {
   claim every i in 0..out.size { out[i] == @byte_at(device, range.start + i) }
 
   var rest = range.touched_blocks(device.block_size), done = 0
-  spec touched = rest
   while mapping.first_part(device, @tree, rest) is some(part) {
-    invariant touched.start <= rest.start <= rest.end == touched.end
+    // The bytes before `done` are right, and those from there up to `rest` should be zeros.
     invariant is_read_up_to(self, device, range, out, done, rest.start)
 
     proof reads_zeros(
@@ -145,7 +144,6 @@ pub fn File.read(self, device: Device, range: Range, edit out: [u8]) {
   }
 
   proof reads_zeros(self, device, range, out, done, rest.start, rest.end)
-  proof is_read_in_full(self, device, range, out, done, rest.end)
   out[done..].fill(0)
 }
 
@@ -384,7 +382,6 @@ pub fn File.next_hole(self, device: Device, offset: Int) -> Int? {
       and every skipped in offset..found { @is_data(device, skipped) }
   }
 
-  proof data_is_written(self, device)
   size = @size(device)
   if offset >= size { return none }
   block = seek.first_unwritten(device, @tree.root, offset / device.block_size)

@@ -40,15 +40,14 @@ pub fn load(take device: Device) -> Store fails Problem {
 
   extents = catalog.tree.extents(store.device)
   for index, roots in extents {
-    invariant identical(store.device, blank.device)
-      and is_valid_up_to(store, end_of(extents[..index]))
+    // The files that have been loaded so far make a valid volume.
+    invariant is_valid_up_to(store, end_of(extents[..index]))
 
     proof skips_to(store, extents, index)
     verify(roots.kind is :written, first_block)
     load_files(edit store, roots)
   }
 
-  proof skips_to(store, extents, extents.size)
   store
 }
 
@@ -79,7 +78,6 @@ fn load_file(edit store: Store, file: File) fails Problem {
   claim identical(store.device, (old store).device)
   claim if succeeds { is_loaded(old store, store, file) }
 
-  proof short_list_is_ordered([])
   root = file.tree.root
   level = node.level(store.device.block(root))
   verify(level <= max_level, root)

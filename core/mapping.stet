@@ -47,17 +47,14 @@ fn count_holes(device: Device, tree: Tree, span: Span) -> Int {
 
   var total = span.length(), rest = span
   while first_part(device, tree, rest) is some(part) {
-    invariant span.start <= rest.start <= rest.end == span.end
     invariant holes(extents, span.start, span.end)
       == total - rest.length() + holes(extents, rest.start, span.end)
 
     proof holes_past(extents, rest.start, part.start, span.end, true)
-    proof holes_past(extents, part.start, part.end, span.end, false)
     total -= part.length()
     rest.start = part.end
   }
 
-  proof holes_past(extents, rest.start, span.end, span.end, true)
   total
 }
 
@@ -83,7 +80,6 @@ fn first_overlap(device: Device, tree: Tree, span: Span) -> Extent? {
     extents.has(extent) and max(extent.start, span.start) < min(extent.end, span.end)
   }
 
-  proof ordered_extents_are_apart(extents)
   if span.length() == 0 { return none }
   near = tree.neighbors(device, span.start)
   if near.before is some(before) and before.end > span.start { return before }
@@ -102,7 +98,6 @@ pub fn unmap(edit store: Store, tree: Tree, span: Span) {
   var rest = span
   while first_overlap(store.device, tree, rest) is some(extent) {
     invariant span.start <= rest.start <= rest.end == span.end
-    invariant is_remapped(old store, store, tree) and keeps_size(old store, store, tree)
     invariant every block: Int {
       slot(store.device, tree, block)
         == if span.start <= block < rest.start {
@@ -172,7 +167,6 @@ pub fn make_writable(edit store: Store, tree: Tree, span: Span) -> Writable {
   }
 
   near = tree.neighbors(store.device, span.start)
-  proof ordered_extents_are_apart(extents_of(store.device, tree))
   if near.before is some(extent) and extent.clip(span) is some(part) {
     proof needs_no_room(store, tree, span, extent, part)
     if part.kind is :written { return Writable { extent: part, is_stale: false } }
@@ -255,7 +249,6 @@ fn fill_hole(edit store: Store, tree: Tree, span: Span, kind: Kind, near: Neighb
   added = Extent { start: hole.start, end: hole.start + run.length(), address: run.start, kind }
 
   change_held(edit store, tree, added.length())
-  proof no_extent_is_empty(before)
   add_merged(edit store, tree, added, near)
   proof was_filled(old store, store, tree, span, added, true)
   added

@@ -101,7 +101,6 @@ pub fn format(edit block: [u8], height: Int) {
 
   block[..header_size].fill(0)
   block.store_le32(0, signature(block.size))
-  proof unfold Node.of(block)
   set_level(edit block, height)
 }
 
@@ -121,7 +120,6 @@ pub fn set_level(edit node: [u8], height: Int) {
   claim Node.of(node) == Node { ..Node.of(old node), level: height }
 
   node.store_le16(4, u16(height))
-  proof same_entries(old node, 24, node, 24, node.load_le16(6))
 }
 
 pub fn count(node: [u8]) -> Int {
@@ -145,7 +143,6 @@ pub fn set_file_size(edit root: [u8], size: Int) {
   claim Node.of(root) == Node { ..Node.of(old root), file_size: size }
 
   store(edit root, 8, size)
-  proof same_entries(old root, 24, root, 24, root.load_le16(6))
 }
 
 pub fn held_blocks(root: [u8]) -> Int {
@@ -160,7 +157,6 @@ pub fn set_held_blocks(edit root: [u8], blocks: Int) {
   claim Node.of(root) == Node { ..Node.of(old root), held_blocks: blocks }
 
   store(edit root, 16, blocks)
-  proof same_entries(old root, 24, root, 24, root.load_le16(6))
 }
 
 // Opening a device checks this of every node, before any of its entries is read.
@@ -180,7 +176,6 @@ pub fn entry(node: [u8], index: Int) -> Entry {
   claim 0 <= index < Node.of(node).entries.size and result == Node.of(node).entries[index]
 
   bytes = node[entry_offset(index)..][..entry_size]
-  proof same_entry(node, entry_offset(index), bytes, 0)
   Entry { start: load(bytes, 0), address: load(bytes, 8), weight: load(bytes, 16) }
 }
 
@@ -193,9 +188,7 @@ pub fn set_entry(edit node: [u8], index: Int, value: Entry) {
   store(edit node, at, value.start)
   store(edit node, at + 8, value.address)
   store(edit node, at + 16, value.weight)
-  prove entry_at(node, at) == value
   proof part_was_set(old node, node, index, index + 1)
-  prove entries_at(node, at, 1) == [value]
 }
 
 // Returns how many entries start at or before a block.
@@ -251,8 +244,6 @@ pub fn written(node: [u8]) -> Int {
 
   var total = 0
   for index in 0..count(node) {
-    invariant total == total_weight(Node.of(node).entries[..index])
-
     total = total.checked_add(entry(node, index).written())
       else panic("a node's extents fit on the device, as opening it checks")
   }
@@ -292,8 +283,6 @@ pub fn cut(edit node: [u8], from: Int, to: Int) -> List<u8> {
 
   entries = copy node[entry_offset(from)..entry_offset(to)]
   remove(edit node, from, to)
-  proof same_entries(old node, entry_offset(from), entries, 0, to - from)
-  proof entries_of_part(old node, from, to)
   entries
 }
 

@@ -22,7 +22,6 @@ pub fn first_written(device: Device, address: Int, from: Int) -> Int? {
   spec entries = node_at(device, address).entries
   spec level = node_at(device, address).level
   proof starts_ascend(device, entries, level)
-  proof row_sums_up(device, entries, level)
   current = device.block(address)
   first = node.index_for(current, from)
   proof if entries.size > 0 { search_around(device, entries, level, first) }
@@ -59,7 +58,6 @@ pub fn first_unwritten(device: Device, address: Int, from: Int) -> Int {
   spec entries = node_at(device, address).entries
   spec level = node_at(device, address).level
   proof starts_ascend(device, entries, level)
-  proof row_sums_up(device, entries, level)
   current = device.block(address)
   first = node.index_for(current, from)
   proof if entries.size > 0 { search_around(device, entries, level, first) }
@@ -131,7 +129,6 @@ proof fn look_at(device: Device, entries: [node.Entry], level: Int, index: Int) 
   }
 
   search_around(device, entries, level, index)
-  row_around(device, entries, level, index)
   branch_sums_up(device, entry, level)
   weight_tells(
     inside,

@@ -51,7 +51,6 @@ pub fn FreeSpace.take_exact(edit self, blocks: Span) -> Bool {
   claim if result { @has_lost(old self, blocks) } else { identical(self, old self) }
 
   run = @run_at(blocks.start) else return false
-  prove not @is_free(run.end)
   if blocks.end > run.end { return false }
   @take_from(run, blocks)
   true
@@ -162,14 +161,6 @@ spec fn Runs.is_valid(self) -> Bool {
     }
 }
 
-// No run is empty.
-proof fn Runs.size_tells_if_any(self) {
-  require @is_valid()
-  claim (@size > 0) == (@start_by_end.size > 0) and @size >= 0
-
-  sum_bounds(@start_by_end.entries(), entry => entry.key - entry.value, 1, 1 << 56)
-}
-
 fn Runs.first_past(self, address: Size) -> Span? {
   proved require @is_valid()
   claim if result is some(run) { @has(run) and run.end > address }
@@ -186,7 +177,6 @@ fn Runs.last(self) -> Span? {
   proved require @is_valid()
   claim if result is some(run) { @has(run) and @size > 0 } else { @size == 0 }
 
-  proof @size_tells_if_any()
   entry = try @start_by_end.last()
   Span { start: entry.value, end: entry.key }
 }
@@ -195,7 +185,6 @@ fn Runs.best_fit(self, wanted: Size) -> Span? {
   proved require @is_valid()
   claim if result is some(run) { @has(run) and @size > 0 } else { @size == 0 }
 
-  proof @size_tells_if_any()
   prove if @start_by_end.size > 0 {
     spec entry = @start_by_end.entries()[0]
     @has(Span { start: entry.value, end: entry.key })
@@ -204,7 +193,6 @@ fn Runs.best_fit(self, wanted: Size) -> Span? {
   var long_enough = @by_length.iter().at_least((wanted, 0))
   (length, start) = (long_enough.next() else try @by_length.last()).key
   run = Span { start, end: start + length }
-  prove @has(run)
   run
 }
 

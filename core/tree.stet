@@ -158,7 +158,6 @@ fn first_extent(device: Device, address: Int) -> Extent {
     current = device.block(node.entry(current, 0).address)
     spec parent = node_at(device, at)
     proof row_around(device, parent.entries, parent.level, 0)
-    proof row_of_none(device, parent.level)
     proof branch_sums_up(device, parent.entries[0], parent.level)
     spec at = parent.entries[0].address
   }
@@ -182,8 +181,6 @@ proof fn next_to_each_other(near: Neighbors, extents: [Extent], block: Int, rank
   }
 
   claim near.surround(extents, block)
-
-  unfold is_ordered(extents)
 }
 
 pub fn Tree.extents(self, device: Device) -> List<Extent> {
@@ -202,11 +199,8 @@ fn collect(device: Device, address: Int, edit extents: List<Extent>) {
 
   spec entries = node_at(device, address).entries
   spec level = node_at(device, address).level
-  proof row_of_none(device, level)
   current = device.block(address)
   for index in 0..node.count(current) {
-    invariant extents == old extents + row(device, entries[..index], level).extents
-
     entry = node.entry(current, index)
     proof row_around(device, entries, level, index)
     proof branch_sums_up(device, entry, level)
@@ -234,7 +228,6 @@ fn count_nodes(device: Device, address: Int) -> Int {
   spec entries = node_at(device, address).entries
   spec level = node_at(device, address).level
   proof if level <= 1 { nodes_of_low_row(device, entries, level) }
-  proof row_of_none(device, level)
   current = device.block(address)
   if node.level(current) == 0 { return 1 }
   if node.level(current) == 1 { return 1 + node.count(current) }
@@ -261,7 +254,6 @@ pub fn Tree.insert(self, edit store: Store, extent: Extent) {
   proof room_for_splits(store, self)
   if node.is_full(store.device.block(@root)) {
     add_level(edit store, @root)
-    proof room_for_splits(store, self)
     split_child(edit store, @root, 0)
   }
 

@@ -2,17 +2,6 @@
 
 part of file
 
-proof fn byte_in_block(file: File, device: Device, offset: Int, block: Int) {
-  spec start = block * device.block_size
-
-  require block >= 0, start <= offset < start + device.block_size
-
-  claim file.byte_at(device, offset) == file.block_bytes(device, block)[offset - start]
-
-  prove offset / device.block_size == block and offset % device.block_size == offset - start
-  unfold file.byte_at(device, offset)
-}
-
 pub proof fn find_byte(file: File, device: Device, offset: Int) {
   spec block = offset / device.block_size
   spec i = offset - block * device.block_size
@@ -22,8 +11,6 @@ pub proof fn find_byte(file: File, device: Device, offset: Int) {
   } else {
     file.byte_at(device, offset) == 0
   }
-
-  unfold file.byte_at(device, offset)
 }
 
 pub proof fn same_bytes(file: File, before: Device, after: Device) {
@@ -32,10 +19,7 @@ pub proof fn same_bytes(file: File, before: Device, after: Device) {
     file.block_bytes(after, block) == file.block_bytes(before, block)
   }
 
-  claim every offset: Int { file.byte_at(after, offset) == file.byte_at(before, offset) } by {
-    unfold file.byte_at(after, offset)
-    unfold file.byte_at(before, offset)
-  }
+  claim every offset: Int { file.byte_at(after, offset) == file.byte_at(before, offset) }
 }
 
 proof fn blocks_divide_max_size(block_size: BlockSize) { claim max_size % block_size == 0 }
@@ -77,26 +61,6 @@ proof fn reads_zeros(
   require is_read_up_to(file, device, range, out, done, from), 0 <= from <= to
   require every block in from..to { file.kind_at(device, block) != :written }
   claim is_read_up_to(file, device, range, out, done, to)
-
-  prove every offset in from * device.block_size..to * device.block_size {
-    file.byte_at(device, offset) == 0
-  } by {
-    prove from <= offset / device.block_size < to
-    unfold file.byte_at(device, offset)
-  }
-}
-
-proof fn is_read_in_full(
-  file: File,
-  device: Device,
-  range: Range,
-  out: [u8],
-  done: Int,
-  block: Int,
-) {
-  require is_read_up_to(file, device, range, out, done, block), out.size == range.end - range.start
-  require range.start == range.end or range.end <= block * device.block_size
-  claim every i in done..out.size { file.byte_at(device, range.start + i) == 0 }
 }
 
 proof fn block_was_read(
@@ -128,10 +92,6 @@ proof fn block_was_read(
   }
 
   claim is_read_up_to(file, device, range, after, end, block + 1)
-
-  prove every i in piece.in_range..end { after[i] == file.byte_at(device, range.start + i) } by {
-    byte_in_block(file, device, range.start + i, block)
-  }
 }
 
 // Writing
@@ -207,11 +167,9 @@ proof fn was_written(
       == (bytes.get(offset - range.start) else file.byte_at(before.device, offset))
   } by {
     spec block = offset / block_size
-    find_byte(file, before.device, offset)
     find_byte(file, after.device, offset)
     prove file.block_bytes(after.device, block) == file.block_bytes(filled.device, block)
     prove if range.start <= offset < range.end { touched.start <= block < touched.end }
-    cases touched.start <= block < touched.end
   }
 }
 
@@ -277,13 +235,8 @@ proof fn was_punched(
     find_byte(file, before, offset)
     find_byte(file, after, offset)
     if offset >= 0 {
-      spec i = offset - block * block_size
       prove if range.start <= offset < range.end { touched.start <= block < touched.end }
       prove if whole.start <= block < whole.end { range.start <= offset < range.end }
-      prove file.block_bytes(unmapped, block)[i]
-        == if whole.start <= block < whole.end { 0 } else { file.block_bytes(before, block)[i] }
-      prove file.block_bytes(after, block)[i]
-        == if range.start <= offset < range.end { 0 } else { file.block_bytes(unmapped, block)[i] }
     }
   }
 }

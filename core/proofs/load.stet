@@ -49,11 +49,6 @@ proof fn extent_was_walked(
   })
 
   claim has_walked(before, after, was_free, is_free, branch(device, entry, 0))
-
-  unfold branch(device, entry, 0)
-  short_list_is_ordered([extent])
-  order_of_join(before.seen, [extent])
-  prove is_merged(after.seen)
 }
 
 spec fn is_clean_end(device: Device, last: Extent, size: Int) -> Bool {
@@ -68,10 +63,6 @@ spec fn is_clean_end(device: Device, last: Extent, size: Int) -> Bool {
 proof fn ends_before(device: Device, file: File, end: Int) {
   require extents_of(device, file.tree).size == 0, end == 0, 0 <= file.length(device) <= max_size
   claim file.ends_cleanly(device)
-
-  prove every offset: Int { file.byte_at(device, offset) == 0 } by {
-    find_byte(file, device, offset)
-  }
 }
 
 proof fn last_ends_cleanly(device: Device, file: File, last: Extent) {
@@ -83,12 +74,7 @@ proof fn last_ends_cleanly(device: Device, file: File, last: Extent) {
 
   claim file.ends_cleanly(device)
 
-  prove every block: Int { file.kind_at(device, block) is none or 0 <= block < last.end }
-  prove every offset: Int { offset < size or file.byte_at(device, offset) == 0 } by {
-    find_byte(file, device, offset)
-    prove offset / device.block_size >= last.end - 1
-    cases offset / device.block_size == last.end - 1
-  }
+  prove every offset: Int { offset < size or file.byte_at(device, offset) == 0 }
 }
 
 // A file keeps the rules, its blocks are no longer free, and blocks are set aside for its tree.
@@ -115,8 +101,6 @@ proof fn catalog_was_loaded(blank: Store, after: Store) {
 
   claim is_valid_up_to(after, 0)
 
-  unfold total_set_aside(device, 0)
-  prove every address: Int { total_uses(device, 0, address) == 0 }
   prove every number: Int {
     file_at(device, number) is none or catalog.kind_at(device, number) is not none
   }
@@ -143,9 +127,6 @@ proof fn skips_to(store: Store, extents: [Extent], index: Int) {
   claim is_valid_up_to(store, to)
 
   unfold is_ordered(extents)
-  prove every i in 0..extents.size {
-    extents[i].end <= end_of(extents[..index]) or to <= extents[i].start
-  }
 
   skips_gap(store, end_of(extents[..index]), to)
 }

@@ -85,8 +85,6 @@ proof fn lies_between(extents: [Extent], added: Extent, near: Neighbors) {
     }
   }
 
-  ordered_extents_are_apart(extents)
-  prove home_in(extents, added.start) is none
   prove if near.after is some(after) { home_in(extents, after.start) is not none }
 }
 
@@ -169,8 +167,6 @@ proof fn needs_no_room(store: Store, tree: Tree, span: Span, extent: Extent, par
 
   claim has_room(store, tree, Span { start: part.end, end: span.end })
   claim every block in part.start..part.end { home_in(extents, block) == home(part, block) }
-
-  holes_past(extents, span.start, part.end, span.end, false)
 }
 
 proof fn hole_has_room(store: Store, tree: Tree, span: Span, near: Neighbors, hole: Span) {
@@ -187,7 +183,6 @@ proof fn hole_has_room(store: Store, tree: Tree, span: Span, near: Neighbors, ho
   claim hole.end - hole.start + (held + hole.end - hole.start) / per_node - held / per_node
     <= store.available
 
-  ordered_extents_are_apart(extents)
   holes_past(extents, span.start, hole.end, span.end, true)
   set_aside_is_enough(store.device, tree)
 }

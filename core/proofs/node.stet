@@ -31,46 +31,15 @@ spec fn is_copy(a: [u8], from: Int, b: [u8], to: Int, length: Int) -> Bool {
     and every i in to..to + length { b[i] == a[i - to + from] }
 }
 
-proof fn same_number(a: [u8], from: Int, b: [u8], to: Int) {
-  require is_copy(a, from, b, to, 8)
-  claim number_at(a, from) == number_at(b, to)
-}
-
-proof fn same_entry(a: [u8], from: Int, b: [u8], to: Int) {
-  require is_copy(a, from, b, to, 24)
-  claim entry_at(a, from) == entry_at(b, to)
-
-  same_number(a, from, b, to)
-  same_number(a, from + 8, b, to + 8)
-  same_number(a, from + 16, b, to + 16)
-}
-
 proof fn same_entries(a: [u8], from: Int, b: [u8], to: Int, total: Int) {
   require is_copy(a, from, b, to, 24 * total)
   claim entries_at(a, from, total) == entries_at(b, to, total)
-
-  prove every i in 0..total { entry_at(a, from + 24 * i) == entry_at(b, to + 24 * i) } by {
-    same_entry(a, from + 24 * i, b, to + 24 * i)
-  }
 }
 
 proof fn entries_of_part(node: [u8], from: Int, to: Int) {
   require node.size >= 24, 0 <= from <= to <= node.load_le16(6)
   claim Node.of(node).entries.size == node.load_le16(6)
   claim Node.of(node).entries[from..to] == entries_at(node, 24 + 24 * from, to - from)
-
-  unfold Node.of(node)
-}
-
-// The two blocks have the same header, apart from its count.
-proof fn same_header(a: [u8], b: [u8]) {
-  require is_copy(a, 0, b, 0, 6), is_copy(a, 8, b, 8, 16)
-  claim Node.of(b) == Node.of(a).with_entries(Node.of(b).entries)
-
-  unfold Node.of(a)
-  unfold Node.of(b)
-  same_number(a, 8, b, 8)
-  same_number(a, 16, b, 16)
 }
 
 // A run of a's entries is in b too, at another index.
@@ -83,7 +52,6 @@ proof fn same_part(a: [u8], from: Int, b: [u8], to: Int, total: Int) {
 
   entries_of_part(a, from, from + total)
   entries_of_part(b, to, to + total)
-  same_entries(a, 24 + 24 * from, b, 24 + 24 * to, total)
 }
 
 // The first entries were kept, and those from one index on were moved to another.
@@ -99,7 +67,6 @@ proof fn tail_was_moved(a: [u8], b: [u8], kept: Int, from: Int, to: Int) {
   claim now == was.with_entries(now.entries)
   claim now.entries[..kept] == was.entries[..kept] and now.entries[to..] == was.entries[from..]
 
-  same_header(a, b)
   same_part(a, 0, b, 0, kept)
   same_part(a, from, b, to, a.load_le16(6) - from)
 }
@@ -115,9 +82,5 @@ proof fn part_was_set(a: [u8], b: [u8], from: Int, to: Int) {
     was.entries[..from] + entries_at(b, 24 + 24 * from, to - from) + was.entries[to..]
   )
 
-  prove b.load_le16(6) == a.load_le16(6)
   tail_was_moved(a, b, from, to, to)
-  entries_of_part(b, from, to)
-  spec now = Node.of(b).entries
-  prove now == now[..from] + now[from..to] + now[to..]
 }

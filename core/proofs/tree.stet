@@ -91,7 +91,6 @@ proof fn row_in_three(device: Device, front: [Entry], middle: [Entry], back: [En
     == row(device, front, level).join(row(device, middle, level)).join(row(device, back, level))
 
   row_of_join(device, front, middle, level)
-  row_of_join(device, front + middle, back, level)
 }
 
 proof fn middle_changed(
@@ -408,8 +407,6 @@ proof fn sound_child_is_whole(device: Device, parent: Int, index: Int) {
   claim is_whole(device, parent, index)
   claim node_at(device, child_of(device, parent, index)).entries.size
     >= capacity(device.block_size) / 2
-
-  branch_of(device, was.entries[index], was.level)
 }
 
 proof fn ascend_to_rebalance(before: Store, after: Store, parent: Int, index: Int, change: Change) {
@@ -426,7 +423,6 @@ proof fn ascend_to_rebalance(before: Store, after: Store, parent: Int, index: In
 
   child_is_apart(before, parent, index)
   prove node_at(after.device, parent) == was
-  prove was.entries.with_item_at(index, was.entries[index]) == was.entries
   child_changed(before, after, after, parent, index, was.entries[index], change)
   row_around(before.device, was.entries, was.level, index)
   branch_of(before.device, was.entries[index], was.level)
@@ -508,7 +504,6 @@ proof fn row_of_child(device: Device, parent: Int, index: Int) {
     one.uses(address) == inner.uses(address) + Int(address == child)
   }
 
-  prove top.entries[index..index + 1] == [top.entries[index]]
   row_of_one(device, top.entries[index], top.level)
   branch_of(device, top.entries[index], top.level)
 }
@@ -549,8 +544,6 @@ proof fn pair_is_apart(store: Store, parent: Int, index: Int) {
   claim left != right and left != parent and right != parent
 
   row_of_pair(store.device, parent, index)
-  prove below(store.device, parent).uses(left) <= 1
-    and below(store.device, parent).uses(parent) == 0
 }
 
 proof fn were_joined(before: Store, after: Store, parent: Int, index: Int) {

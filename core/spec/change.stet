@@ -70,8 +70,6 @@ pub proof fn place_divides(extents: [Extent], block: Int) {
 
   if extents.last() is some(last) {
     spec front = extents[..extents.size - 1]
-    prove extents == front + [last]
-    order_of_join(front, [last])
     place_divides(front, block)
   }
 }
@@ -84,11 +82,6 @@ pub proof fn Change.splices(self, extents: [Extent]) {
   claim every i in 0..extents.size { (extents[i].start <= @block) == (i < end) }
   claim start >= 0 and extents == extents[..start] + @gone + extents[end..]
   claim @applied_to(extents) == extents[..start] + @added + extents[end..]
-
-  place_divides(extents, @block)
-  unfold @applied_to(extents)
-  unfold is_ordered(extents)
-  if @gone.size > 0 { prove end > 0 and extents[end - 1] == @gone[0] }
 }
 
 // What the entry for a list has to say after a change to it.
@@ -109,7 +102,6 @@ pub proof fn Change.sums_up(self, extents: [Extent]) {
   }
 
   @splices(extents)
-  unfold is_ordered(extents)
 }
 
 pub proof fn Change.is_local(self, front: [Extent], middle: [Extent], back: [Extent]) {
@@ -118,10 +110,7 @@ pub proof fn Change.is_local(self, front: [Extent], middle: [Extent], back: [Ext
   require every extent in back { extent.start > @block }
   claim @applied_to(front + middle + back) == front + @applied_to(middle) + back
 
-  @splices(middle)
   prove place_of(front, @block) == front.size and place_of(back, @block) == 0
-  prove place_of(front + middle + back, @block) == front.size + place_of(middle, @block)
-  unfold @applied_to(front + middle + back)
 }
 
 pub proof fn Change.keeps_order(self, extents: [Extent]) {

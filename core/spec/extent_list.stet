@@ -86,8 +86,6 @@ pub spec fn occupies(extent: Extent, address: Int) -> Bool {
 pub proof fn short_list_is_ordered(extents: [Extent]) {
   require extents.size <= 1
   claim is_ordered(extents)
-
-  unfold is_ordered(extents)
 }
 
 pub proof fn order_of_join(a: [Extent], b: [Extent]) {
@@ -95,12 +93,6 @@ pub proof fn order_of_join(a: [Extent], b: [Extent]) {
     == (is_ordered(a) and is_ordered(b) and every x in a {
       every y in b { x.end <= y.start }
     })
-
-  unfold is_ordered(a + b)
-  unfold is_ordered(a)
-  unfold is_ordered(b)
-  prove every i in 0..a.size { (a + b)[i] == a[i] }
-  prove every i in 0..b.size { (a + b)[a.size + i] == b[i] }
 }
 
 pub proof fn ordered_extents_are_apart(extents: [Extent]) {
@@ -109,8 +101,6 @@ pub proof fn ordered_extents_are_apart(extents: [Extent]) {
     extents[0].start <= a.start
       and every b in extents { a == b or a.end <= b.start or b.end <= a.start }
   }
-
-  unfold is_ordered(extents)
 }
 
 // What a weight tells a search, of extents that lie between two blocks: if it's 0, none of those
@@ -131,8 +121,6 @@ pub proof fn weight_tells(extents: [Extent], start: Int, end: Int) {
   if extents.size > 0 {
     spec front = extents[..extents.size - 1]
     spec last = extents[extents.size - 1]
-    prove extents == front + [last]
-    order_of_join(front, [last])
     weight_tells(front, start, last.start)
   }
 }
@@ -140,10 +128,7 @@ pub proof fn weight_tells(extents: [Extent], start: Int, end: Int) {
 pub proof fn no_extent_is_empty(extents: [Extent]) {
   claim extents.size <= held_blocks(extents)
 
-  if extents.size > 0 {
-    no_extent_is_empty(extents[..extents.size - 1])
-    prove extents == extents[..extents.size - 1] + [extents[extents.size - 1]]
-  }
+  if extents.size > 0 { no_extent_is_empty(extents[..extents.size - 1]) }
 }
 
 // Passing over blocks that are all holes, or that are none of them holes.
@@ -154,10 +139,7 @@ pub proof fn holes_past(extents: [Extent], start: Int, middle: Int, end: Int, is
   claim holes(extents, start, end)
     == holes(extents, middle, end) + if is_hole { middle - start } else { 0 }
 
-  if start < middle {
-    unfold holes(extents, start, end)
-    holes_past(extents, start + 1, middle, end, is_hole)
-  }
+  if start < middle { holes_past(extents, start + 1, middle, end, is_hole) }
 }
 
 pub proof fn same_holes(a: [Extent], b: [Extent], start: Int, end: Int) {
@@ -165,8 +147,6 @@ pub proof fn same_holes(a: [Extent], b: [Extent], start: Int, end: Int) {
   decreases end - start
   claim holes(a, start, end) == holes(b, start, end)
 
-  unfold holes(a, start, end)
-  unfold holes(b, start, end)
   if start < end { same_holes(a, b, start + 1, end) }
 }
 
@@ -178,23 +158,6 @@ pub proof fn homes_are_used(extents: [Extent], block: Int, other: Int) {
         >= 1
           + Int(other != block and home_in(extents, other) is some(second) and second.0 == place.0)
   }
-
-  if home_in(extents, block) is some(place) { homes_are_counted(extents, block, other, place.0) }
-}
-
-proof fn homes_are_counted(extents: [Extent], block: Int, other: Int, address: Int) {
-  claim data_uses(extents, address)
-    >= Int(any extent in extents { keeps(extent, block, address) })
-      + Int(other != block and any extent in extents { keeps(extent, other, address) })
-
-  if extents.last() is some(last) {
-    homes_are_counted(extents[..extents.size - 1], block, other, address)
-    prove extents == extents[..extents.size - 1] + [last]
-  }
-}
-
-spec fn keeps(extent: Extent, block: Int, address: Int) -> Bool {
-  extent.start <= block < extent.end and extent.address + block - extent.start == address
 }
 
 // Extents that are in order hold as many blocks as aren't holes.
@@ -202,9 +165,7 @@ pub proof fn held_is_counted(extents: [Extent], end: Int) {
   require is_ordered(extents), end >= 0, every extent in extents { extent.end <= end }
   claim held_blocks(extents) + holes(extents, 0, end) == end
 
-  unfold is_ordered(extents)
   rest_is_counted(extents, 0, 0, end)
-  prove extents[0..] == extents
 }
 
 proof fn rest_is_counted(extents: [Extent], index: Int, start: Int, end: Int) {
@@ -220,14 +181,9 @@ proof fn rest_is_counted(extents: [Extent], index: Int, start: Int, end: Int) {
   decreases extents.size - index
   claim held_blocks(extents[index..]) + holes(extents, start, end) == end - start
 
-  unfold is_ordered(extents)
   if extents.get(index) is some(next) {
     holes_past(extents, start, next.start, end, true)
-    holes_past(extents, next.start, next.end, end, false)
     rest_is_counted(extents, index + 1, next.end, end)
-    prove extents[index..] == [next] + extents[index + 1..]
-  } else {
-    holes_past(extents, start, end, end, true)
   }
 }
 
@@ -237,10 +193,5 @@ pub proof fn holes_are_many(extents: [Extent], held: [Int], start: Int, end: Int
   decreases end - start
   claim end - start - holes(extents, start, end) <= held.count(block => block >= start)
 
-  unfold holes(extents, start, end)
-  if start < end {
-    holes_are_many(extents, held, start + 1, end)
-    prove held.count(block => block >= start)
-      == held.count(block => block >= start + 1) + held.count_of(start)
-  }
+  if start < end { holes_are_many(extents, held, start + 1, end) }
 }

@@ -95,28 +95,17 @@ pub spec fn parent_of(entry: Entry, level: Int, child: Node, inner: Forest, most
   }
 }
 
-pub proof fn row_of_none(device: Device, level: Int) {
-  claim row(device, [], level) == Forest {}
-
-  unfold row(device, [], level)
-}
+pub proof fn row_of_none(device: Device, level: Int) { claim row(device, [], level) == Forest {} }
 
 pub proof fn row_of_one(device: Device, entry: Entry, level: Int) {
   claim row(device, [entry], level) == branch(device, entry, level)
-
-  unfold row(device, [entry], level) 2
 }
 
 pub proof fn row_of_join(device: Device, a: [Entry], b: [Entry], level: Int) {
   decreases b.size
   claim row(device, a + b, level) == row(device, a, level).join(row(device, b, level))
 
-  unfold row(device, b, level)
-  if b.size > 0 {
-    row_of_join(device, a, b[..b.size - 1], level)
-    prove (a + b)[..a.size + b.size - 1] == a + b[..b.size - 1]
-    unfold row(device, a + b, level)
-  }
+  if b.size > 0 { row_of_join(device, a, b[..b.size - 1], level) }
 }
 
 // A row is what comes before an entry, that entry's branch, and what comes after it.
@@ -131,11 +120,7 @@ pub proof fn row_around(device: Device, entries: [Entry], level: Int, index: Int
   claim row(device, entries, level) == front.join(middle).join(back)
 
   row_of_one(device, entries[index], level)
-  prove entries[..index + 1] == entries[..index] + [entries[index]]
-  row_of_join(device, entries[..index], [entries[index]], level)
-  prove entries[index..] == [entries[index]] + entries[index + 1..]
   row_of_join(device, [entries[index]], entries[index + 1..], level)
-  prove entries == entries[..index + 1] + entries[index + 1..]
   row_of_join(device, entries[..index + 1], entries[index + 1..], level)
 }
 
@@ -150,11 +135,7 @@ pub proof fn row_sums_up(device: Device, entries: [Entry], level: Int) {
   claim if entries.size > 0 { all.extents[0].start == entries[0].start } else { all == Forest {} }
 
   unfold row(device, entries, level)
-  if entries.last() is some(last) {
-    row_sums_up(device, entries[..entries.size - 1], level)
-    branch_sums_up(device, last, level)
-    prove entries == entries[..entries.size - 1] + [last]
-  }
+  if entries.last() is some(last) { row_sums_up(device, entries[..entries.size - 1], level) }
 }
 
 pub proof fn branch_sums_up(device: Device, entry: Entry, level: Int) {
@@ -176,11 +157,9 @@ pub proof fn branch_sums_up(device: Device, entry: Entry, level: Int) {
       and [entry.address] + below(device, entry.address).nodes == all.nodes
   }
 
-  unfold branch(device, entry, level)
   if level > 0 {
     spec entries = node_at(device, entry.address).entries
     row_sums_up(device, entries, level - 1)
-    prove total_weight(entries) >= 0
   }
 }
 
@@ -208,12 +187,9 @@ pub proof fn search_around(device: Device, entries: [Entry], level: Int, index: 
 
   row_around(device, entries, level, index)
   order_of_join(front.extents + middle.extents, back.extents)
-  order_of_join(front.extents, middle.extents)
   row_sums_up(device, entries[..index], level)
   branch_sums_up(device, entries[index], level)
   row_sums_up(device, entries[index + 1..], level)
-  ordered_extents_are_apart(middle.extents)
-  ordered_extents_are_apart(back.extents)
 }
 
 pub proof fn starts_ascend(device: Device, entries: [Entry], level: Int) {
@@ -223,15 +199,6 @@ pub proof fn starts_ascend(device: Device, entries: [Entry], level: Int) {
   prove every i in 1..entries.size { entries[i - 1].start < entries[i].start } by {
     search_around(device, entries, level, i - 1)
   }
-
-  neighbors_ascend(entries)
-}
-
-proof fn neighbors_ascend(entries: [Entry]) {
-  require every i in 1..entries.size { entries[i - 1].start < entries[i].start }
-  claim is_ascending(entries)
-
-  if entries.size > 1 { neighbors_ascend(entries[..entries.size - 1]) }
 }
 
 // A leaf's entries are its extents.
@@ -243,11 +210,7 @@ pub proof fn leaf_row(device: Device, entries: [Entry]) {
   claim all.nodes.size == 0 and all.full_nodes == 0 and all.extents.size == entries.size
   claim every i in 0..entries.size { leaf(entries[i]).extents == [all.extents[i]] }
 
-  unfold row(device, entries, 0)
-  if entries.last() is some(last) {
-    leaf_row(device, entries[..entries.size - 1])
-    unfold branch(device, last, 0)
-  }
+  if entries.last() is some(last) { leaf_row(device, entries[..entries.size - 1]) }
 }
 
 pub proof fn nodes_of_low_row(device: Device, entries: [Entry], level: Int) {
@@ -255,10 +218,8 @@ pub proof fn nodes_of_low_row(device: Device, entries: [Entry], level: Int) {
   decreases entries.size
   claim row(device, entries, level).nodes.size == if level == 0 { 0 } else { entries.size }
 
-  unfold row(device, entries, level)
   if entries.last() is some(last) {
     nodes_of_low_row(device, entries[..entries.size - 1], level)
-    branch_sums_up(device, last, level)
     if level == 1 { leaf_row(device, node_at(device, last.address).entries) }
   }
 }
@@ -277,8 +238,6 @@ pub proof fn row_is_kept(before: Device, after: Device, entries: [Entry], level:
   unfold row(before, entries, level)
   unfold row(after, entries, level)
   if entries.last() is some(last) {
-    unfold branch(before, last, level)
-    unfold branch(after, last, level)
     row_is_kept(before, after, entries[..entries.size - 1], level)
     if level > 0 {
       prove row(before, entries, level).uses(last.address) > 0
@@ -296,8 +255,6 @@ pub proof fn branch_of(device: Device, entry: Entry, level: Int) {
   claim child.level == level - 1
   claim branch(device, entry, level)
     == parent_of(entry, level, child, below(device, entry.address), capacity(device.block_size))
-
-  unfold branch(device, entry, level)
 }
 
 // A tree has one node at most for every so many extents, even if each of its full nodes is split.
@@ -310,9 +267,7 @@ pub proof fn nodes_are_few(device: Device, entries: [Entry], level: Int) {
   claim entries.size + (all.nodes.size + all.full_nodes) * extents_per_node(device.block_size)
     <= all.extents.size
 
-  unfold row(device, entries, level)
   if entries.last() is some(last) {
-    unfold branch(device, last, level)
     nodes_are_few(device, entries[..entries.size - 1], level)
     if level > 0 {
       nodes_are_few(device, node_at(device, last.address).entries, level - 1)

@@ -93,7 +93,6 @@ pub proof fn set_aside_is_enough(device: Device, tree: Tree) {
   claim set_aside(device, tree) >= 0 and held_blocks(extents_of(device, tree)) >= 0
 
   nodes_are_few(device, node_at(device, tree.root).entries, node_at(device, tree.root).level)
-  no_extent_is_empty(extents_of(device, tree))
 }
 
 // A file depends on no blocks but its own.

@@ -111,7 +111,6 @@ proof fn uses_are_counted(device: Device, count: Int, a: Int, b: Int, address: I
     >= (if 0 <= a < count { uses_by(device, a, address) } else { 0 })
       + (if 0 <= b < count and b != a { uses_by(device, b, address) } else { 0 })
 
-  unfold total_uses(device, count, address)
   if count > 0 { uses_are_counted(device, count - 1, a, b, address) }
 }
 
@@ -121,10 +120,8 @@ proof fn set_aside_is_counted(device: Device, count: Int, number: Int) {
   claim total_set_aside(device, count)
     >= if 0 <= number < count { set_aside_by(device, number) } else { 0 }
 
-  unfold total_set_aside(device, count)
   if count > 0 {
     set_aside_is_counted(device, count - 1, number)
-    prove is_good_file(device, count - 1)
     if file_at(device, count - 1) is some(file) { set_aside_is_enough(device, file.tree) }
   }
 }
@@ -349,8 +346,6 @@ pub proof fn catalog_was_edited(before: Store, after: Store, number: Int) {
     other == number or is_same_file(before.device, after.device, other)
   } by {
     if other != number {
-      prove slot(after.device, catalog.tree, other) == slot(before.device, catalog.tree, other)
-      prove file_at(before.device, other) is none or 0 <= other < number_limit
       prove every address: Int {
         uses_by(before.device, other, address) == 0
           or after.device.contents(address) == before.device.contents(address)
@@ -372,10 +367,7 @@ pub proof fn skips_gap(store: Store, from: Int, to: Int) {
   decreases to - from
   claim is_valid_up_to(store, to)
 
-  if from < to {
-    skips_gap(store, from, to - 1)
-    counts_one_more(store.device, to - 1)
-  }
+  if from < to { skips_gap(store, from, to - 1) }
 }
 
 pub proof fn counts_one_more(device: Device, count: Int) {
@@ -385,9 +377,5 @@ pub proof fn counts_one_more(device: Device, count: Int) {
   claim every address: Int {
     total_uses(device, count + 1, address)
       == total_uses(device, count, address) + uses_by(device, count, address)
-  } by {
-    unfold total_uses(device, count + 1, address)
   }
-
-  unfold total_set_aside(device, count + 1)
 }
