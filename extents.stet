@@ -10,19 +10,16 @@ part vocabulary
 import ./core/catalog
 import ./core/device
 import ./core/extent
-import ./core/file { File, find_byte }
+import ./core/file { File }
 import ./core/load { load }
 import ./core/problem
 import ./core/range { Range }
 import ./core/spec/extent_list {
   held_is_counted, holes, holes_are_many, holes_past, home_in, is_merged, is_ordered,
-  written_blocks,
 }
 import ./core/spec/forest { extents_per_node }
 import ./core/spec/layout { extents_of, needed_for, set_aside_is_enough }
-import ./core/spec/volume {
-  file_at, file_was_edited, is_valid, is_same_file, next_number, number_limit,
-}
+import ./core/spec/volume { file_at, file_was_edited, is_valid, next_number, number_limit }
 import ./core/store { Store }
 
 pub type Device = device.Device

@@ -1,6 +1,8 @@
 // The list of a device's files. It's a sparse file itself, whose block n is the root of file n.
 // It only grows, so the number of a deleted file is never used again.
 
+part proofs/catalog
+
 import ./device { Device, max_size }
 import ./extent { Span }
 import ./file { File, is_all_zeros }
@@ -8,13 +10,15 @@ import ./mapping
 import ./node { Node }
 import ./problem { Problem }
 import ./range { Range }
-import ./spec/extent_list { home_in, ordered_extents_are_apart, short_list_is_ordered }
-import ./spec/forest { below, node_at, row_of_none }
-import ./spec/layout { data_was_written, extents_of, has_room, is_well_formed }
+import ./spec/extent_list { home_in, ordered_extents_are_apart }
+import ./spec/forest { Forest, below, node_at }
+import ./spec/layout {
+  data_was_written, extents_of, has_room, is_remapped, is_well_formed, keeps_size, slot,
+}
 import ./spec/volume {
   catalog_is_mapped, catalog_was_edited, empty_file_is_bare, file_at, file_is_valid,
-  file_was_edited, is_bare, is_good_catalog, is_good_file, is_valid, is_valid_up_to, keeps_others,
-  next_number, number_limit, skips_gap,
+  file_was_edited, is_bare, is_good_catalog, is_good_file, is_valid, keeps_others, next_number,
+  number_limit, skips_gap, total_set_aside, total_uses,
 }
 import ./store { Store, first_block }
 import ./tree { Tree }
@@ -30,8 +34,8 @@ pub fn format(take blank: Device) -> Store fails Problem {
   var store = Store(blank)
   node.format(edit store.device.edit_block(first_block), 0)
   proof is_empty(store.device, catalog)
-  proof unfold volume.total_set_aside(store.device, 0)
-  prove every address: Int { volume.total_uses(store.device, 0, address) == 0 }
+  proof unfold total_set_aside(store.device, 0)
+  prove every address: Int { total_uses(store.device, 0, address) == 0 }
   proof skips_gap(store, 0, number_limit)
   store
 }
@@ -60,19 +64,19 @@ pub fn add(edit store: Store, size: Int) -> Int fails Problem {
   proof catalog_is_mapped(store)
   block_size = store.device.block_size
   range = Range.checked(catalog.size(store.device), block_size) else fail :out_of_range
-  slot = range.touched_blocks(block_size)
-  prove slot.start == next_number(store.device) and slot.end == slot.start + 1
-  mapping.check_room(store, catalog.tree, slot)
+  place = range.touched_blocks(block_size)
+  prove place.start == next_number(store.device) and place.end == place.start + 1
+  mapping.check_room(store, catalog.tree, place)
 
-  address = mapping.make_writable(edit store, catalog.tree, slot).extent.address
+  address = mapping.make_writable(edit store, catalog.tree, place).extent.address
   catalog.grow_to_cover(edit store, range)
   spec grown = store
-  prove home_in(extents_of(store.device, catalog.tree), slot.start) == (address, :written)
+  prove home_in(extents_of(store.device, catalog.tree), place.start) == (address, :written)
   format_root(edit store.device, address, size)
-  proof data_was_written(grown, store, catalog.tree, slot.start)
+  proof data_was_written(grown, store, catalog.tree, place.start)
   proof is_empty(store.device, File { tree: Tree { root: address } })
-  proof was_added(old store, store, slot.start)
-  slot.start
+  proof was_added(old store, store, place.start)
+  place.start
 }
 
 fn format_root(edit device: Device, address: Int, size: Int) {
@@ -145,59 +149,4 @@ pub fn numbers(device: Device) -> List<Int> {
   }
 
   found
-}
-
-// A root with no entries is a good file.
-proof fn is_empty(device: Device, file: File) {
-  spec root = node_at(device, file.tree.root)
-
-  require root.level == 0,
-    root.held_blocks == 0,
-    root.entries.size == 0,
-    0 <= root.file_size <= max_size
-
-  claim below(device, file.tree.root) == forest.Forest {}
-  claim is_well_formed(device, file.tree)
-    and is_all_zeros(file, device)
-    and file.ends_cleanly(device)
-}
-
-proof fn was_added(before: Store, after: Store, number: Int) {
-  require is_valid(before),
-    number == next_number(before.device),
-    layout.is_remapped(before, after, catalog.tree)
-  require catalog.length(after.device)
-    == catalog.length(before.device) + before.device.block_size
-    <= max_size
-  require every other: Int {
-    other == number
-      or layout.slot(after.device, catalog.tree, other)
-        == layout.slot(before.device, catalog.tree, other)
-  }
-
-  require is_bare(after.device, number), is_good_file(after.device, number)
-  claim is_valid(after) and keeps_others(before.device, after.device, number)
-  claim next_number(after.device) == number + 1
-
-  prove next_number(after.device) == number + 1
-  prove file_at(before.device, number) is none
-
-  catalog_was_edited(before, after, number)
-}
-
-proof fn was_removed(before: Store, after: Store, number: Int) {
-  require is_valid(before), 0 <= number < number_limit, is_bare(before.device, number)
-  require layout.is_remapped(before, after, catalog.tree),
-    layout.keeps_size(before, after, catalog.tree)
-  require every other: Int {
-    layout.slot(after.device, catalog.tree, other)
-      == if other == number { none } else { layout.slot(before.device, catalog.tree, other) }
-  }
-
-  claim is_valid(after) and keeps_others(before.device, after.device, number)
-  claim file_at(after.device, number) is none
-
-  prove layout.slot(after.device, catalog.tree, number) is none
-
-  catalog_was_edited(before, after, number)
 }

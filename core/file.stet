@@ -3,19 +3,17 @@
 part proofs/file
 
 import ./device { BlockSize, Device, max_size }
-import ./extent { Extent, Kind, Span, home }
+import ./extent { Kind, Span }
 import ./mapping
 import ./node
 import ./problem { Problem }
 import ./range { Range }
 import ./seek
-import ./spec/extent_list {
-  held_blocks, home_in, is_written, ordered_extents_are_apart, written_blocks,
-}
+import ./spec/extent_list { held_blocks, is_written, written_blocks }
 import ./spec/forest { below, node_at, row_sums_up }
 import ./spec/layout {
-  Slot, data_was_written, extents_of, file_is_kept, has_room, has_same_blocks, is_mapped,
-  is_overwritten, is_remapped, is_well_formed, keeps_size, slot,
+  data_was_written, extents_of, file_is_kept, has_room, has_same_blocks, is_mapped, is_remapped,
+  is_well_formed, keeps_size, slot,
 }
 import ./store { Store }
 import ./tree { Tree }

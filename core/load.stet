@@ -6,23 +6,17 @@ part proofs/load
 import ./catalog { catalog }
 import ./device { Device, max_size }
 import ./extent { Extent, Span }
-import ./file { File, find_byte }
+import ./file { File }
 import ./node { Entry, capacity }
 import ./problem { Problem }
 import ./range { Range }
 import ./space { FreeSpace }
-import ./spec/extent_list {
-  data_uses, held_blocks, home_in, is_merged, is_ordered, order_of_join, ordered_extents_are_apart,
-  short_list_is_ordered,
-}
+import ./spec/extent_list { data_uses, held_blocks, home_in, is_merged, is_ordered }
 import ./spec/forest {
   Forest, below, branch, branch_of, leaf, node_at, row, row_around, row_of_none,
 }
-import ./spec/layout { extents_of, inner_uses, is_well_formed, set_aside, set_aside_is_enough }
-import ./spec/volume {
-  counts_one_more, file_at, is_valid, is_valid_up_to, number_limit, skips_gap, total_set_aside,
-  total_uses,
-}
+import ./spec/layout { extents_of, inner_uses, is_well_formed, set_aside }
+import ./spec/volume { counts_one_more, file_at, is_valid, is_valid_up_to, number_limit, skips_gap }
 import ./store { Store, first_block }
 import ./tree { Tree }
 
@@ -89,7 +83,7 @@ fn load_file(edit store: Store, file: File) fails Problem {
   contents = Range.checked(0, file.size(store.device)) else fail :damaged(root)
   if walk.last is some(last) { verify(ends_cleanly(store.device, last, contents), root) }
 
-  proof if walk.last is none { ends_before(store.device, file, 0) }
+  proof if walk.last is none { hole_ends_cleanly(store.device, file) }
   proof if walk.last is some(last) { last_ends_cleanly(store.device, file, last) }
   verify(store.cost(0, walk.held) <= store.available, root)
   store.recharge(0, walk.held)

@@ -6,15 +6,13 @@ import ./device { Device }
 import ./extent { Extent, Kind, Span, home }
 import ./node
 import ./problem { Problem, Shortage }
-import ./spec/change { adding, removing, replacing }
 import ./spec/extent_list {
   data_uses, held_blocks, holes, holes_past, home_in, homes_are_used, is_merged, is_ordered,
   no_extent_is_empty, occupies, ordered_extents_are_apart, same_holes,
 }
 import ./spec/forest { below, extents_per_node, node_at, row_is_kept }
 import ./spec/layout {
-  Slot, extents_of, has_room, inner_uses, is_mapped, is_remapped, is_well_formed, keeps_size,
-  needed_for, set_aside, set_aside_is_enough, slot,
+  extents_of, has_room, is_mapped, is_remapped, keeps_size, needed_for, set_aside_is_enough, slot,
 }
 import ./store { Store }
 import ./tree { Neighbors, Tree, is_reshaped }

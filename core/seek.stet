@@ -1,13 +1,12 @@
 // Searches a tree for the next block that is written, or that isn't. Each search steps over whole
 // subtrees by their weights, so it reads only a few nodes on each level, however far it goes.
 
+part proofs/seek
+
 import ./device { Device }
 import ./node
 import ./spec/extent_list { is_written, weight_tells }
-import ./spec/forest {
-  below, branch, branch_sums_up, node_at, row, row_around, row_sums_up, search_around,
-  starts_ascend,
-}
+import ./spec/forest { below, branch, branch_sums_up, node_at, row, search_around, starts_ascend }
 
 // Returns the first written block below a node that's at or after `from`.
 // allow(may-not-terminate): each call is one level nearer the leaves.
@@ -85,54 +84,4 @@ fn is_solid(parent: [u8], index: Int) -> Bool {
   child = node.entry(parent, index)
   index + 1 < node.count(parent)
     and child.start + child.written() == node.entry(parent, index + 1).start
-}
-
-// What a search learns from one entry.
-proof fn look_at(device: Device, entries: [node.Entry], level: Int, index: Int) {
-  require row(device, entries, level).is_searchable(), 0 <= index < entries.size
-
-  spec entry = entries[index]
-  spec all = row(device, entries, level).extents
-  spec front = row(device, entries[..index], level).extents
-  spec inside = branch(device, entry, level).extents
-  claim row(device, entries[..index + 1], level).extents == front + inside
-  claim every extent in front { extent.end <= entry.start }
-  claim every extent in inside { entry.start <= extent.start }
-  claim every block: Int {
-    if is_written(inside, block) { is_written(all, block) }
-  }
-
-  claim every block: Int {
-    if is_written(all, block) {
-      is_written(front, block)
-        or is_written(inside, block)
-        or every extent in inside { extent.end <= block }
-    }
-  }
-
-  claim inside.size > 0
-  claim if level > 0 {
-    below(device, entry.address).is_searchable() and below(device, entry.address).extents == inside
-  } else {
-    inside.size == 1 and inside[0] == entry.extent()
-  }
-
-  claim if entry.weight <= 0 {
-    every extent in inside { extent.kind is :reserved }
-  }
-
-  claim if index + 1 < entries.size
-      and entry.start + max(entry.weight, 0) == entries[index + 1].start {
-    every block: Int {
-      is_written(inside, block) == (entry.start <= block < entries[index + 1].start)
-    }
-  }
-
-  search_around(device, entries, level, index)
-  branch_sums_up(device, entry, level)
-  weight_tells(
-    inside,
-    entry.start,
-    if index + 1 < entries.size { entries[index + 1].start } else { 1 << 56 },
-  )
 }

@@ -43,6 +43,8 @@ pub fn Store.new(take device: Device) -> Store fails Problem {
 
 // At worst, each block is an extent, and each node has only the minimum of m entries. Below the
 // root there are then blocks/m + blocks/m² + … nodes, which is less than blocks/(m - 1).
+// `nodes_are_few` in spec/forest.stet proves that, and `add_node` has its callers prove there's
+// room.
 fn charge(blocks: Int, block_size: BlockSize) -> Int {
   blocks + blocks / (node.min_entries(block_size) - 1)
 }

@@ -9,9 +9,9 @@ import ./node { Entry, capacity, total_weight }
 import ./spec/change { Change, adding, place_of, removing, replacing }
 import ./spec/extent_list { is_ordered, written_blocks }
 import ./spec/forest {
-  Forest, branch_of, extents_per_node, leaf, nodes_are_few, parent_of, row_is_kept, row_of_join,
-  row_of_one, below, branch, branch_sums_up, node_at, row, row_around, row_of_none, row_sums_up,
-  search_around, starts_ascend, leaf_row, nodes_of_low_row,
+  Forest, below, branch, branch_of, branch_sums_up, extents_per_node, leaf, leaf_row, node_at,
+  nodes_are_few, nodes_of_low_row, parent_of, row, row_around, row_is_kept, row_of_join,
+  row_of_none, row_of_one, row_sums_up, search_around, starts_ascend,
 }
 import ./store { Store }
 
@@ -164,23 +164,6 @@ fn first_extent(device: Device, address: Int) -> Extent {
 
   proof leaf_row(device, node_at(device, at).entries)
   node.entry(current, 0).extent()
-}
-
-proof fn next_to_each_other(near: Neighbors, extents: [Extent], block: Int, rank: Int) {
-  require is_ordered(extents), 0 <= rank <= extents.size
-  require if rank > 0 {
-    near.before == extents[rank - 1] and extents[rank - 1].start <= block
-  } else {
-    near.before is none
-  }
-
-  require if rank < extents.size {
-    near.after == extents[rank] and extents[rank].start > block
-  } else {
-    near.after is none
-  }
-
-  claim near.surround(extents, block)
 }
 
 pub fn Tree.extents(self, device: Device) -> List<Extent> {

@@ -59,9 +59,8 @@ spec fn is_clean_end(device: Device, last: Extent, size: Int) -> Bool {
       or every i in size - start..device.block_size { final_block[i] == 0 })
 }
 
-// A file whose blocks are all whole ones.
-proof fn ends_before(device: Device, file: File, end: Int) {
-  require extents_of(device, file.tree).size == 0, end == 0, 0 <= file.length(device) <= max_size
+proof fn hole_ends_cleanly(device: Device, file: File) {
+  require extents_of(device, file.tree).size == 0, 0 <= file.length(device) <= max_size
   claim file.ends_cleanly(device)
 }
 

@@ -154,6 +154,23 @@ proof fn below_is_kept(before: Device, after: Device, top: Int) {
 
 // In a leaf
 
+proof fn next_to_each_other(near: Neighbors, extents: [Extent], block: Int, rank: Int) {
+  require is_ordered(extents), 0 <= rank <= extents.size
+  require if rank > 0 {
+    near.before == extents[rank - 1] and extents[rank - 1].start <= block
+  } else {
+    near.before is none
+  }
+
+  require if rank < extents.size {
+    near.after == extents[rank] and extents[rank].start > block
+  } else {
+    near.after is none
+  }
+
+  claim near.surround(extents, block)
+}
+
 proof fn found_in_leaf(store: Store, address: Int, index: Int, extent: Extent) {
   spec was = node_at(store.device, address)
 

@@ -3,8 +3,7 @@
 
 import ../extent { Extent }
 import ./extent_list {
-  data_uses, held_blocks, is_ordered, occupies, order_of_join, ordered_extents_are_apart,
-  short_list_is_ordered, written_blocks,
+  data_uses, held_blocks, is_ordered, order_of_join, short_list_is_ordered, written_blocks,
 }
 
 // At most one extent goes and at most one comes, at the place where a search for `block` ends.

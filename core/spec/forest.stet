@@ -3,8 +3,8 @@
 
 import ../device { BlockSize, Device }
 import ../extent { Extent, Kind }
-import ../node { Entry, Node, capacity, is_ascending, is_index_for, total_weight }
-import ./extent_list { is_ordered, order_of_join, ordered_extents_are_apart, written_blocks }
+import ../node { Entry, Node, capacity, is_ascending, total_weight }
+import ./extent_list { is_ordered, order_of_join, written_blocks }
 
 pub spec data Forest {
   extents: List<Extent> = [],

@@ -5,9 +5,7 @@ import ../device { Device }
 import ../extent { Extent, Kind, Span }
 import ../store { Store }
 import ../tree { Tree }
-import ./extent_list {
-  data_uses, held_blocks, holes, home_in, homes_are_used, is_merged, no_extent_is_empty,
-}
+import ./extent_list { data_uses, held_blocks, holes, home_in, homes_are_used, is_merged }
 import ./forest { below, extents_per_node, node_at, nodes_are_few, row_is_kept }
 
 pub spec fn extents_of(device: Device, tree: Tree) -> List<Extent> {
