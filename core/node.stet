@@ -222,6 +222,7 @@ pub fn rank(node: [u8], block: Int) -> Int {
 
 // Returns the index of the last entry that starts at or before a block, or else of the first.
 pub fn index_for(node: [u8], block: Int) -> Int {
+  require entries_fit(node)
   claim if is_ascending(Node.of(node).entries) {
     is_index_for(Node.of(node).entries, block, result)
   }
