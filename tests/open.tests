@@ -20,7 +20,55 @@ test "a copy of a device's written blocks opens with the same files" {
   expect reopened.create() != deleted
 }
 
+// The level of a tree's root, as core/node.stet lays it out.
+fn level_at(device: Device, root: Int) -> Int { device.block(root).load_le16(4) }
+
+fn expect_reopens(volume: Volume) {
+  reopened = Volume.open(volume.device())
+  expect reopened.files() == volume.files()
+  expect reopened.free_blocks() == volume.free_blocks()
+  expect reopened.available_blocks() == volume.available_blocks()
+  for file in volume.files() { expect reopened.extents(file) == volume.extents(file) }
+}
+
+// Extents that are added in order leave each node half full, which makes the deepest tree.
+test "a file with a deep tree opens again, at small and large block sizes" {
+  (block_size, extent_count, level) =
+    each((128, 5000, 11), (512, 3000, 3), (4096, 15_000, 2), (1 << 20, 44_000, 1))
+
+  var volume = Volume.format(Device(1 << 20, block_size))
+  file = volume.create()
+  for index in 0..extent_count { volume.reserve(file, 2 * index * block_size, 1) }
+  expect level_at(volume.device(), 1) == level
+  expect_reopens(volume)
+}
+
+test "a volume opens again after many files have come and gone" (seed: u32) {
+  var volume = dirty_volume(700, 128), rng = random.new(seed)
+  var files = List<FileId>()
+  for _ in 0..150 {
+    file = volume.create()
+    volume.write(file, 0, "file {Int(file)}")
+    files.push(file)
+    if rng.chance(0.3) { volume.delete(files.remove(rng.below(files.size))) }
+  }
+
+  expect level_at(volume.device(), 0) >= 2
+  expect_reopens(volume)
+
+  volume = Volume.open(volume.into_device())
+  expect volume.files() == files
+  for file in files { expect volume.read(file, 0, 99) == "file {Int(file)}".bytes }
+}
+
 expect Volume.open(Device(each(0, 8))) fails :damaged(0)
+
+test "a volume isn't found on a device with another block size" {
+  original = Volume.format(Device(8, 256)).into_device()
+  var other = Device(8, each(128, 512))
+  other.edit_block(0)[..128].copy_from(original.block(0)[..128])
+  expect Volume.open(other) fails :damaged(0)
+}
 
 // Block 1 is the file's root. Its extents are file blocks 0 and 1 at address 2, and 5 at address 4.
 fn small_device() -> Device {
@@ -128,7 +176,7 @@ test "a device with a damaged node is refused, or else works" (seed: u32) {
 // The first file's first leaf, and its parent.
 fn first_leaf(device: Device) -> (Int, Int) {
   var parent = 0, address = 1
-  while device.block(address).load_le16(4) > 0 {
+  while level_at(device, address) > 0 {
     (parent, address) = (address, Int(device.block(address).load_le64(32)))
   }
 
@@ -152,10 +200,10 @@ test "a node that disagrees with its parent is refused" {
   expect Volume.open(device) fails :damaged(parent)
 }
 
-test "a leaf with the wrong level, too few entries or too many is refused" {
+test "a leaf with no signature, the wrong level, too few entries or too many is refused" {
   var device = fragmented_device()
   (leaf, _) = first_leaf(device)
-  (at, value) = each((4, 1), (6, 0), (6, 1), (6, 5))
+  (at, value) = each((0, 0), (4, 1), (6, 0), (6, 1), (6, 5))
   device.edit_block(leaf).store_le16(at, u16(value))
   expect Volume.open(device) fails :damaged(leaf)
 }
