@@ -20,6 +20,6 @@
 - A block that a punch only partly covers is kept, even if it's then all zeros. So a file's short last block is only freed by a punch that reaches the end of that block, past the end of the file.
 - Writing or reserving no bytes does nothing, even past the end of the file.
 - A freed block keeps its old bytes on the device, and its memory. No file can read them.
-- A new block goes next to its neighbor in the file if that place on the device is free, and otherwise in the shortest free run that fits.
+- New blocks follow the extent that they touch in the file, for as long as the device is free there. Failing that, they go just before the next extent, if they touch it and all of them fit. Otherwise they take the shortest free run that fits, or the longest if none does.
 - A volume takes one block, and each file one more. The list of files sets blocks aside as a file does.
 - An id only means something on the volume that gave it out, or on one opened from the same device.
