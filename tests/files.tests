@@ -1,4 +1,4 @@
-import extents { FileId, Shortage }
+import extents { FileId, Shortage, Volume, max_size }
 import ./helpers { dirty_volume, ones, snapshot, zeros }
 
 test "bytes that were cut off don't come back when the file grows" {
@@ -65,4 +65,22 @@ test "a device takes exactly as many files as it has room for" {
   before = snapshot(volume)
   expect volume.create() fails :no_space(_)
   expect snapshot(volume) == before and volume.available_blocks() >= 0
+}
+
+test "the last id can be used, and then no more files are made" {
+  block_size = each(128, 1 << 20)
+  var device = dirty_volume(6, block_size).into_device()
+
+  // The list of files has a block for each id that was ever given out, and this word is its size.
+  device.edit_block(0).store_le64(8, u64(max_size - block_size))
+  var volume = Volume.open(device)
+  last = volume.create()
+  volume.write(last, 0, "last")
+  expect last == FileId(max_size / block_size - 1)
+
+  volume = Volume.open(volume.into_device())
+  expect volume.files() == [last] and volume.read(last, 0, 9) == "last".bytes
+  volume.delete(last)
+  expect volume.create() fails :out_of_range
+  expect volume.files().is_empty()
 }

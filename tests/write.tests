@@ -70,3 +70,7 @@ expect Volume.format(Device(0)) fails :no_space(Shortage { needed: 1, available:
 
 expect "{Problem.no_space(Shortage { needed: 5, available: 4 })}"
   == "5 blocks are needed, and 4 are available"
+
+expect "{Problem.no_such_file}" == "there's no such file"
+expect "{Problem.out_of_range}" == "offsets and sizes have to be from 0 to 2^62 bytes"
+expect "{Problem.damaged(7)}" == "the device has no volume, or is damaged at block 7"
