@@ -52,6 +52,12 @@ pub fn Volume.format(take blank: Device) -> Volume fails Problem {
     every id: FileId { not result.has(id) }
   }
 
+  // All the rest of the device can be used.
+  claim if succeeds {
+    result.device().is_like(blank)
+      and result.available_blocks() == result.free_blocks() == blank.block_count - 1
+  }
+
   Volume { store: catalog.format(blank) }
 }
 
@@ -63,7 +69,11 @@ pub fn Volume.open(take formatted: Device) -> Volume fails Problem {
 }
 
 // Gives the device back. It's up to date after every call, so there's nothing to flush.
-pub fn Volume.into_device(take self) -> Device { take @store.device }
+pub fn Volume.into_device(take self) -> Device {
+  claim identical(result, @device())
+
+  take @store.device
+}
 
 pub fn Volume.device(self) -> read Device { @store.device }
 

@@ -27,6 +27,20 @@ pub fn write_reads_back(edit volume: Volume, file: FileId, offset: Int, bytes: [
   volume.read(file, offset, bytes.size) == bytes
 }
 
+// If a volume's device opens again, it has the same files, with the same sizes, bytes and holes.
+pub fn reopened(take volume: Volume) -> Volume fails Problem {
+  claim if succeeds {
+    result.next_id() == volume.next_id() and every file: FileId {
+      result.has(file) == volume.has(file)
+        and result.size_of(file) == volume.size_of(file)
+        and (every offset: Int { result.byte_at(file, offset) == volume.byte_at(file, offset) })
+        and every block: Int { result.kind_at(file, block) == volume.kind_at(file, block) }
+    }
+  }
+
+  Volume.open(volume.into_device())
+}
+
 // Another file can take every block that's left, and the reserved range can still be written.
 pub fn reservation_is_honored(
   edit volume: Volume,

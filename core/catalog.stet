@@ -28,7 +28,10 @@ pub const catalog = File { tree: Tree { root: first_block } }
 pub fn format(take blank: Device) -> Store fails Problem {
   claim succeeds == (blank.block_count > 0)
   claim if succeeds {
-    is_valid(result) and every number: Int { file_at(result.device, number) is none }
+    is_valid(result)
+      and result.device.is_like(blank)
+      and result.available == result.space.size() == blank.block_count - 1
+      and every number: Int { file_at(result.device, number) is none }
   }
 
   var store = Store(blank)
