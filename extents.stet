@@ -16,8 +16,9 @@ import ./core/problem
 import ./core/range { Range }
 import ./core/spec/extent_list {
   held_is_counted, holes, holes_are_many, holes_past, home_in, is_merged, is_ordered,
+  written_blocks,
 }
-import ./core/spec/forest { extents_per_node }
+import ./core/spec/forest { below, extents_per_node }
 import ./core/spec/layout { extents_of, needed_for, set_aside_is_enough }
 import ./core/spec/volume { file_at, file_was_edited, is_valid, next_number, number_limit }
 import ./core/store { Store }
@@ -132,6 +133,9 @@ pub fn Volume.resize(edit self, id: FileId, size: Int) fails Problem {
 // Lists the files, oldest first.
 pub fn Volume.files(self) -> List<FileId> {
   claim every id: FileId { result.has(id) == @has(id) }
+  claim every j in 0..result.size {
+    every i in 0..j { Int(result[i]) < Int(result[j]) }
+  }
 
   catalog.numbers(@store.device).map(number => FileId(number))
 }
@@ -144,6 +148,11 @@ pub fn Volume.size(self, id: FileId) -> Int fails Problem {
 
 pub fn Volume.usage(self, id: FileId) -> Usage fails Problem {
   claim succeeds == @has(id)
+  claim if succeeds {
+    result.written == @blocks_written(id)
+      and result.tree == @tree_blocks(id)
+      and result.total() == @blocks_occupied(id)
+  }
 
   // Holes cost nothing, however many there are.
   claim if succeeds {
@@ -163,6 +172,15 @@ pub fn Volume.extents(self, id: FileId) -> List<Extent> fails Problem {
   claim if succeeds { is_ordered(result) and is_merged(result) }
   claim if succeeds {
     every block: Int { home_in(result, block)?.1 == @kind_at(id, block) }
+  }
+
+  // A written block's bytes are on the device where its extent says.
+  claim if succeeds {
+    every offset: Int {
+      if offset >= 0 and home_in(result, offset / @block_size()) is some((address, :written)) {
+        @device().contents(address)[offset % @block_size()] == @byte_at(id, offset)
+      }
+    }
   }
 
   @find(id).tree.extents(@store.device)

@@ -35,6 +35,19 @@ pub spec fn Volume.blocks_held(self, id: FileId) -> Int {
   number_limit - holes(extents_of(@store.device, found.tree), 0, number_limit)
 }
 
+pub spec fn Volume.blocks_written(self, id: FileId) -> Int {
+  found = @file(id) else return 0
+  written_blocks(extents_of(@store.device, found.tree))
+}
+
+// The nodes of a file's tree, including its root.
+pub spec fn Volume.tree_blocks(self, id: FileId) -> Int {
+  found = @file(id) else return 0
+  1 + below(@store.device, found.tree.root).nodes.size
+}
+
+pub spec fn Volume.blocks_occupied(self, id: FileId) -> Int { @blocks_held(id) + @tree_blocks(id) }
+
 // Whether a block has any of the bytes from start up to end.
 pub spec fn Volume.touches(self, block: Int, start: Int, end: Int) -> Bool {
   max(start, block * @block_size()) < min(end, (block + 1) * @block_size())

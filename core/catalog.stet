@@ -10,7 +10,7 @@ import ./mapping
 import ./node { Node }
 import ./problem { Problem }
 import ./range { Range }
-import ./spec/extent_list { home_in, ordered_extents_are_apart }
+import ./spec/extent_list { home_in, is_ordered, ordered_extents_are_apart }
 import ./spec/forest { Forest, below, node_at }
 import ./spec/layout {
   data_was_written, extents_of, has_room, is_remapped, is_well_formed, keeps_size, slot,
@@ -130,9 +130,16 @@ pub fn find(store: Store, number: Int) -> File fails Problem {
   file
 }
 
+pub spec fn is_ascending(numbers: [Int]) -> Bool {
+  every j in 0..numbers.size {
+    every i in 0..j { numbers[i] < numbers[j] }
+  }
+}
+
 pub fn numbers(device: Device) -> List<Int> {
   proved require is_good_catalog(device)
   claim every number: Int { result.has(number) == (file_at(device, number) is not none) }
+  claim is_ascending(result)
 
   var found = List<Int>()
   extents = catalog.tree.extents(device)
@@ -141,11 +148,16 @@ pub fn numbers(device: Device) -> List<Int> {
       found.has(number) == any earlier in extents[..index] { earlier.start <= number < earlier.end }
     }
 
+    invariant is_ascending(found)
+
+    proof unfold is_ordered(extents)
     spec before = found
     for number in extent.start..extent.end {
       invariant every other: Int {
         found.has(other) == (before.has(other) or extent.start <= other < number)
       }
+
+      invariant is_ascending(found) and every other in found { other < number }
 
       found.push(number)
     }
