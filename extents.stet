@@ -15,7 +15,7 @@ import ./core/load { load }
 import ./core/problem
 import ./core/range { Range }
 import ./core/spec/extent_list {
-  held_is_counted, holes, holes_are_many, holes_past, home_in, is_merged, is_ordered,
+  held_blocks, held_is_counted, holes, holes_are_many, holes_past, home_in, is_merged, is_ordered,
   written_blocks,
 }
 import ./core/spec/forest { below, extents_per_node }
@@ -124,6 +124,8 @@ pub fn Volume.resize(edit self, id: FileId, size: Int) fails Problem {
           == if block * @block_size() < size { (old self).kind_at(id, block) } else { none }
       }
   }
+
+  claim if succeeds { @has_traded(old self, id) }
 
   found = @find(id)
   found.resize(edit @store, checked_range(0, size).end)
@@ -248,6 +250,8 @@ pub fn Volume.write(edit self, id: FileId, offset: Int, bytes: [u8]) fails Probl
       }
   }
 
+  claim if succeeds { @has_traded(old self, id) }
+
   proof @room_without_holes(id, offset, offset + bytes.size)
   found = @find(id)
   found.write(edit @store, checked_range(offset, bytes.size), bytes)
@@ -272,6 +276,8 @@ pub fn Volume.reserve(edit self, id: FileId, offset: Int, length: Int) fails Pro
       }
   }
 
+  claim if succeeds { @has_traded(old self, id) }
+
   found = @find(id)
   found.reserve(edit @store, checked_range(offset, length))
   proof file_was_edited(old @store, @store, Int(id), found)
@@ -294,6 +300,8 @@ pub fn Volume.punch(edit self, id: FileId, offset: Int, length: Int) fails Probl
         @kind_at(id, block) == if is_inside { none } else { (old self).kind_at(id, block) }
       }
   }
+
+  claim if succeeds { @has_traded(old self, id) }
 
   found = @find(id)
   found.punch(edit @store, checked_range(offset, length))

@@ -31,6 +31,14 @@ pub spec fn Volume.is_data(self, id: FileId, offset: Int) -> Bool {
 
 // How many of a file's blocks aren't holes.
 pub spec fn Volume.blocks_held(self, id: FileId) -> Int {
+  claim if @file(id) is some(found) {
+    result == held_blocks(extents_of(@store.device, found.tree))
+  } by {
+    if @file(id) is some(found) {
+      held_is_counted(extents_of(@store.device, found.tree), number_limit)
+    }
+  }
+
   found = @file(id) else return 0
   number_limit - holes(extents_of(@store.device, found.tree), 0, number_limit)
 }
@@ -64,7 +72,7 @@ pub spec fn Volume.has_room(self, id: FileId, start: Int, end: Int) -> Bool {
   found = @file(id) else return false
   start >= end
     or needed_for(@store.device, found.tree, start / @block_size(), end.ceil_div(@block_size()))
-      <= @store.available
+      <= @available_blocks()
 }
 
 // A file's root is one more block of the list of files, which is a sparse file itself.
@@ -73,6 +81,11 @@ pub spec fn Volume.has_room_for_file(self) -> Bool { catalog.has_room_for_file(@
 // A file has grown just enough to cover a range, unless that's empty.
 pub spec fn Volume.has_grown(self, before: Volume, id: FileId, start: Int, end: Int) -> Bool {
   @has(id) and @size_of(id) == max(before.size_of(id), if start < end { end } else { 0 })
+}
+
+// The count of free blocks has fallen by just what a file gained, or risen by just what it lost.
+pub spec fn Volume.has_traded(self, before: Volume, id: FileId) -> Bool {
+  @free_blocks() + @blocks_occupied(id) == before.free_blocks() + before.blocks_occupied(id)
 }
 
 // No other file has come or gone, or has changed its size, its extents or its bytes.

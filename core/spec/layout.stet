@@ -25,6 +25,11 @@ pub spec fn inner_uses(device: Device, tree: Tree, address: Int) -> Int {
   below(device, tree.root).uses(address) + data_uses(extents_of(device, tree), address)
 }
 
+// How many blocks a file has for data, and for nodes below its root.
+pub spec fn inner_blocks(device: Device, tree: Tree) -> Int {
+  below(device, tree.root).nodes.size + held_blocks(extents_of(device, tree))
+}
+
 // The blocks that a file's tree could still need, beyond those that it has.
 pub spec fn set_aside(device: Device, tree: Tree) -> Int {
   held_blocks(extents_of(device, tree)) / extents_per_node(device.block_size)
@@ -62,6 +67,8 @@ pub spec fn is_mapped(store: Store, tree: Tree) -> Bool {
 pub spec fn is_remapped(before: Store, after: Store, tree: Tree) -> Bool {
   is_mapped(after, tree)
     and after.device.is_like(before.device)
+    and after.space.size() + inner_blocks(after.device, tree)
+      == before.space.size() + inner_blocks(before.device, tree)
     and after.space.size() - after.available - set_aside(after.device, tree)
       == before.space.size() - before.available - set_aside(before.device, tree)
     and (every address: Int {
