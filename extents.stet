@@ -104,6 +104,7 @@ pub fn Volume.create(edit self, size: Int = 0) -> FileId fails Problem {
 // Frees all that a file occupies. Its id finds nothing from then on.
 pub fn Volume.delete(edit self, id: FileId) fails Problem {
   claim succeeds == (old self).has(id)
+  claim if fails problem { problem is :no_such_file }
   claim not @has(id) and @keeps_others(old self, id)
 
   catalog.remove(edit @store, Int(id))
@@ -112,6 +113,7 @@ pub fn Volume.delete(edit self, id: FileId) fails Problem {
 // Growing a file adds a hole. Shrinking it frees the blocks that are wholly past its new end.
 pub fn Volume.resize(edit self, id: FileId, size: Int) fails Problem {
   claim succeeds == ((old self).has(id) and is_in_range(0, size))
+  claim if fails problem { @explains(problem, id, 0, size) }
   claim if succeeds {
     @has(id)
       and @size_of(id) == size
@@ -150,6 +152,7 @@ pub fn Volume.size(self, id: FileId) -> Int fails Problem {
 
 pub fn Volume.usage(self, id: FileId) -> Usage fails Problem {
   claim succeeds == @has(id)
+  claim if fails problem { problem is :no_such_file }
   claim if succeeds {
     result.written == @blocks_written(id)
       and result.tree == @tree_blocks(id)
@@ -171,6 +174,7 @@ pub fn Volume.usage(self, id: FileId) -> Usage fails Problem {
 // Lists a file's extents in order. Whatever lies between them is a hole.
 pub fn Volume.extents(self, id: FileId) -> List<Extent> fails Problem {
   claim succeeds == @has(id)
+  claim if fails problem { problem is :no_such_file }
   claim if succeeds { is_ordered(result) and is_merged(result) }
   claim if succeeds {
     every block: Int { home_in(result, block)?.1 == @kind_at(id, block) }
@@ -191,6 +195,7 @@ pub fn Volume.extents(self, id: FileId) -> List<Extent> fails Problem {
 // Returns the bytes in a range, which are fewer than `length` only if the file ends first.
 pub fn Volume.read(self, id: FileId, offset: Int, length: Int) -> List<u8> fails Problem {
   claim succeeds == (@has(id) and is_in_range(offset, length))
+  claim if fails problem { @explains(problem, id, offset, length) }
   claim if succeeds {
     result.size == max(min(length, @size_of(id) - offset), 0)
       and every i in 0..result.size { result[i] == @byte_at(id, offset + i) }
@@ -211,6 +216,7 @@ pub fn Volume.read(self, id: FileId, offset: Int, length: Int) -> List<u8> fails
 // Like `read`, but into the front of the caller's buffer. Returns how many bytes it read.
 pub fn Volume.read_into(self, id: FileId, offset: Int, edit buffer: [u8]) -> Int fails Problem {
   claim succeeds == (@has(id) and is_in_range(offset, buffer.size))
+  claim if fails problem { @explains(problem, id, offset, buffer.size) }
   claim if fails { buffer == old buffer }
   claim if succeeds {
     result == max(min(buffer.size, @size_of(id) - offset), 0) and every i in 0..buffer.size {
@@ -230,6 +236,7 @@ pub fn Volume.write(edit self, id: FileId, offset: Int, bytes: [u8]) fails Probl
   spec end = offset + bytes.size
   spec is_allowed = (old self).has(id) and is_in_range(offset, bytes.size)
   claim succeeds == (is_allowed and (old self).has_room(id, offset, end))
+  claim if fails problem { @explains(problem, id, offset, bytes.size) }
 
   // However full the device is, blocks that the file already has can be written.
   claim if is_allowed and (old self).has_no_hole(id, offset, end) { succeeds }
@@ -265,6 +272,7 @@ pub fn Volume.reserve(edit self, id: FileId, offset: Int, length: Int) fails Pro
   spec end = offset + length
   claim succeeds
     == ((old self).has(id) and is_in_range(offset, length) and (old self).has_room(id, offset, end))
+  claim if fails problem { @explains(problem, id, offset, length) }
   claim if succeeds {
     @has_grown(old self, id, offset, end)
       and @keeps_others(old self, id)
@@ -288,6 +296,7 @@ pub fn Volume.reserve(edit self, id: FileId, offset: Int, length: Int) fails Pro
 pub fn Volume.punch(edit self, id: FileId, offset: Int, length: Int) fails Problem {
   spec end = offset + length
   claim succeeds == ((old self).has(id) and is_in_range(offset, length))
+  claim if fails problem { @explains(problem, id, offset, length) }
   claim if succeeds {
     @has(id)
       and @size_of(id) == (old self).size_of(id)
@@ -312,6 +321,7 @@ pub fn Volume.punch(edit self, id: FileId, offset: Int, length: Int) fails Probl
 // has no more. It jumps over reserved ranges as well as holes.
 pub fn Volume.next_data(self, id: FileId, offset: Int) -> Int? fails Problem {
   claim succeeds == (@has(id) and is_in_range(offset, 0))
+  claim if fails problem { @explains(problem, id, offset, 0) }
   claim if succeeds and result is some(found) {
     offset <= found < @size_of(id) and @is_data(id, found)
   }
@@ -331,6 +341,7 @@ pub fn Volume.next_data(self, id: FileId, offset: Int) -> Int? fails Problem {
 // file's size. It's none if the offset is at or past the end.
 pub fn Volume.next_hole(self, id: FileId, offset: Int) -> Int? fails Problem {
   claim succeeds == (@has(id) and is_in_range(offset, 0))
+  claim if fails problem { @explains(problem, id, offset, 0) }
   claim if succeeds { (result is none) == (offset >= @size_of(id)) }
   claim if succeeds and result is some(found) {
     offset <= found <= @size_of(id)

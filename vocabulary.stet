@@ -75,6 +75,17 @@ pub spec fn Volume.has_room(self, id: FileId, start: Int, end: Int) -> Bool {
       <= @available_blocks()
 }
 
+// A refusal of a call on a range of a file gives a reason that's true.
+pub spec fn Volume.explains(self, problem: Problem, id: FileId, offset: Int, length: Int) -> Bool {
+  match problem {
+    :no_such_file => not @has(id)
+    :out_of_range => not is_in_range(offset, length)
+    :no_space(_) =>
+      @has(id) and is_in_range(offset, length) and not @has_room(id, offset, offset + length)
+    :damaged(_) => false
+  }
+}
+
 // A file's root is one more block of the list of files, which is a sparse file itself.
 pub spec fn Volume.has_room_for_file(self) -> Bool { catalog.has_room_for_file(@store) }
 
