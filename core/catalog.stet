@@ -10,7 +10,7 @@ import ./mapping
 import ./node { Node }
 import ./problem { Problem }
 import ./range { Range }
-import ./spec/extent_list { home_in, is_ordered, ordered_extents_are_apart }
+import ./spec/extent_list { home_in, ordered_extents_are_apart }
 import ./spec/forest { Forest, below, node_at }
 import ./spec/layout {
   data_was_written, extents_of, has_room, is_remapped, is_well_formed, keeps_size, slot,
@@ -148,9 +148,6 @@ pub fn numbers(device: Device) -> List<Int> {
       found.has(number) == any earlier in extents[..index] { earlier.start <= number < earlier.end }
     }
 
-    invariant is_ascending(found)
-
-    proof unfold is_ordered(extents)
     spec before = found
     for number in extent.start..extent.end {
       invariant every other: Int {

@@ -129,6 +129,7 @@ pub fn File.read(self, device: Device, range: Range, edit out: [u8]) {
     rest.start = part.end
     if part.kind is :reserved { continue }
     for block in part.start..part.end {
+      // The same holds as each of the extent's blocks is copied.
       invariant is_read_up_to(self, device, range, out, done, block)
 
       spec (was_out, was_done) = (out, done)
