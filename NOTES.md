@@ -1,14 +1,8 @@
 # Notes
 
 ## Open questions
-- **Is a reserved range "real data"?** SPEC.md doesn't say. Here it isn't: it reads as zeros, so `next_data` jumps over it and `next_hole` stops at it.
-- **What does reserving do to data that's already there?** Here it stays, as with `fallocate`, and only the holes become reserved. To make a written range read as zeros, punch it first.
-- **What happens on a full device?** Punching a hole or writing into a reserved range can split an extent, and the tree may then need a block. Here neither can fail, because every file sets aside what its tree could ever need. That's about 1.2% of its blocks if they're 4 KiB, and as many again as it holds if they're 128 bytes.
-- **Must the files survive a crash?** SPEC.md names no faults, so the simulated device has none, and there's no journal. There are no checksums either, so a damaged extent that points at a free block still opens, and shows a deleted file's bytes.
 - **Should freeing a block give its memory back?** Here it keeps its old bytes on the device, as on a real disk, and so its memory. A file that's appended to and punched from the front walks across the whole device: after 250,000 blocks of 4 KiB, it occupies 3 and the program holds 1 GB. So does making 250,000 files, each before deleting the one before it. The device could instead discard the blocks that are freed.
 - **Should a read that's too large for memory be refused?** Here `read` of a whole terabyte file stops the program, even if it's all a hole, and `read_into` is the way to read a piece at a time. It could instead fail above a limit that the caller can set.
-- **Should `open` tell a blank device from a damaged one?** Here a blank device, a wrong block size and damage to the first block all give `:damaged(0)`. A caller that formats on that answer would wipe a damaged volume. A blank device could have a `Problem` of its own.
-- **Does a punch up to the end of a file cover its short last block?** Here it doesn't, so after `punch(file, 0, size)` that block is still held, and `next_data` stops at it. Only a punch that reaches the end of the block frees it. The file's end could count as the block's end instead.
 
 ## Rules that must always hold
 1. I read back what I last wrote, and nothing done to another range or file changes it.
@@ -18,8 +12,14 @@
 5. A jump to the next data never skips anything that I wrote.
 6. A call that's refused changes nothing, and a full device never refuses a punch, or a write to blocks that I already have.
 7. Empty space costs nothing: a terabyte file with three written spots occupies a handful of blocks.
+8. A device with anything on it is never called blank.
 
 ## Other rules
+- A reserved range isn't data: `next_data` jumps over it, and `next_hole` stops at it. Reserving keeps the data that's there, so to make a written range read as zeros, punch it first.
+- Every file sets aside the blocks that its tree could ever need, even as many as it holds if they're 128 bytes.
+- There's no journal, and there are no checksums. So a damaged extent that points at a free block still opens, and shows whatever that block holds.
+- A punch that stops at the file's end, short of its last block's end, keeps that block, and `next_data` still stops at it.
+- `open` gives `:blank` just when every byte on the device is zero. Any other device that it refuses is `:damaged`, even one that never held a volume, or has the wrong block size.
 - Zeros that are written are data like any other: they take blocks, and `next_data` stops at them.
 - A block that a punch only partly covers is kept, even if it's then all zeros.
 - Writing or reserving no bytes does nothing, even past the end of the file.
