@@ -20,7 +20,9 @@ import ./core/spec/extent_list {
 }
 import ./core/spec/forest { below, extents_per_node }
 import ./core/spec/layout { extents_of, needed_for, set_aside_is_enough }
-import ./core/spec/volume { file_at, file_was_edited, is_valid, next_number, number_limit }
+import ./core/spec/volume {
+  file_at, file_was_edited, is_valid, is_wasted, next_number, number_limit,
+}
 import ./core/store { Store }
 
 pub type Device = device.Device
@@ -45,6 +47,10 @@ pub type Volume { store: Store }
     if fails { identical(self, old self) }
   }
   claim every pub method { @next_id() >= (old self).next_id() }
+  // Memory follows what the files hold: no call leaves behind a block that nothing needs.
+  claim every pub method {
+    every address: Int { not @wastes(address) or (old self).wastes(address) }
+  }
 
 // Makes a volume with no files, whatever the device held. It takes one block.
 pub fn Volume.format(take blank: Device) -> Volume fails Problem {
@@ -57,6 +63,10 @@ pub fn Volume.format(take blank: Device) -> Volume fails Problem {
   claim if succeeds {
     result.device().is_like(blank)
       and result.available_blocks() == result.free_blocks() == blank.block_count - 1
+  }
+
+  claim if succeeds and blank.is_blank() {
+    every address: Int { not result.wastes(address) }
   }
 
   Volume { store: catalog.format(blank) }

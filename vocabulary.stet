@@ -56,6 +56,9 @@ pub spec fn Volume.tree_blocks(self, id: FileId) -> Int {
 
 pub spec fn Volume.blocks_occupied(self, id: FileId) -> Int { @blocks_held(id) + @tree_blocks(id) }
 
+// Whether one of the device's blocks takes memory, though it holds no root, node or written data.
+pub spec fn Volume.wastes(self, address: Int) -> Bool { is_wasted(@store.device, address) }
+
 // Whether a block has any of the bytes from start up to end.
 pub spec fn Volume.touches(self, block: Int, start: Int, end: Int) -> Bool {
   max(start, block * @block_size()) < min(end, (block + 1) * @block_size())

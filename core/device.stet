@@ -23,6 +23,13 @@ pub spec fn Device.contents(self, address: Int) -> [u8] {
   if @blocks.get(address) is some(bytes) { bytes } else { @zeros }
 }
 
+// Whether a block takes memory.
+pub spec fn Device.stores(self, address: Int) -> Bool { @blocks.has(address) }
+
+pub spec fn Device.is_blank(self) -> Bool {
+  every address in 0..@block_count { @contents(address) == List.filled(@block_size, u8(0)) }
+}
+
 pub spec fn Device.is_like(self, other: Device) -> Bool {
   @block_size == other.block_size and @block_count == other.block_count
 }
@@ -56,4 +63,8 @@ pub fn Device.edit_block(edit self, address: Int) -> edit [u8] {
 }
 
 // The addresses of the blocks that have ever been written, in order. All the others hold zeros.
-pub fn Device.written_blocks(self) -> List<Int> { @blocks.keys().sorted() }
+pub fn Device.written_blocks(self) -> List<Int> {
+  claim every address: Int { result.has(address) == @stores(address) }
+
+  @blocks.keys().sorted()
+}

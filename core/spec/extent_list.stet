@@ -60,6 +60,13 @@ pub spec fn is_written(extents: [Extent], block: Int) -> Bool {
   }
 }
 
+// Whether one of the device's blocks is the home of a written block.
+pub spec fn has_data_at(extents: [Extent], address: Int) -> Bool {
+  opaque
+
+  any block: Int { home_in(extents, block) == (address, :written) }
+}
+
 pub spec fn written_length(extent: Extent) -> Int {
   if extent.kind is :written { extent.end - extent.start } else { 0 }
 }

@@ -5,7 +5,9 @@ import ../device { Device }
 import ../extent { Extent, Kind, Span }
 import ../store { Store }
 import ../tree { Tree }
-import ./extent_list { data_uses, held_blocks, holes, home_in, homes_are_used, is_merged }
+import ./extent_list {
+  data_uses, has_data_at, held_blocks, holes, home_in, homes_are_used, is_merged,
+}
 import ./forest { below, extents_per_node, node_at, nodes_are_few, row_is_kept }
 
 pub spec fn extents_of(device: Device, tree: Tree) -> List<Extent> {
@@ -23,6 +25,13 @@ pub spec fn slot(device: Device, tree: Tree, block: Int) -> Slot? {
 // How many times a file uses one of the device's blocks, for data or for a node below its root.
 pub spec fn inner_uses(device: Device, tree: Tree, address: Int) -> Int {
   below(device, tree.root).uses(address) + data_uses(extents_of(device, tree), address)
+}
+
+// Whether a file needs the bytes in one of the device's blocks: its root, a node or written data.
+pub spec fn needs(device: Device, tree: Tree, address: Int) -> Bool {
+  address == tree.root
+    or below(device, tree.root).uses(address) > 0
+    or has_data_at(extents_of(device, tree), address)
 }
 
 // How many blocks a file has for data, and for nodes below its root.

@@ -8,7 +8,7 @@ import ../tree { Tree }
 import ./extent_list { home_in, homes_are_used }
 import ./forest { below, node_at, nodes_are_few, row_is_kept }
 import ./layout {
-  extents_of, file_is_kept, inner_uses, is_mapped, is_remapped, is_well_formed, set_aside,
+  extents_of, file_is_kept, inner_uses, is_mapped, is_remapped, is_well_formed, needs, set_aside,
   set_aside_is_enough, slot,
 }
 
@@ -73,6 +73,17 @@ pub spec fn is_same_file(before: Device, after: Device, number: Int) -> Bool {
 pub spec fn keeps_others(before: Device, after: Device, number: Int) -> Bool {
   after.is_like(before)
     and every other: Int { other == number or is_same_file(before, after, other) }
+}
+
+pub spec fn is_needed_by(device: Device, number: Int, address: Int) -> Bool {
+  file_at(device, number) is some(file) and needs(device, file.tree, address)
+}
+
+// A block takes memory, though neither the catalog nor any file needs its bytes.
+pub spec fn is_wasted(device: Device, address: Int) -> Bool {
+  device.stores(address)
+    and not needs(device, catalog.tree, address)
+    and every number: Int { not is_needed_by(device, number, address) }
 }
 
 pub spec fn uses_by(device: Device, number: Int, address: Int) -> Int {
