@@ -1,7 +1,6 @@
 # Notes
 
 ## Open questions
-- **Should freeing a block give its memory back?** Here it keeps its old bytes on the device, as on a real disk, and so its memory. A file that's appended to and punched from the front walks across the whole device: after 250,000 blocks of 4 KiB, it occupies 3 and the program holds 1 GB. So does making 250,000 files, each before deleting the one before it. The device could instead discard the blocks that are freed.
 - **Should a read that's too large for memory be refused?** Here `read` of a whole terabyte file stops the program, even if it's all a hole, and `read_into` is the way to read a piece at a time. It could instead fail above a limit that the caller can set.
 
 ## Rules that must always hold
@@ -13,6 +12,8 @@
 6. A call that's refused changes nothing, and a full device never refuses a punch, or a write to blocks that I already have.
 7. Empty space costs nothing: a terabyte file with three written spots occupies a handful of blocks.
 8. A device with anything on it is never called blank.
+9. Giving memory back never changes a byte of any file.
+10. On a device that was blank when it was formatted, no free or reserved block takes memory.
 
 ## Other rules
 - A reserved range isn't data: `next_data` jumps over it, and `next_hole` stops at it. Reserving keeps the data that's there, so to make a written range read as zeros, punch it first.
@@ -20,6 +21,7 @@
 - There's no journal, and there are no checksums. So a damaged extent that points at a free block still opens, and shows whatever that block holds.
 - A punch that stops at the file's end, short of its last block's end, keeps that block, and `next_data` still stops at it.
 - `open` gives `:blank` just when every byte on the device is zero. Any other device that it refuses is `:damaged`, even one that never held a volume, or has the wrong block size.
+- `format` forgets the blocks of a blank device that were filled with zeros. On any other device, old bytes keep their memory until the volume writes over them and frees them. `open` forgets nothing, so the same goes for the free and reserved blocks of a device that's opened.
 - Zeros that are written are data like any other: they take blocks, and `next_data` stops at them.
 - A block that a punch only partly covers is kept, even if it's then all zeros.
 - Writing or reserving no bytes does nothing, even past the end of the file.

@@ -35,6 +35,12 @@ pub fn format(take blank: Device) -> Store fails Problem {
   }
 
   var store = Store(blank)
+
+  // Blocks that were filled with zeros take memory, even on a blank device.
+  if store.device.has_only_zeros() {
+    store.device.discard(Span { start: 0, end: store.device.block_count })
+  }
+
   node.format(edit store.device.edit_block(first_block), 0)
   proof is_empty(store.device, catalog)
   proof unfold total_set_aside(store.device, 0)

@@ -1,6 +1,7 @@
 // A simulated block device. Only the blocks that have been written take memory, so a device can be
-// far larger than the machine. Like a real disk, it keeps a block's bytes until they're
-// overwritten.
+// far larger than the machine. It keeps a block's bytes until they're overwritten or discarded.
+
+import ./extent { Span }
 
 // The most bytes in a device or a file. It leaves room in an Int to round up to a whole block.
 pub const max_size = 1 << 62
@@ -13,9 +14,12 @@ pub type Device {
   pub readonly block_count: Size,
   blocks: Map<Int, List<u8>>,
   zeros: List<u8>,
+  discards: Int = 0,  // How many blocks have left the map since it was last shrunk.
 }
   claim @zeros == List.filled(@block_size, u8(0))
-  claim every _, bytes in @blocks { bytes.size == @block_size }
+  claim every address, bytes in @blocks {
+    0 <= address < @block_count and bytes.size == @block_size
+  }
 
 pub spec fn Device.contents(self, address: Int) -> [u8] {
   claim result.size == @block_size
@@ -62,7 +66,33 @@ pub fn Device.edit_block(edit self, address: Int) -> edit [u8] {
   @blocks.get_or_insert_by(address, () => List.filled(size, u8(0)))[..]
 }
 
-// The addresses of the blocks that have ever been written, in order. All the others hold zeros.
+// It only reads the blocks that take memory, so it's quick on a huge device.
+internal fn Device.has_only_zeros(self) -> Bool {
+  claim result == @is_blank()
+
+  @blocks.all((_, bytes) => bytes == @zeros)
+}
+
+// Forgets a run of blocks, so that they hold zeros and take no memory.
+internal fn Device.discard(edit self, run: Span) {
+  before = @blocks.size
+  if run.length() > before {
+    @blocks.retain((address, _) => not run.start <= address < run.end)
+  } else {
+    for address in run.start..run.end { @blocks.swap_remove(address) }
+  }
+
+  // A map keeps the room of the entries that have left it. Shrinking it visits all of the others,
+  // so that waits until several times as many have left.
+  @discards += before - @blocks.size
+  if @discards > 3 * @blocks.size {
+    @blocks.shrink_to_fit()
+    @discards = 0
+  }
+}
+
+// The addresses of the blocks that take memory, in order: those that have been written, and haven't
+// been discarded since. All the others hold zeros.
 pub fn Device.written_blocks(self) -> List<Int> {
   claim every address: Int { result.has(address) == @stores(address) }
 

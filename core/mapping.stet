@@ -123,6 +123,9 @@ fn free_part(edit store: Store, tree: Tree, extent: Extent, part: Extent) {
   cut_out(edit store, tree, extent, part)
   change_held(edit store, tree, -part.length())
   store.space.release(part.run())
+
+  // A reserved run may be a terabyte long, and the volume has written none of it.
+  if part.kind is :written { store.device.discard(part.run()) }
   proof slots_follow_homes(old store, store, tree)
 }
 

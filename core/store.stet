@@ -79,5 +79,7 @@ pub fn Store.free_node(edit self, address: Int) {
     @free(other) == (old self).free(other) + Int(other == address)
   }
 
-  @space.release(Span { start: address, end: address + 1 })
+  block = Span { start: address, end: address + 1 }
+  @space.release(block)
+  @device.discard(block)
 }

@@ -2,7 +2,7 @@
 
 import extents { Extent, FileId, Kind, Volume, max_size }
 import random
-import ./helpers { dirty_volume, snapshot, terabyte }
+import ./helpers { dirtied, dirty_volume, snapshot, terabyte }
 import ./model { Model }
 
 const wide_window = 480
@@ -98,6 +98,7 @@ fn World.apply(edit self, step: Step) {
       before = snapshot(@volume)
       @volume = Volume.open(@volume.device())
       expect snapshot(@volume) == before
+      @volume = dirtied(@volume)
     }
     :punch => {
       @volume.punch(id, start, end - start)

@@ -9,6 +9,17 @@ pub fn dirty_volume(block_count: Size, block_size: Int = 4096) -> Volume {
   Volume.format(device)
 }
 
+// The same volume, with rubbish again in every block that its device has forgotten.
+pub fn dirtied(take volume: Volume) -> Volume {
+  var device = volume.into_device()
+  kept = Set.of(device.written_blocks())
+  for address in 0..device.block_count {
+    if not kept.has(address) { device.edit_block(address).fill(0xee) }
+  }
+
+  Volume.open(device)
+}
+
 pub fn zeros(length: Int) -> List<u8> { List.filled(length, u8(0)) }
 
 pub fn ones(length: Int) -> List<u8> { List.filled(length, u8(1)) }

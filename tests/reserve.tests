@@ -1,11 +1,12 @@
 import extents { Device, Extent, Usage, Volume, max_size }
-import ./helpers { dirty_volume, ones, terabyte, zeros }
+import ./helpers { dirtied, dirty_volume, ones, terabyte, zeros }
 
-test "a reserved range reads as zeros, even where a punched file's bytes still lie" {
+test "a reserved range reads as zeros, even in blocks that were punched, or hold rubbish" {
   var volume = dirty_volume(5)
   file = volume.create()
   volume.write(file, 0, ones(3 * 4096))
   volume.punch(file, 0, 3 * 4096)
+  if each(false, true) { volume = dirtied(volume) }
   volume.reserve(file, 0, 3 * 4096)
   expect volume.read(file, 0, 3 * 4096) == zeros(3 * 4096)
 
