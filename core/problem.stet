@@ -4,7 +4,7 @@
 pub data Shortage { needed: Int, available: Int }
 
 // `damaged` has the address of a tree node that's wrong.
-pub type Problem = no_space(Shortage) | no_such_file | out_of_range | damaged(Int)
+pub type Problem = no_space(Shortage) | no_such_file | out_of_range | damaged(Int) | too_large
 
 pub Problem is Shown {
   fn text(self) -> Text {
@@ -14,6 +14,7 @@ pub Problem is Shown {
       :no_such_file => "there's no such file"
       :out_of_range => "offsets and sizes have to be from 0 to 2^62 bytes"
       :damaged(address) => "the device has no volume, or is damaged at block {address}"
+      :too_large => "a read returns at most 2^30 bytes, so use read_into, which has no such limit"
     }
   }
 }
