@@ -7,6 +7,7 @@ pub module
 
 part vocabulary
 
+import cost
 import ./core/catalog
 import ./core/device
 import ./core/extent
@@ -204,11 +205,18 @@ pub fn Volume.extents(self, id: FileId) -> List<Extent> fails Problem {
 
 // Returns the bytes in a range, which are fewer than `length` only if the file ends first.
 pub fn Volume.read(self, id: FileId, offset: Int, length: Int) -> List<u8> fails Problem {
-  claim succeeds == (@has(id) and is_in_range(offset, length))
-  claim if fails problem { @explains(problem, id, offset, length) }
+  spec is_allowed = @has(id) and is_in_range(offset, length)
+  spec size = max(min(length, @size_of(id) - offset), 0)
+  claim succeeds == (is_allowed and size <= 1 << 30)
+  claim if fails problem {
+    if is_allowed { problem is :too_large } else { @explains(problem, id, offset, length) }
+  }
+
+  // No file or length makes it take all of the memory, and a refusal takes none. The bound is above
+  // 2^30 because Stet's model of memory charges a list for more than its bytes.
+  claim cost.memory() <= if succeeds { 1 << 32 } else { 0 }
   claim if succeeds {
-    result.size == max(min(length, @size_of(id) - offset), 0)
-      and every i in 0..result.size { result[i] == @byte_at(id, offset + i) }
+    result.size == size and every i in 0..result.size { result[i] == @byte_at(id, offset + i) }
   }
 
   // Nothing that the device held before ever shows through a hole or a reserved range.
