@@ -1,7 +1,7 @@
 # Notes
 
 ## Open questions
-- **Should a read that's too large for memory be refused?** Here `read` of a whole terabyte file stops the program, even if it's all a hole, and `read_into` is the way to read a piece at a time. It could instead fail above a limit that the caller can set.
+There are none.
 
 ## Rules that must always hold
 1. I read back what I last wrote, and nothing done to another range or file changes it.

@@ -37,6 +37,9 @@ pub type Shortage = problem.Shortage
 // The most bytes that a file or a device can have.
 pub const max_size = device.max_size
 
+// A file can be far larger than memory, and `read` holds all that it returns.
+const max_read_size = 1 << 30
+
 // A volume never gives two files the same id, even after the first has been deleted.
 pub type FileId = distinct Int
 
@@ -203,7 +206,8 @@ pub fn Volume.extents(self, id: FileId) -> List<Extent> fails Problem {
   @find(id).tree.extents(@store.device)
 }
 
-// Returns the bytes in a range, which are fewer than `length` only if the file ends first.
+// Returns the bytes in a range, which are fewer than `length` only if the file ends first. It
+// fails with `:too_large` if there would be more than 2^30 of them.
 pub fn Volume.read(self, id: FileId, offset: Int, length: Int) -> List<u8> fails Problem {
   spec is_allowed = @has(id) and is_in_range(offset, length)
   spec size = max(min(length, @size_of(id) - offset), 0)
@@ -226,12 +230,14 @@ pub fn Volume.read(self, id: FileId, offset: Int, length: Int) -> List<u8> fails
 
   found = @find(id)
   range = found.readable(@store.device, checked_range(offset, length))
+  if range.length() > max_read_size { fail :too_large }
   var bytes = List.filled(range.length(), u8(0))
   found.read(@store.device, range, edit bytes)
   bytes
 }
 
-// Like `read`, but into the front of the caller's buffer. Returns how many bytes it read.
+// Like `read`, but into the front of the caller's buffer, however large that is. Returns how many
+// bytes it read.
 pub fn Volume.read_into(self, id: FileId, offset: Int, edit buffer: [u8]) -> Int fails Problem {
   claim succeeds == (@has(id) and is_in_range(offset, buffer.size))
   claim if fails problem { @explains(problem, id, offset, buffer.size) }

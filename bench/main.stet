@@ -116,7 +116,25 @@ fn backward_writes() {
   )
 }
 
+// `read` returns a gigabyte at most, and `read_into` can fill more.
+fn largest_reads() {
+  gigabyte = 1 << 30
+  var volume = Volume.format(Device(8))
+  disk = volume.create(terabyte)
+  volume.write(disk, 0, "hello")
+
+  var bytes = List<u8>()
+  time("read a gigabyte", 1, () => { bytes = volume.read(disk, 0, gigabyte) })
+  verify(bytes.size == gigabyte and bytes.starts_with("hello\0"), "the largest read")
+  verify(volume.read(disk, terabyte - gigabyte, terabyte).size == gigabyte, "the last gigabyte")
+
+  bytes.push(1)
+  verify(volume.read_into(disk, 1, edit bytes) == gigabyte + 1, "the size of a larger read_into")
+  verify(bytes.starts_with("ello\0") and bytes[gigabyte] == 0, "the bytes of a larger read_into")
+}
+
 fn main() {
+  largest_reads()
   backward_writes()
 
   var volume = Volume.format(Device(2 * terabyte / block_size))
