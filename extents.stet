@@ -76,9 +76,13 @@ pub fn Volume.format(take blank: Device) -> Volume fails Problem {
   Volume { store: catalog.format(blank) }
 }
 
-// Finds the files on a device that was formatted before. It reads and checks every tree.
+// Finds the files on a device that was formatted before. It reads and checks every tree. It fails
+// with `:blank` if every byte on the device is zero, and with `:damaged` if it refuses any other.
 pub fn Volume.open(take formatted: Device) -> Volume fails Problem {
   claim if succeeds { identical(result.device(), formatted) }
+
+  // A caller that formats on `:blank` never wipes anything.
+  claim if formatted.is_blank() { fails :blank } else { succeeds or fails :damaged(_) }
 
   Volume { store: load(formatted) }
 }

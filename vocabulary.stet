@@ -85,7 +85,7 @@ pub spec fn Volume.explains(self, problem: Problem, id: FileId, offset: Int, len
     :out_of_range => not is_in_range(offset, length)
     :no_space(_) =>
       @has(id) and is_in_range(offset, length) and not @has_room(id, offset, offset + length)
-    :damaged(_) | :too_large => false
+    :damaged(_) | :too_large | :blank => false
   }
 }
 

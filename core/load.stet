@@ -25,7 +25,9 @@ const max_level = 55
 
 pub fn load(take device: Device) -> Store fails Problem {
   claim if succeeds { is_valid(result) and identical(result.device, device) }
+  claim if device.is_blank() { fails :blank } else { succeeds or fails :damaged(_) }
 
+  if device.has_only_zeros() { fail :blank }
   var store = Store(device) catch :no_space(_) { fail :damaged(first_block) }
   spec blank = store
   load_file(edit store, catalog)

@@ -61,7 +61,30 @@ test "a volume opens again after many files have come and gone" (seed: u32) {
   for file in files { expect volume.read(file, 0, 99) == "file {Int(file)}".bytes }
 }
 
-expect Volume.open(Device(each(0, 8))) fails :damaged(0)
+expect Volume.open(Device(each(0, 8, 1 << 50))) fails :blank
+
+test "a device that was filled with zeros is blank, until its very last byte is set" {
+  var device = Device(8)
+  for address in 0..8 { device.edit_block(address).fill(0) }
+  expect Volume.open(device) fails :blank
+
+  device.edit_block(7)[4095] = 1
+  expect Volume.open(device) fails :damaged(0)
+}
+
+test "a device with one byte that isn't zero is damaged, wherever that is" {
+  var device = Device(each(8, 1 << 50))
+  device.edit_block(each(0, 3, device.block_count - 1))[each(0, 2000, 4095)] = 0x80
+  expect Volume.open(device) fails :damaged(0)
+}
+
+test "a volume whose first block was zeroed is damaged, and not blank" {
+  var volume = Volume.format(Device(8))
+  _ = volume.create()
+  var device = volume.into_device()
+  device.edit_block(0).fill(0)
+  expect Volume.open(device) fails :damaged(0)
+}
 
 test "a volume isn't found on a device with another block size" {
   original = Volume.format(Device(8, 256)).into_device()

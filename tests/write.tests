@@ -77,4 +77,5 @@ expect "{Problem.out_of_range}" == "offsets and sizes have to be from 0 to 2^62 
 expect "{Problem.too_large}"
   == "a read returns at most 2^30 bytes, so use read_into, which has no such limit"
 
-expect "{Problem.damaged(7)}" == "the device has no volume, or is damaged at block 7"
+expect "{Problem.damaged(7)}" == "the device is damaged at block 7, or holds something else"
+expect "{Problem.blank}" == "the device is blank: every byte on it is zero"
