@@ -18,7 +18,7 @@ import ./spec/layout {
 import ./spec/volume {
   catalog_is_mapped, catalog_was_edited, empty_file_is_bare, file_at, file_is_valid,
   file_was_edited, is_bare, is_good_catalog, is_good_file, is_valid, keeps_others, next_number,
-  number_limit, skips_gap, total_set_aside, total_uses,
+  number_limit, skips_gap, total_set_aside, total_uses, wastes_no_more,
 }
 import ./store { Store, first_block }
 import ./tree { Tree }
@@ -32,6 +32,10 @@ pub fn format(take blank: Device) -> Store fails Problem {
       and result.device.is_like(blank)
       and result.available == result.space.size() == blank.block_count - 1
       and every number: Int { file_at(result.device, number) is none }
+  }
+
+  claim if succeeds and blank.is_blank() {
+    every address: Int { address == first_block or not result.device.stores(address) }
   }
 
   var store = Store(blank)
@@ -61,6 +65,7 @@ pub fn add(edit store: Store, size: Int) -> Int fails Problem {
   proved require is_valid(store) and 0 <= size <= max_size
   claim succeeds == has_room_for_file(old store)
   claim if fails { identical(store, old store) }
+  claim wastes_no_more((old store).device, store.device)
   claim if succeeds {
     is_valid(store)
       and keeps_others((old store).device, store.device, result)
@@ -103,6 +108,7 @@ pub fn remove(edit store: Store, number: Int) fails Problem {
   claim succeeds == (file_at((old store).device, number) is not none)
   claim if fails problem { problem is :no_such_file and identical(store, old store) }
   claim is_valid(store) and keeps_others((old store).device, store.device, number)
+  claim wastes_no_more((old store).device, store.device)
   claim file_at(store.device, number) is none
     and next_number(store.device) == next_number((old store).device)
 

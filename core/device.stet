@@ -38,10 +38,12 @@ pub spec fn Device.is_like(self, other: Device) -> Bool {
   @block_size == other.block_size and @block_count == other.block_count
 }
 
+pub spec fn Device.agrees_at(self, other: Device, address: Int) -> Bool {
+  @contents(address) == other.contents(address) and @stores(address) == other.stores(address)
+}
+
 pub spec fn Device.differs_only_at(self, other: Device, addresses: [Int]) -> Bool {
-  @is_like(other) and every address: Int {
-    addresses.has(address) or @contents(address) == other.contents(address)
-  }
+  @is_like(other) and every address: Int { addresses.has(address) or @agrees_at(other, address) }
 }
 
 // Makes a device whose blocks all hold zeros.
@@ -75,6 +77,14 @@ internal fn Device.has_only_zeros(self) -> Bool {
 
 // Forgets a run of blocks, so that they hold zeros and take no memory.
 internal fn Device.discard(edit self, run: Span) {
+  claim @is_like(old self) and every address: Int {
+    if run.start <= address < run.end {
+      not @stores(address)
+    } else {
+      @agrees_at(old self, address)
+    }
+  }
+
   before = @blocks.size
   if run.length() > before {
     @blocks.retain((address, _) => not run.start <= address < run.end)

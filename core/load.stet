@@ -52,6 +52,7 @@ fn load_files(edit store: Store, roots: Extent) fails Problem {
   proved require extents_of(store.device, catalog.tree).has(roots)
   claim identical(store.device, (old store).device)
   claim if succeeds { is_valid_up_to(store, roots.end) }
+  claim if fails problem { problem is :damaged(_) }
 
   for number in roots.start..roots.end {
     invariant identical(store.device, (old store).device) and is_valid_up_to(store, number)
@@ -73,6 +74,7 @@ type Walk { last: Extent? = none, held: Int = 0, seen: ProofOnly<List<Extent>> =
 fn load_file(edit store: Store, file: File) fails Problem {
   claim identical(store.device, (old store).device)
   claim if succeeds { is_loaded(old store, store, file) }
+  claim if fails problem { problem is :damaged(_) }
 
   root = file.tree.root
   level = node.level(store.device.block(root))
@@ -115,6 +117,7 @@ fn Walk.visit(
 ) fails Problem {
   spec found = below(device, address)
   proved require @is_consistent()
+  claim if fails problem { problem is :damaged(_) }
   claim if succeeds {
     node_at(device, address).level == level
       and min_count <= node_at(device, address).entries.size <= capacity(device.block_size)

@@ -7,12 +7,13 @@ import ./extent { Extent, Kind, Span, home }
 import ./node
 import ./problem { Problem, Shortage }
 import ./spec/extent_list {
-  data_uses, held_blocks, holes, holes_past, home_in, homes_are_used, is_merged, is_ordered,
-  no_extent_is_empty, occupies, ordered_extents_are_apart, same_holes,
+  data_uses, has_data_at, held_blocks, holes, holes_past, home_in, homes_are_used, is_merged,
+  is_ordered, no_extent_is_empty, occupies, ordered_extents_are_apart, same_holes,
 }
 import ./spec/forest { below, extents_per_node, node_at, row_is_kept }
 import ./spec/layout {
-  extents_of, has_room, is_mapped, is_remapped, keeps_size, needed_for, set_aside_is_enough, slot,
+  extents_of, file_is_kept, has_room, is_mapped, is_remapped, keeps_size, needed_for,
+  set_aside_is_enough, slot,
 }
 import ./store { Store }
 import ./tree { Neighbors, Tree, is_reshaped }
@@ -123,10 +124,13 @@ fn free_part(edit store: Store, tree: Tree, extent: Extent, part: Extent) {
   cut_out(edit store, tree, extent, part)
   change_held(edit store, tree, -part.length())
   store.space.release(part.run())
+  spec released = store
+  proof slots_follow_homes(old store, store, tree)
+  proof data_differs_by(extents_of(store.device, tree), extents_of((old store).device, tree), part)
 
   // A reserved run may be a terabyte long, and the volume has written none of it.
   if part.kind is :written { store.device.discard(part.run()) }
-  proof slots_follow_homes(old store, store, tree)
+  proof free_blocks_were_changed(released, store.device, tree)
 }
 
 // Replaces an extent with whatever lies on each side of a part of it.
@@ -174,8 +178,11 @@ pub fn make_writable(edit store: Store, tree: Tree, span: Span) -> Writable {
 
     written = Extent { ..part, kind: :written }
     cut_out(edit store, tree, extent, part)
-    proof no_extent_is_empty(extents_of(store.device, tree))
+    spec cut = extents_of(store.device, tree)
+    proof no_extent_is_empty(cut)
     add_merged(edit store, tree, written, tree.neighbors(store.device, written.start))
+    proof data_differs_by(cut, extents_of((old store).device, tree), part)
+    proof data_differs_by(cut, extents_of(store.device, tree), written)
     proof was_filled(old store, store, tree, span, written, false)
     return Writable { extent: written, is_stale: true }
   }
@@ -251,6 +258,7 @@ fn fill_hole(edit store: Store, tree: Tree, span: Span, kind: Kind, near: Neighb
 
   change_held(edit store, tree, added.length())
   add_merged(edit store, tree, added, near)
+  proof data_differs_by(before, extents_of(store.device, tree), added)
   proof was_filled(old store, store, tree, span, added, true)
   added
 }

@@ -79,6 +79,8 @@ pub fn Store.free_node(edit self, address: Int) {
     @free(other) == (old self).free(other) + Int(other == address)
   }
 
+  claim @device.differs_only_at(old @device, [address]) and not @device.stores(address)
+
   block = Span { start: address, end: address + 1 }
   @space.release(block)
   @device.discard(block)

@@ -51,7 +51,7 @@ pub spec fn is_reshaped(before: Store, after: Store, address: Int) -> Bool {
 }
 
 // Each node that came was free, and each that went is free. No other block has changed, apart from
-// the nodes and their parent.
+// the nodes and their parent, and no node that went still takes memory.
 pub spec fn is_traded(before: Store, after: Store, was: Forest, now: Forest, parent: Int) -> Bool {
   after.device.is_like(before.device)
     and after.available == before.available
@@ -59,10 +59,16 @@ pub spec fn is_traded(before: Store, after: Store, was: Forest, now: Forest, par
     and (every address: Int {
       now.uses(address) + after.free(address) == was.uses(address) + before.free(address)
     })
-    and every address: Int {
+    and (every address: Int {
       address == parent
         or was.uses(address) + before.free(address) > 0
         or after.device.contents(address) == before.device.contents(address)
+    })
+    and every address: Int {
+      not after.device.stores(address)
+        or address == parent
+        or now.uses(address) > 0
+        or (before.device.stores(address) and was.uses(address) == 0)
     }
 }
 

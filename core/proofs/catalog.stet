@@ -31,6 +31,7 @@ proof fn was_added(before: Store, after: Store, number: Int) {
 
   require is_bare(after.device, number), is_good_file(after.device, number)
   claim is_valid(after) and keeps_others(before.device, after.device, number)
+  claim wastes_no_more(before.device, after.device)
   claim next_number(after.device) == number + 1
 
   prove next_number(after.device) == number + 1
@@ -48,6 +49,7 @@ proof fn was_removed(before: Store, after: Store, number: Int) {
   }
 
   claim is_valid(after) and keeps_others(before.device, after.device, number)
+  claim wastes_no_more(before.device, after.device)
   claim file_at(after.device, number) is none
 
   prove slot(after.device, catalog.tree, number) is none

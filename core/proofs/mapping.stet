@@ -24,6 +24,20 @@ spec fn differ_by(fewer: [Extent], more: [Extent], extra: Extent) -> Bool {
     }
 }
 
+proof fn data_differs_by(fewer: [Extent], more: [Extent], extra: Extent) {
+  require differ_by(fewer, more, extra)
+  claim every address: Int {
+    has_data_at(more, address)
+      == (has_data_at(fewer, address) or (extra.kind is :written and occupies(extra, address)))
+  } by {
+    unfold has_data_at(more, address)
+    unfold has_data_at(fewer, address)
+    prove if occupies(extra, address) {
+      home_in(more, extra.start + address - extra.address) == (address, extra.kind)
+    }
+  }
+}
+
 spec fn length_of(extent: Extent?) -> Int {
   if extent is some(piece) { piece.end - piece.start } else { 0 }
 }
@@ -157,6 +171,22 @@ proof fn slots_follow_homes(before: Store, after: Store, tree: Tree) {
   } by {
     homes_are_used(was, block, block)
   }
+}
+
+// Nothing that happens to a free block changes a file.
+proof fn free_blocks_were_changed(before: Store, after: Device, tree: Tree) {
+  require is_mapped(before, tree), after.is_like(before.device)
+  require every address: Int {
+    before.space.is_free(address) or after.agrees_at(before.device, address)
+  }
+
+  claim node_at(after, tree.root) == node_at(before.device, tree.root)
+  claim below(after, tree.root) == below(before.device, tree.root)
+  claim every block: Int { slot(after, tree, block) == slot(before.device, tree, block) }
+
+  prove after.agrees_at(before.device, tree.root)
+
+  file_is_kept(before.device, after, tree)
 }
 
 proof fn needs_no_room(store: Store, tree: Tree, span: Span, extent: Extent, part: Extent) {

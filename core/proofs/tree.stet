@@ -569,7 +569,8 @@ proof fn were_joined(before: Store, after: Store, parent: Int, index: Int) {
 
   require is_apart(before, parent), can_rebalance(before.device, parent, index)
   require after.device.differs_only_at(before.device, [parent, left, right]),
-    has_taken(after, before, right)
+    has_taken(after, before, right),
+    not after.device.stores(right)
   require has_new_middle(before.device, after.device, parent, index, index + 2, 1)
   require child_of(after.device, parent, index) == left, is_balanced(after.device, parent, index)
   require node_at(after.device, left).entries == pooled(before.device, parent, index)
@@ -685,7 +686,7 @@ proof fn level_was_removed(before: Store, after: Store, root: Int) {
     was.level > 0,
     was.entries.size == 1,
     has_taken(after, before, child)
-  require after.device.differs_only_at(before.device, [root, child])
+  require after.device.differs_only_at(before.device, [root, child]), not after.device.stores(child)
   require node_at(after.device, root) == node.Node { ..was, level: was.level - 1, entries }
 
   claim is_rearranged(before, after, root)

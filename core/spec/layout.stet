@@ -72,10 +72,20 @@ pub spec fn is_mapped(store: Store, tree: Tree) -> Bool {
     }
 }
 
+// Each block that takes memory is one that the file needs, or else already took it without that.
+pub spec fn leaves_no_waste(before: Device, after: Device, tree: Tree) -> Bool {
+  every address: Int {
+    not after.stores(address)
+      or needs(after, tree, address)
+      or (before.stores(address) and not needs(before, tree, address))
+  }
+}
+
 // A file has only traded blocks with the free space, and has written to no others.
 pub spec fn is_remapped(before: Store, after: Store, tree: Tree) -> Bool {
   is_mapped(after, tree)
     and after.device.is_like(before.device)
+    and leaves_no_waste(before.device, after.device, tree)
     and after.space.size() + inner_blocks(after.device, tree)
       == before.space.size() + inner_blocks(before.device, tree)
     and after.space.size() - after.available - set_aside(after.device, tree)
@@ -140,7 +150,8 @@ pub proof fn data_was_written(before: Store, after: Store, tree: Tree, block: In
   spec extents = extents_of(before.device, tree)
 
   require is_mapped(before, tree)
-  require home_in(extents, block) is some(place) and is_overwritten(before, after, place.0)
+  require home_in(extents, block) is some((address, :written))
+    and is_overwritten(before, after, address)
 
   claim is_remapped(before, after, tree) and keeps_size(before, after, tree)
   claim below(after.device, tree.root) == below(before.device, tree.root)
@@ -149,6 +160,7 @@ pub proof fn data_was_written(before: Store, after: Store, tree: Tree, block: In
   }
 
   homes_are_used(extents, block, block)
+  prove if home_in(extents, block) is some(place) { has_data_at(extents, place.0) }
   prove after.device.contents(tree.root) == before.device.contents(tree.root)
   row_is_kept(
     before.device,

@@ -86,6 +86,10 @@ pub spec fn is_wasted(device: Device, address: Int) -> Bool {
     and every number: Int { not is_needed_by(device, number, address) }
 }
 
+pub spec fn wastes_no_more(before: Device, after: Device) -> Bool {
+  every address: Int { not is_wasted(after, address) or is_wasted(before, address) }
+}
+
 pub spec fn uses_by(device: Device, number: Int, address: Int) -> Int {
   if file_at(device, number) is some(file) { inner_uses(device, file.tree, address) } else { 0 }
 }
@@ -304,9 +308,19 @@ proof fn other_file_is_untouched(before: Store, after: Store, number: Int, file:
   is_untouched(before.device, after.device, other)
 }
 
+proof fn others_need_the_same(before: Device, after: Device, number: Int) {
+  require keeps_others(before, after, number)
+  claim every address: Int {
+    every other: Int {
+      other == number or is_needed_by(after, other, address) == is_needed_by(before, other, address)
+    }
+  }
+}
+
 pub proof fn file_was_edited(before: Store, after: Store, number: Int, file: File) {
   require is_valid(before), file_at(before.device, number) == file, file.is_edited(before, after)
   claim is_valid(after) and keeps_others(before.device, after.device, number)
+  claim wastes_no_more(before.device, after.device)
   claim file_at(after.device, number) == file
     and next_number(after.device) == next_number(before.device)
 
@@ -320,6 +334,10 @@ pub proof fn file_was_edited(before: Store, after: Store, number: Int, file: Fil
   }
 
   stays_valid(before, after, number)
+  others_need_the_same(before.device, after.device, number)
+  prove every address: Int {
+    is_needed_by(after.device, number, address) == needs(after.device, file.tree, address)
+  }
 }
 
 // There's no such file, or it has nothing but its root.
@@ -341,6 +359,14 @@ pub proof fn empty_file_is_bare(device: Device, number: Int, file: File) {
   )
 }
 
+// That's a written block of the catalog's.
+proof fn bare_file_needs_its_root(device: Device, number: Int) {
+  require is_bare(device, number), is_good_file(device, number)
+  claim every address: Int {
+    not is_needed_by(device, number, address) or needs(device, catalog.tree, address)
+  }
+}
+
 // A bare file has been added to the catalog, or taken out of it.
 pub proof fn catalog_was_edited(before: Store, after: Store, number: Int) {
   require is_valid(before), 0 <= number < number_limit, is_remapped(before, after, catalog.tree)
@@ -352,6 +378,7 @@ pub proof fn catalog_was_edited(before: Store, after: Store, number: Int) {
   require is_bare(before.device, number), is_bare(after.device, number)
   require is_good_catalog(after.device), is_good_file(after.device, number)
   claim is_valid(after) and keeps_others(before.device, after.device, number)
+  claim wastes_no_more(before.device, after.device)
 
   prove every other: Int {
     other == number or is_same_file(before.device, after.device, other)
@@ -369,6 +396,9 @@ pub proof fn catalog_was_edited(before: Store, after: Store, number: Int) {
   }
 
   stays_valid(before, after, number)
+  others_need_the_same(before.device, after.device, number)
+  bare_file_needs_its_root(before.device, number)
+  bare_file_needs_its_root(after.device, number)
 }
 
 // Passing over numbers that no file has.
