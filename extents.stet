@@ -22,7 +22,8 @@ import ./core/spec/extent_list {
 import ./core/spec/forest { below, extents_per_node }
 import ./core/spec/layout { extents_of, needed_for, set_aside_is_enough }
 import ./core/spec/volume {
-  file_at, file_was_edited, is_valid, is_wasted, next_number, number_limit,
+  file_at, file_was_edited, idle_block_is_waste, is_reserved_at, is_valid, is_wasted, next_number,
+  number_limit,
 }
 import ./core/store { Store }
 

@@ -56,6 +56,13 @@ pub spec fn Volume.tree_blocks(self, id: FileId) -> Int {
 
 pub spec fn Volume.blocks_occupied(self, id: FileId) -> Int { @blocks_held(id) + @tree_blocks(id) }
 
+pub spec fn Volume.is_free(self, address: Int) -> Bool { @store.space.is_free(address) }
+
+// Whether one of a file's blocks is reserved, in this block of the device.
+pub spec fn Volume.has_reserved(self, id: FileId, block: Int, address: Int) -> Bool {
+  is_reserved_at(@store.device, Int(id), block, address)
+}
+
 // Whether one of the device's blocks takes memory, though it holds no root, node or written data.
 pub spec fn Volume.wastes(self, address: Int) -> Bool { is_wasted(@store.device, address) }
 
@@ -105,6 +112,17 @@ pub spec fn Volume.has_traded(self, before: Volume, id: FileId) -> Bool {
 // No other file has come or gone, or has changed its size, its extents or its bytes.
 pub spec fn Volume.keeps_others(self, before: Volume, id: FileId) -> Bool {
   volume.keeps_others(before.store.device, @store.device, Int(id))
+}
+
+// So where nothing is wasted, no block that's free or is reserved for a file takes memory.
+pub proof fn Volume.wastes_idle_memory(self, id: FileId, block: Int, address: Int) {
+  claim if @is_free(address) or @has_reserved(id, block, address) {
+    @wastes(address) == @device().stores(address)
+  }
+
+  if @is_free(address) or @has_reserved(id, block, address) {
+    idle_block_is_waste(@store, Int(id), block, address)
+  }
 }
 
 // A file that's all a hole apart from some blocks holds no more than those.

@@ -167,6 +167,20 @@ pub proof fn homes_are_used(extents: [Extent], block: Int, other: Int) {
   }
 }
 
+// Written data occupies its block, and a reserved block with the same home would occupy it again.
+pub proof fn data_is_used(extents: [Extent], address: Int, block: Int) {
+  spec uses = Int(home_in(extents, block) == (address, :reserved))
+  claim data_uses(extents, address) >= Int(has_data_at(extents, address)) + uses
+
+  unfold has_data_at(extents, address)
+  homes_are_used(extents, block, block)
+  prove every other: Int {
+    home_in(extents, other) != (address, :written) or data_uses(extents, address) >= 1 + uses
+  } by {
+    homes_are_used(extents, other, block)
+  }
+}
+
 // Extents that are in order hold as many blocks as aren't holes.
 pub proof fn held_is_counted(extents: [Extent], end: Int) {
   require is_ordered(extents), end >= 0, every extent in extents { extent.end <= end }

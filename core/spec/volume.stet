@@ -5,7 +5,7 @@ import ../device { Device, max_size }
 import ../file { File, same_bytes }
 import ../store { Store, first_block }
 import ../tree { Tree }
-import ./extent_list { home_in, homes_are_used }
+import ./extent_list { data_is_used, home_in, homes_are_used }
 import ./forest { below, node_at, nodes_are_few, row_is_kept }
 import ./layout {
   extents_of, file_is_kept, inner_uses, is_mapped, is_remapped, is_well_formed, needs, set_aside,
@@ -197,6 +197,38 @@ pub proof fn file_is_valid(store: Store, number: Int, file: File) {
       <= 1
   } by {
     uses_are_counted(store.device, number_limit, number, number, address)
+  }
+}
+
+pub spec fn is_reserved_at(device: Device, number: Int, block: Int, address: Int) -> Bool {
+  file_at(device, number) is some(file)
+    and home_in(extents_of(device, file.tree), block) == (address, :reserved)
+}
+
+// Each block has just one use, so nothing needs one that's free or reserved.
+pub proof fn idle_block_is_waste(store: Store, number: Int, block: Int, address: Int) {
+  spec device = store.device
+
+  require is_valid(store)
+  require store.space.is_free(address) or is_reserved_at(device, number, block, address)
+
+  claim is_wasted(device, address) == device.stores(address)
+
+  if file_at(device, number) is some(file) {
+    prove 0 <= number < number_limit
+    data_is_used(extents_of(device, file.tree), address, block)
+  }
+
+  uses_are_counted(device, number_limit, number, number, address)
+  data_is_used(extents_of(device, catalog.tree), address, 0)
+  prove not needs(device, catalog.tree, address)
+  prove every other: Int { not is_needed_by(device, other, address) } by {
+    if file_at(device, other) is some(second) {
+      prove 0 <= other < number_limit
+      homes_are_used(extents_of(device, catalog.tree), other, other)
+      data_is_used(extents_of(device, second.tree), address, block)
+      uses_are_counted(device, number_limit, number, other, address)
+    }
   }
 }
 
