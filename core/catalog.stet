@@ -134,7 +134,6 @@ pub fn find(store: Store, number: Int) -> File fails Problem {
     problem is :no_such_file and file_at(store.device, number) is none
   }
 
-  proof ordered_extents_are_apart(extents_of(store.device, catalog.tree))
   extent = catalog.tree.neighbors(store.device, number).before else fail :no_such_file
   if number >= extent.end { fail :no_such_file }
   file = File { tree: Tree { root: extent.address_of(number) } }

@@ -184,6 +184,8 @@ pub fn File.write(self, edit store: Store, range: Range, bytes: [u8]) fails Prob
     invariant touched.start <= rest.start <= rest.end == touched.end
       and has_room(store, @tree, rest)
     invariant is_remapped(old store, store, @tree) and keeps_size(old store, store, @tree)
+
+    // The blocks before `rest` have their new bytes, and no other has changed.
     invariant is_written_over(
       self,
       (old store).device,

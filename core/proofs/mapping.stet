@@ -30,8 +30,6 @@ proof fn data_differs_by(fewer: [Extent], more: [Extent], extra: Extent) {
     has_data_at(more, address)
       == (has_data_at(fewer, address) or (extra.kind is :written and occupies(extra, address)))
   } by {
-    unfold has_data_at(more, address)
-    unfold has_data_at(fewer, address)
     prove if occupies(extra, address) {
       home_in(more, extra.start + address - extra.address) == (address, extra.kind)
     }
@@ -168,8 +166,6 @@ proof fn slots_follow_homes(before: Store, after: Store, tree: Tree) {
     if home_in(now, block) == home_in(was, block) {
       slot(after.device, tree, block) == slot(before.device, tree, block)
     }
-  } by {
-    homes_are_used(was, block, block)
   }
 }
 

@@ -171,14 +171,6 @@ pub proof fn homes_are_used(extents: [Extent], block: Int, other: Int) {
 pub proof fn data_is_used(extents: [Extent], address: Int, block: Int) {
   spec uses = Int(home_in(extents, block) == (address, :reserved))
   claim data_uses(extents, address) >= Int(has_data_at(extents, address)) + uses
-
-  unfold has_data_at(extents, address)
-  homes_are_used(extents, block, block)
-  prove every other: Int {
-    home_in(extents, other) != (address, :written) or data_uses(extents, address) >= 1 + uses
-  } by {
-    homes_are_used(extents, other, block)
-  }
 }
 
 // Extents that are in order hold as many blocks as aren't holes.

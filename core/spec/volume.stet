@@ -220,7 +220,6 @@ pub proof fn idle_block_is_waste(store: Store, number: Int, block: Int, address:
   }
 
   uses_are_counted(device, number_limit, number, number, address)
-  data_is_used(extents_of(device, catalog.tree), address, 0)
   prove not needs(device, catalog.tree, address)
   prove every other: Int { not is_needed_by(device, other, address) } by {
     if file_at(device, other) is some(second) {
@@ -430,7 +429,6 @@ pub proof fn catalog_was_edited(before: Store, after: Store, number: Int) {
   stays_valid(before, after, number)
   others_need_the_same(before.device, after.device, number)
   bare_file_needs_its_root(before.device, number)
-  bare_file_needs_its_root(after.device, number)
 }
 
 // Passing over numbers that no file has.
