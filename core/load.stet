@@ -28,7 +28,7 @@ pub fn load(take device: Device) -> Store fails Problem {
   claim if device.is_blank() { fails :blank } else { succeeds or fails :damaged(_) }
 
   if device.has_only_zeros() { fail :blank }
-  var store = Store(device) catch :no_space(_) { fail :damaged(first_block) }
+  var store = Store(device)
   spec blank = store
   load_file(edit store, catalog)
   verify(catalog.size(store.device) % store.device.block_size == 0, first_block)

@@ -390,7 +390,7 @@ pub proof fn empty_file_is_bare(device: Device, number: Int, file: File) {
   )
 }
 
-// That's a written block of the catalog's.
+// A bare file needs only its root, and the catalog needs that too, as one of its written blocks.
 proof fn bare_file_needs_its_root(device: Device, number: Int) {
   require is_bare(device, number), is_good_file(device, number)
   claim every address: Int {
