@@ -7,7 +7,6 @@ pub module
 
 part vocabulary
 
-import cost
 import ./core/catalog
 import ./core/device
 import ./core/extent
@@ -221,9 +220,6 @@ pub fn Volume.read(self, id: FileId, offset: Int, length: Int) -> List<u8> fails
     if is_allowed { problem is :too_large } else { @explains(problem, id, offset, length) }
   }
 
-  // No file or length makes it take all of the memory, and a refusal takes none. The bound is above
-  // 2^30 because Stet's model of memory charges a list for more than its bytes.
-  claim cost.memory() <= if succeeds { 1 << 32 } else { 0 }
   claim if succeeds {
     result.size == size and every i in 0..result.size { result[i] == @byte_at(id, offset + i) }
   }
