@@ -7,13 +7,16 @@ There are none.
 1. I read back what I last wrote, and nothing done to another range or file changes it.
 2. Holes and reserved ranges read as zeros, whatever the device held there before.
 3. Two extents of the same kind that touch both in the file and on the device are one extent.
-4. Punching a hole frees exactly the whole blocks inside it. No block is ever lost or used twice.
+4. Punching a hole takes exactly the whole blocks inside it out of the file. No block is ever lost, and none is used twice, except as written data at the same offset in different files.
 5. A jump to the next data never skips anything that I wrote.
-6. A call that's refused changes nothing, and a full device never refuses a punch, or a write to blocks that I already have.
+6. A call that's refused changes nothing, and uses no id. A full device never refuses a delete, a punch or a shrink that needs no copy, or a write to blocks that the file alone has.
 7. Empty space costs nothing: a terabyte file with three written spots occupies a handful of blocks.
 8. A device with anything on it is never called blank.
 9. Giving memory back never changes a byte of any file.
 10. On a device that was blank when it was formatted, no free or reserved block takes memory.
+11. A clone begins with exactly its source's bytes, and nothing done to one file ever changes another's bytes, size or extents.
+12. A data block is free just when no file has it: never while one still does, and always once the last lets go.
+13. A reserved block is never shared, so a write to it is never refused for space.
 
 ## Other rules
 - A reserved range isn't data: `next_data` jumps over it, and `next_hole` stops at it. Reserving keeps the data that's there, so to make a written range read as zeros, punch it first.
@@ -26,5 +29,7 @@ There are none.
 - A block that a punch only partly covers is kept, even if it's then all zeros.
 - Writing or reserving no bytes does nothing, even past the end of the file.
 - New blocks follow the extent that they touch in the file, for as long as the device is free there. Failing that, they go just before the next extent, if they touch it and all of them fit. Otherwise they take the shortest free run that fits, or the longest if none does.
+- A write or a reservation places its copies as if all the shared blocks that it touches were holes. A punch or a shrink first lets go of its whole blocks, and then places each copy by itself, in the file's order.
+- A punch copies a shared last block even if it only covers bytes past the file's end. Punching no bytes copies nothing, and nor does growing a file or resizing it to the size that it has.
 - A volume takes one block, and each file one more. The list of files sets blocks aside as a file does.
 - An id only means something on the volume that gave it out, or on one opened from the same device. On another volume it may find some other file.
