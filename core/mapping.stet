@@ -85,7 +85,29 @@ fn first_overlap(device: Device, tree: Tree, span: Span) -> Extent? {
   if near.after is some(after) and after.start < span.end { after } else { none }
 }
 
-// Makes a span a hole, and frees the blocks that it had.
+// Some of an extent's blocks, which are either all shared or all the file's own.
+data Stretch { part: Extent, is_shared: Bool }
+
+// Returns the longest stretch at the front of an extent.
+fn front_of(store: Store, extent: Extent) -> Stretch {
+  if store.sharers.is_all_zeros() { return Stretch { part: extent, is_shared: false } }
+
+  own_end = store.sharers.skip(extent.run(), 0, false)
+  is_shared = own_end == extent.address
+  end = if is_shared { store.sharers.skip(extent.run(), 0, true) } else { own_end }
+  Stretch { part: Extent { ..extent, end: extent.start + (end - extent.address) }, is_shared }
+}
+
+// Fills a hole with a written extent of another file's.
+pub fn share(edit store: Store, tree: Tree, extent: Extent) {
+  near = tree.neighbors(store.device, extent.start)
+  change_held(edit store, tree, extent.length())
+  add_merged(edit store, tree, extent, near)
+  store.sharers.add(extent.run(), 1)
+  store.refund(extent.length())
+}
+
+// Makes a span a hole, and frees those of its blocks that no other file has.
 pub fn unmap(edit store: Store, tree: Tree, span: Span) {
   proved require is_mapped(store, tree) and span.start <= span.end
   claim is_remapped(old store, store, tree) and keeps_size(old store, store, tree)
@@ -106,10 +128,23 @@ pub fn unmap(edit store: Store, tree: Tree, span: Span) {
         }
     }
 
-    part = extent.clip(rest) else panic("the extent overlaps the span")
-    free_part(edit store, tree, extent, part)
-    rest.start = part.end
+    front = front_of(store, extent.clip(rest) else panic("the extent overlaps the span"))
+    if front.is_shared {
+      leave_part(edit store, tree, extent, front.part)
+    } else {
+      free_part(edit store, tree, extent, front.part)
+    }
+
+    rest.start = front.part.end
   }
+}
+
+// Lets go of blocks that another file still has.
+fn leave_part(edit store: Store, tree: Tree, extent: Extent, part: Extent) {
+  cut_out(edit store, tree, extent, part)
+  change_held(edit store, tree, -part.length())
+  store.sharers.add(part.run(), -1)
+  store.refund(-part.length())
 }
 
 fn free_part(edit store: Store, tree: Tree, extent: Extent, part: Extent) {

@@ -30,3 +30,30 @@ test "only the holes in a span need room" {
   expect check_room(store, tree, span(1, 7)) succeeds
   expect check_room(store, tree, span(0, 8)) fails :no_space(Shortage { needed: 5, available: 3 })
 }
+
+// Two files, whose blocks 0 to 7 are both at addresses 1 to 8.
+fn twins(block_count: Size) -> (Store, Tree, Tree) {
+  var (store, first) = empty_file(block_count)
+  second = Tree { root: store.add_node(0) }
+  store.recharge(0, 1)
+  written = make_writable(edit store, first, span(0, 8)).extent
+  for block in 0..8 {
+    store.device.edit_block(written.address_of(block)).fill(u8(block + 1))
+  }
+
+  share(edit store, second, written)
+  (store, first, second)
+}
+
+test "a shared block is freed and forgotten when the last file lets go of it" {
+  var (store, first, second) = twins(100)
+  unmap(edit store, first, span(2, 5))
+  expect store.space.size() == 90 and store.device.written_blocks().size == 10
+
+  unmap(edit store, second, span(0, 8))
+  expect store.space.run_at(3) == span(3, 6)
+  expect store.device.written_blocks() == [0, 1, 2, 6, 7, 8, 99]
+
+  unmap(edit store, first, span(0, 8))
+  expect store.space.size() == 98 and store.available == 98 and store.sharers.is_all_zeros()
+}

@@ -9,10 +9,12 @@ import ./extent { Span }
 import ./node { Node }
 import ./problem { Problem, Shortage }
 import ./space { FreeSpace }
+import ./tally { Tally }
 
 pub type Store {
   pub device: Device,
   pub space: FreeSpace,
+  pub sharers: Tally,           // How many files have each block, not counting the first.
   pub readonly available: Int,  // The free blocks that aren't set aside for any tree.
 }
 
@@ -38,7 +40,7 @@ pub fn Store.new(take device: Device) -> Store fails Problem {
     fail :no_space(Shortage { needed: 1, available: 0 })
   }
 
-  Store { available: space.size(), space, device }
+  Store { available: space.size(), space, sharers: Tally(device.block_count), device }
 }
 
 // At worst, each block is an extent, and each node has only the minimum of m entries. Below the
@@ -55,6 +57,9 @@ pub fn Store.cost(self, held: Int, wanted: Int) -> Int {
 }
 
 pub fn Store.recharge(edit self, held: Int, wanted: Int) { @available -= @cost(held, wanted) }
+
+// A file is charged for all of its blocks, so it's refunded for those that another file paid for.
+pub fn Store.refund(edit self, blocks: Int) { @available += blocks }
 
 // Nodes fill the device from its far end, so that they don't break up the runs of data.
 pub fn Store.add_node(edit self, level: Int) -> Size {
