@@ -68,6 +68,32 @@ pub fn Device.edit_block(edit self, address: Int) -> edit [u8] {
   @blocks.get_or_insert_by(address, () => List.filled(size, u8(0)))[..]
 }
 
+// Copies a run of blocks to another place, which mustn't overlap it.
+internal fn Device.copy_run(edit self, run: Span, to: Size) {
+  require run.start <= run.end, to + run.length() <= @block_count
+  require run.end <= to or to + run.length() <= run.start
+  claim @is_like(old self) and every address: Int {
+    if to <= address < to + run.length() {
+      @contents(address) == (old self).contents(run.start + address - to)
+    } else {
+      @agrees_at(old self, address)
+    }
+  }
+
+  for index in 0..run.length() {
+    invariant every address: Int {
+      if to <= address < to + index {
+        @contents(address) == (old self).contents(run.start + address - to)
+      } else {
+        @agrees_at(old self, address)
+      }
+    }
+
+    bytes = copy @block(run.start + index)
+    @blocks[to + index] = bytes
+  }
+}
+
 // It only reads the blocks that take memory, so it's quick on a huge device.
 internal fn Device.has_only_zeros(self) -> Bool {
   claim result == @is_blank()

@@ -18,7 +18,7 @@ import ./spec/layout {
 import ./store { Store }
 import ./tree { Neighbors, Tree, is_reshaped }
 
-// Fails unless there's room to fill every hole in the span.
+// Fails unless there's room to fill every hole in the span, and to copy every shared block.
 pub fn check_room(store: Store, tree: Tree, span: Span) fails Problem {
   proved require is_mapped(store, tree) and span.start <= span.end
   claim succeeds == has_room(store, tree, span)
@@ -33,7 +33,8 @@ pub fn check_room(store: Store, tree: Tree, span: Span) fails Problem {
   // There's usually room even if it's all a hole, and then the tree needn't be searched.
   if store.cost(held, held + span.length()) <= store.available { return }
 
-  needed = store.cost(held, held + count_holes(store.device, tree, span))
+  needed =
+    store.cost(held, held + count_holes(store.device, tree, span)) + count_shared(store, tree, span)
   if needed > store.available {
     fail :no_space(Shortage { needed, available: store.available })
   }
@@ -52,6 +53,19 @@ fn count_holes(device: Device, tree: Tree, span: Span) -> Int {
     proof holes_past(extents, rest.start, part.start, span.end, true)
     total -= part.length()
     rest.start = part.end
+  }
+
+  total
+}
+
+pub fn count_shared(store: Store, tree: Tree, span: Span) -> Int {
+  if store.sharers.is_all_zeros() { return 0 }
+
+  var total = 0, rest = span
+  while first_part(store.device, tree, rest) is some(part) {
+    front = front_of(store, part)
+    if front.is_shared { total += front.part.length() }
+    rest.start = front.part.end
   }
 
   total
@@ -197,7 +211,8 @@ fn cut_out(edit store: Store, tree: Tree, extent: Extent, part: Extent) {
 // A stale extent's blocks still hold whatever the device had there, which must never be read.
 pub data Writable { extent: Extent, is_stale: Bool }
 
-// Makes a written extent of one or more blocks at the front of a span, for which there's room.
+// Makes a written extent of one or more blocks at the front of a span, for which there's room. No
+// other file has them.
 pub fn make_writable(edit store: Store, tree: Tree, span: Span) -> Writable {
   proved require is_mapped(store, tree) and span.start < span.end and has_room(store, tree, span)
   claim has_filled(old store, store, tree, span, result.extent) and result.extent.kind is :written
@@ -207,7 +222,12 @@ pub fn make_writable(edit store: Store, tree: Tree, span: Span) -> Writable {
   }
 
   near = tree.neighbors(store.device, span.start)
-  if near.before is some(extent) and extent.clip(span) is some(part) {
+  if near.before is some(extent) and extent.clip(span) is some(overlap) {
+    Stretch { part, is_shared } = front_of(store, overlap)
+    if is_shared {
+      return Writable { extent: copy_front(edit store, tree, span, extent, part), is_stale: false }
+    }
+
     proof needs_no_room(store, tree, span, extent, part)
     if part.kind is :written { return Writable { extent: part, is_stale: false } }
 
@@ -225,7 +245,7 @@ pub fn make_writable(edit store: Store, tree: Tree, span: Span) -> Writable {
   Writable { extent: fill_hole(edit store, tree, span, :written, near), is_stale: true }
 }
 
-// Fills each hole in a span with reserved blocks.
+// Fills each hole in a span with reserved blocks, and copies each shared block.
 pub fn reserve(edit store: Store, tree: Tree, span: Span) fails Problem {
   proved require is_mapped(store, tree) and span.start <= span.end
   claim succeeds == has_room(old store, tree, span)
@@ -241,9 +261,14 @@ pub fn reserve(edit store: Store, tree: Tree, span: Span) fails Problem {
 
     near = tree.neighbors(store.device, rest.start)
     proof ordered_extents_are_apart(extents_of(store.device, tree))
-    if near.before is some(extent) and extent.clip(rest) is some(part) {
-      proof needs_no_room(store, tree, rest, extent, part)
-      rest.start = part.end
+    if near.before is some(extent) and extent.clip(rest) is some(overlap) {
+      Stretch { part, is_shared } = front_of(store, overlap)
+      proof if not is_shared { needs_no_room(store, tree, rest, extent, part) }
+      rest.start = if is_shared {
+        copy_front(edit store, tree, rest, extent, part).end
+      } else {
+        part.end
+      }
     } else {
       rest.start = fill_hole(edit store, tree, rest, :reserved, near).end
     }
@@ -288,7 +313,7 @@ fn fill_hole(edit store: Store, tree: Tree, span: Span, kind: Kind, near: Neighb
 
   hole = Span { start: span.start, end: min(span.end, near.after?.start else span.end) }
   proof hole_has_room(store, tree, span, near, hole)
-  run = allocate(edit store, hole, near)
+  run = allocate(edit store, tree, span, hole.length(), near)
   added = Extent { start: hole.start, end: hole.start + run.length(), address: run.start, kind }
 
   change_held(edit store, tree, added.length())
@@ -298,21 +323,68 @@ fn fill_hole(edit store: Store, tree: Tree, span: Span, kind: Kind, near: Neighb
   added
 }
 
-// Prefers the blocks that would let the hole merge with a neighbor.
-fn allocate(edit store: Store, hole: Span, near: Neighbors) -> Span {
-  proved require hole.start < hole.end and store.space.size() > 0
-  claim store.space.has_lost((old store).space, result) and result.length() <= hole.length()
-
-  if near.before is some(before) and before.end == hole.start {
-    if store.space.take_at(before.run().end, hole.length()) is some(run) { return run }
+// Gives a file its own copy of as much of the shared part at the front of a span as one run of the
+// device can hold.
+fn copy_front(edit store: Store, tree: Tree, span: Span, extent: Extent, part: Extent) -> Extent {
+  near = Neighbors {
+    before: tree.neighbors(store.device, part.start - 1).before,
+    after: tree.neighbors(store.device, part.start).after,
   }
 
-  if near.after is some(after) and after.start == hole.end and after.address >= hole.length() {
-    run = Span { start: after.address - hole.length(), end: after.address }
-    if store.space.take_exact(run) { return run }
+  run = allocate(edit store, tree, span, part.length(), near)
+  original = Extent { ..part, end: part.start + run.length() }
+  own = Extent { ..original, address: run.start }
+  cut_out(edit store, tree, extent, original)
+  add_merged(edit store, tree, own, tree.neighbors(store.device, own.start))
+  store.sharers.add(original.run(), -1)
+  store.refund(-original.length())
+  store.device.copy_run(original.run(), own.address)
+  own
+}
+
+// Takes blocks for the front of a span, up to a limit. It prefers those that would let them merge
+// with a neighbor.
+fn allocate(edit store: Store, tree: Tree, span: Span, limit: Size, near: Neighbors) -> Span {
+  proved require tree.is_sound(store.device) and 0 < limit <= span.length()
+  proved require store.space.size() > 0
+  claim store.space.has_lost((old store).space, result) and result.length() <= limit
+
+  if near.before is some(before) and before.end == span.start {
+    if store.space.take_at(before.run().end, limit) is some(run) { return run }
   }
 
-  store.space.take_best_fit(hole.length()) else panic("the caller checked that there's room")
+  // Any holes and shared blocks that come next will follow these, so the place is chosen for them
+  // all. Once they're too many for any run, it doesn't matter how many more there are.
+  front_end = span.start + limit
+  horizon = min(span.end, front_end + store.space.longest_run())
+  end = first_own_block(store, tree, Span { start: front_end, end: horizon })
+  next = if end == front_end { near.after } else { tree.neighbors(store.device, end - 1).after }
+  address = place_for(store, Span { start: span.start, end }, next)
+  store.space.take_at(address, limit) else panic("the place is free")
+}
+
+// Returns where a gap should begin on the device, if it can't follow the extent before it.
+fn place_for(store: Store, gap: Span, next: Extent?) -> Size {
+  if next is some(after) and after.start == gap.end and after.address >= gap.length() {
+    address = after.address - gap.length()
+    if store.space.run_at(address) is some(run) and run.end >= after.address { return address }
+  }
+
+  store.space.best_fit(gap.length())?.start else panic("the caller checked that there's room")
+}
+
+// Returns the first block of a span that the file alone has, or else the span's end.
+fn first_own_block(store: Store, tree: Tree, span: Span) -> Size {
+  proved require tree.is_sound(store.device) and span.start <= span.end
+
+  var rest = span
+  while first_part(store.device, tree, rest) is some(part) {
+    front = front_of(store, part)
+    if not front.is_shared { return part.start }
+    rest.start = front.part.end
+  }
+
+  span.end
 }
 
 // Puts an extent in the hole between two neighbors, merged with each of them if it can be.

@@ -57,3 +57,26 @@ test "a shared block is freed and forgotten when the last file lets go of it" {
   unmap(edit store, first, span(0, 8))
   expect store.space.size() == 98 and store.available == 98 and store.sharers.is_all_zeros()
 }
+
+test "a shared block is copied to be written, and then its last holder writes it in place" {
+  var (store, first, second) = twins(100)
+  own = Extent { start: 2, end: 4, address: 9, kind: :written }
+  expect make_writable(edit store, second, span(2, 4)) == Writable { extent: own, is_stale: false }
+  expect store.device.block(9) == store.device.block(3) and store.device.block(10)[0] == 4
+  expect make_writable(edit store, first, span(2, 8)).extent == Extent { ..own, address: 3 }
+}
+
+test "a reservation needs room for its copies, which stay written" {
+  var (store, _, second) = twins(18)
+  expect reserve(edit store, second, span(5, 9)) fails :no_space(Shortage {
+    needed: 5,
+    available: 4,
+  })
+
+  reserve(edit store, second, span(6, 9))
+  expect second.extents(store.device) == [
+    Extent { start: 0, end: 6, address: 1, kind: :written },
+    Extent { start: 6, end: 8, address: 9, kind: :written },
+    Extent { start: 8, end: 9, address: 11, kind: :reserved },
+  ]
+}

@@ -72,21 +72,15 @@ pub fn FreeSpace.take_at(edit self, address: Size, limit: Size) -> Span? {
   blocks
 }
 
-// Takes blocks from the shortest run that has enough, or else takes all of the longest run.
-pub fn FreeSpace.take_best_fit(edit self, wanted: Size) -> Span? {
-  require wanted > 0
-  claim (result is not none) == ((old self).size() > 0)
-  claim if result is some(blocks) {
-    @has_lost(old self, blocks) and blocks.end <= blocks.start + wanted
-  } else {
-    identical(self, old self)
-  }
+// Returns the shortest free run that has enough blocks, or else the longest.
+pub fn FreeSpace.best_fit(self, wanted: Size) -> Span? {
+  claim (result is not none) == (@size() > 0)
+  claim if result is some(run) { @is_free(run.start) }
 
-  run = try @runs.best_fit(wanted)
-  blocks = Span { start: run.start, end: run.start + min(run.length(), wanted) }
-  @take_from(run, blocks)
-  blocks
+  @runs.best_fit(wanted)
 }
+
+pub fn FreeSpace.longest_run(self) -> Size { @runs.by_length.last()?.key.0 else 0 }
 
 // Takes the free block that has the highest address.
 pub fn FreeSpace.take_last(edit self) -> Size? {

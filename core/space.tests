@@ -1,3 +1,8 @@
+fn FreeSpace.take_best_fit(edit self, wanted: Size) -> Span? {
+  run = try @best_fit(wanted)
+  @take_at(run.start, wanted)
+}
+
 test "best fit takes from the shortest run that's long enough, or else the longest" {
   var space = FreeSpace(20)
   for start in [8, 12] { expect space.take_exact(Span { start, end: start + 1 }) }
