@@ -290,7 +290,7 @@ pub fn File.reserve(self, edit store: Store, range: Range) fails Problem {
   proof same_bytes(self, (old store).device, store.device)
 }
 
-pub fn File.punch(self, edit store: Store, range: Range) {
+pub fn File.punch(self, edit store: Store, range: Range) fails Problem {
   spec whole = range.whole_blocks((old store).device.block_size)
   proved require @is_valid(store)
   claim @is_edited(old store, store) and keeps_size(old store, store, @tree)
@@ -304,13 +304,16 @@ pub fn File.punch(self, edit store: Store, range: Range) {
       == if whole.start <= block < whole.end { none } else { @kind_at((old store).device, block) }
   }
 
+  if range.length() == 0 { return }
   block_size = store.device.block_size
-  mapping.unmap(edit store, @tree, range.whole_blocks(block_size))
-  spec unmapped = store
-
-  // All that's left are the blocks at the two ends, which the range only partly covers.
   var rest = range.touched_blocks(block_size)
   spec touched = rest
+  mapping.check_room_to_punch(store, @tree, rest, range.whole_blocks(block_size))
+  mapping.unmap(edit store, @tree, range.whole_blocks(block_size))
+
+  // All that's left are the blocks at the two ends, which the range only partly covers.
+  mapping.unshare(edit store, @tree, rest)
+  spec unmapped = store
   while mapping.first_part(store.device, @tree, rest) is some(part) {
     invariant touched.start <= rest.start <= rest.end == touched.end
     invariant is_remapped(unmapped, store, @tree) and keeps_size(unmapped, store, @tree)
@@ -336,7 +339,7 @@ fn clear_block(edit target: [u8], block: Int, range: Range) {
   target[piece.in_block..][..piece.length].fill(0)
 }
 
-pub fn File.resize(self, edit store: Store, size: Int) {
+pub fn File.resize(self, edit store: Store, size: Int) fails Problem {
   proved require @is_valid(store) and 0 <= size <= max_size
   claim @is_edited(old store, store) and @length(store.device) == size
   claim every offset: Int {

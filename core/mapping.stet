@@ -33,11 +33,21 @@ pub fn check_room(store: Store, tree: Tree, span: Span) fails Problem {
   // There's usually room even if it's all a hole, and then the tree needn't be searched.
   if store.cost(held, held + span.length()) <= store.available { return }
 
-  needed =
-    store.cost(held, held + count_holes(store.device, tree, span)) + count_shared(store, tree, span)
-  if needed > store.available {
-    fail :no_space(Shortage { needed, available: store.available })
-  }
+  filling = store.cost(held, held + count_holes(store.device, tree, span))
+  store.check_available(filling + count_shared(store, tree, span))
+}
+
+// Fails unless there's room to copy the shared blocks at the ends of a punch, once the whole blocks
+// between them have gone.
+pub fn check_room_to_punch(store: Store, tree: Tree, touched: Span, whole: Span) fails Problem {
+  copies = count_shared(store, tree, Span { start: touched.start, end: whole.start })
+    + count_shared(store, tree, Span { start: whole.end, end: touched.end })
+  if copies <= store.available { return }
+
+  held = node.held_blocks(store.device.block(tree.root))
+  kept = held - (whole.length() - count_holes(store.device, tree, whole))
+  given_back = store.cost(kept, held) - count_shared(store, tree, whole)
+  store.check_available(copies - given_back)
 }
 
 fn count_holes(device: Device, tree: Tree, span: Span) -> Int {
@@ -243,6 +253,18 @@ pub fn make_writable(edit store: Store, tree: Tree, span: Span) -> Writable {
   }
 
   Writable { extent: fill_hole(edit store, tree, span, :written, near), is_stale: true }
+}
+
+// Copies each shared block in a span, one at a time, and leaves its holes alone.
+pub fn unshare(edit store: Store, tree: Tree, span: Span) {
+  if store.sharers.is_all_zeros() { return }
+
+  var rest = span
+  while first_part(store.device, tree, rest) is some(part) {
+    block = Extent { ..part, end: part.start + 1 }
+    if front_of(store, block).is_shared { _ = make_writable(edit store, tree, block.span()) }
+    rest.start = block.end
+  }
 }
 
 // Fills each hole in a span with reserved blocks, and copies each shared block.

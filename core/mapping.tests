@@ -80,3 +80,23 @@ test "a reservation needs room for its copies, which stay written" {
     Extent { start: 8, end: 9, address: 11, kind: :reserved },
   ]
 }
+
+test "a punch needs room for its copies, less what it gives back" {
+  var (store, first, second) = twins(14)
+  expect check_room_to_punch(store, second, span(0, 3), span(1, 2)) fails :no_space(Shortage {
+    needed: 2,
+    available: 0,
+  })
+
+  // With five blocks, it would set one fewer aside.
+  expect check_room_to_punch(store, second, span(0, 5), span(1, 4)) fails :no_space(Shortage {
+    needed: 1,
+    available: 0,
+  })
+
+  unmap(edit store, first, span(2, 3))
+  check_room_to_punch(store, second, span(0, 5), span(1, 4))
+  unmap(edit store, second, span(1, 4))
+  unshare(edit store, second, span(0, 5))
+  expect store.available == 0 and count_shared(store, second, span(0, 8)) == 3
+}

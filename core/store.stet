@@ -56,6 +56,10 @@ pub fn Store.cost(self, held: Int, wanted: Int) -> Int {
   charge(wanted, @device.block_size) - charge(held, @device.block_size)
 }
 
+pub fn Store.check_available(self, needed: Int) fails Problem {
+  if needed > @available { fail :no_space(Shortage { needed, available: @available }) }
+}
+
 pub fn Store.recharge(edit self, held: Int, wanted: Int) { @available -= @cost(held, wanted) }
 
 // A file is charged for all of its blocks, so it's refunded for those that another file paid for.
