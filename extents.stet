@@ -119,7 +119,14 @@ pub fn Volume.create(edit self, size: Int = 0) -> FileId fails Problem {
   FileId(catalog.add(edit @store, checked_range(0, size).end))
 }
 
-// Frees all that a file occupies. Its id finds nothing from then on.
+// Makes a file with another's size and bytes, without copying its data. The two share each written
+// block until one of them changes it. The source's reserved ranges are holes in the clone.
+pub fn Volume.clone(edit self, source: FileId) -> FileId fails Problem {
+  FileId(catalog.clone(edit @store, Int(source)))
+}
+
+// Frees all that a file occupies, except the blocks that another file has. Its id finds nothing
+// from then on.
 pub fn Volume.delete(edit self, id: FileId) fails Problem {
   claim succeeds == (old self).has(id)
   claim if fails problem { problem is :no_such_file }
@@ -128,7 +135,8 @@ pub fn Volume.delete(edit self, id: FileId) fails Problem {
   catalog.remove(edit @store, Int(id))
 }
 
-// Growing a file adds a hole. Shrinking it frees the blocks that are wholly past its new end.
+// Growing a file adds a hole. Shrinking it lets go of the blocks that are wholly past its new end.
+// It only needs space to copy a shared block that the new end cuts through.
 pub fn Volume.resize(edit self, id: FileId, size: Int) fails Problem {
   claim succeeds == ((old self).has(id) and is_in_range(0, size))
   claim if fails problem { @explains(problem, id, 0, size) }
@@ -186,7 +194,7 @@ pub fn Volume.usage(self, id: FileId) -> Usage fails Problem {
   found = @find(id)
   proof held_is_counted(extents_of(@store.device, found.tree), number_limit)
   proof set_aside_is_enough(@store.device, found.tree)
-  found.usage(@store.device)
+  found.usage(@store)
 }
 
 // Lists a file's extents in order. Whatever lies between them is a hole.
@@ -256,7 +264,7 @@ pub fn Volume.read_into(self, id: FileId, offset: Int, edit buffer: [u8]) -> Int
 }
 
 // Writes all of the bytes or none, and grows the file if they go past its end. Only the holes that
-// it fills need space.
+// it fills, and the shared blocks that it copies, need space.
 pub fn Volume.write(edit self, id: FileId, offset: Int, bytes: [u8]) fails Problem {
   spec end = offset + bytes.size
   spec is_allowed = (old self).has(id) and is_in_range(offset, bytes.size)
@@ -290,9 +298,9 @@ pub fn Volume.write(edit self, id: FileId, offset: Int, bytes: [u8]) fails Probl
   proof file_was_edited(old @store, @store, Int(id), found)
 }
 
-// Gives blocks to every hole that a range touches, so that no write to it can fail for lack of
-// space. They still read as zeros, and what was already written stays. It grows the file as `write`
-// does.
+// Gives blocks to every hole that a range touches, and copies every shared block, so that no write
+// to it can fail for lack of space until the file is cloned. The holes still read as zeros, and
+// what was already written stays. It grows the file as `write` does.
 pub fn Volume.reserve(edit self, id: FileId, offset: Int, length: Int) fails Problem {
   spec end = offset + length
   claim succeeds
@@ -316,8 +324,9 @@ pub fn Volume.reserve(edit self, id: FileId, offset: Int, length: Int) fails Pro
   proof file_was_edited(old @store, @store, Int(id), found)
 }
 
-// Makes a range read as zeros, and frees exactly the blocks that lie wholly inside it. It never
-// changes the file's size, and never needs space.
+// Makes a range read as zeros, and lets go of exactly the blocks that lie wholly inside it. It
+// never changes the file's size, and only needs space to copy a shared block that it covers in
+// part.
 pub fn Volume.punch(edit self, id: FileId, offset: Int, length: Int) fails Problem {
   spec end = offset + length
   claim succeeds == ((old self).has(id) and is_in_range(offset, length))

@@ -76,9 +76,8 @@ pub fn add(edit store: Store, size: Int) -> Int fails Problem {
   }
 
   proof catalog_is_mapped(store)
-  block_size = store.device.block_size
-  range = Range.checked(catalog.size(store.device), block_size) else fail :out_of_range
-  place = range.touched_blocks(block_size)
+  range = next_place(store.device)
+  place = range.touched_blocks(store.device.block_size)
   prove place.start == next_number(store.device) and place.end == place.start + 1
   mapping.check_room(store, catalog.tree, place)
 
@@ -91,6 +90,31 @@ pub fn add(edit store: Store, size: Int) -> Int fails Problem {
   proof is_empty(store.device, File { tree: Tree { root: address } })
   proof was_added(old store, store, place.start)
   place.start
+}
+
+// Adds a file that shares all of another's written blocks, and returns its number.
+pub fn clone(edit store: Store, source: Int) -> Int fails Problem {
+  proved require is_valid(store)
+
+  original = find(store, source)
+  _ = next_place(store.device)  // A lack of ids is reported before a lack of space.
+  files = node.held_blocks(store.device.block(first_block))
+  written = node.written(store.device.block(original.tree.root))
+  store.check_available(store.cost(files, files + 1) + store.cost(0, written) - written)
+
+  extents = original.tree.extents(store.device)
+  number = add(edit store, original.size(store.device))
+  twin = find(store, number)
+  for extent in extents {
+    if extent.kind is :written { mapping.share(edit store, twin.tree, extent) }
+  }
+
+  number
+}
+
+// Returns the bytes of the catalog that the next file's root will be.
+fn next_place(device: Device) -> Range fails Problem {
+  Range.checked(catalog.size(device), device.block_size) else fail :out_of_range
 }
 
 fn format_root(edit device: Device, address: Int, size: Int) {

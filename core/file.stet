@@ -3,7 +3,7 @@
 part proofs/file
 
 import ./device { BlockSize, Device, max_size }
-import ./extent { Kind, Span }
+import ./extent { Kind, Span, all_blocks }
 import ./mapping
 import ./node
 import ./problem { Problem }
@@ -77,8 +77,9 @@ pub spec fn File.is_edited(self, before: Store, after: Store) -> Bool {
   is_remapped(before, after, @tree) and @ends_cleanly(after.device)
 }
 
-// What a file occupies on the device, in blocks.
-pub data Usage { written: Int, reserved: Int, tree: Int }
+// What a file occupies on the device, in blocks. `shared` is how many of the written ones another
+// file has too, so deleting the file wouldn't free them.
+pub data Usage { written: Int, reserved: Int, tree: Int, shared: Int = 0 }
 
 pub fn Usage.total(self) -> Int { @written + @reserved + @tree }
 
@@ -88,17 +89,23 @@ pub fn File.size(self, device: Device) -> Int {
   node.file_size(device.block(@tree.root))
 }
 
-pub fn File.usage(self, device: Device) -> Usage {
-  spec extents = extents_of(device, @tree)
-  proved require is_well_formed(device, @tree)
+pub fn File.usage(self, store: Store) -> Usage {
+  spec extents = extents_of(store.device, @tree)
+  proved require is_well_formed(store.device, @tree)
   claim result.written == written_blocks(extents)
   claim result.written + result.reserved == held_blocks(extents)
-  claim result.tree == 1 + below(device, @tree.root).nodes.size
+  claim result.tree == 1 + below(store.device, @tree.root).nodes.size
 
+  device = store.device
   proof row_sums_up(device, node_at(device, @tree.root).entries, node_at(device, @tree.root).level)
   root = device.block(@tree.root)
   written = node.written(root)
-  Usage { written, reserved: node.held_blocks(root) - written, tree: @tree.node_count(device) }
+  Usage {
+    written,
+    reserved: node.held_blocks(root) - written,
+    tree: @tree.node_count(device),
+    shared: mapping.count_shared(store, @tree, all_blocks),
+  }
 }
 
 // Returns the part of a range that's before the end of the file.

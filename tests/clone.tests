@@ -1,0 +1,142 @@
+import extents { Device, FileId, Shortage, Usage, Volume, max_size }
+import ./helpers { snapshot, zeros }
+
+fn image(length: Int) -> List<u8> { List.filled(length, u8(0xaa)) }
+
+// A new volume, and a file on it with so many blocks of 0xAA.
+fn with_file(block_count: Size, blocks: Int) -> (Volume, FileId) {
+  var volume = Volume.format(Device(block_count))
+  file = volume.create()
+  volume.write(file, 0, image(blocks * 4096))
+  (volume, file)
+}
+
+fn contents(volume: Volume, file: FileId) -> List<u8> { volume.read(file, 0, volume.size(file)) }
+
+test "a clone shares its source's blocks until one of them is written" {
+  var (volume, a) = with_file(64, 8)
+  expect volume.free_blocks() == 54
+
+  b = volume.clone(a)
+  expect volume.free_blocks() == 53 and volume.device().written_blocks().size == 11
+  expect volume.extents(a).size == 1 and volume.extents(b) == volume.extents(a)
+  for file in [a, b] {
+    expect volume.usage(file) == Usage { written: 8, reserved: 0, tree: 1, shared: 8 }
+    expect volume.usage(file).total() == 9
+  }
+
+  volume.write(b, 5000, "x")
+  expect volume.free_blocks() == 52 and volume.usage(a).shared == 7 and volume.usage(b).shared == 7
+
+  volume.write(a, 5000, "y")
+  expect volume.free_blocks() == 52
+  expect contents(volume, a) == concat([image(5000), "y", image(27_767)])
+  expect contents(volume, b) == concat([image(5000), "x", image(27_767)])
+}
+
+test "copies merge, and deleting a file frees just the blocks that it alone has" {
+  var (volume, a) = with_file(64, 8)
+  b = volume.clone(a)
+  for block in 2..=4 { volume.write(b, block * 4096, List.filled(4096, u8(0xbb))) }
+
+  expect volume.extents(b).size == 3 and volume.extents(a).size == 1 and volume.free_blocks() == 50
+
+  volume.delete(a)
+  expect volume.free_blocks() == 54 and volume.usage(b).shared == 0
+  expect contents(volume, b) == image(8192) + List.filled(12_288, u8(0xbb)) + image(12_288)
+
+  volume.delete(b)
+  expect volume.free_blocks() == 63 and volume.device().written_blocks() == [0]
+}
+
+test "a punch frees a block for its last holder, and copies those that it covers in part" {
+  var (volume, a) = with_file(64, 8)
+  b = volume.clone(a)
+  c = volume.clone(b)
+  volume.punch(a, 0, 8192)
+  volume.punch(b, 0, 8192)
+  expect volume.free_blocks() == 52 and volume.usage(c).written == 8 and volume.usage(c).shared == 6
+
+  volume.punch(c, 0, 8192)
+  expect volume.free_blocks() == 54
+
+  volume.punch(a, 8292, 8192)
+  expect volume.free_blocks() == 52 and volume.usage(a).written == 5 and volume.usage(a).shared == 3
+  expect contents(volume, a) == zeros(8192) + image(100) + zeros(8192) + image(16_284)
+  for file in [b, c] { expect contents(volume, file) == zeros(8192) + image(24_576) }
+}
+
+test "reserved ranges stay with the source, and reserving copies shared blocks" {
+  var (volume, a) = with_file(16, 2)
+  volume.reserve(a, 0, 24_576)
+  b = volume.clone(a)
+  expect volume.free_blocks() == 7 and volume.size(b) == 24_576 and volume.usage(a).reserved == 4
+  expect volume.usage(b) == Usage { written: 2, reserved: 0, tree: 1, shared: 2 }
+
+  volume.reserve(b, 0, 12_288)
+  expect volume.free_blocks() == 4
+  expect volume.usage(b) == Usage { written: 2, reserved: 1, tree: 1, shared: 0 }
+  for file in [a, b] { expect contents(volume, file) == image(8192) + zeros(16_384) }
+}
+
+test "a full device refuses just the calls that need a copy, unless they give as much back" {
+  var (volume, a) = with_file(8, 4)
+  volume.reserve(a, 4 * 4096, 4096)
+  b = volume.clone(a)
+  expect volume.free_blocks() == 0
+
+  before = snapshot(volume)
+  expect volume.write(a, 0, "x") fails :no_space(Shortage { needed: 1, available: 0 })
+  expect volume.reserve(b, 0, 1) fails :no_space(Shortage { needed: 1, available: 0 })
+  expect volume.punch(b, 0, 1) fails :no_space(Shortage { needed: 1, available: 0 })
+  expect volume.resize(b, 100) fails :no_space(Shortage { needed: 1, available: 0 })
+  expect volume.clone(a) fails :no_space(Shortage { needed: 1, available: 0 })
+  expect snapshot(volume) == before
+
+  volume.write(a, 4 * 4096, image(4096))
+  volume.punch(b, 3 * 4096, 4096)
+  expect volume.free_blocks() == 0
+
+  volume.resize(a, 100)
+  expect volume.free_blocks() == 1 and contents(volume, a) == image(100)
+  expect contents(volume, b) == image(12_288) + zeros(8192)
+}
+
+test "a clone that has no room for its tree is refused, and uses no id" {
+  var (volume, a) = with_file(172, 166)
+  expect a == FileId(0)
+  expect volume.clone(a) fails :no_space(Shortage { needed: 3, available: 2 })
+  expect volume.clone(FileId(7)) fails :no_such_file
+  expect volume.create() == FileId(1)
+}
+
+test "a clone can take the last available block" {
+  var (volume, a) = with_file(173, 166)
+  _ = volume.clone(a)
+  expect volume.free_blocks() == 4 and volume.available_blocks() == 0
+}
+
+test "a clone is refused for its source first, then for its id, and then for space" {
+  (full, a) = with_file(4, 2)
+  var device = full.into_device()
+  device.edit_block(0).store_le64(8, u64(max_size))  // The size of the list of files.
+  var volume = Volume.open(device)
+  expect volume.clone(FileId(1)) fails :no_such_file
+  expect volume.clone(a) fails :out_of_range
+}
+
+test "a copy is made whatever the bytes are, but not for an empty range or for growing" {
+  var (volume, a) = with_file(4, 1)
+  volume.resize(a, 100)
+  b = volume.clone(a)
+  expect volume.write(b, 0, image(1)) fails :no_space(_)
+  expect volume.punch(b, 200, 1) fails :no_space(_)
+
+  volume.write(b, 50, "")
+  volume.reserve(b, 50, 0)
+  volume.punch(b, 50, 0)
+  for size in [100, 9000, 4096] { volume.resize(b, size) }
+
+  expect volume.usage(b).shared == 1 and contents(volume, b) == image(100) + zeros(3996)
+  expect volume.resize(b, 200) fails :no_space(_)
+}
