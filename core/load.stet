@@ -1,5 +1,5 @@
-// Reads a volume back from its device. Free space isn't stored, but worked out by walking every
-// tree. The walk checks all that the other modules take for granted, so they needn't.
+// Reads a volume back from its device. Free space and sharing aren't stored, but worked out by
+// walking every tree. The walk checks all that the other modules take for granted, so they needn't.
 
 part proofs/load
 
@@ -18,6 +18,7 @@ import ./spec/forest {
 import ./spec/layout { extents_of, inner_uses, is_well_formed, set_aside }
 import ./spec/volume { counts_one_more, file_at, is_valid, is_valid_up_to, number_limit, skips_gap }
 import ./store { Store, first_block }
+import ./tally { Tally }
 import ./tree { Tree }
 
 // Each level at least doubles the extents, and a file has at most 2^55 blocks.
@@ -29,8 +30,25 @@ pub fn load(take device: Device) -> Store fails Problem {
 
   if device.has_only_zeros() { fail :blank }
   var store = Store(device)
+
+  // It's quicker not to keep track of what may be shared, so that waits until a walk has failed.
+  load_all(edit store, can_share: false) catch _ {
+    store = Store(take store.device)
+    load_all(edit store, can_share: true)
+  }
+
+  store
+}
+
+fn load_all(edit store: Store, can_share: Bool) fails Problem {
+  claim identical(store.device, (old store).device)
+  claim if succeeds { is_valid(store) }
+  claim if fails problem { problem is :damaged(_) }
+
+  // For each block that a file has written, this is its extent's `mark_of`. For any other, it's 0.
+  var marks = Tally(store.device.block_count)
   spec blank = store
-  load_file(edit store, catalog)
+  load_file(edit store, edit marks, catalog, can_share: false)
   verify(catalog.size(store.device) % store.device.block_size == 0, first_block)
   proof catalog_was_loaded(blank, store)
 
@@ -41,13 +59,11 @@ pub fn load(take device: Device) -> Store fails Problem {
 
     proof skips_to(store, extents, index)
     verify(roots.kind is :written, first_block)
-    load_files(edit store, roots)
+    load_files(edit store, edit marks, roots, can_share)
   }
-
-  store
 }
 
-fn load_files(edit store: Store, roots: Extent) fails Problem {
+fn load_files(edit store: Store, edit marks: Tally, roots: Extent, can_share: Bool) fails Problem {
   proved require is_valid_up_to(store, roots.start) and roots.kind is :written
   proved require extents_of(store.device, catalog.tree).has(roots)
   claim identical(store.device, (old store).device)
@@ -59,7 +75,7 @@ fn load_files(edit store: Store, roots: Extent) fails Problem {
 
     spec before = store
     file = File { tree: Tree { root: roots.address_of(number) } }
-    load_file(edit store, file)
+    load_file(edit store, edit marks, file, can_share)
     proof file_was_loaded(before, store, number, file)
   }
 }
@@ -69,9 +85,14 @@ fn verify(holds: Bool, address: Int) fails Problem {
 }
 
 // What a walk has seen of one file so far.
-type Walk { last: Extent? = none, held: Int = 0, seen: ProofOnly<List<Extent>> = proof_only([]) }
+type Walk {
+  can_share: Bool,
+  last: Extent? = none,
+  held: Int = 0,
+  seen: ProofOnly<List<Extent>> = proof_only([]),
+}
 
-fn load_file(edit store: Store, file: File) fails Problem {
+fn load_file(edit store: Store, edit marks: Tally, file: File, can_share: Bool) fails Problem {
   claim identical(store.device, (old store).device)
   claim if succeeds { is_loaded(old store, store, file) }
   claim if fails problem { problem is :damaged(_) }
@@ -80,8 +101,8 @@ fn load_file(edit store: Store, file: File) fails Problem {
   level = node.level(store.device.block(root))
   verify(level <= max_level, root)
 
-  var walk = Walk {}
-  walk.visit(store.device, edit store.space, root, level, if level > 0 { 2 } else { 0 })
+  var walk = Walk { can_share }
+  walk.visit(edit store, edit marks, root, level, if level > 0 { 2 } else { 0 })
   verify(walk.held == node.held_blocks(store.device.block(root)), root)
 
   contents = Range.checked(0, file.size(store.device)) else fail :damaged(root)
@@ -105,55 +126,102 @@ fn ends_cleanly(device: Device, last: Extent, contents: Range) -> Bool {
   last.kind is :reserved or final_block[contents.end % device.block_size..].all(byte => byte == 0)
 }
 
-// Takes each block below a node out of the free space, which finds any that's used twice.
+// Takes each block below a node out of the free space, which finds any that's wrongly used twice.
 // allow(may-not-terminate): each call is one level nearer the leaves, from at most max_level.
 fn Walk.visit(
   edit self,
-  device: Device,
-  edit space: FreeSpace,
+  edit store: Store,
+  edit marks: Tally,
   address: Int,
   level: Int,
   min_count: Int,
 ) fails Problem {
+  spec device = (old store).device
   spec found = below(device, address)
   proved require @is_consistent()
+  claim identical(store.device, device)
   claim if fails problem { problem is :damaged(_) }
   claim if succeeds {
     node_at(device, address).level == level
       and min_count <= node_at(device, address).entries.size <= capacity(device.block_size)
-      and has_walked(old self, self, old space, space, found)
+      and has_walked(old self, self, (old store).space, store.space, found)
   }
 
   spec entries = node_at(device, address).entries
   proof row_of_none(device, level)
-  current = device.block(address)
+  current = store.device.block(address)
+  count = node.count(current)
   verify(node.has_signature(current) and node.level(current) == level, address)
-  verify(min_count <= node.count(current) <= node.max_entries(device.block_size), address)
+  verify(min_count <= count <= node.max_entries(store.device.block_size), address)
 
-  for index in 0..node.count(current) {
-    invariant has_walked(old self, self, old space, space, row(device, entries[..index], level))
+  for index in 0..count {
+    invariant identical(store.device, device)
+    invariant has_walked(
+      old self,
+      self,
+      (old store).space,
+      store.space,
+      row(device, entries[..index], level),
+    )
 
-    spec (walk_before, space_before) = (self, space)
-    entry = node.entry(current, index)
-    verify(0 <= entry.address < device.block_count, address)
+    spec (walk_before, before) = (self, store)
+    entry = node.entry(store.device.block(address), index)
+    verify(0 <= entry.address < store.device.block_count, address)
     if level == 0 {
-      verify(is_extent(device, entry), address)
+      verify(is_extent(store.device, entry), address)
       extent = entry.extent()
-      verify(@can_follow(extent) and space.take_exact(extent.run()), address)
+      verify(@can_follow(extent), address)
+      if @can_share and extent.kind is :written {
+        verify(take_or_share(edit store, edit marks, extent), address)
+      } else {
+        verify(store.space.take_exact(extent.run()), address)
+      }
+
       @last = extent
       @held += extent.length()
       @seen = proof_only(@seen + [extent])
-      proof extent_was_walked(walk_before, self, space_before, space, device, entry, extent)
+      proof extent_was_walked(walk_before, self, before.space, store.space, device, entry, extent)
     } else {
-      verify(space.take_exact(Span { start: entry.address, end: entry.address + 1 }), address)
-      @visit(device, edit space, entry.address, level - 1, node.min_entries(device.block_size))
-      verify(entry == node.summary(device.block(entry.address), entry.address), address)
+      verify(store.space.take_exact(Span { start: entry.address, end: entry.address + 1 }), address)
+      least = node.min_entries(store.device.block_size)
+      @visit(edit store, edit marks, entry.address, level - 1, least)
+      verify(entry == node.summary(store.device.block(entry.address), entry.address), address)
       proof branch_of(device, entry, level)
     }
 
-    prove has_walked(walk_before, self, space_before, space, branch(device, entry, level))
+    prove has_walked(walk_before, self, before.space, store.space, branch(device, entry, level))
     proof row_around(device, entries, level, index)
   }
+}
+
+// Two extents have the same mark just when a block that's in both is at the same offset in each.
+fn mark_of(extent: Extent) -> Int {
+  claim result > 0
+
+  (1 << 56) + extent.start - extent.address
+}
+
+// Returns false if one of a written extent's blocks is in use, other than as written data at the
+// same offset. That can only be another file's, since a file's own extents don't overlap.
+fn take_or_share(edit store: Store, edit marks: Tally, extent: Extent) -> Bool {
+  mark = mark_of(extent)
+  var rest = extent.run()
+  if rest.end > store.device.block_count { return false }
+  while rest.length() > 0 {
+    if store.space.take_at(rest.start, rest.length()) is some(taken) {
+      marks.add(taken, mark)
+      rest.start = taken.end
+    } else {
+      at_least = Span { start: rest.start, end: marks.skip(rest, mark - 1, true) }
+      same = Span { start: rest.start, end: marks.skip(at_least, mark, false) }
+      if same.length() == 0 { return false }
+      store.sharers.add(same, 1)
+      store.refund(same.length())
+      rest.start = same.end
+    }
+  }
+
+  true
 }
 
 fn Walk.can_follow(self, extent: Extent) -> Bool {

@@ -13,11 +13,18 @@ fn with_file(block_count: Size, blocks: Int) -> (Volume, FileId) {
 
 fn contents(volume: Volume, file: FileId) -> List<u8> { volume.read(file, 0, volume.size(file)) }
 
+fn reopen_if(is_wanted: Bool, edit volume: Volume) {
+  if is_wanted { volume = Volume.open(volume.device()) }
+}
+
 test "a clone shares its source's blocks until one of them is written" {
+  reopens = each(false, true)
   var (volume, a) = with_file(64, 8)
+  reopen_if(reopens, edit volume)
   expect volume.free_blocks() == 54
 
   b = volume.clone(a)
+  reopen_if(reopens, edit volume)
   expect volume.free_blocks() == 53 and volume.device().written_blocks().size == 11
   expect volume.extents(a).size == 1 and volume.extents(b) == volume.extents(a)
   for file in [a, b] {
@@ -26,63 +33,87 @@ test "a clone shares its source's blocks until one of them is written" {
   }
 
   volume.write(b, 5000, "x")
+  reopen_if(reopens, edit volume)
   expect volume.free_blocks() == 52 and volume.usage(a).shared == 7 and volume.usage(b).shared == 7
 
   volume.write(a, 5000, "y")
+  reopen_if(reopens, edit volume)
   expect volume.free_blocks() == 52
   expect contents(volume, a) == concat([image(5000), "y", image(27_767)])
   expect contents(volume, b) == concat([image(5000), "x", image(27_767)])
 }
 
 test "copies merge, and deleting a file frees just the blocks that it alone has" {
+  reopens = each(false, true)
   var (volume, a) = with_file(64, 8)
+  reopen_if(reopens, edit volume)
   b = volume.clone(a)
+  reopen_if(reopens, edit volume)
   for block in 2..=4 { volume.write(b, block * 4096, List.filled(4096, u8(0xbb))) }
 
   expect volume.extents(b).size == 3 and volume.extents(a).size == 1 and volume.free_blocks() == 50
 
   volume.delete(a)
+  reopen_if(reopens, edit volume)
   expect volume.free_blocks() == 54 and volume.usage(b).shared == 0
   expect contents(volume, b) == image(8192) + List.filled(12_288, u8(0xbb)) + image(12_288)
 
   volume.delete(b)
+  reopen_if(reopens, edit volume)
   expect volume.free_blocks() == 63 and volume.device().written_blocks() == [0]
 }
 
 test "a punch frees a block for its last holder, and copies those that it covers in part" {
+  reopens = each(false, true)
   var (volume, a) = with_file(64, 8)
+  reopen_if(reopens, edit volume)
   b = volume.clone(a)
+  reopen_if(reopens, edit volume)
   c = volume.clone(b)
+  reopen_if(reopens, edit volume)
   volume.punch(a, 0, 8192)
+  reopen_if(reopens, edit volume)
   volume.punch(b, 0, 8192)
+  reopen_if(reopens, edit volume)
   expect volume.free_blocks() == 52 and volume.usage(c).written == 8 and volume.usage(c).shared == 6
 
   volume.punch(c, 0, 8192)
+  reopen_if(reopens, edit volume)
   expect volume.free_blocks() == 54
 
   volume.punch(a, 8292, 8192)
+  reopen_if(reopens, edit volume)
   expect volume.free_blocks() == 52 and volume.usage(a).written == 5 and volume.usage(a).shared == 3
   expect contents(volume, a) == zeros(8192) + image(100) + zeros(8192) + image(16_284)
   for file in [b, c] { expect contents(volume, file) == zeros(8192) + image(24_576) }
 }
 
 test "reserved ranges stay with the source, and reserving copies shared blocks" {
+  reopens = each(false, true)
   var (volume, a) = with_file(16, 2)
+  reopen_if(reopens, edit volume)
   volume.reserve(a, 0, 24_576)
+  reopen_if(reopens, edit volume)
   b = volume.clone(a)
+  reopen_if(reopens, edit volume)
   expect volume.free_blocks() == 7 and volume.size(b) == 24_576 and volume.usage(a).reserved == 4
   expect volume.usage(b) == Usage { written: 2, reserved: 0, tree: 1, shared: 2 }
 
   volume.reserve(b, 0, 12_288)
+  reopen_if(reopens, edit volume)
   expect volume.free_blocks() == 4
   expect volume.usage(b) == Usage { written: 2, reserved: 1, tree: 1, shared: 0 }
   for file in [a, b] { expect contents(volume, file) == image(8192) + zeros(16_384) }
 }
 
 test "a full device refuses just the calls that need a copy, unless they give as much back" {
+  reopens = each(false, true)
   var (volume, a) = with_file(8, 4)
+  reopen_if(reopens, edit volume)
   volume.reserve(a, 4 * 4096, 4096)
+  reopen_if(reopens, edit volume)
   b = volume.clone(a)
+  reopen_if(reopens, edit volume)
   expect volume.free_blocks() == 0
 
   before = snapshot(volume)
@@ -94,16 +125,21 @@ test "a full device refuses just the calls that need a copy, unless they give as
   expect snapshot(volume) == before
 
   volume.write(a, 4 * 4096, image(4096))
+  reopen_if(reopens, edit volume)
   volume.punch(b, 3 * 4096, 4096)
+  reopen_if(reopens, edit volume)
   expect volume.free_blocks() == 0
 
   volume.resize(a, 100)
+  reopen_if(reopens, edit volume)
   expect volume.free_blocks() == 1 and contents(volume, a) == image(100)
   expect contents(volume, b) == image(12_288) + zeros(8192)
 }
 
 test "a clone that has no room for its tree is refused, and uses no id" {
+  reopens = each(false, true)
   var (volume, a) = with_file(172, 166)
+  reopen_if(reopens, edit volume)
   expect a == FileId(0)
   expect volume.clone(a) fails :no_space(Shortage { needed: 3, available: 2 })
   expect volume.clone(FileId(7)) fails :no_such_file
@@ -111,8 +147,11 @@ test "a clone that has no room for its tree is refused, and uses no id" {
 }
 
 test "a clone can take the last available block" {
+  reopens = each(false, true)
   var (volume, a) = with_file(173, 166)
+  reopen_if(reopens, edit volume)
   _ = volume.clone(a)
+  reopen_if(reopens, edit volume)
   expect volume.free_blocks() == 4 and volume.available_blocks() == 0
 }
 

@@ -1,4 +1,4 @@
-import extents { Device, FileId, Volume, max_size }
+import extents { Device, FileId, Kind, Volume, max_size }
 import random
 import ./helpers { dirty_volume, ones, terabyte }
 
@@ -141,15 +141,56 @@ test "a list of files that breaks a rule is refused" {
   expect Volume.open(device) fails :damaged(0)
 }
 
-test "two files that share a block are refused" {
-  var volume = dirty_volume(16, 256)
-  for file in [volume.create(), volume.create()] { volume.write(file, 0, "x") }
+// Two files of one block each, whose roots are at 1 and 2. The first's block is at 3, and the
+// second's extent has been pointed at the given address.
+fn cross_linked(kinds: [Kind], offset: Int, address: Int) -> Device {
+  var volume = dirty_volume(16)
+  for index, file in [volume.create(), volume.create()] {
+    match kinds[index] {
+      :written => volume.write(file, index * offset, "x")
+      :reserved => volume.reserve(file, index * offset, 1)
+    }
+  }
+
+  var device = volume.into_device()
+  expect Volume.open(device) succeeds
+  device.edit_block(2).store_le64(32, u64(address))
+  device
+}
+
+test "two files may share written data at the same offset" {
+  volume = Volume.open(cross_linked([:written, :written], 0, 3))
+  expect volume.files().map(file => volume.usage(file).shared) == [1, 1]
+  expect volume.free_blocks() == 12 and volume.available_blocks() == 12
+}
+
+test "two files that share a block in any other way are refused" {
+  expect Volume.open(cross_linked([:written, :written], 4096, 3)) fails :damaged(2)
+  expect Volume.open(cross_linked([:written, :reserved], 0, 3)) fails :damaged(2)
+  expect Volume.open(cross_linked([:reserved, each(Kind.all)], 0, 3)) fails :damaged(2)
+
+  // The roots at 1 and 2 are written blocks 0 and 1 of the list of files.
+  expect Volume.open(
+    cross_linked([:written, :written], each(0, 4096), each(0, 1, 2))
+  ) fails :damaged(2)
+}
+
+test "a clone can't have a block twice, at another offset, or where a node is" {
+  var volume = dirty_volume(40, 128)
+  source = volume.create()
+  for block in 0..10 by 2 {
+    volume.write(source, block * 128, ones(if block == 2 { 256 } else { 1 }))
+  }
+
+  volume.write(source, 20 * 128, "x")
+  volume.resize(volume.clone(source), 4 * 128)
   var device = volume.into_device()
   expect Volume.open(device) succeeds
 
-  shared = device.block(1).load_le64(32)
-  device.edit_block(2).store_le64(32, shared)
-  expect Volume.open(device) fails :damaged(2)
+  // This sets the address of the second of the clone's two extents, which has two blocks.
+  root = Int(device.block(0).load_le64(56))
+  device.edit_block(root).store_le64(56, each(2, 4, 37, 39))
+  expect Volume.open(device) fails :damaged(root)
 }
 
 fn fragmented_device() -> Device {
