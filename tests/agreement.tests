@@ -1,26 +1,21 @@
 // Takes the same steps on a volume and on plain models of its files, and compares them after each.
 
-import extents { Extent, FileId, Kind, Volume, max_size }
+import extents { Extent, FileId, Kind, Problem, Shortage, Volume, max_size }
 import random
 import ./helpers { dirtied, dirty_volume, snapshot, terabyte }
 import ./model { Model }
 
 const wide_window = 480
 
-type Action = write | reserve | punch | resize | replace_file | reopen
+type Action = write | reserve | punch | resize | replace_file | clone | reopen
+type Which = Int where 0 <= it < 3
 type Block = Int where 0 <= it < wide_window
 type Nudge = Int where -2 <= it <= 2
 
 // The range is a number of blocks, with each end moved by a few bytes.
-data Step {
-  action: Action,
-  is_second_file: Bool,
-  first: Block,
-  blocks: Block,
-  nudges: (Nudge, Nudge),
-}
+data Step { action: Action, which: Which, first: Block, blocks: Block, nudges: (Nudge, Nudge) }
 
-// Small blocks make deep trees. A cramped device can't hold both files in full. The window is the
+// Small blocks make deep trees. A cramped device can't hold two files in full. The window is the
 // number of blocks, from the base on, that a file's steps can reach.
 table Setup    | block_size: Int | block_count: Int | blocks_per_spare: Int | window: Int | base: Int {
   roomy        | 128             | 200              | 1                     | 48          | 0
@@ -31,7 +26,7 @@ table Setup    | block_size: Int | block_count: Int | blocks_per_spare: Int | wi
 
 fn Setup.empty_model(self) -> Model { Model(@block_size, @base, @window) }
 
-data World { setup: Setup, volume: Volume, ids: List<FileId>, models: List<Model>, stamp: u8 = 0 }
+data World { setup: Setup, volume: Volume, ids: List<FileId>, models: List<Model>, stamp: Int = 0 }
 
 fn World.new(setup: Setup) -> World {
   var volume = dirty_volume(setup.block_count, setup.block_size)
@@ -42,12 +37,30 @@ fn World.new(setup: Setup) -> World {
 // The blocks that a file needs, with those that are set aside for its tree.
 fn World.charge(self, blocks: Int) -> Int { blocks + blocks / @setup.blocks_per_spare }
 
-fn World.available(self) -> Int {
-  @setup.block_count - 1 - @charge(@ids.size) - @models.sum(model => @charge(model.held()))
+// A shared block is counted for the first file that has it, and each later one saves a block.
+fn saved_blocks(models: [Model]) -> Int {
+  List.filled_by(models.size, index => models[index].count_shared(models[..index])).sum()
 }
 
-fn World.has_room(self, model: Model, start: Int, end: Int) -> Bool {
-  @charge(model.held() + model.holes(start, end)) - @charge(model.held()) <= @available()
+fn World.available(self, models: [Model]) -> Int {
+  charged = @charge(models.size) + models.sum(model => @charge(model.held()))
+  @setup.block_count - 1 - charged + saved_blocks(models)
+}
+
+// Makes a call that should lead to these models, or be refused if they wouldn't fit.
+fn World.attempt(edit self, take models: List<Model>, call: fn(edit Volume) fails Problem) {
+  available = @available(@models)
+  needed = available - @available(models)
+  if needed <= available {
+    call(edit @volume)
+    @models = models
+  } else {
+    before = snapshot(@volume)
+    var refusal: Problem? = none
+    call(edit @volume) catch problem { refusal = problem }
+    expect refusal == Problem.no_space(Shortage { needed, available })
+    expect snapshot(@volume) == before
+  }
 }
 
 fn World.offset(self, block: Int, nudge: Int) -> Int {
@@ -55,44 +68,39 @@ fn World.offset(self, block: Int, nudge: Int) -> Int {
 }
 
 fn World.apply(edit self, step: Step) {
-  which = Int(step.is_second_file)
-  var id = @ids[which]
+  which = step.which % @ids.size
+  id = @ids[which]
   first = step.first % @setup.window
   start = @offset(first, step.nudges.0)
   end = max(start, @offset(first + step.blocks % @setup.window, step.nudges.1))
-  has_room = @has_room(@models[which], start, end)
+  var models = copy @models
+  @stamp += 1
 
   match step.action {
     :write => {
-      @stamp +%= 1
       bytes = List.filled_by(end - start, i => u8.wrap(i % 251 + @stamp))
-      if has_room {
-        @volume.write(id, start, bytes)
-        @models[which].write(start, bytes)
-      } else {
-        before = snapshot(@volume)
-        expect @volume.write(id, start, bytes) fails :no_space(_)
-        expect snapshot(@volume) == before
-      }
+      models[which].write(start, bytes, @stamp)
+      @attempt(models, (edit volume) => volume.write(id, start, bytes))
     }
-    :reserve => if has_room {
-      @volume.reserve(id, start, end - start)
-      @models[which].reserve(start, end)
-    } else {
-      before = snapshot(@volume)
-      expect @volume.reserve(id, start, end - start) fails :no_space(_)
-      expect snapshot(@volume) == before
+    :reserve => {
+      models[which].reserve(start, end, @stamp)
+      @attempt(models, (edit volume) => volume.reserve(id, start, end - start))
     }
     :resize => {
-      @volume.resize(id, end)
-      @models[which].resize(end)
+      models[which].resize(end, @stamp)
+      @attempt(models, (edit volume) => volume.resize(id, end))
     }
     :replace_file => {
       @volume.delete(id)
-      id = @volume.create(@setup.base)
-      expect @volume.size(@ids[which]) fails :no_such_file
-      @ids[which] = id
+      @ids[which] = @volume.create(@setup.base)
+      expect @volume.size(id) fails :no_such_file
       @models[which] = @setup.empty_model()
+    }
+    :clone => {
+      var added: FileId? = none
+      models.push(models[which].clone())
+      @attempt(models, (edit volume) => { added = volume.clone(id) })
+      if added is some(twin) { @ids.push(twin) }
     }
     :reopen => {
       before = snapshot(@volume)
@@ -101,13 +109,22 @@ fn World.apply(edit self, step: Step) {
       @volume = dirtied(@volume)
     }
     :punch => {
-      @volume.punch(id, start, end - start)
-      @models[which].punch(start, end)
+      models[which].punch(start, end, @stamp)
+      @attempt(models, (edit volume) => volume.punch(id, start, end - start))
     }
   }
 
-  expect @volume.read(id, start, end - start) == @models[which].read(start, end)
-  for offset in [start, end] { expect_jumps_agree(@volume, id, @models[which], offset) }
+  expect @volume.read(@ids[which], start, end - start) == @models[which].read(start, end)
+  for offset in [start, end] {
+    expect_jumps_agree(@volume, @ids[which], @models[which], offset)
+  }
+
+  // A fourth file pushes the first out.
+  if @ids.size > 3 {
+    @volume.delete(@ids.remove(0))
+    _ = @models.remove(0)
+  }
+
   for index, model in @models { expect_agrees(@volume, @ids[index], model) }
   @expect_blocks_add_up()
 }
@@ -151,17 +168,28 @@ fn expect_apart(left: Extent, right: Extent) {
 }
 
 fn World.expect_blocks_add_up(self) {
-  var is_used = List.filled(@setup.block_count, false)
-  for extent in @ids.flat_map(id => @volume.extents(id)) {
-    for address in extent.address..extent.address + extent.length() {
-      expect not is_used[address]
-      is_used[address] = true
+  // For each address, the first file that has it, and as which block of the window.
+  var first_uses = Map<Int, (Int, Int)>()
+  for index, id in @ids {
+    for extent in @volume.extents(id) {
+      for i in 0..extent.length() {
+        block = extent.start + i - @setup.base / @setup.block_size
+        (holder, held_as) = first_uses.get_or_insert(extent.address + i, (index, block))
+        expect held_as == block
+          and (holder == index or @models[index].shares(@models[holder], block))
+      }
     }
+
+    expect @volume.usage(id).shared
+      == @models[index].count_shared(@models[..index] + @models[index + 1..])
   }
 
-  occupied = @ids.sum(id => @volume.usage(id).total())
+  saved = saved_blocks(@models)
+  expect first_uses.size == @models.sum(model => model.held()) - saved
+
+  occupied = @ids.sum(id => @volume.usage(id).total()) - saved
   expect @volume.free_blocks() == @setup.block_count - 1 - occupied
-  expect @volume.available_blocks() == @available()
+  expect @volume.available_blocks() == @available(@models)
   expect @volume.available_blocks() <= @volume.free_blocks()
 }
 
@@ -177,9 +205,14 @@ fn random_action(edit rng: random.Rng) -> Action {
     1..=2 => :resize
     3..=7 => :reopen
     8..=29 => :punch
-    30..=64 => :reserve
+    30..=61 => :reserve
+    62..=66 => :clone
     else => :write
   }
+}
+
+fn random_file(edit rng: random.Rng) -> Which {
+  if rng.chance(0.6) { 0 } else { 1 + rng.below(2) }
 }
 
 fn random_nudge(edit rng: random.Rng) -> Nudge {
@@ -192,7 +225,7 @@ test "a volume agrees with the model through a long run of small steps" (setup: 
   for _ in 0..200 {
     world.apply(Step {
       action: random_action(edit rng),
-      is_second_file: rng.chance(0.3),
+      which: random_file(edit rng),
       first: rng.below(setup.window),
       blocks: rng.below(if rng.chance(0.95) { 3 } else { setup.window }),
       nudges: (random_nudge(edit rng), random_nudge(edit rng)),
@@ -205,7 +238,7 @@ test "a volume agrees with the model through steps of hundreds of blocks" (seed:
   for _ in 0..30 {
     world.apply(Step {
       action: random_action(edit rng),
-      is_second_file: rng.chance(0.3),
+      which: random_file(edit rng),
       first: rng.below(wide_window),
       blocks: rng.below(wide_window),
       nudges: (rng.below(5) - 2, rng.below(5) - 2),

@@ -98,6 +98,7 @@ fn take_random_step(edit volume: Volume, edit rng: random.Rng) {
     2 => volume = Volume.open(volume.device())
     3..=7 => volume.punch(file, offset, length)
     8..=11 => volume.reserve(file, offset, length)
+    12 => _ = volume.clone(file)
     else => volume.write(file, offset, List.filled(length, u8(rng.below(2))))
   }
 }

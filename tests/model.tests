@@ -3,7 +3,15 @@
 
 import extents { Kind }
 
-pub data Model { block_size: Int, base: Int, size: Int, bytes: List<u8>, kinds: List<Kind?> }
+// Two files share a written block if they have the same version of it.
+pub data Model {
+  block_size: Int,
+  base: Int,
+  size: Int,
+  bytes: List<u8>,
+  kinds: List<Kind?>,
+  versions: List<Int>,
+}
 
 pub fn Model.new(block_size: Int, base: Int, window_blocks: Int) -> Model {
   Model {
@@ -12,6 +20,7 @@ pub fn Model.new(block_size: Int, base: Int, window_blocks: Int) -> Model {
     size: base,
     bytes: List.filled(window_blocks * block_size, u8(0)),
     kinds: List.filled_by(window_blocks, _ => none),
+    versions: List.filled(window_blocks, 0),
   }
 }
 
@@ -27,8 +36,20 @@ pub fn Model.count(self, kind: Kind) -> Int { @kinds.count(other => other == kin
 
 pub fn Model.held(self) -> Int { @count(:written) + @count(:reserved) }
 
-pub fn Model.holes(self, start: Int, end: Int) -> Int {
-  @touched(start, end).count(block => @kinds[block] is none)
+pub fn Model.shares(self, other: Model, block: Int) -> Bool {
+  @kinds[block] == :written
+    and other.kinds[block] == :written
+    and @versions[block] == other.versions[block]
+}
+
+pub fn Model.count_shared(self, others: [Model]) -> Int {
+  List
+    .filled_by(@kinds.size, block => block)
+    .count(block => others.any(other => @shares(other, block)))
+}
+
+pub fn Model.clone(self) -> Model {
+  Model { ..self, kinds: @kinds.map(kind => if kind == :written { kind } else { none }) }
 }
 
 pub fn Model.read(self, start: Int, end: Int) -> [u8] {
@@ -46,22 +67,28 @@ pub fn Model.next(self, from: Int, is_written: Bool) -> Int? {
   none
 }
 
-pub fn Model.write(edit self, start: Int, bytes: [u8]) {
+pub fn Model.write(edit self, start: Int, bytes: [u8], version: Int) {
   end = start + bytes.size
   @bytes[start - @base..end - @base].copy_from(bytes)
-  for block in @touched(start, end) { @kinds[block] = :written }
-  if start < end { @size = max(@size, end) }
-}
-
-pub fn Model.reserve(edit self, start: Int, end: Int) {
   for block in @touched(start, end) {
-    if @kinds[block] is none { @kinds[block] = :reserved }
+    @kinds[block] = :written
+    @versions[block] = version
   }
 
   if start < end { @size = max(@size, end) }
 }
 
-pub fn Model.punch(edit self, start: Int, end: Int) {
+pub fn Model.reserve(edit self, start: Int, end: Int, version: Int) {
+  for block in @touched(start, end) {
+    if @kinds[block] is none { @kinds[block] = :reserved }
+    @versions[block] = version
+  }
+
+  if start < end { @size = max(@size, end) }
+}
+
+pub fn Model.punch(edit self, start: Int, end: Int, version: Int) {
+  for block in @touched(start, end) { @versions[block] = version }
   @bytes[start - @base..end - @base].fill(0)
   for block in 0..@kinds.size {
     first = @base + block * @block_size
@@ -69,7 +96,7 @@ pub fn Model.punch(edit self, start: Int, end: Int) {
   }
 }
 
-pub fn Model.resize(edit self, size: Int) {
-  @punch(size, @base + @bytes.size)
+pub fn Model.resize(edit self, size: Int, version: Int) {
+  if size < @size { @punch(size, @base + @bytes.size, version) }
   @size = size
 }

@@ -1,7 +1,8 @@
 // Which free blocks a call chooses. NOTES.md has the rule.
 
 import extents { FileId, Volume }
-import ./helpers { dirty_volume }
+import random
+import ./helpers { dirty_volume, ones }
 
 // A file of 40 reserved blocks, with holes punched in it. Its block n is at address n + 2, and the
 // only free runs are the holes and the 18 blocks at the end of the device.
@@ -21,6 +22,10 @@ fn fill(edit volume: Volume, file: FileId, start: Int, end: Int) -> List<Int> {
     volume.write(file, start * 4096, List.filled((end - start) * 4096, u8(1)))
   }
 
+  addresses_of(volume, file, start, end)
+}
+
+fn addresses_of(volume: Volume, file: FileId, start: Int, end: Int) -> List<Int> {
   var addresses = List<Int>()
   for extent in volume.extents(file) {
     for block in max(start, extent.start)..min(end, extent.end) {
@@ -56,4 +61,36 @@ test "new blocks follow an extent as far as they can, but only precede one if th
 
   (start, expected) = each((20, [22, 23, 30]), (27, [7, 8, 9]))
   expect fill(edit volume, file, start, start + 3) == expected
+}
+
+test "copies go where blocks that filled a hole there would" (seed: u32) {
+  var volume = dirty_volume(64), rng = random.new(seed)
+  source = volume.create()
+  for _ in 0..12 {
+    volume.write(source, rng.below(20) * 4096, ones(rng.below(4) * 4096))
+  }
+
+  file = volume.clone(source)
+  for _ in 0..12 {
+    target = [source, file][rng.below(2)]
+    (offset, length) = (rng.below(20) * 4096, rng.below(4) * 4096)
+    if rng.chance(0.6) {
+      volume.punch(target, offset, length)
+    } else {
+      volume.reserve(target, offset, length)
+    }
+  }
+
+  start = rng.below(16)
+  end = start + 1 + rng.below(8)
+  var punched = copy volume
+  for block in start..end {
+    if addresses_of(volume, file, block, block + 1)
+        == addresses_of(volume, source, block, block + 1) {
+      punched.punch(file, block * 4096, 4096)
+    }
+  }
+
+  punched.reserve(file, start * 4096, (end - start) * 4096)
+  expect fill(edit volume, file, start, end) == addresses_of(punched, file, start, end)
 }
