@@ -114,6 +114,52 @@ fn backward_writes() {
       verify(volume.next_hole(disk, i) == count * small, "the next hole")
     },
   )
+
+  var twin = disk
+  time("clone the file, for each extent", count, () => { twin = volume.clone(disk) })
+  verify(volume.extents(twin) == volume.extents(disk), "the clone's extents")
+
+  start = Clock.monotonic()
+  volume = Volume.open(volume.into_device())
+  Console.print("open the volume with both: {Clock.monotonic() - start}")
+  verify(volume.usage(twin).shared == count, "the shared blocks after opening")
+  time("delete the source, for each extent", count, () => volume.delete(disk))
+  verify(volume.usage(twin).shared == 0, "the shared blocks after deleting")
+}
+
+// Clones a gigabyte of data, then clones that clone, and so on.
+fn chain_of_clones() {
+  var volume = Volume.format(Device(1 << 20))
+  var disk = volume.create(terabyte)
+  bytes = List.filled_by(1 << 30, i => u8(i % 251))
+  volume.write(disk, 0, bytes)
+  stored = volume.device().written_blocks().size
+
+  time("clone a gigabyte", 100, () => for _ in 0..100 { disk = volume.clone(disk) })
+  verify(volume.device().written_blocks().size == stored + 100, "the blocks that clones take")
+
+  for file in volume.files()[..100] { volume.delete(file) }
+  verify(volume.size(disk) == terabyte and volume.usage(disk).shared == 0, "the last clone's usage")
+  verify(volume.read(disk, 0, bytes.size) == bytes, "the last clone's bytes")
+}
+
+// An image of one extent stays quick to clone, however much another clone has been changed.
+fn changed_clone() {
+  small = 512
+  var volume = Volume.format(Device(1 << 30, small))
+  image = volume.create()
+  volume.write(image, 0, List.filled(count * small, u8(1)))
+  disk = volume.clone(image)
+
+  time(
+    "write to a shared block",
+    count / 2,
+    () => for i in 0..count by 2 { volume.write(disk, i * small, "x") },
+  )
+  verify(volume.usage(image).shared == count / 2, "the blocks that are still shared")
+  time("clone the image again", 1000, () => for _ in 0..1000 { _ = volume.clone(image) })
+  time("reserve, for each shared block", count / 2, () => volume.reserve(disk, 0, count * small))
+  verify(volume.usage(disk).shared == 0 and volume.usage(image).shared == count, "the copies")
 }
 
 // `read` returns a gigabyte at most, and `read_into` can fill more.
@@ -136,6 +182,8 @@ fn largest_reads() {
 fn main() {
   largest_reads()
   backward_writes()
+  chain_of_clones()
+  changed_clone()
 
   var volume = Volume.format(Device(2 * terabyte / block_size))
   free = volume.free_blocks()
