@@ -10,19 +10,23 @@ part vocabulary
 import ./core/catalog
 import ./core/device
 import ./core/extent
-import ./core/file { File }
+import ./core/file { File, blocks_divide_max_size, punch_needs_no_room }
 import ./core/load { load }
 import ./core/problem
 import ./core/range { Range }
 import ./core/spec/extent_list {
-  held_blocks, held_is_counted, holes, holes_are_many, holes_past, home_in, is_merged, is_ordered,
-  written_blocks,
+  held_blocks, held_is_counted, holes, holes_are_many, holes_past, home_in, homes_are_used,
+  data_is_used, is_merged, is_ordered, written_blocks,
 }
 import ./core/spec/forest { below, extents_per_node }
-import ./core/spec/layout { extents_of, needed_for, set_aside_is_enough }
+import ./core/spec/layout {
+  extents_of, inner_uses, needed_for, set_aside_is_enough, shared_blocks, shares,
+}
+import ./core/spec/sharing { shared_past }
 import ./core/spec/volume {
   file_at, file_was_edited, idle_block_is_waste, is_reserved_at, is_valid, is_wasted, next_number,
-  number_limit,
+  number_limit, sharers_are_files, unused_block_is_free, uses_by, may_be_shared_by,
+  is_used_by_another,
 }
 import ./core/store { Store }
 
@@ -45,7 +49,8 @@ pub type FileId = distinct Int
 
 // A device, and the files on it.
 pub type Volume { store: Store }
-  // Every tree is sound, with its extents merged, and each block is free or is used exactly once.
+  // Every tree is sound, with its extents merged, and each block is free, is used exactly once, or
+  // is written data that several files have.
   claim is_valid(@store)
   claim every pub method {
     if fails { identical(self, old self) }
@@ -116,12 +121,45 @@ pub fn Volume.create(edit self, size: Int = 0) -> FileId fails Problem {
       and every offset: Int { @byte_at(result, offset) == 0 }
   }
 
+  claim if succeeds { @shares_no_more(old self, result) }
+
   FileId(catalog.add(edit @store, checked_range(0, size).end))
 }
 
 // Makes a file with another's size and bytes, without copying its data. The two share each written
 // block until one of them changes it. The source's reserved ranges are holes in the clone.
 pub fn Volume.clone(edit self, source: FileId) -> FileId fails Problem {
+  claim if not (old self).has(source) {
+    fails :no_such_file
+  } else if not (old self).has_id_left() {
+    fails :out_of_range
+  } else if (old self).needed_to_clone(source) > (old self).available_blocks() {
+    fails :no_space(_)
+  } else {
+    succeeds
+      and @available_blocks() == (old self).available_blocks() - (old self).needed_to_clone(source)
+  }
+
+  claim if succeeds {
+    Int(result) == (old self).next_id()
+      and Int(result) < @next_id()
+      and not (old self).has(result)
+      and @has(result)
+      and @size_of(result) == (old self).size_of(source)
+      and @keeps_others(old self, result)
+      and every offset: Int {
+        @byte_at(result, offset) == (old self).byte_at(source, offset)
+      }
+  }
+
+  // No data is copied, and no reserved block is shared.
+  claim if succeeds {
+    every block: Int {
+      spec home = (old self).home_of(source, block)
+      @home_of(result, block) == if home is some((_, :written)) { home } else { none }
+    }
+  }
+
   FileId(catalog.clone(edit @store, Int(source)))
 }
 
@@ -130,7 +168,7 @@ pub fn Volume.clone(edit self, source: FileId) -> FileId fails Problem {
 pub fn Volume.delete(edit self, id: FileId) fails Problem {
   claim succeeds == (old self).has(id)
   claim if fails problem { problem is :no_such_file }
-  claim not @has(id) and @keeps_others(old self, id)
+  claim not @has(id) and @keeps_others(old self, id) and @shares_no_more(old self, id)
 
   catalog.remove(edit @store, Int(id))
 }
@@ -138,8 +176,20 @@ pub fn Volume.delete(edit self, id: FileId) fails Problem {
 // Growing a file adds a hole. Shrinking it lets go of the blocks that are wholly past its new end.
 // It only needs space to copy a shared block that the new end cuts through.
 pub fn Volume.resize(edit self, id: FileId, size: Int) fails Problem {
-  claim succeeds == ((old self).has(id) and is_in_range(0, size))
-  claim if fails problem { @explains(problem, id, 0, size) }
+  spec is_allowed = (old self).has(id) and is_in_range(0, size)
+  spec is_shrinking = size < (old self).size_of(id)
+  claim succeeds
+    == (is_allowed and (not is_shrinking or (old self).has_room_to_punch(id, size, max_size)))
+  claim if fails problem {
+    if is_allowed { problem is :no_space(_) } else { @explains(problem, id, 0, size) }
+  }
+
+  // However full the device is, a resize that needs no copy has room.
+  claim if is_allowed and not (old self).cuts_shared_block(id, size) { succeeds }
+  claim if succeeds {
+    @has_unshared(old self, id, size, if is_shrinking { max_size } else { size })
+  }
+
   claim if succeeds {
     @has(id)
       and @size_of(id) == size
@@ -155,6 +205,9 @@ pub fn Volume.resize(edit self, id: FileId, size: Int) fails Problem {
 
   claim if succeeds { @has_traded(old self, id) }
 
+  proof blocks_divide_max_size(@block_size())
+  proof @room_without_copies(id, size, max_size)
+  proof @shrinking_touches_the_rest(id, size)
   found = @find(id)
   found.resize(edit @store, checked_range(0, size).end)
   proof file_was_edited(old @store, @store, Int(id), found)
@@ -181,6 +234,7 @@ pub fn Volume.usage(self, id: FileId) -> Usage fails Problem {
   claim if fails problem { problem is :no_such_file }
   claim if succeeds {
     result.written == @blocks_written(id)
+      and result.shared == @blocks_shared(id)
       and result.tree == @tree_blocks(id)
       and result.total() == @blocks_occupied(id)
   }
@@ -271,8 +325,9 @@ pub fn Volume.write(edit self, id: FileId, offset: Int, bytes: [u8]) fails Probl
   claim succeeds == (is_allowed and (old self).has_room(id, offset, end))
   claim if fails problem { @explains(problem, id, offset, bytes.size) }
 
-  // However full the device is, blocks that the file already has can be written.
-  claim if is_allowed and (old self).has_no_hole(id, offset, end) { succeeds }
+  // However full the device is, blocks that the file alone has can be written.
+  claim if is_allowed and (old self).alone_has(id, offset, end) { succeeds }
+  claim if succeeds { @has_unshared(old self, id, offset, end) }
   claim if succeeds {
     @has_grown(old self, id, offset, end)
       and @keeps_others(old self, id)
@@ -319,6 +374,8 @@ pub fn Volume.reserve(edit self, id: FileId, offset: Int, length: Int) fails Pro
 
   claim if succeeds { @has_traded(old self, id) }
 
+  claim if succeeds { @has_unshared(old self, id, offset, end) }
+
   found = @find(id)
   found.reserve(edit @store, checked_range(offset, length))
   proof file_was_edited(old @store, @store, Int(id), found)
@@ -329,8 +386,20 @@ pub fn Volume.reserve(edit self, id: FileId, offset: Int, length: Int) fails Pro
 // part.
 pub fn Volume.punch(edit self, id: FileId, offset: Int, length: Int) fails Problem {
   spec end = offset + length
-  claim succeeds == ((old self).has(id) and is_in_range(offset, length))
-  claim if fails problem { @explains(problem, id, offset, length) }
+  spec is_allowed = (old self).has(id) and is_in_range(offset, length)
+  claim succeeds == (is_allowed and (old self).has_room_to_punch(id, offset, end))
+  claim if fails problem {
+    if is_allowed { problem is :no_space(_) } else { @explains(problem, id, offset, length) }
+  }
+
+  // However full the device is, a punch that needs no copy has room.
+  claim if is_allowed
+      and not (old self).cuts_shared_block(id, offset)
+      and not (old self).cuts_shared_block(id, end) {
+    succeeds
+  }
+
+  claim if succeeds { @has_unshared(old self, id, offset, end) }
   claim if succeeds {
     @has(id)
       and @size_of(id) == (old self).size_of(id)
@@ -346,6 +415,7 @@ pub fn Volume.punch(edit self, id: FileId, offset: Int, length: Int) fails Probl
 
   claim if succeeds { @has_traded(old self, id) }
 
+  proof @room_without_copies(id, offset, end)
   found = @find(id)
   found.punch(edit @store, checked_range(offset, length))
   proof file_was_edited(old @store, @store, Int(id), found)

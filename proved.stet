@@ -19,6 +19,24 @@ pub fn write_leaves_other_file_alone(
   volume.read(other, from, length) == before
 }
 
+// A snapshot reads as its source did, though that's then written and deleted.
+pub fn snapshot_outlives_source(
+  edit volume: Volume,
+  disk: FileId,
+  offset: Int,
+  bytes: [u8],
+  from: Int,
+  length: Int,
+) -> Bool fails Problem {
+  claim if succeeds { result }
+
+  before = volume.read(disk, from, length)
+  snapshot = volume.clone(disk)
+  volume.write(disk, offset, bytes)
+  volume.delete(disk)
+  volume.read(snapshot, from, length) == before
+}
+
 pub fn write_reads_back(edit volume: Volume, file: FileId, offset: Int, bytes: [u8]) -> Bool
     fails Problem {
   claim if succeeds { result }
@@ -53,7 +71,9 @@ pub fn reservation_is_honored(
   claim if succeeds { result }
 
   volume.reserve(file, offset, bytes.size)
+  prove volume.alone_has(file, offset, offset + bytes.size)
   volume.reserve(rival, 0, taken)
+  prove volume.has(file) and volume.alone_has(file, offset, offset + bytes.size)
   volume.write(file, offset, bytes) catch _ { return false }
   true
 }

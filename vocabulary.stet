@@ -1,5 +1,5 @@
-// The words that a Volume's claims use. Each is worked out from the bytes on the device, and none
-// is built into a program.
+// The words that a Volume's claims use. Each is worked out from the bytes on the device, or is
+// proved to agree with them, and none is built into a program.
 
 part of extents
 
@@ -23,6 +23,31 @@ pub spec fn Volume.byte_at(self, id: FileId, offset: Int) -> u8 {
 // It's none for a hole.
 pub spec fn Volume.kind_at(self, id: FileId, block: Int) -> Kind? {
   (try @file(id)).kind_at(@store.device, block)
+}
+
+// The address and the kind of one of a file's blocks. It's none for a hole.
+pub spec fn Volume.home_of(self, id: FileId, block: Int) -> (Int, Kind)? {
+  home_in(extents_of(@store.device, (try @file(id)).tree), block)
+}
+
+// Whether another file has one of this file's blocks too, as `shares_just_common_data` proves.
+pub spec fn Volume.is_shared(self, id: FileId, block: Int) -> Bool {
+  @file(id) is some(found) and shares(@store, found.tree, block)
+}
+
+pub spec fn Volume.blocks_shared(self, id: FileId) -> Int {
+  found = @file(id) else return 0
+  shared_blocks(@store, found.tree)
+}
+
+// Whether a file has one of the device's blocks, in an extent or as a node below its root.
+pub spec fn Volume.holds(self, id: FileId, address: Int) -> Bool {
+  uses_by(@store.device, Int(id), address) > 0
+}
+
+// Whether a block is a file's root, or a node of the list of files.
+pub spec fn Volume.lists_files_in(self, address: Int) -> Bool {
+  address == 0 or inner_uses(@store.device, catalog.catalog.tree, address) > 0
 }
 
 pub spec fn Volume.is_data(self, id: FileId, offset: Int) -> Bool {
@@ -71,18 +96,29 @@ pub spec fn Volume.touches(self, block: Int, start: Int, end: Int) -> Bool {
   max(start, block * @block_size()) < min(end, (block + 1) * @block_size())
 }
 
-pub spec fn Volume.has_no_hole(self, id: FileId, start: Int, end: Int) -> Bool {
+pub spec fn Volume.alone_has(self, id: FileId, start: Int, end: Int) -> Bool {
   every block: Int {
-    not @touches(block, start, end) or @kind_at(id, block) is not none
+    not @touches(block, start, end)
+      or (@kind_at(id, block) is not none and not @is_shared(id, block))
   }
 }
 
-// Whether the available blocks cover the holes in a range, and the tree that those could need.
+// Whether the available blocks cover the holes in a range, the tree that those could need, and
+// copies of its shared blocks.
 pub spec fn Volume.has_room(self, id: FileId, start: Int, end: Int) -> Bool {
   found = @file(id) else return false
   start >= end
-    or needed_for(@store.device, found.tree, start / @block_size(), end.ceil_div(@block_size()))
+    or needed_for(@store, found.tree, start / @block_size(), end.ceil_div(@block_size()))
       <= @available_blocks()
+}
+
+// Whether the available blocks, with those that a punch gives back, cover its copies.
+pub spec fn Volume.has_room_to_punch(self, id: FileId, start: Int, end: Int) -> Bool {
+  @file(id) is some(found) and found.needed_to_punch(@store, start, end) <= @available_blocks()
+}
+
+pub spec fn Volume.cuts_shared_block(self, id: FileId, offset: Int) -> Bool {
+  offset % @block_size() != 0 and @is_shared(id, offset / @block_size())
 }
 
 // A refusal of a call on a range of a file gives a reason that's true.
@@ -99,14 +135,39 @@ pub spec fn Volume.explains(self, problem: Problem, id: FileId, offset: Int, len
 // A file's root is one more block of the list of files, which is a sparse file itself.
 pub spec fn Volume.has_room_for_file(self) -> Bool { catalog.has_room_for_file(@store) }
 
+pub spec fn Volume.has_id_left(self) -> Bool { catalog.has_number_left(@store.device) }
+
+pub spec fn Volume.needed_to_clone(self, id: FileId) -> Int {
+  found = @file(id) else return 0
+  catalog.needed_for_clone(@store, found)
+}
+
 // A file has grown just enough to cover a range, unless that's empty.
 pub spec fn Volume.has_grown(self, before: Volume, id: FileId, start: Int, end: Int) -> Bool {
   @has(id) and @size_of(id) == max(before.size_of(id), if start < end { end } else { 0 })
 }
 
-// The count of free blocks has fallen by just what a file gained, or risen by just what it lost.
+// The count of free blocks has fallen by just what a file gained, or risen by just what it lost,
+// counting only the blocks that it alone has.
 pub spec fn Volume.has_traded(self, before: Volume, id: FileId) -> Bool {
-  @free_blocks() + @blocks_occupied(id) == before.free_blocks() + before.blocks_occupied(id)
+  @free_blocks() + @blocks_occupied(id) - @blocks_shared(id)
+    == before.free_blocks() + before.blocks_occupied(id) - before.blocks_shared(id)
+}
+
+// A file has stopped sharing just the blocks that a range touches, and none has begun to share any.
+pub spec fn Volume.has_unshared(self, before: Volume, id: FileId, start: Int, end: Int) -> Bool {
+  @shares_no_more(before, id) and every block: Int {
+    @is_shared(id, block) == (before.is_shared(id, block) and not @touches(block, start, end))
+  }
+}
+
+// No other file has begun to share a block.
+pub spec fn Volume.shares_no_more(self, before: Volume, id: FileId) -> Bool {
+  every other: FileId {
+    every block: Int {
+      other == id or not @is_shared(other, block) or before.is_shared(other, block)
+    }
+  }
 }
 
 // No other file has come or gone, or has changed its size, its extents or its bytes.
@@ -122,6 +183,38 @@ pub proof fn Volume.wastes_idle_memory(self, id: FileId, block: Int, address: In
 
   if @is_free(address) or @has_reserved(id, block, address) {
     idle_block_is_waste(@store, Int(id), block, address)
+  }
+}
+
+// A block is shared just when another file has it too, and a reserved block never is.
+pub proof fn Volume.shares_just_common_data(self, id: FileId, block: Int) {
+  claim if @home_of(id, block) is some((address, _)) {
+    @is_shared(id, block) == any other: FileId { other != id and @holds(other, address) }
+  }
+
+  claim if @is_shared(id, block) { @kind_at(id, block) == :written }
+
+  if @file(id) is some(found) and @home_of(id, block) is some((address, _)) {
+    homes_are_used(extents_of(@store.device, found.tree), block, block)
+    data_is_used(extents_of(@store.device, found.tree), address, block)
+    sharers_are_files(@store, Int(id), address)
+    prove 0 <= Int(id) < number_limit
+    prove not @store.is_shared(address) or may_be_shared_by(@store.device, Int(id), address)
+    prove every other in 0..number_limit {
+      @holds(FileId(other), address) == (uses_by(@store.device, other, address) > 0)
+    }
+  }
+}
+
+// A block is free just when no file has it, unless it's part of the list of files.
+pub proof fn Volume.frees_just_unused_blocks(self, address: Int) {
+  require 0 <= address < @device().block_count
+  claim @is_free(address)
+    == (not @lists_files_in(address) and every id: FileId { not @holds(id, address) })
+
+  if address > 0 { unused_block_is_free(@store, address) }
+  prove every number in 0..number_limit {
+    @holds(FileId(number), address) == (uses_by(@store.device, number, address) > 0)
   }
 }
 
@@ -142,13 +235,36 @@ proof fn Volume.only_data_is_nonzero(self, id: FileId) {
 }
 
 proof fn Volume.room_without_holes(self, id: FileId, start: Int, end: Int) {
-  claim if @has(id) and is_in_range(start, end - start) and @has_no_hole(id, start, end) {
+  claim if @has(id) and is_in_range(start, end - start) and @alone_has(id, start, end) {
     @has_room(id, start, end)
   } by {
     if @file(id) is some(found) and start < end {
       spec (first, last) = (start / @block_size(), end.ceil_div(@block_size()))
 
       holes_past(extents_of(@store.device, found.tree), first, last, last, false)
+      shared_past(@store.sharers, extents_of(@store.device, found.tree), first, last, last, false)
     }
+  }
+}
+
+proof fn Volume.room_without_copies(self, id: FileId, start: Int, end: Int) {
+  claim if @has(id)
+      and is_in_range(start, end - start)
+      and not @cuts_shared_block(id, start)
+      and not @cuts_shared_block(id, end) {
+    @has_room_to_punch(id, start, end)
+  } by {
+    if @file(id) is some(found) { punch_needs_no_room(found, @store, start, end) }
+  }
+}
+
+proof fn Volume.shrinking_touches_the_rest(self, id: FileId, size: Int) {
+  claim every block: Int {
+    if 0 <= size < @size_of(id) and @is_shared(id, block) {
+      @touches(block, size, max_size) == (block >= size / @block_size())
+    }
+  } by {
+    prove @kind_at(id, block) is not none
+    prove block * @block_size() < @size_of(id) <= max_size
   }
 }

@@ -4,21 +4,26 @@
 part proofs/catalog
 
 import ./device { Device, max_size }
-import ./extent { Span }
-import ./file { File, is_all_zeros }
+import ./extent { Extent, Span, home }
+import ./file { File, blocks_divide_max_size, find_byte, is_all_zeros, punch_needs_no_room }
 import ./mapping
 import ./node { Node }
 import ./problem { Problem }
 import ./range { Range }
-import ./spec/extent_list { home_in, ordered_extents_are_apart }
-import ./spec/forest { Forest, below, node_at }
+import ./spec/extent_list {
+  has_data_at, held_blocks, holes_past, home_in, homes_are_used, is_ordered, occupies,
+  ordered_extents_are_apart, written_blocks,
+}
+import ./spec/forest { Forest, below, extents_per_node, node_at, row_sums_up }
 import ./spec/layout {
-  data_was_written, extents_of, has_room, is_remapped, is_well_formed, keeps_size, slot,
+  data_was_written, extents_of, has_room, is_remapped, is_well_formed, keeps_size, slot, unshares,
+  needed_for, has_no_more_sharers, inner_uses, is_accounted_for, shares,
 }
 import ./spec/volume {
   catalog_is_mapped, catalog_was_edited, empty_file_is_bare, file_at, file_is_valid,
   file_was_edited, is_bare, is_good_catalog, is_good_file, is_valid, keeps_others, next_number,
-  number_limit, skips_gap, total_set_aside, total_uses, wastes_no_more,
+  number_limit, skips_gap, total_set_aside, total_uses, wastes_no_more, is_only_data, is_same_file,
+  data_can_be_shared, may_be_shared_by, catalog_is_untouched, other_file_is_untouched, stays_good,
 }
 import ./store { Store, first_block }
 import ./tree { Tree }
@@ -53,11 +58,38 @@ pub fn format(take blank: Device) -> Store fails Problem {
   store
 }
 
+pub spec fn has_number_left(device: Device) -> Bool {
+  0 <= next_number(device) < max_size / device.block_size
+}
+
+pub spec fn needed_for_file(store: Store) -> Int {
+  needed_for(store, catalog.tree, next_number(store.device), next_number(store.device) + 1)
+}
+
 // The catalog can take another file.
 pub spec fn has_room_for_file(store: Store) -> Bool {
-  number = next_number(store.device)
-  0 <= number < max_size / store.device.block_size
-    and has_room(store, catalog.tree, Span { start: number, end: number + 1 })
+  has_number_left(store.device) and needed_for_file(store) <= store.available
+}
+
+// A clone needs a root, and the blocks that it sets aside for its tree.
+pub spec fn needed_for_clone(store: Store, original: File) -> Int {
+  needed_for_file(store)
+    + written_blocks(extents_of(store.device, original.tree)) / extents_per_node(
+      store.device.block_size
+    )
+}
+
+// Before some block, a file has just the written blocks of these extents. From there on it has
+// none.
+pub spec fn mirrors(device: Device, twin: File, extents: [Extent], end: Int) -> Bool {
+  every block: Int {
+    home_in(extents_of(device, twin.tree), block)
+      == if block < end and home_in(extents, block) is some((_, :written)) {
+        home_in(extents, block)
+      } else {
+        none
+      }
+  }
 }
 
 // Adds a file that's all a hole, and returns its number.
@@ -65,7 +97,11 @@ pub fn add(edit store: Store, size: Int) -> Int fails Problem {
   proved require is_valid(store) and 0 <= size <= max_size
   claim succeeds == has_room_for_file(old store)
   claim if fails { identical(store, old store) }
-  claim wastes_no_more((old store).device, store.device)
+  claim wastes_no_more((old store).device, store.device) and has_no_more_sharers(old store, store)
+  claim if succeeds {
+    store.available == (old store).available - needed_for_file(old store)
+  }
+
   claim if succeeds {
     is_valid(store)
       and keeps_others((old store).device, store.device, result)
@@ -94,22 +130,97 @@ pub fn add(edit store: Store, size: Int) -> Int fails Problem {
 
 // Adds a file that shares all of another's written blocks, and returns its number.
 pub fn clone(edit store: Store, source: Int) -> Int fails Problem {
+  spec before = (old store).device
   proved require is_valid(store)
+  claim if file_at(before, source) is some(file) {
+    if not has_number_left(before) {
+      fails :out_of_range
+    } else if needed_for_clone(old store, file) > (old store).available {
+      fails :no_space(_)
+    } else {
+      succeeds
+    }
+  } else {
+    fails :no_such_file
+  }
+
+  claim if fails { identical(store, old store) }
+  claim wastes_no_more(before, store.device)
+  claim if succeeds {
+    is_valid(store)
+      and keeps_others(before, store.device, result)
+      and result == next_number(before) == next_number(store.device) - 1
+      and file_at(before, source) is some(file)
+      and file_at(store.device, result) is some(added)
+      and added.length(store.device) == file.length(before)
+      and mirrors(store.device, added, extents_of(before, file.tree), number_limit)
+      and store.available == (old store).available - needed_for_clone(old store, file)
+      and every offset: Int {
+        added.byte_at(store.device, offset) == file.byte_at(before, offset)
+      }
+  }
 
   original = find(store, source)
+  check_room_for_clone(store, original)
+  number = add(edit store, original.size(store.device))
+  prove number != source and is_same_file(before, store.device, source)
+  twin = find(store, number)
+  spec created = store
+  share_all(edit store, original, twin, proof_only(source), proof_only(number))
+  proof others_stay_kept(before, created.device, store.device, number)
+  prove is_same_file(before, store.device, source)
+  proof mirror_has_same_bytes(store.device, original, twin, number_limit)
+  number
+}
+
+fn check_room_for_clone(store: Store, original: File) fails Problem {
+  proved require is_valid(store) and is_well_formed(store.device, original.tree)
+  claim if not has_number_left(store.device) {
+    fails :out_of_range
+  } else if needed_for_clone(store, original) > store.available {
+    fails :no_space(_)
+  } else {
+    succeeds and has_room_for_file(store)
+  }
+
   _ = next_place(store.device)  // A lack of ids is reported before a lack of space.
   files = node.held_blocks(store.device.block(first_block))
   written = node.written(store.device.block(original.tree.root))
+  spec root = node_at(store.device, original.tree.root)
+  proof row_sums_up(store.device, root.entries, root.level)
+  spec number = next_number(store.device)
+  prove file_at(store.device, number) is none
+  proof holes_past(extents_of(store.device, catalog.tree), number, number + 1, number + 1, true)
   store.check_available(store.cost(files, files + 1) + store.cost(0, written) - written)
+}
+
+// Gives a file that's all a hole each of another's written extents.
+fn share_all(
+  edit store: Store,
+  original: File,
+  twin: File,
+  source: ProofOnly<Int>,
+  number: ProofOnly<Int>,
+) {
+  spec before = (old store).device
+  spec all = extents_of(before, original.tree)
+  proved require can_be_cloned(store, source, original, number, twin) and is_all_zeros(twin, before)
+  claim has_cloned(old store, store, number, twin, all, all.size)
+  claim mirrors(store.device, twin, all, number_limit)
 
   extents = original.tree.extents(store.device)
-  number = add(edit store, original.size(store.device))
-  twin = find(store, number)
-  for extent in extents {
-    if extent.kind is :written { mapping.share(edit store, twin.tree, extent) }
-  }
+  proof hole_has_no_extents(store.device, twin)
+  for index, extent in extents {
+    invariant has_cloned(old store, store, number, twin, all, index)
+    invariant mirrors(store.device, twin, all, all.get(index)?.start else number_limit)
 
-  number
+    spec earlier = store
+    proof nothing_lies_between(all, index)
+    if extent.kind is :reserved { continue }
+    proof can_share_next(old store, store, source, original, number, twin, index)
+    mapping.share(edit store, twin.tree, extent)
+    proof next_was_shared(old store, earlier, store, source, original, number, twin, index)
+  }
 }
 
 // Returns the bytes of the catalog that the next file's root will be.
@@ -132,11 +243,13 @@ pub fn remove(edit store: Store, number: Int) fails Problem {
   claim succeeds == (file_at((old store).device, number) is not none)
   claim if fails problem { problem is :no_such_file and identical(store, old store) }
   claim is_valid(store) and keeps_others((old store).device, store.device, number)
-  claim wastes_no_more((old store).device, store.device)
+  claim wastes_no_more((old store).device, store.device) and has_no_more_sharers(old store, store)
   claim file_at(store.device, number) is none
     and next_number(store.device) == next_number((old store).device)
 
   file = find(store, number)
+  proof blocks_divide_max_size(store.device.block_size)
+  proof punch_needs_no_room(file, store, 0, max_size)
   file.resize(edit store, 0)
   proof file_was_edited(old store, store, number, file)
   proof empty_file_is_bare(store.device, number, file)

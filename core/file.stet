@@ -13,8 +13,9 @@ import ./spec/extent_list { held_blocks, is_written, written_blocks }
 import ./spec/forest { below, node_at, row_sums_up }
 import ./spec/layout {
   data_was_written, extents_of, file_is_kept, has_room, has_same_blocks, is_mapped, is_remapped,
-  is_well_formed, keeps_size, slot,
+  is_well_formed, keeps_size, slot, charged_for, shared_between, shared_blocks, shares, unshares,
 }
+import ./spec/sharing { shared_adds_up, shared_past }
 import ./store { Store }
 import ./tree { Tree }
 
@@ -77,6 +78,15 @@ pub spec fn File.is_edited(self, before: Store, after: Store) -> Bool {
   is_remapped(before, after, @tree) and @ends_cleanly(after.device)
 }
 
+// The available blocks that it takes to punch the bytes from start up to end. Each shared block
+// that they touch is either copied, or leaves the file without being freed.
+pub spec fn File.needed_to_punch(self, store: Store, start: Int, end: Int) -> Int {
+  if start >= end { return 0 }
+  size = store.device.block_size
+  shared_between(store, @tree, start / size, end.ceil_div(size))
+    - charged_for(store.device, @tree, start.ceil_div(size), max(start.ceil_div(size), end / size))
+}
+
 // What a file occupies on the device, in blocks. `shared` is how many of the written ones another
 // file has too, so deleting the file wouldn't free them.
 pub data Usage { written: Int, reserved: Int, tree: Int, shared: Int = 0 }
@@ -95,6 +105,7 @@ pub fn File.usage(self, store: Store) -> Usage {
   claim result.written == written_blocks(extents)
   claim result.written + result.reserved == held_blocks(extents)
   claim result.tree == 1 + below(store.device, @tree.root).nodes.size
+  claim result.shared == shared_blocks(store, @tree)
 
   device = store.device
   proof row_sums_up(device, node_at(device, @tree.root).entries, node_at(device, @tree.root).level)
@@ -185,12 +196,17 @@ pub fn File.write(self, edit store: Store, range: Range, bytes: [u8]) fails Prob
     }
   }
 
+  claim if succeeds {
+    unshares(old store, store, @tree, touched.start, touched.end)
+  }
+
   var rest = range.touched_blocks(store.device.block_size)
   mapping.check_room(store, @tree, rest)
   while rest.length() > 0 {
     invariant touched.start <= rest.start <= rest.end == touched.end
       and has_room(store, @tree, rest)
     invariant is_remapped(old store, store, @tree) and keeps_size(old store, store, @tree)
+    invariant unshares(old store, store, @tree, touched.start, rest.start)
 
     // The blocks before `rest` have their new bytes, and no other has changed.
     invariant is_written_over(
@@ -219,6 +235,7 @@ fn File.write_front(self, edit store: Store, range: Range, bytes: [u8], span: Sp
     and has_room(store, @tree, Span { start: result, end: span.end })
   claim is_remapped(old store, store, @tree) and keeps_size(old store, store, @tree)
   claim is_written_over(self, (old store).device, store.device, range, bytes, span.start, result)
+  claim unshares(old store, store, @tree, span.start, result)
 
   writable = mapping.make_writable(edit store, @tree, span)
   extent = writable.extent
@@ -292,6 +309,10 @@ pub fn File.reserve(self, edit store: Store, range: Range) fails Problem {
     }
   }
 
+  claim if succeeds {
+    unshares(old store, store, @tree, touched.start, touched.end)
+  }
+
   mapping.reserve(edit store, @tree, range.touched_blocks(store.device.block_size))
   @grow_to_cover(edit store, range)
   proof same_bytes(self, (old store).device, store.device)
@@ -299,34 +320,66 @@ pub fn File.reserve(self, edit store: Store, range: Range) fails Problem {
 
 pub fn File.punch(self, edit store: Store, range: Range) fails Problem {
   spec whole = range.whole_blocks((old store).device.block_size)
+  spec touched = range.touched_blocks((old store).device.block_size)
   proved require @is_valid(store)
-  claim @is_edited(old store, store) and keeps_size(old store, store, @tree)
-  claim every offset: Int {
-    @byte_at(store.device, offset)
-      == if range.start <= offset < range.end { 0 } else { @byte_at((old store).device, offset) }
+  claim succeeds == (@needed_to_punch(old store, range.start, range.end) <= (old store).available)
+  claim if fails problem { problem is :no_space(_) and identical(store, old store) }
+  claim if succeeds {
+    @is_edited(old store, store) and keeps_size(old store, store, @tree)
   }
 
-  claim every block: Int {
-    @kind_at(store.device, block)
-      == if whole.start <= block < whole.end { none } else { @kind_at((old store).device, block) }
+  claim if succeeds {
+    every offset: Int {
+      @byte_at(store.device, offset)
+        == if range.start <= offset < range.end { 0 } else { @byte_at((old store).device, offset) }
+    }
+  }
+
+  claim if succeeds {
+    every block: Int {
+      @kind_at(store.device, block)
+        == if whole.start <= block < whole.end { none } else { @kind_at((old store).device, block) }
+    }
+  }
+
+  claim if succeeds {
+    unshares(old store, store, @tree, touched.start, touched.end)
   }
 
   if range.length() == 0 { return }
-  block_size = store.device.block_size
-  var rest = range.touched_blocks(block_size)
-  spec touched = rest
-  mapping.check_room_to_punch(store, @tree, rest, range.whole_blocks(block_size))
-  mapping.unmap(edit store, @tree, range.whole_blocks(block_size))
+  inside = range.whole_blocks(store.device.block_size)
+  reached = range.touched_blocks(store.device.block_size)
+  mapping.check_room_to_punch(store, @tree, reached, inside)
+  mapping.unmap(edit store, @tree, inside)
+  proof mapping.leaves_room_to_copy(old store, store, @tree, reached, inside)
 
   // All that's left are the blocks at the two ends, which the range only partly covers.
-  mapping.unshare(edit store, @tree, rest)
-  spec unmapped = store
+  mapping.unshare(edit store, @tree, reached)
+  spec copied = store
+  @clear(edit store, range, reached)
+  proof was_punched(self, (old store).device, copied.device, store.device, range, inside, reached)
+}
+
+// Zeroes the bytes of a range that are in a span's written blocks.
+fn File.clear(self, edit store: Store, range: Range, span: Span) {
+  proved require is_mapped(store, @tree) and span.start <= span.end
+  proved require every block in span.start..span.end { not shares(store, @tree, block) }
+  claim is_remapped(old store, store, @tree) and keeps_size(old store, store, @tree)
+  claim below(store.device, @tree.root) == below((old store).device, @tree.root)
+  claim is_cleared_up_to(self, (old store).device, store.device, range, span.start, span.end)
+
+  var rest = span
   while mapping.first_part(store.device, @tree, rest) is some(part) {
-    invariant touched.start <= rest.start <= rest.end == touched.end
-    invariant is_remapped(unmapped, store, @tree) and keeps_size(unmapped, store, @tree)
-    invariant below(store.device, @tree.root) == below(unmapped.device, @tree.root)
+    invariant span.start <= rest.start <= rest.end == span.end
+    invariant is_remapped(old store, store, @tree) and keeps_size(old store, store, @tree)
+    invariant below(store.device, @tree.root) == below((old store).device, @tree.root)
     invariant is_cleared_up_to(
-      self, unmapped.device, store.device, range, touched.start, rest.start,
+      self,
+      (old store).device,
+      store.device,
+      range,
+      span.start,
+      rest.start,
     )
 
     rest.start = part.start + 1
@@ -335,8 +388,6 @@ pub fn File.punch(self, edit store: Store, range: Range) fails Problem {
     clear_block(edit store.device.edit_block(part.address), part.start, range)
     proof data_was_written(before, store, @tree, part.start)
   }
-
-  proof was_punched(self, (old store).device, unmapped.device, store.device, range, whole, touched)
 }
 
 fn clear_block(edit target: [u8], block: Int, range: Range) {
@@ -348,19 +399,38 @@ fn clear_block(edit target: [u8], block: Int, range: Range) {
 
 pub fn File.resize(self, edit store: Store, size: Int) fails Problem {
   proved require @is_valid(store) and 0 <= size <= max_size
-  claim @is_edited(old store, store) and @length(store.device) == size
-  claim every offset: Int {
-    @byte_at(store.device, offset)
-      == if offset < size { @byte_at((old store).device, offset) } else { 0 }
+  spec is_shrinking = size < @length((old store).device)
+  claim succeeds
+    == (not is_shrinking or @needed_to_punch(old store, size, max_size) <= (old store).available)
+  claim if fails problem { problem is :no_space(_) and identical(store, old store) }
+  claim if succeeds {
+    @is_edited(old store, store) and @length(store.device) == size
   }
 
-  claim every block: Int {
-    @kind_at(store.device, block)
-      == if block * store.device.block_size < size {
-        @kind_at((old store).device, block)
-      } else {
-        none
-      }
+  claim if succeeds {
+    every offset: Int {
+      @byte_at(store.device, offset)
+        == if offset < size { @byte_at((old store).device, offset) } else { 0 }
+    }
+  }
+
+  claim if succeeds {
+    every block: Int {
+      @kind_at(store.device, block)
+        == if block * store.device.block_size < size {
+          @kind_at((old store).device, block)
+        } else {
+          none
+        }
+    }
+  }
+
+  claim if succeeds {
+    every block: Int {
+      shares(store, @tree, block)
+        == (shares(old store, @tree, block)
+          and not (is_shrinking and block >= size / store.device.block_size))
+    }
   }
 
   if size < @size(store.device) { @punch(edit store, Range { start: size, end: max_size }) }

@@ -10,13 +10,17 @@ import ./file { File }
 import ./node { Entry, capacity }
 import ./problem { Problem }
 import ./range { Range }
-import ./space { FreeSpace }
-import ./spec/extent_list { data_uses, held_blocks, home_in, is_merged, is_ordered }
+import ./spec/extent_list {
+  data_uses, has_data_at, occupies, held_blocks, home_in, is_merged, is_ordered,
+}
 import ./spec/forest {
   Forest, below, branch, branch_of, leaf, node_at, row, row_around, row_of_none,
 }
-import ./spec/layout { extents_of, inner_uses, is_well_formed, set_aside }
-import ./spec/volume { counts_one_more, file_at, is_valid, is_valid_up_to, number_limit, skips_gap }
+import ./spec/layout { extents_of, inner_uses, is_well_formed, may_share, set_aside }
+import ./spec/volume {
+  counts_one_more, is_only_data, may_be_shared_by, uses_are_counted, file_at, is_valid,
+  is_valid_up_to, number_limit, skips_gap,
+}
 import ./store { Store, first_block }
 import ./tally { Tally }
 import ./tree { Tree }
@@ -41,42 +45,45 @@ pub fn load(take device: Device) -> Store fails Problem {
 }
 
 fn load_all(edit store: Store, can_share: Bool) fails Problem {
+  proved require store.is_unused() and store.device.block_count > 0
   claim identical(store.device, (old store).device)
   claim if succeeds { is_valid(store) }
   claim if fails problem { problem is :damaged(_) }
 
   // For each block that a file has written, this is its extent's `mark_of`. For any other, it's 0.
   var marks = Tally(store.device.block_count)
-  spec blank = store
+  spec blank = Books { store, marks }
   load_file(edit store, edit marks, catalog, can_share: false)
   verify(catalog.size(store.device) % store.device.block_size == 0, first_block)
-  proof catalog_was_loaded(blank, store)
+  proof catalog_was_loaded(blank, Books { store, marks })
 
   extents = catalog.tree.extents(store.device)
   for index, roots in extents {
     // The files that have been loaded so far make a valid volume.
-    invariant is_valid_up_to(store, end_of(extents[..index]))
+    invariant Books { store, marks }.cover(end_of(extents[..index]))
 
-    proof skips_to(store, extents, index)
+    proof skips_to(Books { store, marks }, extents, index)
     verify(roots.kind is :written, first_block)
     load_files(edit store, edit marks, roots, can_share)
   }
+
+  proof skips_to(Books { store, marks }, extents, extents.size)
 }
 
 fn load_files(edit store: Store, edit marks: Tally, roots: Extent, can_share: Bool) fails Problem {
-  proved require is_valid_up_to(store, roots.start) and roots.kind is :written
+  proved require Books { store, marks }.cover(roots.start) and roots.kind is :written
   proved require extents_of(store.device, catalog.tree).has(roots)
   claim identical(store.device, (old store).device)
-  claim if succeeds { is_valid_up_to(store, roots.end) }
+  claim if succeeds { Books { store, marks }.cover(roots.end) }
   claim if fails problem { problem is :damaged(_) }
 
   for number in roots.start..roots.end {
-    invariant identical(store.device, (old store).device) and is_valid_up_to(store, number)
+    invariant identical(store.device, (old store).device) and Books { store, marks }.cover(number)
 
-    spec before = store
+    spec before = Books { store, marks }
     file = File { tree: Tree { root: roots.address_of(number) } }
     load_file(edit store, edit marks, file, can_share)
-    proof file_was_loaded(before, store, number, file)
+    proof file_was_loaded(before, Books { store, marks }, number, file)
   }
 }
 
@@ -93,8 +100,13 @@ type Walk {
 }
 
 fn load_file(edit store: Store, edit marks: Tally, file: File, can_share: Bool) fails Problem {
+  proved require Books { store, marks }.agree()
   claim identical(store.device, (old store).device)
-  claim if succeeds { is_loaded(old store, store, file) }
+  claim if succeeds {
+    is_loaded(Books { store: old store, marks: old marks }, Books { store, marks }, file)
+  }
+
+  claim can_share or identical(marks, old marks)
   claim if fails problem { problem is :damaged(_) }
 
   root = file.tree.root
@@ -103,6 +115,7 @@ fn load_file(edit store: Store, edit marks: Tally, file: File, can_share: Bool) 
 
   var walk = Walk { can_share }
   walk.visit(edit store, edit marks, root, level, if level > 0 { 2 } else { 0 })
+  proof marked_blocks_are_data(store.device, file.tree, Books { store, marks })
   verify(walk.held == node.held_blocks(store.device.block(root)), root)
 
   contents = Range.checked(0, file.size(store.device)) else fail :damaged(root)
@@ -138,13 +151,15 @@ fn Walk.visit(
 ) fails Problem {
   spec device = (old store).device
   spec found = below(device, address)
-  proved require @is_consistent()
+  spec start = Books { store: old store, marks: old marks }
+  proved require @is_consistent() and start.agree()
+  claim @can_share == old @can_share and (@can_share or identical(marks, old marks))
   claim identical(store.device, device)
   claim if fails problem { problem is :damaged(_) }
   claim if succeeds {
     node_at(device, address).level == level
       and min_count <= node_at(device, address).entries.size <= capacity(device.block_size)
-      and has_walked(old self, self, (old store).space, store.space, found)
+      and has_walked(old self, self, start, Books { store, marks }, found)
   }
 
   spec entries = node_at(device, address).entries
@@ -156,15 +171,16 @@ fn Walk.visit(
 
   for index in 0..count {
     invariant identical(store.device, device)
+    invariant @can_share == old @can_share and (@can_share or identical(marks, old marks))
     invariant has_walked(
       old self,
       self,
-      (old store).space,
-      store.space,
+      start,
+      Books { store, marks },
       row(device, entries[..index], level),
     )
 
-    spec (walk_before, before) = (self, store)
+    spec (walk_before, before) = (self, Books { store, marks })
     entry = node.entry(store.device.block(address), index)
     verify(0 <= entry.address < store.device.block_count, address)
     if level == 0 {
@@ -180,7 +196,15 @@ fn Walk.visit(
       @last = extent
       @held += extent.length()
       @seen = proof_only(@seen + [extent])
-      proof extent_was_walked(walk_before, self, before.space, store.space, device, entry, extent)
+      proof extent_was_walked(
+        walk_before,
+        self,
+        before,
+        Books { store, marks },
+        device,
+        entry,
+        extent,
+      )
     } else {
       verify(store.space.take_exact(Span { start: entry.address, end: entry.address + 1 }), address)
       least = node.min_entries(store.device.block_size)
@@ -189,8 +213,24 @@ fn Walk.visit(
       proof branch_of(device, entry, level)
     }
 
-    prove has_walked(walk_before, self, before.space, store.space, branch(device, entry, level))
+    prove has_walked(
+      walk_before,
+      self,
+      before,
+      Books { store, marks },
+      branch(device, entry, level),
+    )
     proof row_around(device, entries, level, index)
+    proof walks_join(
+      old self,
+      walk_before,
+      self,
+      start,
+      before,
+      Books { store, marks },
+      row(device, entries[..index], level),
+      branch(device, entry, level),
+    )
   }
 }
 
@@ -204,10 +244,20 @@ fn mark_of(extent: Extent) -> Int {
 // Returns false if one of a written extent's blocks is in use, other than as written data at the
 // same offset. That can only be another file's, since a file's own extents don't overlap.
 fn take_or_share(edit store: Store, edit marks: Tally, extent: Extent) -> Bool {
+  spec start = Books { store: old store, marks: old marks }
+  proved require start.agree()
+  claim identical(store.device, (old store).device)
+  claim if result {
+    has_taken(start, Books { store, marks }, extent.address, extent.run().end, mark_of(extent))
+  }
+
   mark = mark_of(extent)
   var rest = extent.run()
   if rest.end > store.device.block_count { return false }
   while rest.length() > 0 {
+    invariant extent.address <= rest.start <= rest.end == extent.run().end
+    invariant has_taken(start, Books { store, marks }, extent.address, rest.start, mark)
+
     if store.space.take_at(rest.start, rest.length()) is some(taken) {
       marks.add(taken, mark)
       rest.start = taken.end

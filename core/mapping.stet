@@ -7,14 +7,17 @@ import ./extent { Extent, Kind, Span, home }
 import ./node
 import ./problem { Problem, Shortage }
 import ./spec/extent_list {
-  data_uses, has_data_at, held_blocks, holes, holes_past, home_in, homes_are_used, is_merged,
-  is_ordered, no_extent_is_empty, occupies, ordered_extents_are_apart, same_holes,
+  data_is_used, held_is_counted, holes_add_up, data_uses, has_data_at, held_blocks, holes,
+  holes_past, home_in, homes_are_used, is_merged, is_ordered, no_extent_is_empty, occupies,
+  ordered_extents_are_apart, same_holes,
 }
 import ./spec/forest { below, extents_per_node, node_at, row_is_kept }
 import ./spec/layout {
-  extents_of, file_is_kept, has_room, is_mapped, is_remapped, keeps_size, needed_for,
-  set_aside_is_enough, slot,
+  extents_of, file_is_kept, has_room, is_mapped, is_remapped, keeps_size, needed_for, set_aside,
+  is_well_formed, set_aside_is_enough, slot, charged_for, has_no_more_sharers, is_accounted_for,
+  shared_between, shared_blocks, shares, unshares, is_alike, inner_uses,
 }
+import ./spec/sharing { same_shared, shared_adds_up, shared_past }
 import ./store { Store }
 import ./tree { Neighbors, Tree, is_reshaped }
 
@@ -24,7 +27,7 @@ pub fn check_room(store: Store, tree: Tree, span: Span) fails Problem {
   claim succeeds == has_room(store, tree, span)
   claim if fails problem {
     problem is :no_space(shortage)
-      and shortage.needed == needed_for(store.device, tree, span.start, span.end)
+      and shortage.needed == needed_for(store, tree, span.start, span.end)
       and shortage.available == store.available
   }
 
@@ -40,6 +43,19 @@ pub fn check_room(store: Store, tree: Tree, span: Span) fails Problem {
 // Fails unless there's room to copy the shared blocks at the ends of a punch, once the whole blocks
 // between them have gone.
 pub fn check_room_to_punch(store: Store, tree: Tree, touched: Span, whole: Span) fails Problem {
+  spec needed = shared_between(store, tree, touched.start, touched.end)
+    - charged_for(store.device, tree, whole.start, whole.end)
+  proved require is_mapped(store, tree) and touched.start <= whole.start <= whole.end <= touched.end
+  claim succeeds == (needed <= store.available)
+  claim if fails problem {
+    problem is :no_space(shortage)
+      and shortage.needed == needed
+      and shortage.available == store.available
+  }
+
+  spec extents = extents_of(store.device, tree)
+  proof shared_adds_up(store.sharers, extents, touched.start, whole.start, touched.end)
+  proof shared_adds_up(store.sharers, extents, whole.start, whole.end, touched.end)
   copies = count_shared(store, tree, Span { start: touched.start, end: whole.start })
     + count_shared(store, tree, Span { start: whole.end, end: touched.end })
   if copies <= store.available { return }
@@ -69,15 +85,29 @@ fn count_holes(device: Device, tree: Tree, span: Span) -> Int {
 }
 
 pub fn count_shared(store: Store, tree: Tree, span: Span) -> Int {
-  if store.sharers.is_all_zeros() { return 0 }
+  spec extents = extents_of(store.device, tree)
+  proved require tree.is_sound(store.device) and span.start <= span.end
+  claim result == shared_between(store, tree, span.start, span.end)
+
+  if store.sharers.is_all_zeros() {
+    proof shared_past(store.sharers, extents, span.start, span.end, span.end, false)
+    return 0
+  }
 
   var total = 0, rest = span
   while first_part(store.device, tree, rest) is some(part) {
+    invariant rest.start <= rest.end == span.end
+    invariant shared_between(store, tree, span.start, span.end)
+      == total + shared_between(store, tree, rest.start, span.end)
+
     front = front_of(store, part)
+    proof shared_past(store.sharers, extents, rest.start, part.start, span.end, false)
+    proof shared_past(store.sharers, extents, part.start, front.part.end, span.end, front.is_shared)
     if front.is_shared { total += front.part.length() }
     rest.start = front.part.end
   }
 
+  proof shared_past(store.sharers, extents, rest.start, span.end, span.end, false)
   total
 }
 
@@ -114,6 +144,9 @@ data Stretch { part: Extent, is_shared: Bool }
 
 // Returns the longest stretch at the front of an extent.
 fn front_of(store: Store, extent: Extent) -> Stretch {
+  claim is_part_of(result.part, extent) and result.part.start == extent.start
+  claim is_stretch(store, result.part, result.is_shared)
+
   if store.sharers.is_all_zeros() { return Stretch { part: extent, is_shared: false } }
 
   own_end = store.sharers.skip(extent.run(), 0, false)
@@ -124,33 +157,43 @@ fn front_of(store: Store, extent: Extent) -> Stretch {
 
 // Fills a hole with a written extent of another file's.
 pub fn share(edit store: Store, tree: Tree, extent: Extent) {
+  spec before = extents_of((old store).device, tree)
+  spec per_node = extents_per_node((old store).device.block_size)
+  spec needed =
+    (held_blocks(before) + (extent.end - extent.start)) / per_node - held_blocks(before) / per_node
+  proved require is_mapped(store, tree) and extent.kind is :written and needed <= store.available
+  proved require every block in extent.start..extent.end { home_in(before, block) is none }
+  proved require every address: Int {
+    if occupies(extent, address) {
+      inner_uses(store.device, tree, address) + Int(address == tree.root) + store.free(address) == 0
+    }
+  }
+
+  claim is_accounted_for(old store, store, tree) and keeps_size(old store, store, tree)
+  claim store.available == (old store).available - needed
+  claim differ_by(before, extents_of(store.device, tree), extent)
+  claim every address: Int {
+    store.sharers.at(address) == (old store).sharers.at(address) + Int(occupies(extent, address))
+  }
+
+  proof no_extent_is_empty(before)
   near = tree.neighbors(store.device, extent.start)
   change_held(edit store, tree, extent.length())
   add_merged(edit store, tree, extent, near)
   store.sharers.add(extent.run(), 1)
   store.refund(extent.length())
+  proof data_differs_by(before, extents_of(store.device, tree), extent)
 }
 
 // Makes a span a hole, and frees those of its blocks that no other file has.
 pub fn unmap(edit store: Store, tree: Tree, span: Span) {
   proved require is_mapped(store, tree) and span.start <= span.end
-  claim is_remapped(old store, store, tree) and keeps_size(old store, store, tree)
-  claim every block: Int {
-    slot(store.device, tree, block)
-      == if span.start <= block < span.end { none } else { slot((old store).device, tree, block) }
-  }
+  claim is_unmapped(old store, store, tree, span.start, span.end)
 
   var rest = span
   while first_overlap(store.device, tree, rest) is some(extent) {
     invariant span.start <= rest.start <= rest.end == span.end
-    invariant every block: Int {
-      slot(store.device, tree, block)
-        == if span.start <= block < rest.start {
-          none
-        } else {
-          slot((old store).device, tree, block)
-        }
-    }
+    invariant is_unmapped(old store, store, tree, span.start, rest.start)
 
     front = front_of(store, extent.clip(rest) else panic("the extent overlaps the span"))
     if front.is_shared {
@@ -163,22 +206,36 @@ pub fn unmap(edit store: Store, tree: Tree, span: Span) {
   }
 }
 
+// The blocks from one up to another are now a hole, and no other block has changed.
+pub spec fn is_unmapped(before: Store, after: Store, tree: Tree, start: Int, end: Int) -> Bool {
+  is_remapped(before, after, tree)
+    and keeps_size(before, after, tree)
+    and unshares(before, after, tree, start, end)
+    and every block: Int {
+      slot(after.device, tree, block)
+        == if start <= block < end { none } else { slot(before.device, tree, block) }
+    }
+}
+
 // Lets go of blocks that another file still has.
 fn leave_part(edit store: Store, tree: Tree, extent: Extent, part: Extent) {
+  proved require is_mapped(store, tree) and extents_of(store.device, tree).has(extent)
+  proved require is_part_of(part, extent) and is_stretch(store, part, true)
+  claim is_unmapped(old store, store, tree, part.start, part.end)
+
   cut_out(edit store, tree, extent, part)
   change_held(edit store, tree, -part.length())
   store.sharers.add(part.run(), -1)
   store.refund(-part.length())
+  proof slots_follow_homes(old store, store, tree)
+  proof data_differs_by(extents_of(store.device, tree), extents_of((old store).device, tree), part)
+  proof was_unshared(old store, store, tree, part, true)
 }
 
 fn free_part(edit store: Store, tree: Tree, extent: Extent, part: Extent) {
   proved require is_mapped(store, tree) and extents_of(store.device, tree).has(extent)
-  proved require is_part_of(part, extent)
-  claim is_remapped(old store, store, tree) and keeps_size(old store, store, tree)
-  claim every block: Int {
-    slot(store.device, tree, block)
-      == if part.start <= block < part.end { none } else { slot((old store).device, tree, block) }
-  }
+  proved require is_part_of(part, extent) and is_stretch(store, part, false)
+  claim is_unmapped(old store, store, tree, part.start, part.end)
 
   cut_out(edit store, tree, extent, part)
   change_held(edit store, tree, -part.length())
@@ -190,12 +247,13 @@ fn free_part(edit store: Store, tree: Tree, extent: Extent, part: Extent) {
   // A reserved run may be a terabyte long, and the volume has written none of it.
   if part.kind is :written { store.device.discard(part.run()) }
   proof free_blocks_were_changed(released, store.device, tree)
+  proof was_unshared(old store, store, tree, part, false)
 }
 
 // Replaces an extent with whatever lies on each side of a part of it.
 fn cut_out(edit store: Store, tree: Tree, extent: Extent, part: Extent) {
   spec before = extents_of((old store).device, tree)
-  proved require is_mapped(store, tree) and before.has(extent) and is_part_of(part, extent)
+  proved require can_be_cut(store, tree) and before.has(extent) and is_part_of(part, extent)
   claim tree.is_intact(store) and is_reshaped(old store, store, tree.root)
   claim is_merged(extents_of(store.device, tree))
   claim differ_by(extents_of(store.device, tree), before, part)
@@ -228,7 +286,11 @@ pub fn make_writable(edit store: Store, tree: Tree, span: Span) -> Writable {
   claim has_filled(old store, store, tree, span, result.extent) and result.extent.kind is :written
   claim every block in span.start..result.extent.end {
     spec was = slot((old store).device, tree, block)
-    if result.is_stale { was?.kind != :written } else { slot(store.device, tree, block) == was }
+    if result.is_stale {
+      was?.kind != :written
+    } else {
+      is_alike(slot(store.device, tree, block), was)
+    }
   }
 
   near = tree.neighbors(store.device, span.start)
@@ -242,13 +304,8 @@ pub fn make_writable(edit store: Store, tree: Tree, span: Span) -> Writable {
     if part.kind is :written { return Writable { extent: part, is_stale: false } }
 
     written = Extent { ..part, kind: :written }
-    cut_out(edit store, tree, extent, part)
-    spec cut = extents_of(store.device, tree)
-    proof no_extent_is_empty(cut)
-    add_merged(edit store, tree, written, tree.neighbors(store.device, written.start))
-    proof data_differs_by(cut, extents_of((old store).device, tree), part)
-    proof data_differs_by(cut, extents_of(store.device, tree), written)
-    proof was_filled(old store, store, tree, span, written, false)
+    swap_part(edit store, tree, extent, part, written)
+    proof was_filled(old store, store, tree, span, written, false, false)
     return Writable { extent: written, is_stale: true }
   }
 
@@ -257,14 +314,57 @@ pub fn make_writable(edit store: Store, tree: Tree, span: Span) -> Writable {
 
 // Copies each shared block in a span, one at a time, and leaves its holes alone.
 pub fn unshare(edit store: Store, tree: Tree, span: Span) {
+  proved require is_mapped(store, tree) and span.start <= span.end
+  proved require shared_between(store, tree, span.start, span.end) <= store.available
+  claim is_copied(old store, store, tree, span.start, span.end)
+
   if store.sharers.is_all_zeros() { return }
 
   var rest = span
   while first_part(store.device, tree, rest) is some(part) {
+    invariant span.start <= rest.start <= rest.end == span.end
+    invariant is_copied(old store, store, tree, span.start, rest.start)
+    invariant shared_between(store, tree, rest.start, span.end) <= store.available
+
+    spec (before, extents) = (store.sharers, extents_of(store.device, tree))
     block = Extent { ..part, end: part.start + 1 }
-    if front_of(store, block).is_shared { _ = make_writable(edit store, tree, block.span()) }
+    proof shared_past(before, extents, rest.start, block.start, span.end, false)
+    proof shared_adds_up(before, extents, block.start, block.end, span.end)
+    unshare_block(edit store, tree, block)
+    proof same_shared(
+      before,
+      extents,
+      store.sharers,
+      extents_of(store.device, tree),
+      block.end,
+      span.end,
+    )
     rest.start = block.end
   }
+}
+
+fn unshare_block(edit store: Store, tree: Tree, block: Extent) {
+  spec copies = shared_between(old store, tree, block.start, block.end)
+  proved require is_mapped(store, tree)
+    and block.end == block.start + 1
+    and copies <= store.available
+  proved require home_in(extents_of(store.device, tree), block.start) == (block.address, block.kind)
+  claim is_copied(old store, store, tree, block.start, block.end)
+  claim store.available == (old store).available - copies
+
+  proof holes_past(extents_of(store.device, tree), block.start, block.end, block.end, false)
+  proof data_is_used(extents_of(store.device, tree), block.address, block.start)
+  if block.kind is :written { _ = make_writable(edit store, tree, block.span()) }
+}
+
+// The blocks from one up to another are no longer shared, and every block has the same bytes.
+pub spec fn is_copied(before: Store, after: Store, tree: Tree, start: Int, end: Int) -> Bool {
+  is_remapped(before, after, tree)
+    and keeps_size(before, after, tree)
+    and unshares(before, after, tree, start, end)
+    and every block: Int {
+      is_alike(slot(after.device, tree, block), slot(before.device, tree, block))
+    }
 }
 
 // Fills each hole in a span with reserved blocks, and copies each shared block.
@@ -297,25 +397,31 @@ pub fn reserve(edit store: Store, tree: Tree, span: Span) fails Problem {
   }
 }
 
-// Each hole in a span is now reserved, and no other block has changed.
+// Each hole in a span is now reserved, none of it is shared, and no other block has changed its
+// kind or its bytes.
 pub spec fn is_reserved(before: Store, after: Store, tree: Tree, span: Span) -> Bool {
-  is_remapped(before, after, tree) and keeps_size(before, after, tree) and every block: Int {
-    if span.start <= block < span.end and slot(before.device, tree, block) is none {
-      slot(after.device, tree, block)?.kind == :reserved
-    } else {
-      slot(after.device, tree, block) == slot(before.device, tree, block)
+  is_remapped(before, after, tree)
+    and keeps_size(before, after, tree)
+    and unshares(before, after, tree, span.start, span.end)
+    and every block: Int {
+      if span.start <= block < span.end and slot(before.device, tree, block) is none {
+        slot(after.device, tree, block)?.kind == :reserved
+      } else {
+        is_alike(slot(after.device, tree, block), slot(before.device, tree, block))
+      }
     }
-  }
 }
 
-// The front of a span is now in this extent, there's still room for the rest, and no other block
-// has changed.
+// The front of a span is now in this extent, it took just the room that it needed, and no other
+// block has changed.
 pub spec fn has_filled(before: Store, after: Store, tree: Tree, span: Span, front: Extent) -> Bool {
   is_remapped(before, after, tree)
     and keeps_size(before, after, tree)
     and front.start == span.start
     and front.end <= span.end
-    and has_room(after, tree, Span { start: front.end, end: span.end })
+    and after.available - needed_for(after, tree, front.end, span.end)
+      == before.available - needed_for(before, tree, span.start, span.end)
+    and unshares(before, after, tree, front.start, front.end)
     and every block: Int {
       if front.start <= block < front.end {
         home_in(extents_of(after.device, tree), block) == home(front, block)
@@ -341,13 +447,23 @@ fn fill_hole(edit store: Store, tree: Tree, span: Span, kind: Kind, near: Neighb
   change_held(edit store, tree, added.length())
   add_merged(edit store, tree, added, near)
   proof data_differs_by(before, extents_of(store.device, tree), added)
-  proof was_filled(old store, store, tree, span, added, true)
+  proof was_filled(old store, store, tree, span, added, true, false)
   added
 }
 
 // Gives a file its own copy of as much of the shared part at the front of a span as one run of the
 // device can hold.
 fn copy_front(edit store: Store, tree: Tree, span: Span, extent: Extent, part: Extent) -> Extent {
+  spec before = extents_of((old store).device, tree)
+  proved require is_mapped(store, tree) and has_room(store, tree, span) and before.has(extent)
+  proved require is_part_of(part, extent) and is_stretch(store, part, true)
+  proved require part.start == span.start and part.end <= span.end
+  claim has_filled(old store, store, tree, span, result) and result.kind is :written
+  claim every block in span.start..result.end {
+    is_alike(slot(store.device, tree, block), slot((old store).device, tree, block))
+  }
+
+  proof copy_has_room(store, tree, span, extent, part)
   near = Neighbors {
     before: tree.neighbors(store.device, part.start - 1).before,
     after: tree.neighbors(store.device, part.start).after,
@@ -356,12 +472,34 @@ fn copy_front(edit store: Store, tree: Tree, span: Span, extent: Extent, part: E
   run = allocate(edit store, tree, span, part.length(), near)
   original = Extent { ..part, end: part.start + run.length() }
   own = Extent { ..original, address: run.start }
-  cut_out(edit store, tree, extent, original)
-  add_merged(edit store, tree, own, tree.neighbors(store.device, own.start))
+  spec allocated = store
+  swap_part(edit store, tree, extent, original, own)
+  spec swapped = store
   store.sharers.add(original.run(), -1)
   store.refund(-original.length())
+  spec moved = store
   store.device.copy_run(original.run(), own.address)
+  proof was_moved(old store, allocated, swapped, moved, tree, original, own)
+  proof was_filled(old store, moved, tree, span, own, false, true)
+  proof was_copied(old store, moved, store, tree, span, original, own)
   own
+}
+
+// Gives a part of an extent another kind or address.
+fn swap_part(edit store: Store, tree: Tree, extent: Extent, part: Extent, incoming: Extent) {
+  spec before = extents_of((old store).device, tree)
+  proved require can_be_cut(store, tree) and before.has(extent) and is_part_of(part, extent)
+  proved require incoming.start == part.start and incoming.end == part.end
+  claim tree.is_intact(store) and is_reshaped(old store, store, tree.root)
+  claim is_merged(extents_of(store.device, tree))
+  claim is_swapped(before, extents_of(store.device, tree), part, incoming)
+
+  cut_out(edit store, tree, extent, part)
+  spec cut = extents_of(store.device, tree)
+  proof no_extent_is_empty(cut)
+  add_merged(edit store, tree, incoming, tree.neighbors(store.device, incoming.start))
+  proof data_differs_by(cut, before, part)
+  proof data_differs_by(cut, extents_of(store.device, tree), incoming)
 }
 
 // Takes blocks for the front of a span, up to a limit. It prefers those that would let them merge
@@ -398,6 +536,7 @@ fn place_for(store: Store, gap: Span, next: Extent?) -> Size {
 // Returns the first block of a span that the file alone has, or else the span's end.
 fn first_own_block(store: Store, tree: Tree, span: Span) -> Size {
   proved require tree.is_sound(store.device) and span.start <= span.end
+  claim span.start <= result <= span.end
 
   var rest = span
   while first_part(store.device, tree, rest) is some(part) {

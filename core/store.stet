@@ -21,19 +21,22 @@ pub type Store {
 // This is 1 for a free block and 0 for any other, so that it can be added to a block's other uses.
 pub spec fn Store.free(self, address: Int) -> Int { Int(@space.is_free(address)) }
 
+pub spec fn Store.is_shared(self, address: Int) -> Bool { @sharers.at(address) > 0 }
+
+// Every block but the first is free, and none is set aside.
+pub spec fn Store.is_unused(self) -> Bool {
+  @available == @space.size() == @device.block_count - 1 and every address: Int {
+    @space.is_free(address) == (0 < address < @device.block_count) and not @is_shared(address)
+  }
+}
+
 // The catalog of files has its root here. No file is charged for it.
 pub const first_block = 0
 
 // Makes a store in which every block but the first is free.
 pub fn Store.new(take device: Device) -> Store fails Problem {
   claim succeeds == (device.block_count > 0)
-  claim if succeeds {
-    identical(result.device, device)
-      and result.available == result.space.size() == device.block_count - 1
-      and every address: Int {
-        result.space.is_free(address) == (0 < address < device.block_count)
-      }
-  }
+  claim if succeeds { identical(result.device, device) and result.is_unused() }
 
   var space = FreeSpace(device.block_count)
   if not space.take_exact(Span { start: first_block, end: first_block + 1 }) {

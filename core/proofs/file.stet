@@ -22,7 +22,7 @@ pub proof fn same_bytes(file: File, before: Device, after: Device) {
   claim every offset: Int { file.byte_at(after, offset) == file.byte_at(before, offset) }
 }
 
-proof fn blocks_divide_max_size(block_size: BlockSize) { claim max_size % block_size == 0 }
+pub proof fn blocks_divide_max_size(block_size: BlockSize) { claim max_size % block_size == 0 }
 
 proof fn data_is_written(file: File, device: Device) {
   require file.tree.is_sound(device)
@@ -221,8 +221,11 @@ proof fn was_punched(
     or (range.start <= whole.start * block_size and whole.end * block_size <= range.end)
 
   require every block: Int {
-    slot(unmapped, file.tree, block)
-      == if whole.start <= block < whole.end { none } else { slot(before, file.tree, block) }
+    if whole.start <= block < whole.end {
+      slot(unmapped, file.tree, block) is none
+    } else {
+      file.block_bytes(unmapped, block) == file.block_bytes(before, block)
+    }
   }
 
   require is_cleared_up_to(file, unmapped, after, range, touched.start, touched.end)
@@ -238,5 +241,26 @@ proof fn was_punched(
       prove if range.start <= offset < range.end { touched.start <= block < touched.end }
       prove if whole.start <= block < whole.end { range.start <= offset < range.end }
     }
+  }
+}
+
+// A punch needs no room unless it covers just a part of a shared block.
+pub proof fn punch_needs_no_room(file: File, store: Store, start: Int, end: Int) {
+  spec size = store.device.block_size
+  spec extents = extents_of(store.device, file.tree)
+
+  require 0 <= start <= end
+  require start % size == 0 or not shares(store, file.tree, start / size)
+  require end % size == 0 or not shares(store, file.tree, end / size)
+
+  claim file.needed_to_punch(store, start, end) <= 0
+
+  if start < end {
+    spec (first, last) = (start.ceil_div(size), max(start.ceil_div(size), end / size))
+    shared_past(store.sharers, extents, start / size, first, end.ceil_div(size), false)
+    shared_adds_up(store.sharers, extents, first, last, end.ceil_div(size))
+    shared_past(store.sharers, extents, last, end.ceil_div(size), end.ceil_div(size), false)
+    prove shared_between(store, file.tree, first, last)
+      <= charged_for(store.device, file.tree, first, last)
   }
 }

@@ -9,8 +9,20 @@ spec fn is_part_of(part: Extent, whole: Extent) -> Bool {
     and part.address - part.start == whole.address - whole.start
 }
 
+spec fn is_stretch(store: Store, part: Extent, is_shared: Bool) -> Bool {
+  every address: Int {
+    if occupies(part, address) { store.is_shared(address) == is_shared }
+  }
+}
+
+// There would be room for the tree even if each of its blocks were an extent.
+spec fn can_be_cut(store: Store, tree: Tree) -> Bool {
+  extents = extents_of(store.device, tree)
+  tree.is_intact(store) and is_merged(extents) and tree.has_room_for(store, held_blocks(extents))
+}
+
 // One list has all the blocks of another, and those of one more extent, however they're cut up.
-spec fn differ_by(fewer: [Extent], more: [Extent], extra: Extent) -> Bool {
+pub spec fn differ_by(fewer: [Extent], more: [Extent], extra: Extent) -> Bool {
   held_blocks(more) == held_blocks(fewer) + (extra.end - extra.start)
     and (every address: Int {
       data_uses(more, address) == data_uses(fewer, address) + Int(occupies(extra, address))
@@ -34,6 +46,31 @@ proof fn data_differs_by(fewer: [Extent], more: [Extent], extra: Extent) {
       home_in(more, extra.start + address - extra.address) == (address, extra.kind)
     }
   }
+}
+
+// Two lists have the same blocks, except that one extent has taken the place of another.
+spec fn is_swapped(before: [Extent], after: [Extent], outgoing: Extent, incoming: Extent) -> Bool {
+  held_blocks(after) == held_blocks(before)
+    and (every address: Int {
+      data_uses(after, address) - Int(occupies(incoming, address))
+        == data_uses(before, address) - Int(occupies(outgoing, address))
+        >= 0
+    })
+    and (every address: Int {
+      if occupies(incoming, address) {
+        incoming.kind is :reserved or has_data_at(after, address)
+      } else {
+        occupies(outgoing, address) or has_data_at(after, address) == has_data_at(before, address)
+      }
+    })
+    and every block: Int {
+      if outgoing.start <= block < outgoing.end {
+        home_in(before, block) == home(outgoing, block)
+          and home_in(after, block) == home(incoming, block)
+      } else {
+        home_in(after, block) == home_in(before, block)
+      }
+    }
 }
 
 spec fn length_of(extent: Extent?) -> Int {
@@ -189,10 +226,28 @@ proof fn needs_no_room(store: Store, tree: Tree, span: Span, extent: Extent, par
   spec extents = extents_of(store.device, tree)
 
   require is_ordered(extents), extents.has(extent), is_part_of(part, extent)
-  require span.start == part.start, part.end <= span.end, has_room(store, tree, span)
+  require span.start == part.start, part.end <= span.end, is_stretch(store, part, false)
 
-  claim has_room(store, tree, Span { start: part.end, end: span.end })
+  claim needed_for(store, tree, part.end, span.end) == needed_for(store, tree, span.start, span.end)
   claim every block in part.start..part.end { home_in(extents, block) == home(part, block) }
+
+  holes_past(extents, span.start, part.end, span.end, false)
+  shared_past(store.sharers, extents, span.start, part.end, span.end, false)
+}
+
+proof fn copy_has_room(store: Store, tree: Tree, span: Span, extent: Extent, part: Extent) {
+  spec extents = extents_of(store.device, tree)
+
+  require is_mapped(store, tree), extents.has(extent), is_part_of(part, extent)
+  require span.start == part.start, part.end <= span.end, is_stretch(store, part, true)
+  require has_room(store, tree, span)
+
+  claim part.kind is :written and part.end - part.start <= store.available <= store.space.size()
+
+  shared_past(store.sharers, extents, span.start, part.end, span.end, true)
+  set_aside_is_enough(store.device, tree)
+  prove store.is_shared(part.address) and home_in(extents, part.start) == (part.address, part.kind)
+  data_is_used(extents, part.address, part.start)
 }
 
 proof fn hole_has_room(store: Store, tree: Tree, span: Span, near: Neighbors, hole: Span) {
@@ -213,6 +268,39 @@ proof fn hole_has_room(store: Store, tree: Tree, span: Span, near: Neighbors, ho
   set_aside_is_enough(store.device, tree)
 }
 
+// A block that hasn't moved is shared as it was, so only a part's blocks change the count.
+proof fn was_unshared(before: Store, after: Store, tree: Tree, part: Extent, was_shared: Bool) {
+  spec was = extents_of(before.device, tree)
+  spec now = extents_of(after.device, tree)
+
+  require is_mapped(before, tree), is_accounted_for(before, after, tree)
+  require every block: Int {
+    if part.start <= block < part.end {
+      shares(before, tree, block) == was_shared and not shares(after, tree, block)
+    } else {
+      home_in(now, block) == home_in(was, block)
+    }
+  }
+
+  claim unshares(before, after, tree, part.start, part.end)
+  claim shared_blocks(before, tree) - shared_blocks(after, tree)
+    == if was_shared { part.end - part.start } else { 0 }
+
+  prove every block: Int {
+    part.start <= block < part.end or shares(after, tree, block) == shares(before, tree, block)
+  } by {
+    homes_are_used(was, block, block)
+    homes_are_used(now, block, block)
+  }
+
+  shared_adds_up(before.sharers, was, 0, part.start, 1 << 56)
+  shared_adds_up(after.sharers, now, 0, part.start, 1 << 56)
+  shared_past(before.sharers, was, part.start, part.end, 1 << 56, was_shared)
+  shared_past(after.sharers, now, part.start, part.end, 1 << 56, false)
+  same_shared(before.sharers, was, after.sharers, now, 0, part.start)
+  same_shared(before.sharers, was, after.sharers, now, part.end, 1 << 56)
+}
+
 proof fn was_filled(
   before: Store,
   after: Store,
@@ -220,30 +308,204 @@ proof fn was_filled(
   span: Span,
   front: Extent,
   is_hole: Bool,
+  was_shared: Bool,
 ) {
   spec was = extents_of(before.device, tree)
   spec now = extents_of(after.device, tree)
   spec per_node = extents_per_node(before.device.block_size)
+  spec copies = if was_shared { front.end - front.start } else { 0 }
 
-  require is_remapped(before, after, tree),
-    keeps_size(before, after, tree),
-    keeps_data(before, after, tree)
-  require front.start == span.start, front.end <= span.end, has_room(before, tree, span)
+  require is_mapped(before, tree),
+    is_accounted_for(before, after, tree),
+    has_no_more_sharers(before, after)
+  require keeps_size(before, after, tree), keeps_data(before, after, tree)
+  require front.start == span.start, front.end <= span.end
   require every block: Int {
     if front.start <= block < front.end {
-      (home_in(was, block) is none) == is_hole and home_in(now, block) == home(front, block)
+      (home_in(was, block) is none) == is_hole
+        and home_in(now, block) == home(front, block)
+        and shares(before, tree, block) == was_shared
+        and not shares(after, tree, block)
     } else {
       home_in(now, block) == home_in(was, block)
     }
   }
 
   require held_blocks(now) == held_blocks(was) + if is_hole { front.end - front.start } else { 0 }
-  require after.available + held_blocks(now) + held_blocks(now) / per_node
+  require after.available + held_blocks(now) + held_blocks(now) / per_node + copies
     == before.available + held_blocks(was) + held_blocks(was) / per_node
 
   claim has_filled(before, after, tree, span, front)
 
   slots_follow_homes(before, after, tree)
+  was_unshared(before, after, tree, front, was_shared)
   holes_past(was, span.start, front.end, span.end, is_hole)
   same_holes(was, now, front.end, span.end)
+  shared_past(before.sharers, was, span.start, front.end, span.end, was_shared)
+  same_shared(before.sharers, was, after.sharers, now, front.end, span.end)
+}
+
+// Free blocks were taken, and then put in the place of shared ones, which then lost a sharer.
+proof fn was_moved(
+  before: Store,
+  allocated: Store,
+  swapped: Store,
+  after: Store,
+  tree: Tree,
+  original: Extent,
+  own: Extent,
+) {
+  spec was = extents_of(before.device, tree)
+  spec now = extents_of(after.device, tree)
+  spec length = own.end - own.start
+
+  require is_mapped(before, tree), is_stretch(before, original, true), own.kind is :written
+  require identical(allocated.device, before.device), allocated.available == before.available
+  require allocated.space.has_lost(before.space, Span {
+    start: own.address,
+    end: own.address + length,
+  })
+
+  require tree.is_intact(swapped), is_reshaped(allocated, swapped, tree.root)
+  require identical(after.device, swapped.device), identical(after.space, swapped.space)
+  require is_merged(now), is_swapped(was, now, original, own)
+  require after.available == before.available - length >= 0
+  require every address: Int {
+    after.sharers.at(address) == before.sharers.at(address) - Int(occupies(original, address))
+  }
+
+  claim is_accounted_for(before, after, tree) and keeps_data(before, after, tree)
+  claim is_stretch(after, own, false)
+
+  prove every address: Int {
+    allocated.free(address) + Int(occupies(own, address)) == before.free(address)
+  }
+
+  prove is_well_formed(after.device, tree)
+  prove after.space.size() - after.available - set_aside(after.device, tree)
+    == before.space.size() - before.available - set_aside(before.device, tree)
+  prove is_mapped(after, tree)
+}
+
+// Shared blocks were swapped for the file's own, and then their bytes were copied.
+proof fn was_copied(
+  before: Store,
+  moved: Store,
+  after: Store,
+  tree: Tree,
+  span: Span,
+  original: Extent,
+  own: Extent,
+) {
+  spec extents = extents_of(moved.device, tree)
+
+  require has_filled(before, moved, tree, span, own), keeps_data(before, moved, tree)
+  require own.kind is :written,
+    original.kind is :written,
+    original.start == own.start,
+    original.end == own.end
+  require every block in own.start..own.end {
+    home_in(extents_of(before.device, tree), block) == home(original, block)
+  }
+
+  require identical(after.space, moved.space), identical(after.sharers, moved.sharers)
+  require after.available == moved.available, after.device.is_like(moved.device)
+  require every address: Int {
+    if occupies(own, address) {
+      after.device.contents(address)
+        == moved.device.contents(original.address + address - own.address)
+    } else {
+      after.device.agrees_at(moved.device, address)
+    }
+  }
+
+  claim has_filled(before, after, tree, span, own)
+  claim every block in own.start..own.end {
+    is_alike(slot(after.device, tree, block), slot(before.device, tree, block))
+  } by {
+    homes_are_used(extents_of(before.device, tree), block, block)
+  }
+
+  prove every address: Int {
+    if occupies(own, address) {
+      has_data_at(extents, address) and not moved.is_shared(address)
+    }
+  } by {
+    prove home_in(extents, own.start + address - own.address) == (address, :written)
+    prove not shares(moved, tree, own.start + address - own.address)
+  }
+
+  spec top = node_at(moved.device, tree.root)
+  prove after.device.agrees_at(moved.device, tree.root)
+  row_is_kept(moved.device, after.device, top.entries, top.level)
+  prove below(after.device, tree.root) == below(moved.device, tree.root)
+  prove every block: Int {
+    own.start <= block < own.end
+      or slot(after.device, tree, block) == slot(moved.device, tree, block)
+  } by {
+    if home_in(extents, block) is some(place) {
+      homes_are_used(extents, block, own.start + place.0 - own.address)
+    }
+  }
+}
+
+// Unmapping gives back all that the whole blocks were charged, except for those that were shared.
+pub proof fn leaves_room_to_copy(
+  before: Store,
+  after: Store,
+  tree: Tree,
+  touched: Span,
+  whole: Span,
+) {
+  spec was = extents_of(before.device, tree)
+  spec now = extents_of(after.device, tree)
+
+  require is_mapped(before, tree), is_unmapped(before, after, tree, whole.start, whole.end)
+  require touched.start <= whole.start <= whole.end <= touched.end
+
+  claim after.available - shared_between(after, tree, touched.start, touched.end)
+    == before.available
+      - shared_between(before, tree, touched.start, touched.end)
+      + charged_for(before.device, tree, whole.start, whole.end)
+
+  counts_after_unmapping(before, after, tree, touched.start, touched.end, whole)
+  counts_after_unmapping(before, after, tree, 0, 1 << 56, whole)
+  held_is_counted(was, 1 << 56)
+  held_is_counted(now, 1 << 56)
+  prove held_blocks(now)
+    == held_blocks(was) - (whole.end - whole.start - holes(was, whole.start, whole.end))
+}
+
+proof fn counts_after_unmapping(
+  before: Store,
+  after: Store,
+  tree: Tree,
+  start: Int,
+  end: Int,
+  whole: Span,
+) {
+  spec was = extents_of(before.device, tree)
+  spec now = extents_of(after.device, tree)
+
+  require is_unmapped(before, after, tree, whole.start, whole.end),
+    start <= whole.start <= whole.end <= end
+
+  claim shared_between(after, tree, start, end)
+    == shared_between(before, tree, start, end)
+      - shared_between(before, tree, whole.start, whole.end)
+  claim holes(now, start, end) - (whole.end - whole.start)
+    == holes(was, start, end) - holes(was, whole.start, whole.end)
+
+  shared_adds_up(before.sharers, was, start, whole.start, end)
+  shared_adds_up(before.sharers, was, whole.start, whole.end, end)
+  shared_adds_up(after.sharers, now, start, whole.start, end)
+  shared_past(after.sharers, now, whole.start, whole.end, end, false)
+  same_shared(before.sharers, was, after.sharers, now, start, whole.start)
+  same_shared(before.sharers, was, after.sharers, now, whole.end, end)
+  holes_add_up(was, start, whole.start, end)
+  holes_add_up(was, whole.start, whole.end, end)
+  holes_add_up(now, start, whole.start, end)
+  holes_past(now, whole.start, whole.end, end, true)
+  same_holes(was, now, start, whole.start)
+  same_holes(was, now, whole.end, end)
 }

@@ -64,6 +64,8 @@ pub spec fn is_written(extents: [Extent], block: Int) -> Bool {
 pub spec fn has_data_at(extents: [Extent], address: Int) -> Bool {
   opaque
 
+  claim if result { data_uses(extents, address) > 0 }
+
   any block: Int { home_in(extents, block) == (address, :written) }
 }
 
@@ -147,6 +149,14 @@ pub proof fn holes_past(extents: [Extent], start: Int, middle: Int, end: Int, is
     == holes(extents, middle, end) + if is_hole { middle - start } else { 0 }
 
   if start < middle { holes_past(extents, start + 1, middle, end, is_hole) }
+}
+
+pub proof fn holes_add_up(extents: [Extent], start: Int, middle: Int, end: Int) {
+  require start <= middle <= end
+  decreases middle - start
+  claim holes(extents, start, end) == holes(extents, start, middle) + holes(extents, middle, end)
+
+  if start < middle { holes_add_up(extents, start + 1, middle, end) }
 }
 
 pub proof fn same_holes(a: [Extent], b: [Extent], start: Int, end: Int) {

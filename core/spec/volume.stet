@@ -5,11 +5,11 @@ import ../device { Device, max_size }
 import ../file { File, same_bytes }
 import ../store { Store, first_block }
 import ../tree { Tree }
-import ./extent_list { data_is_used, home_in, homes_are_used }
+import ./extent_list { data_is_used, has_data_at, home_in, homes_are_used }
 import ./forest { below, node_at, nodes_are_few, row_is_kept }
 import ./layout {
   extents_of, file_is_kept, inner_uses, is_mapped, is_remapped, is_well_formed, needs, set_aside,
-  set_aside_is_enough, slot,
+  set_aside_is_enough, slot, is_accounted_for, may_share, shares, unshares, leaves_no_waste,
 }
 
 // No extent reaches past this block, so every file has a lower number.
@@ -22,18 +22,33 @@ pub spec fn is_valid_up_to(store: Store, count: Int) -> Bool {
   device = store.device
   is_good_catalog(device)
     and (every number in 0..count { is_good_file(device, number) })
-    // Each block is free, or else is used exactly once.
+    // Each block is free, or else is used once, and once more for each of its sharers.
     and (every address: Int {
       Int(address == first_block)
           + inner_uses(device, catalog.tree, address)
           + total_uses(device, count, address)
           + store.free(address)
-        == Int(0 <= address < device.block_count)
+        == Int(0 <= address < device.block_count) + store.sharers.at(address)
+    })
+    and (every address: Int {
+      not store.is_shared(address) or is_only_data(store, count, address)
     })
     // The free blocks are those that are available, and those that are set aside.
     and store.available >= 0
     and store.space.size()
       == store.available + set_aside(device, catalog.tree) + total_set_aside(device, count)
+}
+
+// A block is in use, and only as the written data of files, none of which has it twice.
+pub spec fn is_only_data(store: Store, count: Int, address: Int) -> Bool {
+  first_block < address < store.device.block_count
+    and inner_uses(store.device, catalog.tree, address) + store.free(address) == 0
+    and every number in 0..count { may_be_shared_by(store.device, number, address) }
+}
+
+pub spec fn may_be_shared_by(device: Device, number: Int, address: Int) -> Bool {
+  file = file_at(device, number) else return true
+  may_share(device, file.tree, address)
 }
 
 pub spec fn is_good_catalog(device: Device) -> Bool {
@@ -120,13 +135,22 @@ pub spec fn total_set_aside(device: Device, count: Int) -> Int {
   }
 }
 
-proof fn uses_are_counted(device: Device, count: Int, a: Int, b: Int, address: Int) {
+pub proof fn uses_are_counted(device: Device, count: Int, a: Int, b: Int, address: Int) {
   decreases max(count, 0)
   claim total_uses(device, count, address)
     >= (if 0 <= a < count { uses_by(device, a, address) } else { 0 })
       + (if 0 <= b < count and b != a { uses_by(device, b, address) } else { 0 })
 
   if count > 0 { uses_are_counted(device, count - 1, a, b, address) }
+}
+
+proof fn one_file_has_all_uses(device: Device, count: Int, number: Int, address: Int) {
+  require every other in 0..count { other == number or uses_by(device, other, address) == 0 }
+  decreases max(count, 0)
+  claim total_uses(device, count, address)
+    == if 0 <= number < count { uses_by(device, number, address) } else { 0 }
+
+  if count > 0 { one_file_has_all_uses(device, count - 1, number, address) }
 }
 
 proof fn set_aside_is_counted(device: Device, count: Int, number: Int) {
@@ -197,6 +221,75 @@ pub proof fn file_is_valid(store: Store, number: Int, file: File) {
       <= 1
   } by {
     uses_are_counted(store.device, number_limit, number, number, address)
+    prove not store.is_shared(address) or may_be_shared_by(store.device, number, address)
+  }
+
+  prove every address: Int {
+    not store.is_shared(address) or may_share(store.device, file.tree, address)
+  } by {
+    prove not store.is_shared(address) or may_be_shared_by(store.device, number, address)
+  }
+}
+
+pub spec fn is_used_by_another(device: Device, number: Int, address: Int) -> Bool {
+  any other in 0..number_limit { other != number and uses_by(device, other, address) > 0 }
+}
+
+// The count of sharers is never stale.
+pub proof fn sharers_are_files(store: Store, number: Int, address: Int) {
+  spec device = store.device
+
+  require is_valid(store), uses_by(device, number, address) > 0
+
+  claim store.is_shared(address) == is_used_by_another(device, number, address)
+
+  prove 0 <= number < number_limit
+  if store.is_shared(address) {
+    prove may_be_shared_by(device, number, address)
+    if not is_used_by_another(device, number, address) {
+      one_file_has_all_uses(device, number_limit, number, address)
+    }
+  } else {
+    prove every other in 0..number_limit {
+      other == number or uses_by(device, other, address) == 0
+    } by {
+      uses_are_counted(device, number_limit, number, other, address)
+    }
+  }
+}
+
+pub proof fn data_can_be_shared(store: Store, number: Int, file: File, address: Int) {
+  spec device = store.device
+
+  require is_valid(store),
+    file_at(device, number) == file,
+    has_data_at(extents_of(device, file.tree), address)
+
+  claim is_only_data(store, number_limit, address)
+
+  prove 0 <= number < number_limit
+  if not store.is_shared(address) {
+    uses_are_counted(device, number_limit, number, number, address)
+    prove every other in 0..number_limit { may_be_shared_by(device, other, address) } by {
+      uses_are_counted(device, number_limit, number, other, address)
+    }
+  }
+}
+
+pub proof fn unused_block_is_free(store: Store, address: Int) {
+  spec device = store.device
+  spec is_in_no_file = every number in 0..number_limit { uses_by(device, number, address) == 0 }
+
+  require is_valid(store), first_block < address < device.block_count
+
+  claim store.space.is_free(address)
+    == (inner_uses(device, catalog.tree, address) == 0 and is_in_no_file)
+
+  if is_in_no_file { one_file_has_all_uses(device, number_limit, -1, address) }
+  prove every number in 0..number_limit {
+    uses_by(device, number, address) <= total_uses(device, number_limit, address)
+  } by {
+    uses_are_counted(device, number_limit, number, number, address)
   }
 }
 
@@ -205,7 +298,7 @@ pub spec fn is_reserved_at(device: Device, number: Int, block: Int, address: Int
     and home_in(extents_of(device, file.tree), block) == (address, :reserved)
 }
 
-// Each block has just one use, so nothing needs one that's free or reserved.
+// Only written data is shared, so nothing needs a block that's free or reserved.
 pub proof fn idle_block_is_waste(store: Store, number: Int, block: Int, address: Int) {
   spec device = store.device
 
@@ -217,8 +310,10 @@ pub proof fn idle_block_is_waste(store: Store, number: Int, block: Int, address:
   if file_at(device, number) is some(file) {
     prove 0 <= number < number_limit
     data_is_used(extents_of(device, file.tree), address, block)
+    prove not store.is_shared(address) or may_be_shared_by(device, number, address)
   }
 
+  prove not store.is_shared(address)
   uses_are_counted(device, number_limit, number, number, address)
   prove not needs(device, catalog.tree, address)
   prove every other: Int { not is_needed_by(device, other, address) } by {
@@ -252,7 +347,7 @@ proof fn is_untouched(before: Device, after: Device, number: Int) {
   }
 }
 
-proof fn stays_good(before: Device, after: Device, number: Int) {
+pub proof fn stays_good(before: Device, after: Device, number: Int) {
   require after.is_like(before), is_same_file(before, after, number), is_good_file(before, number)
   claim is_good_file(after, number)
 }
@@ -268,9 +363,19 @@ proof fn stays_valid(before: Store, after: Store, number: Int) {
     inner_uses(after.device, catalog.tree, address)
         + uses_by(after.device, number, address)
         + after.free(address)
+        - after.sharers.at(address)
       == inner_uses(before.device, catalog.tree, address)
         + uses_by(before.device, number, address)
         + before.free(address)
+        - before.sharers.at(address)
+  }
+
+  require every address: Int {
+    if after.is_shared(address) {
+      is_only_data(before, number_limit, address)
+        and inner_uses(after.device, catalog.tree, address) + after.free(address) == 0
+        and may_be_shared_by(after.device, number, address)
+    }
   }
 
   require after.space.size()
@@ -287,6 +392,15 @@ proof fn stays_valid(before: Store, after: Store, number: Int) {
     if other != number { stays_good(before.device, after.device, other) }
   }
 
+  prove every address: Int {
+    if after.is_shared(address) { is_only_data(after, number_limit, address) }
+  } by {
+    prove every other in 0..number_limit { may_be_shared_by(after.device, other, address) } by {
+      prove other == number or is_same_file(before.device, after.device, other)
+      prove may_be_shared_by(before.device, other, address)
+    }
+  }
+
   totals_differ_by_one(before.device, after.device, number_limit, number, 0)
   prove every address: Int {
     total_uses(after.device, number_limit, address)
@@ -297,11 +411,11 @@ proof fn stays_valid(before: Store, after: Store, number: Int) {
   }
 }
 
-proof fn catalog_is_untouched(before: Store, after: Store, number: Int, file: File) {
+pub proof fn catalog_is_untouched(before: Store, after: Store, number: Int, file: File) {
   spec top = node_at(before.device, first_block)
 
   require is_valid(before), file_at(before.device, number) == file, 0 <= number < number_limit
-  require is_remapped(before, after, file.tree)
+  require is_accounted_for(before, after, file.tree)
 
   claim node_at(after.device, first_block) == top
   claim below(after.device, first_block) == below(before.device, first_block)
@@ -317,9 +431,15 @@ proof fn catalog_is_untouched(before: Store, after: Store, number: Int, file: Fi
   row_is_kept(before.device, after.device, top.entries, top.level)
 }
 
-proof fn other_file_is_untouched(before: Store, after: Store, number: Int, file: File, other: Int) {
+pub proof fn other_file_is_untouched(
+  before: Store,
+  after: Store,
+  number: Int,
+  file: File,
+  other: Int,
+) {
   require is_valid(before), file_at(before.device, number) == file, 0 <= number < number_limit
-  require is_remapped(before, after, file.tree), other != number
+  require is_accounted_for(before, after, file.tree), other != number
   require below(after.device, first_block) == below(before.device, first_block)
   claim is_same_file(before.device, after.device, other)
 
@@ -348,8 +468,37 @@ proof fn others_need_the_same(before: Device, after: Device, number: Int) {
   }
 }
 
+// A block that one file lets go of is still needed if it was shared.
+proof fn leaves_none_wasted(before: Store, after: Store, number: Int, file: File, address: Int) {
+  require is_valid(before), keeps_others(before.device, after.device, number)
+  require file_at(before.device, number) == file, file_at(after.device, number) == file
+  require below(after.device, first_block) == below(before.device, first_block)
+  require is_mapped(before, file.tree), leaves_no_waste(before, after, file.tree)
+  claim not is_wasted(after.device, address) or is_wasted(before.device, address)
+
+  others_need_the_same(before.device, after.device, number)
+  prove is_needed_by(after.device, number, address) == needs(after.device, file.tree, address)
+  if before.is_shared(address) and needs(before.device, file.tree, address) {
+    sharers_are_files(before, number, address)
+    prove every other in 0..number_limit {
+      other == number
+        or uses_by(before.device, other, address) == 0
+        or is_needed_by(after.device, other, address)
+    } by {
+      prove may_be_shared_by(before.device, other, address)
+    }
+  }
+}
+
 pub proof fn file_was_edited(before: Store, after: Store, number: Int, file: File) {
-  require is_valid(before), file_at(before.device, number) == file, file.is_edited(before, after)
+  require is_valid(before), file_at(before.device, number) == file
+  require is_accounted_for(before, after, file.tree), file.ends_cleanly(after.device)
+  require every address: Int {
+    not after.is_shared(address)
+      or before.is_shared(address)
+      or is_only_data(before, number_limit, address)
+  }
+
   claim is_valid(after) and keeps_others(before.device, after.device, number)
   claim wastes_no_more(before.device, after.device)
   claim file_at(after.device, number) == file
@@ -365,9 +514,11 @@ pub proof fn file_was_edited(before: Store, after: Store, number: Int, file: Fil
   }
 
   stays_valid(before, after, number)
-  others_need_the_same(before.device, after.device, number)
+  file_is_valid(before, number, file)
   prove every address: Int {
-    is_needed_by(after.device, number, address) == needs(after.device, file.tree, address)
+    not is_wasted(after.device, address) or is_wasted(before.device, address)
+  } by {
+    leaves_none_wasted(before, after, number, file, address)
   }
 }
 
@@ -398,6 +549,22 @@ proof fn bare_file_needs_its_root(device: Device, number: Int) {
   }
 }
 
+proof fn catalog_shares_nothing(before: Store, after: Store, number: Int) {
+  require is_valid(before), is_mapped(after, catalog.tree)
+  require unshares(before, after, catalog.tree, number, number + 1)
+  claim every address: Int {
+    not after.is_shared(address) or inner_uses(after.device, catalog.tree, address) == 0
+  }
+
+  prove every block: Int { not shares(after, catalog.tree, block) } by {
+    homes_are_used(extents_of(before.device, catalog.tree), block, block)
+  }
+
+  prove every address: Int {
+    not after.is_shared(address) or not has_data_at(extents_of(after.device, catalog.tree), address)
+  }
+}
+
 // A bare file has been added to the catalog, or taken out of it.
 pub proof fn catalog_was_edited(before: Store, after: Store, number: Int) {
   require is_valid(before), 0 <= number < number_limit, is_remapped(before, after, catalog.tree)
@@ -407,6 +574,7 @@ pub proof fn catalog_was_edited(before: Store, after: Store, number: Int) {
   }
 
   require is_bare(before.device, number), is_bare(after.device, number)
+  require unshares(before, after, catalog.tree, number, number + 1)
   require is_good_catalog(after.device), is_good_file(after.device, number)
   claim is_valid(after) and keeps_others(before.device, after.device, number)
   claim wastes_no_more(before.device, after.device)
@@ -426,6 +594,7 @@ pub proof fn catalog_was_edited(before: Store, after: Store, number: Int) {
     }
   }
 
+  catalog_shares_nothing(before, after, number)
   stays_valid(before, after, number)
   others_need_the_same(before.device, after.device, number)
   bare_file_needs_its_root(before.device, number)
