@@ -179,3 +179,16 @@ test "a copy is made whatever the bytes are, but not for an empty range or for g
   expect volume.usage(b).shared == 1 and contents(volume, b) == image(100) + zeros(3996)
   expect volume.resize(b, 200) fails :no_space(_)
 }
+
+test "more files can share a block than 16 bits could count" {
+  var (volume, last) = with_file(80_000, 1)
+  for _ in 0..70_000 { last = volume.clone(last) }
+  volume = Volume.open(volume.into_device())
+  for file in volume.files()[..70_000] {
+    expect volume.usage(last).shared == 1
+    volume.delete(file)
+  }
+
+  expect volume.usage(last).shared == 0 and contents(volume, last) == image(4096)
+  expect volume.free_blocks() == 80_000 - 3
+}
