@@ -10,13 +10,13 @@ part vocabulary
 import ./core/catalog
 import ./core/device
 import ./core/extent
-import ./core/file { File, blocks_divide_max_size, punch_needs_no_room }
+import ./core/file { File, punch_needs_no_room }
 import ./core/load { load }
 import ./core/problem
 import ./core/range { Range }
 import ./core/spec/extent_list {
-  held_blocks, held_is_counted, holes, holes_are_many, holes_past, home_in, homes_are_used,
-  data_is_used, is_merged, is_ordered, written_blocks,
+  data_is_used, held_blocks, held_is_counted, holes, holes_are_many, holes_past, home_in, is_merged,
+  is_ordered, written_blocks,
 }
 import ./core/spec/forest { below, extents_per_node }
 import ./core/spec/layout {
@@ -24,9 +24,8 @@ import ./core/spec/layout {
 }
 import ./core/spec/sharing { shared_past }
 import ./core/spec/volume {
-  file_at, file_was_edited, idle_block_is_waste, is_reserved_at, is_valid, is_wasted, next_number,
-  number_limit, sharers_are_files, unused_block_is_free, uses_by, may_be_shared_by,
-  is_used_by_another,
+  file_at, file_was_edited, idle_block_is_waste, is_reserved_at, is_valid, is_wasted,
+  may_be_shared_by, next_number, number_limit, sharers_are_files, unused_block_is_free, uses_by,
 }
 import ./core/store { Store }
 
@@ -205,7 +204,6 @@ pub fn Volume.resize(edit self, id: FileId, size: Int) fails Problem {
 
   claim if succeeds { @has_traded(old self, id) }
 
-  proof blocks_divide_max_size(@block_size())
   proof @room_without_copies(id, size, max_size)
   proof @shrinking_touches_the_rest(id, size)
   found = @find(id)

@@ -195,14 +195,9 @@ pub proof fn Volume.shares_just_common_data(self, id: FileId, block: Int) {
   claim if @is_shared(id, block) { @kind_at(id, block) == :written }
 
   if @file(id) is some(found) and @home_of(id, block) is some((address, _)) {
-    homes_are_used(extents_of(@store.device, found.tree), block, block)
     data_is_used(extents_of(@store.device, found.tree), address, block)
     sharers_are_files(@store, Int(id), address)
-    prove 0 <= Int(id) < number_limit
     prove not @store.is_shared(address) or may_be_shared_by(@store.device, Int(id), address)
-    prove every other in 0..number_limit {
-      @holds(FileId(other), address) == (uses_by(@store.device, other, address) > 0)
-    }
   }
 }
 
@@ -213,9 +208,6 @@ pub proof fn Volume.frees_just_unused_blocks(self, address: Int) {
     == (not @lists_files_in(address) and every id: FileId { not @holds(id, address) })
 
   if address > 0 { unused_block_is_free(@store, address) }
-  prove every number in 0..number_limit {
-    @holds(FileId(number), address) == (uses_by(@store.device, number, address) > 0)
-  }
 }
 
 // A file that's all a hole apart from some blocks holds no more than those.

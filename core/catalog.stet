@@ -5,25 +5,25 @@ part proofs/catalog
 
 import ./device { Device, max_size }
 import ./extent { Extent, Span, home }
-import ./file { File, blocks_divide_max_size, find_byte, is_all_zeros, punch_needs_no_room }
+import ./file { File, is_all_zeros, punch_needs_no_room }
 import ./mapping
 import ./node { Node }
 import ./problem { Problem }
 import ./range { Range }
 import ./spec/extent_list {
   has_data_at, held_blocks, holes_past, home_in, homes_are_used, is_ordered, occupies,
-  ordered_extents_are_apart, written_blocks,
+  written_blocks,
 }
 import ./spec/forest { Forest, below, extents_per_node, node_at, row_sums_up }
 import ./spec/layout {
-  data_was_written, extents_of, has_room, is_remapped, is_well_formed, keeps_size, slot, unshares,
-  needed_for, has_no_more_sharers, inner_uses, is_accounted_for, shares,
+  data_was_written, extents_of, has_no_more_sharers, inner_uses, is_accounted_for, is_remapped,
+  is_well_formed, keeps_size, needed_for, shares, slot, unshares,
 }
 import ./spec/volume {
-  catalog_is_mapped, catalog_was_edited, empty_file_is_bare, file_at, file_is_valid,
-  file_was_edited, is_bare, is_good_catalog, is_good_file, is_valid, keeps_others, next_number,
-  number_limit, skips_gap, total_set_aside, total_uses, wastes_no_more, is_only_data, is_same_file,
-  data_can_be_shared, may_be_shared_by, catalog_is_untouched, other_file_is_untouched, stays_good,
+  catalog_is_mapped, catalog_is_untouched, catalog_was_edited, data_can_be_shared,
+  empty_file_is_bare, file_at, file_is_valid, file_was_edited, is_bare, is_good_catalog,
+  is_good_file, is_only_data, is_same_file, is_valid, keeps_others, next_number, number_limit,
+  other_file_is_untouched, skips_gap, stays_good, total_set_aside, total_uses, wastes_no_more,
 }
 import ./store { Store, first_block }
 import ./tree { Tree }
@@ -169,7 +169,7 @@ pub fn clone(edit store: Store, source: Int) -> Int fails Problem {
   share_all(edit store, original, twin, proof_only(source), proof_only(number))
   proof others_stay_kept(before, created.device, store.device, number)
   prove is_same_file(before, store.device, source)
-  proof mirror_has_same_bytes(store.device, original, twin, number_limit)
+  proof mirror_has_same_bytes(store.device, original, twin)
   number
 }
 
@@ -248,7 +248,6 @@ pub fn remove(edit store: Store, number: Int) fails Problem {
     and next_number(store.device) == next_number((old store).device)
 
   file = find(store, number)
-  proof blocks_divide_max_size(store.device.block_size)
   proof punch_needs_no_room(file, store, 0, max_size)
   file.resize(edit store, 0)
   proof file_was_edited(old store, store, number, file)

@@ -12,8 +12,8 @@ import ./seek
 import ./spec/extent_list { held_blocks, is_written, written_blocks }
 import ./spec/forest { below, node_at, row_sums_up }
 import ./spec/layout {
-  data_was_written, extents_of, file_is_kept, has_room, has_same_blocks, is_mapped, is_remapped,
-  is_well_formed, keeps_size, slot, charged_for, shared_between, shared_blocks, shares, unshares,
+  charged_for, data_was_written, extents_of, file_is_kept, has_room, has_same_blocks, is_mapped,
+  is_remapped, is_well_formed, keeps_size, shared_between, shared_blocks, shares, slot, unshares,
 }
 import ./spec/sharing { shared_adds_up, shared_past }
 import ./store { Store }

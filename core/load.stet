@@ -10,16 +10,12 @@ import ./file { File }
 import ./node { Entry, capacity }
 import ./problem { Problem }
 import ./range { Range }
-import ./spec/extent_list {
-  data_uses, has_data_at, occupies, held_blocks, home_in, is_merged, is_ordered,
-}
-import ./spec/forest {
-  Forest, below, branch, branch_of, leaf, node_at, row, row_around, row_of_none,
-}
+import ./spec/extent_list { data_uses, held_blocks, home_in, is_merged, is_ordered, occupies }
+import ./spec/forest { Forest, below, branch, branch_of, leaf, node_at, row }
 import ./spec/layout { extents_of, inner_uses, is_well_formed, may_share, set_aside }
 import ./spec/volume {
-  counts_one_more, is_only_data, may_be_shared_by, uses_are_counted, file_at, is_valid,
-  is_valid_up_to, number_limit, skips_gap,
+  counts_one_more, file_at, is_only_data, is_valid, is_valid_up_to, may_be_shared_by, number_limit,
+  skips_gap, uses_are_counted,
 }
 import ./store { Store, first_block }
 import ./tally { Tally }
@@ -62,7 +58,6 @@ fn load_all(edit store: Store, can_share: Bool) fails Problem {
     // The files that have been loaded so far make a valid volume.
     invariant Books { store, marks }.cover(end_of(extents[..index]))
 
-    proof skips_to(Books { store, marks }, extents, index)
     verify(roots.kind is :written, first_block)
     load_files(edit store, edit marks, roots, can_share)
   }
@@ -163,15 +158,12 @@ fn Walk.visit(
   }
 
   spec entries = node_at(device, address).entries
-  proof row_of_none(device, level)
   current = store.device.block(address)
   count = node.count(current)
   verify(node.has_signature(current) and node.level(current) == level, address)
   verify(min_count <= count <= node.max_entries(store.device.block_size), address)
 
   for index in 0..count {
-    invariant identical(store.device, device)
-    invariant @can_share == old @can_share and (@can_share or identical(marks, old marks))
     invariant has_walked(
       old self,
       self,
@@ -220,7 +212,6 @@ fn Walk.visit(
       Books { store, marks },
       branch(device, entry, level),
     )
-    proof row_around(device, entries, level, index)
     proof walks_join(
       old self,
       walk_before,
@@ -255,7 +246,6 @@ fn take_or_share(edit store: Store, edit marks: Tally, extent: Extent) -> Bool {
   var rest = extent.run()
   if rest.end > store.device.block_count { return false }
   while rest.length() > 0 {
-    invariant extent.address <= rest.start <= rest.end == extent.run().end
     invariant has_taken(start, Books { store, marks }, extent.address, rest.start, mark)
 
     if store.space.take_at(rest.start, rest.length()) is some(taken) {

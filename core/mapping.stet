@@ -5,17 +5,17 @@ part proofs/mapping
 import ./device { Device }
 import ./extent { Extent, Kind, Span, home }
 import ./node
-import ./problem { Problem, Shortage }
+import ./problem { Problem }
 import ./spec/extent_list {
-  data_is_used, held_is_counted, holes_add_up, data_uses, has_data_at, held_blocks, holes,
+  data_is_used, data_uses, has_data_at, held_blocks, held_is_counted, holes, holes_add_up,
   holes_past, home_in, homes_are_used, is_merged, is_ordered, no_extent_is_empty, occupies,
   ordered_extents_are_apart, same_holes,
 }
 import ./spec/forest { below, extents_per_node, node_at, row_is_kept }
 import ./spec/layout {
-  extents_of, file_is_kept, has_room, is_mapped, is_remapped, keeps_size, needed_for, set_aside,
-  is_well_formed, set_aside_is_enough, slot, charged_for, has_no_more_sharers, is_accounted_for,
-  shared_between, shared_blocks, shares, unshares, is_alike, inner_uses,
+  charged_for, extents_of, file_is_kept, has_no_more_sharers, has_room, inner_uses,
+  is_accounted_for, is_alike, is_mapped, is_remapped, keeps_size, needed_for, set_aside,
+  set_aside_is_enough, shared_between, shared_blocks, shares, slot, unshares,
 }
 import ./spec/sharing { same_shared, shared_adds_up, shared_past }
 import ./store { Store }
@@ -89,14 +89,10 @@ pub fn count_shared(store: Store, tree: Tree, span: Span) -> Int {
   proved require tree.is_sound(store.device) and span.start <= span.end
   claim result == shared_between(store, tree, span.start, span.end)
 
-  if store.sharers.is_all_zeros() {
-    proof shared_past(store.sharers, extents, span.start, span.end, span.end, false)
-    return 0
-  }
+  if store.sharers.is_all_zeros() { return 0 }
 
   var total = 0, rest = span
   while first_part(store.device, tree, rest) is some(part) {
-    invariant rest.start <= rest.end == span.end
     invariant shared_between(store, tree, span.start, span.end)
       == total + shared_between(store, tree, rest.start, span.end)
 
@@ -107,7 +103,6 @@ pub fn count_shared(store: Store, tree: Tree, span: Span) -> Int {
     rest.start = front.part.end
   }
 
-  proof shared_past(store.sharers, extents, rest.start, span.end, span.end, false)
   total
 }
 
@@ -176,7 +171,6 @@ pub fn share(edit store: Store, tree: Tree, extent: Extent) {
     store.sharers.at(address) == (old store).sharers.at(address) + Int(occupies(extent, address))
   }
 
-  proof no_extent_is_empty(before)
   near = tree.neighbors(store.device, extent.start)
   change_held(edit store, tree, extent.length())
   add_merged(edit store, tree, extent, near)

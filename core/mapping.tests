@@ -1,3 +1,4 @@
+import ./problem { Shortage }
 import ./store { first_block }
 
 fn empty_file(block_count: Size) -> (Store, Tree) {

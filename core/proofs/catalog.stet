@@ -113,8 +113,6 @@ proof fn nothing_lies_between(extents: [Extent], index: Int) {
   claim every block in extents[index].start..next {
     home_in(extents, block) == home(extents[index], block)
   }
-
-  unfold is_ordered(extents)
 }
 
 proof fn others_stay_kept(first: Device, second: Device, third: Device, number: Int) {
@@ -122,14 +120,10 @@ proof fn others_stay_kept(first: Device, second: Device, third: Device, number: 
   claim keeps_others(first, third, number)
 }
 
-proof fn mirror_has_same_bytes(device: Device, original: File, twin: File, end: Int) {
-  require mirrors(device, twin, extents_of(device, original.tree), end)
+proof fn mirror_has_same_bytes(device: Device, original: File, twin: File) {
+  require mirrors(device, twin, extents_of(device, original.tree), number_limit)
   claim every offset: Int {
     twin.byte_at(device, offset) == original.byte_at(device, offset)
-      or (end < number_limit and twin.byte_at(device, offset) == 0)
-  } by {
-    find_byte(twin, device, offset)
-    find_byte(original, device, offset)
   }
 }
 
@@ -137,11 +131,6 @@ proof fn mirror_ends_cleanly(device: Device, original: File, twin: File, end: In
   require mirrors(device, twin, extents_of(device, original.tree), end)
   require original.ends_cleanly(device), twin.length(device) == original.length(device)
   claim twin.ends_cleanly(device)
-
-  mirror_has_same_bytes(device, original, twin, end)
-  prove every block: Int {
-    twin.kind_at(device, block) is none or original.kind_at(device, block) is not none
-  }
 }
 
 proof fn can_share_next(
@@ -182,7 +171,6 @@ proof fn can_share_next(
     }
 
     prove not has_data_at(extents_of(now.device, twin.tree), address)
-    prove may_be_shared_by(now.device, number, address)
   }
 
   file_is_valid(now, number, twin)
@@ -222,7 +210,6 @@ proof fn next_was_shared(
 
   claim has_cloned(start, after, number, twin, all, index + 1)
 
-  prove 0 <= number < number_limit and 0 <= source < number_limit
   prove is_same_file(start.device, before.device, source)
   catalog_is_untouched(before, after, number, twin)
   other_file_is_untouched(before, after, number, twin, source)

@@ -22,7 +22,7 @@ pub proof fn same_bytes(file: File, before: Device, after: Device) {
   claim every offset: Int { file.byte_at(after, offset) == file.byte_at(before, offset) }
 }
 
-pub proof fn blocks_divide_max_size(block_size: BlockSize) { claim max_size % block_size == 0 }
+proof fn blocks_divide_max_size(block_size: BlockSize) { claim max_size % block_size == 0 }
 
 proof fn data_is_written(file: File, device: Device) {
   require file.tree.is_sound(device)
@@ -235,7 +235,6 @@ proof fn was_punched(
       == if range.start <= offset < range.end { 0 } else { file.byte_at(before, offset) }
   } by {
     spec block = offset / block_size
-    find_byte(file, before, offset)
     find_byte(file, after, offset)
     if offset >= 0 {
       prove if range.start <= offset < range.end { touched.start <= block < touched.end }
@@ -260,7 +259,5 @@ pub proof fn punch_needs_no_room(file: File, store: Store, start: Int, end: Int)
     shared_past(store.sharers, extents, start / size, first, end.ceil_div(size), false)
     shared_adds_up(store.sharers, extents, first, last, end.ceil_div(size))
     shared_past(store.sharers, extents, last, end.ceil_div(size), end.ceil_div(size), false)
-    prove shared_between(store, file.tree, first, last)
-      <= charged_for(store.device, file.tree, first, last)
   }
 }

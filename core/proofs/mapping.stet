@@ -246,7 +246,6 @@ proof fn copy_has_room(store: Store, tree: Tree, span: Span, extent: Extent, par
 
   shared_past(store.sharers, extents, span.start, part.end, span.end, true)
   set_aside_is_enough(store.device, tree)
-  prove store.is_shared(part.address) and home_in(extents, part.start) == (part.address, part.kind)
   data_is_used(extents, part.address, part.start)
 }
 
@@ -298,7 +297,6 @@ proof fn was_unshared(before: Store, after: Store, tree: Tree, part: Extent, was
   shared_past(before.sharers, was, part.start, part.end, 1 << 56, was_shared)
   shared_past(after.sharers, now, part.start, part.end, 1 << 56, false)
   same_shared(before.sharers, was, after.sharers, now, 0, part.start)
-  same_shared(before.sharers, was, after.sharers, now, part.end, 1 << 56)
 }
 
 proof fn was_filled(
@@ -381,7 +379,6 @@ proof fn was_moved(
     allocated.free(address) + Int(occupies(own, address)) == before.free(address)
   }
 
-  prove is_well_formed(after.device, tree)
   prove after.space.size() - after.available - set_aside(after.device, tree)
     == before.space.size() - before.available - set_aside(before.device, tree)
   prove is_mapped(after, tree)
@@ -422,8 +419,6 @@ proof fn was_copied(
   claim has_filled(before, after, tree, span, own)
   claim every block in own.start..own.end {
     is_alike(slot(after.device, tree, block), slot(before.device, tree, block))
-  } by {
-    homes_are_used(extents_of(before.device, tree), block, block)
   }
 
   prove every address: Int {
@@ -431,7 +426,6 @@ proof fn was_copied(
       has_data_at(extents, address) and not moved.is_shared(address)
     }
   } by {
-    prove home_in(extents, own.start + address - own.address) == (address, :written)
     prove not shares(moved, tree, own.start + address - own.address)
   }
 
@@ -497,15 +491,11 @@ proof fn counts_after_unmapping(
     == holes(was, start, end) - holes(was, whole.start, whole.end)
 
   shared_adds_up(before.sharers, was, start, whole.start, end)
-  shared_adds_up(before.sharers, was, whole.start, whole.end, end)
   shared_adds_up(after.sharers, now, start, whole.start, end)
   shared_past(after.sharers, now, whole.start, whole.end, end, false)
   same_shared(before.sharers, was, after.sharers, now, start, whole.start)
   same_shared(before.sharers, was, after.sharers, now, whole.end, end)
-  holes_add_up(was, start, whole.start, end)
   holes_add_up(was, whole.start, whole.end, end)
-  holes_add_up(now, start, whole.start, end)
   holes_past(now, whole.start, whole.end, end, true)
-  same_holes(was, now, start, whole.start)
   same_holes(was, now, whole.end, end)
 }

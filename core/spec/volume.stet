@@ -8,8 +8,8 @@ import ../tree { Tree }
 import ./extent_list { data_is_used, has_data_at, home_in, homes_are_used }
 import ./forest { below, node_at, nodes_are_few, row_is_kept }
 import ./layout {
-  extents_of, file_is_kept, inner_uses, is_mapped, is_remapped, is_well_formed, needs, set_aside,
-  set_aside_is_enough, slot, is_accounted_for, may_share, shares, unshares, leaves_no_waste,
+  extents_of, file_is_kept, inner_uses, is_accounted_for, is_mapped, is_remapped, is_well_formed,
+  leaves_no_waste, may_share, needs, set_aside, set_aside_is_enough, shares, slot, unshares,
 }
 
 // No extent reaches past this block, so every file has a lower number.
@@ -226,8 +226,6 @@ pub proof fn file_is_valid(store: Store, number: Int, file: File) {
 
   prove every address: Int {
     not store.is_shared(address) or may_share(store.device, file.tree, address)
-  } by {
-    prove not store.is_shared(address) or may_be_shared_by(store.device, number, address)
   }
 }
 
@@ -245,7 +243,6 @@ pub proof fn sharers_are_files(store: Store, number: Int, address: Int) {
 
   prove 0 <= number < number_limit
   if store.is_shared(address) {
-    prove may_be_shared_by(device, number, address)
     if not is_used_by_another(device, number, address) {
       one_file_has_all_uses(device, number_limit, number, address)
     }
@@ -396,7 +393,6 @@ proof fn stays_valid(before: Store, after: Store, number: Int) {
     if after.is_shared(address) { is_only_data(after, number_limit, address) }
   } by {
     prove every other in 0..number_limit { may_be_shared_by(after.device, other, address) } by {
-      prove other == number or is_same_file(before.device, after.device, other)
       prove may_be_shared_by(before.device, other, address)
     }
   }
@@ -476,8 +472,6 @@ proof fn leaves_none_wasted(before: Store, after: Store, number: Int, file: File
   require is_mapped(before, file.tree), leaves_no_waste(before, after, file.tree)
   claim not is_wasted(after.device, address) or is_wasted(before.device, address)
 
-  others_need_the_same(before.device, after.device, number)
-  prove is_needed_by(after.device, number, address) == needs(after.device, file.tree, address)
   if before.is_shared(address) and needs(before.device, file.tree, address) {
     sharers_are_files(before, number, address)
     prove every other in 0..number_limit {
