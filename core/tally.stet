@@ -9,7 +9,7 @@ pub type Tally { pub readonly block_count: Size, least: Int, shape: Shape } wher
 pub spec fn Tally.at(self, address: Int) -> Int {
   opaque
 
-  claim result >= 0
+  claim result >= 0 and (result == 0 or 0 <= address < @block_count)
 
   if 0 <= address < @block_count { @least + @shape.height(0, @block_count, address) } else { 0 }
 }

@@ -438,7 +438,9 @@ proof fn was_copied(
       or slot(after.device, tree, block) == slot(moved.device, tree, block)
   } by {
     if home_in(extents, block) is some(place) {
+      // A block outside the copy can't have one of its addresses, or that would be used twice.
       homes_are_used(extents, block, own.start + place.0 - own.address)
+      prove not occupies(own, place.0)
     }
   }
 }

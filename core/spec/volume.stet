@@ -237,7 +237,7 @@ pub spec fn is_used_by_another(device: Device, number: Int, address: Int) -> Boo
 pub proof fn sharers_are_files(store: Store, number: Int, address: Int) {
   spec device = store.device
 
-  require is_valid(store), uses_by(device, number, address) > 0
+  require is_valid(store), 0 <= address < 1 << 56, uses_by(device, number, address) > 0
 
   claim store.is_shared(address) == is_used_by_another(device, number, address)
 
@@ -261,6 +261,7 @@ pub proof fn data_can_be_shared(store: Store, number: Int, file: File, address: 
   require is_valid(store),
     file_at(device, number) == file,
     has_data_at(extents_of(device, file.tree), address)
+  require 0 <= address < 1 << 56
 
   claim is_only_data(store, number_limit, address)
 
