@@ -419,6 +419,14 @@ pub fn Volume.punch(edit self, id: FileId, offset: Int, length: Int) fails Probl
   proof file_was_edited(old @store, @store, Int(id), found)
 }
 
+// Makes a range read as zeros, and keeps its space. The blocks that lie wholly inside it become
+// reserved, and so do the holes that it touches. It takes the same blocks as `reserve` would, and
+// grows the file in the same way, so no block moves unless it's shared.
+pub fn Volume.zero(edit self, id: FileId, offset: Int, length: Int) fails Problem {
+  found = @find(id)
+  found.zero(edit @store, checked_range(offset, length))
+}
+
 // Returns the first offset, at or after this one, that's in a written block, or none if the file
 // has no more. It jumps over reserved ranges as well as holes.
 pub fn Volume.next_data(self, id: FileId, offset: Int) -> Int? fails Problem {

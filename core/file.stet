@@ -360,6 +360,17 @@ pub fn File.punch(self, edit store: Store, range: Range) fails Problem {
   proof was_punched(self, (old store).device, copied.device, store.device, range, inside, reached)
 }
 
+pub fn File.zero(self, edit store: Store, range: Range) fails Problem {
+  inside = range.whole_blocks(store.device.block_size)
+  reached = range.touched_blocks(store.device.block_size)
+
+  // Only this step can be refused, so it comes before any data is lost.
+  mapping.reserve(edit store, @tree, reached)
+  mapping.unwrite(edit store, @tree, inside)
+  @clear(edit store, range, reached)
+  @grow_to_cover(edit store, range)
+}
+
 // Zeroes the bytes of a range that are in a span's written blocks.
 fn File.clear(self, edit store: Store, range: Range, span: Span) {
   proved require is_mapped(store, @tree) and span.start <= span.end
@@ -382,7 +393,7 @@ fn File.clear(self, edit store: Store, range: Range, span: Span) {
       rest.start,
     )
 
-    rest.start = part.start + 1
+    rest.start = if part.kind is :reserved { part.end } else { part.start + 1 }
     if part.kind is :reserved { continue }
     spec before = store
     clear_block(edit store.device.edit_block(part.address), part.start, range)

@@ -406,6 +406,21 @@ pub spec fn is_reserved(before: Store, after: Store, tree: Tree, span: Span) -> 
     }
 }
 
+// Turns the written blocks in a span, none of which is shared, into reserved ones where they lie.
+pub fn unwrite(edit store: Store, tree: Tree, span: Span) {
+  var rest = span
+  while first_overlap(store.device, tree, rest) is some(extent) {
+    part = extent.clip(rest) else panic("the extent overlaps the span")
+    if part.kind is :written { unwrite_part(edit store, tree, extent, part) }
+    rest.start = part.end
+  }
+}
+
+fn unwrite_part(edit store: Store, tree: Tree, extent: Extent, part: Extent) {
+  swap_part(edit store, tree, extent, part, Extent { ..part, kind: :reserved })
+  store.device.discard(part.run())
+}
+
 // The front of a span is now in this extent, it took just the room that it needed, and no other
 // block has changed.
 pub spec fn has_filled(before: Store, after: Store, tree: Tree, span: Span, front: Extent) -> Bool {

@@ -1,21 +1,5 @@
-import extents { Device, FileId, Shortage, Usage, Volume, max_size }
-import ./helpers { snapshot, zeros }
-
-fn image(length: Int) -> List<u8> { List.filled(length, u8(0xaa)) }
-
-// A new volume, and a file on it with so many blocks of 0xAA.
-fn with_file(block_count: Size, blocks: Int) -> (Volume, FileId) {
-  var volume = Volume.format(Device(block_count))
-  file = volume.create()
-  volume.write(file, 0, image(blocks * 4096))
-  (volume, file)
-}
-
-fn contents(volume: Volume, file: FileId) -> List<u8> { volume.read(file, 0, volume.size(file)) }
-
-fn reopen_if(is_wanted: Bool, edit volume: Volume) {
-  if is_wanted { volume = Volume.open(volume.device()) }
-}
+import extents { FileId, Shortage, Usage, Volume, max_size }
+import ./helpers { contents, image, reopen_if, snapshot, with_file, zeros }
 
 test "a clone shares its source's blocks until one of them is written" {
   reopens = each(false, true)

@@ -1,4 +1,4 @@
-import extents { Device, Volume }
+import extents { Device, FileId, Volume }
 
 pub const terabyte = 1 << 40
 
@@ -29,4 +29,22 @@ pub fn snapshot(volume: Volume) -> (List<List<u8>>, Int, Int) {
   device = volume.device()
   blocks = List.filled_by(device.block_count, address => copy device.block(address))
   (blocks, volume.free_blocks(), volume.available_blocks())
+}
+
+pub fn image(length: Int) -> List<u8> { List.filled(length, u8(0xaa)) }
+
+// A new volume, and a file on it with so many blocks of 0xAA.
+pub fn with_file(block_count: Size, blocks: Int) -> (Volume, FileId) {
+  var volume = Volume.format(Device(block_count))
+  file = volume.create()
+  volume.write(file, 0, image(blocks * 4096))
+  (volume, file)
+}
+
+pub fn contents(volume: Volume, file: FileId) -> List<u8> {
+  volume.read(file, 0, volume.size(file))
+}
+
+pub fn reopen_if(is_wanted: Bool, edit volume: Volume) {
+  if is_wanted { volume = Volume.open(volume.device()) }
 }

@@ -1,0 +1,143 @@
+import extents { Device, Extent, FileId, Shortage, Usage, Volume, max_size }
+import ./helpers { contents, image, reopen_if, snapshot, terabyte, with_file, zeros }
+
+fn written(start: Size, end: Size, address: Size) -> Extent {
+  Extent { start, end, address, kind: :written }
+}
+
+fn reserved(start: Size, end: Size, address: Size) -> Extent {
+  Extent { start, end, address, kind: :reserved }
+}
+
+test "whole blocks that are zeroed become reserved where they lie" {
+  reopens = each(false, true)
+  var (volume, a) = with_file(64, 8)
+  reopen_if(reopens, edit volume)
+  volume.zero(a, 8192, 12_288)
+  reopen_if(reopens, edit volume)
+  expect volume.extents(a) == [written(0, 2, 2), reserved(2, 5, 4), written(5, 8, 7)]
+  expect volume.free_blocks() == 54
+  expect volume.next_hole(a, 0) == 8192 and volume.next_data(a, 8192) == 20_480
+  expect volume.device().written_blocks() == [0, 1, 2, 3, 7, 8, 9]
+
+  volume.write(a, 8192, image(12_288))
+  reopen_if(reopens, edit volume)
+  expect volume.extents(a) == [written(0, 8, 2)]
+}
+
+test "a block that's zeroed in part stays written" {
+  reopens = each(false, true)
+  var (volume, a) = with_file(64, 8)
+  reopen_if(reopens, edit volume)
+  volume.zero(a, 100, 8192)
+  reopen_if(reopens, edit volume)
+  layout = [written(0, 1, 2), reserved(1, 2, 3), written(2, 8, 4)]
+  expect volume.extents(a) == layout
+  expect contents(volume, a) == image(100) + zeros(8192) + image(24_476)
+
+  volume.zero(a, 20_000, 10)
+  reopen_if(reopens, edit volume)
+  expect volume.extents(a) == layout
+  expect contents(volume, a) == image(100) + zeros(8192) + image(11_708) + zeros(10) + image(12_758)
+
+  volume.write(a, 5000, "x")
+  reopen_if(reopens, edit volume)
+  expect volume.read(a, 4096, 4096) == concat([zeros(904), "x", zeros(3191)])
+}
+
+test "zeroing past the end grows the file with reserved blocks" {
+  reopens = each(false, true)
+  var (volume, a) = with_file(64, 2)
+  reopen_if(reopens, edit volume)
+  volume.zero(a, 4096, 10_000)
+  reopen_if(reopens, edit volume)
+  expect volume.size(a) == 14_096 and volume.free_blocks() == 58
+  expect volume.extents(a) == [written(0, 1, 2), reserved(1, 4, 3)]
+}
+
+test "a full device lets a file be zeroed, and written again" {
+  reopens = each(false, true)
+  var (volume, a) = with_file(10, 8)
+  reopen_if(reopens, edit volume)
+  expect volume.free_blocks() == 0
+
+  volume.zero(a, 0, 32_768)
+  reopen_if(reopens, edit volume)
+  expect volume.extents(a) == [reserved(0, 8, 2)] and volume.next_data(a, 0) is none
+
+  volume.write(a, 0, image(32_768))
+  reopen_if(reopens, edit volume)
+  expect contents(volume, a) == image(32_768)
+}
+
+test "zeroing needs room for its holes, and loses no data if it's refused" {
+  reopens = each(false, true)
+  var (volume, a) = with_file(11, 8)
+  reopen_if(reopens, edit volume)
+  before = snapshot(volume)
+  expect volume.zero(a, 0, 40_960) fails :no_space(Shortage { needed: 2, available: 1 })
+  reopen_if(reopens, edit volume)
+  expect snapshot(volume) == before
+
+  volume.zero(a, 0, 36_864)
+  reopen_if(reopens, edit volume)
+  expect volume.usage(a) == Usage { written: 0, reserved: 9, tree: 1 } and volume.free_blocks() == 0
+}
+
+test "zeroing fills a file's holes so that it's contiguous again" {
+  reopens = each(false, true)
+  var (volume, a) = with_file(64, 8)
+  reopen_if(reopens, edit volume)
+  for block in [1, 3, 5] {
+    volume.punch(a, block * 4096, 4096)
+    reopen_if(reopens, edit volume)
+  }
+
+  volume.zero(a, 4 * 4096, 4096)
+  reopen_if(reopens, edit volume)
+  expect volume.extents(a).has(reserved(4, 5, 6)) and volume.free_blocks() == 57
+
+  volume.zero(a, 0, 32_768)
+  reopen_if(reopens, edit volume)
+  expect volume.extents(a) == [reserved(0, 8, 2)] and volume.free_blocks() == 54
+}
+
+test "zeroing no bytes does nothing, and a missing file is refused before a bad range" {
+  reopens = each(false, true)
+  var (volume, a) = with_file(64, 2)
+  reopen_if(reopens, edit volume)
+  before = snapshot(volume)
+  volume.zero(a, each(100, terabyte, max_size), 0)
+  reopen_if(reopens, edit volume)
+  expect volume.zero(a, -1, 1) fails :out_of_range
+  expect volume.zero(a, 0, -1) fails :out_of_range
+  expect volume.zero(a, max_size - 1, 2) fails :out_of_range
+  expect volume.zero(a, 1, Int.max_value()) fails :out_of_range
+  expect volume.zero(FileId(7), -1, 1) fails :no_such_file
+  expect volume.zero(a, 0, max_size) fails :no_space(_)
+  expect volume.size(a) == 8192 and snapshot(volume) == before
+}
+
+test "zeroing up to a file's end, short of its last block's, leaves that block written" {
+  reopens = each(false, true)
+  var (volume, a) = with_file(64, 2)
+  reopen_if(reopens, edit volume)
+  volume.resize(a, 5000)
+  reopen_if(reopens, edit volume)
+  volume.zero(a, 0, 5000)
+  reopen_if(reopens, edit volume)
+  expect contents(volume, a) == zeros(5000) and volume.next_data(a, 0) == 4096
+  expect volume.extents(a) == [reserved(0, 1, 2), written(1, 2, 3)]
+}
+
+// The larger file would take months if its blocks were visited one by one.
+test "a huge file with three written spots is zeroed at once" {
+  size = each(terabyte, max_size / 2)
+  var volume = Volume.format(Device(2 * size / 4096))
+  file = volume.create(size)
+  for offset in [0, size / 2, size - 1] { volume.write(file, offset, "x") }
+
+  volume.zero(file, 0, size)
+  expect volume.usage(file) == Usage { written: 0, reserved: size / 4096, tree: 1 }
+  expect volume.device().written_blocks().size == 2
+}
