@@ -7,7 +7,7 @@ import ./model { Model }
 
 const wide_window = 480
 
-type Action = write | reserve | punch | resize | replace_file | clone | reopen
+type Action = write | reserve | punch | zero | resize | replace_file | clone | reopen
 type Which = Int where 0 <= it < 3
 type Block = Int where 0 <= it < wide_window
 type Nudge = Int where -2 <= it <= 2
@@ -85,6 +85,10 @@ fn World.apply(edit self, step: Step) {
     :reserve => {
       models[which].reserve(start, end, @stamp)
       @attempt(models, (edit volume) => volume.reserve(id, start, end - start))
+    }
+    :zero => {
+      models[which].zero(start, end, @stamp)
+      @attempt(models, (edit volume) => volume.zero(id, start, end - start))
     }
     :resize => {
       models[which].resize(end, @stamp)
@@ -200,13 +204,14 @@ test "a volume agrees with the model after any steps" (setup: Setup, steps: List
 
 // The actions that can empty a file are rare, so that its tree has time to grow.
 fn random_action(edit rng: random.Rng) -> Action {
-  match rng.below(100) {
+  match rng.below(110) {
     0 => :replace_file
     1..=2 => :resize
     3..=7 => :reopen
     8..=29 => :punch
     30..=61 => :reserve
     62..=66 => :clone
+    67..=76 => :zero
     else => :write
   }
 }

@@ -92,13 +92,14 @@ fn take_random_step(edit volume: Volume, edit rng: random.Rng) {
   file = files[if rng.chance(0.5) { 0 } else { rng.below(files.size) }]
   offset = rng.below(100 * 128)
   length = rng.below(if rng.chance(0.95) { 3 * 128 } else { 100 * 128 })
-  match rng.below(20) {
+  match rng.below(22) {
     0 => volume.delete(file)
     1 => volume.resize(file, offset)
     2 => volume = Volume.open(volume.device())
     3..=7 => volume.punch(file, offset, length)
     8..=11 => volume.reserve(file, offset, length)
     12 => _ = volume.clone(file)
+    13..=14 => volume.zero(file, offset, length)
     else => volume.write(file, offset, List.filled(length, u8(rng.below(2))))
   }
 }

@@ -96,6 +96,18 @@ pub fn Model.punch(edit self, start: Int, end: Int, version: Int) {
   }
 }
 
+pub fn Model.zero(edit self, start: Int, end: Int, version: Int) {
+  @bytes[start - @base..end - @base].fill(0)
+  for block in @touched(start, end) {
+    first = @base + block * @block_size
+    is_inside = start <= first and first + @block_size <= end
+    if is_inside or @kinds[block] is none { @kinds[block] = :reserved }
+    @versions[block] = version
+  }
+
+  if start < end { @size = max(@size, end) }
+}
+
 pub fn Model.resize(edit self, size: Int, version: Int) {
   if size < @size { @punch(size, @base + @bytes.size, version) }
   @size = size

@@ -63,8 +63,9 @@ test "new blocks follow an extent as far as they can, but only precede one if th
   expect fill(edit volume, file, start, start + 3) == expected
 }
 
-test "copies go where blocks that filled a hole there would" (seed: u32) {
-  var volume = dirty_volume(64), rng = random.new(seed)
+// A source and its clone, which each have holes, and reserved, shared and unshared blocks.
+fn drifted_twins(edit rng: random.Rng) -> (Volume, FileId, FileId) {
+  var volume = dirty_volume(64)
   source = volume.create()
   for _ in 0..12 {
     volume.write(source, rng.below(20) * 4096, ones(rng.below(4) * 4096))
@@ -81,6 +82,12 @@ test "copies go where blocks that filled a hole there would" (seed: u32) {
     }
   }
 
+  (volume, source, file)
+}
+
+test "copies go where blocks that filled a hole there would" (seed: u32) {
+  var rng = random.new(seed)
+  var (volume, source, file) = drifted_twins(edit rng)
   start = rng.below(16)
   end = start + 1 + rng.below(8)
   var punched = copy volume
@@ -93,4 +100,15 @@ test "copies go where blocks that filled a hole there would" (seed: u32) {
 
   punched.reserve(file, start * 4096, (end - start) * 4096)
   expect fill(edit volume, file, start, end) == addresses_of(punched, file, start, end)
+}
+
+test "zeroing puts every block where reserving would" (seed: u32) {
+  var rng = random.new(seed)
+  var (volume, source, twin) = drifted_twins(edit rng)
+  file = each(source, twin)
+  (offset, length) = (rng.below(32) * 2048, rng.below(20) * 2048)
+  var reserved = copy volume
+  reserved.reserve(file, offset, length)
+  volume.zero(file, offset, length)
+  expect addresses_of(volume, file, 0, 32) == addresses_of(reserved, file, 0, 32)
 }

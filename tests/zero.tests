@@ -1,5 +1,5 @@
 import extents { Device, Extent, FileId, Shortage, Usage, Volume, max_size }
-import ./helpers { contents, image, reopen_if, snapshot, terabyte, with_file, zeros }
+import ./helpers { contents, image, ones, reopen_if, snapshot, terabyte, with_file, zeros }
 
 fn written(start: Size, end: Size, address: Size) -> Extent {
   Extent { start, end, address, kind: :written }
@@ -140,4 +140,44 @@ test "a huge file with three written spots is zeroed at once" {
   volume.zero(file, 0, size)
   expect volume.usage(file) == Usage { written: 0, reserved: size / 4096, tree: 1 }
   expect volume.device().written_blocks().size == 2
+}
+
+test "zeroing gives a file its own blocks in place of shared ones, and leaves its clone alone" {
+  reopens = each(false, true)
+  var (volume, a) = with_file(64, 8)
+  b = volume.clone(a)
+  reopen_if(reopens, edit volume)
+  volume.zero(a, 4196, 12_288)
+  reopen_if(reopens, edit volume)
+  expect volume.extents(a) == [
+    written(0, 1, 2),
+    written(1, 2, 11),
+    reserved(2, 4, 12),
+    written(4, 5, 14),
+    written(5, 8, 7),
+  ]
+  expect contents(volume, a) == image(4196) + zeros(12_288) + image(16_284)
+  expect volume.extents(b) == [written(0, 8, 2)] and contents(volume, b) == image(32_768)
+  expect volume.free_blocks() == 49 and volume.usage(b).shared == 4
+
+  // The clone is now those blocks' last holder, so they stay where they are.
+  volume.zero(b, 4096, 16_384)
+  reopen_if(reopens, edit volume)
+  expect volume.extents(b) == [written(0, 1, 2), reserved(1, 5, 3), written(5, 8, 7)]
+  expect volume.free_blocks() == 49
+}
+
+test "zeroing needs room for each shared block, so that a later write doesn't" {
+  var (volume, a) = with_file(9, 4)
+  b = volume.clone(a)
+  before = snapshot(volume)
+  expect volume.zero(a, 0, 16_384) fails :no_space(Shortage { needed: 4, available: 2 })
+  expect volume.zero(a, 100, 8192) fails :no_space(Shortage { needed: 3, available: 2 })
+  expect snapshot(volume) == before
+
+  volume.zero(a, 0, 5000)
+  expect volume.free_blocks() == 0
+
+  volume.write(a, 0, ones(5000))
+  expect contents(volume, a) == ones(5000) + image(11_384) and contents(volume, b) == image(16_384)
 }
