@@ -2,26 +2,12 @@
 // It checks the answers too, and exits with an error if one is wrong.
 import extents { Device, FileId, Volume }
 import random
+import ./timing { time, verify }
 
 const terabyte = 1 << 40
 const block_size = 4096
 const count = 1_000_000
 const stride = terabyte / block_size / count * block_size
-
-data WrongAnswer { what: Text }
-
-fn verify(holds: Bool, what: Str) {
-  if not holds { fail WrongAnswer { what } }
-}
-
-fn time<E>(title: Str, calls: Int, work: fn() fails E) fails E {
-  start = Clock.monotonic()
-  work()
-  elapsed = Clock.monotonic() - start
-  Console.print(
-    "{title.pad_end(42)} {(elapsed.micros() * 1000 / calls).with_commas().pad_start(12)} ns"
-  )
-}
 
 // A disk with written blocks that are spread over the whole terabyte.
 fn scattered_writes(edit volume: Volume) {
