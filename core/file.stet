@@ -365,7 +365,7 @@ pub fn File.zero(self, edit store: Store, range: Range) fails Problem {
   reached = range.touched_blocks(store.device.block_size)
 
   // Only this step can be refused, so it comes before any data is lost.
-  mapping.reserve(edit store, @tree, reached)
+  mapping.reserve(edit store, @tree, reached, wiped: inside)
   mapping.unwrite(edit store, @tree, inside)
   @clear(edit store, range, reached)
   @grow_to_cover(edit store, range)

@@ -3,7 +3,7 @@
 part proofs/mapping
 
 import ./device { Device }
-import ./extent { Extent, Kind, Span, home }
+import ./extent { Extent, Kind, Span, home, no_blocks }
 import ./node
 import ./problem { Problem }
 import ./spec/extent_list {
@@ -361,19 +361,26 @@ pub spec fn is_copied(before: Store, after: Store, tree: Tree, start: Int, end: 
     }
 }
 
-// Fills each hole in a span with reserved blocks, and copies each shared block.
-pub fn reserve(edit store: Store, tree: Tree, span: Span) fails Problem {
+// Fills each hole in a span with reserved blocks, and copies each shared block. The caller is
+// about to unwrite the `wiped` blocks, so any of those that's shared moves without its bytes.
+pub fn reserve(edit store: Store, tree: Tree, span: Span, wiped: Span = no_blocks) fails Problem {
   proved require is_mapped(store, tree) and span.start <= span.end
   claim succeeds == has_room(old store, tree, span)
   claim if fails problem { problem is :no_space(_) and identical(store, old store) }
-  claim if succeeds { is_reserved(old store, store, tree, span) }
+  claim if succeeds { is_reserved(old store, store, tree, span, wiped) }
 
   check_room(store, tree, span)
 
   var rest = span
   while rest.length() > 0 {
     invariant span.start <= rest.start <= rest.end == span.end and has_room(store, tree, rest)
-    invariant is_reserved(old store, store, tree, Span { start: span.start, end: rest.start })
+    invariant is_reserved(
+      old store,
+      store,
+      tree,
+      Span { start: span.start, end: rest.start },
+      wiped,
+    )
 
     near = tree.neighbors(store.device, rest.start)
     proof ordered_extents_are_apart(extents_of(store.device, tree))
@@ -381,7 +388,7 @@ pub fn reserve(edit store: Store, tree: Tree, span: Span) fails Problem {
       Stretch { part, is_shared } = front_of(store, overlap)
       proof if not is_shared { needs_no_room(store, tree, rest, extent, part) }
       rest.start = if is_shared {
-        copy_front(edit store, tree, rest, extent, part).end
+        copy_front(edit store, tree, rest, extent, part, wiped).end
       } else {
         part.end
       }
@@ -392,14 +399,16 @@ pub fn reserve(edit store: Store, tree: Tree, span: Span) fails Problem {
 }
 
 // Each hole in a span is now reserved, none of it is shared, and no other block has changed its
-// kind or its bytes.
-pub spec fn is_reserved(before: Store, after: Store, tree: Tree, span: Span) -> Bool {
+// kind, or its bytes unless it's wiped.
+pub spec fn is_reserved(before: Store, after: Store, tree: Tree, span: Span, wiped: Span) -> Bool {
   is_remapped(before, after, tree)
     and keeps_size(before, after, tree)
     and unshares(before, after, tree, span.start, span.end)
     and every block: Int {
       if span.start <= block < span.end and slot(before.device, tree, block) is none {
         slot(after.device, tree, block)?.kind == :reserved
+      } else if wiped.start <= block < wiped.end {
+        slot(after.device, tree, block)?.kind == slot(before.device, tree, block)?.kind
       } else {
         is_alike(slot(after.device, tree, block), slot(before.device, tree, block))
       }
@@ -461,15 +470,23 @@ fn fill_hole(edit store: Store, tree: Tree, span: Span, kind: Kind, near: Neighb
 }
 
 // Gives a file its own copy of as much of the shared part at the front of a span as one run of the
-// device can hold.
-fn copy_front(edit store: Store, tree: Tree, span: Span, extent: Extent, part: Extent) -> Extent {
+// device can hold. The bytes of the `wiped` blocks are left behind.
+fn copy_front(
+  edit store: Store,
+  tree: Tree,
+  span: Span,
+  extent: Extent,
+  part: Extent,
+  wiped: Span = no_blocks,
+) -> Extent {
   spec before = extents_of((old store).device, tree)
   proved require is_mapped(store, tree) and has_room(store, tree, span) and before.has(extent)
   proved require is_part_of(part, extent) and is_stretch(store, part, true)
   proved require part.start == span.start and part.end <= span.end
   claim has_filled(old store, store, tree, span, result) and result.kind is :written
   claim every block in span.start..result.end {
-    is_alike(slot(store.device, tree, block), slot((old store).device, tree, block))
+    wiped.start <= block < wiped.end
+      or is_alike(slot(store.device, tree, block), slot((old store).device, tree, block))
   }
 
   proof copy_has_room(store, tree, span, extent, part)
@@ -487,7 +504,7 @@ fn copy_front(edit store: Store, tree: Tree, span: Span, extent: Extent, part: E
   store.sharers.add(original.run(), -1)
   store.refund(-original.length())
   spec moved = store
-  store.device.copy_run(original.run(), own.address)
+  store.device.copy_run(original.run(), own.address, original.clip(wiped)?.run() else no_blocks)
   proof was_moved(old store, allocated, swapped, moved, tree, original, own)
   proof was_filled(old store, moved, tree, span, own, false, true)
   proof was_copied(old store, moved, store, tree, span, original, own)
