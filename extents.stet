@@ -423,8 +423,59 @@ pub fn Volume.punch(edit self, id: FileId, offset: Int, length: Int) fails Probl
 // reserved, and so do the holes that it touches. It takes the same blocks as `reserve` would, and
 // grows the file in the same way, so no block moves unless it's shared.
 pub fn Volume.zero(edit self, id: FileId, offset: Int, length: Int) fails Problem {
+  spec end = offset + length
+  claim if not (old self).has(id) {
+    fails :no_such_file
+  } else if not is_in_range(offset, length) {
+    fails :out_of_range
+  } else if not (old self).has_room(id, offset, end) {
+    fails :no_space(_)
+  } else {
+    succeeds
+  }
+
+  // However full the device is, blocks that the file alone has can be zeroed.
+  claim if (old self).has(id)
+      and is_in_range(offset, length)
+      and (old self).alone_has(id, offset, end) {
+    succeeds
+  }
+
+  claim if succeeds {
+    @has_grown(old self, id, offset, end)
+      and @keeps_others(old self, id)
+      and (every at: Int {
+        @byte_at(id, at) == if offset <= at < end { 0 } else { (old self).byte_at(id, at) }
+      })
+      and every block: Int {
+        spec was = (old self).kind_at(id, block)
+        spec is_inside = offset <= block * @block_size() and (block + 1) * @block_size() <= end
+        @kind_at(id, block)
+          == if is_inside or (was is none and @touches(block, offset, end)) {
+            some(Kind.reserved)
+          } else {
+            was
+          }
+      }
+  }
+
+  // No block moves, except a shared one that the range touches.
+  claim if succeeds {
+    every block: Int {
+      if (old self).home_of(id, block) is some((address, _)) {
+        @home_of(id, block)?.0 == address
+          or ((old self).is_shared(id, block) and @touches(block, offset, end))
+      }
+    }
+  }
+
+  claim if succeeds { @has_unshared(old self, id, offset, end) }
+  claim if succeeds { @has_traded(old self, id) }
+
+  proof @room_without_holes(id, offset, end)
   found = @find(id)
   found.zero(edit @store, checked_range(offset, length))
+  proof file_was_edited(old @store, @store, Int(id), found)
 }
 
 // Returns the first offset, at or after this one, that's in a written block, or none if the file

@@ -78,6 +78,38 @@ pub fn reservation_is_honored(
   true
 }
 
+// Another file can take every block that's left, and any part of the zeroed range can still be
+// written, even if it was shared or a hole.
+pub fn zeroed_range_can_be_written(
+  edit volume: Volume,
+  file: FileId,
+  rival: FileId,
+  start: Int,
+  length: Int,
+  offset: Int,
+  bytes: [u8],
+  taken: Int,
+) -> Bool fails Problem {
+  claim if succeeds and start <= offset and offset + bytes.size <= start + length { result }
+
+  volume.zero(file, start, length)
+  prove volume.alone_has(file, start, start + length)
+  volume.reserve(rival, 0, taken)
+  prove volume.has(file) and volume.alone_has(file, start, start + length)
+  volume.write(file, offset, bytes) catch _ { return false }
+  true
+}
+
+// All of a zeroed range can be read, even what was past the file's end, and it's all zeros.
+pub fn zeroed_range_reads_zeros(edit volume: Volume, file: FileId, offset: Int, length: Int) -> Bool
+    fails Problem {
+  claim if succeeds { result }
+
+  volume.zero(file, offset, length)
+  bytes = volume.read(file, offset, length)
+  bytes.size == length and bytes.all(byte => byte == 0)
+}
+
 // Bytes that were cut off don't come back when the file grows.
 pub fn regrown_file_reads_zeros(edit volume: Volume, file: FileId, size: Size, added: Size) -> Bool
     fails Problem {

@@ -13,7 +13,8 @@ import ./spec/extent_list { held_blocks, is_written, written_blocks }
 import ./spec/forest { below, node_at, row_sums_up }
 import ./spec/layout {
   charged_for, data_was_written, extents_of, file_is_kept, has_room, has_same_blocks, is_mapped,
-  is_remapped, is_well_formed, keeps_size, shared_between, shared_blocks, shares, slot, unshares,
+  is_remapped, is_well_formed, keeps_addresses, keeps_size, shared_between, shared_blocks, shares,
+  slot, unshares,
 }
 import ./spec/sharing { shared_adds_up, shared_past }
 import ./store { Store }
@@ -361,14 +362,63 @@ pub fn File.punch(self, edit store: Store, range: Range) fails Problem {
 }
 
 pub fn File.zero(self, edit store: Store, range: Range) fails Problem {
+  spec whole = range.whole_blocks((old store).device.block_size)
+  spec touched = range.touched_blocks((old store).device.block_size)
+  proved require @is_valid(store)
+  claim succeeds == has_room(old store, @tree, touched)
+  claim if fails problem { problem is :no_space(_) and identical(store, old store) }
+  claim if succeeds {
+    @is_edited(old store, store) and @has_grown((old store).device, store.device, range)
+  }
+
+  claim if succeeds {
+    every offset: Int {
+      @byte_at(store.device, offset)
+        == if range.start <= offset < range.end { 0 } else { @byte_at((old store).device, offset) }
+    }
+  }
+
+  claim if succeeds {
+    every block: Int {
+      spec was = @kind_at((old store).device, block)
+      @kind_at(store.device, block)
+        == if whole.start <= block < whole.end
+            or (was is none and touched.start <= block < touched.end) {
+              some(Kind.reserved)
+            } else {
+              was
+            }
+    }
+  }
+
+  claim if succeeds {
+    unshares(old store, store, @tree, touched.start, touched.end)
+  }
+
+  claim if succeeds { keeps_addresses(old store, store, @tree, touched) }
+
   inside = range.whole_blocks(store.device.block_size)
   reached = range.touched_blocks(store.device.block_size)
 
   // Only this step can be refused, so it comes before any data is lost.
   mapping.reserve(edit store, @tree, reached, wiped: inside)
+  spec reserved = store
   mapping.unwrite(edit store, @tree, inside)
+  spec unwritten = store
+  proof was_wiped(self, old store, reserved, unwritten, inside, reached)
   @clear(edit store, range, reached)
+  spec wiped = store
+  proof was_punched(
+    self,
+    (old store).device,
+    unwritten.device,
+    store.device,
+    range,
+    inside,
+    reached,
+  )
   @grow_to_cover(edit store, range)
+  proof same_bytes(self, wiped.device, store.device)
 }
 
 // Zeroes the bytes of a range that are in a span's written blocks.

@@ -14,8 +14,8 @@ import ./spec/extent_list {
 import ./spec/forest { below, extents_per_node, node_at, row_is_kept }
 import ./spec/layout {
   charged_for, extents_of, file_is_kept, has_no_more_sharers, has_room, inner_uses,
-  is_accounted_for, is_alike, is_mapped, is_remapped, keeps_size, needed_for, set_aside,
-  set_aside_is_enough, shared_between, shared_blocks, shares, slot, unshares,
+  is_accounted_for, is_alike, is_mapped, is_remapped, keeps_size, leaves_no_waste, needed_for,
+  set_aside, set_aside_is_enough, shared_between, shared_blocks, shares, slot, unshares,
 }
 import ./spec/sharing { same_shared, shared_adds_up, shared_past }
 import ./store { Store }
@@ -398,8 +398,8 @@ pub fn reserve(edit store: Store, tree: Tree, span: Span, wiped: Span = no_block
   }
 }
 
-// Each hole in a span is now reserved, none of it is shared, and no other block has changed its
-// kind, or its bytes unless it's wiped.
+// Each hole in a span is now reserved, and none of it is shared. No other block has changed its
+// kind, or its bytes unless it's wiped, or its address unless it was shared.
 pub spec fn is_reserved(before: Store, after: Store, tree: Tree, span: Span, wiped: Span) -> Bool {
   is_remapped(before, after, tree)
     and keeps_size(before, after, tree)
@@ -407,6 +407,8 @@ pub spec fn is_reserved(before: Store, after: Store, tree: Tree, span: Span, wip
     and every block: Int {
       if span.start <= block < span.end and slot(before.device, tree, block) is none {
         slot(after.device, tree, block)?.kind == :reserved
+      } else if not (span.start <= block < span.end and shares(before, tree, block)) {
+        slot(after.device, tree, block) == slot(before.device, tree, block)
       } else if wiped.start <= block < wiped.end {
         slot(after.device, tree, block)?.kind == slot(before.device, tree, block)?.kind
       } else {
@@ -417,17 +419,55 @@ pub spec fn is_reserved(before: Store, after: Store, tree: Tree, span: Span, wip
 
 // Turns the written blocks in a span, none of which is shared, into reserved ones where they lie.
 pub fn unwrite(edit store: Store, tree: Tree, span: Span) {
+  proved require is_mapped(store, tree) and span.start <= span.end
+  proved require every block in span.start..span.end { not shares(store, tree, block) }
+  claim is_unwritten(old store, store, tree, span.start, span.end)
+
   var rest = span
   while first_overlap(store.device, tree, rest) is some(extent) {
+    invariant span.start <= rest.start <= rest.end == span.end
+    invariant is_unwritten(old store, store, tree, span.start, rest.start)
+
     part = extent.clip(rest) else panic("the extent overlaps the span")
+    spec before = store
+    prove every block in part.start..part.end { not shares(store, tree, block) }
+    prove every block in part.start..part.end {
+      home_in(extents_of(store.device, tree), block) == home(part, block)
+    }
+
     if part.kind is :written { unwrite_part(edit store, tree, extent, part) }
+    proof was_unwritten_further(old store, before, store, tree, span.start, rest.start, part)
     rest.start = part.end
   }
 }
 
+// The written blocks from one up to another are now reserved at the same addresses, and no other
+// block has changed.
+pub spec fn is_unwritten(before: Store, after: Store, tree: Tree, start: Int, end: Int) -> Bool {
+  is_remapped(before, after, tree)
+    and keeps_size(before, after, tree)
+    and identical(after.sharers, before.sharers)
+    and every block: Int {
+      spec was = home_in(extents_of(before.device, tree), block)
+      if start <= block < end and was is some((address, :written)) {
+        home_in(extents_of(after.device, tree), block) == (address, :reserved)
+      } else {
+        slot(after.device, tree, block) == slot(before.device, tree, block)
+      }
+    }
+}
+
 fn unwrite_part(edit store: Store, tree: Tree, extent: Extent, part: Extent) {
-  swap_part(edit store, tree, extent, part, Extent { ..part, kind: :reserved })
+  proved require is_mapped(store, tree) and extents_of(store.device, tree).has(extent)
+  proved require is_part_of(part, extent) and part.kind is :written
+  proved require every block in part.start..part.end { not shares(store, tree, block) }
+  claim is_unwritten(old store, store, tree, part.start, part.end)
+
+  reserved = Extent { ..part, kind: :reserved }
+  swap_part(edit store, tree, extent, part, reserved)
+  spec swapped = store
   store.device.discard(part.run())
+  proof was_unwritten(old store, swapped, store, tree, part, reserved)
 }
 
 // The front of a span is now in this extent, it took just the room that it needed, and no other
@@ -485,6 +525,10 @@ fn copy_front(
   proved require part.start == span.start and part.end <= span.end
   claim has_filled(old store, store, tree, span, result) and result.kind is :written
   claim every block in span.start..result.end {
+    shares(old store, tree, block) and slot((old store).device, tree, block)?.kind == :written
+  }
+
+  claim every block in span.start..result.end {
     wiped.start <= block < wiped.end
       or is_alike(slot(store.device, tree, block), slot((old store).device, tree, block))
   }
@@ -507,7 +551,7 @@ fn copy_front(
   store.device.copy_run(original.run(), own.address, original.clip(wiped)?.run() else no_blocks)
   proof was_moved(old store, allocated, swapped, moved, tree, original, own)
   proof was_filled(old store, moved, tree, span, own, false, true)
-  proof was_copied(old store, moved, store, tree, span, original, own)
+  proof was_copied(old store, moved, store, tree, span, original, own, wiped)
   own
 }
 

@@ -222,7 +222,7 @@ proof fn was_punched(
 
   require every block: Int {
     if whole.start <= block < whole.end {
-      slot(unmapped, file.tree, block) is none
+      file.kind_at(unmapped, block) != :written
     } else {
       file.block_bytes(unmapped, block) == file.block_bytes(before, block)
     }
@@ -259,5 +259,40 @@ pub proof fn punch_needs_no_room(file: File, store: Store, start: Int, end: Int)
     shared_past(store.sharers, extents, start / size, first, end.ceil_div(size), false)
     shared_adds_up(store.sharers, extents, first, last, end.ceil_div(size))
     shared_past(store.sharers, extents, last, end.ceil_div(size), end.ceil_div(size), false)
+  }
+}
+
+// Zeroing
+
+// The blocks that a range touches were reserved, and then its whole blocks were unwritten.
+proof fn was_wiped(
+  file: File,
+  before: Store,
+  reserved: Store,
+  after: Store,
+  whole: Span,
+  touched: Span,
+) {
+  require every block in whole.start..whole.end { touched.start <= block < touched.end }
+  require mapping.is_reserved(before, reserved, file.tree, touched, whole)
+  require mapping.is_unwritten(reserved, after, file.tree, whole.start, whole.end)
+
+  claim is_remapped(before, after, file.tree) and keeps_size(before, after, file.tree)
+  claim unshares(before, after, file.tree, touched.start, touched.end)
+  claim keeps_addresses(before, after, file.tree, touched)
+  claim every block: Int {
+    spec was = file.kind_at(before.device, block)
+    file.kind_at(after.device, block)
+      == if whole.start <= block < whole.end
+          or (was is none and touched.start <= block < touched.end) {
+            some(Kind.reserved)
+          } else {
+            was
+          }
+  }
+
+  claim every block: Int {
+    whole.start <= block < whole.end
+      or file.block_bytes(after.device, block) == file.block_bytes(before.device, block)
   }
 }

@@ -68,6 +68,16 @@ pub spec fn unshares(before: Store, after: Store, tree: Tree, start: Int, end: I
   }
 }
 
+// Each of a file's blocks is where it was on the device, unless it was in a span and was shared.
+pub spec fn keeps_addresses(before: Store, after: Store, tree: Tree, span: Span) -> Bool {
+  every block: Int {
+    if home_in(extents_of(before.device, tree), block) is some((address, _)) {
+      home_in(extents_of(after.device, tree), block)?.0 == address
+        or (span.start <= block < span.end and shares(before, tree, block))
+    }
+  }
+}
+
 // Below its root, a file uses one of the device's blocks once for written data, or not at all.
 pub spec fn may_share(device: Device, tree: Tree, address: Int) -> Bool {
   below(device, tree.root).uses(address) == 0
