@@ -548,7 +548,15 @@ fn copy_front(
   store.sharers.add(original.run(), -1)
   store.refund(-original.length())
   spec moved = store
-  store.device.copy_run(original.run(), own.address, original.clip(wiped)?.run() else no_blocks)
+  skipped = original.clip(wiped)?.run() else no_blocks
+
+  // The device is told the wiped blocks by their addresses.
+  prove every address in original.address..original.address + original.length() {
+    (skipped.start <= address < skipped.end)
+      == (wiped.start <= original.start + address - original.address < wiped.end)
+  }
+
+  store.device.copy_run(original.run(), own.address, skipped)
   proof was_moved(old store, allocated, swapped, moved, tree, original, own)
   proof was_filled(old store, moved, tree, span, own, false, true)
   proof was_copied(old store, moved, store, tree, span, original, own, wiped)
