@@ -38,3 +38,34 @@ README.md or NOTES.md allows each of the first four. I saw them all.
 - 600,000 damaged devices that had clones. Each was refused, or else could be edited, opened again and emptied. A device that was cut short was refused.
 - Times for files of up to 300,000 extents, fragmented free space, 200,000 clones of one file, and 3,000 snapshots in a row. Only `usage` was out of proportion.
 - The demo, and README.md's examples in a new program that adds the package. They print what they should, and that program's `stet prove` passes in 81 s.
+
+## 2027-01-07, at b1bb435
+A second review of the same code, in the places that the first left out. One more bug, again about the speed of `usage`. I found no wrong answer, lost data or panic.
+
+### Bugs
+**1. With 512-byte blocks, `usage` is slow on a fragmented file, even if nothing was ever cloned.**
+
+```stet
+var volume = Volume.format(Device(1 << 22, 512))
+disk = volume.create(1 << 40)
+for i in 0..1_000_000 {
+  volume.write(disk, i * 1024, "x")
+  if volume.usage(disk).total() > 2_000_000 { panic("over quota") }
+}
+```
+
+- **Right answer:** it should take seconds. The writes alone take 1.4 s, and with 4 KiB blocks, a million scattered writes and their checks take 3 s. A 512-byte block is an ordinary sector, and README.md's timings go up to a million extents. No document gives a time for `usage`.
+- **What it did:** the loop took 235 s, in an optimized build. 250,000 writes took 5 s, and 500,000 took 30 s. With 128-byte blocks, 40,000 took 24 s, against 0.1 s without the check.
+
+The first review's bug needs a clone, and this one doesn't, so try a fix on both.
+
+### For the owner to decide
+1. **Should the program shrink after scattered punches?** Write a gigabyte in 4 KiB blocks, and punch seven of every eight. The file then holds 128 MiB, and `written_blocks` agrees, but the program still had 1.1 GB. In a run that then slept for 20 s, it fell to 0.4 GB. Later writes do reuse that memory. README.md proves only which blocks are stored, but it also says that a freed block "takes no memory".
+
+### What I tried
+- 300,000 random calls against a model of NOTES.md's rules for placing blocks, with clones and full devices. Every extent's address, every refusal, and the free and available counts matched. Those files' trees had only a root.
+- 5 million random calls with blocks of 2 KiB, 4 KiB, 64 KiB and 1 MiB, on files and clones of up to 79,000 extents, mostly on devices that filled up. At 20 points in each run, I opened the device again, and compared its counts, and each block's kind and first byte. Deleting everything gave back every block.
+- Times at the large block sizes, with writes up to 2^32 blocks apart, for a million small files and clones, and for a log that's zeroed or given a snapshot at each append. Zeroing or deleting 500,000 extents takes 11 s with 1 MiB blocks, against 0.6 s at most with 4 KiB, which I didn't count as a bug.
+- The program's real memory after punches and deletes, at six block sizes.
+- A program that imports the package, built as native code, JavaScript and WebAssembly, with offsets up to 2^62. The three gave the same answers.
+- 1,000 tasks that each cloned, wrote and zeroed a file on one shared volume. Each read its own bytes back.
