@@ -1,0 +1,84 @@
+// Times scattered writes with a quota check after each, with clones and at several block sizes.
+// It exits with an error if a count is wrong, or if the checks are slow.
+import extents { Device, FileId, Volume }
+import runtime
+import ./timing { time, verify }
+
+const terabyte = 1 << 40
+
+// This leaves out the time that other programs take, so a busy machine doesn't fail a limit.
+fn cpu_micros() -> Int {
+  runtime.read(:cpu_micros) else panic("a native program knows its CPU time")
+}
+
+fn time_within<E>(limit: Duration, title: Str, calls: Int, work: fn() fails E) {
+  start = cpu_micros()
+  time(title, calls, work)
+  verify(cpu_micros() - start < limit.micros(), "the time to {title.trim()}")
+}
+
+// Writes to every other block, and checks the quota each time.
+fn scatter(edit volume: Volume, disk: FileId, from: Int, to: Int) {
+  for i in from..to {
+    volume.write(disk, 2 * i * volume.device().block_size, "x")
+    verify(volume.usage(disk).total() > i + 1, "the total after a write")
+  }
+}
+
+fn verify_usage(volume: Volume, disk: FileId, written: Int, tree: Int, shared: Int) {
+  usage = volume.usage(disk)
+  verify(usage.written == written and usage.reserved == 0, "the written and reserved blocks")
+  verify(usage.tree == tree, "the tree blocks")
+  verify(usage.shared == shared, "the shared blocks")
+}
+
+fn time_checks(volume: Volume, disk: FileId, total: Int) {
+  time_within(
+    1s,
+    "  check again",
+    40_000,
+    () => for _ in 0..40_000 { verify(volume.usage(disk).total() == total, "the total") },
+  )
+}
+
+fn unrelated_clone() {
+  var volume = Volume.format(Device(1 << 20))
+  note = volume.create()
+  volume.write(note, 0, "x")
+  _ = volume.clone(note)
+
+  disk = volume.create(terabyte)
+  time_within(
+    1s,
+    "write and check beside a clone",
+    40_000,
+    () => scatter(edit volume, disk, 0, 40_000),
+  )
+  verify_usage(volume, disk, written: 40_000, tree: 482, shared: 0)
+}
+
+fn disk_with_snapshot() {
+  var volume = Volume.format(Device(1 << 20))
+  disk = volume.create(terabyte)
+  var snapshot = disk
+  time_within(1s, "write and check with a snapshot", 40_000, () => {
+    scatter(edit volume, disk, 0, 20_000)
+    snapshot = volume.clone(disk)
+    scatter(edit volume, disk, 20_000, 40_000)
+  })
+
+  for reopens in [false, true] {
+    if reopens { volume = Volume.open(volume.into_device()) }
+    verify_usage(volume, disk, written: 40_000, tree: 482, shared: 20_000)
+    verify_usage(volume, snapshot, written: 20_000, tree: 241, shared: 20_000)
+  }
+
+  time_checks(volume, disk, 40_482)
+  volume.delete(snapshot)
+  verify_usage(volume, disk, written: 40_000, tree: 482, shared: 0)
+}
+
+fn main() {
+  unrelated_clone()
+  disk_with_snapshot()
+}
