@@ -14,7 +14,7 @@ fn cpu_micros() -> Int {
 fn time_within<E>(limit: Duration, title: Str, calls: Int, work: fn() fails E) {
   start = cpu_micros()
   time(title, calls, work)
-  verify(cpu_micros() - start < limit.micros(), "the time to {title.trim()}")
+  verify(cpu_micros() - start < limit.micros(), "the time to {title}")
 }
 
 // Writes to every other block, and checks the quota each time.
@@ -35,7 +35,7 @@ fn verify_usage(volume: Volume, disk: FileId, written: Int, tree: Int, shared: I
 fn time_checks(volume: Volume, disk: FileId, total: Int) {
   time_within(
     1s,
-    "  check again",
+    "check with {volume.device().block_size}-byte blocks",
     40_000,
     () => for _ in 0..40_000 { verify(volume.usage(disk).total() == total, "the total") },
   )
@@ -78,7 +78,52 @@ fn disk_with_snapshot() {
   verify_usage(volume, disk, written: 40_000, tree: 482, shared: 0)
 }
 
+fn sectors() {
+  count = 1_000_000
+  var volume = Volume.format(Device(1 << 22, 512))
+  disk = volume.create(terabyte)
+  time_within(
+    10s,
+    "write and check with 512-byte blocks",
+    count,
+    () => scatter(edit volume, disk, 0, count),
+  )
+  verify_usage(volume, disk, written: count, tree: 111_106, shared: 0)
+}
+
+fn smallest_blocks() {
+  var volume = Volume.format(Device(1 << 22, 128))
+  disk = volume.create(terabyte)
+  time_within(
+    1s,
+    "write and check with 128-byte blocks",
+    40_000,
+    () => scatter(edit volume, disk, 0, 40_000),
+  )
+  for reopens in [false, true] {
+    if reopens { volume = Volume.open(volume.into_device()) }
+    verify_usage(volume, disk, written: 40_000, tree: 39_989, shared: 0)
+  }
+
+  time_checks(volume, disk, 79_989)
+  volume.punch(disk, 0, 5_120_000)
+  verify_usage(volume, disk, written: 20_000, tree: 19_984, shared: 0)
+  volume.punch(disk, 0, terabyte)
+  verify(volume.usage(disk).total() == 1, "the total after punching it all")
+}
+
+// All of these extents fit in the root. They're reserved, to save memory.
+fn largest_blocks() {
+  var volume = Volume.format(Device(1 << 20, 1 << 20))
+  disk = volume.create(terabyte)
+  for i in 0..40_000 { volume.reserve(disk, (2 * i) << 20, 1) }
+  time_checks(volume, disk, 40_001)
+}
+
 fn main() {
   unrelated_clone()
   disk_with_snapshot()
+  sectors()
+  smallest_blocks()
+  largest_blocks()
 }
