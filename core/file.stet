@@ -2,6 +2,7 @@
 
 part proofs/file
 
+import cost
 import ./device { BlockSize, Device, max_size }
 import ./extent { Kind, Span, all_blocks }
 import ./mapping
@@ -107,6 +108,9 @@ pub fn File.usage(self, store: Store) -> Usage {
   claim result.written + result.reserved == held_blocks(extents)
   claim result.tree == 1 + below(store.device, @tree.root).nodes.size
   claim result.shared == shared_blocks(store, @tree)
+
+  // A quota is checked after every write, so nothing about the file or its volume may slow this.
+  claim cost.steps() <= 10
 
   device = store.device
   proof row_sums_up(device, node_at(device, @tree.root).entries, node_at(device, @tree.root).level)
