@@ -227,12 +227,12 @@ pub fn Volume.size(self, id: FileId) -> Int fails Problem {
   @find(id).size(@store.device)
 }
 
+// Counts a file's written, reserved and tree blocks. It's quick enough to call after every write.
 pub fn Volume.usage(self, id: FileId) -> Usage fails Problem {
   claim succeeds == @has(id)
   claim if fails problem { problem is :no_such_file }
   claim if succeeds {
     result.written == @blocks_written(id)
-      and result.shared == @blocks_shared(id)
       and result.tree == @tree_blocks(id)
       and result.total() == @blocks_occupied(id)
   }
@@ -247,6 +247,14 @@ pub fn Volume.usage(self, id: FileId) -> Usage fails Problem {
   proof held_is_counted(extents_of(@store.device, found.tree), number_limit)
   proof set_aside_is_enough(@store.device, found.tree)
   found.usage(@store)
+}
+
+// Counts the written blocks that another file has too, so that deleting this one wouldn't free
+// them. Unlike `usage`, it reads all of the file's extents.
+pub fn Volume.shared_blocks(self, id: FileId) -> Int fails Problem {
+  claim if @has(id) { succeeds and result == @blocks_shared(id) } else { fails :no_such_file }
+
+  @find(id).count_shared(@store)
 }
 
 // Lists a file's extents in order. Whatever lies between them is a hole.

@@ -108,9 +108,9 @@ fn backward_writes() {
   start = Clock.monotonic()
   volume = Volume.open(volume.into_device())
   Console.print("open the volume with both: {Clock.monotonic() - start}")
-  verify(volume.usage(twin).shared == count, "the shared blocks after opening")
+  verify(volume.shared_blocks(twin) == count, "the shared blocks after opening")
   time("delete the source, for each extent", count, () => volume.delete(disk))
-  verify(volume.usage(twin).shared == 0, "the shared blocks after deleting")
+  verify(volume.shared_blocks(twin) == 0, "the shared blocks after deleting")
 }
 
 // Clones a gigabyte of data, then clones that clone, and so on.
@@ -125,7 +125,10 @@ fn chain_of_clones() {
   verify(volume.device().written_blocks().size == stored + 100, "the blocks that clones take")
 
   for file in volume.files()[..100] { volume.delete(file) }
-  verify(volume.size(disk) == terabyte and volume.usage(disk).shared == 0, "the last clone's usage")
+  verify(
+    volume.size(disk) == terabyte and volume.shared_blocks(disk) == 0,
+    "the last clone's usage",
+  )
   verify(volume.read(disk, 0, bytes.size) == bytes, "the last clone's bytes")
 }
 
@@ -142,10 +145,10 @@ fn changed_clone() {
     count / 2,
     () => for i in 0..count by 2 { volume.write(disk, i * small, "x") },
   )
-  verify(volume.usage(image).shared == count / 2, "the blocks that are still shared")
+  verify(volume.shared_blocks(image) == count / 2, "the blocks that are still shared")
   time("clone the image again", 1000, () => for _ in 0..1000 { _ = volume.clone(image) })
   time("reserve, for each shared block", count / 2, () => volume.reserve(disk, 0, count * small))
-  verify(volume.usage(disk).shared == 0 and volume.usage(image).shared == count, "the copies")
+  verify(volume.shared_blocks(disk) == 0 and volume.shared_blocks(image) == count, "the copies")
 }
 
 // `read` returns a gigabyte at most, and `read_into` can fill more.

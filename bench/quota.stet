@@ -29,7 +29,7 @@ fn verify_usage(volume: Volume, disk: FileId, written: Int, tree: Int, shared: I
   usage = volume.usage(disk)
   verify(usage.written == written and usage.reserved == 0, "the written and reserved blocks")
   verify(usage.tree == tree, "the tree blocks")
-  verify(usage.shared == shared, "the shared blocks")
+  verify(volume.shared_blocks(disk) == shared, "the shared blocks")
 }
 
 fn time_checks(volume: Volume, disk: FileId, total: Int) {

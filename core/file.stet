@@ -89,9 +89,8 @@ pub spec fn File.needed_to_punch(self, store: Store, start: Int, end: Int) -> In
     - charged_for(store.device, @tree, start.ceil_div(size), max(start.ceil_div(size), end / size))
 }
 
-// What a file occupies on the device, in blocks. `shared` is how many of the written ones another
-// file has too, so deleting the file wouldn't free them.
-pub data Usage { written: Int, reserved: Int, tree: Int, shared: Int = 0 }
+// What a file occupies on the device, in blocks, including any that it shares.
+pub data Usage { written: Int, reserved: Int, tree: Int }
 
 pub fn Usage.total(self) -> Int { @written + @reserved + @tree }
 
@@ -107,7 +106,6 @@ pub fn File.usage(self, store: Store) -> Usage {
   claim result.written == written_blocks(extents)
   claim result.written + result.reserved == held_blocks(extents)
   claim result.tree == 1 + below(store.device, @tree.root).nodes.size
-  claim result.shared == shared_blocks(store, @tree)
 
   // A quota is checked after every write, so nothing about the file or its volume may slow this.
   claim cost.steps() <= 10
@@ -116,12 +114,14 @@ pub fn File.usage(self, store: Store) -> Usage {
   proof row_sums_up(device, node_at(device, @tree.root).entries, node_at(device, @tree.root).level)
   root = device.block(@tree.root)
   written = node.written(root)
-  Usage {
-    written,
-    reserved: node.held_blocks(root) - written,
-    tree: @tree.node_count(device),
-    shared: mapping.count_shared(store, @tree, all_blocks),
-  }
+  Usage { written, reserved: node.held_blocks(root) - written, tree: @tree.node_count(device) }
+}
+
+pub fn File.count_shared(self, store: Store) -> Int {
+  proved require @tree.is_sound(store.device)
+  claim result == shared_blocks(store, @tree)
+
+  mapping.count_shared(store, @tree, all_blocks)
 }
 
 // Returns the part of a range that's before the end of the file.

@@ -184,7 +184,7 @@ fn World.expect_blocks_add_up(self) {
       }
     }
 
-    expect @volume.usage(id).shared
+    expect @volume.shared_blocks(id)
       == @models[index].count_shared(@models[..index] + @models[index + 1..])
   }
 

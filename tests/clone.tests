@@ -12,13 +12,16 @@ test "a clone shares its source's blocks until one of them is written" {
   expect volume.free_blocks() == 53 and volume.device().written_blocks().size == 11
   expect volume.extents(a).size == 1 and volume.extents(b) == volume.extents(a)
   for file in [a, b] {
-    expect volume.usage(file) == Usage { written: 8, reserved: 0, tree: 1, shared: 8 }
+    expect volume.usage(file) == Usage { written: 8, reserved: 0, tree: 1 }
+    expect volume.shared_blocks(file) == 8
     expect volume.usage(file).total() == 9
   }
 
   volume.write(b, 5000, "x")
   reopen_if(reopens, edit volume)
-  expect volume.free_blocks() == 52 and volume.usage(a).shared == 7 and volume.usage(b).shared == 7
+  expect volume.free_blocks() == 52
+    and volume.shared_blocks(a) == 7
+    and volume.shared_blocks(b) == 7
 
   volume.write(a, 5000, "y")
   reopen_if(reopens, edit volume)
@@ -39,7 +42,7 @@ test "copies merge, and deleting a file frees just the blocks that it alone has"
 
   volume.delete(a)
   reopen_if(reopens, edit volume)
-  expect volume.free_blocks() == 54 and volume.usage(b).shared == 0
+  expect volume.free_blocks() == 54 and volume.shared_blocks(b) == 0
   expect contents(volume, b) == image(8192) + List.filled(12_288, u8(0xbb)) + image(12_288)
 
   volume.delete(b)
@@ -59,7 +62,9 @@ test "a punch frees a block for its last holder, and copies those that it covers
   reopen_if(reopens, edit volume)
   volume.punch(b, 0, 8192)
   reopen_if(reopens, edit volume)
-  expect volume.free_blocks() == 52 and volume.usage(c).written == 8 and volume.usage(c).shared == 6
+  expect volume.free_blocks() == 52
+    and volume.usage(c).written == 8
+    and volume.shared_blocks(c) == 6
 
   volume.punch(c, 0, 8192)
   reopen_if(reopens, edit volume)
@@ -67,7 +72,9 @@ test "a punch frees a block for its last holder, and copies those that it covers
 
   volume.punch(a, 8292, 8192)
   reopen_if(reopens, edit volume)
-  expect volume.free_blocks() == 52 and volume.usage(a).written == 5 and volume.usage(a).shared == 3
+  expect volume.free_blocks() == 52
+    and volume.usage(a).written == 5
+    and volume.shared_blocks(a) == 3
   expect contents(volume, a) == zeros(8192) + image(100) + zeros(8192) + image(16_284)
   for file in [b, c] { expect contents(volume, file) == zeros(8192) + image(24_576) }
 }
@@ -81,12 +88,14 @@ test "reserved ranges stay with the source, and reserving copies shared blocks" 
   b = volume.clone(a)
   reopen_if(reopens, edit volume)
   expect volume.free_blocks() == 7 and volume.size(b) == 24_576 and volume.usage(a).reserved == 4
-  expect volume.usage(b) == Usage { written: 2, reserved: 0, tree: 1, shared: 2 }
+  expect volume.usage(b) == Usage { written: 2, reserved: 0, tree: 1 }
+  expect volume.shared_blocks(b) == 2
 
   volume.reserve(b, 0, 12_288)
   reopen_if(reopens, edit volume)
   expect volume.free_blocks() == 4
-  expect volume.usage(b) == Usage { written: 2, reserved: 1, tree: 1, shared: 0 }
+  expect volume.usage(b) == Usage { written: 2, reserved: 1, tree: 1 }
+  expect volume.shared_blocks(b) == 0
   for file in [a, b] { expect contents(volume, file) == image(8192) + zeros(16_384) }
 }
 
@@ -160,7 +169,7 @@ test "a copy is made whatever the bytes are, but not for an empty range or for g
   volume.punch(b, 50, 0)
   for size in [100, 9000, 4096] { volume.resize(b, size) }
 
-  expect volume.usage(b).shared == 1 and contents(volume, b) == image(100) + zeros(3996)
+  expect volume.shared_blocks(b) == 1 and contents(volume, b) == image(100) + zeros(3996)
   expect volume.resize(b, 200) fails :no_space(_)
 }
 
@@ -169,10 +178,10 @@ test "more files can share a block than 16 bits could count" {
   for _ in 0..70_000 { last = volume.clone(last) }
   volume = Volume.open(volume.into_device())
   for file in volume.files()[..70_000] {
-    expect volume.usage(last).shared == 1
+    expect volume.shared_blocks(last) == 1
     volume.delete(file)
   }
 
-  expect volume.usage(last).shared == 0 and contents(volume, last) == image(4096)
+  expect volume.shared_blocks(last) == 0 and contents(volume, last) == image(4096)
   expect volume.free_blocks() == 80_000 - 3
 }

@@ -22,6 +22,7 @@ test "a deleted file's id doesn't find the file that takes its blocks" {
   second = volume.create(6)
   expect volume.read(second, 0, 6) == zeros(6)
   expect volume.read(first, 0, 6) fails :no_such_file
+  expect volume.shared_blocks(first) fails :no_such_file
   expect volume.delete(first) fails :no_such_file
 }
 

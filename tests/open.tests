@@ -160,7 +160,7 @@ fn cross_linked(kinds: [Kind], offset: Int, address: Int) -> Device {
 
 test "two files may share written data at the same offset" {
   volume = Volume.open(cross_linked([:written, :written], 0, 3))
-  expect volume.files().map(file => volume.usage(file).shared) == [1, 1]
+  expect volume.files().map(file => volume.shared_blocks(file)) == [1, 1]
   expect volume.free_blocks() == 12 and volume.available_blocks() == 12
 }
 
@@ -210,7 +210,8 @@ fn fragmented_device() -> Device {
 
 fn exercise(edit volume: Volume, file: FileId) {
   _ = volume.read(file, 0, 8000)
-  _ = (volume.next_data(file, 1000), volume.next_hole(file, 1000), volume.usage(file))
+  _ = (volume.next_data(file, 1000), volume.next_hole(file, 1000))
+  _ = (volume.usage(file), volume.shared_blocks(file))
   volume.punch(file, 1000, 3000)
   volume.write(file, 500, ones(2000))
   expect volume.read(file, 500, 2000) == ones(2000)

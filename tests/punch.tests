@@ -52,5 +52,6 @@ test "a full device takes every punch, and the tree is freed with the data" {
 
   volume.punch(file, 0, max_size)
   expect volume.usage(file) == Usage { written: 0, reserved: 0, tree: 1 }
+  expect volume.shared_blocks(file) == 0
   expect volume.free_blocks() == 401
 }

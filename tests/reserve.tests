@@ -43,6 +43,7 @@ test "a reserved terabyte is one extent, and none of its blocks is written" {
   file = volume.create()
   for half in [0, terabyte / 2] { volume.reserve(file, half, terabyte / 2) }
   expect volume.usage(file) == Usage { written: 0, reserved: terabyte / 4096, tree: 1 }
+  expect volume.shared_blocks(file) == 0
   expect volume.extents(file).size == 1 and volume.device().written_blocks().size == 2
 }
 
@@ -62,6 +63,7 @@ test "a full device takes every write to a reserved range" {
 
   for block in 1..blocks by 2 { volume.write(file, block * block_size, "x") }
   expect volume.usage(file) == Usage { written: blocks, reserved: 0, tree: 1 }
+  expect volume.shared_blocks(file) == 0
 }
 
 test "a quarter of the largest device can be reserved, opened again and freed" {

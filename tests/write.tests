@@ -10,6 +10,7 @@ test "a terabyte file with three written spots occupies four blocks" {
 
   expect volume.size(disk) == terabyte
   expect volume.usage(disk) == Usage { written: 3, reserved: 0, tree: 1 }
+  expect volume.shared_blocks(disk) == 0
   expect before - volume.free_blocks() == 4
   for offset in spots { expect volume.read(disk, offset, 4) == "spot".bytes }
 }

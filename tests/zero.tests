@@ -82,6 +82,7 @@ test "zeroing needs room for its holes, and loses no data if it's refused" {
   volume.zero(a, 0, 36_864)
   reopen_if(reopens, edit volume)
   expect volume.usage(a) == Usage { written: 0, reserved: 9, tree: 1 } and volume.free_blocks() == 0
+  expect volume.shared_blocks(a) == 0
 }
 
 test "zeroing fills a file's holes so that it's contiguous again" {
@@ -139,6 +140,7 @@ test "a huge file with three written spots is zeroed at once" {
 
   volume.zero(file, 0, size)
   expect volume.usage(file) == Usage { written: 0, reserved: size / 4096, tree: 1 }
+  expect volume.shared_blocks(file) == 0
   expect volume.device().written_blocks().size == 2
 }
 
@@ -158,7 +160,7 @@ test "zeroing gives a file its own blocks in place of shared ones, and leaves it
   ]
   expect contents(volume, a) == image(4196) + zeros(12_288) + image(16_284)
   expect volume.extents(b) == [written(0, 8, 2)] and contents(volume, b) == image(32_768)
-  expect volume.free_blocks() == 49 and volume.usage(b).shared == 4
+  expect volume.free_blocks() == 49 and volume.shared_blocks(b) == 4
 
   // The clone is now those blocks' last holder, so they stay where they are.
   volume.zero(b, 4096, 16_384)
