@@ -22,10 +22,11 @@ import ./spec/layout {
 import ./spec/volume {
   catalog_is_mapped, catalog_is_untouched, catalog_was_edited, data_can_be_shared,
   empty_file_is_bare, file_at, file_is_valid, file_was_edited, is_bare, is_good_catalog,
-  is_good_file, is_only_data, is_same_file, is_valid, keeps_others, next_number, number_limit,
-  other_file_is_untouched, skips_gap, stays_good, total_set_aside, total_uses, wastes_no_more,
+  is_good_file, is_only_data, is_recounted, is_same_file, is_valid, keeps_others, next_number,
+  number_limit, other_file_is_untouched, skips_gap, stays_good, total_set_aside, total_uses,
+  wastes_no_more,
 }
-import ./store { Store, first_block }
+import ./store { Store, Totals, first_block }
 import ./tree { Tree }
 
 pub const catalog = File { tree: Tree { root: first_block } }
@@ -51,6 +52,7 @@ pub fn format(take blank: Device) -> Store fails Problem {
   }
 
   node.format(edit store.device.edit_block(first_block), 0)
+  store.totals[first_block] = Totals {}
   proof is_empty(store.device, catalog)
   proof unfold total_set_aside(store.device, 0)
   prove every address: Int { total_uses(store.device, 0, address) == 0 }
@@ -123,8 +125,10 @@ pub fn add(edit store: Store, size: Int) -> Int fails Problem {
   prove home_in(extents_of(store.device, catalog.tree), place.start) == (address, :written)
   format_root(edit store.device, address, size)
   proof data_was_written(grown, store, catalog.tree, place.start)
+  spec formatted = store
+  store.totals[address] = Totals {}
   proof is_empty(store.device, File { tree: Tree { root: address } })
-  proof was_added(old store, store, place.start)
+  proof was_added(old store, formatted, store, place.start)
   place.start
 }
 
@@ -255,7 +259,9 @@ pub fn remove(edit store: Store, number: Int) fails Problem {
   proof catalog_is_mapped(store)
   spec emptied = store
   mapping.unmap(edit store, catalog.tree, Span { start: number, end: number + 1 })
-  proof was_removed(emptied, store, number)
+  spec unlisted = store
+  store.totals.swap_remove(file.tree.root)
+  proof was_removed(emptied, unlisted, store, number)
 }
 
 pub fn find(store: Store, number: Int) -> File fails Problem {
@@ -263,6 +269,7 @@ pub fn find(store: Store, number: Int) -> File fails Problem {
   claim if succeeds {
     file_at(store.device, number) == result
       and result.is_valid(store)
+      and result.tree.is_counted(store)
       and 0 <= number < number_limit
   }
 

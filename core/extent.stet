@@ -20,6 +20,10 @@ pub data Extent { start: Size, end: Size, address: Size, kind: Kind }
 
 pub fn Extent.length(self) -> Size { @end - @start }
 
+internal fn Extent.written(self) -> Size {
+  if @kind is :written { @length() } else { 0 }
+}
+
 // Which of the device's blocks holds one of the file's.
 internal fn Extent.address_of(self, block: Int) -> Int {
   require @start <= block < @end

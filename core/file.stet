@@ -11,14 +11,14 @@ import ./problem { Problem }
 import ./range { Range }
 import ./seek
 import ./spec/extent_list { held_blocks, is_written, written_blocks }
-import ./spec/forest { below, node_at, row_sums_up }
+import ./spec/forest { below, node_at }
 import ./spec/layout {
   charged_for, data_was_written, extents_of, file_is_kept, has_room, has_same_blocks, is_mapped,
   is_remapped, is_well_formed, keeps_addresses, keeps_size, shared_between, shared_blocks, shares,
   slot, unshares,
 }
 import ./spec/sharing { shared_adds_up, shared_past }
-import ./store { Store }
+import ./store { Store, Totals }
 import ./tree { Tree }
 
 pub data File { tree: Tree }
@@ -102,7 +102,7 @@ pub fn File.size(self, device: Device) -> Int {
 
 pub fn File.usage(self, store: Store) -> Usage {
   spec extents = extents_of(store.device, @tree)
-  proved require is_well_formed(store.device, @tree)
+  proved require is_well_formed(store.device, @tree) and @tree.is_counted(store)
   claim result.written == written_blocks(extents)
   claim result.written + result.reserved == held_blocks(extents)
   claim result.tree == 1 + below(store.device, @tree.root).nodes.size
@@ -110,11 +110,9 @@ pub fn File.usage(self, store: Store) -> Usage {
   // A quota is checked after every write, so nothing about the file or its volume may slow this.
   claim cost.steps() <= 10
 
-  device = store.device
-  proof row_sums_up(device, node_at(device, @tree.root).entries, node_at(device, @tree.root).level)
-  root = device.block(@tree.root)
-  written = node.written(root)
-  Usage { written, reserved: node.held_blocks(root) - written, tree: @tree.node_count(device) }
+  Totals { written, nodes } = store.totals[@tree.root]
+  held = node.held_blocks(store.device.block(@tree.root))
+  Usage { written, reserved: held - written, tree: 1 + nodes }
 }
 
 pub fn File.count_shared(self, store: Store) -> Int {

@@ -1,5 +1,6 @@
-// Reads a volume back from its device. Free space and sharing aren't stored, but worked out by
-// walking every tree. The walk checks all that the other modules take for granted, so they needn't.
+// Reads a volume back from its device. Free space, sharing and each tree's totals aren't stored,
+// but worked out by walking every tree. The walk checks all that the other modules take for
+// granted, so they needn't.
 
 part proofs/load
 
@@ -11,13 +12,13 @@ import ./node { Entry, capacity }
 import ./problem { Problem }
 import ./range { Range }
 import ./spec/extent_list { data_uses, held_blocks, home_in, is_merged, is_ordered, occupies }
-import ./spec/forest { Forest, below, branch, branch_of, leaf, node_at, row }
+import ./spec/forest { Forest, below, branch, branch_of, leaf, node_at, row, row_sums_up }
 import ./spec/layout { extents_of, inner_uses, is_well_formed, may_share, set_aside }
 import ./spec/volume {
   counts_one_more, file_at, is_only_data, is_valid, is_valid_up_to, may_be_shared_by, number_limit,
   skips_gap, uses_are_counted,
 }
-import ./store { Store, first_block }
+import ./store { Store, Totals, first_block }
 import ./tally { Tally }
 import ./tree { Tree }
 
@@ -91,6 +92,7 @@ type Walk {
   can_share: Bool,
   last: Extent? = none,
   held: Int = 0,
+  nodes: Int = 0,
   seen: ProofOnly<List<Extent>> = proof_only([]),
 }
 
@@ -120,6 +122,8 @@ fn load_file(edit store: Store, edit marks: Tally, file: File, can_share: Bool) 
   proof if walk.last is some(last) { last_ends_cleanly(store.device, file, last) }
   verify(store.cost(0, walk.held) <= store.available, root)
   store.recharge(0, walk.held)
+  proof row_sums_up(store.device, node_at(store.device, root).entries, level)
+  store.totals[root] = Totals { written: node.written(store.device.block(root)), nodes: walk.nodes }
 }
 
 // Whether a file has no block past its end, and only zeros past it in its last block.
@@ -202,6 +206,7 @@ fn Walk.visit(
       least = node.min_entries(store.device.block_size)
       @visit(edit store, edit marks, entry.address, level - 1, least)
       verify(entry == node.summary(store.device.block(entry.address), entry.address), address)
+      @nodes += 1
       proof branch_of(device, entry, level)
     }
 

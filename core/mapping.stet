@@ -249,6 +249,7 @@ fn cut_out(edit store: Store, tree: Tree, extent: Extent, part: Extent) {
   spec before = extents_of((old store).device, tree)
   proved require can_be_cut(store, tree) and before.has(extent) and is_part_of(part, extent)
   claim tree.is_intact(store) and is_reshaped(old store, store, tree.root)
+  claim tree.stays_counted(old store, store)
   claim is_merged(extents_of(store.device, tree))
   claim differ_by(extents_of(store.device, tree), before, part)
 
@@ -569,6 +570,7 @@ fn swap_part(edit store: Store, tree: Tree, extent: Extent, part: Extent, incomi
   proved require can_be_cut(store, tree) and before.has(extent) and is_part_of(part, extent)
   proved require incoming.start == part.start and incoming.end == part.end
   claim tree.is_intact(store) and is_reshaped(old store, store, tree.root)
+  claim tree.stays_counted(old store, store)
   claim is_merged(extents_of(store.device, tree))
   claim is_swapped(before, extents_of(store.device, tree), part, incoming)
 
@@ -633,6 +635,7 @@ fn add_merged(edit store: Store, tree: Tree, added: Extent, near: Neighbors) {
   proved require is_merged(extents) and near.surround(extents, added.start)
   proved require every block in added.start..added.end { home_in(extents, block) is none }
   claim tree.is_intact(store) and is_reshaped(old store, store, tree.root)
+  claim tree.stays_counted(old store, store)
   claim is_merged(extents_of(store.device, tree))
   claim differ_by(extents, extents_of(store.device, tree), added)
 

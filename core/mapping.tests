@@ -1,9 +1,10 @@
 import ./problem { Shortage }
-import ./store { first_block }
+import ./store { Totals, first_block }
 
 fn empty_file(block_count: Size) -> (Store, Tree) {
   var store = Store(Device(block_count, 256))
   node.format(edit store.device.edit_block(first_block), 0)
+  store.totals[first_block] = Totals {}
   (store, Tree { root: first_block })
 }
 
@@ -36,6 +37,7 @@ test "only the holes in a span need room" {
 fn twins(block_count: Size) -> (Store, Tree, Tree) {
   var (store, first) = empty_file(block_count)
   second = Tree { root: store.add_node(0) }
+  store.totals[second.root] = Totals {}
   store.recharge(0, 1)
   written = make_writable(edit store, first, span(0, 8)).extent
   for block in 0..8 {

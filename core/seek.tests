@@ -1,5 +1,5 @@
 import ./extent { Extent, Kind }
-import ./store { Store }
+import ./store { Store, Totals }
 import ./tree { Tree }
 
 const extent_count = 600
@@ -8,6 +8,7 @@ const extent_count = 600
 fn deep_tree(kind_of: fn(Int) -> Kind) -> (Device, Int) {
   var store = Store(Device(2000, 128))
   tree = Tree { root: store.add_node(0) }
+  store.totals[tree.root] = Totals {}
   for start in 0..extent_count {
     tree.insert(edit store, Extent { start, end: start + 1, address: 1, kind: kind_of(start) })
   }

@@ -14,9 +14,14 @@ import ./tally { Tally }
 pub type Store {
   pub device: Device,
   pub space: FreeSpace,
-  pub sharers: Tally,           // How many files have each block, not counting the first.
-  pub readonly available: Int,  // The free blocks that aren't set aside for any tree.
+  pub sharers: Tally,            // How many files have each block, not counting the first.
+  pub totals: Map<Int, Totals>,  // Each tree's, by the address of its root.
+  pub readonly available: Int,   // The free blocks that aren't set aside for any tree.
 }
+
+// The written blocks and the nodes below a tree's root. A root has no room for these, so like the
+// free space, they're worked out when a device is opened, and kept up to date from then on.
+pub data Totals { written: Int = 0, nodes: Int = 0 }
 
 // This is 1 for a free block and 0 for any other, so that it can be added to a block's other uses.
 pub spec fn Store.free(self, address: Int) -> Int { Int(@space.is_free(address)) }
@@ -43,7 +48,13 @@ pub fn Store.new(take device: Device) -> Store fails Problem {
     fail :no_space(Shortage { needed: 1, available: 0 })
   }
 
-  Store { available: space.size(), space, sharers: Tally(device.block_count), device }
+  Store {
+    available: space.size(),
+    space,
+    sharers: Tally(device.block_count),
+    totals: Map(),
+    device,
+  }
 }
 
 // At worst, each block is an extent, and each node has only the minimum of m entries. Below the

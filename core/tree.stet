@@ -10,8 +10,8 @@ import ./spec/change { Change, adding, place_of, removing, replacing }
 import ./spec/extent_list { is_ordered, written_blocks }
 import ./spec/forest {
   Forest, below, branch, branch_of, branch_sums_up, extents_per_node, leaf, leaf_row, node_at,
-  nodes_are_few, nodes_of_low_row, parent_of, row, row_around, row_is_kept, row_of_join,
-  row_of_none, row_of_one, row_sums_up, search_around, starts_ascend,
+  nodes_are_few, parent_of, row, row_around, row_is_kept, row_of_join, row_of_none, row_of_one,
+  row_sums_up, search_around, starts_ascend,
 }
 import ./store { Store }
 
@@ -36,10 +36,25 @@ pub spec fn Tree.has_room_for(self, store: Store, extents: Int) -> Bool {
     <= below(store.device, @root).nodes.size + store.space.size()
 }
 
+// The store's totals for it are what a walk over all of its nodes would find.
+pub spec fn Tree.is_counted(self, store: Store) -> Bool {
+  store.totals.get(@root) is some(totals)
+    and totals.written == written_blocks(below(store.device, @root).extents)
+    and totals.nodes == below(store.device, @root).nodes.size
+}
+
+// Its totals have kept up with it, and no other tree's have changed.
+pub spec fn Tree.stays_counted(self, before: Store, after: Store) -> Bool {
+  (not @is_counted(before) or @is_counted(after)) and every root: Int {
+    root == @root or after.totals.get(root) == before.totals.get(root)
+  }
+}
+
 // It's intact again, with just this change to its extents, and has touched no block of another's.
 pub spec fn Tree.has_changed(self, before: Store, after: Store, change: Change) -> Bool {
   @is_intact(after)
     and is_reshaped(before, after, @root)
+    and @stays_counted(before, after)
     and change.turns(below(before.device, @root).extents, below(after.device, @root).extents)
 }
 
@@ -201,37 +216,6 @@ fn collect(device: Device, address: Int, edit extents: List<Extent>) {
   }
 }
 
-// Counts the nodes, including the root, without reading any leaf below it.
-pub fn Tree.node_count(self, device: Device) -> Int {
-  proved require below(device, @root).is_sound
-  claim result == 1 + below(device, @root).nodes.size
-
-  count_nodes(device, @root)
-}
-
-// allow(may-not-terminate): each call is one level nearer the leaves.
-fn count_nodes(device: Device, address: Int) -> Int {
-  proved require below(device, address).is_sound
-  claim result == 1 + below(device, address).nodes.size
-
-  spec entries = node_at(device, address).entries
-  spec level = node_at(device, address).level
-  proof if level <= 1 { nodes_of_low_row(device, entries, level) }
-  current = device.block(address)
-  if node.level(current) == 0 { return 1 }
-  if node.level(current) == 1 { return 1 + node.count(current) }
-  var total = 1
-  for index in 0..node.count(current) {
-    invariant total == 1 + row(device, entries[..index], level).nodes.size
-
-    proof row_around(device, entries, level, index)
-    proof branch_sums_up(device, entries[index], level)
-    total += count_nodes(device, node.entry(current, index).address)
-  }
-
-  total
-}
-
 // Adds an extent, which mustn't overlap any other. A full node is split on the way down, so its
 // parent always has room for the new half.
 pub fn Tree.insert(self, edit store: Store, extent: Extent) {
@@ -241,12 +225,14 @@ pub fn Tree.insert(self, edit store: Store, extent: Extent) {
   claim @has_changed(old store, store, adding(extent))
 
   proof room_for_splits(store, self)
+  free = store.space.size()
   if node.is_full(store.device.block(@root)) {
     add_level(edit store, @root)
     split_child(edit store, @root, 0)
   }
 
   insert_below(edit store, @root, extent)
+  @add_to_totals(edit store, written: extent.written(), nodes: free - store.space.size())
   proof adding(extent).keeps_order(extents)
 }
 
@@ -296,6 +282,7 @@ pub fn Tree.replace(self, edit store: Store, outgoing: Extent, incoming: Extent)
 
   proof replacing(outgoing, incoming).keeps_order(extents)
   replace_below(edit store, @root, outgoing, incoming)
+  @add_to_totals(edit store, written: incoming.written() - outgoing.written(), nodes: 0)
 }
 
 // allow(may-not-terminate): each call is one level nearer the leaves.
@@ -319,7 +306,7 @@ fn replace_below(edit store: Store, address: Int, outgoing: Extent, incoming: Ex
   replace_below(edit store, entry.address, outgoing, incoming)
   spec replaced = store
   if entry.start == outgoing.start { entry.start = incoming.start }
-  entry.weight += Entry.of_extent(incoming).written() - Entry.of_extent(outgoing).written()
+  entry.weight += incoming.written() - outgoing.written()
   node.set_entry(edit store.device.edit_block(address), index, entry)
   proof ascend(old store, replaced, store, address, index, entry, change)
 }
@@ -331,10 +318,26 @@ pub fn Tree.remove(self, edit store: Store, extent: Extent) {
   claim @has_changed(old store, store, removing(extent))
 
   proof removing(extent).keeps_order(extents)
+  free = store.space.size()
   remove_below(edit store, @root, extent)
 
   top = store.device.block(@root)
   if node.level(top) > 0 and node.count(top) == 1 { remove_level(edit store, @root) }
+  @add_to_totals(edit store, written: -extent.written(), nodes: free - store.space.size())
+}
+
+fn Tree.add_to_totals(self, edit store: Store, written: Int, nodes: Int) {
+  claim (old store).totals.get(@root) is some(was)
+    and store.totals.get(@root) is some(now)
+    and now.written == was.written + written
+    and now.nodes == was.nodes + nodes
+  claim every root: Int {
+    root == @root or store.totals.get(root) == (old store).totals.get(root)
+  }
+
+  edit totals = store.totals[@root]
+  totals.written += written
+  totals.nodes += nodes
 }
 
 // allow(may-not-terminate): each call is one level nearer the leaves.
@@ -365,7 +368,7 @@ fn remove_below(edit store: Store, address: Int, removed: Extent) {
   }
 
   child.start = node.entry(shrunk, 0).start
-  child.weight -= Entry.of_extent(removed).written()
+  child.weight -= removed.written()
   node.set_entry(edit store.device.edit_block(address), index, child)
   proof ascend(old store, emptied, store, address, index, child, removing(removed))
 }

@@ -1,4 +1,5 @@
 import random
+import ./store { Totals }
 
 // A store keeps the first of these for itself.
 const block_count = 2000
@@ -7,6 +8,7 @@ const block_count = 2000
 fn empty_tree(block_size: Int) -> (Store, Tree) {
   var store = Store(Device(block_count, block_size))
   root = store.add_node(0)
+  store.totals[root] = Totals {}
   (store, Tree { root })
 }
 
@@ -44,7 +46,10 @@ fn checked_extents(device: Device, address: Int, is_root: Bool) -> List<Extent> 
 fn expect_holds(store: Store, tree: Tree, model: [Extent], probe: Int) {
   expect checked_extents(store.device, tree.root, true) == model
   expect tree.extents(store.device) == model
-  expect tree.node_count(store.device) == block_count - 1 - store.space.size()
+  expect store.totals[tree.root] == Totals {
+    written: model.sum(item => if item.kind == :written { item.length() } else { 0 }),
+    nodes: block_count - 2 - store.space.size(),
+  }
 
   near = tree.neighbors(store.device, probe)
   expect near.before == model.filter(item => item.start <= probe).last()

@@ -28,7 +28,10 @@ fn expect_reopens(volume: Volume) {
   expect reopened.files() == volume.files()
   expect reopened.free_blocks() == volume.free_blocks()
   expect reopened.available_blocks() == volume.available_blocks()
-  for file in volume.files() { expect reopened.extents(file) == volume.extents(file) }
+  for file in volume.files() {
+    expect reopened.extents(file) == volume.extents(file)
+    expect reopened.usage(file) == volume.usage(file)
+  }
 }
 
 // Extents that are added in order leave each node half full, which makes the deepest tree.

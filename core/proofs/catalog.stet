@@ -17,7 +17,8 @@ proof fn is_empty(device: Device, file: File) {
     and file.ends_cleanly(device)
 }
 
-proof fn was_added(before: Store, after: Store, number: Int) {
+proof fn was_added(before: Store, after: Store, last: Store, number: Int) {
+  require is_recounted(before, after, last, number)
   require is_valid(before),
     number == next_number(before.device),
     is_remapped(before, after, catalog.tree)
@@ -31,17 +32,18 @@ proof fn was_added(before: Store, after: Store, number: Int) {
 
   require is_bare(after.device, number), is_good_file(after.device, number)
   require unshares(before, after, catalog.tree, number, number + 1)
-  claim is_valid(after) and keeps_others(before.device, after.device, number)
+  claim is_valid(last) and keeps_others(before.device, after.device, number)
   claim wastes_no_more(before.device, after.device)
   claim next_number(after.device) == number + 1
 
   prove next_number(after.device) == number + 1
   prove file_at(before.device, number) is none
 
-  catalog_was_edited(before, after, number)
+  catalog_was_edited(before, after, last, number)
 }
 
-proof fn was_removed(before: Store, after: Store, number: Int) {
+proof fn was_removed(before: Store, after: Store, last: Store, number: Int) {
+  require is_recounted(before, after, last, number)
   require is_valid(before), 0 <= number < number_limit, is_bare(before.device, number)
   require is_remapped(before, after, catalog.tree), keeps_size(before, after, catalog.tree)
   require unshares(before, after, catalog.tree, number, number + 1)
@@ -50,13 +52,13 @@ proof fn was_removed(before: Store, after: Store, number: Int) {
       == if other == number { none } else { slot(before.device, catalog.tree, other) }
   }
 
-  claim is_valid(after) and keeps_others(before.device, after.device, number)
+  claim is_valid(last) and keeps_others(before.device, after.device, number)
   claim wastes_no_more(before.device, after.device)
   claim file_at(after.device, number) is none
 
   prove slot(after.device, catalog.tree, number) is none
 
-  catalog_was_edited(before, after, number)
+  catalog_was_edited(before, after, last, number)
 }
 
 // Cloning

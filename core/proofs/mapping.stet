@@ -366,7 +366,7 @@ proof fn was_moved(
 
   require tree.is_intact(swapped), is_reshaped(allocated, swapped, tree.root)
   require identical(after.device, swapped.device), identical(after.space, swapped.space)
-  require is_merged(now), is_swapped(was, now, original, own)
+  require is_merged(now), is_swapped(was, now, original, own), tree.stays_counted(before, after)
   require after.available == before.available - length >= 0
   require every address: Int {
     after.sharers.at(address) == before.sharers.at(address) - Int(occupies(original, address))
@@ -407,6 +407,7 @@ proof fn was_copied(
   }
 
   require identical(after.space, moved.space), identical(after.sharers, moved.sharers)
+  require identical(after.totals, moved.totals)
   require after.available == moved.available, after.device.is_like(moved.device)
   require every address: Int {
     if occupies(own, address) and not wiped.start <= own.start + address - own.address < wiped.end {
@@ -464,6 +465,7 @@ proof fn was_unwritten(
   require reserved == Extent { ..part, kind: :reserved }
   require tree.is_intact(swapped), is_reshaped(before, swapped, tree.root)
   require is_merged(now), is_swapped(was, now, part, reserved)
+  require tree.stays_counted(before, swapped), identical(after.totals, swapped.totals)
   require identical(swapped.sharers, before.sharers), identical(after.sharers, before.sharers)
   require identical(after.space, swapped.space), after.available == swapped.available
   require after.device.is_like(swapped.device)

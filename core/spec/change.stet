@@ -50,6 +50,8 @@ pub spec fn Change.turns(self, before: [Extent], after: [Extent]) -> Bool {
   (every extent: Extent {
     after.has(extent) == (@added.has(extent) or (before.has(extent) and not @gone.has(extent)))
   })
+    and written_blocks(after) + written_blocks(@gone)
+      == written_blocks(before) + written_blocks(@added)
     and held_blocks(after) + held_blocks(@gone) == held_blocks(before) + held_blocks(@added)
     and every address: Int {
       data_uses(after, address) + data_uses(@gone, address)

@@ -213,17 +213,6 @@ pub proof fn leaf_row(device: Device, entries: [Entry]) {
   if entries.last() is some(last) { leaf_row(device, entries[..entries.size - 1]) }
 }
 
-pub proof fn nodes_of_low_row(device: Device, entries: [Entry], level: Int) {
-  require row(device, entries, level).is_sound, level == 0 or level == 1
-  decreases entries.size
-  claim row(device, entries, level).nodes.size == if level == 0 { 0 } else { entries.size }
-
-  if entries.last() is some(last) {
-    nodes_of_low_row(device, entries[..entries.size - 1], level)
-    if level == 1 { leaf_row(device, node_at(device, last.address).entries) }
-  }
-}
-
 // A row depends on no blocks but those of its nodes.
 pub proof fn row_is_kept(before: Device, after: Device, entries: [Entry], level: Int) {
   require after.is_like(before)

@@ -147,6 +147,7 @@ pub spec fn is_accounted_for(before: Store, after: Store, tree: Tree) -> Bool {
   is_mapped(after, tree)
     and after.device.is_like(before.device)
     and leaves_no_waste(before, after, tree)
+    and tree.stays_counted(before, after)
     and after.space.size() - after.available - set_aside(after.device, tree)
       == before.space.size() - before.available - set_aside(before.device, tree)
     and (every address: Int {
@@ -219,6 +220,7 @@ pub proof fn file_is_kept(before: Device, after: Device, tree: Tree) {
 pub spec fn is_overwritten(before: Store, after: Store, address: Int) -> Bool {
   after.device.differs_only_at(before.device, [address])
     and identical(after.space, before.space)
+    and identical(after.totals, before.totals)
     and identical(after.sharers, before.sharers)
     and after.available == before.available
 }

@@ -22,6 +22,7 @@ pub spec fn is_valid_up_to(store: Store, count: Int) -> Bool {
   device = store.device
   is_good_catalog(device)
     and (every number in 0..count { is_good_file(device, number) })
+    and (every number in 0..count { is_counted(store, number) })
     // Each block is free, or else is used once, and once more for each of its sharers.
     and (every address: Int {
       Int(address == first_block)
@@ -65,6 +66,20 @@ pub spec fn is_good_file(device: Device, number: Int) -> Bool {
   catalog.kind_at(device, number) == :written
     and is_well_formed(device, file.tree)
     and file.ends_cleanly(device)
+}
+
+pub spec fn is_counted(store: Store, number: Int) -> Bool {
+  file = file_at(store.device, number) else return true
+  file.tree.is_counted(store)
+}
+
+// No file's totals have changed, except perhaps one's.
+spec fn keeps_other_totals(before: Store, after: Store, number: Int) -> Bool {
+  every other: Int {
+    if other != number and file_at(before.device, other) is some(file) {
+      after.totals.get(file.tree.root) == before.totals.get(file.tree.root)
+    }
+  }
 }
 
 pub spec fn next_number(device: Device) -> Int { catalog.length(device) / device.block_size }
@@ -207,7 +222,7 @@ pub proof fn catalog_is_mapped(store: Store) {
 
 pub proof fn file_is_valid(store: Store, number: Int, file: File) {
   require is_valid(store), file_at(store.device, number) == file
-  claim 0 <= number < number_limit and file.is_valid(store)
+  claim 0 <= number < number_limit and file.is_valid(store) and file.tree.is_counted(store)
 
   prove 0 <= number < number_limit and is_good_file(store.device, number)
 
@@ -226,6 +241,14 @@ pub proof fn file_is_valid(store: Store, number: Int, file: File) {
 
   prove every address: Int {
     not store.is_shared(address) or may_share(store.device, file.tree, address)
+  }
+}
+
+// No other file has the same root.
+proof fn roots_are_apart(store: Store, number: Int, file: File) {
+  require is_mapped(store, catalog.tree), file_at(store.device, number) == file
+  claim every other: Int { other == number or file_at(store.device, other) != file } by {
+    homes_are_used(extents_of(store.device, catalog.tree), number, other)
   }
 }
 
@@ -357,6 +380,7 @@ proof fn stays_valid(before: Store, after: Store, number: Int) {
     0 <= number < number_limit,
     keeps_others(before.device, after.device, number)
   require is_good_catalog(after.device), is_good_file(after.device, number), after.available >= 0
+  require is_counted(after, number), keeps_other_totals(before, after, number)
   require every address: Int {
     inner_uses(after.device, catalog.tree, address)
         + uses_by(after.device, number, address)
@@ -388,6 +412,11 @@ proof fn stays_valid(before: Store, after: Store, number: Int) {
 
   prove every other in 0..number_limit { is_good_file(after.device, other) } by {
     if other != number { stays_good(before.device, after.device, other) }
+  }
+
+  prove every other in 0..number_limit { is_counted(after, other) } by {
+    prove other == number
+      or (is_same_file(before.device, after.device, other) and is_counted(before, other))
   }
 
   prove every address: Int {
@@ -508,8 +537,10 @@ pub proof fn file_was_edited(before: Store, after: Store, number: Int, file: Fil
     if other != number { other_file_is_untouched(before, after, number, file, other) }
   }
 
-  stays_valid(before, after, number)
   file_is_valid(before, number, file)
+  catalog_is_mapped(before)
+  roots_are_apart(before, number, file)
+  stays_valid(before, after, number)
   prove every address: Int {
     not is_wasted(after.device, address) or is_wasted(before.device, address)
   } by {
@@ -560,8 +591,23 @@ proof fn catalog_shares_nothing(before: Store, after: Store, number: Int) {
   }
 }
 
-// A bare file has been added to the catalog, or taken out of it.
-pub proof fn catalog_was_edited(before: Store, after: Store, number: Int) {
+// Nothing has changed but the totals for the root that a file had at first, or has now.
+pub spec fn is_recounted(first: Store, before: Store, after: Store, number: Int) -> Bool {
+  found = file_at(first.device, number) else file_at(after.device, number)
+  file = found else return false
+  identical(after.device, before.device)
+    and identical(after.space, before.space)
+    and identical(after.sharers, before.sharers)
+    and after.available == before.available
+    and is_counted(after, number)
+    and every root: Int {
+      root == file.tree.root or after.totals.get(root) == before.totals.get(root)
+    }
+}
+
+// A bare file has been added to the catalog, or taken out of it, and then so have its totals.
+pub proof fn catalog_was_edited(before: Store, after: Store, last: Store, number: Int) {
+  require is_recounted(before, after, last, number)
   require is_valid(before), 0 <= number < number_limit, is_remapped(before, after, catalog.tree)
   require every other: Int {
     other == number
@@ -571,7 +617,7 @@ pub proof fn catalog_was_edited(before: Store, after: Store, number: Int) {
   require is_bare(before.device, number), is_bare(after.device, number)
   require unshares(before, after, catalog.tree, number, number + 1)
   require is_good_catalog(after.device), is_good_file(after.device, number)
-  claim is_valid(after) and keeps_others(before.device, after.device, number)
+  claim is_valid(last) and keeps_others(before.device, after.device, number)
   claim wastes_no_more(before.device, after.device)
 
   prove every other: Int {
@@ -590,7 +636,16 @@ pub proof fn catalog_was_edited(before: Store, after: Store, number: Int) {
   }
 
   catalog_shares_nothing(before, after, number)
-  stays_valid(before, after, number)
+  catalog_is_mapped(before)
+  prove keeps_other_totals(before, last, number) by {
+    if file_at(before.device, number) is some(file) { roots_are_apart(before, number, file) }
+    if file_at(after.device, number) is some(file) { roots_are_apart(after, number, file) }
+    prove every other: Int { file_at(before.device, other) != catalog } by {
+      homes_are_used(extents_of(before.device, catalog.tree), other, other)
+    }
+  }
+
+  stays_valid(before, last, number)
   others_need_the_same(before.device, after.device, number)
   bare_file_needs_its_root(before.device, number)
 }
