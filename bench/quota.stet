@@ -120,10 +120,28 @@ fn largest_blocks() {
   time_checks(volume, disk, 40_001)
 }
 
+// The image stays one extent, while its clone leaves it sharing only every other block.
+fn changed_clone() {
+  var volume = Volume.format(Device(1 << 20, 512))
+  image = volume.create()
+  volume.write(image, 0, List.filled(80_000 * 512, u8(1)))
+  disk = volume.clone(image)
+  scatter(edit volume, disk, 0, 40_000)
+  time_within(
+    1s,
+    "count the shared blocks of one extent",
+    1000,
+    () => for _ in 0..1000 {
+      verify(volume.shared_blocks(image) == 40_000, "the shared blocks")
+    },
+  )
+}
+
 fn main() {
   unrelated_clone()
   disk_with_snapshot()
   sectors()
   smallest_blocks()
   largest_blocks()
+  changed_clone()
 }
