@@ -1,7 +1,7 @@
 import extents { Device, Volume }
 import random
 import runtime
-import ./helpers { reopen_if }
+import ./helpers { ones, reopen_if }
 
 type BlockBits = Int where 7 <= it <= 20
 type Cloned = nothing | the_file | another_file
@@ -40,4 +40,23 @@ test "a file's usage takes no more steps than overwriting a byte of it" (
   checked = steps_so_far()
   volume.write(disk, 0, "y")
   expect checked - start <= steps_so_far() - checked
+}
+
+test "counting shared blocks takes a few steps for each extent, whatever other files do" (
+  seed: u32,
+) {
+  var volume = Volume.format(Device(1 << 14, 128)), rng = random.new(seed)
+  image = volume.create()
+  volume.write(image, 0, ones(4000 * 128))
+  disk = volume.clone(image)
+  for _ in 0..rng.below(1000) {
+    file = if rng.chance(0.005) { image } else { disk }
+    volume.punch(file, rng.below(4000) * 128, 128)
+  }
+
+  for file in [image, disk] {
+    start = steps_so_far()
+    _ = volume.shared_blocks(file)
+    expect steps_so_far() - start <= 10_000 * volume.extents(file).size
+  }
 }
