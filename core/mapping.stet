@@ -17,7 +17,7 @@ import ./spec/layout {
   is_accounted_for, is_alike, is_mapped, is_remapped, keeps_size, leaves_no_waste, needed_for,
   set_aside, set_aside_is_enough, shared_between, shared_blocks, shares, slot, unshares,
 }
-import ./spec/sharing { same_shared, shared_adds_up, shared_past }
+import ./spec/sharing { same_shared, shared_adds_up, shared_in_part, shared_past }
 import ./store { Store }
 import ./tree { Neighbors, Tree, is_reshaped }
 
@@ -96,11 +96,10 @@ pub fn count_shared(store: Store, tree: Tree, span: Span) -> Int {
     invariant shared_between(store, tree, span.start, span.end)
       == total + shared_between(store, tree, rest.start, span.end)
 
-    front = front_of(store, part)
     proof shared_past(store.sharers, extents, rest.start, part.start, span.end, false)
-    proof shared_past(store.sharers, extents, part.start, front.part.end, span.end, front.is_shared)
-    if front.is_shared { total += front.part.length() }
-    rest.start = front.part.end
+    proof shared_in_part(store.sharers, extents, part, part.start, span.end)
+    total += store.sharers.count_nonzero(part.run())
+    rest.start = part.end
   }
 
   total

@@ -7,6 +7,8 @@ fn expect_agrees(tally: Tally, counts: [Int]) {
   expect tally.is_all_zeros() == counts.all(count => count == 0)
   for start in 0..=block_count {
     for end in [start, min(start + 3, block_count), block_count] {
+      expect tally.count_nonzero(Span { start, end })
+        == counts[start..end].count(count => count > 0)
       for level in 0..3 {
         for is_above in [false, true] {
           skipped = counts[start..end].find_where(count => (count > level) != is_above)

@@ -1,6 +1,6 @@
 // Which of a file's blocks are shared, and how many. Nothing here is built into a program.
 
-import ../extent { Extent }
+import ../extent { Extent, home }
 import ../tally { Tally }
 import ./extent_list { holes, home_in }
 
@@ -49,6 +49,20 @@ pub proof fn shared_past(
   if start < middle {
     shared_past(sharers, extents, start + 1, middle, end, is_shared)
   }
+}
+
+// Passing over the rest of a part of an extent, whose blocks are in a row on the device.
+pub proof fn shared_in_part(sharers: Tally, extents: [Extent], part: Extent, start: Int, end: Int) {
+  require part.start <= start <= part.end <= end
+  require every block in part.start..part.end { home_in(extents, block) == home(part, block) }
+  decreases part.end - start
+
+  spec shift = part.address - part.start
+  claim shared_in(sharers, extents, start, end)
+    == sharers.nonzero_in(start + shift, part.end + shift)
+      + shared_in(sharers, extents, part.end, end)
+
+  if start < part.end { shared_in_part(sharers, extents, part, start + 1, end) }
 }
 
 pub proof fn same_shared(
