@@ -19,6 +19,7 @@ There are none.
 13. A reserved block is never shared, so a write to it is never refused for space.
 14. After zeroing, the range reads as zeros, and every other byte of the file is as it was.
 15. A write to a range that I've just zeroed is never refused for space.
+16. A quota check is always exact, and fragmentation, small blocks and clones never make it slow.
 
 ## Other rules
 - A reserved range isn't data: `next_data` jumps over it, and `next_hole` stops at it. Reserving keeps the data that's there, so to make a written range read as zeros, zero it.

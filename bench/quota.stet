@@ -89,6 +89,14 @@ fn sectors() {
     () => scatter(edit volume, disk, 0, count),
   )
   verify_usage(volume, disk, written: count, tree: 111_106, shared: 0)
+
+  _ = volume.clone(disk)
+  time_checks(volume, disk, count + 111_106)
+  time(
+    "count the shared blocks, for each extent",
+    count,
+    () => verify(volume.shared_blocks(disk) == count, "the shared blocks"),
+  )
 }
 
 fn smallest_blocks() {
