@@ -12,11 +12,13 @@ fn show(volume: Volume, disk: FileId, title: Str) {
   }
 }
 
-fn back_up(volume: Volume, disk: FileId) {
+// Passes each part of the disk that has data to `save`, in order, with its offset.
+pub fn back_up(volume: Volume, disk: FileId, save: fn(Int, [u8])) {
   var offset = 0
   while volume.next_data(disk, offset) is some(start) {
     offset = volume.next_hole(disk, start) else panic("data is always inside the file")
     bytes = volume.read(disk, start, offset - start)
+    save(start, bytes)
     Console.print("Backed up {bytes.size} bytes from offset {start}")
   }
 }
@@ -38,5 +40,6 @@ fn main() {
   volume.punch(disk, journal + 50 * 4096, terabyte / 2)
   show(volume, disk, "Half the journal and the document punched out")
 
-  back_up(Volume.open(volume.into_device()), disk)
+  // A real backup would store the bytes somewhere.
+  back_up(Volume.open(volume.into_device()), disk, (_, _) => {})
 }
