@@ -14,6 +14,9 @@ fn show(volume: Volume, disk: FileId, title: Str) {
 
 // Passes each part of the disk that has data to `save`, in order, with its offset.
 pub fn back_up(volume: Volume, disk: FileId, save: fn(Int, [u8])) {
+  // Any disk can be backed up, whatever is on it.
+  claim succeeds == volume.has(disk)
+
   var offset = 0
   while volume.next_data(disk, offset) is some(start) {
     offset = volume.next_hole(disk, start) else panic("data is always inside the file")
