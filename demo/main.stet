@@ -3,6 +3,9 @@ import extents { Device, FileId, Volume }
 
 const terabyte = 1 << 40
 
+// A run of data can be far larger than memory, so a backup reads it a piece at a time.
+const piece_size = 1 << 20
+
 fn show(volume: Volume, disk: FileId, title: Str) {
   Console.print("{title}: {volume.usage(disk).total()} blocks in use")
   for extent in volume.extents(disk) {
@@ -19,10 +22,13 @@ pub fn back_up(volume: Volume, disk: FileId, save: fn(Int, [u8])) {
 
   var offset = 0
   while volume.next_data(disk, offset) is some(start) {
-    offset = volume.next_hole(disk, start) else panic("data is always inside the file")
-    bytes = volume.read(disk, start, offset - start)
-    save(start, bytes)
-    Console.print("Backed up {bytes.size} bytes from offset {start}")
+    end = volume.next_hole(disk, start) else panic("data is always inside the file")
+    for at in start..end by piece_size {
+      save(at, volume.read(disk, at, min(piece_size, end - at)))
+    }
+
+    Console.print("Backed up {end - start} bytes from offset {start}")
+    offset = end
   }
 }
 
