@@ -1,5 +1,5 @@
-// Runs calls on a disk of over a gigabyte, and lets each allocate only a small part of that.
-// It exits with an error if one takes more, or gives a wrong answer.
+// Backs up a disk of over a gigabyte, and starts up on it, with little memory to spare.
+// It exits with an error if either takes more, or gives a wrong answer.
 import extents { Device, FileId, Volume }
 import tasks
 import ../demo/main { back_up }
@@ -7,7 +7,6 @@ import ./timing { time, verify }
 
 const megabyte = 1 << 20
 const disk_size = 1025 * megabyte
-const limits = tasks.Limits { memory: 32 * megabyte }
 
 // Each block begins with its own offset.
 fn written_disk() -> (Volume, FileId) {
@@ -35,11 +34,28 @@ fn verify_backup(volume: Volume, disk: FileId) {
   verify(is_right and saved == disk_size, "the backup")
 }
 
-fn main() {
+fn backup() {
   (volume, disk) = written_disk()
+  limits = tasks.Limits { memory: 32 * megabyte }
   time(
     "back up 1,025 MiB in a row",
     1,
     () => tasks.isolated(limits: limits, () => verify_backup(volume, disk)),
   )
+}
+
+// This limit counts the device too.
+fn start_up() {
+  tasks.isolated(limits: tasks.Limits { memory: disk_size + 128 * megabyte }, () => {
+    (written, disk) = written_disk()
+    device = written.into_device()
+    volume = Volume.open(device) catch :blank { Volume.format(device) }
+    verify(volume.files() == [disk], "the files after starting up")
+    verify_backup(volume, disk)
+  })
+}
+
+fn main() {
+  backup()
+  start_up()
 }
