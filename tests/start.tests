@@ -1,0 +1,47 @@
+import extents { Device, Volume }
+import tasks
+import ./helpers { ones }
+
+const megabyte = 1 << 20
+
+type Contents = zeros | rubbish | file | file_and_clone
+type BlockBits = Int where 10 <= it <= 18
+
+// It holds 16 MiB, in memory.
+fn device_with(contents: Contents, block_size: Int) -> Device {
+  var device = Device(1 << 20, block_size)
+  if contents is :zeros | :rubbish {
+    for address in 0..16 * megabyte / block_size {
+      device.edit_block(address).fill(if contents is :zeros { 0 } else { 0xee })
+    }
+
+    return device
+  }
+
+  var volume = Volume.format(device)
+  disk = volume.create()
+  for offset in 0..16 * megabyte by megabyte { volume.write(disk, offset, ones(megabyte)) }
+  if contents is :file_and_clone { _ = volume.clone(disk) }
+  volume.into_device()
+}
+
+test "start-up needs no room for a second device, whatever is on it" (
+  contents: Contents,
+  bits: BlockBits,
+) {
+  files = tasks.isolated(limits: tasks.Limits { memory: 24 * megabyte }, () => {
+    device = device_with(contents, 1 << bits)
+    volume = (Volume.open(device) catch :blank { Volume.format(device) }) catch :damaged(_) {
+      return none
+    }
+
+    some(volume.files().size)
+  })
+
+  expect files == match contents {
+    :zeros => some(0)
+    :rubbish => none
+    :file => 1
+    :file_and_clone => 2
+  }
+}
