@@ -20,6 +20,7 @@ There are none.
 14. After zeroing, the range reads as zeros, and every other byte of the file is as it was.
 15. A write to a range that I've just zeroed is never refused for space.
 16. A quota check is always exact, and fragmentation, small blocks and clones never make it slow.
+17. Start-up never formats a device that has anything on it.
 
 ## Other rules
 - A reserved range isn't data: `next_data` jumps over it, and `next_hole` stops at it. Reserving keeps the data that's there, so to make a written range read as zeros, zero it.
@@ -27,6 +28,7 @@ There are none.
 - There's no journal, and there are no checksums. So a damaged extent that points at a free block still opens, and shows whatever that block holds.
 - A punch that stops at the file's end, short of its last block's end, keeps that block, and `next_data` still stops at it.
 - `open` gives `:blank` just when every byte on the device is zero. Any other device that it refuses is `:damaged`, even one that never held a volume, or has the wrong block size.
+- A device with no blocks is blank, so `open_or_format` refuses it for space, as `format` does.
 - `format` forgets the blocks of a blank device that were filled with zeros. On any other device, old bytes keep their memory until the volume writes over them and frees them. `open` forgets nothing, so the same goes for the free and reserved blocks of a device that's opened.
 - Zeros that are written are data like any other: they take blocks, and `next_data` stops at them.
 - A block that a punch or a zeroing only partly covers is kept, and stays written if it was, even if it's then all zeros.

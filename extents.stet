@@ -11,7 +11,7 @@ import ./core/catalog
 import ./core/device
 import ./core/extent
 import ./core/file { File, punch_needs_no_room }
-import ./core/load { load }
+import ./core/load { load, load_or_format }
 import ./core/problem
 import ./core/range { Range }
 import ./core/spec/extent_list {
@@ -89,6 +89,25 @@ pub fn Volume.open(take formatted: Device) -> Volume fails Problem {
   claim if formatted.is_blank() { fails :blank } else { succeeds or fails :damaged(_) }
 
   Volume { store: load(formatted) }
+}
+
+// Formats a device if every byte on it is zero, and otherwise opens it. Calling `open` and then
+// `format` would copy the device, since each takes it, but this doesn't.
+pub fn Volume.open_or_format(take found: Device) -> Volume fails Problem {
+  // A device with anything on it is never formatted.
+  claim if not found.is_blank() {
+    if succeeds { identical(result.device(), found) } else { fails :damaged(_) }
+  }
+
+  claim if found.is_blank() { succeeds == (found.block_count > 0) }
+  claim if succeeds and found.is_blank() {
+    result.device().is_like(found)
+      and result.available_blocks() == result.free_blocks() == found.block_count - 1
+      and (every id: FileId { not result.has(id) })
+      and every address: Int { not result.wastes(address) }
+  }
+
+  Volume { store: load_or_format(found) }
 }
 
 // Gives the device back. It's up to date after every call, so there's nothing to flush.

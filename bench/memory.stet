@@ -48,8 +48,7 @@ fn backup() {
 fn start_up() {
   tasks.isolated(limits: tasks.Limits { memory: disk_size + 128 * megabyte }, () => {
     (written, disk) = written_disk()
-    device = written.into_device()
-    volume = Volume.open(device) catch :blank { Volume.format(device) }
+    volume = Volume.open_or_format(written.into_device())
     verify(volume.files() == [disk], "the files after starting up")
     verify_backup(volume, disk)
   })

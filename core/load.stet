@@ -4,7 +4,7 @@
 
 part proofs/load
 
-import ./catalog { catalog }
+import ./catalog { catalog, format }
 import ./device { Device, max_size }
 import ./extent { Extent, Span }
 import ./file { File }
@@ -39,6 +39,10 @@ pub fn load(take device: Device) -> Store fails Problem {
   }
 
   store
+}
+
+pub fn load_or_format(take device: Device) -> Store fails Problem {
+  if device.has_only_zeros() { format(device) } else { load(device) }
 }
 
 fn load_all(edit store: Store, can_share: Bool) fails Problem {

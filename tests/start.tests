@@ -4,6 +4,26 @@ import ./helpers { ones }
 
 const megabyte = 1 << 20
 
+test "start-up formats a new device, unless it has no blocks" {
+  volume = Volume.open_or_format(Device(8))
+  expect volume.files().is_empty() and volume.free_blocks() == 7
+  expect Volume.open_or_format(Device(0)) fails :no_space(_)
+}
+
+test "start-up refuses a device with one byte that isn't zero, wherever that is" {
+  var device = Device(8)
+  device.edit_block(each(0, 3, 7))[each(0, 4095)] = 1
+  expect Volume.open_or_format(device) fails :damaged(0)
+}
+
+test "start-up keeps a volume whose files have all been deleted, so no id is used twice" {
+  var volume = Volume.open_or_format(Device(8))
+  deleted = volume.create()
+  volume.delete(deleted)
+  volume = Volume.open_or_format(volume.into_device())
+  expect volume.create() != deleted
+}
+
 type Contents = zeros | rubbish | file | file_and_clone
 type BlockBits = Int where 10 <= it <= 18
 
@@ -31,10 +51,7 @@ test "start-up needs no room for a second device, whatever is on it" (
 ) {
   files = tasks.isolated(limits: tasks.Limits { memory: 24 * megabyte }, () => {
     device = device_with(contents, 1 << bits)
-    volume = (Volume.open(device) catch :blank { Volume.format(device) }) catch :damaged(_) {
-      return none
-    }
-
+    volume = Volume.open_or_format(device) catch :damaged(_) { return none }
     some(volume.files().size)
   })
 
