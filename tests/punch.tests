@@ -1,5 +1,5 @@
-import extents { Extent, Usage, max_size }
-import ./helpers { dirty_volume, ones, zeros }
+import extents { Device, Extent, FileId, Shortage, Usage, Volume, max_size }
+import ./helpers { dirty_volume, ones, snapshot, zeros }
 
 test "a punch frees the whole blocks inside it, and zeroes its ends" {
   var volume = dirty_volume(16)
@@ -54,4 +54,37 @@ test "a full device takes every punch, and the tree is freed with the data" {
   expect volume.usage(file) == Usage { written: 0, reserved: 0, tree: 1 }
   expect volume.shared_blocks(file) == 0
   expect volume.free_blocks() == 401
+}
+
+// A file that ends partway through its fourth block, and shares them all.
+fn with_cloned_file(block_count: Size) -> (Volume, FileId) {
+  var volume = Volume.format(Device(block_count))
+  file = volume.create()
+  volume.write(file, 0, ones(16_000))
+  _ = volume.clone(file)
+  (volume, file)
+}
+
+test "a full device takes a punch that begins at or past the end of a cloned file" {
+  var (volume, file) = with_cloned_file(7)
+  expect volume.free_blocks() == 0
+
+  before = snapshot(volume)
+  volume.punch(file, 16_100, 10)
+  volume.punch(file, 16_000, 384)
+  expect volume.shared_blocks(file) == 4 and snapshot(volume) == before
+
+  expect volume.punch(file, 15_999, 2) fails :no_space(Shortage { needed: 1, available: 0 })
+  expect volume.punch(file, 0, 16_000) fails :no_space(Shortage { needed: 1, available: 0 })
+  expect volume.punch(file, max_size - 1, 2) fails :out_of_range
+  expect volume.punch(FileId(7), 16_100, 10) fails :no_such_file
+}
+
+test "a punch past the end of a file takes no block, and splits no extent" {
+  var (volume, file) = with_cloned_file(64)
+  expect volume.free_blocks() == 57
+
+  volume.punch(file, 16_100, 10)
+  expect volume.free_blocks() == 57 and volume.shared_blocks(file) == 4
+  expect volume.extents(file) == [Extent { start: 0, end: 4, address: 2, kind: :written }]
 }
