@@ -412,10 +412,14 @@ pub fn Volume.reserve(edit self, id: FileId, offset: Int, length: Int) fails Pro
 pub fn Volume.punch(edit self, id: FileId, offset: Int, length: Int) fails Problem {
   spec end = offset + length
   spec is_allowed = (old self).has(id) and is_in_range(offset, length)
-  claim succeeds == (is_allowed and (old self).has_room_to_punch(id, offset, end))
+  spec is_past_end = offset >= (old self).size_of(id)
+  claim succeeds == (is_allowed and (is_past_end or (old self).has_room_to_punch(id, offset, end)))
   claim if fails problem {
     if is_allowed { problem is :no_space(_) } else { @explains(problem, id, offset, length) }
   }
+
+  // Bytes that a file doesn't have cost nothing to punch.
+  claim if is_allowed and is_past_end { succeeds and identical(self, old self) }
 
   // However full the device is, a punch that needs no copy has room.
   claim if is_allowed
@@ -424,7 +428,7 @@ pub fn Volume.punch(edit self, id: FileId, offset: Int, length: Int) fails Probl
     succeeds
   }
 
-  claim if succeeds { @has_unshared(old self, id, offset, end) }
+  claim if succeeds { @has_unshared(old self, id, offset, if is_past_end { offset } else { end }) }
   claim if succeeds {
     @has(id)
       and @size_of(id) == (old self).size_of(id)

@@ -202,6 +202,19 @@ test "a volume agrees with the model after any steps" (setup: Setup, steps: List
   for step in steps { world.apply(step) }
 }
 
+// Random steps seldom begin in a shared last block, within a byte or two of the file's end.
+test "a volume agrees with the model when a clone is changed near its end" (
+  setup: Setup,
+  action: Action,
+  end: Nudge,
+  nudges: (Nudge, Nudge),
+) {
+  var world = World(setup)
+  world.apply(Step { action: :write, which: 0, first: 0, blocks: 3, nudges: (0, end) })
+  world.apply(Step { action: :clone, which: 0, first: 0, blocks: 0, nudges: (0, 0) })
+  world.apply(Step { action, which: each(0, 2), first: 3, blocks: each(0, 1), nudges })
+}
+
 // The actions that can empty a file are rare, so that its tree has time to grow.
 fn random_action(edit rng: random.Rng) -> Action {
   match rng.below(110) {

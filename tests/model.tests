@@ -88,6 +88,7 @@ pub fn Model.reserve(edit self, start: Int, end: Int, version: Int) {
 }
 
 pub fn Model.punch(edit self, start: Int, end: Int, version: Int) {
+  if start >= @size { return }
   for block in @touched(start, end) { @versions[block] = version }
   @bytes[start - @base..end - @base].fill(0)
   for block in 0..@kinds.size {
