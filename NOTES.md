@@ -21,6 +21,7 @@ There are none.
 15. A write to a range that I've just zeroed is never refused for space.
 16. A quota check is always exact, and fragmentation, small blocks and clones never make it slow.
 17. Start-up never formats a device that has anything on it.
+18. A punch that begins at or past a file's end changes nothing, and is never refused for space.
 
 ## Other rules
 - A reserved range isn't data: `next_data` jumps over it, and `next_hole` stops at it. Reserving keeps the data that's there, so to make a written range read as zeros, zero it.
@@ -36,6 +37,6 @@ There are none.
 - New blocks follow the extent that they touch in the file, for as long as the device is free there. Failing that, they go just before the next extent, if they touch it and all of them fit. Otherwise they take the shortest free run that fits, or the longest if none does.
 - A write or a reservation places its copies as if all the shared blocks that it touches were holes. A punch or a shrink first lets go of its whole blocks, and then places each copy by itself, in the file's order.
 - Zeroing gives a file its own block in place of each shared one that it touches, as rules 11, 13 and 15 require. That block is reserved if it's wholly inside the range, and otherwise a written copy. So zeroing needs the same room as reserving that range, and puts every block at the same address. No other block moves.
-- A punch copies a shared last block even if it only covers bytes past the file's end. Punching no bytes copies nothing, and nor does growing a file or resizing it to the size that it has.
+- A punch that begins before the file's end copies a shared last block unless it covers all of that block, even if it stops at the file's end or beyond. Punching no bytes copies nothing, and nor does growing a file or resizing it to the size that it has.
 - A volume takes one block, and each file one more. The list of files sets blocks aside as a file does.
 - An id only means something on the volume that gave it out, or on one opened from the same device. On another volume it may find some other file.

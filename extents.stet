@@ -408,7 +408,7 @@ pub fn Volume.reserve(edit self, id: FileId, offset: Int, length: Int) fails Pro
 
 // Makes a range read as zeros, and lets go of exactly the blocks that lie wholly inside it. It
 // never changes the file's size, and only needs space to copy a shared block that it covers in
-// part.
+// part. If it begins at or past the file's end, it does nothing.
 pub fn Volume.punch(edit self, id: FileId, offset: Int, length: Int) fails Problem {
   spec end = offset + length
   spec is_allowed = (old self).has(id) and is_in_range(offset, length)
@@ -428,7 +428,10 @@ pub fn Volume.punch(edit self, id: FileId, offset: Int, length: Int) fails Probl
     succeeds
   }
 
-  claim if succeeds { @has_unshared(old self, id, offset, if is_past_end { offset } else { end }) }
+  claim if succeeds {
+    @has_unshared(old self, id, offset, if is_past_end { offset } else { end })
+  }
+
   claim if succeeds {
     @has(id)
       and @size_of(id) == (old self).size_of(id)

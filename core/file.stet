@@ -324,8 +324,11 @@ pub fn File.reserve(self, edit store: Store, range: Range) fails Problem {
 pub fn File.punch(self, edit store: Store, range: Range) fails Problem {
   spec whole = range.whole_blocks((old store).device.block_size)
   spec touched = range.touched_blocks((old store).device.block_size)
+  spec is_past_end = range.start >= @length((old store).device)
   proved require @is_valid(store)
-  claim succeeds == (@needed_to_punch(old store, range.start, range.end) <= (old store).available)
+  claim succeeds
+    == (is_past_end or @needed_to_punch(old store, range.start, range.end) <= (old store).available)
+  claim if is_past_end { identical(store, old store) }
   claim if fails problem { problem is :no_space(_) and identical(store, old store) }
   claim if succeeds {
     @is_edited(old store, store) and keeps_size(old store, store, @tree)
@@ -345,11 +348,11 @@ pub fn File.punch(self, edit store: Store, range: Range) fails Problem {
     }
   }
 
-  claim if succeeds {
+  claim if succeeds and not is_past_end {
     unshares(old store, store, @tree, touched.start, touched.end)
   }
 
-  if range.length() == 0 { return }
+  if range.length() == 0 or range.start >= @size(store.device) { return }
   inside = range.whole_blocks(store.device.block_size)
   reached = range.touched_blocks(store.device.block_size)
   mapping.check_room_to_punch(store, @tree, reached, inside)

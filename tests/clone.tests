@@ -157,16 +157,17 @@ test "a clone is refused for its source first, then for its id, and then for spa
   expect volume.clone(a) fails :out_of_range
 }
 
-test "a copy is made whatever the bytes are, but not for an empty range or for growing" {
+test "a copy is made whatever the bytes are, but not for an empty range, past the end or to grow" {
   var (volume, a) = with_file(4, 1)
   volume.resize(a, 100)
   b = volume.clone(a)
   expect volume.write(b, 0, image(1)) fails :no_space(_)
-  expect volume.punch(b, 200, 1) fails :no_space(_)
+  expect volume.punch(b, 99, 1) fails :no_space(_)
 
   volume.write(b, 50, "")
   volume.reserve(b, 50, 0)
   volume.punch(b, 50, 0)
+  volume.punch(b, 200, 1)
   for size in [100, 9000, 4096] { volume.resize(b, size) }
 
   expect volume.shared_blocks(b) == 1 and contents(volume, b) == image(100) + zeros(3996)
