@@ -96,7 +96,6 @@ pub fn count_shared(store: Store, tree: Tree, span: Span) -> Int {
     invariant shared_between(store, tree, span.start, span.end)
       == total + shared_between(store, tree, rest.start, span.end)
 
-    proof shared_past(store.sharers, extents, rest.start, part.start, span.end, false)
     proof shared_in_part(store.sharers, extents, part, part.start, span.end)
     total += store.sharers.count_nonzero(part.run())
     rest.start = part.end
