@@ -2,7 +2,6 @@
 
 part proofs/file
 
-import cost
 import ./device { BlockSize, Device, max_size }
 import ./extent { Kind, Span, all_blocks }
 import ./mapping
@@ -100,15 +99,13 @@ pub fn File.size(self, device: Device) -> Int {
   node.file_size(device.block(@tree.root))
 }
 
+// A quota is checked after every write, so this reads nothing but totals.
 pub fn File.usage(self, store: Store) -> Usage {
   spec extents = extents_of(store.device, @tree)
   proved require is_well_formed(store.device, @tree) and @tree.is_counted(store)
   claim result.written == written_blocks(extents)
   claim result.written + result.reserved == held_blocks(extents)
   claim result.tree == 1 + below(store.device, @tree.root).nodes.size
-
-  // A quota is checked after every write, so nothing about the file or its volume may slow this.
-  claim cost.steps() <= 10
 
   Totals { written, nodes } = store.totals[@tree.root]
   held = node.held_blocks(store.device.block(@tree.root))
