@@ -188,12 +188,15 @@ pub fn unmap(edit store: Store, tree: Tree, span: Span) {
     invariant is_unmapped(old store, store, tree, span.start, rest.start)
 
     front = front_of(store, extent.clip(rest) else panic("the extent overlaps the span"))
+    spec before = store
     if front.is_shared {
       leave_part(edit store, tree, extent, front.part)
     } else {
       free_part(edit store, tree, extent, front.part)
     }
 
+    // Without this, the search is too long for a program that imports the package.
+    proof was_unmapped_further(old store, before, store, tree, span.start, rest.start, front.part)
     rest.start = front.part.end
   }
 }
@@ -255,14 +258,20 @@ fn cut_out(edit store: Store, tree: Tree, extent: Extent, part: Extent) {
   proof no_extent_is_empty(before)
   head = extent.clip(Span { start: extent.start, end: part.start })
   tail = extent.clip(Span { start: part.end, end: extent.end })
+
+  // Saying this once saves the prover from working it out on each path.
+  prove lie_around(head, part, tail, extent)
   if (head else tail) is some(kept) {
     tree.replace(edit store, extent, kept)
   } else {
     tree.remove(edit store, extent)
   }
 
+  // Without this, a program that imports the package can't add up the two changes.
+  spec cut = extents_of(store.device, tree)
+  prove held_blocks(cut) + length_of(extent) == held_blocks(before) + length_of(head else tail)
   if head is not none and tail is some(second) {
-    proof no_extent_is_empty(extents_of(store.device, tree))
+    proof no_extent_is_empty(cut)
     tree.insert(edit store, second)
   }
 

@@ -50,8 +50,6 @@ pub spec fn Change.turns(self, before: [Extent], after: [Extent]) -> Bool {
   (every extent: Extent {
     after.has(extent) == (@added.has(extent) or (before.has(extent) and not @gone.has(extent)))
   })
-    and written_blocks(after) + written_blocks(@gone)
-      == written_blocks(before) + written_blocks(@added)
     and held_blocks(after) + held_blocks(@gone) == held_blocks(before) + held_blocks(@added)
     and every address: Int {
       data_uses(after, address) + data_uses(@gone, address)
@@ -117,6 +115,8 @@ pub proof fn Change.is_local(self, front: [Extent], middle: [Extent], back: [Ext
 pub proof fn Change.keeps_order(self, extents: [Extent]) {
   require is_ordered(extents), @fits(extents)
   claim is_ordered(@applied_to(extents)) and @turns(extents, @applied_to(extents))
+  claim written_blocks(@applied_to(extents)) + written_blocks(@gone)
+    == written_blocks(extents) + written_blocks(@added)
 
   @splices(extents)
   spec end = place_of(extents, @block)
