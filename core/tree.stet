@@ -38,8 +38,6 @@ pub spec fn Tree.has_room_for(self, store: Store, extents: Int) -> Bool {
 
 // The store's totals for it are what a walk over all of its nodes would find.
 pub spec fn Tree.is_counted(self, store: Store) -> Bool {
-  opaque
-
   store.totals.get(@root) is some(totals)
     and totals.written == written_blocks(below(store.device, @root).extents)
     and totals.nodes == below(store.device, @root).nodes.size
