@@ -1,5 +1,5 @@
 import extents { FileId, Shortage, Usage, Volume, max_size }
-import ./helpers { contents, image, reopen_if, snapshot, with_file, zeros }
+import ./helpers { contents, image, reopen_if, snapshot, with_file, written, zeros }
 
 test "a clone shares its source's blocks until one of them is written" {
   reopens = each(false, true)
@@ -185,4 +185,37 @@ test "more files can share a block than 16 bits could count" {
 
   expect volume.shared_blocks(last) == 0 and contents(volume, last) == image(4096)
   expect volume.free_blocks() == 80_000 - 3
+}
+
+test "the clone of a file that's only reserved is all a hole" {
+  var (volume, a) = with_file(16, 0)
+  volume.reserve(a, 0, 8192)
+  b = volume.clone(a)
+  expect volume.size(b) == 8192 and volume.extents(b).is_empty() and volume.usage(b).total() == 1
+  expect volume.next_data(b, 0) is none and volume.next_hole(b, 0) == 0
+  expect volume.usage(a).reserved == 2 and volume.free_blocks() == 11
+}
+
+test "one write can cross a shared block, a reserved one and holes" {
+  var (volume, a) = with_file(64, 2)
+  volume.reserve(a, 8192, 4096)
+  b = volume.clone(a)
+  volume.write(a, 4196, "x".repeat(12_288))
+  expect volume.size(a) == 16_484 and volume.shared_blocks(a) == 1 and volume.free_blocks() == 55
+  expect volume.extents(a)
+    == [written(0, 1, 2), written(1, 2, 6), written(2, 3, 4), written(3, 5, 7)]
+  expect contents(volume, a) == concat([image(4196), "x".repeat(12_288)])
+  expect contents(volume, b) == image(8192) + zeros(4096)
+  expect volume.extents(b) == [written(0, 2, 2)]
+}
+
+test "a clone sets blocks aside for just its source's written blocks" {
+  var (volume, a) = with_file(172, 166)
+  expect volume.clone(a) fails :no_space(Shortage { needed: 3, available: 2 })
+
+  volume.zero(a, 0, 4096)
+  b = volume.clone(a)
+  expect b == FileId(1) and volume.shared_blocks(b) == 165
+  expect volume.usage(b) == Usage { written: 165, reserved: 0, tree: 1 }
+  expect volume.free_blocks() == 3 and volume.available_blocks() == 0
 }

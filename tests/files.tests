@@ -1,5 +1,5 @@
-import extents { FileId, Shortage, Volume, max_size }
-import ./helpers { dirty_volume, ones, snapshot, zeros }
+import extents { Device, FileId, Shortage, Usage, Volume, max_size }
+import ./helpers { dirty_volume, ones, snapshot, written, zeros }
 
 test "bytes that were cut off don't come back when the file grows" {
   var volume = dirty_volume(16)
@@ -24,6 +24,21 @@ test "a deleted file's id doesn't find the file that takes its blocks" {
   expect volume.read(first, 0, 6) fails :no_such_file
   expect volume.shared_blocks(first) fails :no_such_file
   expect volume.delete(first) fails :no_such_file
+}
+
+test "a file that takes a deleted file's root doesn't take its counts" {
+  var volume = Volume.format(Device(1000, 128))
+  deleted = volume.create()
+  for block in 0..200 by 2 { volume.write(deleted, block * 128, "x") }
+  volume.delete(deleted)
+
+  file = volume.create()
+  expect file == FileId(1) and volume.usage(file) == Usage { written: 0, reserved: 0, tree: 1 }
+
+  volume.write(file, 0, "x")
+  expect volume.usage(file) == Usage { written: 1, reserved: 0, tree: 1 }
+  expect volume.extents(file) == [written(0, 1, 2)]
+  expect volume.free_blocks() == 997 and volume.available_blocks() == 995
 }
 
 test "many files keep their own bytes, and deleting them frees every block" {

@@ -1,4 +1,4 @@
-import extents { Device, FileId, Volume }
+import extents { Device, Extent, FileId, Volume }
 
 pub const terabyte = 1 << 40
 
@@ -47,4 +47,12 @@ pub fn contents(volume: Volume, file: FileId) -> List<u8> {
 
 pub fn reopen_if(is_wanted: Bool, edit volume: Volume) {
   if is_wanted { volume = Volume.open(volume.device()) }
+}
+
+pub fn written(start: Size, end: Size, address: Size) -> Extent {
+  Extent { start, end, address, kind: :written }
+}
+
+pub fn reserved(start: Size, end: Size, address: Size) -> Extent {
+  Extent { start, end, address, kind: :reserved }
 }

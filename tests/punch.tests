@@ -1,5 +1,5 @@
 import extents { Device, Extent, FileId, Shortage, Usage, Volume, max_size }
-import ./helpers { dirty_volume, ones, snapshot, zeros }
+import ./helpers { dirty_volume, ones, snapshot, written, zeros }
 
 test "a punch frees the whole blocks inside it, and zeroes its ends" {
   var volume = dirty_volume(16)
@@ -87,4 +87,15 @@ test "a punch past the end of a file takes no block, and splits no extent" {
   volume.punch(file, 16_100, 10)
   expect volume.free_blocks() == 57 and volume.shared_blocks(file) == 4
   expect volume.extents(file) == [Extent { start: 0, end: 4, address: 2, kind: :written }]
+}
+
+test "a punch copies a shared last block once the file has grown past the punch's start" {
+  var (volume, file) = with_cloned_file(64)
+  volume.resize(file, 16_384)
+  expect volume.free_blocks() == 57
+
+  volume.punch(file, 16_100, 10)
+  expect volume.free_blocks() == 56 and volume.shared_blocks(file) == 3
+  expect volume.extents(file) == [written(0, 3, 2), written(3, 4, 7)]
+  expect volume.size(FileId(1)) == 16_000
 }

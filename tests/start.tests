@@ -1,6 +1,6 @@
-import extents { Device, Volume }
+import extents { Device, Usage, Volume }
 import tasks
-import ./helpers { ones }
+import ./helpers { ones, with_file }
 
 const megabyte = 1 << 20
 
@@ -22,6 +22,20 @@ test "start-up keeps a volume whose files have all been deleted, so no id is use
   volume.delete(deleted)
   volume = Volume.open_or_format(volume.into_device())
   expect volume.create() != deleted
+}
+
+test "start-up finds what a zeroed file still shares with its clone" {
+  var (volume, source) = with_file(64, 8)
+  clone = volume.clone(source)
+  volume.zero(source, 4096, 8192)
+  volume = Volume.open_or_format(volume.into_device())
+  expect volume.usage(source) == Usage { written: 6, reserved: 2, tree: 1 }
+  expect volume.usage(clone) == Usage { written: 8, reserved: 0, tree: 1 }
+  expect volume.shared_blocks(source) == 6 and volume.shared_blocks(clone) == 6
+  expect volume.free_blocks() == 51
+
+  volume.delete(clone)
+  expect volume.free_blocks() == 54 and volume.device().written_blocks().size == 8
 }
 
 type Contents = zeros | rubbish | file | file_and_clone

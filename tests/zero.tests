@@ -1,12 +1,6 @@
-import extents { Device, Extent, FileId, Shortage, Usage, Volume, max_size }
-import ./helpers { contents, image, ones, reopen_if, snapshot, terabyte, with_file, zeros }
-
-fn written(start: Size, end: Size, address: Size) -> Extent {
-  Extent { start, end, address, kind: :written }
-}
-
-fn reserved(start: Size, end: Size, address: Size) -> Extent {
-  Extent { start, end, address, kind: :reserved }
+import extents { Device, FileId, Shortage, Usage, Volume, max_size }
+import ./helpers {
+  contents, image, ones, reopen_if, reserved, snapshot, terabyte, with_file, written, zeros,
 }
 
 test "whole blocks that are zeroed become reserved where they lie" {
