@@ -10,6 +10,7 @@ import ./mapping
 import ./node { Node }
 import ./problem { Problem }
 import ./range { Range }
+import ./room
 import ./spec/extent_list {
   has_data_at, held_blocks, holes_past, home_in, homes_are_used, is_ordered, occupies,
   written_blocks,
@@ -117,7 +118,7 @@ pub fn add(edit store: Store, size: Int) -> Int fails Problem {
   range = next_place(store.device)
   place = range.touched_blocks(store.device.block_size)
   prove place.start == next_number(store.device) and place.end == place.start + 1
-  mapping.check_room(store, catalog.tree, place)
+  room.check_room(store, catalog.tree, place)
 
   address = mapping.make_writable(edit store, catalog.tree, place).extent.address
   catalog.grow_to_cover(edit store, range)

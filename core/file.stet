@@ -8,7 +8,10 @@ import ./mapping
 import ./node
 import ./problem { Problem }
 import ./range { Range }
+import ./room
+import ./scan
 import ./seek
+import ./spec/edits { is_reserved, is_unwritten }
 import ./spec/extent_list { held_blocks, is_written, written_blocks }
 import ./spec/forest { below, node_at }
 import ./spec/layout {
@@ -116,7 +119,7 @@ pub fn File.count_shared(self, store: Store) -> Int {
   proved require @tree.is_sound(store.device)
   claim result == shared_blocks(store, @tree)
 
-  mapping.count_shared(store, @tree, all_blocks)
+  scan.count_shared(store, @tree, all_blocks)
 }
 
 // Returns the part of a range that's before the end of the file.
@@ -131,7 +134,7 @@ pub fn File.read(self, device: Device, range: Range, edit out: [u8]) {
   claim every i in 0..out.size { out[i] == @byte_at(device, range.start + i) }
 
   var rest = range.touched_blocks(device.block_size), done = 0
-  while mapping.first_part(device, @tree, rest) is some(part) {
+  while scan.first_part(device, @tree, rest) is some(part) {
     // The bytes before `done` are right, and those from there up to `rest` should be zeros.
     invariant is_read_up_to(self, device, range, out, done, rest.start)
 
@@ -201,7 +204,7 @@ pub fn File.write(self, edit store: Store, range: Range, bytes: [u8]) fails Prob
   }
 
   var rest = range.touched_blocks(store.device.block_size)
-  mapping.check_room(store, @tree, rest)
+  room.check_room(store, @tree, rest)
   while rest.length() > 0 {
     invariant touched.start <= rest.start <= rest.end == touched.end
       and has_room(store, @tree, rest)
@@ -352,9 +355,9 @@ pub fn File.punch(self, edit store: Store, range: Range) fails Problem {
   if range.length() == 0 or range.start >= @size(store.device) { return }
   inside = range.whole_blocks(store.device.block_size)
   reached = range.touched_blocks(store.device.block_size)
-  mapping.check_room_to_punch(store, @tree, reached, inside)
+  room.check_room_to_punch(store, @tree, reached, inside)
   mapping.unmap(edit store, @tree, inside)
-  proof mapping.leaves_room_to_copy(old store, store, @tree, reached, inside)
+  proof room.leaves_room_to_copy(old store, store, @tree, reached, inside)
 
   // All that's left are the blocks at the two ends, which the range only partly covers.
   mapping.unshare(edit store, @tree, reached)
@@ -432,7 +435,7 @@ fn File.clear(self, edit store: Store, range: Range, span: Span) {
   claim is_cleared_up_to(self, (old store).device, store.device, range, span.start, span.end)
 
   var rest = span
-  while mapping.first_part(store.device, @tree, rest) is some(part) {
+  while scan.first_part(store.device, @tree, rest) is some(part) {
     invariant span.start <= rest.start <= rest.end == span.end
     invariant is_remapped(old store, store, @tree) and keeps_size(old store, store, @tree)
     invariant below(store.device, @tree.root) == below((old store).device, @tree.root)

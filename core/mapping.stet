@@ -6,147 +6,24 @@ import ./device { Device }
 import ./extent { Extent, Kind, Span, home, no_blocks }
 import ./node
 import ./problem { Problem }
+import ./room
+import ./scan
+import ./spec/edits {
+  has_filled, is_copied, is_part_of, is_reserved, is_stretch, is_unmapped, is_unwritten,
+}
 import ./spec/extent_list {
-  data_is_used, data_uses, has_data_at, held_blocks, held_is_counted, holes, holes_add_up,
-  holes_past, home_in, homes_are_used, is_merged, is_ordered, no_extent_is_empty, occupies,
-  ordered_extents_are_apart, same_holes,
+  data_is_used, data_uses, has_data_at, held_blocks, holes_past, home_in, homes_are_used, is_merged,
+  is_ordered, no_extent_is_empty, occupies, ordered_extents_are_apart, same_holes,
 }
 import ./spec/forest { below, extents_per_node, node_at, row_is_kept }
 import ./spec/layout {
-  charged_for, extents_of, file_is_kept, has_no_more_sharers, has_room, inner_uses,
-  is_accounted_for, is_alike, is_mapped, is_remapped, keeps_size, leaves_no_waste, needed_for,
-  set_aside, set_aside_is_enough, shared_between, shared_blocks, shares, slot, unshares,
+  extents_of, file_is_kept, has_no_more_sharers, has_room, inner_uses, is_accounted_for, is_alike,
+  is_mapped, keeps_size, leaves_no_waste, needed_for, set_aside, set_aside_is_enough,
+  shared_between, shared_blocks, shares, slot, unshares,
 }
-import ./spec/sharing { same_shared, shared_adds_up, shared_in_part, shared_past }
+import ./spec/sharing { same_shared, shared_adds_up, shared_past }
 import ./store { Store }
 import ./tree { Neighbors, Tree, is_reshaped }
-
-// Fails unless there's room to fill every hole in the span, and to copy every shared block.
-pub fn check_room(store: Store, tree: Tree, span: Span) fails Problem {
-  proved require is_mapped(store, tree) and span.start <= span.end
-  claim succeeds == has_room(store, tree, span)
-  claim if fails problem {
-    problem is :no_space(shortage)
-      and shortage.needed == needed_for(store, tree, span.start, span.end)
-      and shortage.available == store.available
-  }
-
-  held = node.held_blocks(store.device.block(tree.root))
-
-  // There's usually room even if it's all a hole, and then the tree needn't be searched.
-  if store.cost(held, held + span.length()) <= store.available { return }
-
-  filling = store.cost(held, held + count_holes(store.device, tree, span))
-  store.check_available(filling + count_shared(store, tree, span))
-}
-
-// Fails unless there's room to copy the shared blocks at the ends of a punch, once the whole blocks
-// between them have gone.
-pub fn check_room_to_punch(store: Store, tree: Tree, touched: Span, whole: Span) fails Problem {
-  spec needed = shared_between(store, tree, touched.start, touched.end)
-    - charged_for(store.device, tree, whole.start, whole.end)
-  proved require is_mapped(store, tree) and touched.start <= whole.start <= whole.end <= touched.end
-  claim succeeds == (needed <= store.available)
-  claim if fails problem {
-    problem is :no_space(shortage)
-      and shortage.needed == needed
-      and shortage.available == store.available
-  }
-
-  spec extents = extents_of(store.device, tree)
-  proof shared_adds_up(store.sharers, extents, touched.start, whole.start, touched.end)
-  proof shared_adds_up(store.sharers, extents, whole.start, whole.end, touched.end)
-  copies = count_shared(store, tree, Span { start: touched.start, end: whole.start })
-    + count_shared(store, tree, Span { start: whole.end, end: touched.end })
-  if copies <= store.available { return }
-
-  held = node.held_blocks(store.device.block(tree.root))
-  kept = held - (whole.length() - count_holes(store.device, tree, whole))
-  given_back = store.cost(kept, held) - count_shared(store, tree, whole)
-  store.check_available(copies - given_back)
-}
-
-fn count_holes(device: Device, tree: Tree, span: Span) -> Int {
-  spec extents = extents_of(device, tree)
-  proved require tree.is_sound(device) and span.start <= span.end
-  claim result == holes(extents, span.start, span.end)
-
-  var total = span.length(), rest = span
-  while first_part(device, tree, rest) is some(part) {
-    invariant holes(extents, span.start, span.end)
-      == total - rest.length() + holes(extents, rest.start, span.end)
-
-    proof holes_past(extents, rest.start, part.start, span.end, true)
-    total -= part.length()
-    rest.start = part.end
-  }
-
-  total
-}
-
-pub fn count_shared(store: Store, tree: Tree, span: Span) -> Int {
-  spec extents = extents_of(store.device, tree)
-  proved require tree.is_sound(store.device) and span.start <= span.end
-  claim result == shared_between(store, tree, span.start, span.end)
-
-  if store.sharers.is_all_zeros() { return 0 }
-
-  var total = 0, rest = span
-  while first_part(store.device, tree, rest) is some(part) {
-    invariant shared_between(store, tree, span.start, span.end)
-      == total + shared_between(store, tree, rest.start, span.end)
-
-    proof shared_in_part(store.sharers, extents, part, part.start, span.end)
-    total += store.sharers.count_nonzero(part.run())
-    rest.start = part.end
-  }
-
-  total
-}
-
-// Returns the first extent that overlaps the span, clipped to it.
-pub fn first_part(device: Device, tree: Tree, span: Span) -> Extent? {
-  spec extents = extents_of(device, tree)
-  proved require tree.is_sound(device) and span.start <= span.end
-  claim every block in span.start..(result?.start else span.end) { home_in(extents, block) is none }
-  claim if result is some(part) {
-    span.start <= part.start
-      and part.end <= span.end
-      and every block in part.start..part.end { home_in(extents, block) == home(part, block) }
-  }
-
-  first_overlap(device, tree, span)?.clip(span)
-}
-
-fn first_overlap(device: Device, tree: Tree, span: Span) -> Extent? {
-  spec extents = extents_of(device, tree)
-  proved require tree.is_sound(device) and span.start <= span.end
-  claim every block in span.start..(result?.start else span.end) { home_in(extents, block) is none }
-  claim if result is some(extent) {
-    extents.has(extent) and max(extent.start, span.start) < min(extent.end, span.end)
-  }
-
-  if span.length() == 0 { return none }
-  near = tree.neighbors(device, span.start)
-  if near.before is some(before) and before.end > span.start { return before }
-  if near.after is some(after) and after.start < span.end { after } else { none }
-}
-
-// Some of an extent's blocks, which are either all shared or all the file's own.
-data Stretch { part: Extent, is_shared: Bool }
-
-// Returns the longest stretch at the front of an extent.
-fn front_of(store: Store, extent: Extent) -> Stretch {
-  claim is_part_of(result.part, extent) and result.part.start == extent.start
-  claim is_stretch(store, result.part, result.is_shared)
-
-  if store.sharers.is_all_zeros() { return Stretch { part: extent, is_shared: false } }
-
-  own_end = store.sharers.skip(extent.run(), 0, false)
-  is_shared = own_end == extent.address
-  end = if is_shared { store.sharers.skip(extent.run(), 0, true) } else { own_end }
-  Stretch { part: Extent { ..extent, end: extent.start + (end - extent.address) }, is_shared }
-}
 
 // Fills a hole with a written extent of another file's.
 pub fn share(edit store: Store, tree: Tree, extent: Extent) {
@@ -183,11 +60,11 @@ pub fn unmap(edit store: Store, tree: Tree, span: Span) {
   claim is_unmapped(old store, store, tree, span.start, span.end)
 
   var rest = span
-  while first_overlap(store.device, tree, rest) is some(extent) {
+  while scan.first_overlap(store.device, tree, rest) is some(extent) {
     invariant span.start <= rest.start <= rest.end == span.end
     invariant is_unmapped(old store, store, tree, span.start, rest.start)
 
-    front = front_of(store, extent.clip(rest) else panic("the extent overlaps the span"))
+    front = scan.front_of(store, extent.clip(rest) else panic("the extent overlaps the span"))
     spec before = store
     if front.is_shared {
       leave_part(edit store, tree, extent, front.part)
@@ -199,17 +76,6 @@ pub fn unmap(edit store: Store, tree: Tree, span: Span) {
     proof was_unmapped_further(old store, before, store, tree, span.start, rest.start, front.part)
     rest.start = front.part.end
   }
-}
-
-// The blocks from one up to another are now a hole, and no other block has changed.
-pub spec fn is_unmapped(before: Store, after: Store, tree: Tree, start: Int, end: Int) -> Bool {
-  is_remapped(before, after, tree)
-    and keeps_size(before, after, tree)
-    and unshares(before, after, tree, start, end)
-    and every block: Int {
-      slot(after.device, tree, block)
-        == if start <= block < end { none } else { slot(before.device, tree, block) }
-    }
 }
 
 // Lets go of blocks that another file still has.
@@ -297,7 +163,7 @@ pub fn make_writable(edit store: Store, tree: Tree, span: Span) -> Writable {
 
   near = tree.neighbors(store.device, span.start)
   if near.before is some(extent) and extent.clip(span) is some(overlap) {
-    Stretch { part, is_shared } = front_of(store, overlap)
+    scan.Stretch { part, is_shared } = scan.front_of(store, overlap)
     if is_shared {
       return Writable { extent: copy_front(edit store, tree, span, extent, part), is_stale: false }
     }
@@ -323,7 +189,7 @@ pub fn unshare(edit store: Store, tree: Tree, span: Span) {
   if store.sharers.is_all_zeros() { return }
 
   var rest = span
-  while first_part(store.device, tree, rest) is some(part) {
+  while scan.first_part(store.device, tree, rest) is some(part) {
     invariant span.start <= rest.start <= rest.end == span.end
     invariant is_copied(old store, store, tree, span.start, rest.start)
     invariant shared_between(store, tree, rest.start, span.end) <= store.available
@@ -359,16 +225,6 @@ fn unshare_block(edit store: Store, tree: Tree, block: Extent) {
   if block.kind is :written { _ = make_writable(edit store, tree, block.span()) }
 }
 
-// The blocks from one up to another are no longer shared, and every block has the same bytes.
-pub spec fn is_copied(before: Store, after: Store, tree: Tree, start: Int, end: Int) -> Bool {
-  is_remapped(before, after, tree)
-    and keeps_size(before, after, tree)
-    and unshares(before, after, tree, start, end)
-    and every block: Int {
-      is_alike(slot(after.device, tree, block), slot(before.device, tree, block))
-    }
-}
-
 // Fills each hole in a span with reserved blocks, and copies each shared block. The caller is
 // about to unwrite the `wiped` blocks, so any of those that's shared moves without its bytes.
 pub fn reserve(edit store: Store, tree: Tree, span: Span, wiped: Span = no_blocks) fails Problem {
@@ -377,7 +233,7 @@ pub fn reserve(edit store: Store, tree: Tree, span: Span, wiped: Span = no_block
   claim if fails problem { problem is :no_space(_) and identical(store, old store) }
   claim if succeeds { is_reserved(old store, store, tree, span, wiped) }
 
-  check_room(store, tree, span)
+  room.check_room(store, tree, span)
 
   var rest = span
   while rest.length() > 0 {
@@ -393,7 +249,7 @@ pub fn reserve(edit store: Store, tree: Tree, span: Span, wiped: Span = no_block
     near = tree.neighbors(store.device, rest.start)
     proof ordered_extents_are_apart(extents_of(store.device, tree))
     if near.before is some(extent) and extent.clip(rest) is some(overlap) {
-      Stretch { part, is_shared } = front_of(store, overlap)
+      scan.Stretch { part, is_shared } = scan.front_of(store, overlap)
       proof if not is_shared { needs_no_room(store, tree, rest, extent, part) }
       rest.start = if is_shared {
         copy_front(edit store, tree, rest, extent, part, wiped).end
@@ -406,25 +262,6 @@ pub fn reserve(edit store: Store, tree: Tree, span: Span, wiped: Span = no_block
   }
 }
 
-// Each hole in a span is now reserved, and none of it is shared. No other block has changed its
-// kind, or its bytes unless it's wiped, or its address unless it was shared.
-pub spec fn is_reserved(before: Store, after: Store, tree: Tree, span: Span, wiped: Span) -> Bool {
-  is_remapped(before, after, tree)
-    and keeps_size(before, after, tree)
-    and unshares(before, after, tree, span.start, span.end)
-    and every block: Int {
-      if span.start <= block < span.end and slot(before.device, tree, block) is none {
-        slot(after.device, tree, block)?.kind == :reserved
-      } else if not (span.start <= block < span.end and shares(before, tree, block)) {
-        slot(after.device, tree, block) == slot(before.device, tree, block)
-      } else if wiped.start <= block < wiped.end {
-        slot(after.device, tree, block)?.kind == slot(before.device, tree, block)?.kind
-      } else {
-        is_alike(slot(after.device, tree, block), slot(before.device, tree, block))
-      }
-    }
-}
-
 // Turns the written blocks in a span, none of which is shared, into reserved ones where they lie.
 pub fn unwrite(edit store: Store, tree: Tree, span: Span) {
   proved require is_mapped(store, tree) and span.start <= span.end
@@ -432,7 +269,7 @@ pub fn unwrite(edit store: Store, tree: Tree, span: Span) {
   claim is_unwritten(old store, store, tree, span.start, span.end)
 
   var rest = span
-  while first_overlap(store.device, tree, rest) is some(extent) {
+  while scan.first_overlap(store.device, tree, rest) is some(extent) {
     invariant span.start <= rest.start <= rest.end == span.end
     invariant is_unwritten(old store, store, tree, span.start, rest.start)
 
@@ -449,22 +286,6 @@ pub fn unwrite(edit store: Store, tree: Tree, span: Span) {
   }
 }
 
-// The written blocks from one up to another are now reserved at the same addresses, and no other
-// block has changed.
-pub spec fn is_unwritten(before: Store, after: Store, tree: Tree, start: Int, end: Int) -> Bool {
-  is_remapped(before, after, tree)
-    and keeps_size(before, after, tree)
-    and identical(after.sharers, before.sharers)
-    and every block: Int {
-      spec was = home_in(extents_of(before.device, tree), block)
-      if start <= block < end and was is some((address, :written)) {
-        home_in(extents_of(after.device, tree), block) == (address, :reserved)
-      } else {
-        slot(after.device, tree, block) == slot(before.device, tree, block)
-      }
-    }
-}
-
 fn unwrite_part(edit store: Store, tree: Tree, extent: Extent, part: Extent) {
   proved require is_mapped(store, tree) and extents_of(store.device, tree).has(extent)
   proved require is_part_of(part, extent) and part.kind is :written
@@ -476,25 +297,6 @@ fn unwrite_part(edit store: Store, tree: Tree, extent: Extent, part: Extent) {
   spec swapped = store
   store.device.discard(part.run())
   proof was_unwritten(old store, swapped, store, tree, part, reserved)
-}
-
-// The front of a span is now in this extent, it took just the room that it needed, and no other
-// block has changed.
-pub spec fn has_filled(before: Store, after: Store, tree: Tree, span: Span, front: Extent) -> Bool {
-  is_remapped(before, after, tree)
-    and keeps_size(before, after, tree)
-    and front.start == span.start
-    and front.end <= span.end
-    and after.available - needed_for(after, tree, front.end, span.end)
-      == before.available - needed_for(before, tree, span.start, span.end)
-    and unshares(before, after, tree, front.start, front.end)
-    and every block: Int {
-      if front.start <= block < front.end {
-        home_in(extents_of(after.device, tree), block) == home(front, block)
-      } else {
-        slot(after.device, tree, block) == slot(before.device, tree, block)
-      }
-    }
 }
 
 // Gives blocks to as much of the hole at the front of a span as one run of the device can cover.
@@ -626,8 +428,8 @@ fn first_own_block(store: Store, tree: Tree, span: Span) -> Size {
   claim span.start <= result <= span.end
 
   var rest = span
-  while first_part(store.device, tree, rest) is some(part) {
-    front = front_of(store, part)
+  while scan.first_part(store.device, tree, rest) is some(part) {
+    front = scan.front_of(store, part)
     if not front.is_shared { return part.start }
     rest.start = front.part.end
   }

@@ -2,19 +2,6 @@
 
 part of mapping
 
-spec fn is_part_of(part: Extent, whole: Extent) -> Bool {
-  whole.start <= part.start
-    and part.end <= whole.end
-    and part.kind == whole.kind
-    and part.address - part.start == whole.address - whole.start
-}
-
-spec fn is_stretch(store: Store, part: Extent, is_shared: Bool) -> Bool {
-  every address: Int {
-    if occupies(part, address) { store.is_shared(address) == is_shared }
-  }
-}
-
 // There would be room for the tree even if each of its blocks were an extent.
 spec fn can_be_cut(store: Store, tree: Tree) -> Bool {
   extents = extents_of(store.device, tree)
@@ -547,61 +534,4 @@ proof fn was_unmapped_further(
 
   require is_unmapped(before, after, tree, part.start, part.end)
   claim is_unmapped(first, after, tree, start, part.end)
-}
-
-// Unmapping gives back all that the whole blocks were charged, except for those that were shared.
-pub proof fn leaves_room_to_copy(
-  before: Store,
-  after: Store,
-  tree: Tree,
-  touched: Span,
-  whole: Span,
-) {
-  spec was = extents_of(before.device, tree)
-  spec now = extents_of(after.device, tree)
-
-  require is_mapped(before, tree), is_unmapped(before, after, tree, whole.start, whole.end)
-  require touched.start <= whole.start <= whole.end <= touched.end
-
-  claim after.available - shared_between(after, tree, touched.start, touched.end)
-    == before.available
-      - shared_between(before, tree, touched.start, touched.end)
-      + charged_for(before.device, tree, whole.start, whole.end)
-
-  counts_after_unmapping(before, after, tree, touched.start, touched.end, whole)
-  counts_after_unmapping(before, after, tree, 0, 1 << 56, whole)
-  held_is_counted(was, 1 << 56)
-  held_is_counted(now, 1 << 56)
-  prove held_blocks(now)
-    == held_blocks(was) - (whole.end - whole.start - holes(was, whole.start, whole.end))
-}
-
-proof fn counts_after_unmapping(
-  before: Store,
-  after: Store,
-  tree: Tree,
-  start: Int,
-  end: Int,
-  whole: Span,
-) {
-  spec was = extents_of(before.device, tree)
-  spec now = extents_of(after.device, tree)
-
-  require is_unmapped(before, after, tree, whole.start, whole.end),
-    start <= whole.start <= whole.end <= end
-
-  claim shared_between(after, tree, start, end)
-    == shared_between(before, tree, start, end)
-      - shared_between(before, tree, whole.start, whole.end)
-  claim holes(now, start, end) - (whole.end - whole.start)
-    == holes(was, start, end) - holes(was, whole.start, whole.end)
-
-  shared_adds_up(before.sharers, was, start, whole.start, end)
-  shared_adds_up(after.sharers, now, start, whole.start, end)
-  shared_past(after.sharers, now, whole.start, whole.end, end, false)
-  same_shared(before.sharers, was, after.sharers, now, start, whole.start)
-  same_shared(before.sharers, was, after.sharers, now, whole.end, end)
-  holes_add_up(was, whole.start, whole.end, end)
-  holes_past(now, whole.start, whole.end, end, true)
-  same_holes(was, now, whole.end, end)
 }

@@ -1,0 +1,97 @@
+// What each kind of edit does to a file's blocks. Nothing here is built into a program.
+
+import ../extent { Extent, Span, home }
+import ../store { Store }
+import ../tree { Tree }
+import ./extent_list { home_in, occupies }
+import ./layout {
+  extents_of, is_alike, is_remapped, keeps_size, needed_for, shares, slot, unshares,
+}
+
+pub spec fn is_part_of(part: Extent, whole: Extent) -> Bool {
+  whole.start <= part.start
+    and part.end <= whole.end
+    and part.kind == whole.kind
+    and part.address - part.start == whole.address - whole.start
+}
+
+pub spec fn is_stretch(store: Store, part: Extent, is_shared: Bool) -> Bool {
+  every address: Int {
+    if occupies(part, address) { store.is_shared(address) == is_shared }
+  }
+}
+
+// The front of a span is now in this extent, it took just the room that it needed, and no other
+// block has changed.
+pub spec fn has_filled(before: Store, after: Store, tree: Tree, span: Span, front: Extent) -> Bool {
+  is_remapped(before, after, tree)
+    and keeps_size(before, after, tree)
+    and front.start == span.start
+    and front.end <= span.end
+    and after.available - needed_for(after, tree, front.end, span.end)
+      == before.available - needed_for(before, tree, span.start, span.end)
+    and unshares(before, after, tree, front.start, front.end)
+    and every block: Int {
+      if front.start <= block < front.end {
+        home_in(extents_of(after.device, tree), block) == home(front, block)
+      } else {
+        slot(after.device, tree, block) == slot(before.device, tree, block)
+      }
+    }
+}
+
+// The blocks from one up to another are now a hole, and no other block has changed.
+pub spec fn is_unmapped(before: Store, after: Store, tree: Tree, start: Int, end: Int) -> Bool {
+  is_remapped(before, after, tree)
+    and keeps_size(before, after, tree)
+    and unshares(before, after, tree, start, end)
+    and every block: Int {
+      slot(after.device, tree, block)
+        == if start <= block < end { none } else { slot(before.device, tree, block) }
+    }
+}
+
+// The blocks from one up to another are no longer shared, and every block has the same bytes.
+pub spec fn is_copied(before: Store, after: Store, tree: Tree, start: Int, end: Int) -> Bool {
+  is_remapped(before, after, tree)
+    and keeps_size(before, after, tree)
+    and unshares(before, after, tree, start, end)
+    and every block: Int {
+      is_alike(slot(after.device, tree, block), slot(before.device, tree, block))
+    }
+}
+
+// Each hole in a span is now reserved, and none of it is shared. No other block has changed its
+// kind, or its bytes unless it's wiped, or its address unless it was shared.
+pub spec fn is_reserved(before: Store, after: Store, tree: Tree, span: Span, wiped: Span) -> Bool {
+  is_remapped(before, after, tree)
+    and keeps_size(before, after, tree)
+    and unshares(before, after, tree, span.start, span.end)
+    and every block: Int {
+      if span.start <= block < span.end and slot(before.device, tree, block) is none {
+        slot(after.device, tree, block)?.kind == :reserved
+      } else if not (span.start <= block < span.end and shares(before, tree, block)) {
+        slot(after.device, tree, block) == slot(before.device, tree, block)
+      } else if wiped.start <= block < wiped.end {
+        slot(after.device, tree, block)?.kind == slot(before.device, tree, block)?.kind
+      } else {
+        is_alike(slot(after.device, tree, block), slot(before.device, tree, block))
+      }
+    }
+}
+
+// The written blocks from one up to another are now reserved at the same addresses, and no other
+// block has changed.
+pub spec fn is_unwritten(before: Store, after: Store, tree: Tree, start: Int, end: Int) -> Bool {
+  is_remapped(before, after, tree)
+    and keeps_size(before, after, tree)
+    and identical(after.sharers, before.sharers)
+    and every block: Int {
+      spec was = home_in(extents_of(before.device, tree), block)
+      if start <= block < end and was is some((address, :written)) {
+        home_in(extents_of(after.device, tree), block) == (address, :reserved)
+      } else {
+        slot(after.device, tree, block) == slot(before.device, tree, block)
+      }
+    }
+}
