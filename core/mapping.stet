@@ -1,19 +1,21 @@
-// Gives device blocks to a file's blocks, and keeps its extents merged.
+// Gives a file blocks of the device, shares them, copies them and lets go of them.
 
 part proofs/mapping
 
 import ./device { Device }
 import ./extent { Extent, Kind, Span, home, no_blocks }
 import ./node
+import ./placement
 import ./problem { Problem }
 import ./room
 import ./scan
 import ./spec/edits {
-  has_filled, is_copied, is_part_of, is_reserved, is_stretch, is_unmapped, is_unwritten,
+  differ_by, has_filled, is_copied, is_part_of, is_reserved, is_stretch, is_swapped, is_unmapped,
+  is_unwritten,
 }
 import ./spec/extent_list {
   data_is_used, data_uses, has_data_at, held_blocks, holes_past, home_in, homes_are_used, is_merged,
-  is_ordered, no_extent_is_empty, occupies, ordered_extents_are_apart, same_holes,
+  is_ordered, occupies, ordered_extents_are_apart, same_holes,
 }
 import ./spec/forest { below, extents_per_node, node_at, row_is_kept }
 import ./spec/layout {
@@ -22,6 +24,7 @@ import ./spec/layout {
   shared_between, shared_blocks, shares, slot, unshares,
 }
 import ./spec/sharing { same_shared, shared_adds_up, shared_past }
+import ./splice
 import ./store { Store }
 import ./tree { Neighbors, Tree, is_reshaped }
 
@@ -48,10 +51,10 @@ pub fn share(edit store: Store, tree: Tree, extent: Extent) {
 
   near = tree.neighbors(store.device, extent.start)
   change_held(edit store, tree, extent.length())
-  add_merged(edit store, tree, extent, near)
+  splice.add_merged(edit store, tree, extent, near)
   store.sharers.add(extent.run(), 1)
   store.refund(extent.length())
-  proof data_differs_by(before, extents_of(store.device, tree), extent)
+  proof splice.data_differs_by(before, extents_of(store.device, tree), extent)
 }
 
 // Makes a span a hole, and frees those of its blocks that no other file has.
@@ -84,12 +87,16 @@ fn leave_part(edit store: Store, tree: Tree, extent: Extent, part: Extent) {
   proved require is_part_of(part, extent) and is_stretch(store, part, true)
   claim is_unmapped(old store, store, tree, part.start, part.end)
 
-  cut_out(edit store, tree, extent, part)
+  splice.cut_out(edit store, tree, extent, part)
   change_held(edit store, tree, -part.length())
   store.sharers.add(part.run(), -1)
   store.refund(-part.length())
   proof slots_follow_homes(old store, store, tree)
-  proof data_differs_by(extents_of(store.device, tree), extents_of((old store).device, tree), part)
+  proof splice.data_differs_by(
+    extents_of(store.device, tree),
+    extents_of((old store).device, tree),
+    part,
+  )
   proof was_unshared(old store, store, tree, part, true)
 }
 
@@ -98,50 +105,21 @@ fn free_part(edit store: Store, tree: Tree, extent: Extent, part: Extent) {
   proved require is_part_of(part, extent) and is_stretch(store, part, false)
   claim is_unmapped(old store, store, tree, part.start, part.end)
 
-  cut_out(edit store, tree, extent, part)
+  splice.cut_out(edit store, tree, extent, part)
   change_held(edit store, tree, -part.length())
   store.space.release(part.run())
   spec released = store
   proof slots_follow_homes(old store, store, tree)
-  proof data_differs_by(extents_of(store.device, tree), extents_of((old store).device, tree), part)
+  proof splice.data_differs_by(
+    extents_of(store.device, tree),
+    extents_of((old store).device, tree),
+    part,
+  )
 
   // A reserved run may be a terabyte long, and the volume has written none of it.
   if part.kind is :written { store.device.discard(part.run()) }
   proof free_blocks_were_changed(released, store.device, tree)
   proof was_unshared(old store, store, tree, part, false)
-}
-
-// Replaces an extent with whatever lies on each side of a part of it.
-fn cut_out(edit store: Store, tree: Tree, extent: Extent, part: Extent) {
-  spec before = extents_of((old store).device, tree)
-  proved require can_be_cut(store, tree) and before.has(extent) and is_part_of(part, extent)
-  claim tree.is_intact(store) and is_reshaped(old store, store, tree.root)
-  claim tree.stays_counted(old store, store)
-  claim is_merged(extents_of(store.device, tree))
-  claim differ_by(extents_of(store.device, tree), before, part)
-
-  proof ordered_extents_are_apart(before)
-  proof no_extent_is_empty(before)
-  head = extent.clip(Span { start: extent.start, end: part.start })
-  tail = extent.clip(Span { start: part.end, end: extent.end })
-
-  // Saying this once saves the prover from working it out on each path.
-  prove lie_around(head, part, tail, extent)
-  if (head else tail) is some(kept) {
-    tree.replace(edit store, extent, kept)
-  } else {
-    tree.remove(edit store, extent)
-  }
-
-  // Without this, a program that imports the package can't add up the two changes.
-  spec cut = extents_of(store.device, tree)
-  prove held_blocks(cut) + length_of(extent) == held_blocks(before) + length_of(head else tail)
-  if head is not none and tail is some(second) {
-    proof no_extent_is_empty(cut)
-    tree.insert(edit store, second)
-  }
-
-  proof was_cut(before, extents_of(store.device, tree), extent, part, head, tail)
 }
 
 // A stale extent's blocks still hold whatever the device had there, which must never be read.
@@ -172,7 +150,7 @@ pub fn make_writable(edit store: Store, tree: Tree, span: Span) -> Writable {
     if part.kind is :written { return Writable { extent: part, is_stale: false } }
 
     written = Extent { ..part, kind: :written }
-    swap_part(edit store, tree, extent, part, written)
+    splice.swap_part(edit store, tree, extent, part, written)
     proof was_filled(old store, store, tree, span, written, false, false)
     return Writable { extent: written, is_stale: true }
   }
@@ -293,7 +271,7 @@ fn unwrite_part(edit store: Store, tree: Tree, extent: Extent, part: Extent) {
   claim is_unwritten(old store, store, tree, part.start, part.end)
 
   reserved = Extent { ..part, kind: :reserved }
-  swap_part(edit store, tree, extent, part, reserved)
+  splice.swap_part(edit store, tree, extent, part, reserved)
   spec swapped = store
   store.device.discard(part.run())
   proof was_unwritten(old store, swapped, store, tree, part, reserved)
@@ -309,12 +287,12 @@ fn fill_hole(edit store: Store, tree: Tree, span: Span, kind: Kind, near: Neighb
 
   hole = Span { start: span.start, end: min(span.end, near.after?.start else span.end) }
   proof hole_has_room(store, tree, span, near, hole)
-  run = allocate(edit store, tree, span, hole.length(), near)
+  run = placement.allocate(edit store, tree, span, hole.length(), near)
   added = Extent { start: hole.start, end: hole.start + run.length(), address: run.start, kind }
 
   change_held(edit store, tree, added.length())
-  add_merged(edit store, tree, added, near)
-  proof data_differs_by(before, extents_of(store.device, tree), added)
+  splice.add_merged(edit store, tree, added, near)
+  proof splice.data_differs_by(before, extents_of(store.device, tree), added)
   proof was_filled(old store, store, tree, span, added, true, false)
   added
 }
@@ -349,11 +327,11 @@ fn copy_front(
     after: tree.neighbors(store.device, part.start).after,
   }
 
-  run = allocate(edit store, tree, span, part.length(), near)
+  run = placement.allocate(edit store, tree, span, part.length(), near)
   original = Extent { ..part, end: part.start + run.length() }
   own = Extent { ..original, address: run.start }
   spec allocated = store
-  swap_part(edit store, tree, extent, original, own)
+  splice.swap_part(edit store, tree, extent, original, own)
   spec swapped = store
   store.sharers.add(original.run(), -1)
   store.refund(-original.length())
@@ -371,100 +349,6 @@ fn copy_front(
   proof was_filled(old store, moved, tree, span, own, false, true)
   proof was_copied(old store, moved, store, tree, span, original, own, wiped)
   own
-}
-
-// Gives a part of an extent another kind or address.
-fn swap_part(edit store: Store, tree: Tree, extent: Extent, part: Extent, incoming: Extent) {
-  spec before = extents_of((old store).device, tree)
-  proved require can_be_cut(store, tree) and before.has(extent) and is_part_of(part, extent)
-  proved require incoming.start == part.start and incoming.end == part.end
-  claim tree.is_intact(store) and is_reshaped(old store, store, tree.root)
-  claim tree.stays_counted(old store, store)
-  claim is_merged(extents_of(store.device, tree))
-  claim is_swapped(before, extents_of(store.device, tree), part, incoming)
-
-  cut_out(edit store, tree, extent, part)
-  spec cut = extents_of(store.device, tree)
-  proof no_extent_is_empty(cut)
-  add_merged(edit store, tree, incoming, tree.neighbors(store.device, incoming.start))
-  proof data_differs_by(cut, before, part)
-  proof data_differs_by(cut, extents_of(store.device, tree), incoming)
-}
-
-// Takes blocks for the front of a span, up to a limit. It prefers those that would let them merge
-// with a neighbor.
-fn allocate(edit store: Store, tree: Tree, span: Span, limit: Size, near: Neighbors) -> Span {
-  proved require tree.is_sound(store.device) and 0 < limit <= span.length()
-  proved require store.space.size() > 0
-  claim store.space.has_lost((old store).space, result) and result.length() <= limit
-
-  if near.before is some(before) and before.end == span.start {
-    if store.space.take_at(before.run().end, limit) is some(run) { return run }
-  }
-
-  // Any holes and shared blocks that come next will follow these, so the place is chosen for them
-  // all. Once they're too many for any run, it doesn't matter how many more there are.
-  front_end = span.start + limit
-  horizon = min(span.end, front_end + store.space.longest_run())
-  end = first_own_block(store, tree, Span { start: front_end, end: horizon })
-  next = if end == front_end { near.after } else { tree.neighbors(store.device, end - 1).after }
-  address = place_for(store, Span { start: span.start, end }, next)
-  store.space.take_at(address, limit) else panic("the place is free")
-}
-
-// Returns where a gap should begin on the device, if it can't follow the extent before it.
-fn place_for(store: Store, gap: Span, next: Extent?) -> Size {
-  if next is some(after) and after.start == gap.end and after.address >= gap.length() {
-    address = after.address - gap.length()
-    if store.space.run_at(address) is some(run) and run.end >= after.address { return address }
-  }
-
-  store.space.best_fit(gap.length())?.start else panic("the caller checked that there's room")
-}
-
-// Returns the first block of a span that the file alone has, or else the span's end.
-fn first_own_block(store: Store, tree: Tree, span: Span) -> Size {
-  proved require tree.is_sound(store.device) and span.start <= span.end
-  claim span.start <= result <= span.end
-
-  var rest = span
-  while scan.first_part(store.device, tree, rest) is some(part) {
-    front = scan.front_of(store, part)
-    if not front.is_shared { return part.start }
-    rest.start = front.part.end
-  }
-
-  span.end
-}
-
-// Puts an extent in the hole between two neighbors, merged with each of them if it can be.
-fn add_merged(edit store: Store, tree: Tree, added: Extent, near: Neighbors) {
-  spec extents = extents_of((old store).device, tree)
-  proved require tree.is_intact(store) and tree.has_room_for(store, extents.size)
-  proved require is_merged(extents) and near.surround(extents, added.start)
-  proved require every block in added.start..added.end { home_in(extents, block) is none }
-  claim tree.is_intact(store) and is_reshaped(old store, store, tree.root)
-  claim tree.stays_counted(old store, store)
-  claim is_merged(extents_of(store.device, tree))
-  claim differ_by(extents, extents_of(store.device, tree), added)
-
-  proof lies_between(extents, added, near)
-  if near.before is some(before) and before.merge(added) is some(joined) {
-    if near.after is some(after) and joined.merge(after) is some(all_three) {
-      tree.remove(edit store, after)
-      tree.replace(edit store, before, all_three)
-      proof was_merged(extents, extents_of(store.device, tree), added, near, all_three)
-    } else {
-      tree.replace(edit store, before, joined)
-      proof was_merged(extents, extents_of(store.device, tree), added, near, joined)
-    }
-  } else if near.after is some(after) and added.merge(after) is some(joined) {
-    tree.replace(edit store, after, joined)
-    proof was_merged(extents, extents_of(store.device, tree), added, near, joined)
-  } else {
-    tree.insert(edit store, added)
-    proof was_merged(extents, extents_of(store.device, tree), added, near, added)
-  }
 }
 
 // Records that a file has gained or lost blocks.

@@ -3,7 +3,7 @@
 import ../extent { Extent, Span, home }
 import ../store { Store }
 import ../tree { Tree }
-import ./extent_list { home_in, occupies }
+import ./extent_list { data_uses, has_data_at, held_blocks, home_in, is_merged, occupies }
 import ./layout {
   extents_of, is_alike, is_remapped, keeps_size, needed_for, shares, slot, unshares,
 }
@@ -19,6 +19,57 @@ pub spec fn is_stretch(store: Store, part: Extent, is_shared: Bool) -> Bool {
   every address: Int {
     if occupies(part, address) { store.is_shared(address) == is_shared }
   }
+}
+
+// There would be room for the tree even if each of its blocks were an extent.
+pub spec fn can_be_cut(store: Store, tree: Tree) -> Bool {
+  extents = extents_of(store.device, tree)
+  tree.is_intact(store) and is_merged(extents) and tree.has_room_for(store, held_blocks(extents))
+}
+
+// One list has all the blocks of another, and those of one more extent, however they're cut up.
+pub spec fn differ_by(fewer: [Extent], more: [Extent], extra: Extent) -> Bool {
+  held_blocks(more) == held_blocks(fewer) + (extra.end - extra.start)
+    and (every address: Int {
+      data_uses(more, address) == data_uses(fewer, address) + Int(occupies(extra, address))
+    })
+    and every block: Int {
+      if extra.start <= block < extra.end {
+        home_in(fewer, block) is none and home_in(more, block) == home(extra, block)
+      } else {
+        home_in(more, block) == home_in(fewer, block)
+      }
+    }
+}
+
+// Two lists have the same blocks, except that one extent has taken the place of another.
+pub spec fn is_swapped(
+  before: [Extent],
+  after: [Extent],
+  outgoing: Extent,
+  incoming: Extent,
+) -> Bool {
+  held_blocks(after) == held_blocks(before)
+    and (every address: Int {
+      data_uses(after, address) - Int(occupies(incoming, address))
+        == data_uses(before, address) - Int(occupies(outgoing, address))
+        >= 0
+    })
+    and (every address: Int {
+      if occupies(incoming, address) {
+        incoming.kind is :reserved or has_data_at(after, address)
+      } else {
+        occupies(outgoing, address) or has_data_at(after, address) == has_data_at(before, address)
+      }
+    })
+    and every block: Int {
+      if outgoing.start <= block < outgoing.end {
+        home_in(before, block) == home(outgoing, block)
+          and home_in(after, block) == home(incoming, block)
+      } else {
+        home_in(after, block) == home_in(before, block)
+      }
+    }
 }
 
 // The front of a span is now in this extent, it took just the room that it needed, and no other
