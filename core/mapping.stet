@@ -69,11 +69,7 @@ pub fn unmap(edit store: Store, tree: Tree, span: Span) {
 
     front = scan.front_of(store, extent.clip(rest) else panic("the extent overlaps the span"))
     spec before = store
-    if front.is_shared {
-      leave_part(edit store, tree, extent, front.part)
-    } else {
-      free_part(edit store, tree, extent, front.part)
-    }
+    let_go(edit store, tree, extent, front.part, front.is_shared)
 
     // Without this, the search is too long for a program that imports the package.
     proof was_unmapped_further(old store, before, store, tree, span.start, rest.start, front.part)
@@ -81,33 +77,21 @@ pub fn unmap(edit store: Store, tree: Tree, span: Span) {
   }
 }
 
-// Lets go of blocks that another file still has.
-fn leave_part(edit store: Store, tree: Tree, extent: Extent, part: Extent) {
+// Takes a stretch of an extent out of a file, and frees it unless another file still has it.
+fn let_go(edit store: Store, tree: Tree, extent: Extent, part: Extent, is_shared: Bool) {
   proved require is_mapped(store, tree) and extents_of(store.device, tree).has(extent)
-  proved require is_part_of(part, extent) and is_stretch(store, part, true)
+  proved require is_part_of(part, extent) and is_stretch(store, part, is_shared)
   claim is_unmapped(old store, store, tree, part.start, part.end)
 
   splice.cut_out(edit store, tree, extent, part)
   change_held(edit store, tree, -part.length())
-  store.sharers.add(part.run(), -1)
-  store.refund(-part.length())
-  proof slots_follow_homes(old store, store, tree)
-  proof splice.data_differs_by(
-    extents_of(store.device, tree),
-    extents_of((old store).device, tree),
-    part,
-  )
-  proof was_unshared(old store, store, tree, part, true)
-}
+  if is_shared {
+    store.sharers.add(part.run(), -1)
+    store.refund(-part.length())
+  } else {
+    store.space.release(part.run())
+  }
 
-fn free_part(edit store: Store, tree: Tree, extent: Extent, part: Extent) {
-  proved require is_mapped(store, tree) and extents_of(store.device, tree).has(extent)
-  proved require is_part_of(part, extent) and is_stretch(store, part, false)
-  claim is_unmapped(old store, store, tree, part.start, part.end)
-
-  splice.cut_out(edit store, tree, extent, part)
-  change_held(edit store, tree, -part.length())
-  store.space.release(part.run())
   spec released = store
   proof slots_follow_homes(old store, store, tree)
   proof splice.data_differs_by(
@@ -117,9 +101,9 @@ fn free_part(edit store: Store, tree: Tree, extent: Extent, part: Extent) {
   )
 
   // A reserved run may be a terabyte long, and the volume has written none of it.
-  if part.kind is :written { store.device.discard(part.run()) }
+  if not is_shared and part.kind is :written { store.device.discard(part.run()) }
   proof free_blocks_were_changed(released, store.device, tree)
-  proof was_unshared(old store, store, tree, part, false)
+  proof was_unshared(old store, store, tree, part, is_shared)
 }
 
 // A stale extent's blocks still hold whatever the device had there, which must never be read.
