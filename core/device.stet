@@ -68,13 +68,12 @@ pub fn Device.edit_block(edit self, address: Int) -> edit [u8] {
   @blocks.get_or_insert_by(address, () => List.filled(size, u8(0)))[..]
 }
 
-// Copies a run of blocks, except the skipped ones, to another place, which mustn't overlap it.
-internal fn Device.copy_run(edit self, run: Span, to: Size, skipped: Span) {
+// Copies a run of blocks to another place, which mustn't overlap it.
+internal fn Device.copy_run(edit self, run: Span, to: Size) {
   require run.start <= run.end, to + run.length() <= @block_count
   require run.end <= to or to + run.length() <= run.start
   claim @is_like(old self) and every address: Int {
-    if to <= address < to + run.length()
-        and not skipped.start <= run.start + address - to < skipped.end {
+    if to <= address < to + run.length() {
       @contents(address) == (old self).contents(run.start + address - to)
     } else {
       @agrees_at(old self, address)
@@ -83,15 +82,13 @@ internal fn Device.copy_run(edit self, run: Span, to: Size, skipped: Span) {
 
   for index in 0..run.length() {
     invariant every address: Int {
-      if to <= address < to + index
-          and not skipped.start <= run.start + address - to < skipped.end {
+      if to <= address < to + index {
         @contents(address) == (old self).contents(run.start + address - to)
       } else {
         @agrees_at(old self, address)
       }
     }
 
-    if skipped.start <= run.start + index < skipped.end { continue }
     bytes = copy @block(run.start + index)
     @blocks[to + index] = bytes
   }

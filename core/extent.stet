@@ -9,8 +9,6 @@ pub data Span { start: Size, end: Size }
 // No extent reaches outside these.
 pub const all_blocks = Span { start: 0, end: 1 << 56 }
 
-pub const no_blocks = Span { start: 0, end: 0 }
-
 pub fn Span.length(self) -> Int { @end - @start }
 
 // A file's blocks from start up to, but not including, end, which lie in a row on the device. The

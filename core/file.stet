@@ -11,7 +11,6 @@ import ./range { Range }
 import ./room
 import ./scan
 import ./seek
-import ./spec/edits { is_reserved, is_unwritten }
 import ./spec/extent_list { held_blocks, is_written, written_blocks }
 import ./spec/forest { below, node_at }
 import ./spec/layout {
@@ -22,6 +21,7 @@ import ./spec/layout {
 import ./spec/sharing { shared_adds_up, shared_past }
 import ./store { Store, Totals }
 import ./tree { Tree }
+import ./zeroing
 
 pub data File { tree: Tree }
 
@@ -404,26 +404,13 @@ pub fn File.zero(self, edit store: Store, range: Range) fails Problem {
 
   inside = range.whole_blocks(store.device.block_size)
   reached = range.touched_blocks(store.device.block_size)
-
-  // Only this step can be refused, so it comes before any data is lost.
-  mapping.reserve(edit store, @tree, reached, wiped: inside)
-  spec reserved = store
-  mapping.unwrite(edit store, @tree, inside)
-  spec unwritten = store
-  proof was_wiped(self, old store, reserved, unwritten, inside, reached)
+  zeroing.zero(edit store, @tree, reached, inside)
+  spec zeroed = store
   @clear(edit store, range, reached)
-  spec wiped = store
-  proof was_punched(
-    self,
-    (old store).device,
-    unwritten.device,
-    store.device,
-    range,
-    inside,
-    reached,
-  )
+  spec finished = store
+  proof was_punched(self, (old store).device, zeroed.device, store.device, range, inside, reached)
   @grow_to_cover(edit store, range)
-  proof same_bytes(self, wiped.device, store.device)
+  proof same_bytes(self, finished.device, store.device)
 }
 
 // Zeroes the bytes of a range that are in a span's written blocks.

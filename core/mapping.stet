@@ -3,19 +3,19 @@
 part proofs/mapping
 
 import ./device { Device }
-import ./extent { Extent, Kind, Span, home, no_blocks }
+import ./extent { Extent, Kind, Span, home }
 import ./node
 import ./placement
 import ./problem { Problem }
 import ./room
 import ./scan
 import ./spec/edits {
-  differ_by, has_filled, is_copied, is_part_of, is_reserved, is_stretch, is_swapped, is_unmapped,
-  is_unwritten,
+  can_copy, differ_by, has_copied, has_filled, has_moved, is_copied, is_part_of, is_reserved,
+  is_stretch, is_swapped, is_unmapped,
 }
 import ./spec/extent_list {
   data_is_used, data_uses, has_data_at, held_blocks, holes_past, home_in, homes_are_used, is_merged,
-  is_ordered, occupies, ordered_extents_are_apart, same_holes,
+  is_ordered, occupies, same_holes,
 }
 import ./spec/forest { below, extents_per_node, node_at, row_is_kept }
 import ./spec/layout {
@@ -123,23 +123,21 @@ pub fn make_writable(edit store: Store, tree: Tree, span: Span) -> Writable {
     }
   }
 
-  near = tree.neighbors(store.device, span.start)
-  if near.before is some(extent) and extent.clip(span) is some(overlap) {
-    scan.Stretch { part, is_shared } = scan.front_of(store, overlap)
-    if is_shared {
-      return Writable { extent: copy_front(edit store, tree, span, extent, part), is_stale: false }
+  Front { extent, origin } = own_front(edit store, tree, span, :written)
+  match origin {
+    :hole => Writable { extent, is_stale: true }
+    :shared(original) => {
+      copy_bytes(edit store, tree, original, extent, span)
+      Writable { extent, is_stale: false }
     }
-
-    proof needs_no_room(store, tree, span, extent, part)
-    if part.kind is :written { return Writable { extent: part, is_stale: false } }
-
-    written = Extent { ..part, kind: :written }
-    splice.swap_part(edit store, tree, extent, part, written)
-    proof was_filled(old store, store, tree, span, written, false, false)
-    return Writable { extent: written, is_stale: true }
+    :own(_) if extent.kind is :written => Writable { extent, is_stale: false }
+    :own(around) => {
+      written = Extent { ..extent, kind: :written }
+      splice.swap_part(edit store, tree, around, extent, written)
+      proof was_filled(old store, store, tree, span, written, false, false)
+      Writable { extent: written, is_stale: true }
+    }
   }
-
-  Writable { extent: fill_hole(edit store, tree, span, :written, near), is_stale: true }
 }
 
 // Copies each shared block in a span, one at a time, and leaves its holes alone.
@@ -187,78 +185,58 @@ fn unshare_block(edit store: Store, tree: Tree, block: Extent) {
   if block.kind is :written { _ = make_writable(edit store, tree, block.span()) }
 }
 
-// Fills each hole in a span with reserved blocks, and copies each shared block. The caller is
-// about to unwrite the `wiped` blocks, so any of those that's shared moves without its bytes.
-pub fn reserve(edit store: Store, tree: Tree, span: Span, wiped: Span = no_blocks) fails Problem {
+// Fills each hole in a span with reserved blocks, and copies each shared block.
+pub fn reserve(edit store: Store, tree: Tree, span: Span) fails Problem {
   proved require is_mapped(store, tree) and span.start <= span.end
   claim succeeds == has_room(old store, tree, span)
   claim if fails problem { problem is :no_space(_) and identical(store, old store) }
-  claim if succeeds { is_reserved(old store, store, tree, span, wiped) }
+  claim if succeeds { is_reserved(old store, store, tree, span) }
 
   room.check_room(store, tree, span)
 
   var rest = span
   while rest.length() > 0 {
     invariant span.start <= rest.start <= rest.end == span.end and has_room(store, tree, rest)
-    invariant is_reserved(
-      old store,
-      store,
-      tree,
-      Span { start: span.start, end: rest.start },
-      wiped,
-    )
+    invariant is_reserved(old store, store, tree, Span { start: span.start, end: rest.start })
 
-    near = tree.neighbors(store.device, rest.start)
-    proof ordered_extents_are_apart(extents_of(store.device, tree))
-    if near.before is some(extent) and extent.clip(rest) is some(overlap) {
-      scan.Stretch { part, is_shared } = scan.front_of(store, overlap)
-      proof if not is_shared { needs_no_room(store, tree, rest, extent, part) }
-      rest.start = if is_shared {
-        copy_front(edit store, tree, rest, extent, part, wiped).end
-      } else {
-        part.end
-      }
-    } else {
-      rest.start = fill_hole(edit store, tree, rest, :reserved, near).end
-    }
+    Front { extent, origin } = own_front(edit store, tree, rest, :reserved)
+    if origin is :shared(original) { copy_bytes(edit store, tree, original, extent, rest) }
+    rest.start = extent.end
   }
 }
 
-// Turns the written blocks in a span, none of which is shared, into reserved ones where they lie.
-pub fn unwrite(edit store: Store, tree: Tree, span: Span) {
-  proved require is_mapped(store, tree) and span.start <= span.end
-  proved require every block in span.start..span.end { not shares(store, tree, block) }
-  claim is_unwritten(old store, store, tree, span.start, span.end)
+// Some blocks at the front of a span, which the file alone now has, and what they were before.
+pub data Front { extent: Extent, origin: Origin }
 
-  var rest = span
-  while scan.first_overlap(store.device, tree, rest) is some(extent) {
-    invariant span.start <= rest.start <= rest.end == span.end
-    invariant is_unwritten(old store, store, tree, span.start, rest.start)
+pub type Origin =
+  | hole
+  | own(Extent)     // They were already the file's own, as a part of this extent.
+  | shared(Extent)  // They were here, and their bytes haven't been copied yet.
 
-    part = extent.clip(rest) else panic("the extent overlaps the span")
-    spec before = store
-    prove every block in part.start..part.end { not shares(store, tree, block) }
-    prove every block in part.start..part.end {
-      home_in(extents_of(store.device, tree), block) == home(part, block)
-    }
-
-    if part.kind is :written { unwrite_part(edit store, tree, extent, part) }
-    proof was_unwritten_further(old store, before, store, tree, span.start, rest.start, part)
-    rest.start = part.end
+// Makes one or more blocks at the front of a span the file's own. A hole gets blocks of the given
+// kind, and shared blocks are swapped for new ones.
+pub fn own_front(edit store: Store, tree: Tree, span: Span, kind: Kind) -> Front {
+  spec before = extents_of((old store).device, tree)
+  proved require is_mapped(store, tree) and span.start < span.end and has_room(store, tree, span)
+  claim has_filled(old store, store, tree, span, result.extent)
+  claim match result.origin {
+    :hole => result.extent.kind == kind
+      and every block in span.start..result.extent.end { home_in(before, block) is none }
+    :own(around) =>
+      identical(store, old store) and before.has(around) and is_part_of(result.extent, around)
+    :shared(original) => has_moved(old store, store, tree, original, result.extent)
   }
-}
 
-fn unwrite_part(edit store: Store, tree: Tree, extent: Extent, part: Extent) {
-  proved require is_mapped(store, tree) and extents_of(store.device, tree).has(extent)
-  proved require is_part_of(part, extent) and part.kind is :written
-  proved require every block in part.start..part.end { not shares(store, tree, block) }
-  claim is_unwritten(old store, store, tree, part.start, part.end)
+  near = tree.neighbors(store.device, span.start)
+  if near.before is some(extent) and extent.clip(span) is some(overlap) {
+    scan.Stretch { part, is_shared } = scan.front_of(store, overlap)
+    if is_shared { return move_front(edit store, tree, span, extent, part) }
 
-  reserved = Extent { ..part, kind: :reserved }
-  splice.swap_part(edit store, tree, extent, part, reserved)
-  spec swapped = store
-  store.device.discard(part.run())
-  proof was_unwritten(old store, swapped, store, tree, part, reserved)
+    proof needs_no_room(store, tree, span, extent, part)
+    return Front { extent: part, origin: :own(extent) }
+  }
+
+  Front { extent: fill_hole(edit store, tree, span, kind, near), origin: :hole }
 }
 
 // Gives blocks to as much of the hole at the front of a span as one run of the device can cover.
@@ -281,29 +259,16 @@ fn fill_hole(edit store: Store, tree: Tree, span: Span, kind: Kind, near: Neighb
   added
 }
 
-// Gives a file its own copy of as much of the shared part at the front of a span as one run of the
-// device can hold. The bytes of the `wiped` blocks are left behind.
-fn copy_front(
-  edit store: Store,
-  tree: Tree,
-  span: Span,
-  extent: Extent,
-  part: Extent,
-  wiped: Span = no_blocks,
-) -> Extent {
+// Gives a file new blocks for as much of the shared part at the front of a span as one run of the
+// device can hold.
+fn move_front(edit store: Store, tree: Tree, span: Span, extent: Extent, part: Extent) -> Front {
   spec before = extents_of((old store).device, tree)
   proved require is_mapped(store, tree) and has_room(store, tree, span) and before.has(extent)
   proved require is_part_of(part, extent) and is_stretch(store, part, true)
   proved require part.start == span.start and part.end <= span.end
-  claim has_filled(old store, store, tree, span, result) and result.kind is :written
-  claim every block in span.start..result.end {
-    shares(old store, tree, block) and slot((old store).device, tree, block)?.kind == :written
-  }
-
-  claim every block in span.start..result.end {
-    wiped.start <= block < wiped.end
-      or is_alike(slot(store.device, tree, block), slot((old store).device, tree, block))
-  }
+  claim has_filled(old store, store, tree, span, result.extent)
+  claim result.origin is :shared(source)
+    and has_moved(old store, store, tree, source, result.extent)
 
   proof copy_has_room(store, tree, span, extent, part)
   near = Neighbors {
@@ -319,20 +284,21 @@ fn copy_front(
   spec swapped = store
   store.sharers.add(original.run(), -1)
   store.refund(-original.length())
-  spec moved = store
-  skipped = original.clip(wiped)?.run() else no_blocks
+  proof was_moved(old store, allocated, swapped, store, tree, original, own)
+  proof was_filled(old store, store, tree, span, own, false, true)
+  Front { extent: own, origin: :shared(original) }
+}
 
-  // The device is told the wiped blocks by their addresses.
-  prove every address in original.address..original.address + original.length() {
-    (skipped.start <= address < skipped.end)
-      == (wiped.start <= original.start + address - original.address < wiped.end)
+// Copies the bytes of those of an extent's blocks that are in a span, from where they were before.
+pub fn copy_bytes(edit store: Store, tree: Tree, original: Extent, own: Extent, span: Span) {
+  proved require is_mapped(store, tree) and can_copy(store, tree, original, own)
+  claim has_copied(old store, store, tree, original, own, span)
+
+  if original.clip(span) is some(part) {
+    store.device.copy_run(part.run(), own.address_of(part.start))
   }
 
-  store.device.copy_run(original.run(), own.address, skipped)
-  proof was_moved(old store, allocated, swapped, moved, tree, original, own)
-  proof was_filled(old store, moved, tree, span, own, false, true)
-  proof was_copied(old store, moved, store, tree, span, original, own, wiped)
-  own
+  proof was_copied(old store, store, tree, original, own, span)
 }
 
 // Records that a file has gained or lost blocks.

@@ -52,11 +52,3 @@ test "a reservation needs room for its copies, which stay written" {
     Extent { start: 8, end: 9, address: 11, kind: :reserved },
   ]
 }
-
-test "a reservation doesn't copy the bytes of blocks that are about to be wiped" {
-  var (store, _, second) = twins(100)
-  reserve(edit store, second, span(2, 6), wiped: span(3, 5))
-  expect second.extents(store.device)[1] == Extent { start: 2, end: 6, address: 9, kind: :written }
-  expect store.device.written_blocks() == [0, 1, 2, 3, 4, 5, 6, 7, 8, 9, 12, 99]
-  expect store.device.block(9)[0] == 3 and store.device.block(12)[0] == 6
-}

@@ -85,7 +85,7 @@ proof fn hole_has_room(store: Store, tree: Tree, span: Span, near: Neighbors, ho
 }
 
 // A block that hasn't moved is shared as it was, so only a part's blocks change the count.
-proof fn was_unshared(before: Store, after: Store, tree: Tree, part: Extent, was_shared: Bool) {
+pub proof fn was_unshared(before: Store, after: Store, tree: Tree, part: Extent, was_shared: Bool) {
   spec was = extents_of(before.device, tree)
   spec now = extents_of(after.device, tree)
 
@@ -201,153 +201,60 @@ proof fn was_moved(
   prove is_mapped(after, tree)
 }
 
-// Shared blocks were swapped for the file's own, and then their bytes were copied, unless wiped.
+// Writing to blocks that a file alone has changes none of its others, and nothing about its tree.
 proof fn was_copied(
   before: Store,
-  moved: Store,
   after: Store,
   tree: Tree,
-  span: Span,
   original: Extent,
   own: Extent,
-  wiped: Span,
+  span: Span,
 ) {
-  spec extents = extents_of(moved.device, tree)
+  spec extents = extents_of(before.device, tree)
 
-  require has_filled(before, moved, tree, span, own), keeps_data(before, moved, tree)
-  require own.kind is :written,
-    original.kind is :written,
-    original.start == own.start,
-    original.end == own.end
-  require every block in own.start..own.end {
-    home_in(extents_of(before.device, tree), block) == home(original, block)
-  }
-
-  require identical(after.space, moved.space), identical(after.sharers, moved.sharers)
-  require identical(after.totals, moved.totals)
-  require after.available == moved.available, after.device.is_like(moved.device)
+  require is_mapped(before, tree), can_copy(before, tree, original, own)
+  require identical(after.space, before.space), identical(after.sharers, before.sharers)
+  require identical(after.totals, before.totals)
+  require after.available == before.available, after.device.is_like(before.device)
   require every address: Int {
-    if occupies(own, address) and not wiped.start <= own.start + address - own.address < wiped.end {
+    if occupies(own, address) and span.start <= own.start + address - own.address < span.end {
       after.device.contents(address)
-        == moved.device.contents(original.address + address - own.address)
+        == before.device.contents(original.address + address - own.address)
     } else {
-      after.device.agrees_at(moved.device, address)
+      after.device.agrees_at(before.device, address)
     }
   }
 
-  claim has_filled(before, after, tree, span, own)
-  claim every block in own.start..own.end {
-    wiped.start <= block < wiped.end
-      or is_alike(slot(after.device, tree, block), slot(before.device, tree, block))
-  }
+  claim has_copied(before, after, tree, original, own, span)
 
   prove every address: Int {
     if occupies(own, address) {
-      has_data_at(extents, address) and not moved.is_shared(address)
+      has_data_at(extents, address) and not before.is_shared(address)
     }
   } by {
-    prove not shares(moved, tree, own.start + address - own.address)
+    prove if occupies(own, address) {
+      home_in(extents, own.start + address - own.address) == (address, :written)
+        and not shares(before, tree, own.start + address - own.address)
+    }
   }
 
-  spec top = node_at(moved.device, tree.root)
-  prove after.device.agrees_at(moved.device, tree.root)
-  row_is_kept(moved.device, after.device, top.entries, top.level)
-  prove below(after.device, tree.root) == below(moved.device, tree.root)
+  spec top = node_at(before.device, tree.root)
+  prove after.device.agrees_at(before.device, tree.root)
+  row_is_kept(before.device, after.device, top.entries, top.level)
+  prove below(after.device, tree.root) == below(before.device, tree.root)
+  prove is_mapped(after, tree)
+  prove leaves_no_waste(before, after, tree)
+  prove is_accounted_for(before, after, tree)
   prove every block: Int {
     own.start <= block < own.end
-      or slot(after.device, tree, block) == slot(moved.device, tree, block)
+      or slot(after.device, tree, block) == slot(before.device, tree, block)
   } by {
-    if home_in(extents, block) is some(place) {
+    if home_in(extents, block) is some(place) and not own.start <= block < own.end {
       // A block outside the copy can't have one of its addresses, or that would be used twice.
       homes_are_used(extents, block, own.start + place.0 - own.address)
       prove not occupies(own, place.0)
     }
   }
-}
-
-// Written blocks were swapped for reserved ones at the same addresses, and then discarded.
-proof fn was_unwritten(
-  before: Store,
-  swapped: Store,
-  after: Store,
-  tree: Tree,
-  part: Extent,
-  reserved: Extent,
-) {
-  spec was = extents_of(before.device, tree)
-  spec now = extents_of(swapped.device, tree)
-
-  require is_mapped(before, tree), part.kind is :written
-  require every block in part.start..part.end { not shares(before, tree, block) }
-  require reserved == Extent { ..part, kind: :reserved }
-  require tree.is_intact(swapped), is_reshaped(before, swapped, tree.root)
-  require is_merged(now), is_swapped(was, now, part, reserved)
-  require tree.stays_counted(before, swapped), identical(after.totals, swapped.totals)
-  require identical(swapped.sharers, before.sharers), identical(after.sharers, before.sharers)
-  require identical(after.space, swapped.space), after.available == swapped.available
-  require after.device.is_like(swapped.device)
-  require every address: Int {
-    if occupies(part, address) {
-      not after.device.stores(address)
-    } else {
-      after.device.agrees_at(swapped.device, address)
-    }
-  }
-
-  claim is_unwritten(before, after, tree, part.start, part.end)
-
-  prove every address: Int {
-    if occupies(part, address) { has_data_at(was, address) and not before.is_shared(address) }
-  } by {
-    prove if occupies(part, address) {
-      home_in(was, part.start + address - part.address) == (address, :written)
-        and not shares(before, tree, part.start + address - part.address)
-    }
-  }
-
-  prove is_mapped(swapped, tree)
-  spec top = node_at(swapped.device, tree.root)
-  prove after.device.agrees_at(swapped.device, tree.root)
-  row_is_kept(swapped.device, after.device, top.entries, top.level)
-  prove below(after.device, tree.root) == below(swapped.device, tree.root)
-  prove is_mapped(after, tree)
-  prove leaves_no_waste(before, after, tree)
-  prove is_accounted_for(before, after, tree)
-  was_unshared(before, after, tree, part, false)
-  prove every block: Int {
-    part.start <= block < part.end
-      or slot(after.device, tree, block) == slot(before.device, tree, block)
-  } by {
-    if home_in(was, block) is some(place) and not part.start <= block < part.end {
-      // A block outside the part can't have one of its addresses, or that would be used twice.
-      homes_are_used(was, block, part.start + place.0 - part.address)
-      prove not occupies(part, place.0)
-    }
-  }
-}
-
-// After a hole, one more part has been unwritten, unless it was reserved already.
-proof fn was_unwritten_further(
-  first: Store,
-  before: Store,
-  after: Store,
-  tree: Tree,
-  start: Int,
-  middle: Int,
-  part: Extent,
-) {
-  spec extents = extents_of(before.device, tree)
-
-  require is_unwritten(first, before, tree, start, middle), start <= middle <= part.start
-  require every block in middle..part.start { home_in(extents, block) is none }
-  require every block in part.start..part.end { home_in(extents, block) == home(part, block) }
-  require if part.kind is :written {
-    is_unwritten(before, after, tree, part.start, part.end)
-  } else {
-    identical(after, before)
-  }
-
-  claim is_unwritten(first, after, tree, start, part.end)
 }
 
 // After a hole, one more part has been unmapped.

@@ -4,8 +4,10 @@ import ../extent { Extent, Span, home }
 import ../store { Store }
 import ../tree { Tree }
 import ./extent_list { data_uses, has_data_at, held_blocks, home_in, is_merged, occupies }
+import ./forest { below }
 import ./layout {
-  extents_of, is_alike, is_remapped, keeps_size, needed_for, shares, slot, unshares,
+  extents_of, is_alike, is_remapped, keeps_addresses, keeps_size, needed_for, shares, slot,
+  unshares,
 }
 
 pub spec fn is_part_of(part: Extent, whole: Extent) -> Bool {
@@ -91,6 +93,69 @@ pub spec fn has_filled(before: Store, after: Store, tree: Tree, span: Span, fron
     }
 }
 
+// An extent has taken the place of shared blocks, whose bytes are still in the original's.
+pub spec fn has_moved(
+  before: Store,
+  after: Store,
+  tree: Tree,
+  original: Extent,
+  own: Extent,
+) -> Bool {
+  own.start == original.start
+    and own.end == original.end
+    and own.kind is :written
+    and original.kind is :written
+    and (every block in own.start..own.end {
+      shares(before, tree, block)
+        and home_in(extents_of(before.device, tree), block) == home(original, block)
+    })
+    and every address: Int {
+      if occupies(original, address) {
+        not occupies(own, address)
+          and after.device.contents(address) == before.device.contents(address)
+      }
+    }
+}
+
+// A file alone has an extent's written blocks, which stand for the same blocks as the original's.
+pub spec fn can_copy(store: Store, tree: Tree, original: Extent, own: Extent) -> Bool {
+  own.start == original.start
+    and own.end == original.end
+    and own.kind is :written
+    and every block in own.start..own.end {
+      home_in(extents_of(store.device, tree), block) == home(own, block)
+        and not shares(store, tree, block)
+    }
+}
+
+// Those of an extent's blocks that are in a span have the original's bytes, and nothing else has
+// changed.
+pub spec fn has_copied(
+  before: Store,
+  after: Store,
+  tree: Tree,
+  original: Extent,
+  own: Extent,
+  span: Span,
+) -> Bool {
+  is_remapped(before, after, tree)
+    and keeps_size(before, after, tree)
+    and below(after.device, tree.root) == below(before.device, tree.root)
+    and identical(after.sharers, before.sharers)
+    and after.available == before.available
+    and (every address: Int {
+      occupies(own, address) or after.device.contents(address) == before.device.contents(address)
+    })
+    and every block: Int {
+      if max(own.start, span.start) <= block < min(own.end, span.end) {
+        slot(after.device, tree, block)?.bytes
+          == before.device.contents(original.address + block - original.start)
+      } else {
+        slot(after.device, tree, block) == slot(before.device, tree, block)
+      }
+    }
+}
+
 // The blocks from one up to another are now a hole, and no other block has changed.
 pub spec fn is_unmapped(before: Store, after: Store, tree: Tree, start: Int, end: Int) -> Bool {
   is_remapped(before, after, tree)
@@ -113,36 +178,36 @@ pub spec fn is_copied(before: Store, after: Store, tree: Tree, start: Int, end: 
 }
 
 // Each hole in a span is now reserved, and none of it is shared. No other block has changed its
-// kind, or its bytes unless it's wiped, or its address unless it was shared.
-pub spec fn is_reserved(before: Store, after: Store, tree: Tree, span: Span, wiped: Span) -> Bool {
+// kind or its bytes, or its address unless it was shared.
+pub spec fn is_reserved(before: Store, after: Store, tree: Tree, span: Span) -> Bool {
   is_remapped(before, after, tree)
     and keeps_size(before, after, tree)
     and unshares(before, after, tree, span.start, span.end)
     and every block: Int {
       if span.start <= block < span.end and slot(before.device, tree, block) is none {
         slot(after.device, tree, block)?.kind == :reserved
-      } else if not (span.start <= block < span.end and shares(before, tree, block)) {
-        slot(after.device, tree, block) == slot(before.device, tree, block)
-      } else if wiped.start <= block < wiped.end {
-        slot(after.device, tree, block)?.kind == slot(before.device, tree, block)?.kind
-      } else {
+      } else if span.start <= block < span.end and shares(before, tree, block) {
         is_alike(slot(after.device, tree, block), slot(before.device, tree, block))
+      } else {
+        slot(after.device, tree, block) == slot(before.device, tree, block)
       }
     }
 }
 
-// The written blocks from one up to another are now reserved at the same addresses, and no other
-// block has changed.
-pub spec fn is_unwritten(before: Store, after: Store, tree: Tree, start: Int, end: Int) -> Bool {
+// The whole blocks and the touched holes are now reserved, and no touched block is shared. No other
+// block has changed its kind or its bytes, and only those that were shared have moved.
+pub spec fn is_zeroed(before: Store, after: Store, tree: Tree, touched: Span, whole: Span) -> Bool {
   is_remapped(before, after, tree)
     and keeps_size(before, after, tree)
-    and identical(after.sharers, before.sharers)
+    and unshares(before, after, tree, touched.start, touched.end)
+    and keeps_addresses(before, after, tree, touched)
     and every block: Int {
-      spec was = home_in(extents_of(before.device, tree), block)
-      if start <= block < end and was is some((address, :written)) {
-        home_in(extents_of(after.device, tree), block) == (address, :reserved)
+      spec was = slot(before.device, tree, block)
+      if whole.start <= block < whole.end
+          or (was is none and touched.start <= block < touched.end) {
+        slot(after.device, tree, block)?.kind == :reserved
       } else {
-        slot(after.device, tree, block) == slot(before.device, tree, block)
+        is_alike(slot(after.device, tree, block), was)
       }
     }
 }
