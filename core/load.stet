@@ -264,8 +264,7 @@ fn take_or_share(edit store: Store, edit marks: Tally, extent: Extent) -> Bool {
       at_least = Span { start: rest.start, end: marks.skip(rest, mark - 1, true) }
       same = Span { start: rest.start, end: marks.skip(at_least, mark, false) }
       if same.length() == 0 { return false }
-      store.sharers.add(same, 1)
-      store.refund(same.length())
+      store.add_sharer(same)
       rest.start = same.end
     }
   }

@@ -52,8 +52,7 @@ pub fn share(edit store: Store, tree: Tree, extent: Extent) {
   near = tree.neighbors(store.device, extent.start)
   change_held(edit store, tree, extent.length())
   splice.add_merged(edit store, tree, extent, near)
-  store.sharers.add(extent.run(), 1)
-  store.refund(extent.length())
+  store.add_sharer(extent.run())
   proof splice.data_differs_by(before, extents_of(store.device, tree), extent)
 }
 
@@ -85,13 +84,7 @@ fn let_go(edit store: Store, tree: Tree, extent: Extent, part: Extent, is_shared
 
   splice.cut_out(edit store, tree, extent, part)
   change_held(edit store, tree, -part.length())
-  if is_shared {
-    store.sharers.add(part.run(), -1)
-    store.refund(-part.length())
-  } else {
-    store.space.release(part.run())
-  }
-
+  if is_shared { store.remove_sharer(part.run()) } else { store.space.release(part.run()) }
   spec released = store
   proof slots_follow_homes(old store, store, tree)
   proof splice.data_differs_by(
@@ -282,8 +275,7 @@ fn move_front(edit store: Store, tree: Tree, span: Span, extent: Extent, part: E
   spec allocated = store
   splice.swap_part(edit store, tree, extent, original, own)
   spec swapped = store
-  store.sharers.add(original.run(), -1)
-  store.refund(-original.length())
+  store.remove_sharer(original.run())
   proof was_moved(old store, allocated, swapped, store, tree, original, own)
   proof was_filled(old store, store, tree, span, own, false, true)
   Front { extent: own, origin: :shared(original) }

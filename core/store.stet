@@ -14,7 +14,7 @@ import ./tally { Tally }
 pub type Store {
   pub device: Device,
   pub space: FreeSpace,
-  pub sharers: Tally,            // How many files have each block, not counting the first.
+  pub readonly sharers: Tally,   // How many files have each block, not counting the first.
   pub totals: Map<Int, Totals>,  // Each tree's, by the address of its root.
   pub readonly available: Int,   // The free blocks that aren't set aside for any tree.
 }
@@ -76,8 +76,18 @@ pub fn Store.check_available(self, needed: Int) fails Problem {
 
 pub fn Store.recharge(edit self, held: Int, wanted: Int) { @available -= @cost(held, wanted) }
 
-// A file is charged for all of its blocks, so it's refunded for those that another file paid for.
-pub fn Store.refund(edit self, blocks: Int) { @available += blocks }
+// One more file has a run of blocks. It's charged for them like any others, but they take nothing
+// from the free space, so that much is refunded.
+pub fn Store.add_sharer(edit self, run: Span) {
+  @sharers.add(run, 1)
+  @available += run.length()
+}
+
+// One of the files that share a run of blocks no longer has it, and so loses that refund.
+pub fn Store.remove_sharer(edit self, run: Span) {
+  @sharers.add(run, -1)
+  @available -= run.length()
+}
 
 // Nodes fill the device from its far end, so that they don't break up the runs of data.
 pub fn Store.add_node(edit self, level: Int) -> Size {
