@@ -7,7 +7,6 @@ import ./device { Device, max_size }
 import ./extent { Extent, Span, home }
 import ./file { File, is_all_zeros, punch_needs_no_room }
 import ./mapping
-import ./node { Node }
 import ./problem { Problem }
 import ./range { Range }
 import ./room
@@ -15,7 +14,7 @@ import ./spec/extent_list {
   has_data_at, held_blocks, holes_past, home_in, homes_are_used, is_ordered, occupies,
   written_blocks,
 }
-import ./spec/forest { Forest, below, extents_per_node, node_at, row_sums_up }
+import ./spec/forest { Forest, below, extents_per_node, node_at }
 import ./spec/layout {
   data_was_written, extents_of, has_no_more_sharers, inner_uses, is_accounted_for, is_remapped,
   is_well_formed, keeps_size, needed_for, shares, slot, unshares,
@@ -27,7 +26,7 @@ import ./spec/volume {
   number_limit, other_file_is_untouched, skips_gap, stays_good, total_set_aside, total_uses,
   wastes_no_more,
 }
-import ./store { Store, Totals, first_block }
+import ./store { Store, first_block }
 import ./tree { Tree }
 
 pub const catalog = File { tree: Tree { root: first_block } }
@@ -52,8 +51,7 @@ pub fn format(take blank: Device) -> Store fails Problem {
     store.device.discard(Span { start: 0, end: store.device.block_count })
   }
 
-  node.format(edit store.device.edit_block(first_block), 0)
-  store.totals[first_block] = Totals {}
+  store.add_tree(first_block, size: 0)
   proof is_empty(store.device, catalog)
   proof unfold total_set_aside(store.device, 0)
   prove every address: Int { total_uses(store.device, 0, address) == 0 }
@@ -124,10 +122,9 @@ pub fn add(edit store: Store, size: Int) -> Int fails Problem {
   catalog.grow_to_cover(edit store, range)
   spec grown = store
   prove home_in(extents_of(store.device, catalog.tree), place.start) == (address, :written)
-  format_root(edit store.device, address, size)
-  proof data_was_written(grown, store, catalog.tree, place.start)
-  spec formatted = store
-  store.totals[address] = Totals {}
+  store.add_tree(address, size)
+  spec formatted = grown.with_device(store.device)
+  proof data_was_written(grown, formatted, catalog.tree, place.start)
   proof is_empty(store.device, File { tree: Tree { root: address } })
   proof was_added(old store, formatted, store, place.start)
   place.start
@@ -180,6 +177,7 @@ pub fn clone(edit store: Store, source: Int) -> Int fails Problem {
 
 fn check_room_for_clone(store: Store, original: File) fails Problem {
   proved require is_valid(store) and is_well_formed(store.device, original.tree)
+  proved require original.tree.is_counted(store)
   claim if not has_number_left(store.device) {
     fails :out_of_range
   } else if needed_for_clone(store, original) > store.available {
@@ -189,10 +187,8 @@ fn check_room_for_clone(store: Store, original: File) fails Problem {
   }
 
   _ = next_place(store.device)  // A lack of ids is reported before a lack of space.
-  files = node.held_blocks(store.device.block(first_block))
-  written = node.written(store.device.block(original.tree.root))
-  spec root = node_at(store.device, original.tree.root)
-  proof row_sums_up(store.device, root.entries, root.level)
+  files = store.held_by(first_block)
+  written = original.usage(store).written
   spec number = next_number(store.device)
   prove file_at(store.device, number) is none
   proof holes_past(extents_of(store.device, catalog.tree), number, number + 1, number + 1, true)
@@ -233,15 +229,6 @@ fn next_place(device: Device) -> Range fails Problem {
   Range.checked(catalog.size(device), device.block_size) else fail :out_of_range
 }
 
-fn format_root(edit device: Device, address: Int, size: Int) {
-  claim device.differs_only_at(old device, [address])
-  claim node_at(device, address) == Node { level: 0, file_size: size, held_blocks: 0, entries: [] }
-
-  edit root = device.edit_block(address)
-  node.format(edit root, 0)
-  node.set_file_size(edit root, size)
-}
-
 // Frees a file's blocks, its tree and its root.
 pub fn remove(edit store: Store, number: Int) fails Problem {
   proved require is_valid(store)
@@ -261,7 +248,7 @@ pub fn remove(edit store: Store, number: Int) fails Problem {
   spec emptied = store
   mapping.unmap(edit store, catalog.tree, Span { start: number, end: number + 1 })
   spec unlisted = store
-  store.totals.swap_remove(file.tree.root)
+  store.remove_tree(file.tree.root)
   proof was_removed(emptied, unlisted, store, number)
 }
 

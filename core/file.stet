@@ -102,7 +102,8 @@ pub fn File.size(self, device: Device) -> Int {
   node.file_size(device.block(@tree.root))
 }
 
-// A quota is checked after every write, so this reads nothing but totals.
+// A quota is checked after every write, so this reads no extent. It only needs the tree's totals,
+// and the count of held blocks in the root's header.
 pub fn File.usage(self, store: Store) -> Usage {
   spec extents = extents_of(store.device, @tree)
   proved require is_well_formed(store.device, @tree) and @tree.is_counted(store)
@@ -111,8 +112,7 @@ pub fn File.usage(self, store: Store) -> Usage {
   claim result.tree == 1 + below(store.device, @tree.root).nodes.size
 
   Totals { written, nodes } = store.totals[@tree.root]
-  held = node.held_blocks(store.device.block(@tree.root))
-  Usage { written, reserved: held - written, tree: 1 + nodes }
+  Usage { written, reserved: store.held_by(@tree.root) - written, tree: 1 + nodes }
 }
 
 pub fn File.count_shared(self, store: Store) -> Int {

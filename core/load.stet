@@ -11,8 +11,10 @@ import ./file { File }
 import ./node { Entry, capacity }
 import ./problem { Problem }
 import ./range { Range }
-import ./spec/extent_list { data_uses, held_blocks, home_in, is_merged, is_ordered, occupies }
-import ./spec/forest { Forest, below, branch, branch_of, leaf, node_at, row, row_sums_up }
+import ./spec/extent_list {
+  data_uses, held_blocks, home_in, is_merged, is_ordered, occupies, written_blocks, written_length,
+}
+import ./spec/forest { Forest, below, branch, branch_of, leaf, node_at, row }
 import ./spec/layout { extents_of, inner_uses, is_well_formed, may_share, set_aside }
 import ./spec/volume {
   counts_one_more, file_at, is_only_data, is_valid, is_valid_up_to, may_be_shared_by, number_limit,
@@ -96,6 +98,7 @@ type Walk {
   can_share: Bool,
   last: Extent? = none,
   held: Int = 0,
+  written: Int = 0,
   nodes: Int = 0,
   seen: ProofOnly<List<Extent>> = proof_only([]),
 }
@@ -117,7 +120,7 @@ fn load_file(edit store: Store, edit marks: Tally, file: File, can_share: Bool) 
   var walk = Walk { can_share }
   walk.visit(edit store, edit marks, root, level, if level > 0 { 2 } else { 0 })
   proof marked_blocks_are_data(store.device, file.tree, Books { store, marks })
-  verify(walk.held == node.held_blocks(store.device.block(root)), root)
+  verify(walk.held == store.held_by(root), root)
 
   contents = Range.checked(0, file.size(store.device)) else fail :damaged(root)
   if walk.last is some(last) { verify(ends_cleanly(store.device, last, contents), root) }
@@ -125,9 +128,7 @@ fn load_file(edit store: Store, edit marks: Tally, file: File, can_share: Bool) 
   proof if walk.last is none { hole_ends_cleanly(store.device, file) }
   proof if walk.last is some(last) { last_ends_cleanly(store.device, file, last) }
   verify(store.cost(0, walk.held) <= store.available, root)
-  store.recharge(0, walk.held)
-  proof row_sums_up(store.device, node_at(store.device, root).entries, level)
-  store.totals[root] = Totals { written: node.written(store.device.block(root)), nodes: walk.nodes }
+  store.adopt_tree(root, Totals { written: walk.written, nodes: walk.nodes })
 }
 
 // Whether a file has no block past its end, and only zeros past it in its last block.
@@ -195,6 +196,7 @@ fn Walk.visit(
 
       @last = extent
       @held += extent.length()
+      @written += extent.written()
       @seen = proof_only(@seen + [extent])
       proof extent_was_walked(
         walk_before,

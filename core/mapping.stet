@@ -4,7 +4,6 @@ part proofs/mapping
 
 import ./device { Device }
 import ./extent { Extent, Kind, Span, home }
-import ./node
 import ./placement
 import ./problem { Problem }
 import ./room
@@ -50,7 +49,7 @@ pub fn share(edit store: Store, tree: Tree, extent: Extent) {
   }
 
   near = tree.neighbors(store.device, extent.start)
-  change_held(edit store, tree, extent.length())
+  store.change_held(tree.root, extent.length())
   splice.add_merged(edit store, tree, extent, near)
   store.add_sharer(extent.run())
   proof splice.data_differs_by(before, extents_of(store.device, tree), extent)
@@ -83,7 +82,7 @@ fn let_go(edit store: Store, tree: Tree, extent: Extent, part: Extent, is_shared
   claim is_unmapped(old store, store, tree, part.start, part.end)
 
   splice.cut_out(edit store, tree, extent, part)
-  change_held(edit store, tree, -part.length())
+  store.change_held(tree.root, -part.length())
   if is_shared { store.remove_sharer(part.run()) } else { store.space.release(part.run()) }
   spec released = store
   proof slots_follow_homes(old store, store, tree)
@@ -245,7 +244,7 @@ fn fill_hole(edit store: Store, tree: Tree, span: Span, kind: Kind, near: Neighb
   run = placement.allocate(edit store, tree, span, hole.length(), near)
   added = Extent { start: hole.start, end: hole.start + run.length(), address: run.start, kind }
 
-  change_held(edit store, tree, added.length())
+  store.change_held(tree.root, added.length())
   splice.add_merged(edit store, tree, added, near)
   proof splice.data_differs_by(before, extents_of(store.device, tree), added)
   proof was_filled(old store, store, tree, span, added, true, false)
@@ -291,22 +290,4 @@ pub fn copy_bytes(edit store: Store, tree: Tree, original: Extent, own: Extent, 
   }
 
   proof was_copied(old store, store, tree, original, own, span)
-}
-
-// Records that a file has gained or lost blocks.
-fn change_held(edit store: Store, tree: Tree, gain: Int) {
-  spec was = node_at((old store).device, tree.root)
-  spec per_node = extents_per_node((old store).device.block_size)
-  proved require below(store.device, tree.root).uses(tree.root) == 0
-  claim store.device.differs_only_at((old store).device, [tree.root])
-  claim below(store.device, tree.root) == below((old store).device, tree.root)
-  claim node_at(store.device, tree.root) == node.Node { ..was, held_blocks: was.held_blocks + gain }
-  claim store.available + gain + (was.held_blocks + gain) / per_node
-    == (old store).available + was.held_blocks / per_node
-
-  edit root = store.device.edit_block(tree.root)
-  held = node.held_blocks(root)
-  node.set_held_blocks(edit root, held + gain)
-  store.recharge(held, held + gain)
-  proof row_is_kept((old store).device, store.device, was.entries, was.level)
 }

@@ -1,8 +1,8 @@
-import ./helpers { empty_file, span, twins }
+import ./helpers { empty_tree, span, twins }
 import ./problem { Shortage }
 
 test "blocks that are added in order make one extent" {
-  var (store, tree) = empty_file(100)
+  var (store, tree) = empty_tree(100)
   for block in 20..30 {
     expect make_writable(edit store, tree, span(block, block + 1)).is_stale
   }
@@ -12,7 +12,7 @@ test "blocks that are added in order make one extent" {
 }
 
 test "extents that only touch on the device, or only in the file, stay apart" {
-  var (store, tree) = empty_file(100)
+  var (store, tree) = empty_tree(100)
   for block in [0, 2, 1] { _ = make_writable(edit store, tree, span(block, block + 1)) }
   expect tree.extents(store.device).map(extent => extent.address) == [1, 3, 2]
 }

@@ -240,7 +240,7 @@ pub fn summary(node: [u8], address: Int) -> Entry {
   Entry { start: entry(node, 0).start, address, weight: written(node) }
 }
 
-pub fn written(node: [u8]) -> Int {
+fn written(node: [u8]) -> Int {
   claim result == total_weight(Node.of(node).entries)
 
   var total = 0

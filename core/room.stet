@@ -4,7 +4,6 @@
 part proofs/room
 
 import ./extent { Span }
-import ./node
 import ./problem { Problem }
 import ./scan
 import ./spec/edits { is_unmapped }
@@ -26,7 +25,7 @@ pub fn check_room(store: Store, tree: Tree, span: Span) fails Problem {
       and shortage.available == store.available
   }
 
-  held = node.held_blocks(store.device.block(tree.root))
+  held = store.held_by(tree.root)
 
   // There's usually room even if it's all a hole, and then the tree needn't be searched.
   if store.cost(held, held + span.length()) <= store.available { return }
@@ -55,7 +54,7 @@ pub fn check_room_to_punch(store: Store, tree: Tree, touched: Span, whole: Span)
     + scan.count_shared(store, tree, Span { start: whole.end, end: touched.end })
   if copies <= store.available { return }
 
-  held = node.held_blocks(store.device.block(tree.root))
+  held = store.held_by(tree.root)
   kept = held - (whole.length() - scan.count_holes(store.device, tree, whole))
   given_back = store.cost(kept, held) - scan.count_shared(store, tree, whole)
   store.check_available(copies - given_back)

@@ -1,9 +1,9 @@
-import ./helpers { empty_file, span, twins }
+import ./helpers { empty_tree, span, twins }
 import ./mapping
 import ./problem { Shortage }
 
 test "only the holes in a span need room" {
-  var (store, tree) = empty_file(9)
+  var (store, tree) = empty_tree(9)
   _ = mapping.make_writable(edit store, tree, span(2, 6))
   expect check_room(store, tree, span(1, 7)) succeeds
   expect check_room(store, tree, span(0, 8)) fails :no_space(Shortage { needed: 5, available: 3 })

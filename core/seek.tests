@@ -1,14 +1,11 @@
 import ./extent { Extent, Kind }
-import ./store { Store, Totals }
-import ./tree { Tree }
+import ./helpers { empty_tree }
 
 const extent_count = 600
 
 // Every block up to extent_count is an extent, and the tree is five or more levels deep.
 fn deep_tree(kind_of: fn(Int) -> Kind) -> (Device, Int) {
-  var store = Store(Device(2000, 128))
-  tree = Tree { root: store.add_node(0) }
-  store.totals[tree.root] = Totals {}
+  var (store, tree) = empty_tree(2000, 128)
   for start in 0..extent_count {
     tree.insert(edit store, Extent { start, end: start + 1, address: 1, kind: kind_of(start) })
   }

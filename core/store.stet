@@ -1,4 +1,4 @@
-// What all the files on a device share.
+// What all the files on a device share, and the books that are kept on them.
 //
 // A file is charged for its blocks, and for the largest tree that they could ever need. Only a call
 // that adds blocks has to ask for room, then, and it can ask before it changes anything. After that
@@ -9,14 +9,15 @@ import ./extent { Span }
 import ./node { Node }
 import ./problem { Problem, Shortage }
 import ./space { FreeSpace }
+import ./spec/forest { below, extents_per_node, node_at, row_is_kept }
 import ./tally { Tally }
 
 pub type Store {
   pub device: Device,
   pub space: FreeSpace,
-  pub readonly sharers: Tally,   // How many files have each block, not counting the first.
-  pub totals: Map<Int, Totals>,  // Each tree's, by the address of its root.
-  pub readonly available: Int,   // The free blocks that aren't set aside for any tree.
+  pub readonly sharers: Tally,            // How many files have each block, not counting the first.
+  pub readonly totals: Map<Int, Totals>,  // Each tree's, by the address of its root.
+  pub readonly available: Int,            // The free blocks that aren't set aside for any tree.
 }
 
 // The written blocks and the nodes below a tree's root. A root has no room for these, so like the
@@ -34,6 +35,14 @@ pub spec fn Store.is_unused(self) -> Bool {
     @space.is_free(address) == (0 < address < @device.block_count) and not @is_shared(address)
   }
 }
+
+pub spec fn Store.keeps_other_totals(self, before: Store, root: Int) -> Bool {
+  every other: Int {
+    other == root or @totals.get(other) == before.totals.get(other)
+  }
+}
+
+pub spec fn Store.with_device(self, device: Device) -> Store { Store { ..self, device } }
 
 // The catalog of files has its root here. No file is charged for it.
 pub const first_block = 0
@@ -76,6 +85,27 @@ pub fn Store.check_available(self, needed: Int) fails Problem {
 
 pub fn Store.recharge(edit self, held: Int, wanted: Int) { @available -= @cost(held, wanted) }
 
+// How many written and reserved blocks a file has, which its root records.
+pub fn Store.held_by(self, root: Int) -> Int { node.held_blocks(@device.block(root)) }
+
+// Records that a file has gained or lost blocks, and charges it for them.
+pub fn Store.change_held(edit self, root: Int, gain: Int) {
+  spec was = node_at(old @device, root)
+  spec per_node = extents_per_node((old @device).block_size)
+  proved require below(@device, root).uses(root) == 0
+  claim @device.differs_only_at(old @device, [root])
+  claim below(@device, root) == below(old @device, root)
+  claim node_at(@device, root) == Node { ..was, held_blocks: was.held_blocks + gain }
+  claim @available + gain + (was.held_blocks + gain) / per_node
+    == old @available + was.held_blocks / per_node
+
+  edit block = @device.edit_block(root)
+  held = node.held_blocks(block)
+  node.set_held_blocks(edit block, held + gain)
+  @recharge(held, held + gain)
+  proof row_is_kept(old @device, @device, was.entries, was.level)
+}
+
 // One more file has a run of blocks. It's charged for them like any others, but they take nothing
 // from the free space, so that much is refunded.
 pub fn Store.add_sharer(edit self, run: Span) {
@@ -87,6 +117,39 @@ pub fn Store.add_sharer(edit self, run: Span) {
 pub fn Store.remove_sharer(edit self, run: Span) {
   @sharers.add(run, -1)
   @available -= run.length()
+}
+
+// Makes a block that's already been taken into the root of a file that's all a hole.
+pub fn Store.add_tree(edit self, root: Int, size: Int) {
+  claim @device.differs_only_at(old @device, [root])
+  claim node_at(@device, root) == Node { level: 0, file_size: size, held_blocks: 0, entries: [] }
+  claim @totals.get(root) == Totals {} and @keeps_other_totals(old self, root)
+
+  edit block = @device.edit_block(root)
+  node.format(edit block, 0)
+  node.set_file_size(edit block, size)
+  @totals[root] = Totals {}
+}
+
+// Enters a tree that was found on the device in the books, and charges its file for its blocks.
+pub fn Store.adopt_tree(edit self, root: Int, totals: Totals) {
+  @recharge(0, @held_by(root))
+  @totals[root] = totals
+}
+
+// Forgets a tree whose root has been freed.
+pub fn Store.remove_tree(edit self, root: Int) { @totals.swap_remove(root) }
+
+pub fn Store.add_to_totals(edit self, root: Int, written: Int, nodes: Int) {
+  claim (old @totals).get(root) is some(was)
+    and @totals.get(root) is some(now)
+    and now.written == was.written + written
+    and now.nodes == was.nodes + nodes
+  claim @keeps_other_totals(old self, root)
+
+  edit totals = @totals[root]
+  totals.written += written
+  totals.nodes += nodes
 }
 
 // Nodes fill the device from its far end, so that they don't break up the runs of data.

@@ -45,9 +45,7 @@ pub spec fn Tree.is_counted(self, store: Store) -> Bool {
 
 // Its totals have kept up with it, and no other tree's have changed.
 pub spec fn Tree.stays_counted(self, before: Store, after: Store) -> Bool {
-  (not @is_counted(before) or @is_counted(after)) and every root: Int {
-    root == @root or after.totals.get(root) == before.totals.get(root)
-  }
+  (not @is_counted(before) or @is_counted(after)) and after.keeps_other_totals(before, @root)
 }
 
 // It's intact again, with just this change to its extents, and has touched no block of another's.
@@ -232,7 +230,7 @@ pub fn Tree.insert(self, edit store: Store, extent: Extent) {
   }
 
   insert_below(edit store, @root, extent)
-  @add_to_totals(edit store, written: extent.written(), nodes: free - store.space.size())
+  store.add_to_totals(@root, written: extent.written(), nodes: nodes_gained(store, free))
   proof adding(extent).keeps_order(extents)
 }
 
@@ -282,7 +280,7 @@ pub fn Tree.replace(self, edit store: Store, outgoing: Extent, incoming: Extent)
 
   proof replacing(outgoing, incoming).keeps_order(extents)
   replace_below(edit store, @root, outgoing, incoming)
-  @add_to_totals(edit store, written: incoming.written() - outgoing.written(), nodes: 0)
+  store.add_to_totals(@root, written: incoming.written() - outgoing.written(), nodes: 0)
 }
 
 // allow(may-not-terminate): each call is one level nearer the leaves.
@@ -323,22 +321,13 @@ pub fn Tree.remove(self, edit store: Store, extent: Extent) {
 
   top = store.device.block(@root)
   if node.level(top) > 0 and node.count(top) == 1 { remove_level(edit store, @root) }
-  @add_to_totals(edit store, written: -extent.written(), nodes: free - store.space.size())
+  store.add_to_totals(@root, written: -extent.written(), nodes: nodes_gained(store, free))
 }
 
-fn Tree.add_to_totals(self, edit store: Store, written: Int, nodes: Int) {
-  claim (old store).totals.get(@root) is some(was)
-    and store.totals.get(@root) is some(now)
-    and now.written == was.written + written
-    and now.nodes == was.nodes + nodes
-  claim every root: Int {
-    root == @root or store.totals.get(root) == (old store).totals.get(root)
-  }
-
-  edit totals = store.totals[@root]
-  totals.written += written
-  totals.nodes += nodes
-}
+// How many nodes a tree has gained since so many blocks were free. While a tree is being edited, a
+// block is only taken to be one of its nodes, and is only freed when it stops being one, as
+// `is_traded` says. So each level of the recursion needn't pass up a count of its own.
+fn nodes_gained(store: Store, free_before: Int) -> Int { free_before - store.space.size() }
 
 // allow(may-not-terminate): each call is one level nearer the leaves.
 fn remove_below(edit store: Store, address: Int, removed: Extent) {

@@ -1,16 +1,9 @@
 import random
+import ./helpers { empty_tree }
 import ./store { Totals }
 
-// A store keeps the first of these for itself.
+// The first of these is the tree's root.
 const block_count = 2000
-
-// A node of 128 bytes holds four entries, and one of 256 holds nine, so small trees are deep.
-fn empty_tree(block_size: Int) -> (Store, Tree) {
-  var store = Store(Device(block_count, block_size))
-  root = store.add_node(0)
-  store.totals[root] = Totals {}
-  (store, Tree { root })
-}
 
 // Extents in different slots never overlap.
 fn random_extent(edit rng: random.Rng, slot: Size) -> Extent {
@@ -48,7 +41,7 @@ fn expect_holds(store: Store, tree: Tree, model: [Extent], probe: Int) {
   expect tree.extents(store.device) == model
   expect store.totals[tree.root] == Totals {
     written: model.sum(item => if item.kind == :written { item.length() } else { 0 }),
-    nodes: block_count - 2 - store.space.size(),
+    nodes: block_count - 1 - store.space.size(),
   }
 
   near = tree.neighbors(store.device, probe)
@@ -58,7 +51,7 @@ fn expect_holds(store: Store, tree: Tree, model: [Extent], probe: Int) {
 
 test "a growing tree stays balanced, and agrees with a sorted list" (seed: u32) {
   var rng = random.new(seed), model = List<Extent>(), slots = List.filled_by(120, slot => slot)
-  var (store, tree) = empty_tree(each(128, 256))
+  var (store, tree) = empty_tree(block_count, each(128, 256))
   rng.shuffle(edit slots)
   for slot in slots {
     added = random_extent(edit rng, slot)
@@ -72,7 +65,7 @@ test "a growing tree stays balanced, and agrees with a sorted list" (seed: u32) 
 
 test "a tree whose extents come, change and go ends as a lone root" (seed: u32) {
   var rng = random.new(seed), model = List<Extent>()
-  var (store, tree) = empty_tree(each(128, 256))
+  var (store, tree) = empty_tree(block_count, each(128, 256))
   for step in 0..400 {
     slot = rng.below(150)
     incoming = random_extent(edit rng, slot)
@@ -95,5 +88,5 @@ test "a tree whose extents come, change and go ends as a lone root" (seed: u32) 
     expect_holds(store, tree, model, rng.below(600))
   }
 
-  expect store.space.size() == block_count - 2
+  expect store.space.size() == block_count - 1
 }

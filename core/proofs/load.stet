@@ -7,6 +7,7 @@ spec fn Walk.is_consistent(self) -> Bool {
     and is_merged(@seen)
     and @last == @seen.last()
     and @held == held_blocks(@seen)
+    and @written == written_blocks(@seen)
     and every extent in @seen {
       @last is some(last) and (extent == last or extent.end <= last.start)
     }
@@ -104,6 +105,7 @@ proof fn extent_was_walked(
   require if before.last is some(last) { last.end <= extent.start and is_merged([last, extent]) }
   require after.last == extent, after.seen == before.seen + [extent]
   require after.held == before.held + (extent.end - extent.start), after.nodes == before.nodes
+  require after.written == before.written + written_length(extent)
   require has_taken(was, now, extent.address, extent.address + (extent.end - extent.start), mark)
   require mark == 0 or bears_mark(extent, mark)
 

@@ -600,9 +600,7 @@ pub spec fn is_recounted(first: Store, before: Store, after: Store, number: Int)
     and identical(after.sharers, before.sharers)
     and after.available == before.available
     and is_counted(after, number)
-    and every root: Int {
-      root == file.tree.root or after.totals.get(root) == before.totals.get(root)
-    }
+    and after.keeps_other_totals(before, file.tree.root)
 }
 
 // A bare file has been added to the catalog, or taken out of it, and then so have its totals.
