@@ -353,17 +353,11 @@ pub fn File.punch(self, edit store: Store, range: Range) fails Problem {
   }
 
   if range.length() == 0 or range.start >= @size(store.device) { return }
-  inside = range.whole_blocks(store.device.block_size)
-  reached = range.touched_blocks(store.device.block_size)
-  room.check_room_to_punch(store, @tree, reached, inside)
-  mapping.unmap(edit store, @tree, inside)
-  proof room.leaves_room_to_copy(old store, store, @tree, reached, inside)
-
-  // All that's left are the blocks at the two ends, which the range only partly covers.
-  mapping.unshare(edit store, @tree, reached)
-  spec copied = store
-  @clear(edit store, range, reached)
-  proof was_punched(self, (old store).device, copied.device, store.device, range, inside, reached)
+  size = store.device.block_size
+  mapping.punch(edit store, @tree, range.touched_blocks(size), range.whole_blocks(size))
+  spec punched = store
+  @clear(edit store, range)
+  proof was_cleared(self, (old store).device, punched.device, store.device, range, whole, touched)
 }
 
 pub fn File.zero(self, edit store: Store, range: Range) fails Problem {
@@ -402,28 +396,29 @@ pub fn File.zero(self, edit store: Store, range: Range) fails Problem {
 
   claim if succeeds { keeps_addresses(old store, store, @tree, touched) }
 
-  inside = range.whole_blocks(store.device.block_size)
-  reached = range.touched_blocks(store.device.block_size)
-  zeroing.zero(edit store, @tree, reached, inside)
+  size = store.device.block_size
+  zeroing.zero(edit store, @tree, range.touched_blocks(size), range.whole_blocks(size))
   spec zeroed = store
-  @clear(edit store, range, reached)
+  @clear(edit store, range)
   spec finished = store
-  proof was_punched(self, (old store).device, zeroed.device, store.device, range, inside, reached)
+  proof was_cleared(self, (old store).device, zeroed.device, store.device, range, whole, touched)
   @grow_to_cover(edit store, range)
   proof same_bytes(self, finished.device, store.device)
 }
 
-// Zeroes the bytes of a range that are in a span's written blocks.
-fn File.clear(self, edit store: Store, range: Range, span: Span) {
-  proved require is_mapped(store, @tree) and span.start <= span.end
-  proved require every block in span.start..span.end { not shares(store, @tree, block) }
+// Zeroes those of a range's bytes that are still in written blocks. Its whole blocks no longer are,
+// so that only leaves the two at its ends.
+fn File.clear(self, edit store: Store, range: Range) {
+  spec touched = range.touched_blocks((old store).device.block_size)
+  proved require is_mapped(store, @tree)
+  proved require every block in touched.start..touched.end { not shares(store, @tree, block) }
   claim is_remapped(old store, store, @tree) and keeps_size(old store, store, @tree)
   claim below(store.device, @tree.root) == below((old store).device, @tree.root)
-  claim is_cleared_up_to(self, (old store).device, store.device, range, span.start, span.end)
+  claim is_cleared_up_to(self, (old store).device, store.device, range, touched.start, touched.end)
 
-  var rest = span
+  var rest = range.touched_blocks(store.device.block_size)
   while scan.first_part(store.device, @tree, rest) is some(part) {
-    invariant span.start <= rest.start <= rest.end == span.end
+    invariant touched.start <= rest.start <= rest.end == touched.end
     invariant is_remapped(old store, store, @tree) and keeps_size(old store, store, @tree)
     invariant below(store.device, @tree.root) == below((old store).device, @tree.root)
     invariant is_cleared_up_to(
@@ -431,7 +426,7 @@ fn File.clear(self, edit store: Store, range: Range, span: Span) {
       (old store).device,
       store.device,
       range,
-      span.start,
+      touched.start,
       rest.start,
     )
 

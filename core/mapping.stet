@@ -9,8 +9,8 @@ import ./problem { Problem }
 import ./room
 import ./scan
 import ./spec/edits {
-  can_copy, differ_by, has_copied, has_filled, has_moved, is_copied, is_part_of, is_reserved,
-  is_stretch, is_swapped, is_unmapped,
+  can_copy, differ_by, has_copied, has_filled, has_moved, is_copied, is_part_of, is_punched,
+  is_reserved, is_stretch, is_swapped, is_unmapped,
 }
 import ./spec/extent_list {
   data_is_used, data_uses, has_data_at, held_blocks, holes_past, home_in, homes_are_used, is_merged,
@@ -19,8 +19,8 @@ import ./spec/extent_list {
 import ./spec/forest { below, extents_per_node, node_at, row_is_kept }
 import ./spec/layout {
   extents_of, file_is_kept, has_no_more_sharers, has_room, inner_uses, is_accounted_for, is_alike,
-  is_mapped, keeps_size, leaves_no_waste, needed_for, set_aside, set_aside_is_enough,
-  shared_between, shared_blocks, shares, slot, unshares,
+  is_mapped, keeps_size, leaves_no_waste, needed_for, needed_for_punch, set_aside,
+  set_aside_is_enough, shared_between, shared_blocks, shares, slot, unshares,
 }
 import ./spec/sharing { same_shared, shared_adds_up, shared_past }
 import ./splice
@@ -53,6 +53,20 @@ pub fn share(edit store: Store, tree: Tree, extent: Extent) {
   splice.add_merged(edit store, tree, extent, near)
   store.add_sharer(extent.run())
   proof splice.data_differs_by(before, extents_of(store.device, tree), extent)
+}
+
+// Makes a hole of a range's whole blocks, and gives the file its own copy of each shared block that
+// the range covers in part. The caller has to clear the range's bytes in those.
+pub fn punch(edit store: Store, tree: Tree, touched: Span, whole: Span) fails Problem {
+  proved require is_mapped(store, tree) and touched.start <= whole.start <= whole.end <= touched.end
+  claim succeeds == (needed_for_punch(old store, tree, touched, whole) <= (old store).available)
+  claim if fails problem { problem is :no_space(_) and identical(store, old store) }
+  claim if succeeds { is_punched(old store, store, tree, touched, whole) }
+
+  room.check_room_to_punch(store, tree, touched, whole)
+  unmap(edit store, tree, whole)
+  proof room.leaves_room_to_copy(old store, store, tree, touched, whole)
+  unshare(edit store, tree, touched)
 }
 
 // Makes a span a hole, and frees those of its blocks that no other file has.
@@ -133,7 +147,7 @@ pub fn make_writable(edit store: Store, tree: Tree, span: Span) -> Writable {
 }
 
 // Copies each shared block in a span, one at a time, and leaves its holes alone.
-pub fn unshare(edit store: Store, tree: Tree, span: Span) {
+fn unshare(edit store: Store, tree: Tree, span: Span) {
   proved require is_mapped(store, tree) and span.start <= span.end
   proved require shared_between(store, tree, span.start, span.end) <= store.available
   claim is_copied(old store, store, tree, span.start, span.end)

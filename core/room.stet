@@ -10,7 +10,9 @@ import ./spec/edits { is_unmapped }
 import ./spec/extent_list {
   held_blocks, held_is_counted, holes, holes_add_up, holes_past, same_holes,
 }
-import ./spec/layout { charged_for, extents_of, has_room, is_mapped, needed_for, shared_between }
+import ./spec/layout {
+  charged_for, extents_of, has_room, is_mapped, needed_for, needed_for_punch, shared_between,
+}
 import ./spec/sharing { same_shared, shared_adds_up, shared_past }
 import ./store { Store }
 import ./tree { Tree }
@@ -37,8 +39,7 @@ pub fn check_room(store: Store, tree: Tree, span: Span) fails Problem {
 // Fails unless there's room to copy the shared blocks at the ends of a punch, once the whole blocks
 // between them have gone.
 pub fn check_room_to_punch(store: Store, tree: Tree, touched: Span, whole: Span) fails Problem {
-  spec needed = shared_between(store, tree, touched.start, touched.end)
-    - charged_for(store.device, tree, whole.start, whole.end)
+  spec needed = needed_for_punch(store, tree, touched, whole)
   proved require is_mapped(store, tree) and touched.start <= whole.start <= whole.end <= touched.end
   claim succeeds == (needed <= store.available)
   claim if fails problem {

@@ -24,7 +24,6 @@ test "a punch needs room for its copies, less what it gives back" {
 
   mapping.unmap(edit store, first, span(2, 3))
   check_room_to_punch(store, second, span(0, 5), span(1, 4))
-  mapping.unmap(edit store, second, span(1, 4))
-  mapping.unshare(edit store, second, span(0, 5))
+  mapping.punch(edit store, second, span(0, 5), span(1, 4))
   expect store.available == 0 and scan.count_shared(store, second, span(0, 8)) == 3
 }

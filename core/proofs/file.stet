@@ -173,9 +173,9 @@ proof fn was_written(
   }
 }
 
-// Punching
+// Punching and zeroing
 
-// One of a file's blocks, after a range has been punched.
+// One of a file's blocks, after a range has been cleared.
 spec fn cleared(base: [u8], block: Int, range: Range) -> List<u8> {
   opaque
   spec start = block * base.size
@@ -205,10 +205,11 @@ spec fn is_cleared_up_to(
   }
 }
 
-proof fn was_punched(
+// A range's whole blocks stopped being written ones, and then its bytes were cleared in the rest.
+proof fn was_cleared(
   file: File,
   before: Device,
-  unmapped: Device,
+  emptied: Device,
   after: Device,
   range: Range,
   whole: Span,
@@ -216,19 +217,19 @@ proof fn was_punched(
 ) {
   spec block_size = before.block_size
 
-  require unmapped.is_like(before), after.is_like(before), is_touched(range, touched, block_size)
+  require emptied.is_like(before), after.is_like(before), is_touched(range, touched, block_size)
   require whole.start == whole.end
     or (range.start <= whole.start * block_size and whole.end * block_size <= range.end)
 
   require every block: Int {
     if whole.start <= block < whole.end {
-      file.kind_at(unmapped, block) != :written
+      file.kind_at(emptied, block) != :written
     } else {
-      file.block_bytes(unmapped, block) == file.block_bytes(before, block)
+      file.block_bytes(emptied, block) == file.block_bytes(before, block)
     }
   }
 
-  require is_cleared_up_to(file, unmapped, after, range, touched.start, touched.end)
+  require is_cleared_up_to(file, emptied, after, range, touched.start, touched.end)
 
   claim every offset: Int {
     file.byte_at(after, offset)

@@ -194,6 +194,27 @@ pub spec fn is_reserved(before: Store, after: Store, tree: Tree, span: Span) -> 
     }
 }
 
+// The whole blocks are now a hole, and no touched block is shared. No other block has changed its
+// kind or its bytes.
+pub spec fn is_punched(
+  before: Store,
+  after: Store,
+  tree: Tree,
+  touched: Span,
+  whole: Span,
+) -> Bool {
+  is_remapped(before, after, tree)
+    and keeps_size(before, after, tree)
+    and unshares(before, after, tree, touched.start, touched.end)
+    and every block: Int {
+      if whole.start <= block < whole.end {
+        slot(after.device, tree, block) is none
+      } else {
+        is_alike(slot(after.device, tree, block), slot(before.device, tree, block))
+      }
+    }
+}
+
 // The whole blocks and the touched holes are now reserved, and no touched block is shared. No other
 // block has changed its kind or its bytes, and only those that were shared have moved.
 pub spec fn is_zeroed(before: Store, after: Store, tree: Tree, touched: Span, whole: Span) -> Bool {

@@ -102,6 +102,12 @@ pub spec fn charged_for(device: Device, tree: Tree, start: Int, end: Int) -> Int
   inside + held / per_node - (held - inside) / per_node
 }
 
+// Each shared block that a punch touches is either copied, or leaves the file without being freed.
+pub spec fn needed_for_punch(store: Store, tree: Tree, touched: Span, whole: Span) -> Int {
+  shared_between(store, tree, touched.start, touched.end)
+    - charged_for(store.device, tree, whole.start, whole.end)
+}
+
 pub spec fn has_room(store: Store, tree: Tree, span: Span) -> Bool {
   needed_for(store, tree, span.start, span.end) <= store.available
 }
