@@ -196,10 +196,14 @@ pub fn Volume.delete(edit self, id: FileId) fails Problem {
 pub fn Volume.resize(edit self, id: FileId, size: Int) fails Problem {
   spec is_allowed = (old self).has(id) and is_in_range(0, size)
   spec is_shrinking = size < (old self).size_of(id)
-  claim succeeds
-    == (is_allowed and (not is_shrinking or (old self).has_room_to_punch(id, size, max_size)))
-  claim if fails problem {
-    if is_allowed { problem is :no_space(_) } else { @explains(problem, id, 0, size) }
+  claim if not (old self).has(id) {
+    fails :no_such_file
+  } else if not is_in_range(0, size) {
+    fails :out_of_range
+  } else if is_shrinking and not (old self).has_room_to_punch(id, size, max_size) {
+    fails :no_space(_)
+  } else {
+    succeeds
   }
 
   // However full the device is, a resize that needs no copy has room.
@@ -347,8 +351,15 @@ pub fn Volume.read_into(self, id: FileId, offset: Int, edit buffer: [u8]) -> Int
 pub fn Volume.write(edit self, id: FileId, offset: Int, bytes: [u8]) fails Problem {
   spec end = offset + bytes.size
   spec is_allowed = (old self).has(id) and is_in_range(offset, bytes.size)
-  claim succeeds == (is_allowed and (old self).has_room(id, offset, end))
-  claim if fails problem { @explains(problem, id, offset, bytes.size) }
+  claim if not (old self).has(id) {
+    fails :no_such_file
+  } else if not is_in_range(offset, bytes.size) {
+    fails :out_of_range
+  } else if not (old self).has_room(id, offset, end) {
+    fails :no_space(_)
+  } else {
+    succeeds
+  }
 
   // However full the device is, blocks that the file alone has can be written.
   claim if is_allowed and (old self).alone_has(id, offset, end) { succeeds }
@@ -383,9 +394,16 @@ pub fn Volume.write(edit self, id: FileId, offset: Int, bytes: [u8]) fails Probl
 // what was already written stays. It grows the file as `write` does.
 pub fn Volume.reserve(edit self, id: FileId, offset: Int, length: Int) fails Problem {
   spec end = offset + length
-  claim succeeds
-    == ((old self).has(id) and is_in_range(offset, length) and (old self).has_room(id, offset, end))
-  claim if fails problem { @explains(problem, id, offset, length) }
+  claim if not (old self).has(id) {
+    fails :no_such_file
+  } else if not is_in_range(offset, length) {
+    fails :out_of_range
+  } else if not (old self).has_room(id, offset, end) {
+    fails :no_space(_)
+  } else {
+    succeeds
+  }
+
   claim if succeeds {
     @has_grown(old self, id, offset, end)
       and @keeps_others(old self, id)
@@ -413,9 +431,14 @@ pub fn Volume.punch(edit self, id: FileId, offset: Int, length: Int) fails Probl
   spec end = offset + length
   spec is_allowed = (old self).has(id) and is_in_range(offset, length)
   spec is_past_end = offset >= (old self).size_of(id)
-  claim succeeds == (is_allowed and (is_past_end or (old self).has_room_to_punch(id, offset, end)))
-  claim if fails problem {
-    if is_allowed { problem is :no_space(_) } else { @explains(problem, id, offset, length) }
+  claim if not (old self).has(id) {
+    fails :no_such_file
+  } else if not is_in_range(offset, length) {
+    fails :out_of_range
+  } else if not is_past_end and not (old self).has_room_to_punch(id, offset, end) {
+    fails :no_space(_)
+  } else {
+    succeeds
   }
 
   // Bytes that a file doesn't have cost nothing to punch.
@@ -458,6 +481,7 @@ pub fn Volume.punch(edit self, id: FileId, offset: Int, length: Int) fails Probl
 // grows the file in the same way, so no block moves unless it's shared.
 pub fn Volume.zero(edit self, id: FileId, offset: Int, length: Int) fails Problem {
   spec end = offset + length
+  spec is_allowed = (old self).has(id) and is_in_range(offset, length)
   claim if not (old self).has(id) {
     fails :no_such_file
   } else if not is_in_range(offset, length) {
@@ -469,12 +493,7 @@ pub fn Volume.zero(edit self, id: FileId, offset: Int, length: Int) fails Proble
   }
 
   // However full the device is, blocks that the file alone has can be zeroed.
-  claim if (old self).has(id)
-      and is_in_range(offset, length)
-      and (old self).alone_has(id, offset, end) {
-    succeeds
-  }
-
+  claim if is_allowed and (old self).alone_has(id, offset, end) { succeeds }
   claim if succeeds {
     @has_grown(old self, id, offset, end)
       and @keeps_others(old self, id)
