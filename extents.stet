@@ -9,7 +9,7 @@ part vocabulary
 
 import ./core/catalog
 import ./core/device
-import ./core/extent
+import ./core/extent { block_limit }
 import ./core/file { File, punch_needs_no_room }
 import ./core/load { load, load_or_format }
 import ./core/problem
@@ -25,7 +25,7 @@ import ./core/spec/layout {
 import ./core/spec/sharing { shared_past }
 import ./core/spec/volume {
   file_at, file_was_edited, idle_block_is_waste, is_reserved_at, is_valid, is_wasted,
-  may_be_shared_by, next_number, number_limit, sharers_are_files, unused_block_is_free, uses_by,
+  may_be_shared_by, next_number, sharers_are_files, unused_block_is_free, uses_by,
 }
 import ./core/store { Store }
 
@@ -267,7 +267,7 @@ pub fn Volume.usage(self, id: FileId) -> Usage fails Problem {
   }
 
   found = @find(id)
-  proof held_is_counted(extents_of(@store.device, found.tree), number_limit)
+  proof held_is_counted(extents_of(@store.device, found.tree), block_limit)
   proof set_aside_is_enough(@store.device, found.tree)
   found.usage(@store)
 }

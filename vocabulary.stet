@@ -60,12 +60,12 @@ pub spec fn Volume.blocks_held(self, id: FileId) -> Int {
     result == held_blocks(extents_of(@store.device, found.tree))
   } by {
     if @file(id) is some(found) {
-      held_is_counted(extents_of(@store.device, found.tree), number_limit)
+      held_is_counted(extents_of(@store.device, found.tree), block_limit)
     }
   }
 
   found = @file(id) else return 0
-  number_limit - holes(extents_of(@store.device, found.tree), 0, number_limit)
+  block_limit - holes(extents_of(@store.device, found.tree), 0, block_limit)
 }
 
 pub spec fn Volume.blocks_written(self, id: FileId) -> Int {
@@ -216,7 +216,7 @@ pub proof fn Volume.holds_at_most(self, id: FileId, blocks: [Int]) {
   claim @blocks_held(id) <= blocks.size
 
   if @file(id) is some(found) {
-    holes_are_many(extents_of(@store.device, found.tree), blocks, 0, number_limit)
+    holes_are_many(extents_of(@store.device, found.tree), blocks, 0, block_limit)
   }
 }
 

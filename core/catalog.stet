@@ -4,7 +4,7 @@
 part proofs/catalog
 
 import ./device { Device, max_size }
-import ./extent { Extent, Span, home }
+import ./extent { Extent, Span, block_limit, home }
 import ./file { File, is_all_zeros, punch_needs_no_room }
 import ./mapping
 import ./problem { Problem }
@@ -23,8 +23,7 @@ import ./spec/volume {
   catalog_is_mapped, catalog_is_untouched, catalog_was_edited, data_can_be_shared,
   empty_file_is_bare, file_at, file_is_valid, file_was_edited, is_bare, is_good_catalog,
   is_good_file, is_only_data, is_recounted, is_same_file, is_valid, keeps_others, next_number,
-  number_limit, other_file_is_untouched, skips_gap, stays_good, total_set_aside, total_uses,
-  wastes_no_more,
+  other_file_is_untouched, skips_gap, stays_good, total_set_aside, total_uses, wastes_no_more,
 }
 import ./store { Store, first_block }
 import ./tree { Tree }
@@ -55,7 +54,7 @@ pub fn format(take blank: Device) -> Store fails Problem {
   proof is_empty(store.device, catalog)
   proof unfold total_set_aside(store.device, 0)
   prove every address: Int { total_uses(store.device, 0, address) == 0 }
-  proof skips_gap(store, 0, number_limit)
+  proof skips_gap(store, 0, block_limit)
   store
 }
 
@@ -155,7 +154,7 @@ pub fn clone(edit store: Store, source: Int) -> Int fails Problem {
       and file_at(before, source) is some(file)
       and file_at(store.device, result) is some(added)
       and added.length(store.device) == file.length(before)
-      and mirrors(store.device, added, extents_of(before, file.tree), number_limit)
+      and mirrors(store.device, added, extents_of(before, file.tree), block_limit)
       and store.available == (old store).available - needed_for_clone(old store, file)
       and every offset: Int {
         added.byte_at(store.device, offset) == file.byte_at(before, offset)
@@ -207,13 +206,13 @@ fn share_all(
   spec all = extents_of(before, original.tree)
   proved require can_be_cloned(store, source, original, number, twin) and is_all_zeros(twin, before)
   claim has_cloned(old store, store, number, twin, all, all.size)
-  claim mirrors(store.device, twin, all, number_limit)
+  claim mirrors(store.device, twin, all, block_limit)
 
   extents = original.tree.extents(store.device)
   proof hole_has_no_extents(store.device, twin)
   for index, extent in extents {
     invariant has_cloned(old store, store, number, twin, all, index)
-    invariant mirrors(store.device, twin, all, all.get(index)?.start else number_limit)
+    invariant mirrors(store.device, twin, all, all.get(index)?.start else block_limit)
 
     spec earlier = store
     proof nothing_lies_between(all, index)
@@ -258,7 +257,7 @@ pub fn find(store: Store, number: Int) -> File fails Problem {
     file_at(store.device, number) == result
       and result.is_valid(store)
       and result.tree.is_counted(store)
-      and 0 <= number < number_limit
+      and 0 <= number < block_limit
   }
 
   claim if fails problem {

@@ -6,15 +6,18 @@ pub type Kind = written | reserved
 // The blocks from start up to, but not including, end.
 pub data Span { start: Size, end: Size }
 
-// No extent reaches outside these.
-pub const all_blocks = Span { start: 0, end: 1 << 56 }
+// Every block of a file or a device has a lower number than this, which is the largest Size. So
+// does every file, since the list of files has a block for each.
+pub const block_limit = 1 << 56
+
+pub const all_blocks = Span { start: 0, end: block_limit }
 
 pub fn Span.length(self) -> Int { @end - @start }
 
 // A file's blocks from start up to, but not including, end, which lie in a row on the device. The
 // first is in the device's block `address`.
 pub data Extent { start: Size, end: Size, address: Size, kind: Kind }
-  where start < end and address + (end - start) <= 1 << 56
+  where start < end and address + (end - start) <= block_limit
 
 pub fn Extent.length(self) -> Size { @end - @start }
 

@@ -6,7 +6,7 @@ part proofs/load
 
 import ./catalog { catalog, format }
 import ./device { Device, max_size }
-import ./extent { Extent, Span }
+import ./extent { Extent, Span, block_limit }
 import ./file { File }
 import ./node { Entry, capacity }
 import ./problem { Problem }
@@ -17,8 +17,8 @@ import ./spec/extent_list {
 import ./spec/forest { Forest, below, branch, branch_of, leaf, node_at, row }
 import ./spec/layout { extents_of, inner_uses, is_well_formed, may_share, set_aside }
 import ./spec/volume {
-  counts_one_more, file_at, is_only_data, is_valid, is_valid_up_to, may_be_shared_by, number_limit,
-  skips_gap, uses_are_counted,
+  counts_one_more, file_at, is_only_data, is_valid, is_valid_up_to, may_be_shared_by, skips_gap,
+  uses_are_counted,
 }
 import ./store { Store, Totals, first_block }
 import ./tally { Tally }
@@ -237,10 +237,12 @@ fn Walk.visit(
 }
 
 // Two extents have the same mark just when a block that's in both is at the same offset in each.
+// An address can be larger than its block's number, but not by `block_limit`. Adding that keeps a
+// mark above 0, which a tally needs, and which is kept for a block that has no mark.
 fn mark_of(extent: Extent) -> Int {
   claim result > 0
 
-  (1 << 56) + extent.start - extent.address
+  block_limit + extent.start - extent.address
 }
 
 // Returns false if one of a written extent's blocks is in use, other than as written data at the

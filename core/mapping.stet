@@ -3,7 +3,7 @@
 part proofs/mapping
 
 import ./device { Device }
-import ./extent { Extent, Kind, Span, home }
+import ./extent { Extent, Kind, Span, block_limit, home }
 import ./placement
 import ./problem { Problem }
 import ./room

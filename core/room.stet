@@ -3,7 +3,7 @@
 
 part proofs/room
 
-import ./extent { Span }
+import ./extent { Span, block_limit }
 import ./problem { Problem }
 import ./scan
 import ./spec/edits { is_unmapped }

@@ -4,6 +4,7 @@
 part proofs/seek
 
 import ./device { Device }
+import ./extent { block_limit }
 import ./node
 import ./spec/extent_list { is_written, weight_tells }
 import ./spec/forest { below, branch, branch_sums_up, node_at, row, search_around, starts_ascend }

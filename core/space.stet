@@ -2,7 +2,7 @@
 // for.
 
 import sorted { SortedMap }
-import ./extent { Span }
+import ./extent { Span, block_limit }
 
 pub type FreeSpace { runs: Runs }
   claim @runs.is_valid()
@@ -86,7 +86,7 @@ pub fn FreeSpace.longest_run(self) -> Size { @runs.by_length.last()?.key.0 else 
 pub fn FreeSpace.take_last(edit self) -> Size? {
   claim (result is not none) == ((old self).size() > 0)
   claim if result is some(address) {
-    address < 1 << 56 and @has_lost(old self, Span { start: address, end: address + 1 })
+    address < block_limit and @has_lost(old self, Span { start: address, end: address + 1 })
   } else {
     identical(self, old self)
   }
@@ -145,7 +145,7 @@ spec fn Runs.is_valid(self) -> Bool {
       @has(run) == @by_length.has((run.end - run.start, run.start))
     })
     and (every entry in @start_by_end.entries() { entry.value < entry.key })
-    and (every entry in @by_length.entries() { 0 < entry.key.0 <= (1 << 56) - entry.key.1 })
+    and (every entry in @by_length.entries() { 0 < entry.key.0 <= block_limit - entry.key.1 })
     and every a: Span {
       every b: Span {
         if @has(a) and @has(b) {

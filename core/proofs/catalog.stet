@@ -44,7 +44,7 @@ proof fn was_added(before: Store, after: Store, last: Store, number: Int) {
 
 proof fn was_removed(before: Store, after: Store, last: Store, number: Int) {
   require is_recounted(before, after, last, number)
-  require is_valid(before), 0 <= number < number_limit, is_bare(before.device, number)
+  require is_valid(before), 0 <= number < block_limit, is_bare(before.device, number)
   require is_remapped(before, after, catalog.tree), keeps_size(before, after, catalog.tree)
   require unshares(before, after, catalog.tree, number, number + 1)
   require every other: Int {
@@ -110,7 +110,7 @@ proof fn hole_has_no_extents(device: Device, file: File) {
 proof fn nothing_lies_between(extents: [Extent], index: Int) {
   require is_ordered(extents), 0 <= index < extents.size
 
-  spec next = extents.get(index + 1)?.start else number_limit
+  spec next = extents.get(index + 1)?.start else block_limit
   claim extents[index].end <= next
   claim every block in extents[index].start..next {
     home_in(extents, block) == home(extents[index], block)
@@ -123,7 +123,7 @@ proof fn others_stay_kept(first: Device, second: Device, third: Device, number: 
 }
 
 proof fn mirror_has_same_bytes(device: Device, original: File, twin: File) {
-  require mirrors(device, twin, extents_of(device, original.tree), number_limit)
+  require mirrors(device, twin, extents_of(device, original.tree), block_limit)
   claim every offset: Int {
     twin.byte_at(device, offset) == original.byte_at(device, offset)
   }
@@ -158,7 +158,7 @@ proof fn can_share_next(
   claim (held + (extent.end - extent.start)) / per_node - held / per_node <= now.available
   claim every address: Int {
     if occupies(extent, address) {
-      is_only_data(now, number_limit, address)
+      is_only_data(now, block_limit, address)
         and address != twin.tree.root
         and inner_uses(now.device, twin.tree, address) == 0
     }
@@ -195,7 +195,7 @@ proof fn next_was_shared(
   index: Int,
 ) {
   spec all = extents_of(start.device, original.tree)
-  spec next = all.get(index + 1)?.start else number_limit
+  spec next = all.get(index + 1)?.start else block_limit
   spec held = held_blocks(extents_of(after.device, twin.tree))
 
   require 0 <= index < all.size
@@ -207,7 +207,7 @@ proof fn next_was_shared(
   require every address: Int {
     not after.is_shared(address)
       or before.is_shared(address)
-      or is_only_data(before, number_limit, address)
+      or is_only_data(before, block_limit, address)
   }
 
   claim has_cloned(start, after, number, twin, all, index + 1)

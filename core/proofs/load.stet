@@ -47,7 +47,7 @@ spec fn Books.balance(self, address: Int) -> Int {
 spec fn Books.set_aside(self) -> Int { @store.space.size() - @store.available }
 
 spec fn bears_mark(extent: Extent, mark: Int) -> Bool {
-  extent.kind is :written and mark == (1 << 56) + extent.start - extent.address
+  extent.kind is :written and mark == block_limit + extent.start - extent.address
 }
 
 // A forest's blocks are in use, and any mark on them is that of a written extent.
@@ -235,7 +235,7 @@ spec fn end_of(extents: [Extent]) -> Int { extents.last()?.end else 0 }
 
 // There are no files between one of the catalog's extents and the next, or after the last.
 proof fn skips_to(books: Books, extents: [Extent], index: Int) {
-  spec to = extents.get(index)?.start else number_limit
+  spec to = extents.get(index)?.start else block_limit
 
   require extents == extents_of(books.store.device, catalog.tree), 0 <= index <= extents.size
   require books.cover(end_of(extents[..index]))

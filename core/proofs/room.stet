@@ -22,9 +22,9 @@ pub proof fn leaves_room_to_copy(
       + charged_for(before.device, tree, whole.start, whole.end)
 
   counts_after_unmapping(before, after, tree, touched.start, touched.end, whole)
-  counts_after_unmapping(before, after, tree, 0, 1 << 56, whole)
-  held_is_counted(was, 1 << 56)
-  held_is_counted(now, 1 << 56)
+  counts_after_unmapping(before, after, tree, 0, block_limit, whole)
+  held_is_counted(was, block_limit)
+  held_is_counted(now, block_limit)
   prove held_blocks(now)
     == held_blocks(was) - (whole.end - whole.start - holes(was, whole.start, whole.end))
 }

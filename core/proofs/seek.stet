@@ -48,6 +48,6 @@ proof fn look_at(device: Device, entries: [node.Entry], level: Int, index: Int) 
   weight_tells(
     inside,
     entry.start,
-    if index + 1 < entries.size { entries[index + 1].start } else { 1 << 56 },
+    if index + 1 < entries.size { entries[index + 1].start } else { block_limit },
   )
 }

@@ -1,6 +1,6 @@
 // Words for claims about a list of extents. Nothing here is built into a program.
 
-import ../extent { Extent, Kind, home }
+import ../extent { Extent, Kind, block_limit, home }
 
 pub spec fn is_ordered(extents: [Extent]) -> Bool {
   opaque
@@ -170,7 +170,7 @@ pub proof fn same_holes(a: [Extent], b: [Extent], start: Int, end: Int) {
 // A block's home is among the blocks that the extents occupy, and is twice if it's shared.
 pub proof fn homes_are_used(extents: [Extent], block: Int, other: Int) {
   claim if home_in(extents, block) is some(place) {
-    0 <= place.0 < 1 << 56
+    0 <= place.0 < block_limit
       and data_uses(extents, place.0)
         >= 1
           + Int(other != block and home_in(extents, other) is some(second) and second.0 == place.0)

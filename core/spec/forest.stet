@@ -2,7 +2,7 @@
 // whether those nodes keep the rules. Nothing here is built into a program.
 
 import ../device { BlockSize, Device }
-import ../extent { Extent, Kind }
+import ../extent { Extent, Kind, block_limit }
 import ../node { Entry, Node, capacity, is_ascending, total_weight }
 import ./extent_list { is_ordered, order_of_join, written_blocks }
 
@@ -68,7 +68,7 @@ pub spec fn leaf(entry: Entry) -> Forest {
   if length == 0
       or entry.start < 0
       or entry.address < 0
-      or max(entry.start, entry.address) + length > 1 << 56 {
+      or max(entry.start, entry.address) + length > block_limit {
     return Forest { is_sound: false }
   }
 

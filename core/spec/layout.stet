@@ -2,7 +2,7 @@
 // program.
 
 import ../device { Device }
-import ../extent { Extent, Kind, Span }
+import ../extent { Extent, Kind, Span, block_limit }
 import ../store { Store }
 import ../tree { Tree }
 import ./extent_list {
@@ -58,7 +58,7 @@ pub spec fn shared_between(store: Store, tree: Tree, start: Int, end: Int) -> In
 }
 
 pub spec fn shared_blocks(store: Store, tree: Tree) -> Int {
-  shared_between(store, tree, 0, 1 << 56)
+  shared_between(store, tree, 0, block_limit)
 }
 
 // A file no longer shares the blocks from one up to another, and shares the rest as it did.

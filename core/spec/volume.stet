@@ -2,6 +2,7 @@
 
 import ../catalog { catalog }
 import ../device { Device, max_size }
+import ../extent { block_limit }
 import ../file { File, same_bytes }
 import ../store { Store, first_block }
 import ../tree { Tree }
@@ -12,10 +13,7 @@ import ./layout {
   leaves_no_waste, may_share, needs, set_aside, set_aside_is_enough, shares, slot, unshares,
 }
 
-// No extent reaches past this block, so every file has a lower number.
-pub const number_limit = 1 << 56
-
-pub spec fn is_valid(store: Store) -> Bool { is_valid_up_to(store, number_limit) }
+pub spec fn is_valid(store: Store) -> Bool { is_valid_up_to(store, block_limit) }
 
 // The rules, for a volume that had only the files with numbers below `count`.
 pub spec fn is_valid_up_to(store: Store, count: Int) -> Bool {
@@ -187,7 +185,7 @@ proof fn totals_differ_by_one(
   number: Int,
   address: Int,
 ) {
-  require keeps_others(before, after, number), count <= number_limit
+  require keeps_others(before, after, number), count <= block_limit
   decreases max(count, 0)
   claim total_uses(after, count, address) - total_uses(before, count, address)
     == if 0 <= number < count {
@@ -217,16 +215,16 @@ pub proof fn catalog_is_mapped(store: Store) {
   require is_valid(store)
   claim is_mapped(store, catalog.tree)
 
-  set_aside_is_counted(store.device, number_limit, -1)
+  set_aside_is_counted(store.device, block_limit, -1)
 }
 
 pub proof fn file_is_valid(store: Store, number: Int, file: File) {
   require is_valid(store), file_at(store.device, number) == file
-  claim 0 <= number < number_limit and file.is_valid(store) and file.tree.is_counted(store)
+  claim 0 <= number < block_limit and file.is_valid(store) and file.tree.is_counted(store)
 
-  prove 0 <= number < number_limit and is_good_file(store.device, number)
+  prove 0 <= number < block_limit and is_good_file(store.device, number)
 
-  set_aside_is_counted(store.device, number_limit, number)
+  set_aside_is_counted(store.device, block_limit, number)
   set_aside_is_enough(store.device, catalog.tree)
   homes_are_used(extents_of(store.device, catalog.tree), number, number)
   prove every address: Int {
@@ -235,7 +233,7 @@ pub proof fn file_is_valid(store: Store, number: Int, file: File) {
         + store.free(address)
       <= 1
   } by {
-    uses_are_counted(store.device, number_limit, number, number, address)
+    uses_are_counted(store.device, block_limit, number, number, address)
     prove not store.is_shared(address) or may_be_shared_by(store.device, number, address)
   }
 
@@ -253,27 +251,27 @@ proof fn roots_are_apart(store: Store, number: Int, file: File) {
 }
 
 pub spec fn is_used_by_another(device: Device, number: Int, address: Int) -> Bool {
-  any other in 0..number_limit { other != number and uses_by(device, other, address) > 0 }
+  any other in 0..block_limit { other != number and uses_by(device, other, address) > 0 }
 }
 
 // The count of sharers is never stale.
 pub proof fn sharers_are_files(store: Store, number: Int, address: Int) {
   spec device = store.device
 
-  require is_valid(store), 0 <= address < 1 << 56, uses_by(device, number, address) > 0
+  require is_valid(store), 0 <= address < block_limit, uses_by(device, number, address) > 0
 
   claim store.is_shared(address) == is_used_by_another(device, number, address)
 
-  prove 0 <= number < number_limit
+  prove 0 <= number < block_limit
   if store.is_shared(address) {
     if not is_used_by_another(device, number, address) {
-      one_file_has_all_uses(device, number_limit, number, address)
+      one_file_has_all_uses(device, block_limit, number, address)
     }
   } else {
-    prove every other in 0..number_limit {
+    prove every other in 0..block_limit {
       other == number or uses_by(device, other, address) == 0
     } by {
-      uses_are_counted(device, number_limit, number, other, address)
+      uses_are_counted(device, block_limit, number, other, address)
     }
   }
 }
@@ -284,33 +282,33 @@ pub proof fn data_can_be_shared(store: Store, number: Int, file: File, address: 
   require is_valid(store),
     file_at(device, number) == file,
     has_data_at(extents_of(device, file.tree), address)
-  require 0 <= address < 1 << 56
+  require 0 <= address < block_limit
 
-  claim is_only_data(store, number_limit, address)
+  claim is_only_data(store, block_limit, address)
 
-  prove 0 <= number < number_limit
+  prove 0 <= number < block_limit
   if not store.is_shared(address) {
-    uses_are_counted(device, number_limit, number, number, address)
-    prove every other in 0..number_limit { may_be_shared_by(device, other, address) } by {
-      uses_are_counted(device, number_limit, number, other, address)
+    uses_are_counted(device, block_limit, number, number, address)
+    prove every other in 0..block_limit { may_be_shared_by(device, other, address) } by {
+      uses_are_counted(device, block_limit, number, other, address)
     }
   }
 }
 
 pub proof fn unused_block_is_free(store: Store, address: Int) {
   spec device = store.device
-  spec is_in_no_file = every number in 0..number_limit { uses_by(device, number, address) == 0 }
+  spec is_in_no_file = every number in 0..block_limit { uses_by(device, number, address) == 0 }
 
   require is_valid(store), first_block < address < device.block_count
 
   claim store.space.is_free(address)
     == (inner_uses(device, catalog.tree, address) == 0 and is_in_no_file)
 
-  if is_in_no_file { one_file_has_all_uses(device, number_limit, -1, address) }
-  prove every number in 0..number_limit {
-    uses_by(device, number, address) <= total_uses(device, number_limit, address)
+  if is_in_no_file { one_file_has_all_uses(device, block_limit, -1, address) }
+  prove every number in 0..block_limit {
+    uses_by(device, number, address) <= total_uses(device, block_limit, address)
   } by {
-    uses_are_counted(device, number_limit, number, number, address)
+    uses_are_counted(device, block_limit, number, number, address)
   }
 }
 
@@ -329,20 +327,20 @@ pub proof fn idle_block_is_waste(store: Store, number: Int, block: Int, address:
   claim is_wasted(device, address) == device.stores(address)
 
   if file_at(device, number) is some(file) {
-    prove 0 <= number < number_limit
+    prove 0 <= number < block_limit
     data_is_used(extents_of(device, file.tree), address, block)
     prove not store.is_shared(address) or may_be_shared_by(device, number, address)
   }
 
   prove not store.is_shared(address)
-  uses_are_counted(device, number_limit, number, number, address)
+  uses_are_counted(device, block_limit, number, number, address)
   prove not needs(device, catalog.tree, address)
   prove every other: Int { not is_needed_by(device, other, address) } by {
     if file_at(device, other) is some(second) {
-      prove 0 <= other < number_limit
+      prove 0 <= other < block_limit
       homes_are_used(extents_of(device, catalog.tree), other, other)
       data_is_used(extents_of(device, second.tree), address, block)
-      uses_are_counted(device, number_limit, number, other, address)
+      uses_are_counted(device, block_limit, number, other, address)
     }
   }
 }
@@ -377,7 +375,7 @@ pub proof fn stays_good(before: Device, after: Device, number: Int) {
 // catalog.
 proof fn stays_valid(before: Store, after: Store, number: Int) {
   require is_valid(before),
-    0 <= number < number_limit,
+    0 <= number < block_limit,
     keeps_others(before.device, after.device, number)
   require is_good_catalog(after.device), is_good_file(after.device, number), after.available >= 0
   require is_counted(after, number), keeps_other_totals(before, after, number)
@@ -394,7 +392,7 @@ proof fn stays_valid(before: Store, after: Store, number: Int) {
 
   require every address: Int {
     if after.is_shared(address) {
-      is_only_data(before, number_limit, address)
+      is_only_data(before, block_limit, address)
         and inner_uses(after.device, catalog.tree, address) + after.free(address) == 0
         and may_be_shared_by(after.device, number, address)
     }
@@ -410,37 +408,36 @@ proof fn stays_valid(before: Store, after: Store, number: Int) {
       - set_aside_by(before.device, number)
   claim is_valid(after)
 
-  prove every other in 0..number_limit { is_good_file(after.device, other) } by {
+  prove every other in 0..block_limit { is_good_file(after.device, other) } by {
     if other != number { stays_good(before.device, after.device, other) }
   }
 
-  prove every other in 0..number_limit { is_counted(after, other) } by {
+  prove every other in 0..block_limit { is_counted(after, other) } by {
     prove other == number
       or (is_same_file(before.device, after.device, other) and is_counted(before, other))
   }
 
   prove every address: Int {
-    if after.is_shared(address) { is_only_data(after, number_limit, address) }
+    if after.is_shared(address) { is_only_data(after, block_limit, address) }
   } by {
-    prove every other in 0..number_limit { may_be_shared_by(after.device, other, address) } by {
+    prove every other in 0..block_limit { may_be_shared_by(after.device, other, address) } by {
       prove may_be_shared_by(before.device, other, address)
     }
   }
 
-  totals_differ_by_one(before.device, after.device, number_limit, number, 0)
+  totals_differ_by_one(before.device, after.device, block_limit, number, 0)
   prove every address: Int {
-    total_uses(after.device, number_limit, address)
-        - total_uses(before.device, number_limit, address)
+    total_uses(after.device, block_limit, address) - total_uses(before.device, block_limit, address)
       == uses_by(after.device, number, address) - uses_by(before.device, number, address)
   } by {
-    totals_differ_by_one(before.device, after.device, number_limit, number, address)
+    totals_differ_by_one(before.device, after.device, block_limit, number, address)
   }
 }
 
 pub proof fn catalog_is_untouched(before: Store, after: Store, number: Int, file: File) {
   spec top = node_at(before.device, first_block)
 
-  require is_valid(before), file_at(before.device, number) == file, 0 <= number < number_limit
+  require is_valid(before), file_at(before.device, number) == file, 0 <= number < block_limit
   require is_accounted_for(before, after, file.tree)
 
   claim node_at(after.device, first_block) == top
@@ -451,7 +448,7 @@ pub proof fn catalog_is_untouched(before: Store, after: Store, number: Int, file
     below(before.device, first_block).uses(address) + Int(address == first_block) == 0
       or after.device.contents(address) == before.device.contents(address)
   } by {
-    uses_are_counted(before.device, number_limit, number, number, address)
+    uses_are_counted(before.device, block_limit, number, number, address)
   }
 
   row_is_kept(before.device, after.device, top.entries, top.level)
@@ -464,21 +461,21 @@ pub proof fn other_file_is_untouched(
   file: File,
   other: Int,
 ) {
-  require is_valid(before), file_at(before.device, number) == file, 0 <= number < number_limit
+  require is_valid(before), file_at(before.device, number) == file, 0 <= number < block_limit
   require is_accounted_for(before, after, file.tree), other != number
   require below(after.device, first_block) == below(before.device, first_block)
   claim is_same_file(before.device, after.device, other)
 
   if file_at(before.device, other) is some(second) {
-    prove 0 <= other < number_limit
+    prove 0 <= other < block_limit
     homes_are_used(extents_of(before.device, catalog.tree), number, other)
     homes_are_used(extents_of(before.device, catalog.tree), other, number)
-    uses_are_counted(before.device, number_limit, number, other, second.tree.root)
+    uses_are_counted(before.device, block_limit, number, other, second.tree.root)
     prove every address: Int {
       uses_by(before.device, other, address) == 0
         or after.device.contents(address) == before.device.contents(address)
     } by {
-      uses_are_counted(before.device, number_limit, number, other, address)
+      uses_are_counted(before.device, block_limit, number, other, address)
     }
   }
 
@@ -504,7 +501,7 @@ proof fn leaves_none_wasted(before: Store, after: Store, number: Int, file: File
 
   if before.is_shared(address) and needs(before.device, file.tree, address) {
     sharers_are_files(before, number, address)
-    prove every other in 0..number_limit {
+    prove every other in 0..block_limit {
       other == number
         or uses_by(before.device, other, address) == 0
         or is_needed_by(after.device, other, address)
@@ -520,7 +517,7 @@ pub proof fn file_was_edited(before: Store, after: Store, number: Int, file: Fil
   require every address: Int {
     not after.is_shared(address)
       or before.is_shared(address)
-      or is_only_data(before, number_limit, address)
+      or is_only_data(before, block_limit, address)
   }
 
   claim is_valid(after) and keeps_others(before.device, after.device, number)
@@ -528,7 +525,7 @@ pub proof fn file_was_edited(before: Store, after: Store, number: Int, file: Fil
   claim file_at(after.device, number) == file
     and next_number(after.device) == next_number(before.device)
 
-  prove 0 <= number < number_limit and is_good_file(before.device, number)
+  prove 0 <= number < block_limit and is_good_file(before.device, number)
 
   catalog_is_untouched(before, after, number, file)
   prove every other: Int {
@@ -606,7 +603,7 @@ pub spec fn is_recounted(first: Store, before: Store, after: Store, number: Int)
 // A bare file has been added to the catalog, or taken out of it, and then so have its totals.
 pub proof fn catalog_was_edited(before: Store, after: Store, last: Store, number: Int) {
   require is_recounted(before, after, last, number)
-  require is_valid(before), 0 <= number < number_limit, is_remapped(before, after, catalog.tree)
+  require is_valid(before), 0 <= number < block_limit, is_remapped(before, after, catalog.tree)
   require every other: Int {
     other == number
       or slot(after.device, catalog.tree, other) == slot(before.device, catalog.tree, other)
@@ -626,7 +623,7 @@ pub proof fn catalog_was_edited(before: Store, after: Store, last: Store, number
         uses_by(before.device, other, address) == 0
           or after.device.contents(address) == before.device.contents(address)
       } by {
-        uses_are_counted(before.device, number_limit, other, other, address)
+        uses_are_counted(before.device, block_limit, other, other, address)
       }
 
       is_untouched(before.device, after.device, other)
