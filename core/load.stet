@@ -27,75 +27,19 @@ import ./tree { Tree }
 // Each level at least doubles the extents, and a file has at most 2^55 blocks.
 const max_level = 55
 
-pub fn load(take device: Device) -> Store fails Problem {
-  claim if succeeds { is_valid(result) and identical(result.device, device) }
-  claim if device.is_blank() { fails :blank } else { succeeds or fails :damaged(_) }
-
-  if device.has_only_zeros() { fail :blank }
-  var store = Store(device)
-
-  // It's quicker not to keep track of what may be shared, so that waits until a walk has failed.
-  load_all(edit store, can_share: false) catch _ {
-    store = Store(take store.device)
-    load_all(edit store, can_share: true)
-  }
-
-  store
-}
-
-pub fn load_or_format(take device: Device) -> Store fails Problem {
-  if device.has_only_zeros() { format(device) } else { load(device) }
-}
-
-fn load_all(edit store: Store, can_share: Bool) fails Problem {
-  proved require store.is_unused() and store.device.block_count > 0
-  claim identical(store.device, (old store).device)
-  claim if succeeds { is_valid(store) }
-  claim if fails problem { problem is :damaged(_) }
+// The books of the files that have been walked so far.
+type Loader {
+  store: Store,
 
   // For each block that a file has written, this is its extent's `mark_of`. For any other, it's 0.
-  var marks = Tally(store.device.block_count)
-  spec blank = Books { store, marks }
-  load_file(edit store, edit marks, catalog, can_share: false)
-  verify(catalog.size(store.device) % store.device.block_size == 0, first_block)
-  proof catalog_was_loaded(blank, Books { store, marks })
+  marks: Tally,
 
-  extents = catalog.tree.extents(store.device)
-  for index, roots in extents {
-    // The files that have been loaded so far make a valid volume.
-    invariant Books { store, marks }.cover(end_of(extents[..index]))
-
-    verify(roots.kind is :written, first_block)
-    load_files(edit store, edit marks, roots, can_share)
-  }
-
-  proof skips_to(Books { store, marks }, extents, extents.size)
-}
-
-fn load_files(edit store: Store, edit marks: Tally, roots: Extent, can_share: Bool) fails Problem {
-  proved require Books { store, marks }.cover(roots.start) and roots.kind is :written
-  proved require extents_of(store.device, catalog.tree).has(roots)
-  claim identical(store.device, (old store).device)
-  claim if succeeds { Books { store, marks }.cover(roots.end) }
-  claim if fails problem { problem is :damaged(_) }
-
-  for number in roots.start..roots.end {
-    invariant identical(store.device, (old store).device) and Books { store, marks }.cover(number)
-
-    spec before = Books { store, marks }
-    file = File { tree: Tree { root: roots.address_of(number) } }
-    load_file(edit store, edit marks, file, can_share)
-    proof file_was_loaded(before, Books { store, marks }, number, file)
-  }
-}
-
-fn verify(holds: Bool, address: Int) fails Problem {
-  if not holds { fail :damaged(address) }
+  // While this is false, nothing is marked, and any block that's used twice is damage.
+  can_share: Bool = false,
 }
 
 // What a walk has seen of one file so far.
 type Walk {
-  can_share: Bool,
   last: Extent? = none,
   held: Int = 0,
   written: Int = 0,
@@ -103,32 +47,95 @@ type Walk {
   seen: ProofOnly<List<Extent>> = proof_only([]),
 }
 
-fn load_file(edit store: Store, edit marks: Tally, file: File, can_share: Bool) fails Problem {
-  proved require Books { store, marks }.agree()
-  claim identical(store.device, (old store).device)
-  claim if succeeds {
-    is_loaded(Books { store: old store, marks: old marks }, Books { store, marks }, file)
+pub fn load(take device: Device) -> Store fails Problem {
+  claim if succeeds { is_valid(result) and identical(result.device, device) }
+  claim if device.is_blank() { fails :blank } else { succeeds or fails :damaged(_) }
+
+  if device.has_only_zeros() { fail :blank }
+  var loader = Loader(device)
+
+  // It's quicker not to keep track of what may be shared, so that waits until a walk has failed.
+  loader.load_all(can_share: false) catch _ {
+    loader = Loader(take loader.store.device)
+    loader.load_all(can_share: true)
   }
 
-  claim can_share or identical(marks, old marks)
+  take loader.store
+}
+
+pub fn load_or_format(take device: Device) -> Store fails Problem {
+  if device.has_only_zeros() { format(device) } else { load(device) }
+}
+
+fn Loader.new(take device: Device) -> Loader fails Problem {
+  Loader { marks: Tally(device.block_count), store: Store(device) }
+}
+
+fn Loader.load_all(edit self, can_share: Bool) fails Problem {
+  proved require @store.is_unused() and @store.device.block_count > 0 and not @can_share
+  proved require every address: Int { @marks.at(address) == 0 }
+  claim identical(@store.device, (old @store).device)
+  claim if succeeds { is_valid(@store) }
+  claim if fails problem { problem is :damaged(_) }
+
+  @load_file(catalog)
+  verify(catalog.size(@store.device) % @store.device.block_size == 0, first_block)
+  proof catalog_was_loaded(old self, self)
+
+  // This comes after the catalog, whose blocks no file may share.
+  @can_share = can_share
+  extents = catalog.tree.extents(@store.device)
+  for index, roots in extents {
+    // The files that have been loaded so far make a valid volume.
+    invariant @covers(end_of(extents[..index]))
+    invariant identical(@store.device, (old @store).device)
+
+    verify(roots.kind is :written, first_block)
+    @load_files(roots)
+  }
+
+  proof skips_to(self, extents, extents.size)
+}
+
+fn Loader.load_files(edit self, roots: Extent) fails Problem {
+  proved require @covers(roots.start) and roots.kind is :written
+  proved require extents_of(@store.device, catalog.tree).has(roots)
+  claim identical(@store.device, (old @store).device)
+  claim if succeeds { @covers(roots.end) }
+  claim if fails problem { problem is :damaged(_) }
+
+  for number in roots.start..roots.end {
+    invariant identical(@store.device, (old @store).device) and @covers(number)
+
+    spec before = self
+    file = File { tree: Tree { root: roots.address_of(number) } }
+    @load_file(file)
+    proof file_was_loaded(before, self, number, file)
+  }
+}
+
+fn Loader.load_file(edit self, file: File) fails Problem {
+  proved require @agrees()
+  claim @continues(old self)
+  claim if succeeds { is_loaded(old self, self, file) }
   claim if fails problem { problem is :damaged(_) }
 
   root = file.tree.root
-  level = node.level(store.device.block(root))
+  level = node.level(@store.device.block(root))
   verify(level <= max_level, root)
 
-  var walk = Walk { can_share }
-  walk.visit(edit store, edit marks, root, level, if level > 0 { 2 } else { 0 })
-  proof marked_blocks_are_data(store.device, file.tree, Books { store, marks })
-  verify(walk.held == store.held_by(root), root)
+  var walk = Walk {}
+  @visit(edit walk, root, level, min_count: if level > 0 { 2 } else { 0 })
+  proof marked_blocks_are_data(@store.device, file.tree, self)
+  verify(walk.held == @store.held_by(root), root)
 
-  contents = Range.checked(0, file.size(store.device)) else fail :damaged(root)
-  if walk.last is some(last) { verify(ends_cleanly(store.device, last, contents), root) }
+  contents = Range.checked(0, file.size(@store.device)) else fail :damaged(root)
+  if walk.last is some(last) { verify(ends_cleanly(@store.device, last, contents), root) }
 
-  proof if walk.last is none { hole_ends_cleanly(store.device, file) }
-  proof if walk.last is some(last) { last_ends_cleanly(store.device, file, last) }
-  verify(store.cost(0, walk.held) <= store.available, root)
-  store.adopt_tree(root, Totals { written: walk.written, nodes: walk.nodes })
+  proof if walk.last is none { hole_ends_cleanly(@store.device, file) }
+  proof if walk.last is some(last) { last_ends_cleanly(@store.device, file, last) }
+  verify(@store.cost(0, walk.held) <= @store.available, root)
+  @store.adopt_tree(root, Totals { written: walk.written, nodes: walk.nodes })
 }
 
 // Whether a file has no block past its end, and only zeros past it in its last block.
@@ -145,95 +152,142 @@ fn ends_cleanly(device: Device, last: Extent, contents: Range) -> Bool {
 
 // Takes each block below a node out of the free space, which finds any that's wrongly used twice.
 // allow(may-not-terminate): each call is one level nearer the leaves, from at most max_level.
-fn Walk.visit(
-  edit self,
-  edit store: Store,
-  edit marks: Tally,
-  address: Int,
-  level: Int,
-  min_count: Int,
-) fails Problem {
-  spec device = (old store).device
-  spec found = below(device, address)
-  spec start = Books { store: old store, marks: old marks }
-  proved require @is_consistent() and start.agree()
-  claim @can_share == old @can_share and (@can_share or identical(marks, old marks))
-  claim identical(store.device, device)
+fn Loader.visit(edit self, edit walk: Walk, address: Int, level: Int, min_count: Int)
+    fails Problem {
+  spec device = (old @store).device
+  proved require walk.is_consistent() and @agrees()
+  claim @continues(old self)
   claim if fails problem { problem is :damaged(_) }
   claim if succeeds {
     node_at(device, address).level == level
       and min_count <= node_at(device, address).entries.size <= capacity(device.block_size)
-      and has_walked(old self, self, start, Books { store, marks }, found)
+      and has_walked(old walk, walk, old self, self, below(device, address))
   }
 
   spec entries = node_at(device, address).entries
-  current = store.device.block(address)
-  count = node.count(current)
-  verify(node.has_signature(current) and node.level(current) == level, address)
-  verify(min_count <= count <= node.max_entries(store.device.block_size), address)
+  verify(has_good_header(@store.device, address, level, min_count), address)
+  for index in 0..node.count(@store.device.block(address)) {
+    spec passed = row(device, entries[..index], level)
 
-  for index in 0..count {
-    invariant has_walked(
-      old self,
-      self,
-      start,
-      Books { store, marks },
-      row(device, entries[..index], level),
-    )
+    invariant @continues(old self) and has_walked(old walk, walk, old self, self, passed)
 
-    spec (walk_before, before) = (self, Books { store, marks })
-    entry = node.entry(store.device.block(address), index)
-    verify(0 <= entry.address < store.device.block_count, address)
+    spec (walk_before, before) = (walk, self)
+    entry = node.entry(@store.device.block(address), index)
+    verify(0 <= entry.address < @store.device.block_count, address)
     if level == 0 {
-      verify(is_extent(store.device, entry), address)
-      extent = entry.extent()
-      verify(@can_follow(extent), address)
-      if @can_share and extent.kind is :written {
-        verify(take_or_share(edit store, edit marks, extent), address)
-      } else {
-        verify(store.space.take_exact(extent.run()), address)
-      }
-
-      @last = extent
-      @held += extent.length()
-      @written += extent.written()
-      @seen = proof_only(@seen + [extent])
-      proof extent_was_walked(
-        walk_before,
-        self,
-        before,
-        Books { store, marks },
-        device,
-        entry,
-        extent,
-      )
+      @visit_extent(edit walk, address, entry)
     } else {
-      verify(store.space.take_exact(Span { start: entry.address, end: entry.address + 1 }), address)
-      least = node.min_entries(store.device.block_size)
-      @visit(edit store, edit marks, entry.address, level - 1, least)
-      verify(entry == node.summary(store.device.block(entry.address), entry.address), address)
-      @nodes += 1
-      proof branch_of(device, entry, level)
+      @visit_child(edit walk, address, entry, level)
     }
 
-    prove has_walked(
-      walk_before,
-      self,
-      before,
-      Books { store, marks },
-      branch(device, entry, level),
-    )
     proof walks_join(
-      old self,
+      old walk,
       walk_before,
-      self,
-      start,
+      walk,
+      old self,
       before,
-      Books { store, marks },
-      row(device, entries[..index], level),
+      self,
+      passed,
       branch(device, entry, level),
     )
   }
+}
+
+fn has_good_header(device: Device, address: Int, level: Int, min_count: Int) -> Bool {
+  block = device.block(address)
+  node.has_signature(block)
+    and node.level(block) == level
+    and min_count <= node.count(block) <= node.max_entries(device.block_size)
+}
+
+// Checks one entry of an inner node, and all that's below it.
+// allow(may-not-terminate): it only calls `visit` one level nearer the leaves.
+fn Loader.visit_child(edit self, edit walk: Walk, parent: Int, entry: Entry, level: Int)
+    fails Problem {
+  spec device = (old @store).device
+  proved require walk.is_consistent() and @agrees() and level > 0
+  claim @continues(old self)
+  claim if fails problem { problem is :damaged(_) }
+  claim if succeeds {
+    has_walked(old walk, walk, old self, self, branch(device, entry, level))
+  }
+
+  verify(@store.space.take_exact(Span { start: entry.address, end: entry.address + 1 }), parent)
+  @visit(edit walk, entry.address, level - 1, node.min_entries(@store.device.block_size))
+  verify(entry == node.summary(@store.device.block(entry.address), entry.address), parent)
+  walk.nodes += 1
+  proof branch_of(device, entry, level)
+}
+
+// Checks one entry of a leaf.
+fn Loader.visit_extent(edit self, edit walk: Walk, parent: Int, entry: Entry) fails Problem {
+  spec device = (old @store).device
+  proved require walk.is_consistent() and @agrees()
+  claim @continues(old self)
+  claim if fails problem { problem is :damaged(_) }
+  claim if succeeds {
+    has_walked(old walk, walk, old self, self, branch(device, entry, 0))
+  }
+
+  verify(is_extent(@store.device, entry), parent)
+  extent = entry.extent()
+  verify(walk.can_follow(extent), parent)
+  if @can_share and extent.kind is :written {
+    verify(@take_or_share(extent), parent)
+  } else {
+    verify(@store.space.take_exact(extent.run()), parent)
+  }
+
+  walk.add(extent)
+  proof extent_was_walked(old walk, walk, old self, self, device, entry, extent)
+}
+
+fn is_extent(device: Device, entry: Entry) -> Bool {
+  entry.weight != 0
+    and -device.block_count <= entry.weight <= device.block_count
+    and 0 <= entry.start < max_size / device.block_size
+}
+
+fn Walk.can_follow(self, extent: Extent) -> Bool {
+  last = @last else return true
+  last.end <= extent.start and last.merge(extent) is none
+}
+
+fn Walk.add(edit self, extent: Extent) {
+  @last = extent
+  @held += extent.length()
+  @written += extent.written()
+  @seen = proof_only(@seen + [extent])
+}
+
+// Returns false if one of a written extent's blocks is in use, other than as written data at the
+// same offset. That can only be another file's, since a file's own extents don't overlap.
+fn Loader.take_or_share(edit self, extent: Extent) -> Bool {
+  proved require @agrees()
+  claim identical(@store.device, (old @store).device)
+  claim if result {
+    has_taken(old self, self, extent.address, extent.run().end, mark_of(extent))
+  }
+
+  mark = mark_of(extent)
+  var rest = extent.run()
+  if rest.end > @store.device.block_count { return false }
+  while rest.length() > 0 {
+    invariant has_taken(old self, self, extent.address, rest.start, mark)
+
+    if @store.space.take_at(rest.start, rest.length()) is some(taken) {
+      @marks.add(taken, mark)
+      rest.start = taken.end
+    } else {
+      at_least = Span { start: rest.start, end: @marks.skip(rest, mark - 1, true) }
+      same = Span { start: rest.start, end: @marks.skip(at_least, mark, false) }
+      if same.length() == 0 { return false }
+      @store.add_sharer(same)
+      rest.start = same.end
+    }
+  }
+
+  true
 }
 
 // Two extents have the same mark just when a block that's in both is at the same offset in each.
@@ -245,44 +299,6 @@ fn mark_of(extent: Extent) -> Int {
   block_limit + extent.start - extent.address
 }
 
-// Returns false if one of a written extent's blocks is in use, other than as written data at the
-// same offset. That can only be another file's, since a file's own extents don't overlap.
-fn take_or_share(edit store: Store, edit marks: Tally, extent: Extent) -> Bool {
-  spec start = Books { store: old store, marks: old marks }
-  proved require start.agree()
-  claim identical(store.device, (old store).device)
-  claim if result {
-    has_taken(start, Books { store, marks }, extent.address, extent.run().end, mark_of(extent))
-  }
-
-  mark = mark_of(extent)
-  var rest = extent.run()
-  if rest.end > store.device.block_count { return false }
-  while rest.length() > 0 {
-    invariant has_taken(start, Books { store, marks }, extent.address, rest.start, mark)
-
-    if store.space.take_at(rest.start, rest.length()) is some(taken) {
-      marks.add(taken, mark)
-      rest.start = taken.end
-    } else {
-      at_least = Span { start: rest.start, end: marks.skip(rest, mark - 1, true) }
-      same = Span { start: rest.start, end: marks.skip(at_least, mark, false) }
-      if same.length() == 0 { return false }
-      store.add_sharer(same)
-      rest.start = same.end
-    }
-  }
-
-  true
-}
-
-fn Walk.can_follow(self, extent: Extent) -> Bool {
-  last = @last else return true
-  last.end <= extent.start and last.merge(extent) is none
-}
-
-fn is_extent(device: Device, entry: Entry) -> Bool {
-  entry.weight != 0
-    and -device.block_count <= entry.weight <= device.block_count
-    and 0 <= entry.start < max_size / device.block_size
+fn verify(holds: Bool, address: Int) fails Problem {
+  if not holds { fail :damaged(address) }
 }

@@ -13,19 +13,23 @@ spec fn Walk.is_consistent(self) -> Bool {
     }
 }
 
-// What the walks have worked out so far.
-spec data Books { store: Store, marks: Tally }
+// It's reading the same device in the same way, and has marked nothing unless files may share.
+spec fn Loader.continues(self, before: Loader) -> Bool {
+  identical(@store.device, before.store.device)
+    and @can_share == before.can_share
+    and (@can_share or identical(@marks, before.marks))
+}
 
 // Each shared block is marked, and no marked block is free.
-spec fn Books.agree(self) -> Bool {
+spec fn Loader.agrees(self) -> Bool {
   every address: Int {
     if @marks.at(address) > 0 { @store.free(address) == 0 } else { not @store.is_shared(address) }
   }
 }
 
 // A block that was already in use still is, with the same mark.
-spec fn Books.follow(self, before: Books) -> Bool {
-  @agree() and every address: Int {
+spec fn Loader.follows(self, before: Loader) -> Bool {
+  @agrees() and every address: Int {
     if before.store.free(address) == 0 {
       @store.free(address) == 0 and @marks.at(address) == before.marks.at(address)
     }
@@ -33,25 +37,25 @@ spec fn Books.follow(self, before: Books) -> Bool {
 }
 
 // The files below some number make a valid volume, in which only their written data is marked.
-spec fn Books.cover(self, count: Int) -> Bool {
-  is_valid_up_to(@store, count) and @agree() and every address: Int {
+spec fn Loader.covers(self, count: Int) -> Bool {
+  is_valid_up_to(@store, count) and @agrees() and every address: Int {
     @marks.at(address) == 0 or is_only_data(@store, count, address)
   }
 }
 
 // This falls by one for each use of a block.
-spec fn Books.balance(self, address: Int) -> Int {
+spec fn Loader.balance(self, address: Int) -> Int {
   @store.free(address) - @store.sharers.at(address)
 }
 
-spec fn Books.set_aside(self) -> Int { @store.space.size() - @store.available }
+spec fn Loader.set_aside(self) -> Int { @store.space.size() - @store.available }
 
 spec fn bears_mark(extent: Extent, mark: Int) -> Bool {
   extent.kind is :written and mark == block_limit + extent.start - extent.address
 }
 
 // A forest's blocks are in use, and any mark on them is that of a written extent.
-spec fn Books.record(self, found: Forest) -> Bool {
+spec fn Loader.records(self, found: Forest) -> Bool {
   (every address: Int {
     found.uses(address) == 0 or @store.free(address) + @marks.at(address) == 0
   })
@@ -66,13 +70,13 @@ spec fn Books.record(self, found: Forest) -> Bool {
 }
 
 // A walk has passed over a sound forest, and has taken or shared all of its blocks.
-spec fn has_walked(before: Walk, after: Walk, was: Books, now: Books, found: Forest) -> Bool {
+spec fn has_walked(before: Walk, after: Walk, was: Loader, now: Loader, found: Forest) -> Bool {
   found.is_sound
     and after.is_consistent()
     and after.seen == before.seen + found.extents
     and after.nodes == before.nodes + found.nodes.size
-    and now.follow(was)
-    and now.record(found)
+    and now.follows(was)
+    and now.records(found)
     and now.set_aside() + found.nodes.size + held_blocks(found.extents) == was.set_aside()
     and every address: Int {
       now.balance(address) + found.uses(address) + data_uses(found.extents, address)
@@ -81,8 +85,8 @@ spec fn has_walked(before: Walk, after: Walk, was: Books, now: Books, found: For
 }
 
 // Each block from start up to end has one more use, and has this mark.
-spec fn has_taken(was: Books, now: Books, start: Int, end: Int, mark: Int) -> Bool {
-  now.follow(was) and now.set_aside() + (end - start) == was.set_aside() and every address: Int {
+spec fn has_taken(was: Loader, now: Loader, start: Int, end: Int, mark: Int) -> Bool {
+  now.follows(was) and now.set_aside() + (end - start) == was.set_aside() and every address: Int {
     now.balance(address) + Int(start <= address < end) == was.balance(address)
       and if start <= address < end {
         now.store.free(address) == 0 and now.marks.at(address) == mark
@@ -93,8 +97,8 @@ spec fn has_taken(was: Books, now: Books, start: Int, end: Int, mark: Int) -> Bo
 proof fn extent_was_walked(
   before: Walk,
   after: Walk,
-  was: Books,
-  now: Books,
+  was: Loader,
+  now: Loader,
   device: Device,
   entry: Entry,
   extent: Extent,
@@ -116,9 +120,9 @@ proof fn walks_join(
   first: Walk,
   second: Walk,
   third: Walk,
-  start: Books,
-  middle: Books,
-  end: Books,
+  start: Loader,
+  middle: Loader,
+  end: Loader,
   front: Forest,
   back: Forest,
 ) {
@@ -139,15 +143,15 @@ proof fn marked_block_is_used_once(extents: [Extent], address: Int, mark: Int) {
   }
 }
 
-proof fn marked_blocks_are_data(device: Device, tree: Tree, books: Books) {
+proof fn marked_blocks_are_data(device: Device, tree: Tree, loader: Loader) {
   spec extents = extents_of(device, tree)
 
-  require is_ordered(extents), books.record(below(device, tree.root))
+  require is_ordered(extents), loader.records(below(device, tree.root))
 
   claim every address: Int {
-    if books.marks.at(address) > 0 { may_share(device, tree, address) }
+    if loader.marks.at(address) > 0 { may_share(device, tree, address) }
   } by {
-    marked_block_is_used_once(extents, address, books.marks.at(address))
+    marked_block_is_used_once(extents, address, loader.marks.at(address))
     if extents.first_where(extent => occupies(extent, address)) is some(found) {
       prove home_in(extents, found.start + address - found.address) == (address, :written)
     }
@@ -181,14 +185,14 @@ proof fn last_ends_cleanly(device: Device, file: File, last: Extent) {
 
 // A file keeps the rules, its blocks are no longer free, and its tree is counted and has blocks set
 // aside.
-spec fn is_loaded(before: Books, after: Books, file: File) -> Bool {
+spec fn is_loaded(before: Loader, after: Loader, file: File) -> Bool {
   device = after.store.device
   is_well_formed(device, file.tree)
     and file.ends_cleanly(device)
     and file.tree.is_counted(after.store)
     and file.tree.stays_counted(before.store, after.store)
     and after.store.available >= 0
-    and after.follow(before)
+    and after.follows(before)
     and after.set_aside() - set_aside(device, file.tree) == before.set_aside()
     and (every address: Int {
       after.marks.at(address) == 0 or may_share(device, file.tree, address)
@@ -198,28 +202,28 @@ spec fn is_loaded(before: Books, after: Books, file: File) -> Bool {
     }
 }
 
-proof fn catalog_was_loaded(blank: Books, after: Books) {
+proof fn catalog_was_loaded(blank: Loader, after: Loader) {
   spec device = after.store.device
 
   require is_loaded(blank, after, catalog), catalog.length(device) % device.block_size == 0
   require blank.store.is_unused(), identical(blank.store.device, device), device.block_count > 0
   require every address: Int { after.marks.at(address) == 0 }
 
-  claim after.cover(0)
+  claim after.covers(0)
 
   prove every number: Int {
     file_at(device, number) is none or catalog.kind_at(device, number) is not none
   }
 }
 
-proof fn file_was_loaded(before: Books, after: Books, number: Int, file: File) {
+proof fn file_was_loaded(before: Loader, after: Loader, number: Int, file: File) {
   spec device = before.store.device
 
-  require before.cover(number), number >= 0, identical(after.store.device, device)
+  require before.covers(number), number >= 0, identical(after.store.device, device)
   require home_in(extents_of(device, catalog.tree), number) == (file.tree.root, :written)
   require is_loaded(before, after, file)
 
-  claim after.cover(number + 1)
+  claim after.covers(number + 1)
 
   counts_one_more(device, number)
   prove every address: Int {
@@ -234,15 +238,15 @@ proof fn file_was_loaded(before: Books, after: Books, number: Int, file: File) {
 spec fn end_of(extents: [Extent]) -> Int { extents.last()?.end else 0 }
 
 // There are no files between one of the catalog's extents and the next, or after the last.
-proof fn skips_to(books: Books, extents: [Extent], index: Int) {
+proof fn skips_to(loader: Loader, extents: [Extent], index: Int) {
   spec to = extents.get(index)?.start else block_limit
 
-  require extents == extents_of(books.store.device, catalog.tree), 0 <= index <= extents.size
-  require books.cover(end_of(extents[..index]))
+  require extents == extents_of(loader.store.device, catalog.tree), 0 <= index <= extents.size
+  require loader.covers(end_of(extents[..index]))
 
-  claim books.cover(to)
+  claim loader.covers(to)
 
   unfold is_ordered(extents)
 
-  skips_gap(books.store, end_of(extents[..index]), to)
+  skips_gap(loader.store, end_of(extents[..index]), to)
 }
