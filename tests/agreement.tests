@@ -2,7 +2,7 @@
 
 import extents { Extent, FileId, Kind, Problem, Shortage, Volume, max_size }
 import random
-import ./helpers { dirtied, dirty_volume, snapshot, terabyte }
+import ./helpers { device_state, dirtied, dirty_volume, terabyte }
 import ./model { Model }
 
 const wide_window = 480
@@ -55,11 +55,11 @@ fn World.attempt(edit self, take models: List<Model>, call: fn(edit Volume) fail
     call(edit @volume)
     @models = models
   } else {
-    before = snapshot(@volume)
+    before = device_state(@volume)
     var refusal: Problem? = none
     call(edit @volume) catch problem { refusal = problem }
     expect refusal == Problem.no_space(Shortage { needed, available })
-    expect snapshot(@volume) == before
+    expect device_state(@volume) == before
   }
 }
 
@@ -107,9 +107,9 @@ fn World.apply(edit self, step: Step) {
       if added is some(twin) { @ids.push(twin) }
     }
     :reopen => {
-      before = snapshot(@volume)
+      before = device_state(@volume)
       @volume = Volume.open(@volume.device())
-      expect snapshot(@volume) == before
+      expect device_state(@volume) == before
       @volume = dirtied(@volume)
     }
     :punch => {

@@ -1,5 +1,5 @@
 import extents { Device, FileId, Shortage, Usage, Volume, max_size }
-import ./helpers { dirty_volume, ones, snapshot, written, zeros }
+import ./helpers { device_state, dirty_volume, ones, written, zeros }
 
 test "bytes that were cut off don't come back when the file grows" {
   var volume = dirty_volume(16)
@@ -63,9 +63,9 @@ test "many files keep their own bytes, and deleting them frees every block" {
 
 test "a file isn't made when there's a block for its root, but none to set aside" {
   var volume = dirty_volume(2, 128)
-  before = snapshot(volume)
+  before = device_state(volume)
   expect volume.create() fails :no_space(Shortage { needed: 2, available: 1 })
-  expect snapshot(volume) == before
+  expect device_state(volume) == before
 }
 
 // The list of files sets aside one block for every so many files.
@@ -78,9 +78,9 @@ test "a device takes exactly as many files as it has room for" {
     count += 1
   }
 
-  before = snapshot(volume)
+  before = device_state(volume)
   expect volume.create() fails :no_space(_)
-  expect snapshot(volume) == before and volume.available_blocks() >= 0
+  expect device_state(volume) == before and volume.available_blocks() >= 0
 }
 
 test "the last id can be used, and then no more files are made" {

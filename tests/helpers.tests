@@ -25,19 +25,17 @@ pub fn zeros(length: Int) -> List<u8> { List.filled(length, u8(0)) }
 pub fn ones(length: Int) -> List<u8> { List.filled(length, u8(1)) }
 
 // Every byte on a volume's device, and its counts of space.
-pub fn snapshot(volume: Volume) -> (List<List<u8>>, Int, Int) {
+pub fn device_state(volume: Volume) -> (List<List<u8>>, Int, Int) {
   device = volume.device()
   blocks = List.filled_by(device.block_count, address => copy device.block(address))
   (blocks, volume.free_blocks(), volume.available_blocks())
 }
 
-pub fn image(length: Int) -> List<u8> { List.filled(length, u8(0xaa)) }
-
-// A new volume, and a file on it with so many blocks of 0xAA.
-pub fn with_file(block_count: Size, blocks: Int) -> (Volume, FileId) {
+// A new volume, and a file on it that holds so many ones.
+pub fn with_file(block_count: Size, size: Int) -> (Volume, FileId) {
   var volume = Volume.format(Device(block_count))
   file = volume.create()
-  volume.write(file, 0, image(blocks * 4096))
+  volume.write(file, 0, ones(size))
   (volume, file)
 }
 

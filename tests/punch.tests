@@ -1,5 +1,5 @@
-import extents { Device, Extent, FileId, Shortage, Usage, Volume, max_size }
-import ./helpers { dirty_volume, ones, snapshot, written, zeros }
+import extents { Extent, FileId, Shortage, Usage, max_size }
+import ./helpers { device_state, dirty_volume, ones, with_file, written, zeros }
 
 test "a punch frees the whole blocks inside it, and zeroes its ends" {
   var volume = dirty_volume(16)
@@ -56,23 +56,16 @@ test "a full device takes every punch, and the tree is freed with the data" {
   expect volume.free_blocks() == 401
 }
 
-// A file that ends partway through its fourth block, and shares them all.
-fn with_cloned_file(block_count: Size) -> (Volume, FileId) {
-  var volume = Volume.format(Device(block_count))
-  file = volume.create()
-  volume.write(file, 0, ones(16_000))
-  _ = volume.clone(file)
-  (volume, file)
-}
-
+// The file ends partway through its fourth block.
 test "a full device takes a punch that begins at or past the end of a cloned file" {
-  var (volume, file) = with_cloned_file(7)
+  var (volume, file) = with_file(7, size: 16_000)
+  _ = volume.clone(file)
   expect volume.free_blocks() == 0
 
-  before = snapshot(volume)
+  before = device_state(volume)
   volume.punch(file, 16_100, 10)
   volume.punch(file, 16_000, 384)
-  expect volume.shared_blocks(file) == 4 and snapshot(volume) == before
+  expect volume.shared_blocks(file) == 4 and device_state(volume) == before
 
   expect volume.punch(file, 15_999, 2) fails :no_space(Shortage { needed: 1, available: 0 })
   expect volume.punch(file, 0, 16_000) fails :no_space(Shortage { needed: 1, available: 0 })
@@ -81,7 +74,8 @@ test "a full device takes a punch that begins at or past the end of a cloned fil
 }
 
 test "a punch past the end of a file takes no block, and splits no extent" {
-  var (volume, file) = with_cloned_file(64)
+  var (volume, file) = with_file(64, size: 16_000)
+  _ = volume.clone(file)
   expect volume.free_blocks() == 57
 
   volume.punch(file, 16_100, 10)
@@ -90,12 +84,13 @@ test "a punch past the end of a file takes no block, and splits no extent" {
 }
 
 test "a punch copies a shared last block once the file has grown past the punch's start" {
-  var (volume, file) = with_cloned_file(64)
+  var (volume, file) = with_file(64, size: 16_000)
+  clone = volume.clone(file)
   volume.resize(file, 16_384)
   expect volume.free_blocks() == 57
 
   volume.punch(file, 16_100, 10)
   expect volume.free_blocks() == 56 and volume.shared_blocks(file) == 3
   expect volume.extents(file) == [written(0, 3, 2), written(3, 4, 7)]
-  expect volume.size(FileId(1)) == 16_000
+  expect volume.size(clone) == 16_000
 }

@@ -25,7 +25,7 @@ test "start-up keeps a volume whose files have all been deleted, so no id is use
 }
 
 test "start-up finds what a zeroed file still shares with its clone" {
-  var (volume, source) = with_file(64, 8)
+  var (volume, source) = with_file(64, size: 8 * 4096)
   clone = volume.clone(source)
   volume.zero(source, 4096, 8192)
   volume = Volume.open_or_format(volume.into_device())

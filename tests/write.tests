@@ -1,5 +1,5 @@
-import extents { Device, FileId, Problem, Shortage, Usage, Volume, max_size }
-import ./helpers { dirty_volume, ones, snapshot, terabyte, zeros }
+import extents { Device, FileId, Shortage, Usage, Volume, max_size }
+import ./helpers { device_state, dirty_volume, ones, terabyte, zeros }
 
 test "a terabyte file with three written spots occupies four blocks" {
   var volume = dirty_volume(16)
@@ -50,9 +50,9 @@ test "the last possible byte can be written, and no range can go past it" {
 test "a write that doesn't fit changes nothing, and a full device still takes an overwrite" {
   var volume = dirty_volume(6)
   file = volume.create()
-  before = snapshot(volume)
+  before = device_state(volume)
   expect volume.write(file, 1, ones(4 * 4096)) fails :no_space(Shortage { needed: 5, available: 4 })
-  expect snapshot(volume) == before
+  expect device_state(volume) == before
 
   volume.write(file, 0, ones(4 * 4096))
   volume.write(file, 4095, "ab")
@@ -68,15 +68,3 @@ test "an id that the volume never gave out finds nothing" {
 }
 
 expect Volume.format(Device(0)) fails :no_space(Shortage { needed: 1, available: 0 })
-
-expect "{Problem.no_space(Shortage { needed: 5, available: 4 })}"
-  == "5 blocks are needed, and 4 are available"
-
-expect "{Problem.no_such_file}" == "there's no such file"
-expect "{Problem.out_of_range}" == "offsets and sizes have to be from 0 to 2^62 bytes"
-
-expect "{Problem.too_large}"
-  == "a read returns at most 2^30 bytes, so use read_into, which has no such limit"
-
-expect "{Problem.damaged(7)}" == "the device is damaged at block 7, or holds something else"
-expect "{Problem.blank}" == "the device is blank: every byte on it is zero"

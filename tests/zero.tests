@@ -1,11 +1,11 @@
 import extents { Device, FileId, Shortage, Usage, Volume, max_size }
 import ./helpers {
-  contents, image, ones, reopen_if, reserved, snapshot, terabyte, with_file, written, zeros,
+  contents, device_state, ones, reopen_if, reserved, terabyte, with_file, written, zeros,
 }
 
 test "whole blocks that are zeroed become reserved where they lie" {
   reopens = each(false, true)
-  var (volume, a) = with_file(64, 8)
+  var (volume, a) = with_file(64, size: 8 * 4096)
   reopen_if(reopens, edit volume)
   volume.zero(a, 8192, 12_288)
   reopen_if(reopens, edit volume)
@@ -14,25 +14,25 @@ test "whole blocks that are zeroed become reserved where they lie" {
   expect volume.next_hole(a, 0) == 8192 and volume.next_data(a, 8192) == 20_480
   expect volume.device().written_blocks() == [0, 1, 2, 3, 7, 8, 9]
 
-  volume.write(a, 8192, image(12_288))
+  volume.write(a, 8192, ones(12_288))
   reopen_if(reopens, edit volume)
   expect volume.extents(a) == [written(0, 8, 2)]
 }
 
 test "a block that's zeroed in part stays written" {
   reopens = each(false, true)
-  var (volume, a) = with_file(64, 8)
+  var (volume, a) = with_file(64, size: 8 * 4096)
   reopen_if(reopens, edit volume)
   volume.zero(a, 100, 8192)
   reopen_if(reopens, edit volume)
   layout = [written(0, 1, 2), reserved(1, 2, 3), written(2, 8, 4)]
   expect volume.extents(a) == layout
-  expect contents(volume, a) == image(100) + zeros(8192) + image(24_476)
+  expect contents(volume, a) == ones(100) + zeros(8192) + ones(24_476)
 
   volume.zero(a, 20_000, 10)
   reopen_if(reopens, edit volume)
   expect volume.extents(a) == layout
-  expect contents(volume, a) == image(100) + zeros(8192) + image(11_708) + zeros(10) + image(12_758)
+  expect contents(volume, a) == ones(100) + zeros(8192) + ones(11_708) + zeros(10) + ones(12_758)
 
   volume.write(a, 5000, "x")
   reopen_if(reopens, edit volume)
@@ -41,7 +41,7 @@ test "a block that's zeroed in part stays written" {
 
 test "zeroing past the end grows the file with reserved blocks" {
   reopens = each(false, true)
-  var (volume, a) = with_file(64, 2)
+  var (volume, a) = with_file(64, size: 2 * 4096)
   reopen_if(reopens, edit volume)
   volume.zero(a, 4096, 10_000)
   reopen_if(reopens, edit volume)
@@ -51,7 +51,7 @@ test "zeroing past the end grows the file with reserved blocks" {
 
 test "a full device lets a file be zeroed, and written again" {
   reopens = each(false, true)
-  var (volume, a) = with_file(10, 8)
+  var (volume, a) = with_file(10, size: 8 * 4096)
   reopen_if(reopens, edit volume)
   expect volume.free_blocks() == 0
 
@@ -59,19 +59,19 @@ test "a full device lets a file be zeroed, and written again" {
   reopen_if(reopens, edit volume)
   expect volume.extents(a) == [reserved(0, 8, 2)] and volume.next_data(a, 0) is none
 
-  volume.write(a, 0, image(32_768))
+  volume.write(a, 0, ones(32_768))
   reopen_if(reopens, edit volume)
-  expect contents(volume, a) == image(32_768)
+  expect contents(volume, a) == ones(32_768)
 }
 
 test "zeroing needs room for its holes, and loses no data if it's refused" {
   reopens = each(false, true)
-  var (volume, a) = with_file(11, 8)
+  var (volume, a) = with_file(11, size: 8 * 4096)
   reopen_if(reopens, edit volume)
-  before = snapshot(volume)
+  before = device_state(volume)
   expect volume.zero(a, 0, 40_960) fails :no_space(Shortage { needed: 2, available: 1 })
   reopen_if(reopens, edit volume)
-  expect snapshot(volume) == before
+  expect device_state(volume) == before
 
   volume.zero(a, 0, 36_864)
   reopen_if(reopens, edit volume)
@@ -81,7 +81,7 @@ test "zeroing needs room for its holes, and loses no data if it's refused" {
 
 test "zeroing fills a file's holes so that it's contiguous again" {
   reopens = each(false, true)
-  var (volume, a) = with_file(64, 8)
+  var (volume, a) = with_file(64, size: 8 * 4096)
   reopen_if(reopens, edit volume)
   for block in [1, 3, 5] {
     volume.punch(a, block * 4096, 4096)
@@ -99,9 +99,9 @@ test "zeroing fills a file's holes so that it's contiguous again" {
 
 test "zeroing no bytes does nothing, and a missing file is refused before a bad range" {
   reopens = each(false, true)
-  var (volume, a) = with_file(64, 2)
+  var (volume, a) = with_file(64, size: 2 * 4096)
   reopen_if(reopens, edit volume)
-  before = snapshot(volume)
+  before = device_state(volume)
   volume.zero(a, each(100, terabyte, max_size), 0)
   reopen_if(reopens, edit volume)
   expect volume.zero(a, -1, 1) fails :out_of_range
@@ -110,12 +110,12 @@ test "zeroing no bytes does nothing, and a missing file is refused before a bad 
   expect volume.zero(a, 1, Int.max_value()) fails :out_of_range
   expect volume.zero(FileId(7), -1, 1) fails :no_such_file
   expect volume.zero(a, 0, max_size) fails :no_space(_)
-  expect volume.size(a) == 8192 and snapshot(volume) == before
+  expect volume.size(a) == 8192 and device_state(volume) == before
 }
 
 test "zeroing up to a file's end, short of its last block's, leaves that block written" {
   reopens = each(false, true)
-  var (volume, a) = with_file(64, 2)
+  var (volume, a) = with_file(64, size: 2 * 4096)
   reopen_if(reopens, edit volume)
   volume.resize(a, 5000)
   reopen_if(reopens, edit volume)
@@ -140,7 +140,7 @@ test "a huge file with three written spots is zeroed at once" {
 
 test "zeroing gives a file its own blocks in place of shared ones, and leaves its clone alone" {
   reopens = each(false, true)
-  var (volume, a) = with_file(64, 8)
+  var (volume, a) = with_file(64, size: 8 * 4096)
   b = volume.clone(a)
   reopen_if(reopens, edit volume)
   volume.zero(a, 4196, 12_288)
@@ -152,8 +152,8 @@ test "zeroing gives a file its own blocks in place of shared ones, and leaves it
     written(4, 5, 14),
     written(5, 8, 7),
   ]
-  expect contents(volume, a) == image(4196) + zeros(12_288) + image(16_284)
-  expect volume.extents(b) == [written(0, 8, 2)] and contents(volume, b) == image(32_768)
+  expect contents(volume, a) == ones(4196) + zeros(12_288) + ones(16_284)
+  expect volume.extents(b) == [written(0, 8, 2)] and contents(volume, b) == ones(32_768)
   expect volume.free_blocks() == 49 and volume.shared_blocks(b) == 4
 
   // The clone is now those blocks' last holder, so they stay where they are.
@@ -164,16 +164,17 @@ test "zeroing gives a file its own blocks in place of shared ones, and leaves it
 }
 
 test "zeroing needs room for each shared block, so that a later write doesn't" {
-  var (volume, a) = with_file(9, 4)
+  var (volume, a) = with_file(9, size: 4 * 4096)
   b = volume.clone(a)
-  before = snapshot(volume)
+  before = device_state(volume)
   expect volume.zero(a, 0, 16_384) fails :no_space(Shortage { needed: 4, available: 2 })
   expect volume.zero(a, 100, 8192) fails :no_space(Shortage { needed: 3, available: 2 })
-  expect snapshot(volume) == before
+  expect device_state(volume) == before
 
   volume.zero(a, 0, 5000)
   expect volume.free_blocks() == 0
 
-  volume.write(a, 0, ones(5000))
-  expect contents(volume, a) == ones(5000) + image(11_384) and contents(volume, b) == image(16_384)
+  volume.write(a, 0, "x".repeat(5000))
+  expect contents(volume, a) == concat(["x".repeat(5000), ones(11_384)])
+    and contents(volume, b) == ones(16_384)
 }
