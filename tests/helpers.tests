@@ -43,10 +43,6 @@ pub fn contents(volume: Volume, file: FileId) -> List<u8> {
   volume.read(file, 0, volume.size(file))
 }
 
-pub fn reopen_if(is_wanted: Bool, edit volume: Volume) {
-  if is_wanted { volume = Volume.open(volume.device()) }
-}
-
 pub fn written(start: Size, end: Size, address: Size) -> Extent {
   Extent { start, end, address, kind: :written }
 }

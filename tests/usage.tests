@@ -1,7 +1,7 @@
 import extents { Device, Volume }
 import random
 import runtime
-import ./helpers { ones, reopen_if }
+import ./helpers { ones }
 
 type BlockBits = Int where 7 <= it <= 20
 type Cloned = nothing | the_file | another_file
@@ -33,7 +33,7 @@ test "a file's usage takes no more steps than overwriting a byte of it" (
   }
 
   volume.write(disk, 0, "x")
-  reopen_if(reopens, edit volume)
+  if reopens { volume = Volume.open(volume.into_device()) }
 
   start = steps_so_far()
   _ = volume.usage(disk)
