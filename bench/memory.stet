@@ -1,18 +1,20 @@
-// Backs up a disk of over a gigabyte, and starts up on it, with little memory to spare.
-// It exits with an error if either takes more, or gives a wrong answer.
+// Handles a gigabyte at once: the largest reads, and a backup and a start-up that have little
+// memory to spare. It fails if either of those takes more.
+
 import extents { Device, FileId, Volume }
 import tasks
 import ../demo/main { back_up }
-import ./timing { time, verify }
+import ./common/answers { verify }
+import ./common/sizes { block_size, gigabyte, megabyte, terabyte }
+import ./common/timing { time }
 
-const megabyte = 1 << 20
 const disk_size = 1025 * megabyte
 
 // Each block begins with its own offset.
 fn written_disk() -> (Volume, FileId) {
-  var volume = Volume.format(Device(1 << 20)), block = List.filled(4096, u8(1))
+  var volume = Volume.format(Device(1 << 20)), block = List.filled(block_size, u8(1))
   disk = volume.create()
-  for offset in 0..disk_size by 4096 {
+  for offset in 0..disk_size by block_size {
     block.store_le64(0, u64(offset))
     volume.write(disk, offset, block)
   }
@@ -24,7 +26,7 @@ fn verify_backup(volume: Volume, disk: FileId) {
   var saved = 0, is_right = true
   back_up(volume, disk, (offset, bytes) => {
     if offset != saved { is_right = false }
-    for at in 0..bytes.size by 4096 {
+    for at in 0..bytes.size by block_size {
       if bytes.load_le64(at) != u64(offset + at) { is_right = false }
     }
 
@@ -54,7 +56,24 @@ fn start_up() {
   })
 }
 
+// `read` returns a gigabyte at most, and `read_into` can fill more.
+fn largest_reads() {
+  var volume = Volume.format(Device(8))
+  disk = volume.create(terabyte)
+  volume.write(disk, 0, "hello")
+
+  var bytes = List<u8>()
+  time("read a gigabyte", 1, () => { bytes = volume.read(disk, 0, gigabyte) })
+  verify(bytes.size == gigabyte and bytes.starts_with("hello\0"), "the largest read")
+  verify(volume.read(disk, terabyte - gigabyte, terabyte).size == gigabyte, "the last gigabyte")
+
+  bytes.push(1)
+  verify(volume.read_into(disk, 1, edit bytes) == gigabyte + 1, "the size of a larger read_into")
+  verify(bytes.starts_with("ello\0") and bytes[gigabyte] == 0, "the bytes of a larger read_into")
+}
+
 fn main() {
+  largest_reads()
   backup()
   start_up()
 }

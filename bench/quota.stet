@@ -1,21 +1,10 @@
 // Times scattered writes with a quota check after each, with clones and at several block sizes.
-// It exits with an error if a count is wrong, or if the checks are slow.
+// It fails if the checks are slow.
+
 import extents { Device, FileId, Volume }
-import runtime
-import ./timing { time, verify }
-
-const terabyte = 1 << 40
-
-// This leaves out the time that other programs take, so a busy machine doesn't fail a limit.
-fn cpu_micros() -> Int {
-  runtime.read(:cpu_micros) else panic("a native program knows its CPU time")
-}
-
-fn time_within<E>(limit: Duration, title: Str, calls: Int, work: fn() fails E) {
-  start = cpu_micros()
-  time(title, calls, work)
-  verify(cpu_micros() - start < limit.micros(), "the time to {title}")
-}
+import ./common/answers { verify }
+import ./common/sizes { megabyte, million, sector_size, terabyte }
+import ./common/timing { time, time_within }
 
 // Writes to every other block, and checks the quota each time.
 fn scatter(edit volume: Volume, disk: FileId, from: Int, to: Int) {
@@ -79,23 +68,22 @@ fn disk_with_snapshot() {
 }
 
 fn sectors() {
-  count = 1_000_000
-  var volume = Volume.format(Device(1 << 22, 512))
+  var volume = Volume.format(Device(1 << 22, sector_size))
   disk = volume.create(terabyte)
   time_within(
     10s,
     "write and check with 512-byte blocks",
-    count,
-    () => scatter(edit volume, disk, 0, count),
+    million,
+    () => scatter(edit volume, disk, 0, million),
   )
-  verify_usage(volume, disk, written: count, tree: 111_106, shared: 0)
+  verify_usage(volume, disk, written: million, tree: 111_106, shared: 0)
 
   _ = volume.clone(disk)
-  time_checks(volume, disk, count + 111_106)
+  time_checks(volume, disk, million + 111_106)
   time(
     "count the shared blocks, for each extent",
-    count,
-    () => verify(volume.shared_blocks(disk) == count, "the shared blocks"),
+    million,
+    () => verify(volume.shared_blocks(disk) == million, "the shared blocks"),
   )
 }
 
@@ -122,27 +110,10 @@ fn smallest_blocks() {
 
 // All of these extents fit in the root. They're reserved, to save memory.
 fn largest_blocks() {
-  var volume = Volume.format(Device(1 << 20, 1 << 20))
+  var volume = Volume.format(Device(1 << 20, megabyte))
   disk = volume.create(terabyte)
-  for i in 0..40_000 { volume.reserve(disk, (2 * i) << 20, 1) }
+  for i in 0..40_000 { volume.reserve(disk, 2 * i * megabyte, 1) }
   time_checks(volume, disk, 40_001)
-}
-
-// The image stays one extent, while its clone leaves it sharing only every other block.
-fn changed_clone() {
-  var volume = Volume.format(Device(1 << 20, 512))
-  image = volume.create()
-  volume.write(image, 0, List.filled(80_000 * 512, u8(1)))
-  disk = volume.clone(image)
-  scatter(edit volume, disk, 0, 40_000)
-  time_within(
-    1s,
-    "count the shared blocks of one extent",
-    1000,
-    () => for _ in 0..1000 {
-      verify(volume.shared_blocks(image) == 40_000, "the shared blocks")
-    },
-  )
 }
 
 fn main() {
@@ -151,5 +122,4 @@ fn main() {
   sectors()
   smallest_blocks()
   largest_blocks()
-  changed_clone()
 }

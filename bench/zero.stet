@@ -1,11 +1,9 @@
 // Times zeroing on a terabyte, on a million extents, and on a gigabyte that a snapshot shares.
-// It checks the answers too, and exits with an error if one is wrong.
-import extents { Device, FileId, Volume }
-import ./timing { time, verify }
 
-const gigabyte = 1 << 30
-const terabyte = 1 << 40
-const count = 1_000_000
+import extents { Device, FileId, Volume }
+import ./common/answers { verify }
+import ./common/sizes { block_size, gigabyte, million, sector_size, terabyte }
+import ./common/timing { time }
 
 fn verify_all_reserved(volume: Volume, disk: FileId) {
   usage = volume.usage(disk)
@@ -24,18 +22,17 @@ fn three_spots() {
 
 // A written block, a reserved one and a hole, over and over.
 fn fragmented_disk() {
-  small = 512  // The blocks are small, to save memory.
-  blocks = count / 2 * 3
-  var volume = Volume.format(Device(2 * blocks, small))
+  blocks = million / 2 * 3
+  var volume = Volume.format(Device(2 * blocks, sector_size))
   disk = volume.create()
-  volume.reserve(disk, 0, blocks * small)
+  volume.reserve(disk, 0, blocks * sector_size)
   for block in 0..blocks by 3 {
-    volume.write(disk, block * small, "x")
-    volume.punch(disk, (block + 2) * small, small)
+    volume.write(disk, block * sector_size, "x")
+    volume.punch(disk, (block + 2) * sector_size, sector_size)
   }
 
-  verify(volume.extents(disk).size == count, "the number of extents")
-  time("zero a file, for each extent", count, () => volume.zero(disk, 0, blocks * small))
+  verify(volume.extents(disk).size == million, "the number of extents")
+  time("zero a file, for each extent", million, () => volume.zero(disk, 0, blocks * sector_size))
   verify_all_reserved(volume, disk)
   verify(volume.extents(disk).size == 1, "the number of extents after zeroing")
   verify(volume.device().written_blocks().size == 2, "the blocks left in memory")
@@ -44,14 +41,14 @@ fn fragmented_disk() {
 fn disk_with_snapshot() {
   var volume = Volume.format(Device(1 << 20))
   disk = volume.create()
-  block = List.filled(4096, u8(1))
-  for offset in 0..gigabyte by 4096 { volume.write(disk, offset, block) }
+  block = List.filled(block_size, u8(1))
+  for offset in 0..gigabyte by block_size { volume.write(disk, offset, block) }
   snapshot = volume.clone(disk)
 
   time("zero a shared gigabyte", 1, () => volume.zero(disk, 0, gigabyte))
   verify_all_reserved(volume, disk)
-  for offset in 0..gigabyte by 4096 {
-    verify(volume.read(snapshot, offset, 4096) == block, "the snapshot's bytes")
+  for offset in 0..gigabyte by block_size {
+    verify(volume.read(snapshot, offset, block_size) == block, "the snapshot's bytes")
   }
 
   time("zero a written gigabyte", 1, () => volume.zero(snapshot, 0, gigabyte))
