@@ -52,7 +52,6 @@ pub fn format(take blank: Device) -> Store fails Problem {
 
   store.add_tree(first_block, size: 0)
   proof is_empty(store.device, catalog)
-  proof unfold total_set_aside(store.device, 0)
   prove every address: Int { total_uses(store.device, 0, address) == 0 }
   proof skips_gap(store, 0, block_limit)
   store

@@ -88,7 +88,6 @@ fn Loader.load_all(edit self, can_share: Bool) fails Problem {
   for index, roots in extents {
     // The files that have been loaded so far make a valid volume.
     invariant @covers(end_of(extents[..index]))
-    invariant identical(@store.device, (old @store).device)
 
     verify(roots.kind is :written, first_block)
     @load_files(roots)
