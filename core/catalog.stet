@@ -17,13 +17,13 @@ import ./spec/extent_list {
 import ./spec/forest { Forest, below, extents_per_node, node_at }
 import ./spec/layout {
   data_was_written, extents_of, has_no_more_sharers, inner_uses, is_accounted_for, is_remapped,
-  is_well_formed, keeps_size, needed_for, shares, slot, unshares,
+  is_well_formed, keeps_size, needed_for, slot, unshares,
 }
 import ./spec/volume {
   catalog_is_mapped, catalog_is_untouched, catalog_was_edited, data_can_be_shared,
   empty_file_is_bare, file_at, file_is_valid, file_was_edited, is_bare, is_good_catalog,
   is_good_file, is_only_data, is_recounted, is_same_file, is_valid, keeps_others, next_number,
-  other_file_is_untouched, skips_gap, stays_good, total_set_aside, total_uses, wastes_no_more,
+  other_file_is_untouched, skips_gap, stays_good, total_uses, wastes_no_more,
 }
 import ./store { Store, first_block }
 import ./tree { Tree }

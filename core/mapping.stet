@@ -19,8 +19,8 @@ import ./spec/extent_list {
 import ./spec/forest { below, extents_per_node, node_at, row_is_kept }
 import ./spec/layout {
   extents_of, file_is_kept, has_no_more_sharers, has_room, inner_uses, is_accounted_for, is_alike,
-  is_mapped, keeps_size, leaves_no_waste, needed_for, needed_for_punch, set_aside,
-  set_aside_is_enough, shared_between, shared_blocks, shares, slot, unshares,
+  is_mapped, keeps_size, needed_for, needed_for_punch, set_aside, set_aside_is_enough,
+  shared_between, shared_blocks, shares, slot, unshares,
 }
 import ./spec/sharing { same_shared, shared_adds_up, shared_past }
 import ./splice

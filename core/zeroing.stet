@@ -61,7 +61,7 @@ fn take_over(edit store: Store, tree: Tree, touched: Span, whole: Span) {
   }
 }
 
-// Returns the block after those that it took.
+// Takes over one or more blocks at the front of a span, and returns the block after them.
 fn take_front(edit store: Store, tree: Tree, span: Span, whole: Span) -> Size {
   proved require is_mapped(store, tree) and span.start < span.end and has_room(store, tree, span)
   proved require whole.start <= whole.end
@@ -71,12 +71,10 @@ fn take_front(edit store: Store, tree: Tree, span: Span, whole: Span) -> Size {
 
   mapping.Front { extent, origin } = mapping.own_front(edit store, tree, span, :reserved)
   if origin is :shared(original) {
-    mapping.copy_bytes(edit store, tree, original, extent, Span {
-      start: span.start,
-      end: whole.start,
-    })
-
-    mapping.copy_bytes(edit store, tree, original, extent, Span { start: whole.end, end: span.end })
+    head = Span { start: span.start, end: whole.start }
+    tail = Span { start: whole.end, end: span.end }
+    mapping.copy_bytes(edit store, tree, original, extent, head)
+    mapping.copy_bytes(edit store, tree, original, extent, tail)
   }
 
   extent.end

@@ -1,6 +1,6 @@
 // A block takes memory just when it's among its device's written blocks.
 
-import extents { Device, FileId, Volume }
+import extents { Device, Volume }
 import random
 import ./helpers { ones, terabyte, zeros }
 
